@@ -1,0 +1,16 @@
+# Notes
+
+## Open questions
+- SPEC.md doesn't say how wide the widest accumulator is. Here it's 64 bits, and a product's entries
+  are Ints. Should there be a 128-bit one, for requests that are refused today?
+- "The operands' actual ranges" is read as each operand's least and greatest entry. So a request is
+  refused if some matrices with those ranges would overflow, even if these two happen not to.
+
+## What must always hold
+1. Every product equals the plain three-loop result, whichever path computes it.
+2. Padding never leaks into a product, and nor does storage that lies between a view's entries.
+3. No sum ever overflows: the accumulator is wide enough for the operands' actual ranges, or the
+   request is refused.
+4. A request isn't refused for its ranges if 64 bits are enough for them.
+5. A packed operand gives the same answers whatever layout it came from, however often it's used.
+6. A view never reaches outside the storage that it was given.
