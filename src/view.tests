@@ -1,0 +1,37 @@
+const six: [Int; 6] = [1, 2, 3, 4, 5, 6]
+
+fn shown(view: View<Int>) -> Text {
+  "{List.filled_by(view.rows(), row => List.filled_by(view.columns(), column => view.at(row, column)))}"
+}
+
+expect shown(View.row_major(six, 2, 3)) == "[[1, 2, 3], [4, 5, 6]]"
+expect shown(View.column_major(six, 2, 3)) == "[[1, 3, 5], [2, 4, 6]]"
+expect shown(View.row_major(six, 2, 3).transposed()) == "[[1, 4], [2, 5], [3, 6]]"
+
+test "a dense view needs exactly its entries" {
+  expect View.row_major(six, 2, each(2, 4, 1 << 56)) fails :wrong_size
+  expect View.column_major(six, 1 << 56, 1 << 56) fails :wrong_size
+}
+
+test "strides may run backward or stand still" {
+  backward = Layout { rows: 2, columns: 2, row_stride: -3, column_stride: -2, offset: 5 }
+  expect shown(View.strided(six, backward)) == "[[6, 4], [3, 1]]"
+  expect shown(View.strided(six, Layout { ..backward, row_stride: 0 })) == "[[6, 4], [6, 4]]"
+  expect View.strided(six, Layout { ..backward, offset: each(4, 6) }) fails :outside_storage
+}
+
+test "a huge stride is refused only if it's ever taken" {
+  row_stride = each(Int.min_value(), Int.max_value())
+  one_row = Layout { rows: 1, columns: 2, row_stride, column_stride: 1, offset: 1 }
+  expect shown(View.strided(six, one_row)) == "[[2, 3]]"
+  expect shown(View.strided(six, one_row).block(1, 2, 0, 0)) == "[]"
+  expect View.strided(six, Layout { ..one_row, rows: 3 }) fails :outside_storage
+}
+
+test "a block stays inside its view, even where the storage goes on" {
+  view = View.row_major(six, 2, 3)
+  expect shown(view.block(0, 1, 2, 2)) == "[[2, 3], [5, 6]]"
+  expect shown(view.transposed().block(1, 1, 2, 1)) == "[[5], [6]]"
+  expect view.block(0, 2, 1, 2) fails :outside_view
+  expect view.transposed().block(2, 0, 2, 1) fails :outside_view
+}
