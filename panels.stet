@@ -5,6 +5,9 @@ pub module
 import ./src/entry
 import ./src/layout
 import ./src/view
+import ./src/accumulator
+
+pub type Range = accumulator.Range
 
 // The types that a matrix can hold: i8, u8, i16, u16, i32, u32 and Int.
 pub trait Entry = entry.Entry

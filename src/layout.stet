@@ -55,3 +55,9 @@ pub fn Layout.transposed(self) -> Layout {
     offset: @offset,
   }
 }
+
+// Says whether a row's entries are at least as close together as a column's.
+pub fn Layout.reads_best_by_rows(self) -> Bool {
+  if @rows == 1 or @columns == 1 { return @rows == 1 }
+  i128(@column_stride).abs() <= i128(@row_stride).abs()
+}

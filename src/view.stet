@@ -1,5 +1,6 @@
 // Matrices that borrow their entries from the caller's storage.
 
+import ./accumulator { Range }
 import ./entry { Entry }
 import ./layout { Layout }
 
@@ -53,4 +54,40 @@ pub fn View.block(self, top: Size, left: Size, rows: Size, columns: Size) -> Vie
   // An empty block has no first entry to start at.
   offset = if rows == 0 or columns == 0 { 0 } else { @layout.index(top, left) }
   View.strided(@storage, Layout { ..@layout, rows, columns, offset })
+}
+
+// Returns the least and greatest entries, or zero for both if there are none.
+pub fn View.range(self) -> Range {
+  if @rows() == 0 or @columns() == 0 { return Range { low: 0, high: 0 } }
+
+  range_by_rows(if @layout.reads_best_by_rows() { self } else { @transposed() })
+}
+
+simd fn range_by_rows<T: Entry>(view: View<T>) -> Range {
+  layout = view.layout
+  var low = view.at(0, 0), high = view.at(0, 0)
+
+  // Rows with no gaps between them are scanned as one, so that short rows still fill a vector.
+  is_dense = layout.column_stride == 1 and layout.row_stride == layout.columns
+  (rows, columns) = if is_dense {
+    (1, layout.rows * layout.columns)
+  } else {
+    (layout.rows, layout.columns)
+  }
+
+  for row in 0..rows {
+    if layout.column_stride == 1 {
+      for entry in view.storage[layout.index(row, 0)..][..columns] {
+        low = min(low, entry)
+        high = max(high, entry)
+      }
+    } else {
+      for column in 0..columns {
+        low = min(low, view.at(row, column))
+        high = max(high, view.at(row, column))
+      }
+    }
+  }
+
+  Range { low: low.int(), high: high.int() }
 }

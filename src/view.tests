@@ -1,3 +1,5 @@
+import random
+
 const six: [Int; 6] = [1, 2, 3, 4, 5, 6]
 
 fn shown(view: View<Int>) -> Text {
@@ -34,4 +36,31 @@ test "a block stays inside its view, even where the storage goes on" {
   expect shown(view.transposed().block(1, 1, 2, 1)) == "[[5], [6]]"
   expect view.block(0, 2, 1, 2) fails :outside_view
   expect view.transposed().block(2, 0, 2, 1) fails :outside_view
+}
+
+type Extent = Int where 0 <= it <= 70
+type Stride = Int where -3 <= it <= 3
+
+test "the range is that of the view's own entries" (
+  rows: Extent,
+  columns: Extent,
+  gap: Stride,
+  step: Stride,
+  seed: u8,
+) {
+  var rng = random.new(seed)
+  storage = List.filled_by(6000, _ => i16.wrap(rng.next()))
+  layout = Layout { rows, columns, row_stride: columns + gap, column_stride: step, offset: 500 }
+  view = View.strided(storage, layout)
+
+  entries = List.filled_by(rows * columns, i => Int(view.at(i / columns, i % columns)))
+  expected = Range { low: entries.min() else 0, high: entries.max() else 0 }
+  expect view.range() == expected
+  expect view.transposed().range() == expected
+}
+
+test "the range has a lone extreme entry, wherever it is" {
+  var storage = [i8(1); 210]
+  storage[each(0..210)] = -128
+  expect View.row_major(storage, 3, 70).range() == Range { low: -128, high: 1 }
 }

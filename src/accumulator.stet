@@ -1,0 +1,77 @@
+// Chooses how wide a sum has to be, from the ranges of the numbers that go into it.
+
+// Both ends are included.
+pub data Range { low: Int, high: Int } where low <= high
+
+pub table Accumulator | low: Int               | high: Int {
+  bits32              | -0x8000_0000           | 0x7fff_ffff
+  bits64              | -0x8000_0000_0000_0000 | 0x7fff_ffff_ffff_ffff
+}
+
+pub spec fn Range.has(self, n: Int) -> Bool { @low <= n <= @high }
+
+spec fn Accumulator.holds(self, sum: Int) -> Bool {
+  match self {
+    :bits32 => i32.min_value() <= sum <= i32.max_value()
+    :bits64 => Int.min_value() <= sum <= Int.max_value()
+  }
+}
+
+// Whether it holds the product of any two matrices that are filled with an end of their ranges.
+spec fn Accumulator.holds_extremes(self, left: Range, right: Range, depth: Int) -> Bool {
+  @holds(depth * (left.low * right.low))
+    and @holds(depth * (left.low * right.high))
+    and @holds(depth * (left.high * right.low))
+    and @holds(depth * (left.high * right.high))
+}
+
+// Returns the narrowest accumulator for sums of `depth` products, or none if there isn't one.
+pub fn choose(left: Range, right: Range, depth: Size) -> Accumulator? {
+  claim (result is not none) == Accumulator.bits64.holds_extremes(left, right, depth)
+  claim (result == :bits32) == Accumulator.bits32.holds_extremes(left, right, depth)
+  claim never panics
+
+  if Accumulator.bits32.is_enough(left, right, depth) { return :bits32 }
+  if Accumulator.bits64.is_enough(left, right, depth) { return :bits64 }
+  none
+}
+
+fn Accumulator.is_enough(self, left: Range, right: Range, depth: Size) -> Bool {
+  @can_repeat(left.low, right.low, depth)
+    and @can_repeat(left.low, right.high, depth)
+    and @can_repeat(left.high, right.low, depth)
+    and @can_repeat(left.high, right.high, depth)
+}
+
+fn Accumulator.can_repeat(self, x: Int, y: Int, depth: Size) -> Bool {
+  claim result == @holds(depth * (x * y))
+
+  (i128(x) * y).checked_mul(depth) is some(sum) and @low <= sum <= @high
+}
+
+// No sum overflows the chosen accumulator, even partway through, and in whatever order it's added.
+pub proof fn no_sum_overflows(left: Range, right: Range, depth: Size, terms: [(Int, Int)]) {
+  require terms.size <= depth
+  require every term in terms { left.has(term.0) and right.has(term.1) }
+  claim if choose(left, right, depth) is some(chosen) {
+    chosen.holds(terms.sum(term => term.0 * term.1))
+  }
+
+  least = min(
+    0,
+    min(
+      min(left.low * right.low, left.low * right.high),
+      min(left.high * right.low, left.high * right.high),
+    ),
+  )
+  most = max(
+    0,
+    max(
+      max(left.low * right.low, left.low * right.high),
+      max(left.high * right.low, left.high * right.high),
+    ),
+  )
+  prove every term in terms { least <= term.0 * term.1 <= most }
+  prove terms.size * least <= terms.sum(term => term.0 * term.1) <= terms.size * most
+  prove depth * least <= terms.sum(term => term.0 * term.1) <= depth * most
+}
