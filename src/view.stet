@@ -56,6 +56,19 @@ pub fn View.block(self, top: Size, left: Size, rows: Size, columns: Size) -> Vie
   View.strided(@storage, Layout { ..@layout, rows, columns, offset })
 }
 
+// Copies the entries out, in row-major order.
+pub fn View.list(self) -> List<T> {
+  var entries = List<T>()
+  if @columns() == 0 { return entries }
+
+  entries.reserve(@rows() * @columns())
+  for row in 0..@rows() {
+    for column in 0..@columns() { entries.push(@at(row, column)) }
+  }
+
+  entries
+}
+
 // Returns the least and greatest entries, or zero for both if there are none.
 pub fn View.range(self) -> Range {
   if @rows() == 0 or @columns() == 0 { return Range { low: 0, high: 0 } }

@@ -1,0 +1,99 @@
+import panels { Entry, Layout, Matrix, View, multiply }
+import random
+import ./model { Arrangement, filled, plain_product, sample, store, store_ints }
+
+type Extent = Int where 0 <= it <= 40
+type Bits = Int where 0 <= it <= 57
+
+// Computes the product in each way that a caller can.
+fn expect_product<A: Entry, B: Entry>(left: View<A>, right: View<B>, expected: Matrix) {
+  expect multiply(left, right) == expected
+}
+
+fn expect_plain(left: Matrix, right: Matrix, arrangement: Arrangement = :by_rows) {
+  (a, b) = (store_ints(left, arrangement), store_ints(right, arrangement))
+  expect_product(a.view(), b.view(), plain_product(left, right))
+}
+
+test "a product worked by hand, which is then an operand" {
+  entries: [i8; 6] = [1, 2, 3, 4, 5, -6]
+  view = View.row_major(entries, 2, 3)
+  square = Matrix { rows: 2, columns: 2, entries: [14, -4, -4, 77] }
+  expect_product(view, view.transposed(), square)
+  expect multiply(square.view(), view).at(1, 2) == -474
+}
+
+test "any shapes, layouts and ranges give the plain result" (
+  rows: Extent,
+  depth: Extent,
+  columns: Extent,
+  layouts: (Arrangement, Arrangement),
+  bits: Bits,
+  seed: u32,
+) {
+  var rng = random.new(seed)
+  other_bits = rng.between(0, 57 - bits)
+  left = sample(edit rng, rows, depth, -(1 << bits), (1 << bits) - 1)
+  right = sample(edit rng, depth, columns, -(1 << other_bits), 1 << other_bits)
+  (a, b) = (store_ints(left, layouts.0), store_ints(right, layouts.1))
+  expect_product(a.view(), b.view(), plain_product(left, right))
+}
+
+// Multiplies a type's whole range by bytes, on either side.
+fn expect_whole_range<T: Entry>(
+  low: Int,
+  high: Int,
+  arrangement: Arrangement,
+  convert: fn(Int) -> T,
+) {
+  var rng = random.new(1)
+  typed = sample(edit rng, 19, 35, low, high)
+  bytes = sample(edit rng, 35, 19, -128, 127)
+  a = store(typed, arrangement, convert(99), convert)
+  b = store(bytes, arrangement, i8(99), entry => i8(entry))
+  expect_product(a.view(), b.view(), plain_product(typed, bytes))
+  expect_product(b.view(), a.view(), plain_product(bytes, typed))
+}
+
+test "each type of entry keeps its sign and its whole range" {
+  arrangement = each(Arrangement.all)
+  expect_whole_range(-128, 127, arrangement, entry => i8(entry))
+  expect_whole_range(0, 255, arrangement, entry => u8(entry))
+  expect_whole_range(-32_768, 32_767, arrangement, entry => i16(entry))
+  expect_whole_range(0, 65_535, arrangement, entry => u16(entry))
+  expect_whole_range(-(1 << 31), (1 << 31) - 1, arrangement, entry => i32(entry))
+  expect_whole_range(0, (1 << 32) - 1, arrangement, entry => u32(entry))
+}
+
+test "sums on both sides of the 32-bit limits are exact" {
+  left = filled(2, each(31, 32, 33), 1 << 13)
+  right = filled(left.columns, 17, each(1 << 13, -(1 << 13)))
+  expect_plain(left, right, each(:by_rows, :by_columns))
+}
+
+test "sums that reach the 64-bit limits are exact" {
+  expect_plain(filled(1, 1, each(Int.min_value(), Int.max_value())), filled(1, 17, 1))
+  expect_plain(filled(2, 32, 1 << 29), filled(32, 17, -(1 << 29)))
+  expect_plain(filled(17, 49, 73), filled(49, 2, Int.max_value() / (49 * 73)))
+}
+
+test "a thin product may be longer than one sweep" {
+  var rng = random.new(2)
+  expect_plain(sample(edit rng, 2, 3, -9, 9), sample(edit rng, 3, 2100, -9, 9))
+}
+
+test "a zero stride repeats a row" {
+  row = List.filled_by(20, i => i + 1)
+  repeated = View.strided(row, Layout { rows: 18, columns: 20, row_stride: 0, column_stride: 1 })
+  expect_product(repeated, repeated.transposed(), filled(18, 18, 2870))
+}
+
+test "an empty operand may have any strides, and costs nothing however long it is" {
+  nothing = List<i8>()
+  wild = Layout { rows: 3, columns: 0, row_stride: Int.max_value(), column_stride: 1, offset: -7 }
+  short = View.strided(nothing, wild)
+  long = View.strided(nothing, Layout { ..wild, rows: 1 << 56 })
+  expect_product(short, short.transposed(), filled(3, 3, 0))
+  expect_product(long.transposed(), long, filled(0, 0, 0))
+  expect_product(long, View.row_major(nothing, 0, 0), filled(1 << 56, 0, 0))
+}

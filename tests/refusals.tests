@@ -1,0 +1,29 @@
+import panels { Matrix, Refusal, multiply }
+import ./model { filled }
+
+fn expect_refused(left: Matrix, right: Matrix, reason: Refusal) {
+  expect refusal_of(() => multiply(left.view(), right.view())) == reason
+}
+
+fn refusal_of(attempt: fn() -> Matrix fails Refusal) -> Refusal? {
+  _ = attempt() catch reason { return reason }
+  none
+}
+
+test "shapes have to agree, even if they'd be padded to the same depth" {
+  expect_refused(filled(2, 3, 1), filled(each(0, 2, 4), 2, 1), :shapes_differ)
+}
+
+test "a sum that's one past 64 bits is refused" {
+  expect_refused(filled(2, 32, 1 << 29), filled(32, 2, 1 << 29), :could_overflow)
+  expect_refused(filled(1, 1, Int.min_value()), filled(1, 1, -1), :could_overflow)
+}
+
+test "ranges that could overflow are refused, though these entries would cancel" {
+  left = Matrix { rows: 1, columns: 2, entries: [1 << 62, -(1 << 62)] }
+  expect_refused(left, filled(2, 1, 1), :could_overflow)
+}
+
+test "a product that no list could hold is refused" {
+  expect_refused(filled(1 << 40, 0, 1), filled(0, 1 << 40, 1), :too_large)
+}
