@@ -1,0 +1,51 @@
+// Writes an entry in signed 16-bit digits, since those are what the vector kernel multiplies.
+// An entry that fits in an i16 is its own only digit.
+
+import ./accumulator { Range }
+
+pub const digit_bits = 16
+
+// The digit in place p counts 2^(16 p).
+pub type Place = Int where 0 <= it <= 3
+
+// A limit on some digits' absolute values.
+pub type Magnitude = Int where 0 <= it <= 32_768
+
+pub inline fn digit(entry: Int, place: Place) -> i16 {
+  // A digit of 2^15 or more is read as negative, so it carries one into the next place.
+  carries = 0x8000_8000_8000 >> (digit_bits * (3 - place))
+  i16.wrap((entry +% carries) >> (digit_bits * place))
+}
+
+// Returns a limit on the digits in this place. It's zero if the range never needs the place.
+pub fn magnitude(range: Range, place: Place) -> Magnitude {
+  // Past the range of an i16, the digit wraps, and so could be any.
+  Int(min(max(rest(range.low, place).abs(), rest(range.high, place).abs()), 32_768))
+}
+
+// Returns what's left of an entry once the digits below this place are taken off.
+fn rest(entry: Int, place: Place) -> i128 {
+  match place {
+    0 => entry
+    1 => (i128(entry) + 0x8000) >> 16
+    2 => (i128(entry) + 0x8000_8000) >> 32
+    3 => (i128(entry) + 0x8000_8000_8000) >> 48
+  }
+}
+
+pub proof fn digits_keep_to_their_magnitude(range: Range, entry: Int, place: Place) {
+  require range.has(entry)
+  claim -magnitude(range, place) <= digit(entry, place) <= magnitude(range, place)
+}
+
+// They do so modulo 2^64, which is enough for a sum that's known to fit in 64 bits.
+pub proof fn digits_add_up(entry: Int) {
+  require Int.min_value() <= entry <= Int.max_value()
+
+  spec total = digit(entry, 0)
+    + digit(entry, 1) * (1 << 16)
+    + digit(entry, 2) * (1 << 32)
+    + digit(entry, 3) * (1 << 48)
+
+  claim total == entry or total == entry - (1 << 64)
+}

@@ -1,0 +1,35 @@
+import random
+import /tests/model { Arrangement, sample, store, store_ints }
+
+test "a step has a pair of digits for each row, and zeros past the edges" {
+  entries: [i8; 6] = [1, 2, 3, -1, 5, -2]
+  view = View.row_major(entries, 2, 3)
+  var steps = List.filled(2, [i32(0); 16])
+  (steps[0][0], steps[0][1]) = (0x0002_0001, 0x0005_ffff)
+  (steps[1][0], steps[1][1]) = (0x0000_0003, 0x0000_fffe)
+  expect pack_rows(view, view.range()).planes == [Plane { magnitude: 5, steps }]
+}
+
+test "a range has only the planes that it needs" {
+  expect magnitudes(Range { low: 0, high: 0 }).is_empty()
+  expect magnitudes(Range { low: -32_768, high: 32_767 }) == [32_768]
+  expect magnitudes(Range { low: 0, high: 32_768 }) == [32_768, 1]
+  expect magnitudes(Range { low: -32_769, high: 0 }) == [32_768, 1]
+  expect magnitudes(Range { low: 0, high: Int.max_value() }).size == 4
+}
+
+// A scattered layout is packed an entry at a time, so this also tries the vector code against that.
+test "every layout packs to the same panels" {
+  var rng = random.new(1)
+  (rows, depth) = each((1, 1), (15, 17), (16, 16), (17, 15), (33, 49), (150, 34))
+  bytes = sample(edit rng, rows, depth, -128, 127)
+  wide = sample(edit rng, rows, depth, -(1 << 61), 1 << 61)
+  for arrangement in Arrangement.all {
+    narrow = store(bytes, arrangement, i8(99), entry => i8(entry))
+    expect packed(narrow.view()) == packed(store_ints(bytes, :scattered).view())
+    expect packed(store_ints(wide, arrangement).view())
+      == packed(store_ints(wide, :scattered).view())
+  }
+}
+
+fn packed<T: Entry>(view: View<T>) -> Panels { pack_rows(view, view.range()) }
