@@ -5,9 +5,11 @@ pub module
 import ./src/accumulator
 import ./src/direct
 import ./src/entry
+import ./src/kernel
 import ./src/layout
 import ./src/matrix
-import ./src/request { Summary, admit }
+import ./src/pack { Panels, pack_rows }
+import ./src/request { admit }
 import ./src/view
 
 // The types that a matrix can hold: i8, u8, i16, u16, i32, u32 and Int.
@@ -16,6 +18,7 @@ pub trait Entry = entry.Entry
 pub type View<T: Entry> = view.View<T>
 pub type Layout = layout.Layout
 pub type Range = accumulator.Range
+pub type Summary = request.Summary
 pub type Matrix = matrix.Matrix
 pub type BadView = view.BadView
 pub type Refusal = request.Refusal
@@ -32,6 +35,47 @@ pub fn multiply<A: Entry, B: Entry>(left: View<A>, right: View<B>) -> Matrix fai
   }
 
   matrix.transpose(direct.multiply_rows(right.transposed(), left, chosen))
+}
+
+// A matrix that's ready to be the left operand of many products. It owns a copy of its entries.
+pub type PackedLeft { panels: Panels }
+
+// The same, for the right operand. Its panels are those of its transpose.
+pub type PackedRight { panels: Panels }
+
+pub fn pack_left<T: Entry>(left: View<T>) -> PackedLeft {
+  PackedLeft { panels: pack_rows(left, left.range()) }
+}
+
+pub fn pack_right<T: Entry>(right: View<T>) -> PackedRight {
+  PackedRight { panels: pack_rows(right.transposed(), right.range()) }
+}
+
+// This and the next two give the answer or the refusal that `multiply` would.
+pub fn multiply_packed_left<T: Entry>(left: PackedLeft, right: View<T>) -> Matrix fails Refusal {
+  other = summary_of(right)
+  _ = admit(left.summary(), other)
+  kernel.multiply_rows(left.panels, pack_rows(right.transposed(), other.range))
+}
+
+pub fn multiply_packed_right<T: Entry>(left: View<T>, right: PackedRight) -> Matrix fails Refusal {
+  other = summary_of(left)
+  _ = admit(other, right.summary())
+  kernel.multiply_rows(pack_rows(left, other.range), right.panels)
+}
+
+pub fn multiply_packed(left: PackedLeft, right: PackedRight) -> Matrix fails Refusal {
+  _ = admit(left.summary(), right.summary())
+  kernel.multiply_rows(left.panels, right.panels)
+}
+
+// Returns the shape and the range of the matrix that was packed.
+pub fn PackedLeft.summary(self) -> Summary {
+  Summary { rows: @panels.rows, columns: @panels.depth, range: @panels.range }
+}
+
+pub fn PackedRight.summary(self) -> Summary {
+  Summary { rows: @panels.depth, columns: @panels.rows, range: @panels.range }
 }
 
 fn summary_of<T: Entry>(operand: View<T>) -> Summary {

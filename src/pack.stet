@@ -29,6 +29,8 @@ pub data Plane { magnitude: Magnitude, steps: List<Step> }
 // `planes` starts at the lowest place, and has only as many as the range needs.
 pub data Panels { rows: Size, depth: Size, range: Range, planes: List<Plane> }
 
+pub fn Panels.magnitudes(self) -> List<Magnitude> { @planes.map(plane => plane.magnitude) }
+
 pub fn panel_count(rows: Size) -> Size { rows.ceil_div(panel_width) }
 pub fn step_count(depth: Size) -> Size { depth.ceil_div(2) }
 

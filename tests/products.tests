@@ -8,6 +8,11 @@ type Bits = Int where 0 <= it <= 57
 // Computes the product in each way that a caller can.
 fn expect_product<A: Entry, B: Entry>(left: View<A>, right: View<B>, expected: Matrix) {
   expect multiply(left, right) == expected
+
+  (packed_left, packed_right) = (panels.pack_left(left), panels.pack_right(right))
+  expect panels.multiply_packed_left(packed_left, right) == expected
+  expect panels.multiply_packed_right(left, packed_right) == expected
+  expect panels.multiply_packed(packed_left, packed_right) == expected
 }
 
 fn expect_plain(left: Matrix, right: Matrix, arrangement: Arrangement = :by_rows) {
@@ -96,4 +101,47 @@ test "an empty operand may have any strides, and costs nothing however long it i
   expect_product(short, short.transposed(), filled(3, 3, 0))
   expect_product(long.transposed(), long, filled(0, 0, 0))
   expect_product(long, View.row_major(nothing, 0, 0), filled(1 << 56, 0, 0))
+}
+
+test "lanes are emptied before they fill, when every product is the largest" {
+  (x, y) = each(
+    (-32_768, -32_768),
+    (-32_768, 32_767),
+    (32_767, 32_767),
+    (4096, 4096),
+    (-32_768, 255),
+    (3, 5),
+  )
+  expect_plain(filled(each(1, 5), 1031, x), filled(1031, 5, y))
+}
+
+test "entries on either side of each digit's limit are exact" {
+  edge = 1 << each(15, 16, 31, 32, 47, 48)
+  entries: List<Int> = [edge - 1, edge, edge + 1, -edge - 1, -edge, 1 - edge, edge - 0x8000]
+  most = Int.max_value() / (edge + 1)
+  expect_plain(
+    Matrix { rows: 7, columns: 1, entries },
+    Matrix { rows: 1, columns: 3, entries: [most, -most, 1] },
+  )
+}
+
+test "a product may span several bands of panels, with a ragged edge on every side" {
+  var rng = random.new(3)
+  expect_plain(sample(edit rng, 131, 19, -9, 9), sample(edit rng, 19, 133, -9, 9))
+}
+
+test "a packed operand outlives its storage, and serves partners of any range" {
+  var rng = random.new(4)
+  kept = sample(edit rng, 18, 18, -3000, 3000)
+  var stored = store_ints(kept, each(Arrangement.all))
+  (as_left, as_right) = (panels.pack_left(stored.view()), panels.pack_right(stored.view()))
+  stored.storage.fill(7)
+  expect stored.view().at(0, 0) == 7
+
+  for bits in [0, 40, 7, 15, 20, 0] {
+    other = sample(edit rng, 18, 18, -(1 << bits), 1 << bits)
+    expect panels.multiply_packed_left(as_left, other.view()) == plain_product(kept, other)
+    expect panels.multiply_packed_right(other.view(), as_right) == plain_product(other, kept)
+    expect panels.multiply_packed_left(as_left, filled(18, 1, 1 << 60).view()) fails :could_overflow
+  }
 }

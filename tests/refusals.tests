@@ -2,7 +2,12 @@ import panels { Matrix, Refusal, multiply }
 import ./model { filled }
 
 fn expect_refused(left: Matrix, right: Matrix, reason: Refusal) {
-  expect refusal_of(() => multiply(left.view(), right.view())) == reason
+  (a, b) = (left.view(), right.view())
+  (packed_a, packed_b) = (panels.pack_left(a), panels.pack_right(b))
+  expect refusal_of(() => multiply(a, b)) == reason
+  expect refusal_of(() => panels.multiply_packed_left(packed_a, b)) == reason
+  expect refusal_of(() => panels.multiply_packed_right(a, packed_b)) == reason
+  expect refusal_of(() => panels.multiply_packed(packed_a, packed_b)) == reason
 }
 
 fn refusal_of(attempt: fn() -> Matrix fails Refusal) -> Refusal? {
