@@ -20,21 +20,21 @@ pub type Layout = layout.Layout
 pub type Range = accumulator.Range
 pub type Summary = request.Summary
 pub type Matrix = matrix.Matrix
+pub type Route = direct | packed
 pub type BadView = view.BadView
 pub type Refusal = request.Refusal
 
-// Returns the exact product, or refuses if the operands' ranges could overflow 64 bits.
-pub fn multiply<A: Entry, B: Entry>(left: View<A>, right: View<B>) -> Matrix fails Refusal {
-  chosen = admit(summary_of(left), summary_of(right))
-  if left.rows() == 0 or left.columns() == 0 or right.columns() == 0 {
-    return matrix.zeros(left.rows(), right.columns())
+// Returns the exact product, or refuses if the operands' ranges could overflow 64 bits. The route
+// changes only how long that takes.
+pub fn multiply<A: Entry, B: Entry>(left: View<A>, right: View<B>, route: Route = :direct) -> Matrix
+    fails Refusal {
+  (a, b) = (summary_of(left), summary_of(right))
+  chosen = admit(a, b)
+  match route {
+    :direct => direct.multiply_rows(left, right.transposed(), chosen)
+    :packed =>
+      kernel.multiply_rows(pack_rows(left, a.range), pack_rows(right.transposed(), b.range))
   }
-
-  if left.rows() <= right.columns() {
-    return direct.multiply_rows(left, right.transposed(), chosen)
-  }
-
-  matrix.transpose(direct.multiply_rows(right.transposed(), left, chosen))
 }
 
 // A matrix that's ready to be the left operand of many products. It owns a copy of its entries.

@@ -39,14 +39,27 @@ Int is Sum {
   fn total(self) -> Int { self }
 }
 
-// The result's entry (i, j) is the dot product of thin's row i and wide's row j.
+// The result's entry (i, j) is the dot product of left's row i and right's row j.
 pub fn multiply_rows<A: Entry, B: Entry>(
+  left: View<A>,
+  right: View<B>,
+  accumulator: Accumulator,
+) -> Matrix {
+  require left.columns() == right.columns()
+
+  if left.rows() == 0 or right.rows() == 0 or left.columns() == 0 {
+    return matrix.zeros(left.rows(), right.rows())
+  }
+
+  if left.rows() <= right.rows() { return thin_by_wide(left, right, accumulator) }
+  matrix.transpose(thin_by_wide(right, left, accumulator))
+}
+
+fn thin_by_wide<A: Entry, B: Entry>(
   thin: View<A>,
   wide: View<B>,
   accumulator: Accumulator,
 ) -> Matrix {
-  require thin.columns() == wide.columns()
-
   var out = List.filled(thin.rows() * wide.rows(), 0)
   match (method_for(wide.layout), accumulator) {
     (:dots, :bits32) => by_dots<i32, A, B>(thin, wide, edit out)

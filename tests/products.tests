@@ -8,6 +8,7 @@ type Bits = Int where 0 <= it <= 57
 // Computes the product in each way that a caller can.
 fn expect_product<A: Entry, B: Entry>(left: View<A>, right: View<B>, expected: Matrix) {
   expect multiply(left, right) == expected
+  for route in panels.Route.all { expect multiply(left, right, route) == expected }
 
   (packed_left, packed_right) = (panels.pack_left(left), panels.pack_right(right))
   expect panels.multiply_packed_left(packed_left, right) == expected

@@ -5,6 +5,7 @@ fn expect_refused(left: Matrix, right: Matrix, reason: Refusal) {
   (a, b) = (left.view(), right.view())
   (packed_a, packed_b) = (panels.pack_left(a), panels.pack_right(b))
   expect refusal_of(() => multiply(a, b)) == reason
+  for route in panels.Route.all { expect refusal_of(() => multiply(a, b, route)) == reason }
   expect refusal_of(() => panels.multiply_packed_left(packed_a, b)) == reason
   expect refusal_of(() => panels.multiply_packed_right(a, packed_b)) == reason
   expect refusal_of(() => panels.multiply_packed(packed_a, packed_b)) == reason
