@@ -14,14 +14,15 @@ import ./view { View }
 
 pub const panel_width = 16
 
-// Vector code packs a block at a time, which is this many steps of one panel.
-const block_steps = 8
-const block_columns = 2 * block_steps
+// A matrix is packed a square block at a time.
+const block_size = panel_width
+const block_steps = block_size / 2
 
 // This many panels are packed together, so that all of a cache line is used while it's loaded.
 const band_panels = 8
 
 pub type Step = [i32; panel_width]
+type Block = [[i16; block_size]; block_size]
 
 // The panels of the digits in one place, one panel after another.
 pub data Plane { magnitude: Magnitude, steps: List<Step> }
@@ -74,50 +75,71 @@ fn pack_plane<T: Entry, place>(view: View<T>) -> List<Step> {
   steps
 }
 
-// Fills a band of zeroed panels, whose first row is `top`.
+// Fills a band of panels, whose first row is `top`. It follows the order of the view's storage.
 simd fn pack_band<T: Entry, place>(view: View<T>, top: Size, edit band: [Step]) {
   length = step_count(view.columns())
-  rows = min(view.rows() - top, band_panels * panel_width)
-  whole_panels = rows / panel_width
-  has_unit_stride = view.layout.column_stride == 1 or view.layout.row_stride == 1
-  blocks = if has_unit_stride { view.columns() / block_columns } else { 0 }
+  panels = band.size / length
+  var block: Block = [[0; block_size]; block_size]
 
-  if view.layout.column_stride == 1 {
-    for panel in 0..whole_panels {
-      for block in 0..blocks {
-        edit to = band[panel * length + block * block_steps..][..block_steps]
-        transpose_block<T, place>(view, top + panel * panel_width, block * block_columns, edit to)
+  if view.layout.reads_best_by_rows() {
+    for panel in 0..panels {
+      for step in 0..length by block_steps {
+        load_block<T, place>(view, top + panel * panel_width, 2 * step, edit block)
+        transpose(block, edit band[panel * length + step..][..min(block_steps, length - step)])
       }
     }
   } else {
-    for block in 0..blocks {
-      for panel in 0..whole_panels {
-        edit to = band[panel * length + block * block_steps..][..block_steps]
-        interleave_block<T, place>(view, top + panel * panel_width, block * block_columns, edit to)
+    columns = view.transposed()
+    for step in 0..length by block_steps {
+      for panel in 0..panels {
+        load_block<T, place>(columns, 2 * step, top + panel * panel_width, edit block)
+        interleave(block, edit band[panel * length + step..][..min(block_steps, length - step)])
+      }
+    }
+  }
+}
+
+// Loads the digits of the block that starts at (top, left), with zeros past the view's edges.
+inline fn load_block<T: Entry, place>(view: View<T>, top: Size, left: Size, edit block: Block) {
+  height = min(view.rows() - top, block_size)
+  width = min(view.columns() - left, block_size)
+  stride = view.layout.column_stride
+  var mask = [i16(0); block_size]
+  for k in 0..block_size {
+    mask[k] = if i16(k) < i16(width) { -1 } else { 0 }
+  }
+
+  for row in 0..height {
+    start = view.layout.index(top + row, left)
+    if stride == 1 and start + block_size <= view.storage.size {
+      // A ragged row is still loaded as one vector, and what lies past its end is masked off.
+      entries = view.storage[start..][..block_size]
+      for k in 0..block_size { block[row][k] = digit(entries[k].int(), place) & mask[k] }
+    } else {
+      block[row] = [0; block_size]
+      for k in 0..width {
+        block[row][k] = digit(view.storage[start + k * stride].int(), place)
       }
     }
   }
 
-  for row in 0..rows {
-    done = if row < whole_panels * panel_width { blocks * block_steps } else { 0 }
-    gather_lane<T, place>(view, top + row, done, edit band[row / panel_width * length..][..length])
-  }
+  for row in height..block_size { block[row] = [0; block_size] }
 }
 
-// Packs a block whose rows are contiguous. Eight rows of eight pairs are transposed at a time.
-inline fn transpose_block<T: Entry, place>(view: View<T>, top: Int, left: Int, edit to: [Step]) {
-  require to.size == block_steps
-
+// Writes the steps of a block whose rows are a panel's rows, turning 8 by 8 pairs at a time.
+inline fn transpose(block: Block, edit steps: [Step]) {
   for half in 0..2 {
     var square = [[i32(0); 8]; 8]
     for row in 0..8 {
-      loaded = load_digits<T, place>(view, top + 8 * half + row, left)
+      loaded = block[8 * half + row]
       for k in 0..8 { square[row][k] = pair(loaded[2 * k], loaded[2 * k + 1]) }
     }
 
     turned = riffle(riffle(riffle(square)))
-    for step in 0..8 {
-      for k in 0..8 { to[step][8 * half + k] = turned[step][k] }
+    for step in 0..block_steps {
+      if step < steps.size {
+        for k in 0..8 { steps[step][8 * half + k] = turned[step][k] }
+      }
     }
   }
 }
@@ -136,40 +158,15 @@ inline fn riffle(square: [[i32; 8]; 8]) -> [[i32; 8]; 8] {
   shuffled
 }
 
-// Packs a block whose columns are contiguous, by zipping each two of them together.
-inline fn interleave_block<T: Entry, place>(view: View<T>, top: Int, left: Int, edit to: [Step]) {
-  for step in 0..to.size {
-    even = load_digits<T, place>(view, top, left + 2 * step)
-    odd = load_digits<T, place>(view, top, left + 2 * step + 1)
-    for k in 0..panel_width { to[step][k] = pair(even[k], odd[k]) }
-  }
-}
+// Writes the steps of a block whose rows are a panel's columns, by zipping each two together.
+inline fn interleave(block: Block, edit steps: [Step]) {
+  require steps.size <= block_steps
 
-// Packs what the blocks left of one row: a ragged edge, or all of it if neither stride is 1.
-inline fn gather_lane<T: Entry, place>(
-  view: View<T>,
-  row: Size,
-  first_step: Size,
-  edit panel: [Step],
-) {
-  for step in first_step..panel.size {
-    even = digit(view.at(row, 2 * step).int(), place)
-    odd = if 2 * step + 1 < view.columns() {
-      digit(view.at(row, 2 * step + 1).int(), place)
-    } else {
-      0
+  for step in 0..steps.size {
+    for k in 0..panel_width {
+      steps[step][k] = pair(block[2 * step][k], block[2 * step + 1][k])
     }
-
-    panel[step][row % panel_width] = pair(even, odd)
   }
-}
-
-// Returns the digits of the 16 entries that are next to each other in storage, from this one on.
-inline fn load_digits<T: Entry, place>(view: View<T>, row: Int, column: Int) -> [i16; 16] {
-  entries = view.storage[view.layout.index(row, column)..][..16]
-  var loaded = [i16(0); 16]
-  for k in 0..16 { loaded[k] = digit(entries[k].int(), place) }
-  loaded
 }
 
 pub inline fn pair(even: i16, odd: i16) -> i32 { i32(u16.wrap(even)) | (i32(odd) <<% 16) }

@@ -18,12 +18,16 @@ test "a range has only the planes that it needs" {
   expect magnitudes(Range { low: 0, high: Int.max_value() }).size == 4
 }
 
-// A scattered layout is packed an entry at a time, so this also tries the vector code against that.
+// The panels include their padding, so this also shows that no neighbor of a ragged row gets in.
 test "every layout packs to the same panels" {
   var rng = random.new(1)
   (rows, depth) = each((1, 1), (15, 17), (16, 16), (17, 15), (33, 49), (150, 34))
   bytes = sample(edit rng, rows, depth, -128, 127)
   wide = sample(edit rng, rows, depth, -(1 << 61), 1 << 61)
+
+  // A matrix's own storage ends with its last entry, so the last rows can't be loaded as vectors.
+  expect packed(wide.view()) == packed(store_ints(wide, :scattered).view())
+
   for arrangement in Arrangement.all {
     narrow = store(bytes, arrangement, i8(99), entry => i8(entry))
     expect packed(narrow.view()) == packed(store_ints(bytes, :scattered).view())
