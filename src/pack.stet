@@ -169,4 +169,4 @@ inline fn interleave(block: Block, edit steps: [Step]) {
   }
 }
 
-pub inline fn pair(even: i16, odd: i16) -> i32 { i32(u16.wrap(even)) | (i32(odd) <<% 16) }
+inline fn pair(even: i16, odd: i16) -> i32 { i32(u16.wrap(even)) | (i32(odd) <<% 16) }

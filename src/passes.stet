@@ -2,8 +2,8 @@
 
 import ./digits { Magnitude, digit_bits }
 
-// A run of this many steps is 32 KB of one panel, so the runs in use stay in the cache.
-pub const max_run = 512
+// A run of this many steps is 64 KB of one panel, so the runs in use stay in the cache.
+const max_run = 1024
 
 // With runs shorter than this, emptying the lanes costs more than a second pass would.
 const min_run = 24

@@ -113,7 +113,7 @@ test "lanes are emptied before they fill, when every product is the largest" {
     (-32_768, 255),
     (3, 5),
   )
-  expect_plain(filled(each(1, 5), 1031, x), filled(1031, 5, y))
+  expect_plain(filled(each(1, 5), 2055, x), filled(2055, 5, y))
 }
 
 test "entries on either side of each digit's limit are exact" {
