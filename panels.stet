@@ -3,6 +3,7 @@
 pub module
 
 import ./src/accumulator
+import ./src/cost
 import ./src/direct
 import ./src/entry
 import ./src/kernel
@@ -20,21 +21,29 @@ pub type Layout = layout.Layout
 pub type Range = accumulator.Range
 pub type Summary = request.Summary
 pub type Matrix = matrix.Matrix
-pub type Route = direct | packed
+pub type Accumulator = accumulator.Accumulator
+pub type Route = cost.Route
+pub type Plan = cost.Plan
 pub type BadView = view.BadView
 pub type Refusal = request.Refusal
 
-// Returns the exact product, or refuses if the operands' ranges could overflow 64 bits. The route
-// changes only how long that takes.
-pub fn multiply<A: Entry, B: Entry>(left: View<A>, right: View<B>, route: Route = :direct) -> Matrix
+// Returns the exact product, or refuses if the operands' ranges could overflow 64 bits. A cost
+// estimate picks the route unless you name one, which changes only how long the call takes.
+pub fn multiply<A: Entry, B: Entry>(left: View<A>, right: View<B>, route: Route? = none) -> Matrix
     fails Refusal {
   (a, b) = (summary_of(left), summary_of(right))
   chosen = admit(a, b)
-  match route {
+  match route else cost.route(a, b, chosen, direct_method(left.layout, right.layout)) {
     :direct => direct.multiply_rows(left, right.transposed(), chosen)
     :packed =>
       kernel.multiply_rows(pack_rows(left, a.range), pack_rows(right.transposed(), b.range))
   }
+}
+
+// Says what `multiply` would do, and whether to keep an operand packed. It reads each entry once.
+pub fn plan<A: Entry, B: Entry>(left: View<A>, right: View<B>) -> Plan fails Refusal {
+  (a, b) = (summary_of(left), summary_of(right))
+  cost.plan(a, b, admit(a, b), direct_method(left.layout, right.layout))
 }
 
 // A matrix that's ready to be the left operand of many products. It owns a copy of its entries.
@@ -80,4 +89,8 @@ pub fn PackedRight.summary(self) -> Summary {
 
 fn summary_of<T: Entry>(operand: View<T>) -> Summary {
   Summary { rows: operand.rows(), columns: operand.columns(), range: operand.range() }
+}
+
+fn direct_method(left: Layout, right: Layout) -> direct.Method {
+  direct.method_for(left, right.transposed())
 }

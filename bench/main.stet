@@ -43,7 +43,7 @@ fn main() {
 }
 
 fn time_shapes<T: Entry>(title: Str, bits: Int, convert: fn(Int) -> T) {
-  print_row(title, ["plain us", "direct us", "packed us", "kept us"])
+  print_row(title, ["plain us", "direct us", "packed us", "chosen us", "kept us", "route"])
   var rng = random.new(1)
   for (rows, depth, columns) in shapes {
     xs = List.filled_by(rows * depth, _ => convert(rng.between(-(1 << bits), (1 << bits) - 1)))
@@ -65,6 +65,7 @@ fn time_product<T: Entry>(left: View<T>, right: View<T>) {
 
   direct = best_time(expected, () => panels.multiply(left, right, :direct).entries)
   packed = best_time(expected, () => panels.multiply(left, right, :packed).entries)
+  chosen = best_time(expected, () => panels.multiply(left, right).entries)
 
   // The larger operand is the one that's kept.
   kept = if rows >= columns {
@@ -75,7 +76,8 @@ fn time_product<T: Entry>(left: View<T>, right: View<T>) {
     best_time(expected, () => panels.multiply_packed_right(left, operand).entries)
   }
 
-  print_row("{rows} x {depth} x {columns}", [plain, direct, packed, kept])
+  route = "{panels.plan(left, right).route().name}"
+  print_row("{rows} x {depth} x {columns}", [plain, direct, packed, chosen, kept, route])
 }
 
 fn plain_product<T: Entry>(left: View<T>, right: View<T>) -> List<Int> {

@@ -16,7 +16,9 @@ const sweep_width = 2048
 // How the wider operand is read: along its rows, down its columns, or an entry at a time.
 pub type Method = dots | sweeps | scalar
 
-pub fn method_for(wide: Layout) -> Method {
+// Takes the layouts that `multiply_rows` would be given.
+pub fn method_for(left: Layout, right: Layout) -> Method {
+  wide = if left.rows <= right.rows { right } else { left }
   if wide.column_stride == 1 and wide.columns >= min_vector_run { return :dots }
   if wide.row_stride == 1 and wide.rows >= min_vector_run { return :sweeps }
   :scalar
@@ -61,7 +63,7 @@ fn thin_by_wide<A: Entry, B: Entry>(
   accumulator: Accumulator,
 ) -> Matrix {
   var out = List.filled(thin.rows() * wide.rows(), 0)
-  match (method_for(wide.layout), accumulator) {
+  match (method_for(thin.layout, wide.layout), accumulator) {
     (:dots, :bits32) => by_dots<i32, A, B>(thin, wide, edit out)
     (:dots, :bits64) => by_dots<Int, A, B>(thin, wide, edit out)
     (:sweeps, :bits32) => by_sweeps<i32, A, B>(thin, wide, edit out)

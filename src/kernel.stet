@@ -5,7 +5,7 @@ import ./pack { Panels, Step, panel_count, panel_width, step_count }
 import ./passes { Part, Pass, Shift, passes_for }
 
 // A left panel with no more rows than this gets a shorter tile, which skips most of its padding.
-const short_tile = 4
+pub const short_tile = 4
 
 // This many left panels meet each run of a right panel while it's cached. A band is also the work
 // that one core takes at a time.

@@ -4,6 +4,7 @@ import ./model { filled }
 fn expect_refused(left: Matrix, right: Matrix, reason: Refusal) {
   (a, b) = (left.view(), right.view())
   (packed_a, packed_b) = (panels.pack_left(a), panels.pack_right(b))
+  expect refusal_of(() => panels.plan(a, b)) == reason
   expect refusal_of(() => multiply(a, b)) == reason
   for route in panels.Route.all { expect refusal_of(() => multiply(a, b, route)) == reason }
   expect refusal_of(() => panels.multiply_packed_left(packed_a, b)) == reason
@@ -11,7 +12,7 @@ fn expect_refused(left: Matrix, right: Matrix, reason: Refusal) {
   expect refusal_of(() => panels.multiply_packed(packed_a, packed_b)) == reason
 }
 
-fn refusal_of(attempt: fn() -> Matrix fails Refusal) -> Refusal? {
+fn refusal_of<T>(attempt: fn() -> T fails Refusal) -> Refusal? {
   _ = attempt() catch reason { return reason }
   none
 }

@@ -1,0 +1,40 @@
+import panels { Plan, View }
+import ./model { filled }
+
+fn plan_for(rows: Size, depth: Size, columns: Size, entry: Int = 100) -> Plan {
+  panels.plan(filled(rows, depth, entry).view(), filled(depth, columns, entry).view())
+}
+
+test "tiny and thin products go down the direct path" {
+  (rows, depth, columns) =
+    each((0, 0, 0), (1, 1, 1), (4, 4, 4), (1, 200, 200), (200, 200, 1), (1, 5000, 1), (200, 1, 200))
+  expect plan_for(rows, depth, columns).route() == :direct
+}
+
+test "products that use each entry many times are packed" {
+  (rows, depth, columns) = each((48, 48, 48), (200, 200, 200), (16, 200, 200), (200, 200, 16))
+  expect plan_for(rows, depth, columns, each(100, 30_000, 1 << 22)).route() == :packed
+}
+
+test "keeping a matrix for products with vectors pays only if there are several" {
+  (on_left, on_right) = (plan_for(200, 200, 2), plan_for(2, 200, 200))
+  expect not on_left.pays_to_keep_left(each(0, 1)) and not on_right.pays_to_keep_right(1)
+  expect on_left.pays_to_keep_left(100) and on_right.pays_to_keep_right(100)
+
+  // Keeping the vectors would leave the matrix to be packed each time.
+  expect not on_left.pays_to_keep_right(100) and not on_right.pays_to_keep_left(100)
+}
+
+test "keeping pays from the second large product on, and never for tiny ones" {
+  expect not plan_for(64, 64, 64).pays_to_keep_left(1)
+  expect plan_for(64, 64, 64).pays_to_keep_left(2)
+  expect not plan_for(2, 2, 2).pays_to_keep_left(1 << 56)
+}
+
+test "the accumulator follows the entries, and not their type" {
+  expect plan_for(2, 2, 2, 32_767).accumulator == :bits32
+
+  lowest = [i16.min_value(); 4]
+  view = View.row_major(lowest, 2, 2)
+  expect panels.plan(view, view).accumulator == :bits64
+}
