@@ -73,7 +73,11 @@ pub fn View.list(self) -> List<T> {
 pub fn View.range(self) -> Range {
   if @rows() == 0 or @columns() == 0 { return Range { low: 0, high: 0 } }
 
-  range_by_rows(if @layout.reads_best_by_rows() { self } else { @transposed() })
+  // A zero stride only repeats entries, and can make a view far larger than its storage.
+  rows: Size = if @layout.row_stride == 0 { 1 } else { @rows() }
+  columns: Size = if @layout.column_stride == 0 { 1 } else { @columns() }
+  distinct = View { storage: @storage, layout: Layout { ..@layout, rows, columns } }
+  range_by_rows(if distinct.layout.reads_best_by_rows() { distinct } else { distinct.transposed() })
 }
 
 simd fn range_by_rows<T: Entry>(view: View<T>) -> Range {

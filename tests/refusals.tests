@@ -1,4 +1,4 @@
-import panels { Matrix, Refusal, multiply }
+import panels { Layout, Matrix, Refusal, View, multiply }
 import ./model { filled }
 
 fn expect_refused(left: Matrix, right: Matrix, reason: Refusal) {
@@ -33,4 +33,11 @@ test "ranges that could overflow are refused, though these entries would cancel"
 
 test "a product that no list could hold is refused" {
   expect_refused(filled(1 << 40, 0, 1), filled(0, 1 << 40, 1), :too_large)
+}
+
+test "a huge view of one repeated entry is refused without being read through" {
+  entry = [i8(1)]
+  view =
+    View.strided(entry, Layout { rows: 1 << 40, columns: 1 << 40, row_stride: 0, column_stride: 0 })
+  expect multiply(view, view) fails :too_large
 }
