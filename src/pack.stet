@@ -8,7 +8,7 @@
 // Rows and columns past the matrix's edges are zeros.
 
 import ./accumulator { Range }
-import ./digits { Magnitude, digit }
+import ./digits { Magnitude, Place, digit }
 import ./entry { Entry }
 import ./view { View }
 
@@ -22,7 +22,8 @@ const block_steps = block_size / 2
 const band_panels = 8
 
 pub type Step = [i32; panel_width]
-type Block = [[i16; block_size]; block_size]
+type Digits = [i16; block_size]
+type Block = [Digits; block_size]
 
 // The panels of the digits in one place, one panel after another.
 pub data Plane { magnitude: Magnitude, steps: List<Step> }
@@ -51,32 +52,24 @@ pub fn magnitudes(range: Range) -> List<Magnitude> {
 pub fn pack_rows<T: Entry>(view: View<T>, range: Range) -> Panels {
   var planes = List<Plane>()
   for place, magnitude in magnitudes(range) {
-    steps = match place {
-      0 => pack_plane<T, 0>(view)
-      1 => pack_plane<T, 1>(view)
-      2 => pack_plane<T, 2>(view)
-      else => pack_plane<T, 3>(view)
-    }
-
-    planes.push(Plane { magnitude, steps })
+    planes.push(Plane { magnitude, steps: pack_plane(view, place) })
   }
 
   Panels { rows: view.rows(), depth: view.columns(), range, planes }
 }
 
-// The place is a constant, so that the lowest digit costs just a widening load.
-fn pack_plane<T: Entry, place>(view: View<T>) -> List<Step> {
+fn pack_plane<T: Entry>(view: View<T>, place: Place) -> List<Step> {
   length = step_count(view.columns())
   var steps = List.filled(panel_count(view.rows()) * length, [i32(0); panel_width])
   steps.parallel_chunks(band_panels * length, (start, edit band) => {
-    pack_band<T, place>(view, start / length * panel_width, edit band)
+    pack_band(view, place, start / length * panel_width, edit band)
   })
 
   steps
 }
 
 // Fills a band of panels, whose first row is `top`. It follows the order of the view's storage.
-simd fn pack_band<T: Entry, place>(view: View<T>, top: Size, edit band: [Step]) {
+simd fn pack_band<T: Entry>(view: View<T>, place: Place, top: Size, edit band: [Step]) {
   length = step_count(view.columns())
   panels = band.size / length
   var block: Block = [[0; block_size]; block_size]
@@ -84,7 +77,7 @@ simd fn pack_band<T: Entry, place>(view: View<T>, top: Size, edit band: [Step]) 
   if view.layout.reads_best_by_rows() {
     for panel in 0..panels {
       for step in 0..length by block_steps {
-        load_block<T, place>(view, top + panel * panel_width, 2 * step, edit block)
+        load_block(view, place, top + panel * panel_width, 2 * step, edit block)
         transpose(block, edit band[panel * length + step..][..min(block_steps, length - step)])
       }
     }
@@ -92,7 +85,7 @@ simd fn pack_band<T: Entry, place>(view: View<T>, top: Size, edit band: [Step]) 
     columns = view.transposed()
     for step in 0..length by block_steps {
       for panel in 0..panels {
-        load_block<T, place>(columns, 2 * step, top + panel * panel_width, edit block)
+        load_block(columns, place, 2 * step, top + panel * panel_width, edit block)
         interleave(block, edit band[panel * length + step..][..min(block_steps, length - step)])
       }
     }
@@ -100,7 +93,14 @@ simd fn pack_band<T: Entry, place>(view: View<T>, top: Size, edit band: [Step]) 
 }
 
 // Loads the digits of the block that starts at (top, left), with zeros past the view's edges.
-inline fn load_block<T: Entry, place>(view: View<T>, top: Size, left: Size, edit block: Block) {
+// It takes a slice and not a Block, or its loops would be unrolled, and be slow to compile.
+simd fn load_block<T: Entry>(
+  view: View<T>,
+  place: Place,
+  top: Size,
+  left: Size,
+  edit block: [Digits],
+) {
   height = min(view.rows() - top, block_size)
   width = min(view.columns() - left, block_size)
   stride = view.layout.column_stride
@@ -114,7 +114,12 @@ inline fn load_block<T: Entry, place>(view: View<T>, top: Size, left: Size, edit
     if stride == 1 and start + block_size <= view.storage.size {
       // A ragged row is still loaded as one vector, and what lies past its end is masked off.
       entries = view.storage[start..][..block_size]
-      for k in 0..block_size { block[row][k] = digit(entries[k].int(), place) & mask[k] }
+      if place == 0 {
+        // With the place a constant, this is just a widening load.
+        for k in 0..block_size { block[row][k] = digit(entries[k].int(), 0) & mask[k] }
+      } else {
+        for k in 0..block_size { block[row][k] = digit(entries[k].int(), place) & mask[k] }
+      }
     } else {
       block[row] = [0; block_size]
       for k in 0..width {
@@ -127,7 +132,7 @@ inline fn load_block<T: Entry, place>(view: View<T>, top: Size, left: Size, edit
 }
 
 // Writes the steps of a block whose rows are a panel's rows, turning 8 by 8 pairs at a time.
-inline fn transpose(block: Block, edit steps: [Step]) {
+simd fn transpose(block: Block, edit steps: [Step]) {
   for half in 0..2 {
     var square = [[i32(0); 8]; 8]
     for row in 0..8 {
@@ -159,7 +164,7 @@ inline fn riffle(square: [[i32; 8]; 8]) -> [[i32; 8]; 8] {
 }
 
 // Writes the steps of a block whose rows are a panel's columns, by zipping each two together.
-inline fn interleave(block: Block, edit steps: [Step]) {
+simd fn interleave(block: Block, edit steps: [Step]) {
   require steps.size <= block_steps
 
   for step in 0..steps.size {
