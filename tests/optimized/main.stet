@@ -1,0 +1,93 @@
+// Compares large products with three plain loops. Ordinary tests run vector code a lane at a time,
+// and parallel loops in order, so only this program tries the real instructions and threads.
+
+import panels { Entry, Layout, Range, View }
+import parallel
+import random { Rng }
+
+// These cross the edges of a block, a band, a run and a sweep, and reach each direct method.
+const shapes: List<(Size, Size, Size)> = [
+  (3, 5, 2),
+  (17, 33, 15),
+  (1, 70, 2100),
+  (2100, 70, 3),
+  (6, 4099, 20),
+  (261, 301, 275),
+]
+
+fn main() {
+  check_type(-128, 127, entry => i8(entry))
+  check_type(0, 255, entry => u8(entry))
+  check_type(-32_768, 32_767, entry => i16(entry))
+  check_type(0, 65_535, entry => u16(entry))
+  check_type(-(1 << 25), 1 << 25, entry => i32(entry))
+  check_type(0, 1 << 25, entry => u32(entry))
+
+  // Two products of -32768 and -32768 are the one pair that a vector multiply-add can't hold.
+  check_type(-32_768, -32_768, entry => i16(entry))
+
+  // Each of an Int's four digits is in use, on either side.
+  wide = Range { low: -(1 << 48), high: 1 << 48 }
+  narrow = Range { low: -7, high: 7 }
+  check_ranges(wide, narrow, entry => entry)
+  check_ranges(narrow, wide, entry => entry)
+}
+
+fn check_type<T: Entry>(low: Int, high: Int, convert: fn(Int) -> T) {
+  check_ranges(Range { low, high }, Range { low, high }, convert)
+}
+
+fn check_ranges<T: Entry>(left: Range, right: Range, convert: fn(Int) -> T) {
+  var rng = random.new(1)
+  for (rows, depth, columns) in shapes {
+    xs = List.filled_by(2 * rows * depth, _ => convert(draw(edit rng, left)))
+    ys = List.filled_by(2 * depth * columns, _ => convert(draw(edit rng, right)))
+    rights = layouts(depth, columns).map(layout => View.strided(ys, layout))
+    for layout in layouts(rows, depth) { check_products(View.strided(xs, layout), rights) }
+  }
+}
+
+// Half of the entries are at an end of the range, where an overflow would show.
+fn draw(edit rng: Rng, range: Range) -> Int {
+  match rng.below(4) {
+    0 => range.low
+    1 => range.high
+    else => rng.between(range.low, range.high)
+  }
+}
+
+fn layouts(rows: Size, columns: Size) -> List<Layout> {
+  [
+    Layout { rows, columns, row_stride: columns, column_stride: 1 },
+    Layout { rows, columns, row_stride: 1, column_stride: rows, offset: rows * columns },
+    Layout { rows, columns, row_stride: 2 * columns, column_stride: -2, offset: 2 * columns - 1 },
+  ]
+}
+
+// Several threads use the one packed operand at the same time.
+fn check_products<T: Entry>(left: View<T>, rights: [View<T>]) {
+  kept = panels.pack_left(left)
+  verdicts = parallel.map(rights, right => {
+    expected = plain_product(left, right)
+    panels.multiply(left, right, :direct).entries == expected
+      and panels.multiply(left, right, :packed).entries == expected
+      and panels.multiply_packed_left(kept, right).entries == expected
+  })
+
+  if verdicts.find(false) is some(wrong) {
+    panic("a wrong product of {left.layout} in {left.range()} and {rights[wrong].layout}")
+  }
+}
+
+fn plain_product<T: Entry>(left: View<T>, right: View<T>) -> List<Int> {
+  var entries = List<Int>()
+  for i in 0..left.rows() {
+    for j in 0..right.columns() {
+      var sum = 0
+      for k in 0..left.columns() { sum += left.at(i, k).int() * right.at(k, j).int() }
+      entries.push(sum)
+    }
+  }
+
+  entries
+}
