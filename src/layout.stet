@@ -14,7 +14,7 @@ pub spec fn Layout.stays_within(self, size: Int) -> Bool {
   }
 }
 
-pub fn Layout.index(self, row: Int, column: Int) -> Int {
+internal fn Layout.index(self, row: Int, column: Int) -> Int {
   claim result == @position(row, column)
 
   @offset + row * @row_stride + column * @column_stride
@@ -57,7 +57,7 @@ pub fn Layout.transposed(self) -> Layout {
 }
 
 // Says whether a row's entries are at least as close together as a column's.
-pub fn Layout.reads_best_by_rows(self) -> Bool {
+internal fn Layout.reads_best_by_rows(self) -> Bool {
   if @rows == 1 or @columns == 1 { return @rows == 1 }
   i128(@column_stride).abs() <= i128(@row_stride).abs()
 }
