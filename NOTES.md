@@ -14,3 +14,12 @@
 4. A request isn't refused for its ranges if 64 bits are enough for them.
 5. A packed operand gives the same answers whatever layout it came from, however often it's used.
 6. A view never reaches outside the storage that it was given.
+
+## Other rules
+- Any dimension may be zero. A product of depth zero is all zeros, and an empty view may have any
+  strides and offset.
+- `row_major` and `column_major` need exactly rows × columns entries. For part of a larger buffer,
+  slice it or use `strided`.
+- If several refusals apply, the first of `:shapes_differ`, `:too_large` and `:could_overflow` is given.
+- Packing never refuses. Whether a sum could overflow depends on the partner, so each product decides.
+- Callers can't add entry types of their own.
