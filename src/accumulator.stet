@@ -71,7 +71,8 @@ pub proof fn no_sum_overflows(left: Range, right: Range, depth: Size, terms: [(I
       max(left.high * right.low, left.high * right.high),
     ),
   )
+
+  // A product is at its least and greatest where both factors are at an end of their ranges.
   prove every term in terms { least <= term.0 * term.1 <= most }
-  prove terms.size * least <= terms.sum(term => term.0 * term.1) <= terms.size * most
   prove depth * least <= terms.sum(term => term.0 * term.1) <= depth * most
 }

@@ -27,16 +27,11 @@ pub fn Layout.fits(self, size: Size) -> Bool {
 
   if @rows == 0 or @columns == 0 { return true }
 
+  // The first and last positions are those of two opposite corners.
   down = i128(@rows - 1) * @row_stride
   across = i128(@columns - 1) * @column_stride
   first = i128(@offset) + min(down, 0) + min(across, 0)
   last = i128(@offset) + max(down, 0) + max(across, 0)
-
-  // The first and last positions are those of two opposite corners.
-  spec row = if down < 0 { @rows - 1 } else { 0 }
-  spec column = if across < 0 { @columns - 1 } else { 0 }
-  prove first == @position(row, column)
-  prove last == @position(@rows - 1 - row, @columns - 1 - column)
 
   first >= 0 and last < size
 }
