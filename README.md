@@ -68,7 +68,7 @@ rounded up to 16, so a lone vector is a poor thing to pack.
 
 `stet build bench/main.stet -o tmp/bench && tmp/bench` times every route. These are rough times in
 milliseconds, from a shared Xeon with AVX-512, on one core unless it says otherwise. With only AVX2
-the kernel takes two to three times as long. The cost estimate was fitted to this machine, and near
+the kernel takes two to four times as long. The cost estimate was fitted to this machine, and near
 the break-even point it may pick the slower route.
 
 | Rows × depth × columns | Entries | Three loops | `multiply` | Left kept | `multiply`, 4 cores |
