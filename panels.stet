@@ -10,7 +10,7 @@ import ./src/kernel
 import ./src/layout
 import ./src/matrix
 import ./src/pack { Panels, pack_rows }
-import ./src/request { admit }
+import ./src/request { admit, admit_view, admit_views, summary_of }
 import ./src/view
 
 // The types that a matrix can hold: i8, u8, i16, u16, i32, u32 and Int.
@@ -31,8 +31,7 @@ pub type Refusal = request.Refusal
 // estimate picks the route unless you name one, which changes only how long the call takes.
 pub fn multiply<A: Entry, B: Entry>(left: View<A>, right: View<B>, route: Route? = none) -> Matrix
     fails Refusal {
-  (a, b) = (summary_of(left), summary_of(right))
-  chosen = admit(a, b)
+  (a, b, chosen) = admit_views(left, right)
   match route else cost.route(a, b, chosen, direct_method(left.layout, right.layout)) {
     :direct => direct.multiply_rows(left, right.transposed(), chosen)
     :packed =>
@@ -40,10 +39,12 @@ pub fn multiply<A: Entry, B: Entry>(left: View<A>, right: View<B>, route: Route?
   }
 }
 
-// Says what `multiply` would do, and whether to keep an operand packed. It reads each entry once.
+// Says what `multiply` would do, and whether to keep an operand packed. It scans both operands.
 pub fn plan<A: Entry, B: Entry>(left: View<A>, right: View<B>) -> Plan fails Refusal {
-  (a, b) = (summary_of(left), summary_of(right))
-  cost.plan(a, b, admit(a, b), direct_method(left.layout, right.layout))
+  narrowest = admit(summary_of(left, left.range()), summary_of(right, right.range()))
+  (a, b, chosen) = admit_views(left, right)
+  estimate = cost.plan(a, b, chosen, direct_method(left.layout, right.layout))
+  Plan { ..estimate, accumulator: narrowest }
 }
 
 // A matrix that's ready to be the left operand of many products. It owns a copy of its entries.
@@ -62,14 +63,12 @@ pub fn pack_right<T: Entry>(right: View<T>) -> PackedRight {
 
 // This and the next two give the answer or the refusal that `multiply` would.
 pub fn multiply_packed_left<T: Entry>(left: PackedLeft, right: View<T>) -> Matrix fails Refusal {
-  other = summary_of(right)
-  _ = admit(left.summary(), other)
+  other = admit_view(right, other => admit(left.summary(), other))
   kernel.multiply_rows(left.panels, pack_rows(right.transposed(), other.range))
 }
 
 pub fn multiply_packed_right<T: Entry>(left: View<T>, right: PackedRight) -> Matrix fails Refusal {
-  other = summary_of(left)
-  _ = admit(other, right.summary())
+  other = admit_view(left, other => admit(other, right.summary()))
   kernel.multiply_rows(pack_rows(left, other.range), right.panels)
 }
 
@@ -85,10 +84,6 @@ pub fn PackedLeft.summary(self) -> Summary {
 
 pub fn PackedRight.summary(self) -> Summary {
   Summary { rows: @panels.depth, columns: @panels.rows, range: @panels.range }
-}
-
-fn summary_of<T: Entry>(operand: View<T>) -> Summary {
-  Summary { rows: operand.rows(), columns: operand.columns(), range: operand.range() }
 }
 
 fn direct_method(left: Layout, right: Layout) -> direct.Method {

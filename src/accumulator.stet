@@ -10,6 +10,11 @@ pub table Accumulator | low: Int               | high: Int {
 
 pub spec fn Range.has(self, n: Int) -> Bool { @low <= n <= @high }
 
+// Returns the narrowest range that holds both.
+internal fn Range.joined(self, other: Range) -> Range {
+  Range { low: min(@low, other.low), high: max(@high, other.high) }
+}
+
 spec fn Accumulator.holds(self, sum: Int) -> Bool {
   match self {
     :bits32 => i32.min_value() <= sum <= i32.max_value()

@@ -56,3 +56,5 @@ internal fn Layout.reads_best_by_rows(self) -> Bool {
   if @rows == 1 or @columns == 1 { return @rows == 1 }
   i128(@column_stride).abs() <= i128(@row_stride).abs()
 }
+
+internal fn Layout.repeats_entries(self) -> Bool { @row_stride == 0 or @column_stride == 0 }

@@ -48,7 +48,7 @@ pub fn magnitudes(range: Range) -> List<Magnitude> {
   found
 }
 
-// The range has to be the view's own, which callers have already scanned for.
+// The range has to hold every entry of the view.
 pub fn pack_rows<T: Entry>(view: View<T>, range: Range) -> Panels {
   var planes = List<Plane>()
   for place, magnitude in magnitudes(range) {

@@ -1,8 +1,16 @@
 // Matrices that borrow their entries from the caller's storage.
 
+import parallel
 import ./accumulator { Range }
 import ./entry { Entry }
 import ./layout { Layout }
+
+// A large view is scanned on every core, about this many entries at a time.
+const scan_piece = 1 << 16
+const scan_parts = 32
+
+// This many entries are looked at before a scan is judged to be worthwhile.
+const sample_size = 32
 
 pub type View<T: Entry> { pub readonly storage: [T], pub readonly layout: Layout }
   claim @layout.stays_within(@storage.size)
@@ -56,6 +64,11 @@ pub fn View.block(self, top: Size, left: Size, rows: Size, columns: Size) -> Vie
   View.strided(@storage, Layout { ..@layout, rows, columns, offset })
 }
 
+// Like `block`, for a part that's known to be inside the view.
+internal fn View.part(self, top: Size, left: Size, rows: Size, columns: Size) -> View<T> {
+  @block(top, left, rows, columns) catch _ { panic("the part is inside the view") }
+}
+
 // Copies the entries out, in row-major order.
 pub fn View.list(self) -> List<T> {
   var entries = List<T>()
@@ -73,11 +86,49 @@ pub fn View.list(self) -> List<T> {
 pub fn View.range(self) -> Range {
   if @rows() == 0 or @columns() == 0 { return Range { low: 0, high: 0 } }
 
-  // A zero stride only repeats entries, and can make a view far larger than its storage.
+  lines = @distinct_lines()
+  if lines.rows() * lines.columns() <= scan_piece { return range_by_rows(lines) }
+  range_in_pieces(lines)
+}
+
+// Returns a range that holds every entry. It's the type's own range, which takes no scan, if the
+// entries are bytes or the first few show that the actual one isn't much narrower.
+internal fn View.bounds(self) -> Range {
+  whole = Range { low: T.least, high: T.greatest }
+  if @rows() == 0 or @columns() == 0 or @layout.repeats_entries() { return @range() }
+  if T.greatest <= u8.max_value() { return whole }
+
+  lines = if @layout.reads_best_by_rows() { self } else { @transposed() }
+  for column in 0..min(lines.columns(), sample_size) {
+    if not (T.least / 2 <= lines.at(0, column).int() <= T.greatest / 2) { return whole }
+  }
+
+  @range()
+}
+
+// Returns a view of the same entries whose rows follow the storage. A zero stride only repeats
+// entries, and can make a view far larger than its storage, so the repeats are left out.
+fn View.distinct_lines(self) -> View<T> {
   rows: Size = if @layout.row_stride == 0 { 1 } else { @rows() }
   columns: Size = if @layout.column_stride == 0 { 1 } else { @columns() }
   distinct = View { storage: @storage, layout: Layout { ..@layout, rows, columns } }
-  range_by_rows(if distinct.layout.reads_best_by_rows() { distinct } else { distinct.transposed() })
+  if distinct.layout.reads_best_by_rows() { distinct } else { distinct.transposed() }
+}
+
+fn range_in_pieces<T: Entry>(view: View<T>) -> Range {
+  height = max(scan_piece / view.columns(), 1)
+  first = view.at(0, 0).int()
+  parallel.fold(
+    view.rows().ceil_div(height),
+    scan_parts,
+    Range { low: first, high: first },
+    (edit range, piece) => {
+      top = piece * height
+      rows = view.part(top, 0, min(height, view.rows() - top), view.columns())
+      range = range.joined(range_by_rows(rows))
+    },
+    (edit range, take other) => { range = range.joined(other) },
+  )
 }
 
 simd fn range_by_rows<T: Entry>(view: View<T>) -> Range {

@@ -64,3 +64,14 @@ test "the range has a lone extreme entry, wherever it is" {
   storage[each(0..210)] = -128
   expect View.row_major(storage, 3, 70).range() == Range { low: -128, high: 1 }
 }
+
+test "a scan in pieces finds a lone extreme entry in any of them" {
+  var storage = List.filled(3 * scan_piece + 300, i16(1))
+  storage[each(0, scan_piece - 37, scan_piece, 2 * scan_piece, storage.size - 1)] = 7
+  expect View.row_major(storage, storage.size / 12, 12).range() == Range { low: 1, high: 7 }
+}
+
+test "the bounds are the type's range only if the entries need about that much" {
+  (entry, low, high) = each((i16(-16_385), -32_768, 32_767), (i16(16_383), 3, 16_383))
+  expect View.row_major([3, entry], 1, 2).bounds() == Range { low, high }
+}

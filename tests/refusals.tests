@@ -41,3 +41,14 @@ test "a huge view of one repeated entry is refused without being read through" {
     View.strided(entry, Layout { rows: 1 << 40, columns: 1 << 40, row_stride: 0, column_stride: 0 })
   expect multiply(view, view) fails :too_large
 }
+
+test "a request that its types' ranges would refuse is judged by its entries" {
+  ones = [i8(1), 0]
+  wide = [Int.max_value() / 2, 0]
+  (row, column) = (View.row_major(ones, 1, 2), View.row_major(wide, 2, 1))
+  expect multiply(row, column).entries == [wide[0]]
+  expect panels.multiply_packed_right(row, panels.pack_right(column)).entries == [wide[0]]
+
+  kept = panels.pack_left(column.transposed())
+  expect panels.multiply_packed_left(kept, row.transposed()).entries == [wide[0]]
+}
