@@ -6,11 +6,11 @@ import ./src/accumulator
 import ./src/cost
 import ./src/direct
 import ./src/entry
-import ./src/kernel
 import ./src/layout
 import ./src/matrix
-import ./src/pack { Panels, pack_rows }
+import ./src/operand { Kept, keep }
 import ./src/request { admit, admit_view, admit_views, summary_of }
+import ./src/schedule
 import ./src/view
 
 // The types that a matrix can hold: i8, u8, i16, u16, i32, u32 and Int.
@@ -34,8 +34,7 @@ pub fn multiply<A: Entry, B: Entry>(left: View<A>, right: View<B>, route: Route?
   (a, b, chosen) = admit_views(left, right)
   match route else cost.route(a, b, chosen, direct_method(left.layout, right.layout)) {
     :direct => direct.multiply_rows(left, right.transposed(), chosen)
-    :packed =>
-      kernel.multiply_rows(pack_rows(left, a.range), pack_rows(right.transposed(), b.range))
+    :packed => schedule.multiply(left, a, right.transposed(), b)
   }
 }
 
@@ -48,42 +47,40 @@ pub fn plan<A: Entry, B: Entry>(left: View<A>, right: View<B>) -> Plan fails Ref
 }
 
 // A matrix that's ready to be the left operand of many products. It owns a copy of its entries.
-pub type PackedLeft { panels: Panels }
+pub type PackedLeft { kept: Kept }
 
 // The same, for the right operand. Its panels are those of its transpose.
-pub type PackedRight { panels: Panels }
+pub type PackedRight { kept: Kept }
 
-pub fn pack_left<T: Entry>(left: View<T>) -> PackedLeft {
-  PackedLeft { panels: pack_rows(left, left.range()) }
-}
+pub fn pack_left<T: Entry>(left: View<T>) -> PackedLeft { PackedLeft { kept: keep(left) } }
 
 pub fn pack_right<T: Entry>(right: View<T>) -> PackedRight {
-  PackedRight { panels: pack_rows(right.transposed(), right.range()) }
+  PackedRight { kept: keep(right.transposed()) }
 }
 
 // This and the next two give the answer or the refusal that `multiply` would.
 pub fn multiply_packed_left<T: Entry>(left: PackedLeft, right: View<T>) -> Matrix fails Refusal {
   other = admit_view(right, other => admit(left.summary(), other))
-  kernel.multiply_rows(left.panels, pack_rows(right.transposed(), other.range))
+  schedule.multiply(left.kept, left.summary(), right.transposed(), other)
 }
 
 pub fn multiply_packed_right<T: Entry>(left: View<T>, right: PackedRight) -> Matrix fails Refusal {
   other = admit_view(left, other => admit(other, right.summary()))
-  kernel.multiply_rows(pack_rows(left, other.range), right.panels)
+  schedule.multiply(left, other, right.kept, right.summary())
 }
 
 pub fn multiply_packed(left: PackedLeft, right: PackedRight) -> Matrix fails Refusal {
   _ = admit(left.summary(), right.summary())
-  kernel.multiply_rows(left.panels, right.panels)
+  schedule.multiply(left.kept, left.summary(), right.kept, right.summary())
 }
 
 // Returns the shape and the range of the matrix that was packed.
 pub fn PackedLeft.summary(self) -> Summary {
-  Summary { rows: @panels.rows, columns: @panels.depth, range: @panels.range }
+  Summary { rows: @kept.rows, columns: @kept.depth, range: @kept.range }
 }
 
 pub fn PackedRight.summary(self) -> Summary {
-  Summary { rows: @panels.depth, columns: @panels.rows, range: @panels.range }
+  Summary { rows: @kept.depth, columns: @kept.rows, range: @kept.range }
 }
 
 fn direct_method(left: Layout, right: Layout) -> direct.Method {

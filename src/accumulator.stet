@@ -10,6 +10,8 @@ pub table Accumulator | low: Int               | high: Int {
 
 pub spec fn Range.has(self, n: Int) -> Bool { @low <= n <= @high }
 
+internal fn Range.is_zero(self) -> Bool { @low == 0 and @high == 0 }
+
 // Returns the narrowest range that holds both.
 internal fn Range.joined(self, other: Range) -> Range {
   Range { low: min(@low, other.low), high: max(@high, other.high) }

@@ -6,7 +6,8 @@
 import ./accumulator { Accumulator }
 import ./direct { Method }
 import ./kernel { short_tile }
-import ./pack { magnitudes, panel_count, step_count }
+import ./block { panel_count }
+import ./format { magnitudes }
 import ./passes { passes_for }
 import ./request { Summary }
 
@@ -92,7 +93,7 @@ fn pack_ns(operand: Summary) -> F64 {
 }
 
 fn kernel_ns(left: Summary, right: Summary) -> F64 {
-  steps = step_count(left.columns)
+  steps = left.columns.ceil_div(2)
   step_ns = if min(left.rows, right.columns) <= short_tile {
     short_tile_step_ns
   } else {

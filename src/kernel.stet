@@ -1,69 +1,48 @@
-// Multiplies panels, a tile of 16 by 16 entries at a time.
+// Multiplies blocks, a tile of 16 by 16 entries at a time.
 
-import ./matrix { Matrix }
-import ./pack { Panels, Step, panel_count, panel_width, step_count }
-import ./passes { Part, Pass, Shift, passes_for }
+import ./block { Block, Step, block_panels, panel_count, panel_width }
+import ./passes { Part, Pass, Shift }
 
 // A left panel with no more rows than this gets a shorter tile, which skips most of its padding.
 pub const short_tile = 4
 
-// This many left panels meet each run of a right panel while it's cached. A band is also the work
-// that one core takes at a time.
-const band_panels = 4
-
 type Tile = [[i32; panel_width]; panel_width]
 
-// The result's entry (i, j) is the dot product of left's row i and right's row j. It's computed
-// modulo 2^64, so the request has to have been admitted.
-pub fn multiply_rows(left: Panels, right: Panels) -> Matrix {
-  require left.depth == right.depth
+// How far apart the product's rows are, and whether they still hold only zeros.
+pub data Target { stride: Size, is_blank: Bool }
 
-  if right.rows <= short_tile < left.rows { return matrix.transpose(multiply_bands(right, left)) }
-  multiply_bands(left, right)
-}
-
-fn multiply_bands(left: Panels, right: Panels) -> Matrix {
-  var out = List.filled(left.rows * right.rows, 0)
-  if not out.is_empty() {
-    passes = passes_for(left.magnitudes(), right.magnitudes(), step_count(left.depth))
-    out.parallel_chunks(band_panels * panel_width * right.rows, (start, edit band) => {
-      first_panel = start / right.rows / panel_width
-      for pass in passes { run_pass(left, right, pass, first_panel, edit band) }
-    })
-  }
-
-  Matrix { rows: left.rows, columns: right.rows, entries: out }
-}
-
-// Adds one pass to a band of the product's rows.
-fn run_pass(left: Panels, right: Panels, pass: Pass, first_panel: Size, edit band: [Int]) {
-  length = step_count(left.depth)
-  (rows, columns) = (band.size / right.rows, right.rows)
-  left_steps = left.planes[pass.left_place].steps[first_panel * length..]
-  right_steps = right.planes[pass.right_place].steps[..]
+// Adds the dot product of left's row i and right's row j to out's entry (i, j), modulo 2^64.
+// `next` is the block that will be needed after these.
+pub fn multiply_blocks(
+  left: Block,
+  right: Block,
+  next: Block,
+  passes: [Pass],
+  target: Target,
+  edit out: [Int],
+) {
+  length = left.length
   var tile: Tile = [[0; panel_width]; panel_width]
+  for pass in passes {
+    for step in 0..length by pass.run {
+      run = min(pass.run, length - step)
+      for j in 0..panel_count(right.rows) {
+        ys = right.plane(pass.right_place)[j * length + step..][..run]
+        width = min(right.rows - j * panel_width, panel_width)
 
-  for step in 0..length by pass.run {
-    run = min(pass.run, length - step)
-    for j in 0..panel_count(columns) {
-      ys = right_steps[j * length + step..][..run]
-      next_ys = right_steps[(j + 1) % panel_count(columns) * length + step..][..run]
-      width = min(columns - j * panel_width, panel_width)
+        for i in 0..panel_count(left.rows) {
+          xs = left.plane(pass.left_place)[i * length + step..][..run]
+          height = min(left.rows - i * panel_width, panel_width)
+          ahead = next.steps[min(j * length + step + i * run / block_panels, next.steps.size)..]
+          if height <= short_tile {
+            multiply_tile<short_tile>(xs, ys, ahead, pass.part, edit tile)
+          } else {
+            multiply_tile<panel_width>(xs, ys, ahead, pass.part, edit tile)
+          }
 
-      for i in 0..panel_count(rows) {
-        xs = left_steps[i * length + step..][..run]
-        height = min(rows - i * panel_width, panel_width)
-
-        // Each of the band's tiles prefetches its share of the next right panel.
-        ahead = next_ys[i * run / band_panels..]
-        if height <= short_tile {
-          multiply_tile<short_tile>(xs, ys, ahead, pass.part, edit tile)
-        } else {
-          multiply_tile<panel_width>(xs, ys, ahead, pass.part, edit tile)
+          corner = (i * target.stride + j) * panel_width
+          add_tile(tile[..height], width, pass.shift, edit out[corner..], target.stride)
         }
-
-        corner = (i * columns + j) * panel_width
-        add_tile(tile[..height], width, pass.shift, edit band[corner..], columns)
       }
     }
   }
@@ -93,7 +72,7 @@ inline fn sum_steps<height>(
 
   var sums = [[i32(0); panel_width]; height]
   for step in 0..xs.size {
-    ahead.prefetch(step / band_panels)
+    ahead.prefetch(step / block_panels)
     var y: Step = [0; panel_width]
     for k in 0..panel_width { y[k] = part_of(ys[step][k]) }
 

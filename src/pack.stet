@@ -1,4 +1,4 @@
-// Copies a view into the interleaved panels that the kernel reads.
+// Copies part of a view into the interleaved panels that the kernel reads.
 //
 // A panel is 16 rows of the matrix, stored as a run of steps. A step covers two columns, and has a
 // 32-bit lane for each row, with the even column's digit in its low half:
@@ -7,169 +7,140 @@
 //
 // Rows and columns past the matrix's edges are zeros.
 
-import ./accumulator { Range }
-import ./digits { Magnitude, Place, digit }
+import ./block { Block, Step, panel_count, panel_width }
+import ./digits { Place, digit }
 import ./entry { Entry }
 import ./view { View }
 
-pub const panel_width = 16
+// A line is one vector of digits that are neighbors in the view. They're loaded 16 lines at a time.
+const line_count = 16
+type Words = [i16; 32]
 
-// A matrix is packed a square block at a time.
-const block_size = panel_width
-const block_steps = block_size / 2
+// Packs the digits in the lowest `planes` places. The view has to fit in one block.
+pub fn pack_words<T: Entry>(view: View<T>, planes: Size, edit block: Block) {
+  block.reshape(view.rows(), view.columns().ceil_div(2), planes)
+  length = block.length
+  var lines = [[i16(0); 32]; line_count]
 
-// This many panels are packed together, so that all of a cache line is used while it's loaded.
-const band_panels = 8
-
-pub type Step = [i32; panel_width]
-type Digits = [i16; block_size]
-type Block = [Digits; block_size]
-
-// The panels of the digits in one place, one panel after another.
-pub data Plane { magnitude: Magnitude, steps: List<Step> }
-
-// `planes` starts at the lowest place, and has only as many as the range needs.
-pub data Panels { rows: Size, depth: Size, range: Range, planes: List<Plane> }
-
-pub fn Panels.magnitudes(self) -> List<Magnitude> { @planes.map(plane => plane.magnitude) }
-
-pub fn panel_count(rows: Size) -> Size { rows.ceil_div(panel_width) }
-pub fn step_count(depth: Size) -> Size { depth.ceil_div(2) }
-
-// Returns the magnitude of each plane that the range needs.
-pub fn magnitudes(range: Range) -> List<Magnitude> {
-  var found = List<Magnitude>()
-  for place in 0..4 {
-    magnitude = digits.magnitude(range, place)
-    if magnitude == 0 { break }
-    found.push(magnitude)
-  }
-
-  found
-}
-
-// The range has to hold every entry of the view.
-pub fn pack_rows<T: Entry>(view: View<T>, range: Range) -> Panels {
-  var planes = List<Plane>()
-  for place, magnitude in magnitudes(range) {
-    planes.push(Plane { magnitude, steps: pack_plane(view, place) })
-  }
-
-  Panels { rows: view.rows(), depth: view.columns(), range, planes }
-}
-
-fn pack_plane<T: Entry>(view: View<T>, place: Place) -> List<Step> {
-  length = step_count(view.columns())
-  var steps = List.filled(panel_count(view.rows()) * length, [i32(0); panel_width])
-  steps.parallel_chunks(band_panels * length, (start, edit band) => {
-    pack_band(view, place, start / length * panel_width, edit band)
-  })
-
-  steps
-}
-
-// Fills a band of panels, whose first row is `top`. It follows the order of the view's storage.
-simd fn pack_band<T: Entry>(view: View<T>, place: Place, top: Size, edit band: [Step]) {
-  length = step_count(view.columns())
-  panels = band.size / length
-  var block: Block = [[0; block_size]; block_size]
-
-  if view.layout.reads_best_by_rows() {
-    for panel in 0..panels {
-      for step in 0..length by block_steps {
-        load_block(view, place, top + panel * panel_width, 2 * step, edit block)
-        transpose(block, edit band[panel * length + step..][..min(block_steps, length - step)])
+  for place in 0..planes {
+    edit steps = block.plane(place)
+    if view.layout.reads_best_by_rows() {
+      for panel in 0..panel_count(view.rows()) {
+        edit run = steps.chunk(panel, length)
+        for step in 0..length by line_count {
+          load_words(view, place, panel * panel_width, 2 * step, edit lines)
+          transpose_words(lines, edit run[step..])
+        }
       }
-    }
-  } else {
-    columns = view.transposed()
-    for step in 0..length by block_steps {
-      for panel in 0..panels {
-        load_block(columns, place, 2 * step, top + panel * panel_width, edit block)
-        interleave(block, edit band[panel * length + step..][..min(block_steps, length - step)])
+    } else {
+      columns = view.transposed()
+      for step in 0..length by line_count / 2 {
+        count = min(line_count / 2, length - step)
+        for top in 0..view.rows() by 32 {
+          load_words(columns, place, 2 * step, top, edit lines)
+          interleave_words(lines, count, edit steps[top / panel_width * length + step..], length)
+        }
       }
     }
   }
 }
 
-// Loads the digits of the block that starts at (top, left), with zeros past the view's edges.
-// It takes a slice and not a Block, or its loops would be unrolled, and be slow to compile.
-simd fn load_block<T: Entry>(
+// With the place a constant, a line takes a few instructions.
+simd fn load_words<T: Entry>(
   view: View<T>,
   place: Place,
   top: Size,
   left: Size,
-  edit block: [Digits],
+  edit lines: [Words],
 ) {
-  height = min(view.rows() - top, block_size)
-  width = min(view.columns() - left, block_size)
-  stride = view.layout.column_stride
-  var mask = [i16(0); block_size]
-  for k in 0..block_size {
-    mask[k] = if i16(k) < i16(width) { -1 } else { 0 }
+  match place {
+    0 => load_lines(view, top, left, edit lines, i16(0), entry => digit(entry, 0))
+    1 => load_lines(view, top, left, edit lines, i16(0), entry => digit(entry, 1))
+    else => load_lines(view, top, left, edit lines, i16(0), entry => digit(entry, place))
   }
+}
+
+// Loads a line from each row that follows (top, left), with zeros past the view's edges. It takes a
+// slice and not an array, or its loops would be unrolled, and be slow to compile.
+inline fn load_lines<T: Entry, D: Plain, n>(
+  view: View<T>,
+  top: Size,
+  left: Size,
+  edit lines: [[D; n]],
+  zero: D,
+  digit_of: fn(Int) -> D,
+) {
+  height = min(view.rows() - top, lines.size)
+  width = min(view.columns() - left, n)
+  (storage, stride) = (view.storage, view.layout.column_stride)
+  first = view.layout.index(top, left)
 
   for row in 0..height {
-    start = view.layout.index(top + row, left)
-    if stride == 1 and start + block_size <= view.storage.size {
-      // A ragged row is still loaded as one vector, and what lies past its end is masked off.
-      entries = view.storage[start..][..block_size]
-      if place == 0 {
-        // With the place a constant, this is just a widening load.
-        for k in 0..block_size { block[row][k] = digit(entries[k].int(), 0) & mask[k] }
-      } else {
-        for k in 0..block_size { block[row][k] = digit(entries[k].int(), place) & mask[k] }
-      }
+    start = first + row * view.layout.row_stride
+    var line = [zero; n]
+    if stride == 1 and start <= storage.size - n {
+      entries = storage[start..][..n]
+      for k in 0..n { line[k] = digit_of(entries[k].int()) }
+    } else if stride == 2 and start <= storage.size - 2 * n {
+      entries = storage[start..][..2 * n]
+      for k in 0..n { line[k] = digit_of(entries[2 * k].int()) }
     } else {
-      block[row] = [0; block_size]
-      for k in 0..width {
-        block[row][k] = digit(view.storage[start + k * stride].int(), place)
-      }
+      lines[row] = [zero; n]
+      for k in 0..width { lines[row][k] = digit_of(storage[start + k * stride].int()) }
+      continue
+    }
+
+    // A ragged line is still loaded whole, and what lies past its end is masked off.
+    for k in 0..n {
+      lines[row][k] = if u8(k) < u8(width) { line[k] } else { zero }
     }
   }
 
-  for row in height..block_size { block[row] = [0; block_size] }
+  for row in height..lines.size { lines[row] = [zero; n] }
 }
 
-// Writes the steps of a block whose rows are a panel's rows, turning 8 by 8 pairs at a time.
-simd fn transpose(block: Block, edit steps: [Step]) {
-  for half in 0..2 {
-    var square = [[i32(0); 8]; 8]
-    for row in 0..8 {
-      loaded = block[8 * half + row]
-      for k in 0..8 { square[row][k] = pair(loaded[2 * k], loaded[2 * k + 1]) }
+// Writes the steps of lines that are a panel's rows, as far as `steps` goes.
+simd fn transpose_words(lines: [Words; line_count], edit steps: [Step]) {
+  var square = [[i32(0); 16]; 16]
+  for row in 0..16 {
+    for k in 0..16 {
+      square[row][k] = pair(lines[row][2 * k], lines[row][2 * k + 1])
     }
+  }
 
-    turned = riffle(riffle(riffle(square)))
-    for step in 0..block_steps {
-      if step < steps.size {
-        for k in 0..8 { steps[step][8 * half + k] = turned[step][k] }
-      }
+  store_transposed(square, edit steps)
+}
+
+inline fn store_transposed(square: [Step; 16], edit steps: [Step]) {
+  turned = riffle(riffle(riffle(riffle(square))))
+  for step in 0..16 {
+    if step < steps.size {
+      for k in 0..16 { steps[step][k] = turned[step][k] }
     }
   }
 }
 
-// A perfect shuffle of the 64 items. It rotates an item's 6-bit position by one, so three of them
+// A perfect shuffle of the 256 items. It rotates an item's 8-bit position by one, so four of them
 // swap its row and its column.
-inline fn riffle(square: [[i32; 8]; 8]) -> [[i32; 8]; 8] {
-  var shuffled = [[i32(0); 8]; 8]
-  for row in 0..8 {
-    for k in 0..4 {
-      shuffled[row][2 * k] = square[row / 2][row % 2 * 4 + k]
-      shuffled[row][2 * k + 1] = square[row / 2 + 4][row % 2 * 4 + k]
+inline fn riffle(square: [Step; 16]) -> [Step; 16] {
+  var shuffled = [[i32(0); 16]; 16]
+  for row in 0..16 {
+    for k in 0..8 {
+      shuffled[row][2 * k] = square[row / 2][row % 2 * 8 + k]
+      shuffled[row][2 * k + 1] = square[row / 2 + 8][row % 2 * 8 + k]
     }
   }
 
   shuffled
 }
 
-// Writes the steps of a block whose rows are a panel's columns, by zipping each two together.
-simd fn interleave(block: Block, edit steps: [Step]) {
-  require steps.size <= block_steps
-
-  for step in 0..steps.size {
-    for k in 0..panel_width {
-      steps[step][k] = pair(block[2 * step][k], block[2 * step + 1][k])
+// Writes `count` steps of each of two panels, `length` apart, from lines that are their columns.
+simd fn interleave_words(lines: [Words], count: Size, edit steps: [Step], length: Size) {
+  for step in 0..count {
+    (even, odd) = (lines[2 * step], lines[2 * step + 1])
+    for k in 0..16 { steps[step][k] = pair(even[k], odd[k]) }
+    if length + step < steps.size {
+      for k in 0..16 { steps[length + step][k] = pair(even[16 + k], odd[16 + k]) }
     }
   }
 }

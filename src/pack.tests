@@ -1,4 +1,5 @@
 import random
+import ./operand { keep }
 import /tests/model { Arrangement, sample, store, store_ints }
 
 test "a step has a pair of digits for each row, and zeros past the edges" {
@@ -7,15 +8,7 @@ test "a step has a pair of digits for each row, and zeros past the edges" {
   var steps = List.filled(2, [i32(0); 16])
   (steps[0][0], steps[0][1]) = (0x0002_0001, 0x0005_ffff)
   (steps[1][0], steps[1][1]) = (0x0000_0003, 0x0000_fffe)
-  expect pack_rows(view, view.range()).planes == [Plane { magnitude: 5, steps }]
-}
-
-test "a range has only the planes that it needs" {
-  expect magnitudes(Range { low: 0, high: 0 }).is_empty()
-  expect magnitudes(Range { low: -32_768, high: 32_767 }) == [32_768]
-  expect magnitudes(Range { low: 0, high: 32_768 }) == [32_768, 1]
-  expect magnitudes(Range { low: -32_769, high: 0 }) == [32_768, 1]
-  expect magnitudes(Range { low: 0, high: Int.max_value() }).size == 4
+  expect keep(view).blocks == [Block { rows: 2, length: 2, steps }]
 }
 
 // The panels include their padding, so this also shows that no neighbor of a ragged row gets in.
@@ -26,14 +19,11 @@ test "every layout packs to the same panels" {
   wide = sample(edit rng, rows, depth, -(1 << 61), 1 << 61)
 
   // A matrix's own storage ends with its last entry, so the last rows can't be loaded as vectors.
-  expect packed(wide.view()) == packed(store_ints(wide, :scattered).view())
+  expect keep(wide.view()) == keep(store_ints(wide, :scattered).view())
 
   for arrangement in Arrangement.all {
     narrow = store(bytes, arrangement, i8(99), entry => i8(entry))
-    expect packed(narrow.view()) == packed(store_ints(bytes, :scattered).view())
-    expect packed(store_ints(wide, arrangement).view())
-      == packed(store_ints(wide, :scattered).view())
+    expect keep(narrow.view()) == keep(store_ints(bytes, :scattered).view())
+    expect keep(store_ints(wide, arrangement).view()) == keep(store_ints(wide, :scattered).view())
   }
 }
-
-fn packed<T: Entry>(view: View<T>) -> Panels { pack_rows(view, view.range()) }

@@ -146,3 +146,11 @@ test "a packed operand outlives its storage, and serves partners of any range" {
     expect panels.multiply_packed_left(as_left, filled(18, 1, 1 << 60).view()) fails :could_overflow
   }
 }
+
+test "a product may span several slabs, whether it's shared by rows, by columns or by depth" {
+  var rng = random.new(5)
+  (rows, depth, columns) =
+    each((130, 1030, 2), (2, 1030, 130), (3, 17_500, 2), (65, 2050, 1), (1, 2050, 65))
+  left = sample(edit rng, rows, depth, -300, 300)
+  expect_plain(left, sample(edit rng, depth, columns, -300, 300))
+}
