@@ -5,7 +5,7 @@
 
 import ./accumulator { Accumulator }
 import ./direct { Method }
-import ./kernel { short_tile }
+import ./kernel { thin_rows }
 import ./block { panel_count }
 import ./format { magnitudes }
 import ./passes { passes_for }
@@ -94,7 +94,7 @@ fn pack_ns(operand: Summary) -> F64 {
 
 fn kernel_ns(left: Summary, right: Summary) -> F64 {
   steps = left.columns.ceil_div(2)
-  step_ns = if min(left.rows, right.columns) <= short_tile {
+  step_ns = if min(left.rows, right.columns) <= thin_rows {
     short_tile_step_ns
   } else {
     tile_step_ns

@@ -1,15 +1,27 @@
-// Multiplies blocks, a tile of 16 by 16 entries at a time.
+// Multiplies two blocks a tile at a time, and moves each tile's sums into the 64-bit product.
 
 import ./block { Block, Step, block_panels, panel_count, panel_width }
-import ./passes { Part, Pass, Shift }
+import ./passes { Pass, Shift }
+import ./tile { Run, Shape, Sums, sum_run }
 
-// A left panel with no more rows than this gets a shorter tile, which skips most of its padding.
-pub const short_tile = 4
+// A right block with no more rows than this swaps roles with the left one, since a tile wastes less
+// on padding in its rows than in its columns.
+pub const thin_rows = 8
 
-type Tile = [[i32; panel_width]; panel_width]
-
-// How far apart the product's rows are, and whether they still hold only zeros.
+// How far apart the product's rows are, and whether their entries are yet to be written.
 pub data Target { stride: Size, is_blank: Bool }
+
+// Part of the product of two blocks. If it's turned, `xs` is the right one.
+type Tile {
+  xs: read Block,
+  ys: read Block,
+  is_turned: Bool,
+  shape: Shape,
+  top: Size,
+  first_panel: Size,
+}
+
+type Scratch { sums: Sums, high: Sums }
 
 // Adds the dot product of left's row i and right's row j to out's entry (i, j), modulo 2^64.
 // `next` is the block that will be needed after these.
@@ -21,92 +33,154 @@ pub fn multiply_blocks(
   target: Target,
   edit out: [Int],
 ) {
-  length = left.length
-  var tile: Tile = [[0; panel_width]; panel_width]
-  for pass in passes {
-    for step in 0..length by pass.run {
-      run = min(pass.run, length - step)
-      for j in 0..panel_count(right.rows) {
-        ys = right.plane(pass.right_place)[j * length + step..][..run]
-        width = min(right.rows - j * panel_width, panel_width)
+  is_turned = right.rows <= thin_rows and right.rows < left.rows
+  xs = if is_turned { right } else { left }
+  ys = if is_turned { left } else { right }
+  var scratch = Scratch { sums: [[0; panel_width]; 16], high: [[0; panel_width]; 16] }
+  var edge = [0; 16 * panel_width]
+  var ahead = next.steps[..], first_panel = 0
 
-        for i in 0..panel_count(left.rows) {
-          xs = left.plane(pass.left_place)[i * length + step..][..run]
-          height = min(left.rows - i * panel_width, panel_width)
-          ahead = next.steps[min(j * length + step + i * run / block_panels, next.steps.size)..]
-          if height <= short_tile {
-            multiply_tile<short_tile>(xs, ys, ahead, pass.part, edit tile)
-          } else {
-            multiply_tile<panel_width>(xs, ys, ahead, pass.part, edit tile)
-          }
+  while first_panel < panel_count(ys.rows) {
+    shape = shape_for(xs.rows, panel_count(ys.rows) - first_panel)
+    (first, full_width) = (first_panel * panel_width, shape.panels * panel_width)
+    width = min(ys.rows - first, full_width)
 
-          corner = (i * target.stride + j) * panel_width
-          add_tile(tile[..height], width, pass.shift, edit out[corner..], target.stride)
+    for top in 0..xs.rows by shape.rows {
+      tile = Tile { xs, ys, is_turned, shape, top, first_panel }
+      height = min(xs.rows - top, shape.rows)
+      if height == shape.rows and width == full_width and not is_turned {
+        tile.add_to(edit out[top * target.stride + first..], target, passes, ahead, edit scratch)
+      } else {
+        // The sums of padding go no further than `edge`.
+        tile.add_to(
+          edit edge,
+          Target { stride: full_width, is_blank: true },
+          passes,
+          ahead,
+          edit scratch,
+        )
+        if is_turned {
+          store_turned(
+            edge,
+            full_width,
+            height,
+            width,
+            target,
+            edit out[first * target.stride + top..],
+          )
+        } else {
+          store(edge, full_width, height, width, target, edit out[top * target.stride + first..])
         }
       }
+
+      ahead = ahead[min(passes.size * xs.length / block_panels, ahead.size)..]
+    }
+
+    first_panel += shape.panels
+  }
+}
+
+fn shape_for(rows: Size, panels: Size) -> Shape {
+  if rows == 1 { return :one_row }
+  if panels == 1 { return :narrow }
+  if rows <= Shape.short.rows { :short } else { :wide }
+}
+
+fn Tile.add_to(
+  self,
+  edit out: [Int],
+  target: Target,
+  passes: [Pass],
+  ahead: [Step],
+  edit scratch: Scratch,
+) {
+  length = @xs.length
+  var is_blank = target.is_blank
+  for number, pass in passes {
+    (x_plane, y_plane) = if @is_turned {
+      (pass.right_plane, pass.left_plane)
+    } else {
+      (pass.left_plane, pass.right_plane)
+    }
+
+    xs = @xs.plane(x_plane).chunk(@top / panel_width, length)
+    ys = @ys.plane(y_plane)[@first_panel * length..]
+
+    for step in 0..length by pass.run {
+      run = Run {
+        xs: xs[step..min(step + pass.run, length)],
+        top: @top % panel_width,
+        ys: ys[step..],
+        stride: length,
+        ahead: ahead[min((number * length + step) / block_panels, ahead.size)..],
+      }
+
+      sum_run(run, @shape, pass.lanes, edit scratch.sums, edit scratch.high)
+      empty_lanes(scratch, pass, @shape, Target { ..target, is_blank }, edit out)
+      is_blank = false
     }
   }
 }
 
-// Each arm gets its own copy of the loop, with no test of the part inside it.
-simd fn multiply_tile<height>(xs: [Step], ys: [Step], ahead: [Step], part: Part, edit tile: Tile) {
-  require xs.size == ys.size
-
-  match part {
-    :whole => sum_steps<height>(xs, ys, ahead, edit tile, pair => pair)
-    :low_byte => sum_steps<height>(xs, ys, ahead, edit tile, pair => pair & 0x00ff_00ff)
-    :high_byte => sum_steps<height>(xs, ys, ahead, edit tile, pair => high_bytes(pair))
+simd fn empty_lanes(scratch: Scratch, pass: Pass, shape: Shape, target: Target, edit out: [Int]) {
+  shift = pass.shift
+  if pass.lanes is :split_words {
+    add_rows(
+      shape,
+      target,
+      edit out,
+      (i, k) => (Int(scratch.sums[i][k]) + (Int(scratch.high[i][k]) << 8)) <<% shift,
+    )
+  } else {
+    add_rows(shape, target, edit out, (i, k) => Int(scratch.sums[i][k]) <<% shift)
   }
 }
 
-// A row of sums is one AVX-512 register, and each step costs it one multiply-add of pairs. AVX2 has
-// too few registers for them all, but smaller tiles were no faster there.
-inline fn sum_steps<height>(
-  xs: [Step],
-  ys: [Step],
-  ahead: [Step],
-  edit tile: Tile,
-  part_of: fn(i32) -> i32,
-) {
-  require xs.size == ys.size
-
-  var sums = [[i32(0); panel_width]; height]
-  for step in 0..xs.size {
-    ahead.prefetch(step / block_panels)
-    var y: Step = [0; panel_width]
-    for k in 0..panel_width { y[k] = part_of(ys[step][k]) }
-
-    for row in 0..height {
-      x = xs[step][row]
-
-      // This never wraps, since a pass's runs are too short for that. `+%` just drops the guard.
-      for k in 0..panel_width {
-        sums[row][k] = sums[row][k] +% (even(x) *% even(y[k]) +% odd(x) *% odd(y[k]))
+inline fn add_rows(shape: Shape, target: Target, edit out: [Int], total: fn(Size, Size) -> Int) {
+  for row in 0..shape.rows {
+    for p in 0..shape.panels {
+      i = row * shape.panels + p
+      edit totals = out[row * target.stride + p * panel_width..][..panel_width]
+      if target.is_blank {
+        for k in 0..panel_width { totals[k] = total(i, k) }
+      } else {
+        for k in 0..panel_width { totals[k] = totals[k] +% total(i, k) }
       }
     }
   }
+}
 
-  // Copying lane by lane keeps the compiler from storing the sums at every step.
+simd fn store(
+  edge: [Int],
+  stride: Size,
+  height: Size,
+  width: Size,
+  target: Target,
+  edit out: [Int],
+) {
   for row in 0..height {
-    for k in 0..panel_width { tile[row][k] = sums[row][k] }
+    totals = edge[row * stride..][..width]
+    edit entries = out[row * target.stride..][..width]
+    if target.is_blank {
+      entries.copy_from(totals)
+    } else {
+      for k in 0..width { entries[k] = entries[k] +% totals[k] }
+    }
   }
 }
 
-inline fn even(pair: i32) -> i32 { i16.wrap(pair) }
-inline fn odd(pair: i32) -> i32 { pair >> 16 }
-
-inline fn high_bytes(pair: i32) -> i32 { ((even(pair) >> 8) & 0xffff) | ((pair >> 8) & ~0xffff) }
-
-// Adds the first `width` sums of each row to `out`. The sums of padding go no further than this.
-simd fn add_tile(rows: [Step], width: Size, shift: Shift, edit out: [Int], stride: Size) {
-  require width <= panel_width
-
-  for i, sums in rows {
-    edit totals = out[i * stride..][..width]
-    if width == panel_width {
-      for k in 0..panel_width { totals[k] = totals[k] +% (Int(sums[k]) <<% shift) }
-    } else {
-      for k in 0..width { totals[k] = totals[k] +% (Int(sums[k]) <<% shift) }
+fn store_turned(
+  edge: [Int],
+  stride: Size,
+  height: Size,
+  width: Size,
+  target: Target,
+  edit out: [Int],
+) {
+  for k in 0..width {
+    edit entries = out[k * target.stride..][..height]
+    for row in 0..height {
+      entries[row] = (if target.is_blank { 0 } else { entries[row] }) +% edge[row * stride + k]
     }
   }
 }
