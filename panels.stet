@@ -6,6 +6,7 @@ import ./src/accumulator
 import ./src/cost
 import ./src/direct
 import ./src/entry
+import ./src/format { left_format, right_format }
 import ./src/layout
 import ./src/matrix
 import ./src/operand { Kept, keep }
@@ -52,10 +53,12 @@ pub type PackedLeft { kept: Kept }
 // The same, for the right operand. Its panels are those of its transpose.
 pub type PackedRight { kept: Kept }
 
-pub fn pack_left<T: Entry>(left: View<T>) -> PackedLeft { PackedLeft { kept: keep(left) } }
+pub fn pack_left<T: Entry>(left: View<T>) -> PackedLeft {
+  PackedLeft { kept: keep(left, left_format) }
+}
 
 pub fn pack_right<T: Entry>(right: View<T>) -> PackedRight {
-  PackedRight { kept: keep(right.transposed()) }
+  PackedRight { kept: keep(right.transposed(), right_format) }
 }
 
 // This and the next two give the answer or the refusal that `multiply` would.

@@ -11,7 +11,14 @@ pub const block_length = 512
 pub type Step = [i32; panel_width]
 
 // `steps` has one plane after another, and in each, one panel of `length` steps after another.
-pub data Block { rows: Size = 0, length: Size = 0, steps: List<Step> = [] }
+// In a block of bytes, each entry is its byte plus `bias`, and `row_sums` adds up each row's bytes.
+pub data Block {
+  rows: Size = 0,
+  length: Size = 0,
+  steps: List<Step> = [],
+  bias: Int = 0,
+  row_sums: [Step; block_panels] = [[0; panel_width]; block_panels],
+}
 
 pub fn panel_count(rows: Size) -> Size { rows.ceil_div(panel_width) }
 pub fn strip_count(rows: Size) -> Size { rows.ceil_div(block_rows) }
@@ -20,9 +27,11 @@ pub fn Block.plane(self, number: Size) -> edit [Step] {
   @steps.chunk(number, panel_count(@rows) * @length)
 }
 
+pub fn Block.row_sum(self, row: Size) -> Int { @row_sums[row / panel_width][row % panel_width] }
+
 // Makes room for a new block. It reuses the old one's steps, so the caller has to write them all.
 pub fn Block.reshape(edit self, rows: Size, length: Size, planes: Size) {
-  (@rows, @length) = (rows, length)
+  (@rows, @length, @bias) = (rows, length, 0)
   size = planes * panel_count(rows) * length
   if size > @steps.size { @steps = List.filled(size, [i32(0); panel_width]) }
   @steps.truncate(size)

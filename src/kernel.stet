@@ -1,6 +1,6 @@
 // Multiplies two blocks a tile at a time, and moves each tile's sums into the 64-bit product.
 
-import ./block { Block, Step, block_panels, panel_count, panel_width }
+import ./block { Block, Step, block_panels, block_rows, panel_count, panel_width }
 import ./passes { Pass, Shift }
 import ./tile { Run, Shape, Sums, sum_run }
 
@@ -78,6 +78,21 @@ pub fn multiply_blocks(
 
     first_panel += shape.panels
   }
+
+  if left.bias != 0 or right.bias != 0 { add_biases(left, right, target.stride, edit out) }
+}
+
+// The tiles multiplied bytes x and y that stand for x + a and y + b. Each product was short by
+// b (x + a) + a y, and that adds up to a term for its row and one for its column.
+simd fn add_biases(left: Block, right: Block, stride: Size, edit out: [Int]) {
+  var column_terms = [0; block_rows]
+  for j in 0..right.rows { column_terms[j] = left.bias * right.row_sum(j) }
+
+  for i in 0..left.rows {
+    row_term = right.bias * (left.row_sum(i) + 4 * left.length * left.bias)
+    edit totals = out[i * stride..][..right.rows]
+    for j in 0..right.rows { totals[j] = totals[j] +% row_term +% column_terms[j] }
+  }
 }
 
 fn shape_for(rows: Size, panels: Size) -> Shape {
@@ -96,15 +111,10 @@ fn Tile.add_to(
 ) {
   length = @xs.length
   var is_blank = target.is_blank
-  for number, pass in passes {
-    (x_plane, y_plane) = if @is_turned {
-      (pass.right_plane, pass.left_plane)
-    } else {
-      (pass.left_plane, pass.right_plane)
-    }
-
-    xs = @xs.plane(x_plane).chunk(@top / panel_width, length)
-    ys = @ys.plane(y_plane)[@first_panel * length..]
+  for number, planned in passes {
+    pass = if @is_turned { planned.turned() } else { planned }
+    xs = @xs.plane(pass.left_plane).chunk(@top / panel_width, length)
+    ys = @ys.plane(pass.right_plane)[@first_panel * length..]
 
     for step in 0..length by pass.run {
       run = Run {

@@ -4,8 +4,9 @@
 import ./accumulator { Range }
 import ./block { Block, block_rows, strip_count }
 import ./entry { Entry }
-import ./format { Format, words_for }
-import ./pack { pack_words }
+import ./format { Format }
+import ./pack { pack_bytes, pack_words }
+import ./recut { widen }
 import ./view { View }
 
 pub trait Operand {
@@ -22,8 +23,10 @@ View<T: Entry> is Operand {
   fn fill(self, format: Format, strip: Size, slab: Size, edit block: Block) {
     (top, left) = (strip * block_rows, slab * format.slab_depth())
     (rows, depth) = (min(@rows() - top, block_rows), min(@columns() - left, format.slab_depth()))
+    part = @part(top, left, rows, depth)
     match format {
-      :words(planes) => pack_words(@part(top, left, rows, depth), planes, edit block)
+      :bytes(bytes) => pack_bytes(part, bytes, edit block)
+      :words(planes) => pack_words(part, planes, edit block)
     }
   }
 }
@@ -31,9 +34,9 @@ View<T: Entry> is Operand {
 // A matrix of zeros has no blocks, since no product reads them.
 pub data Kept { rows: Size, depth: Size, range: Range, format: Format, blocks: List<Block> }
 
-pub fn keep<T: Entry>(view: View<T>) -> Kept {
+pub fn keep<T: Entry>(view: View<T>, format_for: fn(Range) -> Format) -> Kept {
   (rows, depth, range) = (view.rows(), view.columns(), view.range())
-  format = words_for(range)
+  format = format_for(range)
   blocks = if range.is_zero() { List<Block>() } else { fill_all(view, format, rows, depth) }
   Kept { rows, depth, range, format, blocks }
 }
@@ -44,7 +47,11 @@ pub Kept is Operand {
   }
 
   fn fill(self, format: Format, strip: Size, slab: Size, edit block: Block) {
-    block = @blocks[strip * format.slab_count(@depth) + slab]
+    :bytes(bytes) = @format else panic("words suit every partner")
+    left = slab * format.slab_depth()
+    source = @blocks[strip * @format.slab_count(@depth) + left / @format.slab_depth()]
+    length = min(@depth - left, format.slab_depth()).ceil_div(2)
+    widen(source, bytes, left % @format.slab_depth() / 4, length, edit block)
   }
 }
 

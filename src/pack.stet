@@ -1,48 +1,75 @@
 // Copies part of a view into the interleaved panels that the kernel reads.
 //
-// A panel is 16 rows of the matrix, stored as a run of steps. A step covers two columns, and has a
-// 32-bit lane for each row, with the even column's digit in its low half:
+// A panel is 16 rows of the matrix, stored as a run of steps. A step has a 32-bit lane for each
+// row, with that row's digits from four columns if they're bytes, or two if they're words:
 //
 //     step s = [ (m[0][2s], m[0][2s+1]), (m[1][2s], m[1][2s+1]), …, (m[15][2s], m[15][2s+1]) ]
 //
-// Rows and columns past the matrix's edges are zeros.
+// Entries past the matrix's edges are zeros.
 
-import ./block { Block, Step, panel_count, panel_width }
+import ./block { Block, Step, block_panels, panel_count, panel_width }
 import ./digits { Place, digit }
 import ./entry { Entry }
+import ./format { Bytes }
+import ./lanes { dot_bytes, even, odd, pair, quad, unsigned_byte }
 import ./view { View }
 
 // A line is one vector of digits that are neighbors in the view. They're loaded 16 lines at a time.
 const line_count = 16
-type Words = [i16; 32]
 
-// Packs the digits in the lowest `planes` places. The view has to fit in one block.
+// The view has to fit in one block.
+pub fn pack_bytes<T: Entry>(view: View<T>, bytes: Bytes, edit block: Block) {
+  block.reshape(view.rows(), view.columns().ceil_div(4), 1)
+  pack_plane<T, 4>(view, block.length, edit block.steps, (source, top, left, edit lines) => {
+    load_bytes(source, top, left, edit lines)
+  })
+
+  shift_and_sum(bytes, quad(1, 1, 1, 1), edit block)
+}
+
+// Packs the digits in the lowest `planes` places.
 pub fn pack_words<T: Entry>(view: View<T>, planes: Size, edit block: Block) {
   block.reshape(view.rows(), view.columns().ceil_div(2), planes)
-  length = block.length
-  var lines = [[i16(0); 32]; line_count]
-
   for place in 0..planes {
-    edit steps = block.plane(place)
-    if view.layout.reads_best_by_rows() {
-      for panel in 0..panel_count(view.rows()) {
-        edit run = steps.chunk(panel, length)
-        for step in 0..length by line_count {
-          load_words(view, place, panel * panel_width, 2 * step, edit lines)
-          transpose_words(lines, edit run[step..])
-        }
+    pack_plane<T, 2>(
+      view,
+      block.length,
+      edit block.plane(place),
+      (source, top, left, edit lines) => { load_words(source, place, top, left, edit lines) },
+    )
+  }
+}
+
+// Follows the order of the view's storage. `depth` is the number of digits in a lane.
+inline fn pack_plane<T: Entry, depth>(
+  view: View<T>,
+  length: Size,
+  edit steps: [Step],
+  load: fn(View<T>, Size, Size, edit [Step]),
+) {
+  var lines = [[i32(0); panel_width]; line_count]
+  if view.layout.reads_best_by_rows() {
+    for panel in 0..panel_count(view.rows()) {
+      edit run = steps.chunk(panel, length)
+      for step in 0..length by line_count {
+        load(view, panel * panel_width, depth * step, edit lines)
+        transpose(lines, edit run[step..])
       }
-    } else {
-      columns = view.transposed()
-      for step in 0..length by line_count / 2 {
-        count = min(line_count / 2, length - step)
-        for top in 0..view.rows() by 32 {
-          load_words(columns, place, 2 * step, top, edit lines)
-          interleave_words(lines, count, edit steps[top / panel_width * length + step..], length)
-        }
+    }
+  } else {
+    columns = view.transposed()
+    for step in 0..length by line_count / depth {
+      count = min(line_count / depth, length - step)
+      for panel in 0..panel_count(view.rows()) by depth {
+        load(columns, depth * step, panel * panel_width, edit lines)
+        interleave<depth>(lines, count, edit steps[panel * length + step..], length)
       }
     }
   }
+}
+
+simd fn load_bytes<T: Entry>(view: View<T>, top: Size, left: Size, edit lines: [Step]) {
+  load_lines<T, 4>(view, top, left, edit lines, entry => u8.wrap(entry))
 }
 
 // With the place a constant, a line takes a few instructions.
@@ -51,67 +78,81 @@ simd fn load_words<T: Entry>(
   place: Place,
   top: Size,
   left: Size,
-  edit lines: [Words],
+  edit lines: [Step],
 ) {
   match place {
-    0 => load_lines(view, top, left, edit lines, i16(0), entry => digit(entry, 0))
-    1 => load_lines(view, top, left, edit lines, i16(0), entry => digit(entry, 1))
-    else => load_lines(view, top, left, edit lines, i16(0), entry => digit(entry, place))
+    0 => load_lines<T, 2>(view, top, left, edit lines, entry => u16.wrap(digit(entry, 0)))
+    1 => load_lines<T, 2>(view, top, left, edit lines, entry => u16.wrap(digit(entry, 1)))
+    else => load_lines<T, 2>(view, top, left, edit lines, entry => u16.wrap(digit(entry, place)))
   }
 }
 
 // Loads a line from each row that follows (top, left), with zeros past the view's edges. It takes a
 // slice and not an array, or its loops would be unrolled, and be slow to compile.
-inline fn load_lines<T: Entry, D: Plain, n>(
+inline fn load_lines<T: Entry, depth>(
   view: View<T>,
   top: Size,
   left: Size,
-  edit lines: [[D; n]],
-  zero: D,
-  digit_of: fn(Int) -> D,
+  edit lines: [Step],
+  bits_of: fn(Int) -> u16,
 ) {
+  n = depth * panel_width
   height = min(view.rows() - top, lines.size)
   width = min(view.columns() - left, n)
-  (storage, stride) = (view.storage, view.layout.column_stride)
+  (storage, down, across) = (view.storage, view.layout.row_stride, view.layout.column_stride)
   first = view.layout.index(top, left)
 
-  for row in 0..height {
-    start = first + row * view.layout.row_stride
-    var line = [zero; n]
-    if stride == 1 and start <= storage.size - n {
-      entries = storage[start..][..n]
-      for k in 0..n { line[k] = digit_of(entries[k].int()) }
-    } else if stride == 2 and start <= storage.size - 2 * n {
-      entries = storage[start..][..2 * n]
-      for k in 0..n { line[k] = digit_of(entries[2 * k].int()) }
-    } else {
-      lines[row] = [zero; n]
-      for k in 0..width { lines[row][k] = digit_of(storage[start + k * stride].int()) }
-      continue
+  // A ragged line is still loaded whole if the storage goes on, and the excess is masked off.
+  mask = line_of<depth>(k => if u16(k) < u16(width) { 0xffff } else { 0 })
+  room = storage.size - max(first, first + (height - 1) * down)
+  if across == 1 and room >= n {
+    for row in 0..height {
+      entries = storage[first + row * down..][..n]
+      line = line_of<depth>(k => bits_of(entries[k].int()))
+      for k in 0..panel_width { lines[row][k] = line[k] & mask[k] }
     }
-
-    // A ragged line is still loaded whole, and what lies past its end is masked off.
-    for k in 0..n {
-      lines[row][k] = if u8(k) < u8(width) { line[k] } else { zero }
+  } else if across == 2 and room >= 2 * n {
+    for row in 0..height {
+      entries = storage[first + row * down..][..2 * n]
+      line = line_of<depth>(k => bits_of(entries[2 * k].int()))
+      for k in 0..panel_width { lines[row][k] = line[k] & mask[k] }
+    }
+  } else {
+    var gathered = [u16(0); depth * panel_width]
+    for row in 0..height {
+      start = first + row * down
+      for k in 0..width { gathered[k] = bits_of(storage[start + k * across].int()) }
+      lines[row] = line_of<depth>(k => gathered[k])
     }
   }
 
-  for row in height..lines.size { lines[row] = [zero; n] }
+  for row in height..lines.size { lines[row] = [0; panel_width] }
+}
+
+inline fn line_of<depth>(bits_at: fn(Size) -> u16) -> Step {
+  var line: Step = [0; panel_width]
+  if depth == 4 {
+    var bytes = [u8(0); 64]
+    for k in 0..64 { bytes[k] = u8.wrap(bits_at(k)) }
+    for k in 0..panel_width {
+      line[k] = quad(bytes[4 * k], bytes[4 * k + 1], bytes[4 * k + 2], bytes[4 * k + 3])
+    }
+  } else {
+    var words = [i16(0); 32]
+    for k in 0..32 { words[k] = i16.wrap(bits_at(k)) }
+    for k in 0..panel_width { line[k] = pair(words[2 * k], words[2 * k + 1]) }
+  }
+
+  line
 }
 
 // Writes the steps of lines that are a panel's rows, as far as `steps` goes.
-simd fn transpose_words(lines: [Words; line_count], edit steps: [Step]) {
+simd fn transpose(lines: [Step; 16], edit steps: [Step]) {
   var square = [[i32(0); 16]; 16]
   for row in 0..16 {
-    for k in 0..16 {
-      square[row][k] = pair(lines[row][2 * k], lines[row][2 * k + 1])
-    }
+    for k in 0..16 { square[row][k] = lines[row][k] }
   }
 
-  store_transposed(square, edit steps)
-}
-
-inline fn store_transposed(square: [Step; 16], edit steps: [Step]) {
   turned = riffle(riffle(riffle(riffle(square))))
   for step in 0..16 {
     if step < steps.size {
@@ -125,24 +166,75 @@ inline fn store_transposed(square: [Step; 16], edit steps: [Step]) {
 inline fn riffle(square: [Step; 16]) -> [Step; 16] {
   var shuffled = [[i32(0); 16]; 16]
   for row in 0..16 {
-    for k in 0..8 {
-      shuffled[row][2 * k] = square[row / 2][row % 2 * 8 + k]
-      shuffled[row][2 * k + 1] = square[row / 2 + 8][row % 2 * 8 + k]
+    for k in 0..16 {
+      shuffled[row][k] = square[row / 2 + k % 2 * 8][row % 2 * 8 + k / 2]
     }
   }
 
   shuffled
 }
 
-// Writes `count` steps of each of two panels, `length` apart, from lines that are their columns.
-simd fn interleave_words(lines: [Words], count: Size, edit steps: [Step], length: Size) {
+// Takes lines that are columns, each of which crosses `depth` panels. It writes `count` steps of
+// those panels, which are `length` apart, as far as `steps` goes.
+simd fn interleave<depth>(lines: [Step], count: Size, edit steps: [Step], length: Size) {
   for step in 0..count {
-    (even, odd) = (lines[2 * step], lines[2 * step + 1])
-    for k in 0..16 { steps[step][k] = pair(even[k], odd[k]) }
-    if length + step < steps.size {
-      for k in 0..16 { steps[length + step][k] = pair(even[16 + k], odd[16 + k]) }
+    group = lines[depth * step..][..depth]
+    if depth == 4 {
+      var bytes = [[u8(0); 64]; 4]
+      for i in 0..4 {
+        for k in 0..64 { bytes[i][k] = unsigned_byte(group[i][k / 4], k % 4) }
+      }
+
+      store_across<4>(
+        edit steps[step..],
+        length,
+        k => quad(bytes[0][k], bytes[1][k], bytes[2][k], bytes[3][k]),
+      )
+    } else {
+      var words = [[i16(0); 32]; 2]
+      for i in 0..2 {
+        for k in 0..32 { words[i][k] = i16.wrap(group[i][k / 2] >> (16 * (k % 2))) }
+      }
+
+      store_across<2>(edit steps[step..], length, k => pair(words[0][k], words[1][k]))
     }
   }
 }
 
-inline fn pair(even: i16, odd: i16) -> i32 { i32(u16.wrap(even)) | (i32(odd) <<% 16) }
+inline fn store_across<panels>(edit steps: [Step], length: Size, lane_of: fn(Size) -> i32) {
+  for panel in 0..panels {
+    if panel * length < steps.size {
+      for k in 0..panel_width { steps[panel * length][k] = lane_of(panel * panel_width + k) }
+    }
+  }
+}
+
+// Takes the bias off each byte, which just flips its top bit, and then adds up each row's bytes.
+// If `ones` were a constant, the compiler would fold it and miss the multiply-add instruction.
+simd fn shift_and_sum(bytes: Bytes, ones: i32, edit block: Block) {
+  if bytes.bias != 0 {
+    for edit step in block.steps {
+      for k in 0..panel_width { step[k] ^= i32.wrap(0x8080_8080) }
+    }
+  }
+
+  block.bias = bytes.bias
+  for panel in 0..panel_count(block.rows) {
+    steps = block.steps.chunk(panel, block.length)
+    block.row_sums[panel] = if bytes.is_signed {
+      sum_lanes(steps, lane => dot_bytes(lane, ones))
+    } else {
+      sum_lanes(steps, lane => dot_bytes(ones, lane))
+    }
+  }
+}
+
+// A block's row is too short for its sum to wrap.
+inline fn sum_lanes(steps: [Step], sum_of: fn(i32) -> i32) -> Step {
+  var sums: Step = [0; panel_width]
+  for step in steps {
+    for k in 0..panel_width { sums[k] = sums[k] +% sum_of(step[k]) }
+  }
+
+  sums
+}

@@ -1,5 +1,6 @@
 import random
-import ./operand { keep }
+import ./format { left_format, words_for }
+import ./operand { Kept, keep }
 import /tests/model { Arrangement, sample, store, store_ints }
 
 test "a step has a pair of digits for each row, and zeros past the edges" {
@@ -8,7 +9,16 @@ test "a step has a pair of digits for each row, and zeros past the edges" {
   var steps = List.filled(2, [i32(0); 16])
   (steps[0][0], steps[0][1]) = (0x0002_0001, 0x0005_ffff)
   (steps[1][0], steps[1][1]) = (0x0000_0003, 0x0000_fffe)
-  expect keep(view).blocks == [Block { rows: 2, length: 2, steps }]
+  expect keep(view, words_for).blocks == [Block { rows: 2, length: 2, steps }]
+}
+
+test "a step has four bytes for each row, and its padding stands for zeros" {
+  entries: [u8; 5] = [129, 130, 131, 132, 255]
+  [block] = packed(View.row_major(entries, 1, 5)).blocks else panic("it fits in a block")
+  var steps = List.filled(2, [i32.wrap(0x8080_8080); 16])
+  (steps[0][0], steps[1][0]) = (0x0403_0201, i32.wrap(0x8080_807f))
+  expect block.steps == steps
+  expect block.row_sum(0) + 8 * block.bias == 777
 }
 
 // The panels include their padding, so this also shows that no neighbor of a ragged row gets in.
@@ -19,11 +29,14 @@ test "every layout packs to the same panels" {
   wide = sample(edit rng, rows, depth, -(1 << 61), 1 << 61)
 
   // A matrix's own storage ends with its last entry, so the last rows can't be loaded as vectors.
-  expect keep(wide.view()) == keep(store_ints(wide, :scattered).view())
+  expect packed(wide.view()) == packed(store_ints(wide, :scattered).view())
 
   for arrangement in Arrangement.all {
     narrow = store(bytes, arrangement, i8(99), entry => i8(entry))
-    expect keep(narrow.view()) == keep(store_ints(bytes, :scattered).view())
-    expect keep(store_ints(wide, arrangement).view()) == keep(store_ints(wide, :scattered).view())
+    expect packed(narrow.view()) == packed(store_ints(bytes, :scattered).view())
+    expect packed(store_ints(wide, arrangement).view())
+      == packed(store_ints(wide, :scattered).view())
   }
 }
+
+fn packed<T: Entry>(view: View<T>) -> Kept { keep(view, left_format) }

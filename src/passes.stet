@@ -1,5 +1,7 @@
 // Splits a product into passes of the kernel, none of which can overflow its 32-bit lanes.
 
+import ./accumulator { Range }
+import ./format { Format, left_format, magnitudes, right_format }
 import ./block { block_length }
 import ./digits { Magnitude, digit_bits }
 
@@ -9,15 +11,51 @@ const min_run = 12
 // A word times a byte leaves room for this many steps, whichever operand is split.
 const split_run = 128
 
-// What a lane multiplies. `split_words` does twice the work, to take one operand's words a byte at
-// a time. The low byte is unsigned, and the high one signed.
-pub type Lanes = words | split_words
+// What a lane multiplies: bytes, or words. `split_words` does twice the work, to take one operand's
+// words a byte at a time. The low byte is unsigned, and the high one signed.
+pub type Lanes = signed_by_unsigned | unsigned_by_signed | words | split_words
 
 // A pass multiplies one plane of each operand. After every `run` steps, it adds its lanes, times
 // 2^shift, to the product's 64-bit entries.
 pub data Pass { left_plane: Size, right_plane: Size, lanes: Lanes, shift: Shift, run: Size }
 
 pub type Shift = Int where 0 <= it < 64
+
+// Returns the same pass, with the operands' roles swapped.
+pub fn Pass.turned(self) -> Pass {
+  lanes: Lanes = match @lanes {
+    :signed_by_unsigned => :unsigned_by_signed
+    :unsigned_by_signed => :signed_by_unsigned
+    :words | :split_words => @lanes
+  }
+
+  Pass { ..self, left_plane: @right_plane, right_plane: @left_plane, lanes }
+}
+
+// The formats that a product reads its operands in, and the passes that it makes over them.
+pub data Scheme { left: Format, right: Format, passes: List<Pass> }
+
+pub fn scheme_for(left: Range, right: Range, depth: Size) -> Scheme {
+  formats = (left_format(left), right_format(right))
+  if formats is (:bytes(_), :bytes(_)) {
+    return Scheme { left: formats.0, right: formats.1, passes: [byte_pass] }
+  }
+
+  (xs, ys) = (magnitudes(left), magnitudes(right))
+  Scheme {
+    left: :words(xs.size),
+    right: :words(ys.size),
+    passes: passes_for(xs, ys, depth.ceil_div(2)),
+  }
+}
+
+const byte_pass = Pass {
+  left_plane: 0,
+  right_plane: 0,
+  lanes: :signed_by_unsigned,
+  shift: 0,
+  run: block_length,
+}
 
 // Takes the magnitudes of each operand's planes, and the number of steps in a panel.
 pub fn passes_for(left: [Magnitude], right: [Magnitude], steps: Size) -> List<Pass> {
@@ -55,6 +93,7 @@ spec fn Pass.is_safe(self, left: [Magnitude], right: [Magnitude]) -> Bool {
 
   (x, y) = (left[@left_plane], right[@right_plane])
   largest_step = match @lanes {
+    :signed_by_unsigned | :unsigned_by_signed => 4 * 128 * 255
     :words => 2 * x * y
     :split_words => 2 * max(x, y) * u8.max_value()
   }

@@ -2,11 +2,11 @@
 
 import parallel
 import ./block { Block, block_rows, strip_count }
-import ./format { Format, magnitudes, words_for }
+import ./format { Format }
 import ./kernel { Target, multiply_blocks }
 import ./matrix { Matrix }
 import ./operand { Operand, fill_all }
-import ./passes { Pass, passes_for }
+import ./passes { Pass, scheme_for }
 import ./request { Summary }
 
 // With this many strips of rows, there's no need to look elsewhere for work to share.
@@ -26,13 +26,13 @@ pub fn multiply(left: any Operand, a: Summary, right: any Operand, b: Summary) -
     return matrix.zeros(rows, columns)
   }
 
-  (left_format, right_format) = (words_for(a.range), words_for(b.range))
+  scheme = scheme_for(a.range, b.range, depth)
   job = Job {
-    left: Side { rows, format: left_format },
-    right: Side { rows: columns, format: right_format },
+    left: Side { rows, format: scheme.left },
+    right: Side { rows: columns, format: scheme.right },
     depth,
-    slabs: left_format.slab_count(depth),
-    passes: passes_for(magnitudes(a.range), magnitudes(b.range), depth.ceil_div(2)),
+    slabs: scheme.left.slab_count(depth),
+    passes: scheme.passes,
   }
 
   (down, across) = (strip_count(rows), strip_count(columns))

@@ -5,6 +5,7 @@
 // a single multiply-add. AVX2 has too few registers for them all, but smaller tiles were no faster.
 
 import ./block { Step, block_panels, panel_width }
+import ./lanes { dot_bytes, dot_high_bytes, dot_words }
 import ./passes { Lanes }
 
 pub table Shape | rows: Size | panels: Size {
@@ -36,6 +37,8 @@ pub fn sum_run(run: Run, shape: Shape, lanes: Lanes, edit sums: Sums, edit high:
 
 simd fn sum_shape<rows, panels>(run: Run, lanes: Lanes, edit sums: Sums, edit high: Sums) {
   match lanes {
+    :signed_by_unsigned => sum_steps<rows, panels>(run, edit sums, (x, y) => dot_bytes(x, y))
+    :unsigned_by_signed => sum_steps<rows, panels>(run, edit sums, (x, y) => dot_bytes(y, x))
     :words => sum_steps<rows, panels>(run, edit sums, (x, y) => dot_words(x, y))
     :split_words => {
       // Each panel needs twice the registers, so there's room for half as many at once.
@@ -116,12 +119,3 @@ inline fn Run.panel(self, number: Size) -> [Step] {
   start = number * @stride
   @ys[if start < @ys.size { start } else { 0 }..][..@xs.size]
 }
-
-inline fn dot_words(x: i32, y: i32) -> i32 { i32(even(x)) *% even(y) +% i32(odd(x)) *% odd(y) }
-
-inline fn dot_high_bytes(x: i32, y: i32) -> i32 {
-  i32(even(x)) *% (even(y) >> 8) +% i32(odd(x)) *% (odd(y) >> 8)
-}
-
-inline fn even(pair: i32) -> i16 { i16.wrap(pair) }
-inline fn odd(pair: i32) -> i16 { i16.wrap(pair >> 16) }

@@ -154,3 +154,12 @@ test "a product may span several slabs, whether it's shared by rows, by columns 
   left = sample(edit rng, rows, depth, -300, 300)
   expect_plain(left, sample(edit rng, depth, columns, -300, 300))
 }
+
+test "bytes of either sign multiply each other, and wider entries, across slabs" {
+  var rng = random.new(6)
+  (rows, depth, columns) = each((9, 70, 33), (17, 2051, 2), (1, 3075, 3))
+  (left_low, right_low) = (each(-128, 0), each(-128, 0))
+  (left_span, right_span) = each((255, 255), (255, 256), (256, 255))
+  left = sample(edit rng, rows, depth, left_low, left_low + left_span)
+  expect_plain(left, sample(edit rng, depth, columns, right_low, right_low + right_span))
+}

@@ -1,0 +1,30 @@
+// A 32-bit lane holds two words or four bytes, with the first in its lowest bits. The compiler
+// turns each of these sums of products into one instruction.
+
+pub inline fn pair(even: i16, odd: i16) -> i32 { i32(u16.wrap(even)) | (i32(odd) <<% 16) }
+pub inline fn even(lane: i32) -> i16 { i16.wrap(lane) }
+pub inline fn odd(lane: i32) -> i16 { i16.wrap(lane >> 16) }
+
+pub inline fn quad(a: u8, b: u8, c: u8, d: u8) -> i32 {
+  i32(a) | (i32(b) << 8) | (i32(c) << 16) | (i32(d) <<% 24)
+}
+
+pub type Quarter = Int where 0 <= it <= 3
+
+pub inline fn unsigned_byte(lane: i32, n: Quarter) -> u8 { u8.wrap(lane >> (8 * n)) }
+pub inline fn signed_byte(lane: i32, n: Quarter) -> i8 { i8.wrap(lane >> (8 * n)) }
+
+// This wraps only if all four words are -32768.
+pub inline fn dot_words(x: i32, y: i32) -> i32 { i32(even(x)) * even(y) +% i32(odd(x)) * odd(y) }
+
+// Multiplies x's words by the high bytes of y's.
+pub inline fn dot_high_bytes(x: i32, y: i32) -> i32 {
+  i32(even(x)) * (even(y) >> 8) + i32(odd(x)) * (odd(y) >> 8)
+}
+
+pub inline fn dot_bytes(signed: i32, unsigned: i32) -> i32 {
+  i32(signed_byte(signed, 0)) * unsigned_byte(unsigned, 0)
+    + i32(signed_byte(signed, 1)) * unsigned_byte(unsigned, 1)
+    + i32(signed_byte(signed, 2)) * unsigned_byte(unsigned, 2)
+    + i32(signed_byte(signed, 3)) * unsigned_byte(unsigned, 3)
+}
