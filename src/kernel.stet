@@ -1,6 +1,6 @@
 // Multiplies two blocks a tile at a time, and moves each tile's sums into the 64-bit product.
 
-import ./block { Block, Step, block_panels, block_rows, panel_count, panel_width }
+import ./block { Block, block_rows, panel_count, panel_width }
 import ./passes { Pass, Shift }
 import ./tile { Run, Shape, Sums, sum_run }
 
@@ -24,21 +24,13 @@ type Tile {
 type Scratch { sums: Sums, high: Sums }
 
 // Adds the dot product of left's row i and right's row j to out's entry (i, j), modulo 2^64.
-// `next` is the block that will be needed after these.
-pub fn multiply_blocks(
-  left: Block,
-  right: Block,
-  next: Block,
-  passes: [Pass],
-  target: Target,
-  edit out: [Int],
-) {
+pub fn multiply_blocks(left: Block, right: Block, passes: [Pass], target: Target, edit out: [Int]) {
   is_turned = right.rows <= thin_rows and right.rows < left.rows
   xs = if is_turned { right } else { left }
   ys = if is_turned { left } else { right }
   var scratch = Scratch { sums: [[0; panel_width]; 16], high: [[0; panel_width]; 16] }
   var edge = [0; 16 * panel_width]
-  var ahead = next.steps[..], first_panel = 0
+  var first_panel = 0
 
   while first_panel < panel_count(ys.rows) {
     shape = shape_for(xs.rows, panel_count(ys.rows) - first_panel)
@@ -49,16 +41,12 @@ pub fn multiply_blocks(
       tile = Tile { xs, ys, is_turned, shape, top, first_panel }
       height = min(xs.rows - top, shape.rows)
       if height == shape.rows and width == full_width and not is_turned {
-        tile.add_to(edit out[top * target.stride + first..], target, passes, ahead, edit scratch)
+        edit corner = out[top * target.stride + first..]
+        prefetch(corner, height, width, target.stride)
+        tile.add_to(edit corner, target, passes, edit scratch)
       } else {
         // The sums of padding go no further than `edge`.
-        tile.add_to(
-          edit edge,
-          Target { stride: full_width, is_blank: true },
-          passes,
-          ahead,
-          edit scratch,
-        )
+        tile.add_to(edit edge, Target { stride: full_width, is_blank: true }, passes, edit scratch)
         if is_turned {
           store_turned(
             edge,
@@ -72,8 +60,6 @@ pub fn multiply_blocks(
           store(edge, full_width, height, width, target, edit out[top * target.stride + first..])
         }
       }
-
-      ahead = ahead[min(passes.size * xs.length / block_panels, ahead.size)..]
     }
 
     first_panel += shape.panels
@@ -95,23 +81,23 @@ simd fn add_biases(left: Block, right: Block, stride: Size, edit out: [Int]) {
   }
 }
 
+// Fetches a tile's entries while its sums are being added up. A cache line holds eight.
+fn prefetch(entries: [Int], height: Size, width: Size, stride: Size) {
+  for row in 0..height {
+    for k in 0..width by 8 { entries.prefetch(row * stride + k) }
+  }
+}
+
 fn shape_for(rows: Size, panels: Size) -> Shape {
   if rows == 1 { return :one_row }
   if panels == 1 { return :narrow }
   if rows <= Shape.short.rows { :short } else { :wide }
 }
 
-fn Tile.add_to(
-  self,
-  edit out: [Int],
-  target: Target,
-  passes: [Pass],
-  ahead: [Step],
-  edit scratch: Scratch,
-) {
+fn Tile.add_to(self, edit out: [Int], target: Target, passes: [Pass], edit scratch: Scratch) {
   length = @xs.length
   var is_blank = target.is_blank
-  for number, planned in passes {
+  for planned in passes {
     pass = if @is_turned { planned.turned() } else { planned }
     xs = @xs.plane(pass.left_plane).chunk(@top / panel_width, length)
     ys = @ys.plane(pass.right_plane)[@first_panel * length..]
@@ -122,7 +108,6 @@ fn Tile.add_to(
         top: @top % panel_width,
         ys: ys[step..],
         stride: length,
-        ahead: ahead[min((number * length + step) / block_panels, ahead.size)..],
       }
 
       sum_run(run, @shape, pass.lanes, edit scratch.sums, edit scratch.high)

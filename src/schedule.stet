@@ -47,41 +47,59 @@ pub fn multiply(left: any Operand, a: Summary, right: any Operand, b: Summary) -
   Matrix { rows, columns, entries }
 }
 
+// The runtime clears a new list of under 2 MB on one core, which takes about 0.1 ms a megabyte.
+fn is_slow_to_clear(entries: Size) -> Bool { 1 << 15 <= entries < 1 << 18 }
+
 // Each core packs a strip of the left operand, and computes those rows of the product.
 fn by_rows(job: Job, left: any Operand, rights: [Block]) -> List<Int> {
-  stride = job.right.rows
-  var out = List.filled(job.left.rows * stride, 0)
-  out.parallel_chunks(block_rows * stride, (start, edit band) => {
-    var scratch = Block {}
-    for slab in 0..job.slabs {
-      with_block(job, left, job.left, start / stride / block_rows, slab, edit scratch, xs => {
-        for strip in 0..strip_count(stride) {
-          at = strip * job.slabs + slab
-          next = rights[
-            if at + job.slabs < rights.size { at + job.slabs } else { (slab + 1) % job.slabs }
-          ]
-          target = Target { stride, is_blank: slab == 0 }
-          multiply_blocks(xs, rights[at], next, job.passes, target, edit band[strip * block_rows..])
-        }
-      })
-    }
+  (rows, columns) = (job.left.rows, job.right.rows)
+  band_size = block_rows * columns
+  if rows <= block_rows or not is_slow_to_clear(rows * columns) {
+    var out = List.filled(rows * columns, 0)
+    out.parallel_chunks(band_size, (start, edit band) => {
+      multiply_band(job, left, start / band_size, rights, edit band)
+    })
+
+    return out
+  }
+
+  var (out, bands) = with_pieces(rows * columns, strip_count(rows), strip => {
+    var band = List.filled(min(rows * columns - strip * band_size, band_size), 0)
+    multiply_band(job, left, strip, rights, edit band)
+    band
   })
 
+  out.parallel_chunks(band_size, (start, edit band) => band.copy_from(bands[start / band_size]))
   out
+}
+
+fn multiply_band(job: Job, left: any Operand, strip: Size, rights: [Block], edit band: [Int]) {
+  stride = job.right.rows
+  var scratch = Block {}
+  for slab in 0..job.slabs {
+    with_block(job, left, job.left, strip, slab, edit scratch, xs => {
+      for across in 0..strip_count(stride) {
+        ys = rights[across * job.slabs + slab]
+        target = Target { stride, is_blank: slab == 0 }
+        multiply_blocks(xs, ys, job.passes, target, edit band[across * block_rows..])
+      }
+    })
+  }
 }
 
 // A core can't write to columns of a shared list, so each strip's go in a list of their own first.
 // That's why this is only for products that are small beside their right operand.
 fn by_columns(job: Job, lefts: [Block], right: any Operand) -> List<Int> {
-  pieces = parallel.filled_by(strip_count(job.right.rows), strip => {
-    stride = min(job.right.rows - strip * block_rows, block_rows)
-    var piece = List.filled(job.left.rows * stride, 0), scratch = Block {}
+  (rows, columns) = (job.left.rows, job.right.rows)
+  var (out, pieces) = with_pieces(rows * columns, strip_count(columns), strip => {
+    stride = min(columns - strip * block_rows, block_rows)
+    var piece = List.filled(rows * stride, 0), scratch = Block {}
     for slab in 0..job.slabs {
       with_block(job, right, job.right, strip, slab, edit scratch, ys => {
-        for down in 0..strip_count(job.left.rows) {
+        for down in 0..strip_count(rows) {
           xs = lefts[down * job.slabs + slab]
           target = Target { stride, is_blank: slab == 0 }
-          multiply_blocks(xs, ys, xs, job.passes, target, edit piece[down * block_rows * stride..])
+          multiply_blocks(xs, ys, job.passes, target, edit piece[down * block_rows * stride..])
         }
       })
     }
@@ -89,13 +107,29 @@ fn by_columns(job: Job, lefts: [Block], right: any Operand) -> List<Int> {
     piece
   })
 
-  var out = List<Int>()
-  out.reserve_exact(job.left.rows * job.right.rows)
-  for row in 0..job.left.rows {
-    for piece in pieces { out.extend(piece.chunk(row, piece.size / job.left.rows)) }
-  }
+  out.parallel_chunks(columns, (start, edit row) => {
+    for strip, piece in pieces {
+      row.chunk_up_to(strip, block_rows).copy_from(piece.chunk(start / columns, piece.size / rows))
+    }
+  })
 
   out
+}
+
+// Returns a list of zeros, and the pieces that will go in it. One core clears the list while the
+// others get on with the pieces.
+inline fn with_pieces(
+  size: Size,
+  count: Size,
+  piece: pure fn(Size) -> List<Int>,
+) -> (List<Int>, List<List<Int>>) {
+  var lists = List.filled(count + 1, List<Int>())
+  lists.parallel_each((i, edit list) => {
+    list = if i == 0 { List.filled(size, 0) } else { piece(i - 1) }
+  })
+
+  zeros = lists.remove(0)
+  (zeros, lists)
 }
 
 // Each core packs some slabs of both operands, and adds up a small product of its own. The partial
@@ -121,14 +155,8 @@ fn by_depth(job: Job, left: any Operand, right: any Operand) -> List<Int> {
             }
 
             corner = (down * stride + across) * block_rows
-            multiply_blocks(
-              xs,
-              ys,
-              ys,
-              job.passes,
-              Target { stride, is_blank: false },
-              edit sum[corner..],
-            )
+            target = Target { stride, is_blank: false }
+            multiply_blocks(xs, ys, job.passes, target, edit sum[corner..])
           }
         })
       }

@@ -4,7 +4,7 @@
 // to four others. Each of its 16 vectors of sums is an AVX-512 register, and a step costs each one
 // a single multiply-add. AVX2 has too few registers for them all, but smaller tiles were no faster.
 
-import ./block { Step, block_panels, panel_width }
+import ./block { Step, panel_width }
 import ./lanes { dot_bytes, dot_high_bytes, dot_words }
 import ./passes { Lanes }
 
@@ -22,8 +22,8 @@ pub type Sums = [Step; 16]
 pub type Top = Int where 0 <= it <= 8
 
 // The steps that a tile adds up. `ys` has the steps that match `xs`, for panels that are `stride`
-// apart. `ahead` will be needed later, and is fetched meanwhile.
-pub data Run { xs: [Step], top: Top, ys: [Step], stride: Size, ahead: [Step] }
+// apart.
+pub data Run { xs: [Step], top: Top, ys: [Step], stride: Size }
 
 // For `:split_words`, `sums` gets the products of the low bytes of `ys`, and `high` the rest.
 pub fn sum_run(run: Run, shape: Shape, lanes: Lanes, edit sums: Sums, edit high: Sums) {
@@ -51,11 +51,10 @@ simd fn sum_shape<rows, panels>(run: Run, lanes: Lanes, edit sums: Sums, edit hi
 
 // The sums never wrap, since a pass's runs are too short for that. `+%` just drops the guard.
 inline fn sum_steps<rows, panels>(run: Run, edit out: Sums, dot: fn(i32, i32) -> i32) {
-  (xs, top, ahead) = (run.xs, run.top, run.ahead)
+  (xs, top) = (run.xs, run.top)
   ys = [run.panel(0), run.panel(1), run.panel(2), run.panel(3)]
   var sums = [[i32(0); panel_width]; rows * panels]
   for step in 0..xs.size {
-    if rows > 1 { ahead.prefetch(step / block_panels) }
     var y = [[i32(0); panel_width]; panels]
     for p in 0..panels {
       for k in 0..panel_width { y[p][k] = ys[p][step][k] }
@@ -85,11 +84,10 @@ inline fn sum_split_steps<rows, panels, group>(
   edit low: Sums,
   edit high: Sums,
 ) {
-  (xs, top, ahead) = (run.xs, run.top, run.ahead)
+  (xs, top) = (run.xs, run.top)
   ys = [run.panel(first), run.panel(first + 1)]
   var wholes = [[i32(0); panel_width]; rows * group], highs = [[i32(0); panel_width]; rows * group]
   for step in 0..xs.size {
-    if rows > 1 { ahead.prefetch(step / block_panels) }
     var y = [[i32(0); panel_width]; group]
     for p in 0..group {
       for k in 0..panel_width { y[p][k] = ys[p][step][k] }

@@ -131,6 +131,11 @@ test "a product may span several bands of panels, with a ragged edge on every si
   expect_plain(sample(edit rng, 131, 19, -9, 9), sample(edit rng, 19, 133, -9, 9))
 }
 
+test "a product that's slow to clear is computed in pieces meanwhile" {
+  var rng = random.new(3)
+  expect_plain(sample(edit rng, 200, 2, -9, 9), sample(edit rng, 2, 170, -9, 9))
+}
+
 test "a packed operand outlives its storage, and serves partners of any range" {
   var rng = random.new(4)
   kept = sample(edit rng, 18, 18, -3000, 3000)
