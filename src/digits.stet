@@ -33,6 +33,26 @@ fn rest(entry: Int, place: Place) -> i128 {
   }
 }
 
+// An entry of up to 26 bits can also be cut in two halves, which are narrow enough to be added.
+pub type HalfBits = Int where 8 <= it <= 13
+
+// Returns the halves of an entry with these two digits. The low half is signed, like a digit.
+pub inline fn halves(first: i16, second: i16, bits: HalfBits) -> (i16, i16) {
+  spare = digit_bits - bits
+  low = (first <<% spare) >> spare
+  (low, (second <<% spare) +% (first >> bits) -% (low >> 15))
+}
+
+// Returns the fewest bits for halves that are each at most 2^(bits - 1), or none if it's too many.
+pub fn half_bits(range: Range) -> HalfBits? {
+  for bits in 8..=13 {
+    limit = 1 << (2 * bits - 1)
+    if -limit <= range.low and range.high <= limit { return bits }
+  }
+
+  none
+}
+
 pub proof fn digits_keep_to_their_magnitude(range: Range, entry: Int, place: Place) {
   require range.has(entry)
   claim -magnitude(range, place) <= digit(entry, place) <= magnitude(range, place)

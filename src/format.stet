@@ -2,7 +2,7 @@
 
 import ./accumulator { Range }
 import ./block { block_length }
-import ./digits { Magnitude }
+import ./digits { HalfBits, Magnitude }
 import ./entry { Entry }
 
 // The processor multiplies signed bytes by unsigned ones, so a left operand's have to be signed and
@@ -14,8 +14,17 @@ pub table Bytes       | is_signed: Bool | bias: Int {
   shifted_to_unsigned | false           | -128
 }
 
-// `words` has this many planes of 16-bit digits, starting at the lowest place.
-pub type Format = bytes(Bytes) | words(Size)
+// `words` has this many planes of 16-bit digits, starting at the lowest place. `halves` has three:
+// each entry's low half, its high half, and their sum.
+pub type Format = bytes(Bytes) | words(Size) | halves(HalfBits)
+
+pub fn Format.planes(self) -> Size {
+  match self {
+    :bytes(_) => 1
+    :words(planes) => planes
+    :halves(_) => 3
+  }
+}
 
 // Returns how many of a row's entries a lane holds.
 pub fn Format.lane_depth(self) -> Size {

@@ -118,16 +118,11 @@ fn Tile.add_to(self, edit out: [Int], target: Target, passes: [Pass], edit scrat
 }
 
 simd fn empty_lanes(scratch: Scratch, pass: Pass, shape: Shape, target: Target, edit out: [Int]) {
-  shift = pass.shift
+  (sums, high, weight, shift) = (scratch.sums[..], scratch.high[..], pass.weight, pass.shift)
   if pass.lanes is :split_words {
-    add_rows(
-      shape,
-      target,
-      edit out,
-      (i, k) => (Int(scratch.sums[i][k]) + (Int(scratch.high[i][k]) << 8)) <<% shift,
-    )
+    add_rows(shape, target, edit out, (i, k) => (sums[i][k] + Int(high[i][k]) * 256) <<% shift)
   } else {
-    add_rows(shape, target, edit out, (i, k) => Int(scratch.sums[i][k]) <<% shift)
+    add_rows(shape, target, edit out, (i, k) => (Int(sums[i][k]) * weight) <<% shift)
   }
 }
 

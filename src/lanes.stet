@@ -5,6 +5,9 @@ pub inline fn pair(even: i16, odd: i16) -> i32 { i32(u16.wrap(even)) | (i32(odd)
 pub inline fn even(lane: i32) -> i16 { i16.wrap(lane) }
 pub inline fn odd(lane: i32) -> i16 { i16.wrap(lane >> 16) }
 
+// Reads a vector of lanes as one of words.
+pub inline fn word(lanes: [i32; 16], n: Size) -> i16 { i16.wrap(lanes[n / 2] >> (16 * (n % 2))) }
+
 pub inline fn quad(a: u8, b: u8, c: u8, d: u8) -> i32 {
   i32(a) | (i32(b) << 8) | (i32(c) << 16) | (i32(d) <<% 24)
 }

@@ -6,7 +6,7 @@ import ./block { Block, block_rows, strip_count }
 import ./entry { Entry }
 import ./format { Format }
 import ./pack { pack_bytes, pack_words }
-import ./recut { widen }
+import ./recut { halve, widen }
 import ./view { View }
 
 pub trait Operand {
@@ -24,9 +24,14 @@ View<T: Entry> is Operand {
     (top, left) = (strip * block_rows, slab * format.slab_depth())
     (rows, depth) = (min(@rows() - top, block_rows), min(@columns() - left, format.slab_depth()))
     part = @part(top, left, rows, depth)
+    block.reshape(rows, depth.ceil_div(format.lane_depth()), format.planes())
     match format {
       :bytes(bytes) => pack_bytes(part, bytes, edit block)
       :words(planes) => pack_words(part, planes, edit block)
+      :halves(bits) => {
+        pack_words(part, 2, edit block)
+        halve(bits, edit block)
+      }
     }
   }
 }
@@ -47,11 +52,18 @@ pub Kept is Operand {
   }
 
   fn fill(self, format: Format, strip: Size, slab: Size, edit block: Block) {
-    :bytes(bytes) = @format else panic("words suit every partner")
     left = slab * format.slab_depth()
     source = @blocks[strip * @format.slab_count(@depth) + left / @format.slab_depth()]
-    length = min(@depth - left, format.slab_depth()).ceil_div(2)
-    widen(source, bytes, left % @format.slab_depth() / 4, length, edit block)
+    block.reshape(source.rows, min(@depth - left, format.slab_depth()).ceil_div(2), format.planes())
+    match (@format, format) {
+      (:bytes(bytes), :words(1)) =>
+        widen(source, bytes, left % @format.slab_depth() / 4, edit block)
+      (:words(2), :halves(bits)) => {
+        block.steps[..source.steps.size].copy_from(source.steps)
+        halve(bits, edit block)
+      }
+      else => panic("no scheme needs a kept operand in any other format")
+    }
   }
 }
 

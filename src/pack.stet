@@ -11,15 +11,14 @@ import ./block { Block, Step, block_panels, panel_count, panel_width }
 import ./digits { Place, digit }
 import ./entry { Entry }
 import ./format { Bytes }
-import ./lanes { dot_bytes, even, odd, pair, quad, unsigned_byte }
+import ./lanes { dot_bytes, even, odd, pair, quad, unsigned_byte, word }
 import ./view { View }
 
 // A line is one vector of digits that are neighbors in the view. They're loaded 16 lines at a time.
 const line_count = 16
 
-// The view has to fit in one block.
+// The block has to have the view's shape already.
 pub fn pack_bytes<T: Entry>(view: View<T>, bytes: Bytes, edit block: Block) {
-  block.reshape(view.rows(), view.columns().ceil_div(4), 1)
   pack_plane<T, 4>(view, block.length, edit block.steps, (source, top, left, edit lines) => {
     load_bytes(source, top, left, edit lines)
   })
@@ -29,7 +28,6 @@ pub fn pack_bytes<T: Entry>(view: View<T>, bytes: Bytes, edit block: Block) {
 
 // Packs the digits in the lowest `planes` places.
 pub fn pack_words<T: Entry>(view: View<T>, planes: Size, edit block: Block) {
-  block.reshape(view.rows(), view.columns().ceil_div(2), planes)
   for place in 0..planes {
     pack_plane<T, 2>(
       view,
@@ -193,7 +191,7 @@ simd fn interleave<depth>(lines: [Step], count: Size, edit steps: [Step], length
     } else {
       var words = [[i16(0); 32]; 2]
       for i in 0..2 {
-        for k in 0..32 { words[i][k] = i16.wrap(group[i][k / 2] >> (16 * (k % 2))) }
+        for k in 0..32 { words[i][k] = word(group[i], k) }
       }
 
       store_across<2>(edit steps[step..], length, k => pair(words[0][k], words[1][k]))

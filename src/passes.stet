@@ -1,9 +1,9 @@
 // Splits a product into passes of the kernel, none of which can overflow its 32-bit lanes.
 
-import ./accumulator { Range }
 import ./format { Format, left_format, magnitudes, right_format }
+import ./request { Summary }
 import ./block { block_length }
-import ./digits { Magnitude, digit_bits }
+import ./digits { HalfBits, Magnitude, digit_bits, half_bits }
 
 // With runs shorter than this, emptying the lanes costs more than splitting the words would.
 const min_run = 12
@@ -11,13 +11,23 @@ const min_run = 12
 // A word times a byte leaves room for this many steps, whichever operand is split.
 const split_run = 128
 
+// Halving an operand's entries is only repaid if each is used at least this often.
+const min_halving_rows = 16
+
 // What a lane multiplies: bytes, or words. `split_words` does twice the work, to take one operand's
 // words a byte at a time. The low byte is unsigned, and the high one signed.
 pub type Lanes = signed_by_unsigned | unsigned_by_signed | words | split_words
 
 // A pass multiplies one plane of each operand. After every `run` steps, it adds its lanes, times
-// 2^shift, to the product's 64-bit entries.
-pub data Pass { left_plane: Size, right_plane: Size, lanes: Lanes, shift: Shift, run: Size }
+// weight × 2^shift, to the product's 64-bit entries.
+pub data Pass {
+  left_plane: Size,
+  right_plane: Size,
+  lanes: Lanes,
+  weight: i32 = 1,
+  shift: Shift = 0,
+  run: Size,
+}
 
 pub type Shift = Int where 0 <= it < 64
 
@@ -35,25 +45,39 @@ pub fn Pass.turned(self) -> Pass {
 // The formats that a product reads its operands in, and the passes that it makes over them.
 pub data Scheme { left: Format, right: Format, passes: List<Pass> }
 
-pub fn scheme_for(left: Range, right: Range, depth: Size) -> Scheme {
-  formats = (left_format(left), right_format(right))
+pub fn scheme_for(left: Summary, right: Summary) -> Scheme {
+  formats = (left_format(left.range), right_format(right.range))
   if formats is (:bytes(_), :bytes(_)) {
     return Scheme { left: formats.0, right: formats.1, passes: [byte_pass] }
   }
 
-  (xs, ys) = (magnitudes(left), magnitudes(right))
-  Scheme {
-    left: :words(xs.size),
-    right: :words(ys.size),
-    passes: passes_for(xs, ys, depth.ceil_div(2)),
+  if formats is (:words(2), :words(2))
+      and min(left.rows, right.columns) >= min_halving_rows
+      and half_bits(left.range.joined(right.range)) is some(bits) {
+    return Scheme { left: :halves(bits), right: :halves(bits), passes: passes_for_halves(bits) }
   }
+
+  (xs, ys) = (magnitudes(left.range), magnitudes(right.range))
+  passes = passes_for(xs, ys, left.columns.ceil_div(2))
+  Scheme { left: :words(xs.size), right: :words(ys.size), passes }
+}
+
+// Karatsuba's method needs three products where words would need four or five. With B = 2^bits,
+// (a + b B)(c + d B) = a c (1 - B) + b d (B^2 - B) + (a + b)(c + d) B.
+fn passes_for_halves(bits: HalfBits) -> List<Pass> {
+  base = i32(1) << bits
+  pass = Pass { left_plane: 0, right_plane: 0, lanes: :words, run: longest_run(base / 2, base / 2) }
+  [
+    Pass { ..pass, weight: 1 - base },
+    Pass { ..pass, left_plane: 1, right_plane: 1, weight: base * base - base },
+    Pass { ..pass, left_plane: 2, right_plane: 2, weight: base, run: longest_run(base, base) },
+  ]
 }
 
 const byte_pass = Pass {
   left_plane: 0,
   right_plane: 0,
   lanes: :signed_by_unsigned,
-  shift: 0,
   run: block_length,
 }
 

@@ -26,7 +26,7 @@ pub fn multiply(left: any Operand, a: Summary, right: any Operand, b: Summary) -
     return matrix.zeros(rows, columns)
   }
 
-  scheme = scheme_for(a.range, b.range, depth)
+  scheme = scheme_for(a, b)
   job = Job {
     left: Side { rows, format: scheme.left },
     right: Side { rows: columns, format: scheme.right },

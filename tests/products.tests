@@ -168,3 +168,16 @@ test "bytes of either sign multiply each other, and wider entries, across slabs"
   left = sample(edit rng, rows, depth, left_low, left_low + left_span)
   expect_plain(left, sample(edit rng, depth, columns, right_low, right_low + right_span))
 }
+
+test "entries that are cut in halves are exact, up to the widest that can be and just past it" {
+  var rng = random.new(7)
+  limit = 1 << each(15, 16, 17, 23, 25)
+  (low, high) = each((-limit, limit), (-limit - 1, limit - 1), (limit - 2, limit))
+  expect_plain(sample(edit rng, 17, 141, low, high), sample(edit rng, 141, 16, low, high))
+}
+
+test "lanes are emptied before they fill, when every half is the largest" {
+  bits = each(12, 13)
+  entry = -(1 << (2 * bits - 1)) + each(0, 1 << (bits - 1))
+  expect_plain(filled(16, 1030, entry), filled(1030, 16, entry))
+}
