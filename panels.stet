@@ -33,8 +33,8 @@ pub type Refusal = request.Refusal
 pub fn multiply<A: Entry, B: Entry>(left: View<A>, right: View<B>, route: Route? = none) -> Matrix
     fails Refusal {
   (a, b, chosen) = admit_views(left, right)
-  match route else cost.route(a, b, chosen, direct_method(left.layout, right.layout)) {
-    :direct => direct.multiply_rows(left, right.transposed(), chosen)
+  match route else cost.route(a, b, chosen, direct.method_for(left.layout, right.layout)) {
+    :direct => direct.multiply(left, right, chosen)
     :packed => schedule.multiply(left, a, right.transposed(), b)
   }
 }
@@ -43,7 +43,7 @@ pub fn multiply<A: Entry, B: Entry>(left: View<A>, right: View<B>, route: Route?
 pub fn plan<A: Entry, B: Entry>(left: View<A>, right: View<B>) -> Plan fails Refusal {
   narrowest = admit(summary_of(left, left.range()), summary_of(right, right.range()))
   (a, b, chosen) = admit_views(left, right)
-  estimate = cost.plan(a, b, chosen, direct_method(left.layout, right.layout))
+  estimate = cost.plan(a, b, chosen, direct.method_for(left.layout, right.layout))
   Plan { ..estimate, accumulator: narrowest }
 }
 
@@ -84,8 +84,4 @@ pub fn PackedLeft.summary(self) -> Summary {
 
 pub fn PackedRight.summary(self) -> Summary {
   Summary { rows: @kept.depth, columns: @kept.rows, range: @kept.range }
-}
-
-fn direct_method(left: Layout, right: Layout) -> direct.Method {
-  direct.method_for(left, right.transposed())
 }

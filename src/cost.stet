@@ -80,6 +80,7 @@ fn direct_ns(left: Summary, right: Summary, accumulator: Accumulator, method: Me
   wide = F64(max(left.rows, right.columns))
   depth = F64(left.columns)
   match method {
+    :transform => F64(left.rows) * 2.0
     :dots => thin * wide * (loop_start_ns + depth * vector_product_ns(accumulator))
     :sweeps => thin * depth * (loop_start_ns + wide * vector_product_ns(accumulator))
     :scalar => thin * wide * (loop_start_ns + depth * scalar_product_ns)

@@ -2,7 +2,7 @@
 
 // Callers can't name this trait, so they can't add a type whose `<` disagrees with its `int`. That
 // would hide an entry from the scan that chooses the accumulator.
-pub trait Integer: Plain + Ordered {
+pub trait Integer: Addable + Ordered {
   const least: Int
   const greatest: Int
   int(self) -> Int uses nothing

@@ -92,11 +92,13 @@ pub fn View.range(self) -> Range {
 }
 
 // Returns a range that holds every entry. It's the type's own range, which takes no scan, if the
-// entries are bytes or the first few show that the actual one isn't much narrower.
+// entries are bytes, or words that are few or whose first few show that it isn't much too wide.
 internal fn View.bounds(self) -> Range {
   whole = Range { low: T.least, high: T.greatest }
   if @rows() == 0 or @columns() == 0 or @layout.repeats_entries() { return @range() }
   if T.greatest <= u8.max_value() { return whole }
+  if T.greatest <= i16.max_value() and max(@rows(), @columns()) <= sample_size { return whole }
+  if T.greatest > u16.max_value() { return @range() }
 
   lines = if @layout.reads_best_by_rows() { self } else { @transposed() }
   for column in 0..min(lines.columns(), sample_size) {

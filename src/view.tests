@@ -73,5 +73,7 @@ test "a scan in pieces finds a lone extreme entry in any of them" {
 
 test "the bounds are the type's range only if the entries need about that much" {
   (entry, low, high) = each((i16(-16_385), -32_768, 32_767), (i16(16_383), 3, 16_383))
-  expect View.row_major([3, entry], 1, 2).bounds() == Range { low, high }
+  var entries = [i16(3); 40]
+  entries[1] = entry
+  expect View.row_major(entries, 1, 40).bounds() == Range { low, high }
 }

@@ -181,3 +181,26 @@ test "lanes are emptied before they fill, when every half is the largest" {
   entry = -(1 << (2 * bits - 1)) + each(0, 1 << (bits - 1))
   expect_plain(filled(16, 1030, entry), filled(1030, 16, entry))
 }
+
+type Side = Int where 1 <= it <= 8
+
+test "many short rows are transformed by a tiny matrix" (
+  depth: Side,
+  columns: Side,
+  arrangement: Arrangement,
+  seed: u32,
+) {
+  var rng = random.new(seed)
+  (left, right) =
+    (sample(edit rng, 131, depth, 0, 255), sample(edit rng, depth, columns, -128, 255))
+  a = store(left, arrangement, u8(99), entry => u8(entry))
+  b = store(right, :by_rows, i16(99), entry => i16(entry))
+  expect multiply(a.view(), b.view(), :direct) == plain_product(left, right)
+}
+
+test "a direct product may be shared out partway along a row" {
+  var rng = random.new(8)
+  (left, right) = (sample(edit rng, 3, 170, -9, 9), sample(edit rng, 170, 301, -9, 9))
+  b = store_ints(right, each(:by_rows, :by_columns, :scattered))
+  expect multiply(left.view(), b.view(), :direct) == plain_product(left, right)
+}
