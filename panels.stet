@@ -12,6 +12,7 @@ import ./src/matrix
 import ./src/operand { Kept, keep }
 import ./src/request { admit, admit_view, admit_views, summary_of }
 import ./src/schedule
+import ./src/small
 import ./src/view
 
 // The types that a matrix can hold: i8, u8, i16, u16, i32, u32 and Int.
@@ -35,6 +36,7 @@ pub fn multiply<A: Entry, B: Entry>(left: View<A>, right: View<B>, route: Route?
   (a, b, chosen) = admit_views(left, right)
   match route else cost.route(a, b, chosen, direct.method_for(left.layout, right.layout)) {
     :direct => direct.multiply(left, right, chosen)
+    :packed if small.suits(a, b) => small.multiply(left, right, chosen)
     :packed => schedule.multiply(left, a, right.transposed(), b)
   }
 }

@@ -10,6 +10,7 @@ import ./block { panel_count }
 import ./format { magnitudes }
 import ./passes { passes_for }
 import ./request { Summary }
+import ./small
 
 const loop_start_ns = 4.0
 const scalar_product_ns = 0.8
@@ -58,6 +59,16 @@ fn Plan.packed_ns(self) -> F64 { @pack_left_ns + @pack_right_ns + @kernel_ns }
 
 // `method` is how the direct path would read these operands.
 pub fn plan(left: Summary, right: Summary, accumulator: Accumulator, method: Method) -> Plan {
+  if small.suits(left, right) {
+    return Plan {
+      accumulator,
+      direct_ns: direct_ns(left, right, accumulator, method),
+      pack_left_ns: 0.0,
+      pack_right_ns: 0.0,
+      kernel_ns: 100.0,
+    }
+  }
+
   Plan {
     accumulator,
     direct_ns: direct_ns(left, right, accumulator, method),
@@ -71,7 +82,7 @@ pub fn plan(left: Summary, right: Summary, accumulator: Accumulator, method: Met
 pub fn route(left: Summary, right: Summary, accumulator: Accumulator, method: Method) -> Route {
   tested claim result == plan(left, right, accumulator, method).route()
 
-  if direct_ns(left, right, accumulator, method) <= packed_setup_ns { return :direct }
+  if direct_ns(left, right, accumulator, method) <= 100.0 { return :direct }
   plan(left, right, accumulator, method).route()
 }
 

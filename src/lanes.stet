@@ -31,3 +31,10 @@ pub inline fn dot_bytes(signed: i32, unsigned: i32) -> i32 {
     + i32(signed_byte(signed, 2)) * unsigned_byte(unsigned, 2)
     + i32(signed_byte(signed, 3)) * unsigned_byte(unsigned, 3)
 }
+
+// Returns a sum of products of words, given its low 32 bits and the sum for the high bytes alone.
+// That second sum is within 2^23 of a 256th of the total, which is enough to fix its upper half.
+pub inline fn split_total(whole: i32, high: i32) -> Int {
+  upper = (high +% (1 << 23) -% i32(u32.wrap(whole) >> 8)) >> 24
+  Int(u32.wrap(whole)) | (Int(upper) <<% 32)
+}

@@ -204,3 +204,23 @@ test "a direct product may be shared out partway along a row" {
   b = store_ints(right, each(:by_rows, :by_columns, :scattered))
   expect multiply(left.view(), b.view(), :direct) == plain_product(left, right)
 }
+
+test "small products of words are exact, at the largest sums and with ragged edges" {
+  (x, y) =
+    each((-32_768, -32_768), (-32_768, 32_767), (32_767, 32_767), (32_767, 255), (-8192, 8192))
+  (rows, depth, columns) = each((9, 32, 32), (16, 16, 16), (8, 17, 31), (3, 1, 17))
+  a = store(
+    filled(rows, depth, x),
+    each(:by_rows, :spaced_rows, :backward),
+    i16(99),
+    entry => i16(entry),
+  )
+  b = store(filled(depth, columns, y), :spaced_rows, i16(99), entry => i16(entry))
+  expect multiply(a.view(), b.view(), :packed) == filled(rows, columns, depth * x * y)
+}
+
+test "a small right operand may meet several bands of rows" {
+  var rng = random.new(9)
+  (left, right) = (sample(edit rng, 1030, 9, -9000, 30_000), sample(edit rng, 9, 3, -32_768, 9))
+  expect multiply(left.view(), right.view(), :packed) == plain_product(left, right)
+}
