@@ -13,6 +13,7 @@ import ./src/operand { Kept, keep }
 import ./src/request { admit, admit_view, admit_views, summary_of }
 import ./src/schedule
 import ./src/small
+import ./src/vector
 import ./src/view
 
 // The types that a matrix can hold: i8, u8, i16, u16, i32, u32 and Int.
@@ -66,11 +67,22 @@ pub fn pack_right<T: Entry>(right: View<T>) -> PackedRight {
 // This and the next two give the answer or the refusal that `multiply` would.
 pub fn multiply_packed_left<T: Entry>(left: PackedLeft, right: View<T>) -> Matrix fails Refusal {
   other = admit_view(right, other => admit(left.summary(), other))
+  if other.columns == 1
+      and vector.multiply(left.kept, right.transposed(), right_format(other.range))
+        is some(entries) {
+    return Matrix { rows: entries.size, columns: 1, entries }
+  }
+
   schedule.multiply(left.kept, left.summary(), right.transposed(), other)
 }
 
 pub fn multiply_packed_right<T: Entry>(left: View<T>, right: PackedRight) -> Matrix fails Refusal {
   other = admit_view(left, other => admit(other, right.summary()))
+  if other.rows == 1
+      and vector.multiply(right.kept, left, left_format(other.range)) is some(entries) {
+    return Matrix { rows: 1, columns: entries.size, entries }
+  }
+
   schedule.multiply(left, other, right.kept, right.summary())
 }
 

@@ -1,6 +1,7 @@
 // Multiplies two blocks a tile at a time, and moves each tile's sums into the 64-bit product.
 
 import ./block { Block, block_rows, panel_count, panel_width }
+import ./lanes { split_total }
 import ./passes { Pass, Shift }
 import ./tile { Run, Shape, Sums, sum_run }
 
@@ -120,7 +121,7 @@ fn Tile.add_to(self, edit out: [Int], target: Target, passes: [Pass], edit scrat
 simd fn empty_lanes(scratch: Scratch, pass: Pass, shape: Shape, target: Target, edit out: [Int]) {
   (sums, high, weight, shift) = (scratch.sums[..], scratch.high[..], pass.weight, pass.shift)
   if pass.lanes is :split_words {
-    add_rows(shape, target, edit out, (i, k) => (sums[i][k] + Int(high[i][k]) * 256) <<% shift)
+    add_rows(shape, target, edit out, (i, k) => split_total(sums[i][k], high[i][k]) <<% shift)
   } else {
     add_rows(shape, target, edit out, (i, k) => (Int(sums[i][k]) * weight) <<% shift)
   }

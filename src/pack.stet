@@ -23,7 +23,20 @@ pub fn pack_bytes<T: Entry>(view: View<T>, bytes: Bytes, edit block: Block) {
     load_bytes(source, top, left, edit lines)
   })
 
-  shift_and_sum(bytes, quad(1, 1, 1, 1), edit block)
+  block.bias = bytes.bias
+  if bytes.bias != 0 { shift(edit block.steps) }
+  sum_rows(bytes, quad(1, 1, 1, 1), edit block)
+}
+
+// Packs a view of one row as consecutive lanes, and not as a panel.
+pub fn pack_byte_lines<T: Entry>(row: View<T>, bytes: Bytes) -> List<Step> {
+  var lines = List.filled(row.columns().ceil_div(4 * panel_width), [i32(0); panel_width])
+  for i in 0..lines.size {
+    load_bytes(row, 0, i * 4 * panel_width, edit lines[i..i + 1])
+  }
+
+  if bytes.bias != 0 { shift(edit lines) }
+  lines
 }
 
 // Packs the digits in the lowest `planes` places.
@@ -207,16 +220,15 @@ inline fn store_across<panels>(edit steps: [Step], length: Size, lane_of: fn(Siz
   }
 }
 
-// Takes the bias off each byte, which just flips its top bit, and then adds up each row's bytes.
-// If `ones` were a constant, the compiler would fold it and miss the multiply-add instruction.
-simd fn shift_and_sum(bytes: Bytes, ones: i32, edit block: Block) {
-  if bytes.bias != 0 {
-    for edit step in block.steps {
-      for k in 0..panel_width { step[k] ^= i32.wrap(0x8080_8080) }
-    }
+// Takes a bias of 128 or -128 off each byte, which just flips its top bit.
+simd fn shift(edit steps: [Step]) {
+  for edit step in steps {
+    for k in 0..panel_width { step[k] ^= i32.wrap(0x8080_8080) }
   }
+}
 
-  block.bias = bytes.bias
+// If `ones` were a constant, the compiler would fold it and miss the multiply-add instruction.
+simd fn sum_rows(bytes: Bytes, ones: i32, edit block: Block) {
   for panel in 0..panel_count(block.rows) {
     steps = block.steps.chunk(panel, block.length)
     block.row_sums[panel] = if bytes.is_signed {

@@ -25,7 +25,7 @@ pub type Top = Int where 0 <= it <= 8
 // apart.
 pub data Run { xs: [Step], top: Top, ys: [Step], stride: Size }
 
-// For `:split_words`, `sums` gets the products of the low bytes of `ys`, and `high` the rest.
+// For `:split_words`, `high` also gets the sums for just the high bytes of `ys`.
 pub fn sum_run(run: Run, shape: Shape, lanes: Lanes, edit sums: Sums, edit high: Sums) {
   match shape {
     :one_row => sum_shape<1, 4>(run, lanes, edit sums, edit high)
@@ -76,12 +76,12 @@ inline fn sum_steps<rows, panels>(run: Run, edit out: Sums, dot: fn(i32, i32) ->
   }
 }
 
-// Multiplies by whole words, and by their high bytes. The first sums wrap, but they still differ
-// from the second by just the low bytes' sums, which fit. That saves masking the low bytes.
+// Multiplies by whole words, and by their high bytes. The first sums wrap, and `split_total`
+// uses the second to tell how often.
 inline fn sum_split_steps<rows, panels, group>(
   run: Run,
   first: Size,
-  edit low: Sums,
+  edit whole: Sums,
   edit high: Sums,
 ) {
   (xs, top) = (run.xs, run.top)
@@ -106,7 +106,7 @@ inline fn sum_split_steps<rows, panels, group>(
   for row in 0..rows {
     for p in 0..group {
       (i, at) = (row * group + p, row * panels + first + p)
-      for k in 0..panel_width { low[at][k] = wholes[i][k] -% (highs[i][k] <<% 8) }
+      for k in 0..panel_width { whole[at][k] = wholes[i][k] }
       for k in 0..panel_width { high[at][k] = highs[i][k] }
     }
   }

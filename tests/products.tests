@@ -224,3 +224,17 @@ test "a small right operand may meet several bands of rows" {
   (left, right) = (sample(edit rng, 1030, 9, -9000, 30_000), sample(edit rng, 9, 3, -32_768, 9))
   expect multiply(left.view(), right.view(), :packed) == plain_product(left, right)
 }
+
+test "kept bytes of either sign multiply a single vector, on either side" {
+  var rng = random.new(10)
+  (rows, depth) = each((1, 1), (83, 67), (18, 2115))
+  (kept_low, vector_low) = (each(-128, 0), each(-128, 0))
+  kept = sample(edit rng, rows, depth, kept_low, kept_low + 255)
+  vector = sample(edit rng, depth, 1, vector_low, vector_low + 255)
+  expected = plain_product(kept, vector).entries
+
+  (a, b) = (kept.view(), vector.view())
+  expect panels.multiply_packed_left(panels.pack_left(a), b).entries == expected
+  turned = panels.multiply_packed_right(b.transposed(), panels.pack_right(a.transposed()))
+  expect turned == Matrix { rows: 1, columns: rows, entries: expected }
+}
