@@ -7,7 +7,7 @@
 //
 // Entries past the matrix's edges are zeros.
 
-import ./block { Block, Step, block_panels, panel_count, panel_width }
+import ./block { Block, Step, block_rows, block_panels, panel_count, panel_width }
 import ./digits { Place, digit }
 import ./entry { Entry }
 import ./format { Bytes }
@@ -115,23 +115,24 @@ inline fn load_lines<T: Entry, depth>(
 
   // A ragged line is still loaded whole if the storage goes on, and the excess is masked off.
   mask = line_of<depth>(k => if u16(k) < u16(width) { 0xffff } else { 0 })
-  room = storage.size - max(first, first + (height - 1) * down)
-  if across == 1 and room >= n {
-    for row in 0..height {
-      entries = storage[first + row * down..][..n]
+  var gathered = [u16(0); depth * panel_width]
+
+  // This is where the lines that are loaded a few calls later will be.
+  ahead = if view.columns() <= block_rows { down *% (3 * line_count) } else { across *% (3 * n) }
+
+  for row in 0..height {
+    start = first + row * down
+    storage.prefetch(start +% ahead)
+    if across == 1 and 0 <= start <= storage.size - n {
+      entries = storage[start..][..n]
       line = line_of<depth>(k => bits_of(entries[k].int()))
       for k in 0..panel_width { lines[row][k] = line[k] & mask[k] }
-    }
-  } else if across == 2 and room >= 2 * n {
-    for row in 0..height {
-      entries = storage[first + row * down..][..2 * n]
+    } else if across == 2 and 0 <= start <= storage.size - 2 * n {
+      storage.prefetch(start +% ahead +% n)
+      entries = storage[start..][..2 * n]
       line = line_of<depth>(k => bits_of(entries[2 * k].int()))
       for k in 0..panel_width { lines[row][k] = line[k] & mask[k] }
-    }
-  } else {
-    var gathered = [u16(0); depth * panel_width]
-    for row in 0..height {
-      start = first + row * down
+    } else {
       for k in 0..width { gathered[k] = bits_of(storage[start + k * across].int()) }
       lines[row] = line_of<depth>(k => gathered[k])
     }

@@ -54,22 +54,24 @@ fn is_slow_to_clear(entries: Size) -> Bool { 1 << 15 <= entries < 1 << 18 }
 fn by_rows(job: Job, left: any Operand, rights: [Block]) -> List<Int> {
   (rows, columns) = (job.left.rows, job.right.rows)
   band_size = block_rows * columns
-  if rows <= block_rows or not is_slow_to_clear(rows * columns) {
-    var out = List.filled(rows * columns, 0)
-    out.parallel_chunks(band_size, (start, edit band) => {
-      multiply_band(job, left, start / band_size, rights, edit band)
-    })
 
-    return out
-  }
-
-  var (out, bands) = with_pieces(rows * columns, strip_count(rows), strip => {
-    var band = List.filled(min(rows * columns - strip * band_size, band_size), 0)
+  // If the product is slow to clear, the first bands are computed in lists of their own meanwhile.
+  early = if is_slow_to_clear(rows * columns) { rows / block_rows / 3 } else { 0 }
+  var (out, bands) = with_pieces(rows * columns, early, strip => {
+    var band = List.filled(band_size, 0)
     multiply_band(job, left, strip, rights, edit band)
     band
   })
 
-  out.parallel_chunks(band_size, (start, edit band) => band.copy_from(bands[start / band_size]))
+  out.parallel_chunks(band_size, (start, edit band) => {
+    strip = start / band_size
+    if strip < early {
+      band.copy_from(bands[strip])
+    } else {
+      multiply_band(job, left, strip, rights, edit band)
+    }
+  })
+
   out
 }
 
@@ -123,6 +125,8 @@ inline fn with_pieces(
   count: Size,
   piece: pure fn(Size) -> List<Int>,
 ) -> (List<Int>, List<List<Int>>) {
+  if count == 0 { return (List.filled(size, 0), []) }
+
   var lists = List.filled(count + 1, List<Int>())
   lists.parallel_each((i, edit list) => {
     list = if i == 0 { List.filled(size, 0) } else { piece(i - 1) }
