@@ -2,7 +2,8 @@
 
 // Callers can't name this trait, so they can't add a type whose `<` disagrees with its `int`. That
 // would hide an entry from the scan that chooses the accumulator.
-pub trait Integer: Addable + Ordered {
+pub trait Integer: Plain + Ordered {
+  const zero: Self
   const least: Int
   const greatest: Int
   int(self) -> Int uses nothing
@@ -11,42 +12,49 @@ pub trait Integer: Addable + Ordered {
 pub trait Entry: Integer {}
 
 i8 is Integer, Entry {
+  zero = 0
   least = i8.min_value()
   greatest = i8.max_value()
   fn int(self) -> Int { self }
 }
 
 u8 is Integer, Entry {
+  zero = 0
   least = u8.min_value()
   greatest = u8.max_value()
   fn int(self) -> Int { self }
 }
 
 i16 is Integer, Entry {
+  zero = 0
   least = i16.min_value()
   greatest = i16.max_value()
   fn int(self) -> Int { self }
 }
 
 u16 is Integer, Entry {
+  zero = 0
   least = u16.min_value()
   greatest = u16.max_value()
   fn int(self) -> Int { self }
 }
 
 i32 is Integer, Entry {
+  zero = 0
   least = i32.min_value()
   greatest = i32.max_value()
   fn int(self) -> Int { self }
 }
 
 u32 is Integer, Entry {
+  zero = 0
   least = u32.min_value()
   greatest = u32.max_value()
   fn int(self) -> Int { self }
 }
 
 Int is Integer, Entry {
+  zero = 0
   least = Int.min_value()
   greatest = Int.max_value()
   fn int(self) -> Int { self }

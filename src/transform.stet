@@ -62,10 +62,9 @@ simd fn transform_groups<A: Entry, B: Entry>(
     }
   }
 
-  zero: A = 0
   var from = left.layout.index(top, 0), to: Size = 0
   while 0 <= from <= storage.size - 16 and to <= out.size - 16 {
-    var xs = [zero; 16], sums = [i32(0); 16]
+    var xs = [A.zero; 16], sums = [i32(0); 16]
     for i in 0..16 { xs[i] = storage[from + i] }
     for term in terms {
       for j in 0..16 {
@@ -108,8 +107,7 @@ simd fn transform_rows<A: Entry, B: Entry, n>(
   (storage, down, columns) = (left.storage, left.layout.row_stride, right.columns())
 
   // Past the depth the weights are zeros, so it doesn't matter what a row of `left` has there.
-  zero: B = 0
-  var weights = [[zero; n]; n]
+  var weights = [[B.zero; n]; n]
   for k in 0..n {
     if k < right.rows() { weights[k] = load_row<B, n>(right, k) }
   }
@@ -148,8 +146,7 @@ inline fn weigh<A: Entry, B: Entry, n>(xs: [A], weights: [[B; n]; n]) -> [Int; n
 // The lanes past the row's end may hold anything.
 inline fn load_row<T: Entry, n>(view: View<T>, row: Size) -> [T; n] {
   (start, across) = (view.layout.index(row, 0), view.layout.column_stride)
-  zero: T = 0
-  var entries = [zero; n]
+  var entries = [T.zero; n]
   if across == 1 and start <= view.storage.size - n {
     for k in 0..n { entries[k] = view.storage[start + k] }
   } else {
