@@ -27,8 +27,6 @@ pub fn Block.plane(self, number: Size) -> edit [Step] {
   @steps.chunk(number, panel_count(@rows) * @length)
 }
 
-pub fn Block.row_sum(self, row: Size) -> Int { @row_sums[row / panel_width][row % panel_width] }
-
 // Makes room for a new block. It reuses the old one's steps, so the caller has to write them all.
 pub fn Block.reshape(edit self, rows: Size, length: Size, planes: Size) {
   (@rows, @length, @bias) = (rows, length, 0)

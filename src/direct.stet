@@ -141,7 +141,7 @@ inline fn row_of<T: Entry>(view: View<T>, row: Size) -> [T] {
   view.storage[view.layout.index(row, 0)..]
 }
 
-// Builds part of the result's row i by adding up multiples of wide's columns.
+// Builds part of the result's row i by adding up multiples of wide's columns, four at a time.
 simd fn by_sweeps<S: Sum, A: Entry, B: Entry>(
   thin: View<A>,
   i: Size,
@@ -154,14 +154,29 @@ simd fn by_sweeps<S: Sum, A: Entry, B: Entry>(
     edit totals = out[start..min(start + sweep_width, out.size)]
     edit sums = scratch[..totals.size]
     sums.fill(0)
-    for k in 0..thin.columns() {
-      x = thin.at(i, k)
-      ys = wide.storage[wide.layout.index(first + start, k)..][..sums.size]
-      for j in 0..sums.size { sums[j] = sums[j].plus_product(x.int(), ys[j].int()) }
+    (n, grouped) = (sums.size, thin.columns() / 4 * 4)
+    for k in 0..grouped by 4 {
+      (a, p) = (thin.at(i, k).int(), column_of(wide, first + start, k)[..n])
+      (b, q) = (thin.at(i, k + 1).int(), column_of(wide, first + start, k + 1)[..n])
+      (c, r) = (thin.at(i, k + 2).int(), column_of(wide, first + start, k + 2)[..n])
+      (d, s) = (thin.at(i, k + 3).int(), column_of(wide, first + start, k + 3)[..n])
+      for j in 0..n {
+        half = sums[j].plus_product(a, p[j].int()).plus_product(b, q[j].int())
+        sums[j] = half.plus_product(c, r[j].int()).plus_product(d, s[j].int())
+      }
+    }
+
+    for k in grouped..thin.columns() {
+      (a, p) = (thin.at(i, k).int(), column_of(wide, first + start, k)[..n])
+      for j in 0..n { sums[j] = sums[j].plus_product(a, p[j].int()) }
     }
 
     for j in 0..sums.size { totals[j] = sums[j].total() }
   }
+}
+
+inline fn column_of<T: Entry>(view: View<T>, top: Size, column: Size) -> [T] {
+  view.storage[view.layout.index(top, column)..]
 }
 
 fn by_entries<A: Entry, B: Entry>(

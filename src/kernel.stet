@@ -1,13 +1,16 @@
 // Multiplies two blocks a tile at a time, and moves each tile's sums into the 64-bit product.
 
-import ./block { Block, block_rows, panel_count, panel_width }
-import ./lanes { split_total }
+import ./block { Block, block_panels, block_rows, panel_count, panel_width }
+import ./lanes { riffle, split_total }
 import ./passes { Pass, Shift }
 import ./tile { Run, Shape, Sums, sum_run }
 
 // A right block with no more rows than this swaps roles with the left one, since a tile wastes less
 // on padding in its rows than in its columns.
 pub const thin_rows = 8
+
+// A shorter tile would be done before its entries of the product had arrived.
+const min_prefetch_steps = 32
 
 // How far apart the product's rows are, and whether their entries are yet to be written.
 pub data Target { stride: Size, is_blank: Bool }
@@ -43,7 +46,7 @@ pub fn multiply_blocks(left: Block, right: Block, passes: [Pass], target: Target
       height = min(xs.rows - top, shape.rows)
       if height == shape.rows and width == full_width and not is_turned {
         edit corner = out[top * target.stride + first..]
-        prefetch(corner, height, width, target.stride)
+        if xs.length >= min_prefetch_steps { prefetch(corner, height, width, target.stride) }
         tile.add_to(edit corner, target, passes, edit scratch)
       } else {
         // The sums of padding go no further than `edge`.
@@ -72,13 +75,26 @@ pub fn multiply_blocks(left: Block, right: Block, passes: [Pass], target: Target
 // The tiles multiplied bytes x and y that stand for x + a and y + b. Each product was short by
 // b (x + a) + a y, and that adds up to a term for its row and one for its column.
 simd fn add_biases(left: Block, right: Block, stride: Size, edit out: [Int]) {
-  var column_terms = [0; block_rows]
-  for j in 0..right.rows { column_terms[j] = left.bias * right.row_sum(j) }
+  var row_terms = [0; block_rows], column_terms = [0; block_rows]
+  for panel in 0..block_panels {
+    for k in 0..panel_width {
+      row_terms[panel * panel_width + k] =
+        right.bias *% (left.row_sums[panel][k] +% 4 *% left.length *% left.bias)
+      column_terms[panel * panel_width + k] = left.bias *% right.row_sums[panel][k]
+    }
+  }
 
-  for i in 0..left.rows {
-    row_term = right.bias * (left.row_sum(i) + 4 * left.length * left.bias)
-    edit totals = out[i * stride..][..right.rows]
-    for j in 0..right.rows { totals[j] = totals[j] +% row_term +% column_terms[j] }
+  if right.rows <= thin_rows {
+    for j in 0..right.rows {
+      for i in 0..left.rows {
+        out[i * stride + j] = out[i * stride + j] +% row_terms[i] +% column_terms[j]
+      }
+    }
+  } else {
+    for i in 0..left.rows {
+      edit totals = out[i * stride..][..right.rows]
+      for j in 0..right.rows { totals[j] = totals[j] +% row_terms[i] +% column_terms[j] }
+    }
   }
 }
 
@@ -160,7 +176,7 @@ simd fn store(
   }
 }
 
-fn store_turned(
+simd fn store_turned(
   edge: [Int],
   stride: Size,
   height: Size,
@@ -168,10 +184,29 @@ fn store_turned(
   target: Target,
   edit out: [Int],
 ) {
-  for k in 0..width {
-    edit entries = out[k * target.stride..][..height]
-    for row in 0..height {
-      entries[row] = (if target.is_blank { 0 } else { entries[row] }) +% edge[row * stride + k]
+  if height == 8 and width % 8 == 0 and target.is_blank {
+    for first in 0..width by 8 {
+      var square = [[0; 8]; 8]
+      for row in 0..8 {
+        totals = edge[row * stride + first..][..8]
+        for k in 0..8 { square[row][k] = totals[k] }
+      }
+
+      turned = riffle(riffle(riffle(square)))
+      for k in 0..8 {
+        edit entries = out[(first + k) * target.stride..][..8]
+        for row in 0..8 { entries[row] = turned[k][row] }
+      }
+    }
+
+    return
+  }
+
+  for row in 0..height {
+    var at = row
+    for total in edge[row * stride..][..width] {
+      out[at] = if target.is_blank { total } else { out[at] +% total }
+      at += target.stride
     }
   }
 }

@@ -38,3 +38,16 @@ pub inline fn split_total(whole: i32, high: i32) -> Int {
   upper = (high +% (1 << 23) -% i32(u32.wrap(whole) >> 8)) >> 24
   Int(u32.wrap(whole)) | (Int(upper) <<% 32)
 }
+
+// A perfect shuffle of a square's items. It rotates the bits of an item's position by one, so doing
+// it once for each bit of a row's number swaps the rows and the columns.
+pub inline fn riffle<T: Plain, n>(square: [[T; n]; n]) -> [[T; n]; n] {
+  var shuffled = square
+  for row in 0..n {
+    for k in 0..n {
+      shuffled[row][k] = square[(row + k % 2 * n) / 2][(row % 2 * n + k) / 2]
+    }
+  }
+
+  shuffled
+}

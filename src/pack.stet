@@ -11,7 +11,7 @@ import ./block { Block, Step, block_rows, block_panels, panel_count, panel_width
 import ./digits { Place, digit }
 import ./entry { Entry }
 import ./format { Bytes }
-import ./lanes { dot_bytes, even, odd, pair, quad, unsigned_byte, word }
+import ./lanes { dot_bytes, even, odd, pair, quad, riffle, unsigned_byte, word }
 import ./view { View }
 
 // A line is one vector of digits that are neighbors in the view. They're loaded 16 lines at a time.
@@ -171,19 +171,6 @@ simd fn transpose(lines: [Step; 16], edit steps: [Step]) {
       for k in 0..16 { steps[step][k] = turned[step][k] }
     }
   }
-}
-
-// A perfect shuffle of the 256 items. It rotates an item's 8-bit position by one, so four of them
-// swap its row and its column.
-inline fn riffle(square: [Step; 16]) -> [Step; 16] {
-  var shuffled = [[i32(0); 16]; 16]
-  for row in 0..16 {
-    for k in 0..16 {
-      shuffled[row][k] = square[row / 2 + k % 2 * 8][row % 2 * 8 + k / 2]
-    }
-  }
-
-  shuffled
 }
 
 // Takes lines that are columns, each of which crosses `depth` panels. It writes `count` steps of

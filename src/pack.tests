@@ -18,7 +18,7 @@ test "a step has four bytes for each row, and its padding stands for zeros" {
   var steps = List.filled(2, [i32.wrap(0x8080_8080); 16])
   (steps[0][0], steps[1][0]) = (0x0403_0201, i32.wrap(0x8080_807f))
   expect block.steps == steps
-  expect block.row_sum(0) + 8 * block.bias == 777
+  expect block.row_sums[0][0] + 8 * block.bias == 777
 }
 
 // The panels include their padding, so this also shows that no neighbor of a ragged row gets in.

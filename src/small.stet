@@ -20,6 +20,7 @@ const band_rows = 1024
 
 type Length = Int where 0 <= it <= max_steps
 type Panel = [Step; max_steps]
+type Right { columns: Int where 1 <= it <= max_side, length: Length, panels: [Panel; 2] }
 
 pub fn suits(left: Summary, right: Summary) -> Bool {
   0 < right.rows <= max_side
@@ -34,30 +35,27 @@ pub fn multiply<A: Entry, B: Entry>(
   accumulator: Accumulator,
 ) -> Matrix {
   (rows, columns) = (left.rows(), right.columns())
-  var panels = [[[i32(0); panel_width]; max_steps]; 2]
-  pack_panels(right, edit panels)
+  var packed = Right {
+    columns,
+    length: right.rows().ceil_div(2),
+    panels: [[[0; panel_width]; max_steps]; 2],
+  }
+
+  pack_panels(right, edit packed.panels)
 
   var out = List.filled(rows * columns, 0)
   if rows <= band_rows {
-    multiply_band(left, 0, rows, panels, columns, accumulator, edit out)
+    multiply_band(left, 0, rows, packed, accumulator, edit out)
   } else {
     out.parallel_chunks(band_rows * columns, (start, edit band) => {
-      multiply_band(
-        left,
-        start / columns,
-        band.size / columns,
-        panels,
-        columns,
-        accumulator,
-        edit band,
-      )
+      multiply_band(left, start / columns, band.size / columns, packed, accumulator, edit band)
     })
   }
 
   Matrix { rows, columns, entries: out }
 }
 
-// The lanes past the last column may hold anything, since their sums are never stored.
+// The lanes past the last column may hold anything, since their sums never stay in the product.
 simd fn pack_panels<T: Entry>(right: View<T>, edit panels: [Panel; 2]) {
   (depth, down) = (right.rows(), right.layout.row_stride)
   for number in 0..panel_count(right.columns()) {
@@ -103,24 +101,15 @@ inline fn multiply_band<T: Entry>(
   left: View<T>,
   top: Size,
   rows: Size,
-  panels: [Panel; 2],
-  columns: Size,
+  right: Right,
   accumulator: Accumulator,
   edit out: [Int],
 ) {
-  length = left.columns().ceil_div(2)
   var xs = [[i32(0); panel_width]; tile_rows]
   for row in 0..rows by tile_rows {
     height = min(rows - row, tile_rows)
     load_rows(left, top + row, edit xs[..height])
-    multiply_tiles(
-      xs,
-      panels,
-      length,
-      columns,
-      accumulator,
-      edit out[row * columns..][..height * columns],
-    )
+    multiply_tiles(xs, height, right, accumulator, edit out[row * right.columns..])
   }
 }
 
@@ -138,29 +127,18 @@ simd fn load_rows<T: Entry>(left: View<T>, top: Size, edit xs: [Step]) {
   }
 }
 
-// Computes as many of the 8 rows as `out` has room for.
+// Computes `height` of the 8 rows. A ragged panel goes first, since it writes past its own columns.
 simd fn multiply_tiles(
   xs: [Step; tile_rows],
-  panels: [Panel; 2],
-  length: Length,
-  columns: Size,
+  height: Size,
+  right: Right,
   accumulator: Accumulator,
   edit out: [Int],
 ) {
-  for number in 0..panel_count(columns) {
-    first = number * panel_width
+  for number in reverse 0..panel_count(right.columns) {
     match accumulator {
-      :bits32 => multiply_tile(
-        xs,
-        panels[number],
-        length,
-        false,
-        columns,
-        columns - first,
-        edit out[first..],
-      )
-      :bits64 =>
-        multiply_tile(xs, panels[number], length, true, columns, columns - first, edit out[first..])
+      :bits32 => multiply_tile(xs, height, right, number, false, edit out)
+      :bits64 => multiply_tile(xs, height, right, number, true, edit out)
     }
   }
 }
@@ -168,16 +146,15 @@ simd fn multiply_tiles(
 // Unless it's split, the sums fit in 32 bits, as `no_sum_overflows` shows.
 inline fn multiply_tile(
   xs: [Step; tile_rows],
-  ys: Panel,
-  length: Length,
+  height: Size,
+  right: Right,
+  number: Size,
   is_split: Bool,
-  stride: Size,
-  width: Int,
   edit out: [Int],
 ) {
   var wholes = [[i32(0); panel_width]; tile_rows], highs = [[i32(0); panel_width]; tile_rows]
-  for step in 0..length {
-    y = ys[step]
+  for step in 0..right.length {
+    y = right.panels[number][step]
     for row in 0..tile_rows {
       x = xs[row][step]
       for k in 0..panel_width { wholes[row][k] = wholes[row][k] +% dot_words(x, y[k]) }
@@ -187,9 +164,9 @@ inline fn multiply_tile(
     }
   }
 
+  (columns, first) = (right.columns, number * panel_width)
   for row in 0..tile_rows {
-    at = row * stride
-    if at < out.size {
+    if row < height {
       var totals = [0; panel_width]
       for k in 0..panel_width {
         totals[k] = if is_split {
@@ -199,18 +176,15 @@ inline fn multiply_tile(
         }
       }
 
-      if width >= panel_width {
-        edit entries = out[at..][..panel_width]
+      // The lanes past the row's end land in the rows that follow, which then overwrite them.
+      edit entries = out[row * columns + first..]
+      if entries.size >= panel_width {
         for k in 0..panel_width { entries[k] = totals[k] }
       } else {
-        store_part(totals, edit out[at..][..width])
+        for k in 0..panel_width {
+          if k < entries.size { entries[k] = totals[k] }
+        }
       }
     }
-  }
-}
-
-inline fn store_part(totals: [Int; panel_width], edit entries: [Int]) {
-  for k in 0..panel_width {
-    if k < entries.size { entries[k] = totals[k] }
   }
 }

@@ -162,7 +162,7 @@ test "a product may span several slabs, whether it's shared by rows, by columns 
 
 test "bytes of either sign multiply each other, and wider entries, across slabs" {
   var rng = random.new(6)
-  (rows, depth, columns) = each((9, 70, 33), (17, 2051, 2), (1, 3075, 3))
+  (rows, depth, columns) = each((9, 70, 33), (40, 37, 8), (17, 2051, 2), (1, 3075, 3))
   (left_low, right_low) = (each(-128, 0), each(-128, 0))
   (left_span, right_span) = each((255, 255), (255, 256), (256, 255))
   left = sample(edit rng, rows, depth, left_low, left_low + left_span)
