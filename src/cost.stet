@@ -4,24 +4,27 @@
 // Work that both routes share, such as scanning the ranges, is left out.
 
 import ./accumulator { Accumulator }
-import ./direct { Method }
-import ./kernel { thin_rows }
 import ./block { panel_count }
-import ./format { magnitudes }
-import ./passes { passes_for }
+import ./direct { Method }
+import ./format { Format }
+import ./kernel { thin_rows }
+import ./passes { Scheme, scheme_for }
 import ./request { Summary }
 import ./small
 
 const loop_start_ns = 4.0
 const scalar_product_ns = 0.8
-const packed_setup_ns = 350.0
-const pack_block_ns = 60.0
-const tile_step_ns = 4.5
-const short_tile_step_ns = 3.0
-const tile_store_ns = 80.0
+const transform_term_ns = 1.0
+const small_setup_ns = 80.0
+const packed_setup_ns = 500.0
+const pack_square_ns = 35.0
+
+// These are for one row of a tile, which is 16 entries wide.
+const row_step_ns = 0.28
+const row_store_ns = 4.0
 
 table vector_product_ns(accumulator: Accumulator) -> F64 {
-  :bits32 => 0.08
+  :bits32 => 0.055
   :bits64 => 0.2
 }
 
@@ -59,22 +62,25 @@ fn Plan.packed_ns(self) -> F64 { @pack_left_ns + @pack_right_ns + @kernel_ns }
 
 // `method` is how the direct path would read these operands.
 pub fn plan(left: Summary, right: Summary, accumulator: Accumulator, method: Method) -> Plan {
+  direct = direct_ns(left, right, accumulator, method)
   if small.suits(left, right) {
+    // Packing is part of this kernel's work, so keeping an operand would save nothing.
     return Plan {
       accumulator,
-      direct_ns: direct_ns(left, right, accumulator, method),
+      direct_ns: direct,
       pack_left_ns: 0.0,
       pack_right_ns: 0.0,
-      kernel_ns: 100.0,
+      kernel_ns: small_ns(left, right),
     }
   }
 
+  scheme = scheme_for(left, right)
   Plan {
     accumulator,
-    direct_ns: direct_ns(left, right, accumulator, method),
-    pack_left_ns: pack_ns(left),
-    pack_right_ns: pack_ns(right),
-    kernel_ns: kernel_ns(left, right),
+    direct_ns: direct,
+    pack_left_ns: pack_ns(left, scheme.left),
+    pack_right_ns: pack_ns(right, scheme.right),
+    kernel_ns: kernel_ns(left, right, scheme),
   }
 }
 
@@ -82,7 +88,7 @@ pub fn plan(left: Summary, right: Summary, accumulator: Accumulator, method: Met
 pub fn route(left: Summary, right: Summary, accumulator: Accumulator, method: Method) -> Route {
   tested claim result == plan(left, right, accumulator, method).route()
 
-  if direct_ns(left, right, accumulator, method) <= 100.0 { return :direct }
+  if direct_ns(left, right, accumulator, method) <= small_setup_ns { return :direct }
   plan(left, right, accumulator, method).route()
 }
 
@@ -91,31 +97,37 @@ fn direct_ns(left: Summary, right: Summary, accumulator: Accumulator, method: Me
   wide = F64(max(left.rows, right.columns))
   depth = F64(left.columns)
   match method {
-    :transform => F64(left.rows) * 2.0
+    :transform => F64(left.rows) * F64(max(right.rows, right.columns)) * transform_term_ns
     :dots => thin * wide * (loop_start_ns + depth * vector_product_ns(accumulator))
     :sweeps => thin * depth * (loop_start_ns + wide * vector_product_ns(accumulator))
     :scalar => thin * wide * (loop_start_ns + depth * scalar_product_ns)
   }
 }
 
-// Padding counts here, which is what makes a thin operand costly to pack.
-fn pack_ns(operand: Summary) -> F64 {
-  blocks = F64(panel_count(operand.rows)) * F64(panel_count(operand.columns))
-  F64(magnitudes(operand.range).size) * blocks * pack_block_ns
+fn small_ns(left: Summary, right: Summary) -> F64 {
+  row_ns = row_store_ns + F64(left.columns) * row_step_ns
+  small_setup_ns + F64(left.rows.round_up(8)) * F64(panel_count(right.columns)) * row_ns
 }
 
-fn kernel_ns(left: Summary, right: Summary) -> F64 {
-  steps = left.columns.ceil_div(2)
-  step_ns = if min(left.rows, right.columns) <= thin_rows {
-    short_tile_step_ns
+// Padding counts here, which is what makes a thin operand costly to pack.
+fn pack_ns(operand: Summary, format: Format) -> F64 {
+  squares = F64(panel_count(operand.rows)) * F64(panel_count(operand.columns))
+  F64(format.planes()) * squares * pack_square_ns
+}
+
+fn kernel_ns(left: Summary, right: Summary, scheme: Scheme) -> F64 {
+  steps = left.columns.ceil_div(scheme.left.lane_depth())
+  var row_ns = 0.0
+  for pass in scheme.passes {
+    step_ns = if pass.lanes is :split_words { 2.0 * row_step_ns } else { row_step_ns }
+    row_ns += F64(steps) * step_ns + F64(steps.ceil_div(pass.run)) * row_store_ns
+  }
+
+  (rows, columns) = if right.columns <= min(thin_rows, left.rows) {
+    (right.columns, left.rows)
   } else {
-    tile_step_ns
+    (left.rows, right.columns)
   }
 
-  var tile_ns = 0.0
-  for pass in passes_for(magnitudes(left.range), magnitudes(right.range), steps) {
-    tile_ns += F64(steps) * step_ns + F64(steps.ceil_div(pass.run)) * tile_store_ns
-  }
-
-  packed_setup_ns + F64(panel_count(left.rows)) * F64(panel_count(right.columns)) * tile_ns
+  packed_setup_ns + F64(rows.round_up(4)) * F64(panel_count(columns)) * row_ns
 }
