@@ -9,9 +9,6 @@ import ./tile { Run, Shape, Sums, sum_run }
 // on padding in its rows than in its columns.
 pub const thin_rows = 8
 
-// A shorter tile would be done before its entries of the product had arrived.
-const min_prefetch_steps = 32
-
 // How far apart the product's rows are, and whether their entries are yet to be written.
 pub data Target { stride: Size, is_blank: Bool }
 
@@ -46,7 +43,7 @@ pub fn multiply_blocks(left: Block, right: Block, passes: [Pass], target: Target
       height = min(xs.rows - top, shape.rows)
       if height == shape.rows and width == full_width and not is_turned {
         edit corner = out[top * target.stride + first..]
-        if xs.length >= min_prefetch_steps { prefetch(corner, height, width, target.stride) }
+        prefetch(corner, height, width, target.stride)
         tile.add_to(edit corner, target, passes, edit scratch)
       } else {
         // The sums of padding go no further than `edge`.

@@ -106,41 +106,34 @@ simd fn transform_rows<A: Entry, B: Entry, n>(
 ) {
   (storage, down, columns) = (left.storage, left.layout.row_stride, right.columns())
 
-  // Past the depth the weights are zeros, so it doesn't matter what a row of `left` has there.
-  var weights = [[B.zero; n]; n]
+  // Past the depth the weights are zeros, and they multiply the row's last entry again.
+  var weights = [[B.zero; n]; n], offsets = [0; n]
   for k in 0..n {
     if k < right.rows() { weights[k] = load_row<B, n>(right, k) }
+    offsets[k] = min(k, right.rows() - 1) * left.layout.column_stride
   }
 
-  // While there's room, a row is read and written as a whole vector. The lanes past its end land in
-  // the rows that follow, which then overwrite them.
-  var row = 0
-  if left.layout.column_stride == 1 {
-    var from = left.layout.index(top, 0), to: Size = 0
-    while row < rows and 0 <= from <= storage.size - n and to <= out.size - n {
-      sums = weigh<A, B, n>(storage[from..][..n], weights)
-      for j in 0..n { out[to + j] = sums[j] }
-
-      // Only the step past the last row can wrap, and that position is never read.
-      (row, from, to) = (row + 1, from +% down, to + columns)
+  var from = left.layout.index(top, 0)
+  for row in 0..rows {
+    var sums = [0; n]
+    for k in 0..n {
+      x = storage[from + offsets[k]].int()
+      for j in 0..n { sums[j] = sums[j] +% x *% weights[k][j].int() }
     }
-  }
 
-  for rest in row..rows {
-    sums = weigh<A, B, n>(load_row<A, n>(left, top + rest), weights)
-    for j in 0..n {
-      if j < columns { out[rest * columns + j] = sums[j] }
+    // The lanes past the row's end land in the rows that follow, which then overwrite them.
+    edit entries = out[row * columns..]
+    if entries.size >= n {
+      for j in 0..n { entries[j] = sums[j] }
+    } else {
+      for j in 0..n {
+        if j < entries.size { entries[j] = sums[j] }
+      }
     }
-  }
-}
 
-inline fn weigh<A: Entry, B: Entry, n>(xs: [A], weights: [[B; n]; n]) -> [Int; n] {
-  var sums = [0; n]
-  for k in 0..n {
-    for j in 0..n { sums[j] = sums[j] +% xs[k].int() *% weights[k][j].int() }
+    // Only the step past the last row can wrap, and that position is never read.
+    from = from +% down
   }
-
-  sums
 }
 
 // The lanes past the row's end may hold anything.
@@ -150,7 +143,9 @@ inline fn load_row<T: Entry, n>(view: View<T>, row: Size) -> [T; n] {
   if across == 1 and start <= view.storage.size - n {
     for k in 0..n { entries[k] = view.storage[start + k] }
   } else {
-    for k in 0..view.columns() { entries[k] = view.storage[start + k * across] }
+    for k in 0..n {
+      entries[k] = view.storage[start + min(k, view.columns() - 1) * across]
+    }
   }
 
   entries
