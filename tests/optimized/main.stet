@@ -5,7 +5,8 @@ import panels { Entry, Layout, Range, View }
 import parallel
 import random { Rng }
 
-// These cross the edges of a block, a band, a run and a sweep, and reach each direct method.
+// These cross the edges of a tile, a block, a band, a run and a sweep. They reach each direct
+// method, the small and single-vector kernels, and each way to share a product among the cores.
 const shapes: List<(Size, Size, Size)> = [
   (3, 5, 2),
   (17, 33, 15),
@@ -13,6 +14,18 @@ const shapes: List<(Size, Size, Size)> = [
   (2100, 70, 3),
   (6, 4099, 20),
   (261, 301, 275),
+  (4, 4, 4),
+  (8, 8, 8),
+  (16, 16, 16),
+  (32, 32, 32),
+  (1100, 23, 27),
+  (17_000, 3, 3),
+  (300, 7, 6),
+  (147, 2115, 1),
+  (1, 2115, 147),
+  (140, 2051, 8),
+  (12, 1100, 200),
+  (70, 4500, 17),
 ]
 
 fn main() {
@@ -23,6 +36,14 @@ fn main() {
   check_type(-(1 << 25), 1 << 25, entry => i32(entry))
   check_type(0, 1 << 25, entry => u32(entry))
 
+  // These are the widest entries that are cut in halves of 12 bits, and then ones too wide for any.
+  check_type(-(1 << 23), 1 << 23, entry => i32(entry))
+  check_ranges(
+    Range { low: -(1 << 27), high: 1 << 27 },
+    Range { low: -(1 << 20), high: 9 },
+    entry => i32(entry),
+  )
+
   // Two products of -32768 and -32768 are the one pair that a vector multiply-add can't hold.
   check_type(-32_768, -32_768, entry => i16(entry))
 
@@ -31,17 +52,31 @@ fn main() {
   narrow = Range { low: -7, high: 7 }
   check_ranges(wide, narrow, entry => entry)
   check_ranges(narrow, wide, entry => entry)
+
+  // Operands of different types have their own copies of the direct path.
+  (signed, unsigned) = (Range { low: -128, high: 127 }, Range { low: 0, high: 255 })
+  check_pair(signed, unsigned, entry => i8(entry), entry => u8(entry))
+  check_pair(unsigned, Range { low: -128, high: 255 }, entry => u8(entry), entry => i16(entry))
 }
 
-fn check_type<T: Entry>(low: Int, high: Int, convert: fn(Int) -> T) {
+fn check_type<T: Entry>(low: Int, high: Int, convert: pure fn(Int) -> T) {
   check_ranges(Range { low, high }, Range { low, high }, convert)
 }
 
-fn check_ranges<T: Entry>(left: Range, right: Range, convert: fn(Int) -> T) {
+fn check_ranges<T: Entry>(left: Range, right: Range, convert: pure fn(Int) -> T) {
+  check_pair(left, right, convert, convert)
+}
+
+fn check_pair<A: Entry, B: Entry>(
+  left: Range,
+  right: Range,
+  to_left: fn(Int) -> A,
+  to_right: fn(Int) -> B,
+) {
   var rng = random.new(1)
   for (rows, depth, columns) in shapes {
-    xs = List.filled_by(2 * rows * depth, _ => convert(draw(edit rng, left)))
-    ys = List.filled_by(2 * depth * columns, _ => convert(draw(edit rng, right)))
+    xs = List.filled_by(2 * rows * depth, _ => to_left(draw(edit rng, left)))
+    ys = List.filled_by(2 * depth * columns, _ => to_right(draw(edit rng, right)))
     rights = layouts(depth, columns).map(layout => View.strided(ys, layout))
     for layout in layouts(rows, depth) { check_products(View.strided(xs, layout), rights) }
   }
@@ -61,17 +96,20 @@ fn layouts(rows: Size, columns: Size) -> List<Layout> {
     Layout { rows, columns, row_stride: columns, column_stride: 1 },
     Layout { rows, columns, row_stride: 1, column_stride: rows, offset: rows * columns },
     Layout { rows, columns, row_stride: 2 * columns, column_stride: -2, offset: 2 * columns - 1 },
+    Layout { rows, columns, row_stride: 2 * columns, column_stride: 2 },
   ]
 }
 
 // Several threads use the one packed operand at the same time.
-fn check_products<T: Entry>(left: View<T>, rights: [View<T>]) {
+fn check_products<A: Entry, B: Entry>(left: View<A>, rights: [View<B>]) {
   kept = panels.pack_left(left)
   verdicts = parallel.map(rights, right => {
-    expected = plain_product(left, right)
+    (expected, other) = (plain_product(left, right), panels.pack_right(right))
     panels.multiply(left, right, :direct).entries == expected
       and panels.multiply(left, right, :packed).entries == expected
       and panels.multiply_packed_left(kept, right).entries == expected
+      and panels.multiply_packed_right(left, other).entries == expected
+      and panels.multiply_packed(kept, other).entries == expected
   })
 
   if verdicts.find(false) is some(wrong) {
@@ -79,7 +117,7 @@ fn check_products<T: Entry>(left: View<T>, rights: [View<T>]) {
   }
 }
 
-fn plain_product<T: Entry>(left: View<T>, right: View<T>) -> List<Int> {
+fn plain_product<A: Entry, B: Entry>(left: View<A>, right: View<B>) -> List<Int> {
   var entries = List<Int>()
   for i in 0..left.rows() {
     for j in 0..right.columns() {
