@@ -69,3 +69,12 @@ pub proof fn digits_add_up(entry: Int) {
 
   claim total == entry or total == entry - (1 << 64)
 }
+
+// The halves add up to the entry, and keep to the limit that the passes over them rely on.
+pub proof fn halves_add_up(range: Range, entry: Int, bits: HalfBits) {
+  require range.has(entry), half_bits(range) == bits
+
+  spec cut = halves(digit(entry, 0), digit(entry, 1), bits)
+  claim cut.0 + cut.1 * (1 << bits) == entry
+  claim Int(cut.0).abs() <= 1 << (bits - 1) and Int(cut.1).abs() <= 1 << (bits - 1)
+}

@@ -39,6 +39,14 @@ pub inline fn split_total(whole: i32, high: i32) -> Int {
   Int(u32.wrap(whole)) | (Int(upper) <<% 32)
 }
 
+// Up to 256 products of a word and an unsigned byte add up to less than 2^31.
+pub proof fn split_total_is_exact(low: i32, high: i32) {
+  require -(1 << 31) + 256 <= low, -(1 << 30) <= high <= 1 << 30
+
+  spec total = Int(low) + 256 * Int(high)
+  claim split_total(i32.wrap(total), high) == total
+}
+
 // A perfect shuffle of a square's items. It rotates the bits of an item's position by one, so doing
 // it once for each bit of a row's number swaps the rows and the columns.
 pub inline fn riffle<T: Plain, n>(square: [[T; n]; n]) -> [[T; n]; n] {

@@ -65,6 +65,10 @@ pub fn scheme_for(left: Summary, right: Summary) -> Scheme {
 // Karatsuba's method needs three products where words would need four or five. With B = 2^bits,
 // (a + b B)(c + d B) = a c (1 - B) + b d (B^2 - B) + (a + b)(c + d) B.
 fn passes_for_halves(bits: HalfBits) -> List<Pass> {
+  spec limits = [1 << (bits - 1), 1 << (bits - 1), 1 << bits]
+
+  claim every pass in result { pass.is_safe(limits, limits) }
+
   base = i32(1) << bits
   pass = Pass { left_plane: 0, right_plane: 0, lanes: :words, run: longest_run(base / 2, base / 2) }
   [
@@ -81,9 +85,11 @@ const byte_pass = Pass {
   run: block_length,
 }
 
+claim byte_pass.is_safe([128], [255])
+
 // Takes the magnitudes of each operand's planes, and the number of steps in a panel.
 pub fn passes_for(left: [Magnitude], right: [Magnitude], steps: Size) -> List<Pass> {
-  tested claim every pass in result { pass.is_safe(left, right) }
+  claim every pass in result { pass.is_safe(left, right) }
 
   var passes = List<Pass>()
   for left_plane, x in left {

@@ -111,6 +111,8 @@ internal fn View.bounds(self) -> Range {
 // Returns a view of the same entries whose rows follow the storage. A zero stride only repeats
 // entries, and can make a view far larger than its storage, so the repeats are left out.
 fn View.distinct_lines(self) -> View<T> {
+  proved require @rows() > 0 and @columns() > 0
+
   rows: Size = if @layout.row_stride == 0 { 1 } else { @rows() }
   columns: Size = if @layout.column_stride == 0 { 1 } else { @columns() }
   distinct = View { storage: @storage, layout: Layout { ..@layout, rows, columns } }
