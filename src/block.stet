@@ -9,14 +9,16 @@ pub const block_rows = block_panels * panel_width
 pub const block_length = 512
 
 pub type Step = [i32; panel_width]
+type Length = Int where 0 <= it <= block_length
+type Bias = Int where -128 <= it <= 128
 
 // `steps` has one plane after another, and in each, one panel of `length` steps after another.
 // In a block of bytes, each entry is its byte plus `bias`, and `row_sums` adds up each row's bytes.
 pub data Block {
   rows: Size = 0,
-  length: Size = 0,
+  length: Length = 0,
   steps: List<Step> = [],
-  bias: Int = 0,
+  bias: Bias = 0,
   row_sums: [Step; block_panels] = [[0; panel_width]; block_panels],
 }
 
@@ -28,7 +30,7 @@ pub fn Block.plane(self, number: Size) -> edit [Step] {
 }
 
 // Makes room for a new block. It reuses the old one's steps, so the caller has to write them all.
-pub fn Block.reshape(edit self, rows: Size, length: Size, planes: Size) {
+pub fn Block.reshape(edit self, rows: Size, length: Length, planes: Size) {
   (@rows, @length, @bias) = (rows, length, 0)
   size = planes * panel_count(rows) * length
   if size > @steps.size { @steps = List.filled(size, [i32(0); panel_width]) }

@@ -76,8 +76,8 @@ simd fn add_biases(left: Block, right: Block, stride: Size, edit out: [Int]) {
   for panel in 0..block_panels {
     for k in 0..panel_width {
       row_terms[panel * panel_width + k] =
-        right.bias *% (left.row_sums[panel][k] +% 4 *% left.length *% left.bias)
-      column_terms[panel * panel_width + k] = left.bias *% right.row_sums[panel][k]
+        right.bias * (left.row_sums[panel][k] + 4 * left.length * left.bias)
+      column_terms[panel * panel_width + k] = left.bias * right.row_sums[panel][k]
     }
   }
 

@@ -1,9 +1,9 @@
 // Splits a product into passes of the kernel, none of which can overflow its 32-bit lanes.
 
-import ./format { Format, left_format, magnitudes, right_format }
-import ./request { Summary }
 import ./block { block_length }
 import ./digits { HalfBits, Magnitude, digit_bits, half_bits }
+import ./format { Format, left_format, magnitudes, right_format }
+import ./request { Summary }
 
 // With runs shorter than this, emptying the lanes costs more than splitting the words would.
 const min_run = 12

@@ -50,7 +50,7 @@ simd fn add_block(block: Block, lines: [Step], bytes: Bytes, edit entries: [Int]
   for panel in 0..panel_count(entries.size) {
     edit totals = entries.chunk_up_to(panel, panel_width)
     for k in 0..min(totals.size, panel_width) {
-      totals[k] = totals[k] +% sums[panel][k] +% bytes.bias * block.row_sums[panel][k]
+      totals[k] += sums[panel][k] + bytes.bias * block.row_sums[panel][k]
     }
   }
 }

@@ -238,3 +238,22 @@ test "kept bytes of either sign multiply a single vector, on either side" {
   turned = panels.multiply_packed_right(b.transposed(), panels.pack_right(a.transposed()))
   expect turned == Matrix { rows: 1, columns: rows, entries: expected }
 }
+
+test "a stride that's never taken may be anything" {
+  wild = each(Int.min_value(), Int.max_value(), 0)
+  n: Size = each(1, 5, 20, 140)
+  entries = List.filled(n, i8(-3))
+  row = View.strided(entries, Layout { rows: 1, columns: n, row_stride: wild, column_stride: 1 })
+  one = row.block(0, 0, 1, 1)
+  expect_product(row, row.transposed(), filled(1, 1, 9 * n))
+  expect_product(row.transposed(), one, filled(n, 1, 9))
+  expect_product(one, row, filled(1, n, 9))
+}
+
+test "a tall view's rows may overlap" {
+  signal = List.filled_by(140, i => u8(i * 37 % 256))
+  windows = View.strided(signal, Layout { rows: 136, columns: 5, row_stride: 1, column_stride: 1 })
+  taps = Matrix { rows: 5, columns: 2, entries: [1, -1, 4, -2, 6, 0, 4, 2, 1, 1] }
+  copied = Matrix { rows: 136, columns: 5, entries: windows.list().map(entry => Int(entry)) }
+  expect_product(windows, taps.view(), plain_product(copied, taps))
+}
