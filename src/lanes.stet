@@ -39,9 +39,13 @@ pub inline fn split_total(whole: i32, high: i32) -> Int {
   Int(u32.wrap(whole)) | (Int(upper) <<% 32)
 }
 
-// Up to 256 products of a word and an unsigned byte add up to less than 2^31.
+// Takes the absolute values of the sums for the low bytes and the high bytes.
+pub spec fn are_split_sums_safe(low: Int, high: Int) -> Bool {
+  low <= (1 << 31) - 256 and high <= 1 << 30
+}
+
 pub proof fn split_total_is_exact(low: i32, high: i32) {
-  require -(1 << 31) + 256 <= low, -(1 << 30) <= high <= 1 << 30
+  require are_split_sums_safe(Int(low).abs(), Int(high).abs())
 
   spec total = Int(low) + 256 * Int(high)
   claim split_total(i32.wrap(total), high) == total

@@ -3,6 +3,7 @@
 import ./block { block_length }
 import ./digits { HalfBits, Magnitude, digit_bits, half_bits }
 import ./format { Format, left_format, magnitudes, right_format }
+import ./lanes { are_split_sums_safe }
 import ./request { Summary }
 
 // With runs shorter than this, emptying the lanes costs more than splitting the words would.
@@ -122,11 +123,9 @@ spec fn Pass.is_safe(self, left: [Magnitude], right: [Magnitude]) -> Bool {
   if @left_plane >= left.size or @right_plane >= right.size { return false }
 
   (x, y) = (left[@left_plane], right[@right_plane])
-  largest_step = match @lanes {
-    :signed_by_unsigned | :unsigned_by_signed => 4 * 128 * 255
-    :words => 2 * x * y
-    :split_words => 2 * max(x, y) * u8.max_value()
+  @run >= 1 and match @lanes {
+    :signed_by_unsigned | :unsigned_by_signed => @run * 4 * 128 * 255 <= i32.max_value()
+    :words => @run * 2 * x * y <= i32.max_value()
+    :split_words => are_split_sums_safe(@run * 2 * max(x, y) * 255, @run * 2 * max(x, y) * 128)
   }
-
-  @run >= 1 and @run * largest_step <= i32.max_value()
 }
