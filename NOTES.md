@@ -5,6 +5,9 @@
   are Ints. Should there be a 128-bit one, for requests that are refused today?
 - "The operands' actual ranges" is read as each operand's least and greatest entry. So a request is
   refused if some matrices with those ranges would overflow, even if these two happen not to.
+- SPEC.md has packing widen narrow entries. Bytes are widened to 16 bits only for a partner that's
+  wider than a byte. Between two operands of bytes the kernel's multiply widens them, which is twice
+  as fast in half the memory. Is that within the spec's meaning?
 
 ## What must always hold
 1. Every product equals the plain three-loop result, whichever path computes it.
@@ -21,5 +24,7 @@
 - `row_major` and `column_major` need exactly rows × columns entries. For part of a larger buffer,
   slice it or use `strided`.
 - If several refusals apply, the first of `:shapes_differ`, `:too_large` and `:could_overflow` is given.
+- `plan` reports the narrowest accumulator for the actual ranges. A product may use a wider one, if
+  that saves scanning its operands.
 - Packing never refuses. Whether a sum could overflow depends on the partner, so each product decides.
 - Callers can't add entry types of their own.

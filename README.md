@@ -51,47 +51,59 @@ Making a view fails with a `BadView` if it doesn't fit its storage. A product fa
 
 ## How it works
 
-1. A scan finds each operand's range, and the ranges decide whether sums need 32 or 64 bits
-   (src/accumulator.stet).
-2. A cost estimate picks the route (src/cost.stet). The direct one reads the views where they lie,
-   with sums of that width (src/direct.stet).
-3. Packing transposes or interleaves blocks into panels of 16 rows, and pads the edges with zeros
-   (src/pack.stet). Bytes are widened to 16 bits. Larger entries are split into 16-bit digits, but
-   only as many as their range needs, so a kept operand suits any partner without being packed again.
-4. The kernel adds up 16 × 16 tiles in 32-bit lanes (src/kernel.stet), and empties them into the
-   64-bit product before they could overflow (src/passes.stet). Large products use every core.
+1. The operands' ranges decide whether sums need 32 or 64 bits (src/accumulator.stet). A narrow
+   type's own range often settles that, and otherwise a scan finds the actual one. Only the actual
+   ranges can refuse a request (src/request.stet).
+2. A cost estimate picks the route (src/cost.stet). The direct one reads the views where they lie
+   (src/direct.stet), and keeps a right operand of up to 8 × 8 in registers (src/transform.stet).
+3. Packing transposes or interleaves an operand into panels of 16 rows, a cache-sized block at a time,
+   and pads the edges with zeros (src/pack.stet). If both operands' ranges fit in a byte, a 32-bit lane
+   holds four entries. Otherwise it holds two 16-bit digits: bytes are widened, and larger entries
+   are split into as many digits as their range needs. Entries of 17 to 26 bits are cut in halves
+   for Karatsuba's method (src/passes.stet).
+4. The kernel adds up tiles of 8 × 32 in 32-bit lanes (src/tile.stet), and empties them into the
+   64-bit product before they could overflow (src/kernel.stet). A right operand of up to 32 × 32
+   (src/small.stet), and a single vector of bytes by kept bytes (src/vector.stet), have leaner ones.
+5. Large products use every core, on either route. Packed ones are shared by rows, by columns or by
+   depth (src/schedule.stet).
 
-A packed operand takes 2 bytes for each digit of an entry. Its rows (on the right, its columns) are
-rounded up to 16, so a lone vector is a poor thing to pack.
+A kept operand suits any partner. It takes 1 byte an entry if its range fits in an i8 or a u8, and
+otherwise 2 bytes for each digit. Its rows (on the right, its columns) are rounded up to 16, so a
+lone vector is a poor thing to pack.
 
 ## Speed
 
-`stet build bench/main.stet -o tmp/bench && tmp/bench` times every route. These are rough times in
-milliseconds, from a shared Xeon with AVX-512, on one core unless it says otherwise. With only AVX2
-the kernel takes two to four times as long. The cost estimate was fitted to this machine, and near
-the break-even point it may pick the slower route.
+`stet build bench/main.stet -o tmp/bench && tmp/bench` times every route, and bench/load.stet times
+a mixed load. These are rough times in milliseconds, from a shared Xeon with AVX-512, on one core
+unless it says otherwise. Built without AVX-512, large products take about twice as long there. The
+cost estimate was fitted to this machine, and near the break-even point it may pick the slower route.
 
 | Rows × depth × columns | Entries | Three loops | `multiply` | Left kept | `multiply`, 4 cores |
 |-|-|-:|-:|-:|-:|
-| 1024 × 1024 × 1024 | i8 | 680 | 12 | 12 | 4 |
-| 1024 × 1024 × 1024 | i16 | 1200 | 28 | 26 | 11 |
-| 1024 × 1024 × 1024 | 24 bits, in i32 | 1150 | 53 | 51 | 26 |
-| 1024 × 1024 × 8 | i8 | 3.8 | 0.52 | 0.15 | |
-| 1024 × 1024 × 1 | i8 | 0.66 | 0.08 | 0.09 | |
-| 1024 × 1024 × 1 | 8 bits, in Int | 0.91 | 0.80 | 0.09 | |
+| 1024 × 1024 × 1024 | i8 | 520 | 6.0 | 5.8 | 2.4 |
+| 1024 × 1024 × 1024 | i16 | 810 | 19 | 19 | 6.5 |
+| 1024 × 1024 × 1024 | 24 bits, in i32 | 1200 | 34 | 33 | 13 |
+| 1024 × 1024 × 8 | i8 | 3.6 | 0.17 | 0.046 | 0.065 |
+| 1024 × 1024 × 1 | i8 | 0.67 | 0.059 | 0.012 | 0.020 |
+| 1024 × 1024 × 1 | 8 bits, in Int | 0.91 | 0.78 | 0.012 | 0.20 |
 
-A 4 × 4 product takes about 0.15 µs, which is slightly longer than three plain loops. Two i8 matrices
-of 16,384 × 16,384 take 17 s on four cores, and 3.6 GB in all.
+A 4 × 4 product of i16 takes about 0.07 µs, and a 32 × 32 one about 1 µs. A product with a kept
+operand takes at least 0.4 µs, so don't keep tiny ones. Two i8 matrices of 16,384 × 16,384 take
+8 s on four cores, and 2.9 GB in all.
 
 ## What's proved, and what's tested
 
 Proved:
 - No sum of products from the given ranges overflows the accumulator that's chosen, even partway.
-  A request is refused for its ranges only if some matrices with those ranges would overflow 64 bits.
-  Finding the ranges is only tested.
+  Ranges are refused only if some matrices with those ranges would overflow 64 bits. Finding the
+  ranges, and going back to the actual ones before a refusal, are only tested.
 - A strided view is accepted exactly when all of its entries lie inside its storage.
-- An entry's digits add up to it, modulo 2^64, and keep to the limits that its range gives them.
-  With digits in those limits, no planned run of the kernel is long enough to overflow a 32-bit lane.
+- An entry's digits add up to it, modulo 2^64, and so do its halves. Both keep to the limits that its
+  range gives them.
+- With bytes, digits or halves in those limits, no planned run of the kernel is long enough to
+  overflow a 32-bit lane. Where 16-bit digits are multiplied a byte at a time, that's so of the sums
+  for each byte, and the kernel's formula gets the exact total back from its two lanes. That the
+  kernel follows its plan is only tested.
 
 Only tested:
 - That every product equals the three-loop result, and that no padding or neighboring storage gets
