@@ -7,6 +7,7 @@ import ./src/cost
 import ./src/direct
 import ./src/entry
 import ./src/format { left_format, right_format }
+import ./src/grid
 import ./src/layout
 import ./src/matrix
 import ./src/operand { Kept, keep }
@@ -29,6 +30,9 @@ pub type Route = cost.Route
 pub type Plan = cost.Plan
 pub type BadView = view.BadView
 pub type Refusal = request.Refusal
+
+// The numbers of a matrix, which is what the claims speak of.
+pub type Grid = grid.Grid
 
 // Returns the exact product, or refuses if the operands' ranges could overflow 64 bits. A cost
 // estimate picks the route unless you name one, which changes only how long the call takes.

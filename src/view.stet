@@ -3,6 +3,7 @@
 import parallel
 import ./accumulator { Range }
 import ./entry { Entry }
+import ./grid { Grid }
 import ./layout { Layout }
 
 // A large view is scanned on every core, about this many entries at a time.
@@ -27,6 +28,29 @@ BadView is Shown {
   }
 }
 
+// The numbers that the view shows.
+pub spec fn View.grid(self) -> Grid {
+  opaque
+
+  claim result.rows == @layout.rows and result.columns == @layout.columns
+  claim every row in 0..@layout.rows {
+    every column in 0..@layout.columns {
+      result.at(row, column) == @storage[@layout.position(row, column)].int()
+    }
+  }
+
+  cells = range_list(0, @layout.rows)
+    .map(
+      row => range_list(0, @layout.columns)
+        .map(column => if @storage.get(@layout.position(row, column)) is some(entry) {
+          entry.int()
+        } else {
+          0
+        })
+    )
+  Grid { rows: @layout.rows, columns: @layout.columns, cells }
+}
+
 pub fn View.strided(storage: [T], layout: Layout) -> View<T> fails BadView {
   claim succeeds == layout.stays_within(storage.size)
   claim if succeeds { result.layout == layout and result.storage == storage }
@@ -36,11 +60,29 @@ pub fn View.strided(storage: [T], layout: Layout) -> View<T> fails BadView {
 }
 
 pub fn View.row_major(storage: [T], rows: Size, columns: Size) -> View<T> fails BadView {
+  claim succeeds == (rows * columns == storage.size)
+  claim if succeeds {
+    result.rows() == rows and result.columns() == columns and every row in 0..rows {
+      every column in 0..columns {
+        result.grid().at(row, column) == storage[row * columns + column].int()
+      }
+    }
+  }
+
   if i128(rows) * columns != storage.size { fail :wrong_size }
   View.strided(storage, Layout { rows, columns, row_stride: columns, column_stride: 1 })
 }
 
 pub fn View.column_major(storage: [T], rows: Size, columns: Size) -> View<T> fails BadView {
+  claim succeeds == (rows * columns == storage.size)
+  claim if succeeds {
+    result.rows() == rows and result.columns() == columns and every row in 0..rows {
+      every column in 0..columns {
+        result.grid().at(row, column) == storage[column * rows + row].int()
+      }
+    }
+  }
+
   View.row_major(storage, columns, rows).transposed()
 }
 
@@ -49,14 +91,26 @@ pub fn View.columns(self) -> Size { @layout.columns }
 
 pub fn View.at(self, row: Int, column: Int) -> T {
   require 0 <= row < @rows(), 0 <= column < @columns()
+  claim result.int() == @grid().at(row, column)
 
   @storage[@layout.index(row, column)]
 }
 
-pub fn View.transposed(self) -> View<T> { View { storage: @storage, layout: @layout.transposed() } }
+pub fn View.transposed(self) -> View<T> {
+  claim result.grid().is_transpose_of(@grid())
+
+  View { storage: @storage, layout: @layout.transposed() }
+}
 
 // Returns the part of the view that has this many rows and columns, and starts at (top, left).
 pub fn View.block(self, top: Size, left: Size, rows: Size, columns: Size) -> View<T> fails BadView {
+  claim succeeds == (top + rows <= @rows() and left + columns <= @columns())
+  claim if succeeds {
+    result.rows() == rows
+      and result.columns() == columns
+      and result.grid().is_part_of(@grid(), top, left)
+  }
+
   if top + rows > @rows() or left + columns > @columns() { fail :outside_view }
 
   // An empty block has no first entry to start at.
@@ -71,6 +125,13 @@ internal fn View.part(self, top: Size, left: Size, rows: Size, columns: Size) ->
 
 // Copies the entries out, in row-major order.
 pub fn View.list(self) -> List<T> {
+  claim result.size == @rows() * @columns()
+  claim every row in 0..@rows() {
+    every column in 0..@columns() {
+      result[row * @columns() + column].int() == @grid().at(row, column)
+    }
+  }
+
   var entries = List<T>()
   if @columns() == 0 { return entries }
 

@@ -1,0 +1,51 @@
+// What the claims mean by a matrix: its numbers, with nothing about how they're stored. None of
+// this is compiled, and its arithmetic is exact.
+
+import ./accumulator { Range }
+
+pub spec data Grid { rows: Int, columns: Int, cells: List<List<Int>> }
+
+// A grid is surrounded by zeros, as a padded panel is.
+pub spec fn Grid.at(self, row: Int, column: Int) -> Int {
+  opaque
+
+  claim if not (0 <= row < @rows and 0 <= column < @columns) { result == 0 }
+
+  if 0 <= row < min(@rows, @cells.size) and 0 <= column < min(@columns, @cells[row].size) {
+    @cells[row][column]
+  } else {
+    0
+  }
+}
+
+// The range holds every entry.
+pub spec fn Grid.is_within(self, range: Range) -> Bool {
+  every row in 0..@rows {
+    every column in 0..@columns { range.has(@at(row, column)) }
+  }
+}
+
+pub spec fn Grid.has(self, entry: Int) -> Bool {
+  any row in 0..@rows {
+    any column in 0..@columns { @at(row, column) == entry }
+  }
+}
+
+// The range runs from the least entry to the greatest, or is just zero if there are none.
+pub spec fn Grid.spans(self, range: Range) -> Bool {
+  if @rows <= 0 or @columns <= 0 { return range.low == 0 and range.high == 0 }
+  @is_within(range) and @has(range.low) and @has(range.high)
+}
+
+pub spec fn Grid.is_transpose_of(self, other: Grid) -> Bool {
+  @rows == other.columns and @columns == other.rows and every row in 0..@rows {
+    every column in 0..@columns { @at(row, column) == other.at(column, row) }
+  }
+}
+
+// Its first entry is at (top, left) in the whole.
+pub spec fn Grid.is_part_of(self, whole: Grid, top: Int, left: Int) -> Bool {
+  every row in 0..@rows {
+    every column in 0..@columns { @at(row, column) == whole.at(top + row, left + column) }
+  }
+}
