@@ -7,6 +7,8 @@ pub trait Integer: Plain + Ordered {
   const least: Int
   const greatest: Int
   int(self) -> Int uses nothing
+    claim Self.least <= result <= Self.greatest
+    claim every other: Self { (self < other) == (result < other.int()) }
 }
 
 pub trait Entry: Integer {}

@@ -19,8 +19,10 @@ pub spec fn Grid.at(self, row: Int, column: Int) -> Int {
 }
 
 // The range holds every entry.
-pub spec fn Grid.is_within(self, range: Range) -> Bool {
-  every row in 0..@rows {
+pub spec fn Grid.is_within(self, range: Range) -> Bool { @are_rows_within(0, @rows, range) }
+
+pub spec fn Grid.are_rows_within(self, top: Int, end: Int, range: Range) -> Bool {
+  every row in top..end {
     every column in 0..@columns { range.has(@at(row, column)) }
   }
 }

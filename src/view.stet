@@ -145,6 +145,8 @@ pub fn View.list(self) -> List<T> {
 
 // Returns the least and greatest entries, or zero for both if there are none.
 pub fn View.range(self) -> Range {
+  claim @grid().spans(result)
+
   if @rows() == 0 or @columns() == 0 { return Range { low: 0, high: 0 } }
 
   lines = @distinct_lines()
@@ -155,6 +157,8 @@ pub fn View.range(self) -> Range {
 // Returns a range that holds every entry. It's the type's own range, which takes no scan, if the
 // entries are bytes, or words that are few or whose first few show that it isn't much too wide.
 internal fn View.bounds(self) -> Range {
+  claim @grid().is_within(result)
+
   whole = Range { low: T.least, high: T.greatest }
   if @rows() == 0 or @columns() == 0 or @layout.repeats_entries() { return @range() }
   if T.greatest <= u8.max_value() { return whole }
@@ -173,6 +177,10 @@ internal fn View.bounds(self) -> Range {
 // entries, and can make a view far larger than its storage, so the repeats are left out.
 fn View.distinct_lines(self) -> View<T> {
   proved require @rows() > 0 and @columns() > 0
+  claim result.rows() > 0 and result.columns() > 0
+  claim every range: Range {
+    if result.grid().spans(range) { @grid().spans(range) }
+  }
 
   rows: Size = if @layout.row_stride == 0 { 1 } else { @rows() }
   columns: Size = if @layout.column_stride == 0 { 1 } else { @columns() }
@@ -181,41 +189,87 @@ fn View.distinct_lines(self) -> View<T> {
 }
 
 fn range_in_pieces<T: Entry>(view: View<T>) -> Range {
-  height = max(scan_piece / view.columns(), 1)
-  first = view.at(0, 0).int()
-  parallel.fold(
-    view.rows().ceil_div(height),
-    scan_parts,
-    Range { low: first, high: first },
-    (edit range, piece) => {
-      top = piece * height
-      rows = view.part(top, 0, min(height, view.rows() - top), view.columns())
-      range = range.joined(range_by_rows(rows))
-    },
-    (edit range, take other) => { range = range.joined(other) },
-  )
-}
+  proved require view.rows() > 0 and view.columns() > 0
+  claim view.grid().spans(result)
 
-simd fn range_by_rows<T: Entry>(view: View<T>) -> Range {
-  layout = view.layout
-  var low = view.at(0, 0), high = view.at(0, 0)
+  height = max(max(scan_piece / view.columns(), view.rows().ceil_div(scan_parts)), 1)
+  ranges = parallel.filled_by(view.rows().ceil_div(height), piece => {
+    top = piece * height
+    range_of_rows(view, top, min(top + height, view.rows()))
+  })
 
-  // Rows with no gaps between them are scanned as one, so that short rows still fill a vector.
-  is_dense = layout.column_stride == 1 and layout.row_stride == layout.columns
-  (rows, columns) = if is_dense {
-    (1, layout.rows * layout.columns)
-  } else {
-    (layout.rows, layout.columns)
+  var range = ranges[0]
+  for piece, other in ranges {
+    invariant view.grid().has(range.low) and view.grid().has(range.high)
+    invariant view.grid().are_rows_within(0, min(piece * height, view.rows()), range)
+
+    range = range.joined(other)
   }
 
-  for row in 0..rows {
+  range
+}
+
+fn range_of_rows<T: Entry>(view: View<T>, top: Size, end: Size) -> Range {
+  claim view.grid().has(result.low) and view.grid().has(result.high)
+  claim view.grid().are_rows_within(top, end, result)
+
+  range_by_rows(view.part(top, 0, end - top, view.columns()))
+}
+
+inline fn range_by_rows<T: Entry>(view: View<T>) -> Range {
+  claim view.rows() > 0 and view.columns() > 0 and view.grid().spans(result)
+
+  // Rows with no gaps between them are scanned as one, so that short rows still fill a vector.
+  layout = view.layout
+  if layout.column_stride != 1 or layout.row_stride != layout.columns { return scan(view) }
+
+  size = layout.rows * layout.columns
+  prove if size > 0 {
+    0 <= layout.position(layout.rows - 1, layout.columns - 1) < view.storage.size
+  }
+
+  prove if size > 0 { 0 <= layout.position(0, 0) }
+  line = View { storage: view.storage, layout: Layout { ..layout, rows: 1, columns: size } }
+  prove every row in 0..layout.rows {
+    every column in 0..layout.columns {
+      view.grid().at(row, column) == line.grid().at(0, row * layout.columns + column)
+    }
+  }
+
+  prove every k in 0..size {
+    line.grid().at(0, k) == view.grid().at(k / layout.columns, k % layout.columns)
+  }
+
+  scan(line)
+}
+
+simd fn scan<T: Entry>(view: View<T>) -> Range {
+  spec grid = view.grid()
+
+  claim view.rows() > 0 and view.columns() > 0 and grid.spans(result)
+
+  layout = view.layout
+  var low = view.at(0, 0), high = view.at(0, 0)
+  for row in 0..layout.rows {
+    invariant grid.has(low.int()) and grid.has(high.int()) and low.int() <= high.int()
+    invariant grid.are_rows_within(0, row, Range { low: low.int(), high: high.int() })
+
     if layout.column_stride == 1 {
-      for entry in view.storage[layout.index(row, 0)..][..columns] {
+      for column, entry in view.storage[layout.index(row, 0)..][..layout.columns] {
+        invariant grid.has(low.int()) and grid.has(high.int()) and low.int() <= high.int()
+        invariant grid.are_rows_within(0, row, Range { low: low.int(), high: high.int() })
+        invariant every k in 0..column { low.int() <= grid.at(row, k) <= high.int() }
+
+        prove entry.int() == grid.at(row, column)
         low = min(low, entry)
         high = max(high, entry)
       }
     } else {
-      for column in 0..columns {
+      for column in 0..layout.columns {
+        invariant grid.has(low.int()) and grid.has(high.int()) and low.int() <= high.int()
+        invariant grid.are_rows_within(0, row, Range { low: low.int(), high: high.int() })
+        invariant every k in 0..column { low.int() <= grid.at(row, k) <= high.int() }
+
         low = min(low, view.at(row, column))
         high = max(high, view.at(row, column))
       }
