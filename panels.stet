@@ -11,7 +11,7 @@ import ./src/grid
 import ./src/layout
 import ./src/matrix
 import ./src/operand { Kept, keep }
-import ./src/request { admit, admit_view, admit_views, summary_of }
+import ./src/request { actual, admit, admit_view, admit_views, refusal_for, summary_of }
 import ./src/schedule
 import ./src/small
 import ./src/vector
@@ -38,6 +38,10 @@ pub type Grid = grid.Grid
 // estimate picks the route unless you name one, which changes only how long the call takes.
 pub fn multiply<A: Entry, B: Entry>(left: View<A>, right: View<B>, route: Route? = none) -> Matrix
     fails Refusal {
+  spec refusal = refusal_for(actual(left), actual(right))
+
+  claim if fails reason { refusal == reason } else { refusal is none }
+
   (a, b, chosen) = admit_views(left, right)
   match route else cost.route(a, b, chosen, direct.method_for(left.layout, right.layout)) {
     :direct => direct.multiply(left, right, chosen)
@@ -48,6 +52,14 @@ pub fn multiply<A: Entry, B: Entry>(left: View<A>, right: View<B>, route: Route?
 
 // Says what `multiply` would do, and whether to keep an operand packed. It scans both operands.
 pub fn plan<A: Entry, B: Entry>(left: View<A>, right: View<B>) -> Plan fails Refusal {
+  spec refusal = refusal_for(actual(left), actual(right))
+
+  claim if fails reason { refusal == reason } else { refusal is none }
+  claim if succeeds {
+    accumulator.choose(left.grid().range(), right.grid().range(), right.rows())
+      == result.accumulator
+  }
+
   narrowest = admit(summary_of(left, left.range()), summary_of(right, right.range()))
   (a, b, chosen) = admit_views(left, right)
   estimate = cost.plan(a, b, chosen, direct.method_for(left.layout, right.layout))
@@ -70,7 +82,11 @@ pub fn pack_right<T: Entry>(right: View<T>) -> PackedRight {
 
 // This and the next two give the answer or the refusal that `multiply` would.
 pub fn multiply_packed_left<T: Entry>(left: PackedLeft, right: View<T>) -> Matrix fails Refusal {
-  other = admit_view(right, other => admit(left.summary(), other))
+  spec refusal = refusal_for(left.summary(), actual(right))
+
+  claim if fails reason { refusal == reason } else { refusal is none }
+
+  other = admit_view(right, :right, left.summary())
   if other.columns == 1
       and vector.multiply(left.kept, right.transposed(), right_format(other.range))
         is some(entries) {
@@ -81,7 +97,11 @@ pub fn multiply_packed_left<T: Entry>(left: PackedLeft, right: View<T>) -> Matri
 }
 
 pub fn multiply_packed_right<T: Entry>(left: View<T>, right: PackedRight) -> Matrix fails Refusal {
-  other = admit_view(left, other => admit(other, right.summary()))
+  spec refusal = refusal_for(actual(left), right.summary())
+
+  claim if fails reason { refusal == reason } else { refusal is none }
+
+  other = admit_view(left, :left, right.summary())
   if other.rows == 1
       and vector.multiply(right.kept, left, left_format(other.range)) is some(entries) {
     return Matrix { rows: 1, columns: entries.size, entries }
@@ -91,6 +111,10 @@ pub fn multiply_packed_right<T: Entry>(left: View<T>, right: PackedRight) -> Mat
 }
 
 pub fn multiply_packed(left: PackedLeft, right: PackedRight) -> Matrix fails Refusal {
+  spec refusal = refusal_for(left.summary(), right.summary())
+
+  claim if fails reason { refusal == reason } else { refusal is none }
+
   _ = admit(left.summary(), right.summary())
   schedule.multiply(left.kept, left.summary(), right.kept, right.summary())
 }

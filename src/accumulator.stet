@@ -17,7 +17,7 @@ internal fn Range.joined(self, other: Range) -> Range {
   Range { low: min(@low, other.low), high: max(@high, other.high) }
 }
 
-spec fn Accumulator.holds(self, sum: Int) -> Bool {
+pub spec fn Accumulator.holds(self, sum: Int) -> Bool {
   match self {
     :bits32 => i32.min_value() <= sum <= i32.max_value()
     :bits64 => Int.min_value() <= sum <= Int.max_value()
@@ -25,7 +25,9 @@ spec fn Accumulator.holds(self, sum: Int) -> Bool {
 }
 
 // Whether it holds the product of any two matrices that are filled with an end of their ranges.
-spec fn Accumulator.holds_extremes(self, left: Range, right: Range, depth: Int) -> Bool {
+pub spec fn Accumulator.holds_extremes(self, left: Range, right: Range, depth: Int) -> Bool {
+  opaque
+
   @holds(depth * (left.low * right.low))
     and @holds(depth * (left.low * right.high))
     and @holds(depth * (left.high * right.low))
@@ -82,4 +84,43 @@ pub proof fn no_sum_overflows(left: Range, right: Range, depth: Size, terms: [(I
   // A product is at its least and greatest where both factors are at an end of their ranges.
   prove every term in terms { least <= term.0 * term.1 <= most }
   prove depth * least <= terms.sum(term => term.0 * term.1) <= depth * most
+}
+
+// So ranges that are looser than the actual ones are safe to accept a request by.
+pub proof fn narrower_ranges_fit(
+  accumulator: Accumulator,
+  wide: (Range, Range),
+  narrow: (Range, Range),
+  depth: Size,
+) {
+  require wide.0.has(narrow.0.low), wide.0.has(narrow.0.high)
+  require wide.1.has(narrow.1.low), wide.1.has(narrow.1.high)
+  claim if accumulator.holds_extremes(wide.0, wide.1, depth) {
+    accumulator.holds_extremes(narrow.0, narrow.1, depth)
+  }
+
+  if accumulator.holds_extremes(wide.0, wide.1, depth) {
+    repeated_product_fits(accumulator, wide.0, wide.1, depth, narrow.0.low, narrow.1.low)
+    repeated_product_fits(accumulator, wide.0, wide.1, depth, narrow.0.low, narrow.1.high)
+    repeated_product_fits(accumulator, wide.0, wide.1, depth, narrow.0.high, narrow.1.low)
+    repeated_product_fits(accumulator, wide.0, wide.1, depth, narrow.0.high, narrow.1.high)
+  }
+}
+
+proof fn repeated_product_fits(
+  accumulator: Accumulator,
+  left: Range,
+  right: Range,
+  depth: Size,
+  x: Int,
+  y: Int,
+) {
+  require accumulator.holds_extremes(left, right, depth), left.has(x), right.has(y)
+  claim accumulator.holds(depth * (x * y))
+
+  (a, b) = (left.low * right.low, left.low * right.high)
+  (c, d) = (left.high * right.low, left.high * right.high)
+  (least, most) = (min(min(a, b), min(c, d)), max(max(a, b), max(c, d)))
+  prove least <= x * y <= most
+  prove depth * least <= depth * (x * y) <= depth * most
 }

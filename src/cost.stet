@@ -62,6 +62,9 @@ fn Plan.packed_ns(self) -> F64 { @pack_left_ns + @pack_right_ns + @kernel_ns }
 
 // `method` is how the direct path would read these operands.
 pub fn plan(left: Summary, right: Summary, accumulator: Accumulator, method: Method) -> Plan {
+  claim result.direct_ns == direct_ns(left, right, accumulator, method)
+  claim result.packed_ns() >= small_setup_ns
+
   direct = direct_ns(left, right, accumulator, method)
   if small.suits(left, right) {
     // Packing is part of this kernel's work, so keeping an operand would save nothing.
@@ -86,7 +89,7 @@ pub fn plan(left: Summary, right: Summary, accumulator: Accumulator, method: Met
 
 // Returns the plan's route. A tiny product skips the plan, which would take as long as it does.
 pub fn route(left: Summary, right: Summary, accumulator: Accumulator, method: Method) -> Route {
-  tested claim result == plan(left, right, accumulator, method).route()
+  claim result == plan(left, right, accumulator, method).route()
 
   if direct_ns(left, right, accumulator, method) <= small_setup_ns { return :direct }
   plan(left, right, accumulator, method).route()
@@ -105,20 +108,28 @@ fn direct_ns(left: Summary, right: Summary, accumulator: Accumulator, method: Me
 }
 
 fn small_ns(left: Summary, right: Summary) -> F64 {
+  claim small_setup_ns <= result <= 1e55
+
   row_ns = row_store_ns + F64(left.columns) * row_step_ns
   small_setup_ns + F64(left.rows.round_up(8)) * F64(panel_count(right.columns)) * row_ns
 }
 
 // Padding counts here, which is what makes a thin operand costly to pack.
 fn pack_ns(operand: Summary, format: Format) -> F64 {
+  claim 0.0 <= result <= 1e55
+
   squares = F64(panel_count(operand.rows)) * F64(panel_count(operand.columns))
   F64(format.planes()) * squares * pack_square_ns
 }
 
 fn kernel_ns(left: Summary, right: Summary, scheme: Scheme) -> F64 {
+  claim result >= packed_setup_ns
+
   steps = left.columns.ceil_div(scheme.left.lane_depth())
   var row_ns = 0.0
-  for pass in scheme.passes {
+  for done, pass in scheme.passes {
+    invariant 0.0 <= row_ns <= F64(done) * 1e20
+
     step_ns = if pass.lanes is :split_words { 2.0 * row_step_ns } else { row_step_ns }
     row_ns += F64(steps) * step_ns + F64(steps.ceil_div(pass.run)) * row_store_ns
   }

@@ -6,9 +6,13 @@ pub trait Integer: Plain + Ordered {
   const zero: Self
   const least: Int
   const greatest: Int
+  spec value(self) -> Int
   int(self) -> Int uses nothing
+    claim result == @value()
+    claim never panics
+    claim terminates
     claim Self.least <= result <= Self.greatest
-    claim every other: Self { (self < other) == (result < other.int()) }
+    claim every other: Self { (self < other) == (result < other.value()) }
 }
 
 pub trait Entry: Integer {}
@@ -17,6 +21,7 @@ i8 is Integer, Entry {
   zero = 0
   least = i8.min_value()
   greatest = i8.max_value()
+  spec fn value(self) -> Int { self }
   fn int(self) -> Int { self }
 }
 
@@ -24,6 +29,7 @@ u8 is Integer, Entry {
   zero = 0
   least = u8.min_value()
   greatest = u8.max_value()
+  spec fn value(self) -> Int { self }
   fn int(self) -> Int { self }
 }
 
@@ -31,6 +37,7 @@ i16 is Integer, Entry {
   zero = 0
   least = i16.min_value()
   greatest = i16.max_value()
+  spec fn value(self) -> Int { self }
   fn int(self) -> Int { self }
 }
 
@@ -38,6 +45,7 @@ u16 is Integer, Entry {
   zero = 0
   least = u16.min_value()
   greatest = u16.max_value()
+  spec fn value(self) -> Int { self }
   fn int(self) -> Int { self }
 }
 
@@ -45,6 +53,7 @@ i32 is Integer, Entry {
   zero = 0
   least = i32.min_value()
   greatest = i32.max_value()
+  spec fn value(self) -> Int { self }
   fn int(self) -> Int { self }
 }
 
@@ -52,6 +61,7 @@ u32 is Integer, Entry {
   zero = 0
   least = u32.min_value()
   greatest = u32.max_value()
+  spec fn value(self) -> Int { self }
   fn int(self) -> Int { self }
 }
 
@@ -59,5 +69,6 @@ Int is Integer, Entry {
   zero = 0
   least = Int.min_value()
   greatest = Int.max_value()
+  spec fn value(self) -> Int { self }
   fn int(self) -> Int { self }
 }

@@ -10,9 +10,10 @@ pub spec fn Grid.at(self, row: Int, column: Int) -> Int {
   opaque
 
   claim if not (0 <= row < @rows and 0 <= column < @columns) { result == 0 }
+  claim Int.min_value() <= result <= Int.max_value()
 
   if 0 <= row < min(@rows, @cells.size) and 0 <= column < min(@columns, @cells[row].size) {
-    @cells[row][column]
+    max(Int.min_value(), min(@cells[row][column], Int.max_value()))
   } else {
     0
   }
@@ -37,6 +38,31 @@ pub spec fn Grid.has(self, entry: Int) -> Bool {
 pub spec fn Grid.spans(self, range: Range) -> Bool {
   if @rows <= 0 or @columns <= 0 { return range.low == 0 and range.high == 0 }
   @is_within(range) and @has(range.low) and @has(range.high)
+}
+
+// The one range that the grid spans.
+pub spec fn Grid.range(self) -> Range {
+  opaque
+
+  claim @spans(result)
+
+  if @rows <= 0 or @columns <= 0 { return Range { low: 0, high: 0 } }
+
+  var low = @at(0, 0), high = @at(0, 0)
+  for row in 0..@rows {
+    invariant @has(low) and @has(high) and low <= high
+    invariant @are_rows_within(0, row, Range { low, high })
+
+    for column in 0..@columns {
+      invariant @has(low) and @has(high) and low <= high
+      invariant @are_rows_within(0, row, Range { low, high })
+      invariant every k in 0..column { low <= @at(row, k) <= high }
+
+      (low, high) = (min(low, @at(row, column)), max(high, @at(row, column)))
+    }
+  }
+
+  Range { low, high }
 }
 
 pub spec fn Grid.is_transpose_of(self, other: Grid) -> Bool {

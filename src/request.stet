@@ -1,11 +1,22 @@
 // Decides whether a product can be computed. Every product passes through `admit`.
 
-import ./accumulator { Accumulator, Range }
+import ./accumulator { Accumulator, Range, narrower_ranges_fit }
 import ./entry { Entry }
+import ./grid { Grid }
 import ./view { View }
 
 // All that's needed of an operand to accept or refuse it.
 pub data Summary { rows: Size, columns: Size, range: Range }
+
+// The summary that has the view's actual range.
+pub spec fn actual<T: Entry>(view: View<T>) -> Summary {
+  Summary { rows: view.rows(), columns: view.columns(), range: view.grid().range() }
+}
+
+// It has the grid's shape, and its range holds every entry.
+pub spec fn Summary.covers(self, grid: Grid) -> Bool {
+  @rows == grid.rows and @columns == grid.columns and grid.is_within(@range)
+}
 
 pub type Refusal = shapes_differ | too_large | could_overflow
 
@@ -19,12 +30,26 @@ Refusal is Shown {
   }
 }
 
+// Why a product of such operands has to be refused, if it does.
+pub spec fn refusal_for(left: Summary, right: Summary) -> Refusal? {
+  if left.columns != right.rows { return :shapes_differ }
+  if left.rows * right.columns > 1 << 48 { return :too_large }
+  if not Accumulator.bits64.holds_extremes(left.range, right.range, right.rows) {
+    return :could_overflow
+  }
+
+  none
+}
+
 pub fn admit(left: Summary, right: Summary) -> Accumulator fails Refusal {
   spec chosen = accumulator.choose(left.range, right.range, right.rows)
 
   claim succeeds
     == (left.columns == right.rows and left.rows * right.columns <= 1 << 48 and chosen is not none)
   claim if succeeds { chosen == result }
+  claim if fails reason { refusal_for(left, right) == reason }
+  claim if succeeds { refusal_for(left, right) is none }
+  claim if succeeds { result.holds_extremes(left.range, right.range, right.rows) }
 
   if left.columns != right.rows { fail :shapes_differ }
   if i128(left.rows) * right.columns > Size.max_items() { fail :too_large }
@@ -37,7 +62,22 @@ pub fn admit_views<A: Entry, B: Entry>(
   left: View<A>,
   right: View<B>,
 ) -> (Summary, Summary, Accumulator) fails Refusal {
+  spec refusal = refusal_for(actual(left), actual(right))
+
+  claim if fails reason { refusal == reason } else { refusal is none }
+  claim if succeeds {
+    result.0.covers(left.grid())
+      and result.1.covers(right.grid())
+      and result.2.holds_extremes(result.0.range, result.1.range, right.rows())
+  }
+
   var a = summary_of(left, left.bounds()), b = summary_of(right, right.bounds())
+  proof narrower_ranges_fit(
+    :bits64,
+    (a.range, b.range),
+    (left.grid().range(), right.grid().range()),
+    b.rows,
+  )
   chosen = admit(a, b) catch :could_overflow {
     (a, b) = (summary_of(left, left.range()), summary_of(right, right.range()))
     admit(a, b)
@@ -46,15 +86,31 @@ pub fn admit_views<A: Entry, B: Entry>(
   (a, b, chosen)
 }
 
-// The same, for the partner of a kept operand.
-pub fn admit_view<T: Entry>(
-  operand: View<T>,
-  admit_it: fn(Summary) -> Accumulator fails Refusal,
-) -> Summary fails Refusal {
+// The side that an operand is on, beside a kept one.
+pub type Side = left | right
+
+fn Side.ordered(self, operand: Summary, kept: Summary) -> (Summary, Summary) {
+  if self is :left { (operand, kept) } else { (kept, operand) }
+}
+
+// Like `admit_views`, for the partner of a kept operand.
+pub fn admit_view<T: Entry>(operand: View<T>, side: Side, kept: Summary) -> Summary fails Refusal {
+  spec exact = side.ordered(actual(operand), kept)
+  spec refusal = refusal_for(exact.0, exact.1)
+
+  claim if fails reason { refusal == reason } else { refusal is none }
+  claim if succeeds {
+    admitted = side.ordered(result, kept)
+    result.covers(operand.grid()) and refusal_for(admitted.0, admitted.1) is none
+  }
+
   var summary = summary_of(operand, operand.bounds())
-  _ = admit_it(summary) catch :could_overflow {
+  (a, b) = side.ordered(summary, kept)
+  proof narrower_ranges_fit(:bits64, (a.range, b.range), (exact.0.range, exact.1.range), b.rows)
+  _ = admit(a, b) catch :could_overflow {
     summary = summary_of(operand, operand.range())
-    admit_it(summary)
+    (left, right) = side.ordered(summary, kept)
+    admit(left, right)
   }
 
   summary

@@ -35,7 +35,7 @@ pub spec fn View.grid(self) -> Grid {
   claim result.rows == @layout.rows and result.columns == @layout.columns
   claim every row in 0..@layout.rows {
     every column in 0..@layout.columns {
-      result.at(row, column) == @storage[@layout.position(row, column)].int()
+      result.at(row, column) == @storage[@layout.position(row, column)].value()
     }
   }
 
@@ -64,7 +64,7 @@ pub fn View.row_major(storage: [T], rows: Size, columns: Size) -> View<T> fails 
   claim if succeeds {
     result.rows() == rows and result.columns() == columns and every row in 0..rows {
       every column in 0..columns {
-        result.grid().at(row, column) == storage[row * columns + column].int()
+        result.grid().at(row, column) == storage[row * columns + column].value()
       }
     }
   }
@@ -78,7 +78,7 @@ pub fn View.column_major(storage: [T], rows: Size, columns: Size) -> View<T> fai
   claim if succeeds {
     result.rows() == rows and result.columns() == columns and every row in 0..rows {
       every column in 0..columns {
-        result.grid().at(row, column) == storage[column * rows + row].int()
+        result.grid().at(row, column) == storage[column * rows + row].value()
       }
     }
   }
@@ -91,7 +91,7 @@ pub fn View.columns(self) -> Size { @layout.columns }
 
 pub fn View.at(self, row: Int, column: Int) -> T {
   require 0 <= row < @rows(), 0 <= column < @columns()
-  claim result.int() == @grid().at(row, column)
+  claim result.value() == @grid().at(row, column)
 
   @storage[@layout.index(row, column)]
 }
@@ -128,7 +128,7 @@ pub fn View.list(self) -> List<T> {
   claim result.size == @rows() * @columns()
   claim every row in 0..@rows() {
     every column in 0..@columns() {
-      result[row * @columns() + column].int() == @grid().at(row, column)
+      result[row * @columns() + column].value() == @grid().at(row, column)
     }
   }
 
@@ -146,6 +146,7 @@ pub fn View.list(self) -> List<T> {
 // Returns the least and greatest entries, or zero for both if there are none.
 pub fn View.range(self) -> Range {
   claim @grid().spans(result)
+  claim result == @grid().range()
 
   if @rows() == 0 or @columns() == 0 { return Range { low: 0, high: 0 } }
 
@@ -158,6 +159,7 @@ pub fn View.range(self) -> Range {
 // entries are bytes, or words that are few or whose first few show that it isn't much too wide.
 internal fn View.bounds(self) -> Range {
   claim @grid().is_within(result)
+  claim if @rows() == 0 or @columns() == 0 { result.is_zero() }
 
   whole = Range { low: T.least, high: T.greatest }
   if @rows() == 0 or @columns() == 0 or @layout.repeats_entries() { return @range() }
@@ -251,24 +253,24 @@ simd fn scan<T: Entry>(view: View<T>) -> Range {
   layout = view.layout
   var low = view.at(0, 0), high = view.at(0, 0)
   for row in 0..layout.rows {
-    invariant grid.has(low.int()) and grid.has(high.int()) and low.int() <= high.int()
-    invariant grid.are_rows_within(0, row, Range { low: low.int(), high: high.int() })
+    invariant grid.has(low.value()) and grid.has(high.value()) and low.value() <= high.value()
+    invariant grid.are_rows_within(0, row, Range { low: low.value(), high: high.value() })
 
     if layout.column_stride == 1 {
       for column, entry in view.storage[layout.index(row, 0)..][..layout.columns] {
-        invariant grid.has(low.int()) and grid.has(high.int()) and low.int() <= high.int()
-        invariant grid.are_rows_within(0, row, Range { low: low.int(), high: high.int() })
-        invariant every k in 0..column { low.int() <= grid.at(row, k) <= high.int() }
+        invariant grid.has(low.value()) and grid.has(high.value()) and low.value() <= high.value()
+        invariant grid.are_rows_within(0, row, Range { low: low.value(), high: high.value() })
+        invariant every k in 0..column { low.value() <= grid.at(row, k) <= high.value() }
 
-        prove entry.int() == grid.at(row, column)
+        prove entry.value() == grid.at(row, column)
         low = min(low, entry)
         high = max(high, entry)
       }
     } else {
       for column in 0..layout.columns {
-        invariant grid.has(low.int()) and grid.has(high.int()) and low.int() <= high.int()
-        invariant grid.are_rows_within(0, row, Range { low: low.int(), high: high.int() })
-        invariant every k in 0..column { low.int() <= grid.at(row, k) <= high.int() }
+        invariant grid.has(low.value()) and grid.has(high.value()) and low.value() <= high.value()
+        invariant grid.are_rows_within(0, row, Range { low: low.value(), high: high.value() })
+        invariant every k in 0..column { low.value() <= grid.at(row, k) <= high.value() }
 
         low = min(low, view.at(row, column))
         high = max(high, view.at(row, column))
