@@ -12,6 +12,7 @@ import ./src/layout
 import ./src/matrix
 import ./src/operand { Kept, keep }
 import ./src/request { actual, admit, admit_view, admit_views, refusal_for, summary_of }
+import ./src/product
 import ./src/schedule
 import ./src/small
 import ./src/vector
@@ -43,6 +44,11 @@ pub fn multiply<A: Entry, B: Entry>(left: View<A>, right: View<B>, route: Route?
   claim if fails reason { refusal == reason } else { refusal is none }
 
   (a, b, chosen) = admit_views(left, right)
+  proof {
+    product.sums_fit(chosen, left.grid(), right.grid(), a.range, b.range)
+    product.dots_are_sums(left.grid(), right.grid(), right.transposed().grid())
+  }
+
   match route else cost.route(a, b, chosen, direct.method_for(left.layout, right.layout)) {
     :direct => direct.multiply(left, right, chosen)
     :packed if small.suits(a, b) => small.multiply(left, right, chosen)

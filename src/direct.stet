@@ -4,7 +4,8 @@
 import ./accumulator { Accumulator }
 import ./entry { Entry }
 import ./layout { Layout }
-import ./matrix { Matrix }
+import ./matrix { Matrix, is_in_row_major_order }
+import ./product { are_dots, dot, dots_are_symmetric, dots_of_a_row, holds_dots, nth_dot }
 import ./transform
 import ./view { View }
 
@@ -33,19 +34,24 @@ pub fn method_for(left: Layout, right: Layout) -> Method {
   :scalar
 }
 
-// The arithmetic wraps only to keep guards out of the vector loops. `no_sum_overflows` shows that
-// every sum fits the accumulator that was chosen.
+// The arithmetic wraps only to keep guards out of the vector loops.
 trait Sum: Addable {
+  const accumulator: Accumulator
+
   plus_product(self, x: Int, y: Int) -> Self uses nothing
+    claim if Self.accumulator.holds(@total() + x * y) { result.total() == @total() + x * y }
+
   total(self) -> Int uses nothing
 }
 
 i32 is Sum {
+  accumulator = :bits32
   fn plus_product(self, x: Int, y: Int) -> i32 { self +% i32.wrap(x) *% i32.wrap(y) }
   fn total(self) -> Int { self }
 }
 
 Int is Sum {
+  accumulator = :bits64
   fn plus_product(self, x: Int, y: Int) -> Int { self +% x *% y }
   fn total(self) -> Int { self }
 }
@@ -56,6 +62,10 @@ pub fn multiply<A: Entry, B: Entry>(
   accumulator: Accumulator,
 ) -> Matrix {
   require left.columns() == right.rows()
+  proved require holds_dots(accumulator, left.grid(), right.transposed().grid())
+  claim result.has_dots(left.grid(), right.transposed().grid())
+
+  proof dots_are_symmetric(left.grid(), right.transposed().grid())
 
   if left.rows() == 0 or right.columns() == 0 or left.columns() == 0 {
     return matrix.zeros(left.rows(), right.columns())
@@ -70,6 +80,25 @@ pub fn multiply<A: Entry, B: Entry>(
   }
 }
 
+spec fn Method.can_read(self, wide: Layout) -> Bool {
+  match self {
+    :dots => wide.column_stride == 1
+    :sweeps => wide.row_stride == 1
+    :transform | :scalar => true
+  }
+}
+
+spec fn can_multiply<A: Entry, B: Entry>(
+  thin: View<A>,
+  wide: View<B>,
+  accumulator: Accumulator,
+) -> Bool {
+  thin.rows() > 0
+    and wide.rows() > 0
+    and thin.columns() == wide.columns() > 0
+    and holds_dots(accumulator, thin.grid(), wide.grid())
+}
+
 // Each entry of the product is the dot product of a row of `thin` and a row of `wide`.
 fn thin_by_wide<A: Entry, B: Entry>(
   thin: View<A>,
@@ -78,6 +107,14 @@ fn thin_by_wide<A: Entry, B: Entry>(
   accumulator: Accumulator,
   is_left_thin: Bool,
 ) -> Matrix {
+  proved require can_multiply(thin, wide, accumulator) and method.can_read(wide.layout)
+  claim if is_left_thin {
+    result.has_dots(thin.grid(), wide.grid())
+  } else {
+    result.has_dots(wide.grid(), thin.grid())
+  }
+
+  proof dots_are_symmetric(thin.grid(), wide.grid())
   if method is :dots {
     product = along_rows(thin, wide, accumulator)
     if is_left_thin { matrix.transpose(product) } else { product }
@@ -93,18 +130,27 @@ fn along_rows<A: Entry, B: Entry>(
   wide: View<B>,
   accumulator: Accumulator,
 ) -> Matrix {
+  proved require can_multiply(thin, wide, accumulator) and wide.layout.column_stride == 1
+  claim result.has_dots(wide.grid(), thin.grid())
+
   gathered = if thin.layout.column_stride == 1 { List<A>() } else { thin.list() }
   xs = if gathered.is_empty() { thin } else { dense(gathered, thin.rows(), thin.columns()) }
+  proof product.copies_have_the_same_dots(wide.grid(), thin.grid(), xs.grid())
+  proof dots_are_symmetric(thin.grid(), wide.grid())
+  prove holds_dots(accumulator, wide.grid(), xs.grid())
 
   var out = List.filled(wide.rows() * thin.rows(), 0)
   band_rows = (share / thin.rows() / thin.columns() + 1).round_up(4)
   out.parallel_chunks(band_rows * thin.rows(), (start, edit band) => {
+    invariant every n in 0..min(start, out.size) { out[n] == nth_dot(wide.grid(), xs.grid(), n) }
+
     match accumulator {
       :bits32 => by_dots<i32, A, B>(xs, wide, start / thin.rows(), edit band)
       :bits64 => by_dots<Int, A, B>(xs, wide, start / thin.rows(), edit band)
     }
   })
 
+  proof is_in_row_major_order(out, wide.grid(), xs.grid())
   Matrix { rows: wide.rows(), columns: thin.rows(), entries: out }
 }
 
@@ -115,25 +161,53 @@ fn across_rows<A: Entry, B: Entry>(
   method: Method,
   accumulator: Accumulator,
 ) -> Matrix {
+  proved require can_multiply(thin, wide, accumulator) and method.can_read(wide.layout)
+  claim result.has_dots(thin.grid(), wide.grid())
+
   columns = wide.rows()
   var out = List.filled(thin.rows() * columns, 0)
   chunk = (share / thin.columns() + 1).round_up(if method is :sweeps { min_sweep } else { 1 })
   out.parallel_chunks(chunk, (start, edit entries) => {
-    var i = start / columns, first = start % columns, done = 0
-    while done < entries.size {
-      edit run = entries[done..min(done + min(columns - first, max_sweep), entries.size)]
-      match (method, accumulator) {
-        (:sweeps, :bits32) => by_sweeps<i32, A, B>(thin, i, wide, first, edit run)
-        (:sweeps, :bits64) => by_sweeps<Int, A, B>(thin, i, wide, first, edit run)
-        else => by_entries(thin, i, wide, first, edit run)
-      }
+    invariant every n in 0..min(start, out.size) { out[n] == nth_dot(thin.grid(), wide.grid(), n) }
 
-      (first, done) = (first + run.size, done + run.size)
-      if first == columns { (i, first) = (i + 1, 0) }
-    }
+    by_runs(thin, wide, method, accumulator, start, edit entries)
   })
 
+  proof is_in_row_major_order(out, thin.grid(), wide.grid())
   Matrix { rows: thin.rows(), columns, entries: out }
+}
+
+// Computes the result's entries from number `start` on, in runs that each stay in one row.
+inline fn by_runs<A: Entry, B: Entry>(
+  thin: View<A>,
+  wide: View<B>,
+  method: Method,
+  accumulator: Accumulator,
+  start: Size,
+  edit entries: [Int],
+) {
+  proved require can_multiply(thin, wide, accumulator) and method.can_read(wide.layout)
+  proved require start + entries.size <= thin.rows() * wide.rows()
+  claim are_dots(entries, thin.grid(), wide.grid(), start)
+
+  columns = wide.rows()
+  var i = start / columns, first = start % columns, done = 0
+  while done < entries.size {
+    invariant i >= 0 and 0 <= first < columns and i * columns + first == start + done
+    invariant 0 <= done <= entries.size
+    invariant every n in 0..done { entries[n] == nth_dot(thin.grid(), wide.grid(), start + n) }
+
+    proof dots_of_a_row(thin.grid(), wide.grid(), i)
+    edit run = entries[done..min(done + min(columns - first, max_sweep), entries.size)]
+    match (method, accumulator) {
+      (:sweeps, :bits32) => by_sweeps<i32, A, B>(thin, i, wide, first, edit run)
+      (:sweeps, :bits64) => by_sweeps<Int, A, B>(thin, i, wide, first, edit run)
+      else => by_entries(thin, i, wide, first, edit run)
+    }
+
+    (first, done) = (first + run.size, done + run.size)
+    if first == columns { (i, first) = (i + 1, 0) }
+  }
 }
 
 // Takes wide's rows from `first` on, four at a time, which share each load from `thin`.
@@ -143,15 +217,51 @@ simd fn by_dots<S: Sum, A: Entry, B: Entry>(
   first: Size,
   edit out: [Int],
 ) {
+  spec left = wide.grid()
+  spec right = thin.grid()
+
+  proved require can_multiply(wide, thin, S.accumulator)
+  proved require thin.layout.column_stride == 1 and wide.layout.column_stride == 1
+  proved require out.size % thin.rows() == 0 and first + out.size / thin.rows() <= wide.rows()
+  claim are_dots(out, left, right, first * thin.rows())
+
   (n, depth) = (thin.rows(), thin.columns())
   (rows, grouped) = (out.size / n, out.size / n / 4 * 4)
   for j in 0..grouped by 4 {
-    (p, q) = (row_of(wide, first + j)[..depth], row_of(wide, first + j + 1)[..depth])
-    (r, s) = (row_of(wide, first + j + 2)[..depth], row_of(wide, first + j + 3)[..depth])
+    invariant j * n <= out.size
+      and every m in 0..j * n { out[m] == nth_dot(left, right, first * n + m) }
+
+    proof {
+      dots_of_a_row(left, right, first + j)
+      dots_of_a_row(left, right, first + j + 1)
+      dots_of_a_row(left, right, first + j + 2)
+      dots_of_a_row(left, right, first + j + 3)
+    }
+
+    (p, q) = (row_of(wide, first + j), row_of(wide, first + j + 1))
+    (r, s) = (row_of(wide, first + j + 2), row_of(wide, first + j + 3))
     for i in 0..n {
-      xs = row_of(thin, i)[..depth]
+      invariant every m in 0..j * n + i { out[m] == nth_dot(left, right, first * n + m) }
+      invariant every m in j * n + n..j * n + n + i {
+        out[m] == nth_dot(left, right, first * n + m)
+      }
+
+      invariant every m in j * n + 2 * n..j * n + 2 * n + i {
+        out[m] == nth_dot(left, right, first * n + m)
+      }
+
+      invariant every m in j * n + 3 * n..j * n + 3 * n + i {
+        out[m] == nth_dot(left, right, first * n + m)
+      }
+
+      xs = row_of(thin, i)
       var a: S = 0, b: S = 0, c: S = 0, d: S = 0
       for k in 0..depth {
+        invariant a.total() == dot(left, right, first + j, i, k)
+          and b.total() == dot(left, right, first + j + 1, i, k)
+        invariant c.total() == dot(left, right, first + j + 2, i, k)
+          and d.total() == dot(left, right, first + j + 3, i, k)
+
         x = xs[k].int()
         (a, b) = (a.plus_product(x, p[k].int()), b.plus_product(x, q[k].int()))
         (c, d) = (c.plus_product(x, r[k].int()), d.plus_product(x, s[k].int()))
@@ -164,11 +274,23 @@ simd fn by_dots<S: Sum, A: Entry, B: Entry>(
   }
 
   for j in grouped..rows {
-    ys = row_of(wide, first + j)[..depth]
+    invariant j * n <= out.size
+      and every m in 0..j * n { out[m] == nth_dot(left, right, first * n + m) }
+
+    proof dots_of_a_row(left, right, first + j)
+    prove j * n + n <= out.size
+    ys = row_of(wide, first + j)
     for i in 0..n {
-      xs = row_of(thin, i)[..depth]
+      invariant every m in 0..j * n + i { out[m] == nth_dot(left, right, first * n + m) }
+
+      xs = row_of(thin, i)
       var sum: S = 0
-      for k in 0..depth { sum = sum.plus_product(xs[k].int(), ys[k].int()) }
+      for k in 0..depth {
+        invariant sum.total() == dot(left, right, first + j, i, k)
+
+        sum = sum.plus_product(xs[k].int(), ys[k].int())
+      }
+
       out[j * n + i] = sum.total()
     }
   }
@@ -179,7 +301,11 @@ fn dense<T: Entry>(entries: [T], rows: Size, columns: Size) -> View<T> {
 }
 
 inline fn row_of<T: Entry>(view: View<T>, row: Size) -> [T] {
-  view.storage[view.layout.index(row, 0)..]
+  proved require view.layout.column_stride == 1 and row < view.rows()
+  claim result.size == view.columns()
+  claim every k in 0..result.size { result[k].value() == view.grid().at(row, k) }
+
+  view.storage[view.layout.index(row, 0)..][..view.columns()]
 }
 
 // Builds part of the result's row i by adding up multiples of wide's columns, four at a time.
@@ -190,29 +316,68 @@ simd fn by_sweeps<S: Sum, A: Entry, B: Entry>(
   first: Size,
   edit out: [Int],
 ) {
+  spec left = thin.grid()
+  spec right = wide.grid()
+
+  proved require can_multiply(thin, wide, S.accumulator) and wide.layout.row_stride == 1
+  proved require i < thin.rows() and first + out.size <= wide.rows()
+  claim every j in 0..out.size { out[j] == dot(left, right, i, first + j, left.columns) }
+
   var sums = List<S>.filled(out.size, 0)
   grouped = thin.columns() / 4 * 4
   for k in 0..grouped by 4 {
-    (a, p) = (thin.at(i, k), column_of(wide, first, k)[..sums.size])
-    (b, q) = (thin.at(i, k + 1), column_of(wide, first, k + 1)[..sums.size])
-    (c, r) = (thin.at(i, k + 2), column_of(wide, first, k + 2)[..sums.size])
-    (d, s) = (thin.at(i, k + 3), column_of(wide, first, k + 3)[..sums.size])
+    invariant k % 4 == 0
+    invariant every j in 0..sums.size { sums[j].total() == dot(left, right, i, first + j, k) }
+
+    (a, p) = (thin.at(i, k), column_of(wide, first, k, sums.size))
+    (b, q) = (thin.at(i, k + 1), column_of(wide, first, k + 1, sums.size))
+    (c, r) = (thin.at(i, k + 2), column_of(wide, first, k + 2, sums.size))
+    (d, s) = (thin.at(i, k + 3), column_of(wide, first, k + 3, sums.size))
     for j in 0..sums.size {
+      invariant every m in 0..sums.size {
+        sums[m].total() == dot(left, right, i, first + m, if m < j { k + 4 } else { k })
+      }
+
+      prove dot(left, right, i, first + j, k + 1)
+        == dot(left, right, i, first + j, k) + a.value() * p[j].value()
+      prove dot(left, right, i, first + j, k + 2)
+        == dot(left, right, i, first + j, k + 1) + b.value() * q[j].value()
+      prove dot(left, right, i, first + j, k + 3)
+        == dot(left, right, i, first + j, k + 2) + c.value() * r[j].value()
+      prove dot(left, right, i, first + j, k + 4)
+        == dot(left, right, i, first + j, k + 3) + d.value() * s[j].value()
       half = sums[j].plus_product(a.int(), p[j].int()).plus_product(b.int(), q[j].int())
       sums[j] = half.plus_product(c.int(), r[j].int()).plus_product(d.int(), s[j].int())
     }
   }
 
+  prove every j in 0..sums.size { sums[j].total() == dot(left, right, i, first + j, grouped) }
   for k in grouped..thin.columns() {
-    (a, p) = (thin.at(i, k), column_of(wide, first, k)[..sums.size])
-    for j in 0..sums.size { sums[j] = sums[j].plus_product(a.int(), p[j].int()) }
+    invariant every j in 0..sums.size { sums[j].total() == dot(left, right, i, first + j, k) }
+
+    (a, p) = (thin.at(i, k), column_of(wide, first, k, sums.size))
+    for j in 0..sums.size {
+      invariant every m in 0..sums.size {
+        sums[m].total() == dot(left, right, i, first + m, if m < j { k + 1 } else { k })
+      }
+
+      prove dot(left, right, i, first + j, k + 1)
+        == dot(left, right, i, first + j, k) + a.value() * p[j].value()
+      sums[j] = sums[j].plus_product(a.int(), p[j].int())
+    }
   }
 
   for j in 0..out.size { out[j] = sums[j].total() }
 }
 
-inline fn column_of<T: Entry>(view: View<T>, top: Size, column: Size) -> [T] {
-  view.storage[view.layout.index(top, column)..]
+inline fn column_of<T: Entry>(view: View<T>, top: Size, column: Size, count: Size) -> [T] {
+  proved require view.layout.row_stride == 1
+    and top + count <= view.rows()
+    and column < view.columns()
+  claim result.size == count
+  claim every j in 0..count { result[j].value() == view.grid().at(top + j, column) }
+
+  view.storage[view.layout.index(top, column)..][..count]
 }
 
 fn by_entries<A: Entry, B: Entry>(
@@ -222,9 +387,21 @@ fn by_entries<A: Entry, B: Entry>(
   first: Size,
   edit out: [Int],
 ) {
+  spec left = thin.grid()
+  spec right = wide.grid()
+
+  proved require thin.columns() == wide.columns()
+    and i < thin.rows()
+    and first + out.size <= wide.rows()
+  claim every j in 0..out.size { out[j] == dot(left, right, i, first + j, left.columns) }
+
   for j in 0..out.size {
     var sum = 0, x_at = thin.layout.index(i, 0), y_at = wide.layout.index(first + j, 0)
-    for _ in 0..thin.columns() {
+    for k in 0..thin.columns() {
+      invariant sum == dot(left, right, i, first + j, k)
+      invariant k == left.columns or x_at == thin.layout.position(i, k)
+      invariant k == left.columns or y_at == wide.layout.position(first + j, k)
+
       sum += thin.storage[x_at].int() * wide.storage[y_at].int()
 
       // Only the step past a row's end can wrap, and that position is never read.

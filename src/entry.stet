@@ -6,7 +6,11 @@ pub trait Integer: Plain + Ordered {
   const zero: Self
   const least: Int
   const greatest: Int
+
+  // The entry as a number, for claims.
   spec value(self) -> Int
+    claim if identical(self, Self.zero) { result == 0 }
+
   int(self) -> Int uses nothing
     claim result == @value()
     claim never panics

@@ -1,10 +1,29 @@
 // A matrix that owns its entries, as a product does.
 
+import ./grid { Grid }
+import ./product { are_dots, dot, dots_of_a_row }
 import ./view { View }
 
 // The entries are in row-major order.
 pub data Matrix { rows: Size, columns: Size, entries: List<Int> }
   where entries.size == i128(rows) * columns
+
+// It's what three plain loops would give, if their sums had no limit.
+pub spec fn Matrix.is_product(self, left: Grid, right: Grid) -> Bool {
+  @rows == left.rows and @columns == right.columns and every row in 0..@rows {
+    every column in 0..@columns {
+      @entries[row * @columns + column]
+        == range_list(0, left.columns).sum(k => left.at(row, k) * right.at(k, column))
+    }
+  }
+}
+
+// It has the dot product of each row of `xs` with each row of `ys`.
+internal spec fn Matrix.has_dots(self, xs: Grid, ys: Grid) -> Bool {
+  @rows == xs.rows and @columns == ys.rows and every i in 0..@rows {
+    every j in 0..@columns { @entries[i * @columns + j] == dot(xs, ys, i, j, xs.columns) }
+  }
+}
 
 pub fn Matrix.at(self, row: Int, column: Int) -> Int {
   require 0 <= row < @rows, 0 <= column < @columns
@@ -14,15 +33,39 @@ pub fn Matrix.at(self, row: Int, column: Int) -> Int {
 
 // Borrows the matrix, so that it can be an operand of another product.
 pub fn Matrix.view(self) -> View<Int> {
+  claim result.rows() == @rows and result.columns() == @columns
+  claim every row in 0..@rows {
+    every column in 0..@columns { result.grid().at(row, column) == @at(row, column) }
+  }
+
   View.row_major(@entries, @rows, @columns) catch _ { panic("a matrix has exactly its entries") }
 }
 
 pub fn zeros(rows: Size, columns: Size) -> Matrix {
+  claim result.rows == rows and result.columns == columns
+  claim every entry in result.entries { entry == 0 }
+
   Matrix { rows, columns, entries: List.filled(rows * columns, 0) }
 }
 
 pub fn transpose(take matrix: Matrix) -> Matrix {
+  claim result.rows == matrix.columns and result.columns == matrix.rows
+  claim every i in 0..result.rows {
+    every j in 0..result.columns {
+      result.entries[i * result.columns + j] == matrix.entries[j * matrix.columns + i]
+    }
+  }
+
   (rows, columns) = (matrix.columns, matrix.rows)
   if rows <= 1 or columns <= 1 { return Matrix { rows, columns, entries: matrix.entries } }
   Matrix { rows, columns, entries: matrix.view().transposed().list() }
+}
+
+pub proof fn is_in_row_major_order(entries: [Int], xs: Grid, ys: Grid) {
+  require entries.size == xs.rows * ys.rows, are_dots(entries, xs, ys, 0)
+  claim every i in 0..xs.rows {
+    every j in 0..ys.rows { entries[i * ys.rows + j] == dot(xs, ys, i, j, xs.columns) }
+  } by {
+    dots_of_a_row(xs, ys, i)
+  }
 }
