@@ -1,7 +1,12 @@
 // A 32-bit lane holds two words or four bytes, with the first in its lowest bits. The compiler
 // turns each of these sums of products into one instruction.
 
-pub inline fn pair(even: i16, odd: i16) -> i32 { i32(u16.wrap(even)) | (i32(odd) <<% 16) }
+pub inline fn pair(first: i16, second: i16) -> i32 {
+  claim even(result) == first and odd(result) == second
+
+  i32(u16.wrap(first)) | (i32(second) <<% 16)
+}
+
 pub inline fn even(lane: i32) -> i16 { i16.wrap(lane) }
 pub inline fn odd(lane: i32) -> i16 { i16.wrap(lane >> 16) }
 
@@ -16,6 +21,8 @@ pub type Quarter = Int where 0 <= it <= 3
 
 pub inline fn unsigned_byte(lane: i32, n: Quarter) -> u8 { u8.wrap(lane >> (8 * n)) }
 pub inline fn signed_byte(lane: i32, n: Quarter) -> i8 { i8.wrap(lane >> (8 * n)) }
+
+pub spec fn exact_dot_words(x: i32, y: i32) -> Int { even(x) * even(y) + odd(x) * odd(y) }
 
 // This wraps only if all four words are -32768.
 pub inline fn dot_words(x: i32, y: i32) -> i32 { i32(even(x)) * even(y) +% i32(odd(x)) * odd(y) }
@@ -49,6 +56,56 @@ pub proof fn split_total_is_exact(low: i32, high: i32) {
 
   spec total = Int(low) + 256 * Int(high)
   claim split_total(i32.wrap(total), high) == total
+}
+
+// A word times a byte leaves room for this many steps, whichever operand is split.
+pub const split_run = 128
+
+// The two lanes stand for `total`, which this many steps have added up.
+pub spec fn is_split_sum(whole: i32, high: i32, total: Int, steps: Int) -> Bool {
+  opaque
+
+  whole == i32.wrap(total)
+    and Int(high).abs() <= steps * 2 * 32_768 * 128
+    and (total - 256 * high).abs() <= steps * 2 * 32_768 * 255
+}
+
+pub proof fn split_sum_starts() { claim is_split_sum(0, 0, 0, 0) }
+
+pub proof fn split_sum_grows(whole: i32, high: i32, total: Int, steps: Int, x: i32, y: i32) {
+  require is_split_sum(whole, high, total, steps), steps < split_run
+  claim is_split_sum(
+    whole +% dot_words(x, y),
+    high +% dot_high_bytes(x, y),
+    total + exact_dot_words(x, y),
+    steps + 1,
+  )
+
+  word_splits(even(x), even(y))
+  word_splits(odd(x), odd(y))
+  wrapped_words_add(whole, total, x, y)
+}
+
+proof fn word_splits(x: Int, y: Int) {
+  require -32_768 <= x <= 32_767, -32_768 <= y <= 32_767
+  claim (x * (y >> 8)).abs() <= 32_768 * 128
+  claim (x * y - 256 * (x * (y >> 8))).abs() <= 32_768 * 255
+
+  prove (x * (y - 256 * (y >> 8))).abs() <= 32_768 * 255
+}
+
+pub proof fn wrapped_words_add(sum: i32, total: Int, x: i32, y: i32) {
+  claim if sum == i32.wrap(total) {
+    sum +% dot_words(x, y) == i32.wrap(total + exact_dot_words(x, y))
+  }
+}
+
+pub proof fn split_sum_is_exact(whole: i32, high: i32, total: Int, steps: Int) {
+  require is_split_sum(whole, high, total, steps), steps <= split_run
+  claim split_total(whole, high) == total
+
+  unfold is_split_sum(whole, high, total, steps)
+  split_total_is_exact(i32(total - 256 * high), high)
 }
 
 // A perfect shuffle of a square's items. It rotates the bits of an item's position by one, so doing

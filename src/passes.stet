@@ -3,14 +3,11 @@
 import ./block { block_length }
 import ./digits { HalfBits, Magnitude, digit_bits, half_bits }
 import ./format { Format, left_format, magnitudes, right_format }
-import ./lanes { are_split_sums_safe }
+import ./lanes { are_split_sums_safe, split_run }
 import ./request { Summary }
 
 // With runs shorter than this, emptying the lanes costs more than splitting the words would.
 const min_run = 12
-
-// A word times a byte leaves room for this many steps, whichever operand is split.
-const split_run = 128
 
 // Halving an operand's entries is only repaid if each is used at least this often.
 const min_halving_rows = 16

@@ -55,6 +55,10 @@ pub proof fn dots_of_a_row(xs: Grid, ys: Grid, i: Int) {
     nth_dot(xs, ys, n) == dot(xs, ys, i, n - i * ys.rows, xs.columns)
   }
 
+  claim every n in i * ys.rows..i * ys.rows + ys.rows { n % ys.rows == n - i * ys.rows } by {
+    divides_into(n, ys.rows, i)
+  }
+
   prove every n in i * ys.rows..i * ys.rows + ys.rows {
     nth_dot(xs, ys, n) == dot(xs, ys, i, n - i * ys.rows, xs.columns)
   } by {
