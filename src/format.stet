@@ -1,7 +1,11 @@
 // How the entries of a block are written as digits.
 
 import ./accumulator { Range }
-import ./block { block_length }
+import ./block { Step, block_length, panel_width }
+import ./contents { cut_lane, halved_lane }
+import ./flat { column_of, row_of }
+import ./grid { Grid }
+import ./lanes { top_bits }
 import ./digits { HalfBits, Magnitude }
 import ./entry { Entry }
 
@@ -34,13 +38,71 @@ pub fn Format.lane_depth(self) -> Size {
 pub fn Format.slab_depth(self) -> Size { block_length * @lane_depth() }
 pub fn Format.slab_count(self, depth: Size) -> Size { depth.ceil_div(@slab_depth()) }
 
+pub spec fn Format.bias(self) -> Int {
+  if self is :bytes(bytes) { bytes.bias } else { 0 }
+}
+
+// Its digits are enough for every entry in the range.
+pub spec fn Format.holds(self, range: Range) -> Bool {
+  match self {
+    :bytes(bytes) => {
+      least = bytes.bias + if bytes.is_signed { -128 } else { 0 }
+      least <= range.low and range.high <= least + 255
+    }
+    :words(planes) => planes <= 4
+      and every place in planes..4 { digits.magnitude(range, place) == 0 }
+    :halves(bits) => -(1 << (2 * bits - 1)) <= range.low and range.high <= 1 << (2 * bits - 1)
+  }
+}
+
+// The lane that this plane has for the entries from (row, column) on.
+pub spec fn Format.lane(self, grid: Grid, plane: Int, row: Int, column: Int) -> i32 {
+  match self {
+    :bytes(bytes) => if bytes.bias == 0 {
+      cut_lane(grid, 4, 0, row, column)
+    } else {
+      cut_lane(grid, 4, 0, row, column) ^ top_bits
+    }
+    :words(_) => if 0 <= plane <= 3 { cut_lane(grid, 2, plane, row, column) } else { 0 }
+    :halves(bits) =>
+      halved_lane(cut_lane(grid, 2, 0, row, column), cut_lane(grid, 2, 1, row, column), bits, plane)
+  }
+}
+
+// It's step number n of a plane that starts at (top, left), and whose panels have this length.
+pub spec fn Format.has_step(
+  self,
+  step: Step,
+  grid: Grid,
+  plane: Int,
+  top: Int,
+  left: Int,
+  length: Int,
+  n: Int,
+) -> Bool {
+  opaque
+
+  every k in 0..panel_width {
+    step[k] == @lane(
+      grid,
+      plane,
+      top + row_of(n, length) * panel_width + k,
+      left + @lane_depth() * column_of(n, length),
+    )
+  }
+}
+
 // Returns the smallest format for a left operand.
 pub fn left_format(range: Range) -> Format {
+  claim result.holds(range)
+
   if fits<i8>(range) { return :bytes(:signed) }
   if fits<u8>(range) { :bytes(:shifted_to_signed) } else { words_for(range) }
 }
 
 pub fn right_format(range: Range) -> Format {
+  claim result.holds(range)
+
   if fits<u8>(range) { return :bytes(:unsigned) }
   if fits<i8>(range) { :bytes(:shifted_to_unsigned) } else { words_for(range) }
 }
@@ -51,8 +113,18 @@ pub fn words_for(range: Range) -> Format { :words(magnitudes(range).size) }
 
 // Returns the magnitude of each plane of words that the range needs.
 pub fn magnitudes(range: Range) -> List<Magnitude> {
+  claim result.size <= 4 and (result.is_empty() == range.is_zero())
+  claim every place in 0..4 {
+    digits.magnitude(range, place) == if place < result.size { result[place] } else { 0 }
+  }
+
+  claim if fits<i16>(range) { result.size <= 1 }
+
   var found = List<Magnitude>()
   for place in 0..4 {
+    invariant found.size == place
+      and every done in 0..place { found[done] == digits.magnitude(range, done) > 0 }
+
     magnitude = digits.magnitude(range, place)
     if magnitude == 0 { break }
     found.push(magnitude)

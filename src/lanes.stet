@@ -14,8 +14,14 @@ pub inline fn odd(lane: i32) -> i16 { i16.wrap(lane >> 16) }
 pub inline fn word(lanes: [i32; 16], n: Size) -> i16 { i16.wrap(lanes[n / 2] >> (16 * (n % 2))) }
 
 pub inline fn quad(a: u8, b: u8, c: u8, d: u8) -> i32 {
+  claim unsigned_byte(result, 0) == a and unsigned_byte(result, 1) == b
+  claim unsigned_byte(result, 2) == c and unsigned_byte(result, 3) == d
+
   i32(a) | (i32(b) << 8) | (i32(c) << 16) | (i32(d) <<% 24)
 }
+
+// The top bit of each byte.
+pub const top_bits = i32.wrap(0x8080_8080)
 
 pub type Quarter = Int where 0 <= it <= 3
 
@@ -111,6 +117,12 @@ pub proof fn split_sum_is_exact(whole: i32, high: i32, total: Int, steps: Int) {
 // A perfect shuffle of a square's items. It rotates the bits of an item's position by one, so doing
 // it once for each bit of a row's number swaps the rows and the columns.
 pub inline fn riffle<T: Plain, n>(square: [[T; n]; n]) -> [[T; n]; n] {
+  claim every row in 0..n {
+    every k in 0..n {
+      identical(result[row][k], square[(row + k % 2 * n) / 2][(row % 2 * n + k) / 2])
+    }
+  }
+
   var shuffled = square
   for row in 0..n {
     for k in 0..n {
@@ -119,4 +131,24 @@ pub inline fn riffle<T: Plain, n>(square: [[T; n]; n]) -> [[T; n]; n] {
   }
 
   shuffled
+}
+
+pub inline fn transpose_16(square: [[i32; 16]; 16]) -> [[i32; 16]; 16] {
+  claim every row in 0..16 {
+    every k in 0..16 { result[row][k] == square[k][row] }
+  } by {
+    cases row, k
+  }
+
+  riffle(riffle(riffle(riffle(square))))
+}
+
+pub proof fn lane_is_its_parts(lane: i32) {
+  claim lane == pair(even(lane), odd(lane))
+  claim lane == quad(
+    unsigned_byte(lane, 0),
+    unsigned_byte(lane, 1),
+    unsigned_byte(lane, 2),
+    unsigned_byte(lane, 3),
+  )
 }

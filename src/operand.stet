@@ -2,7 +2,9 @@
 // Either one's rows run along the product's depth, so a right operand is transposed first.
 
 import ./accumulator { Range }
-import ./block { Block, block_rows, strip_count }
+import ./block { Block, block_rows, part_is_a_block, strip_count }
+import ./flat { column_of, row_of }
+import ./grid { Grid }
 import ./entry { Entry }
 import ./format { Format }
 import ./pack { pack_bytes, pack_words }
@@ -10,14 +12,47 @@ import ./recut { halve, widen }
 import ./view { View }
 
 pub trait Operand {
+  spec entries(self) -> Grid
+  spec is_ready(self, format: Format) -> Bool
+  spec can_fill(self, format: Format) -> Bool
+
   // Returns every block, strip by strip, if they're already there in this format.
   ready(self, format: Format) -> [Block]? uses nothing
+    claim if @is_ready(format) { result is not none }
+    claim if result is some(blocks) { are_blocks(blocks, @entries(), format) }
 
   // Makes one block that isn't ready.
   fill(self, format: Format, strip: Size, slab: Size, edit block: Block) uses nothing
+    proved require @can_fill(format) and has_block(@entries(), format, strip, slab)
+    claim is_block(block, @entries(), format, strip, slab)
+}
+
+pub spec fn slabs_in(grid: Grid, format: Format) -> Int {
+  if format is :bytes(_) { (grid.columns + 2047) / 2048 } else { (grid.columns + 1023) / 1024 }
+}
+
+pub spec fn has_block(grid: Grid, format: Format, strip: Int, slab: Int) -> Bool {
+  0 <= strip * block_rows < grid.rows and 0 <= slab < slabs_in(grid, format)
+}
+
+pub spec fn is_block(block: Block, grid: Grid, format: Format, strip: Int, slab: Int) -> Bool {
+  opaque
+
+  block.holds(grid, format, strip * block_rows, slab * format.slab_depth())
+}
+
+pub spec fn are_blocks(blocks: [Block], grid: Grid, format: Format) -> Bool {
+  slabs = slabs_in(grid, format)
+  blocks.size == (grid.rows + block_rows - 1) / block_rows * slabs and every n, block in blocks {
+    is_block(block, grid, format, row_of(n, slabs), column_of(n, slabs))
+  }
 }
 
 View<T: Entry> is Operand {
+  spec fn entries(self) -> Grid { @grid() }
+  spec fn is_ready(self, _format: Format) -> Bool { false }
+  spec fn can_fill(self, format: Format) -> Bool { format.planes() <= 4 }
+
   fn ready(self, _format: Format) -> [Block]? { none }
 
   fn fill(self, format: Format, strip: Size, slab: Size, edit block: Block) {
@@ -30,47 +65,112 @@ View<T: Entry> is Operand {
       :words(planes) => pack_words(part, planes, edit block)
       :halves(bits) => {
         pack_words(part, 2, edit block)
+        spec words = block
         halve(bits, edit block)
+        proof recut.halved_block_holds(words, block, bits, part.grid(), 0, 0)
       }
     }
+
+    proof part_is_a_block(block, part.grid(), @grid(), format, top, left)
   }
 }
 
 // A matrix of zeros has no blocks, since no product reads them.
-pub data Kept { rows: Size, depth: Size, range: Range, format: Format, blocks: List<Block> }
+pub type Kept {
+  pub readonly rows: Size,
+  pub readonly depth: Size,
+  pub readonly range: Range,
+  pub readonly format: Format,
+  pub readonly blocks: List<Block>,
+  pub readonly grid: ProofOnly<Grid>,
+}
+  claim @grid.rows == @rows and @grid.columns == @depth and @grid.spans(@range)
+  claim if @range.is_zero() { @blocks.is_empty() } else { are_blocks(@blocks, @grid, @format) }
 
 pub fn keep<T: Entry>(view: View<T>, format_for: fn(Range) -> Format) -> Kept {
+  claim result.grid == view.grid() and result.range == view.grid().range()
+  claim result.format == format_for(result.range)
+
   (rows, depth, range) = (view.rows(), view.columns(), view.range())
   format = format_for(range)
   blocks = if range.is_zero() { List<Block>() } else { fill_all(view, format, rows, depth) }
-  Kept { rows, depth, range, format, blocks }
+  Kept { rows, depth, range, format, blocks, grid: proof_only(view.grid()) }
 }
 
 pub Kept is Operand {
+  spec fn entries(self) -> Grid { @grid }
+  spec fn is_ready(self, format: Format) -> Bool { format == @format and not @range.is_zero() }
+
+  spec fn can_fill(self, format: Format) -> Bool {
+    not @range.is_zero() and match (@format, format) {
+      (:bytes(_), :words(1)) => @format.holds(@range)
+      (:words(2), :halves(_)) => true
+      else => false
+    }
+  }
+
   fn ready(self, format: Format) -> [Block]? {
-    if format == @format { @blocks[..] } else { none }
+    if format == @format and not @blocks.is_empty() { @blocks[..] } else { none }
   }
 
   fn fill(self, format: Format, strip: Size, slab: Size, edit block: Block) {
     left = slab * format.slab_depth()
-    source = @blocks[strip * @format.slab_count(@depth) + left / @format.slab_depth()]
+    (slabs, kept_slab) = (@format.slab_count(@depth), left / @format.slab_depth())
+    source = @blocks[strip * slabs + kept_slab]
+    proof flat.position_is(strip, kept_slab, slabs)
+    prove is_block(source, @grid, @format, strip, kept_slab)
+    proof unfold is_block(source, @grid, @format, strip, kept_slab)
     block.reshape(source.rows, min(@depth - left, format.slab_depth()).ceil_div(2), format.planes())
     match (@format, format) {
-      (:bytes(bytes), :words(1)) =>
-        widen(source, bytes, left % @format.slab_depth() / 4, edit block)
+      (:bytes(bytes), :words(1)) => {
+        first_step = left % @format.slab_depth() / 4
+        widen(source, bytes, first_step, edit block)
+        proof recut.widened_block_holds(
+          source,
+          bytes,
+          first_step,
+          block,
+          @grid,
+          @range,
+          strip * block_rows,
+          kept_slab * 2048,
+        )
+      }
       (:words(2), :halves(bits)) => {
         block.steps[..source.steps.size].copy_from(source.steps)
+        spec words = block
+        prove source.has_plane(@grid, :words(2), 0, strip * block_rows, left)
+        prove source.has_plane(@grid, :words(2), 1, strip * block_rows, left)
         halve(bits, edit block)
+        proof recut.halved_block_holds(words, block, bits, @grid, strip * block_rows, left)
       }
-      else => panic("no scheme needs a kept operand in any other format")
+      else => {
+        // No scheme needs a kept operand in any other format.
+        prove false
+        never
+      }
     }
   }
 }
 
 // Returns every block, strip by strip.
 pub fn fill_all(operand: any Operand, format: Format, rows: Size, depth: Size) -> List<Block> {
+  proved require operand.can_fill(format)
+    and rows == operand.entries().rows
+    and depth == operand.entries().columns
+  claim are_blocks(result, operand.entries(), format)
+
   slabs = format.slab_count(depth)
   var blocks = List.filled(strip_count(rows) * slabs, Block {})
-  blocks.parallel_each((i, edit block) => operand.fill(format, i / slabs, i % slabs, edit block))
+  blocks.parallel_each((i, edit block) => {
+    invariant every n in 0..i {
+      is_block(blocks[n], operand.entries(), format, row_of(n, slabs), column_of(n, slabs))
+    }
+
+    prove row_of(i, slabs) == i / slabs and column_of(i, slabs) == i % slabs
+    prove i / slabs < (rows + block_rows - 1) / block_rows
+    operand.fill(format, i / slabs, i % slabs, edit block)
+  })
+
   blocks
 }

@@ -1,6 +1,7 @@
 import random
 import ./format { left_format, words_for }
-import ./operand { Kept, keep }
+import ./accumulator { Range }
+import ./operand { keep }
 import /tests/model { Arrangement, sample, store, store_ints }
 
 test "a step has a pair of digits for each row, and zeros past the edges" {
@@ -39,4 +40,16 @@ test "every layout packs to the same panels" {
   }
 }
 
-fn packed<T: Entry>(view: View<T>) -> Kept { keep(view, left_format) }
+data Packed { rows: Size, depth: Size, range: Range, format: Format, blocks: List<Block> }
+
+// All of a kept operand but its proof-only field, which can't be compared.
+fn packed<T: Entry>(view: View<T>) -> Packed {
+  kept = keep(view, left_format)
+  Packed {
+    rows: kept.rows,
+    depth: kept.depth,
+    range: kept.range,
+    format: kept.format,
+    blocks: kept.blocks,
+  }
+}
