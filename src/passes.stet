@@ -3,7 +3,7 @@
 import ./block { block_length }
 import ./digits { HalfBits, Magnitude, digit_bits, half_bits }
 import ./format { Format, left_format, magnitudes, right_format }
-import ./lanes { are_split_sums_safe, split_run }
+import ./lanes { are_split_sums_safe, dot_bytes, exact_dot_words, split_run }
 import ./request { Summary }
 
 // With runs shorter than this, emptying the lanes costs more than splitting the words would.
@@ -15,6 +15,17 @@ const min_halving_rows = 16
 // What a lane multiplies: bytes, or words. `split_words` does twice the work, to take one operand's
 // words a byte at a time. The low byte is unsigned, and the high one signed.
 pub type Lanes = signed_by_unsigned | unsigned_by_signed | words | split_words
+
+// What one step adds to a lane.
+pub spec fn Lanes.product(self, x: i32, y: i32) -> Int {
+  opaque
+
+  match self {
+    :signed_by_unsigned => dot_bytes(x, y)
+    :unsigned_by_signed => dot_bytes(y, x)
+    :words | :split_words => exact_dot_words(x, y)
+  }
+}
 
 // A pass multiplies one plane of each operand. After every `run` steps, it adds its lanes, times
 // weight × 2^shift, to the product's 64-bit entries.
