@@ -1,9 +1,13 @@
 // Multiplies two blocks a tile at a time, and moves each tile's sums into the 64-bit product.
 
-import ./block { Block, block_panels, block_rows, panel_count, panel_width }
-import ./lanes { riffle, split_total }
+part proofs/kernel
+
+import ./block { Block, Step, block_panels, block_rows, panel_count, panel_width }
+import ./flat { column_of, is_inside, position_is, positions_from, positions_of_row, row_of }
+import ./lanes { split_total, transpose_8 }
 import ./passes { Pass, Shift }
 import ./tile { Run, Shape, Sums, sum_run }
+import ./totals { bias_terms, block_total, can_multiply, can_run, pass_sum, passes_sum, row_sum }
 
 // A right block with no more rows than this swaps roles with the left one, since a tile wastes less
 // on padding in its rows than in its columns.
@@ -11,6 +15,11 @@ pub const thin_rows = 8
 
 // How far apart the product's rows are, and whether their entries are yet to be written.
 pub data Target { stride: Size, is_blank: Bool }
+
+// What an entry becomes when this amount is added to it.
+pub spec fn Target.plus(self, entry: Int, amount: Int) -> Int {
+  Int.wrap(if @is_blank { amount } else { entry + amount })
+}
 
 // Part of the product of two blocks. If it's turned, `xs` is the right one.
 type Tile {
@@ -26,6 +35,49 @@ type Scratch { sums: Sums, high: Sums }
 
 // Adds the dot product of left's row i and right's row j to out's entry (i, j), modulo 2^64.
 pub fn multiply_blocks(left: Block, right: Block, passes: [Pass], target: Target, edit out: [Int]) {
+  proved require can_multiply(left, right, passes) and right.rows <= target.stride
+  claim every n in 0..out.size {
+    (i, j) = (row_of(n, target.stride), column_of(n, target.stride))
+    out[n]
+      == if i < left.rows and j < right.rows {
+        target.plus((old out)[n], block_total(left, right, passes, i, j))
+      } else {
+        (old out)[n]
+      }
+  }
+
+  add_tiles(left, right, passes, target, edit out)
+  spec unbiased = out
+  if left.bias != 0 or right.bias != 0 { add_biases(left, right, target.stride, edit out) }
+  prove every n in 0..out.size {
+    (i, j) = (row_of(n, target.stride), column_of(n, target.stride))
+    if i < left.rows and j < right.rows {
+      out[n] == target.plus((old out)[n], block_total(left, right, passes, i, j))
+    }
+  } by {
+    (i, j) = (row_of(n, target.stride), column_of(n, target.stride))
+    unfold block_total(left, right, passes, i, j)
+    prove out[n] == Int.wrap(unbiased[n] + bias_terms(left, right, i, j))
+    amounts_add_up(
+      target,
+      (old out)[n],
+      passes_sum(left, right, passes, passes.size, i, j, left.length),
+      bias_terms(left, right, i, j),
+    )
+  }
+}
+
+inline fn add_tiles(left: Block, right: Block, passes: [Pass], target: Target, edit out: [Int]) {
+  proved require can_multiply(left, right, passes) and right.rows <= target.stride
+  claim every n in 0..out.size {
+    out[n]
+      == if is_inside(n, target.stride, left.rows, right.rows) {
+        finished(left, right, passes, target, old out, n)
+      } else {
+        (old out)[n]
+      }
+  }
+
   is_turned = right.rows <= thin_rows and right.rows < left.rows
   xs = if is_turned { right } else { left }
   ys = if is_turned { left } else { right }
@@ -34,65 +86,178 @@ pub fn multiply_blocks(left: Block, right: Block, passes: [Pass], target: Target
   var first_panel = 0
 
   while first_panel < panel_count(ys.rows) {
-    shape = shape_for(xs.rows, panel_count(ys.rows) - first_panel)
-    (first, full_width) = (first_panel * panel_width, shape.panels * panel_width)
-    width = min(ys.rows - first, full_width)
-
-    for top in 0..xs.rows by shape.rows {
-      tile = Tile { xs, ys, is_turned, shape, top, first_panel }
-      height = min(xs.rows - top, shape.rows)
-      if height == shape.rows and width == full_width and not is_turned {
-        edit corner = out[top * target.stride + first..]
-        prefetch(corner, height, width, target.stride)
-        tile.add_to(edit corner, target, passes, edit scratch)
-      } else {
-        // The sums of padding go no further than `edge`.
-        tile.add_to(edit edge, Target { stride: full_width, is_blank: true }, passes, edit scratch)
-        if is_turned {
-          store_turned(
-            edge,
-            full_width,
-            height,
-            width,
-            target,
-            edit out[first * target.stride + top..],
-          )
+    invariant first_panel >= 0
+    invariant every n in 0..out.size {
+      (x, y) = in_tile_order(n, target.stride, is_turned)
+      out[n]
+        == if x < xs.rows and y < min(first_panel * panel_width, ys.rows) {
+          finished(left, right, passes, target, old out, n)
         } else {
-          store(edge, full_width, height, width, target, edit out[top * target.stride + first..])
+          (old out)[n]
         }
+    }
+
+    shape = shape_for(xs.rows, panel_count(ys.rows) - first_panel)
+    for top in 0..xs.rows by shape.rows {
+      invariant top == 0 or (top % 8 == 0 and shape.rows == 8) or top >= xs.rows
+      invariant every n in 0..out.size {
+        (x, y) = in_tile_order(n, target.stride, is_turned)
+        end = if x < top { first_panel + shape.panels } else { first_panel }
+        out[n]
+          == if x < xs.rows and y < min(end * panel_width, ys.rows) {
+            finished(left, right, passes, target, old out, n)
+          } else {
+            (old out)[n]
+          }
       }
+
+      tile = Tile { xs, ys, is_turned, shape, top, first_panel }
+      tile.add_within_edges(edit out, target, passes, edit scratch, edit edge)
     }
 
     first_panel += shape.panels
   }
+}
 
-  if left.bias != 0 or right.bias != 0 { add_biases(left, right, target.stride, edit out) }
+// Takes all of the blocks' product, and leaves alone whatever is beside the tile's part of it.
+inline fn Tile.add_within_edges(
+  self,
+  edit out: [Int],
+  target: Target,
+  passes: [Pass],
+  edit scratch: Scratch,
+  edit edge: [Int; 16 * panel_width],
+) {
+  proved require @is_placed()
+    and can_multiply(@left(), @right(), passes)
+    and @right().rows <= target.stride
+  claim every n in 0..out.size {
+    (x, y) = in_tile_order(n, target.stride, @is_turned)
+    out[n]
+      == if @covers(x, y) {
+        finished(@left(), @right(), passes, target, old out, n)
+      } else {
+        (old out)[n]
+      }
+  }
+
+  (first, full_width) = (@first_panel * panel_width, @shape.panels * panel_width)
+  (height, width) = (min(@xs.rows - @top, @shape.rows), min(@ys.rows - first, full_width))
+  if height == @shape.rows and width == full_width and not @is_turned {
+    proof positions_from(@top, first, width, target.stride, out.size)
+    edit corner = out[@top * target.stride + first..]
+    prefetch(corner, height, width, target.stride)
+    @add_to(edit corner, target, passes, edit scratch)
+    return
+  }
+
+  // The sums of padding go no further than `edge`.
+  @add_to(edit edge, Target { stride: full_width, is_blank: true }, passes, edit scratch)
+  prove every row in 0..height {
+    every k in 0..width {
+      entry_at(edge, full_width, row, k) == Int.wrap(@amount(passes, passes.size, row, k))
+    }
+  } by {
+    position_is(row, k, full_width)
+    cases @shape
+  }
+
+  if @is_turned {
+    proof positions_from(first, @top, height, target.stride, out.size)
+    store_turned(edge, full_width, height, width, target, edit out[first * target.stride + @top..])
+  } else {
+    proof positions_from(@top, first, width, target.stride, out.size)
+    store(edge, full_width, height, width, target, edit out[@top * target.stride + first..])
+  }
 }
 
 // The tiles multiplied bytes x and y that stand for x + a and y + b. Each product was short by
 // b (x + a) + a y, and that adds up to a term for its row and one for its column.
 simd fn add_biases(left: Block, right: Block, stride: Size, edit out: [Int]) {
+  proved require left.rows <= block_rows and 0 < right.rows <= min(block_rows, stride)
+  claim every n in 0..out.size {
+    out[n]
+      == if is_inside(n, stride, left.rows, right.rows) {
+        biased(left, right, stride, old out, n)
+      } else {
+        (old out)[n]
+      }
+  }
+
   var row_terms = [0; block_rows], column_terms = [0; block_rows]
   for panel in 0..block_panels {
+    invariant are_bias_terms(left, right, row_terms, column_terms, panel * panel_width)
+
     for k in 0..panel_width {
+      invariant are_bias_terms(left, right, row_terms, column_terms, panel * panel_width + k)
+
       row_terms[panel * panel_width + k] =
         right.bias * (left.row_sums[panel][k] + 4 * left.length * left.bias)
       column_terms[panel * panel_width + k] = left.bias * right.row_sums[panel][k]
     }
   }
 
+  prove every i in 0..left.rows {
+    every j in 0..right.rows {
+      row_terms[i] + column_terms[j] == bias_terms(left, right, i, j)
+    }
+  }
+
   if right.rows <= thin_rows {
     for j in 0..right.rows {
+      invariant every n in 0..out.size {
+        out[n]
+          == if is_inside(n, stride, left.rows, j) {
+            biased(left, right, stride, old out, n)
+          } else {
+            (old out)[n]
+          }
+      }
+
       for i in 0..left.rows {
-        out[i * stride + j] = out[i * stride + j] +% row_terms[i] +% column_terms[j]
+        invariant every n in 0..out.size {
+          out[n]
+            == if is_inside(n, stride, left.rows, j) or is_inside(n, stride, i, j + 1) {
+              biased(left, right, stride, old out, n)
+            } else {
+              (old out)[n]
+            }
+        }
+
+        proof positions_of_row(i, stride, out.size)
+        out[i * stride + j] = plus_terms(out[i * stride + j], row_terms[i], column_terms[j])
       }
     }
   } else {
     for i in 0..left.rows {
-      edit totals = out[i * stride..][..right.rows]
-      for j in 0..right.rows { totals[j] = totals[j] +% row_terms[i] +% column_terms[j] }
+      invariant every n in 0..out.size {
+        out[n]
+          == if is_inside(n, stride, i, right.rows) {
+            biased(left, right, stride, old out, n)
+          } else {
+            (old out)[n]
+          }
+      }
+
+      proof positions_of_row(i, stride, out.size)
+      add_terms(row_terms[i], column_terms[..right.rows], edit out[i * stride..][..right.rows])
     }
   }
+}
+
+inline fn add_terms(row_term: Int, column_terms: [Int], edit totals: [Int]) {
+  proved require column_terms.size == totals.size
+  claim every j in 0..totals.size {
+    totals[j] == Int.wrap((old totals)[j] + (row_term + column_terms[j]))
+  }
+
+  for j in 0..totals.size { totals[j] = plus_terms(totals[j], row_term, column_terms[j]) }
+}
+
+inline fn plus_terms(total: Int, row_term: Int, column_term: Int) -> Int {
+  claim result == Int.wrap(total + (row_term + column_term))
+
+  total +% row_term +% column_term
 }
 
 // Fetches a tile's entries while its sums are being added up. A cache line holds eight.
@@ -108,49 +273,134 @@ fn shape_for(rows: Size, panels: Size) -> Shape {
   if rows <= Shape.short.rows { :short } else { :wide }
 }
 
+// Writes the whole of the tile's shape, which `out` starts with.
 fn Tile.add_to(self, edit out: [Int], target: Target, passes: [Pass], edit scratch: Scratch) {
-  length = @xs.length
-  var is_blank = target.is_blank
-  for planned in passes {
-    pass = if @is_turned { planned.turned() } else { planned }
-    xs = @xs.plane(pass.left_plane).chunk(@top / panel_width, length)
-    ys = @ys.plane(pass.right_plane)[@first_panel * length..]
+  proved require @is_placed() and can_multiply(@left(), @right(), passes) and @fits(target)
+  claim @has_added(old out, out, target, passes, passes.size)
 
-    for step in 0..length by pass.run {
-      run = Run {
-        xs: xs[step..min(step + pass.run, length)],
-        top: @top % panel_width,
-        ys: ys[step..],
-        stride: length,
+  for done, planned in passes {
+    invariant if done == 0 {
+      out == old out
+    } else {
+      @has_added(old out, out, target, passes, done)
+    }
+
+    pass = if @is_turned { planned.turned() } else { planned }
+    proof totals.turned_pass_can_run(@left(), @right(), planned)
+    spec before = out
+    @add_pass(
+      edit out,
+      Target { ..target, is_blank: target.is_blank and done == 0 },
+      pass,
+      edit scratch,
+    )
+    proof pass_is_added(self, old out, before, out, target, passes, done)
+  }
+}
+
+inline fn Tile.add_pass(self, edit out: [Int], target: Target, pass: Pass, edit scratch: Scratch) {
+  proved require @is_placed() and can_run(@xs, @ys, pass) and @fits(target)
+  claim @has_added_steps(old out, out, target, pass, @xs.length)
+
+  length = @xs.length
+  xs = @xs.plane(pass.left_plane).chunk(@top / panel_width, length)
+  ys = @ys.plane(pass.right_plane)[@first_panel * length..]
+  proof unfold can_run(@xs, @ys, pass)
+  prove @reads(xs, ys, pass)
+
+  for step in 0..length by pass.run {
+    invariant step >= 0
+      and if step == 0 {
+        out == old out
+      } else {
+        @has_added_steps(old out, out, target, pass, min(step, length))
       }
 
-      sum_run(run, @shape, pass.lanes, edit scratch.sums, edit scratch.high)
-      empty_lanes(scratch, pass, @shape, Target { ..target, is_blank }, edit out)
-      is_blank = false
+    run = Run {
+      xs: xs[step..min(step + pass.run, length)],
+      top: @top % panel_width,
+      ys: ys[step..],
+      stride: length,
     }
+
+    sum_run(run, @shape, pass.lanes, edit scratch.sums, edit scratch.high)
+    spec before = out
+    empty_lanes(
+      scratch,
+      pass,
+      @shape,
+      Target { ..target, is_blank: target.is_blank and step == 0 },
+      edit out,
+    )
+    proof run_is_added(self, xs, ys, run, scratch, old out, before, out, target, pass, step)
   }
 }
 
 simd fn empty_lanes(scratch: Scratch, pass: Pass, shape: Shape, target: Target, edit out: [Int]) {
-  (sums, high, weight, shift) = (scratch.sums[..], scratch.high[..], pass.weight, pass.shift)
+  proved require shape.panels * panel_width <= target.stride
+  claim is_emptied(scratch, pass, shape, target, old out, out, shape.rows, 0)
+
   if pass.lanes is :split_words {
-    add_rows(shape, target, edit out, (i, k) => split_total(sums[i][k], high[i][k]) <<% shift)
+    add_rows(scratch, pass, true, shape, target, edit out)
   } else {
-    add_rows(shape, target, edit out, (i, k) => (Int(sums[i][k]) * weight) <<% shift)
+    add_rows(scratch, pass, false, shape, target, edit out)
   }
 }
 
-inline fn add_rows(shape: Shape, target: Target, edit out: [Int], total: fn(Size, Size) -> Int) {
+inline fn add_rows(
+  scratch: Scratch,
+  pass: Pass,
+  is_split: Bool,
+  shape: Shape,
+  target: Target,
+  edit out: [Int],
+) {
+  proved require shape.panels * panel_width <= target.stride
+    and is_split == (pass.lanes is :split_words)
+  claim is_emptied(scratch, pass, shape, target, old out, out, shape.rows, 0)
+
+  (sums, high, weight, shift) = (scratch.sums[..], scratch.high[..], pass.weight, pass.shift)
   for row in 0..shape.rows {
+    invariant is_emptied(scratch, pass, shape, target, old out, out, row, 0)
+
+    proof positions_of_row(row, target.stride, out.size)
     for p in 0..shape.panels {
+      invariant is_emptied(scratch, pass, shape, target, old out, out, row, p)
+
       i = row * shape.panels + p
       edit totals = out[row * target.stride + p * panel_width..][..panel_width]
-      if target.is_blank {
-        for k in 0..panel_width { totals[k] = total(i, k) }
-      } else {
-        for k in 0..panel_width { totals[k] = totals[k] +% total(i, k) }
+      add_lanes(
+        target,
+        edit totals,
+        k => lane_total(sums[i][k], high[i][k], is_split, weight, shift),
+      )
+      prove every column in p * panel_width..p * panel_width + panel_width {
+        scratch.amount(pass, shape, row, column) == lane_total(
+          sums[i][column - p * panel_width],
+          high[i][column - p * panel_width],
+          is_split,
+          weight,
+          shift,
+        )
+      } by {
+        unfold scratch.amount(pass, shape, row, column)
       }
     }
+  }
+}
+
+inline fn lane_total(sum: i32, high: i32, is_split: Bool, weight: i32, shift: Shift) -> Int {
+  (if is_split { split_total(sum, high) } else { Int(sum) * weight }) <<% shift
+}
+
+inline fn add_lanes(target: Target, edit totals: [Int], amount: fn(Size) -> Int) {
+  proved require totals.size == panel_width
+  claim every k in 0..panel_width { totals[k] == target.plus((old totals)[k], amount(k)) }
+
+  if target.is_blank {
+    for k in 0..panel_width { totals[k] = amount(k) }
+  } else {
+    for k in 0..panel_width { totals[k] = totals[k] +% amount(k) }
   }
 }
 
@@ -162,14 +412,25 @@ simd fn store(
   target: Target,
   edit out: [Int],
 ) {
+  proved require 0 < width <= target.stride
+  claim is_stored(edge, stride, height, width, target, old out, out)
+
   for row in 0..height {
-    totals = edge[row * stride..][..width]
-    edit entries = out[row * target.stride..][..width]
-    if target.is_blank {
-      entries.copy_from(totals)
-    } else {
-      for k in 0..width { entries[k] = entries[k] +% totals[k] }
-    }
+    invariant is_stored(edge, stride, row, width, target, old out, out)
+
+    proof positions_of_row(row, target.stride, out.size)
+    add_entries(target, edge[row * stride..][..width], edit out[row * target.stride..][..width])
+  }
+}
+
+inline fn add_entries(target: Target, totals: [Int], edit entries: [Int]) {
+  proved require totals.size == entries.size
+  claim every k in 0..entries.size { entries[k] == target.plus((old entries)[k], totals[k]) }
+
+  if target.is_blank {
+    entries.copy_from(totals)
+  } else {
+    for k in 0..entries.size { entries[k] = entries[k] +% totals[k] }
   }
 }
 
@@ -181,18 +442,19 @@ simd fn store_turned(
   target: Target,
   edit out: [Int],
 ) {
+  proved require 0 < height <= target.stride
+  claim is_stored_turned(edge, stride, height, width, 0, target, old out, out)
+
   if height == 8 and width % 8 == 0 and target.is_blank {
     for first in 0..width by 8 {
-      var square = [[0; 8]; 8]
-      for row in 0..8 {
-        totals = edge[row * stride + first..][..8]
-        for k in 0..8 { square[row][k] = totals[k] }
-      }
+      invariant first % 8 == 0 and is_stored_turned(edge, stride, 8, first, 0, target, old out, out)
 
-      turned = riffle(riffle(riffle(square)))
+      turned = transpose_8(square_at(edge, stride, first))
       for k in 0..8 {
-        edit entries = out[(first + k) * target.stride..][..8]
-        for row in 0..8 { entries[row] = turned[k][row] }
+        invariant is_stored_turned(edge, stride, 8, first + k, 0, target, old out, out)
+
+        proof positions_of_row(first + k, target.stride, out.size)
+        copy_eight(turned[k], edit out[(first + k) * target.stride..][..8])
       }
     }
 
@@ -200,10 +462,40 @@ simd fn store_turned(
   }
 
   for row in 0..height {
+    invariant is_stored_turned(edge, stride, row, width, 0, target, old out, out)
+
     var at = row
-    for total in edge[row * stride..][..width] {
+    for k, total in edge[row * stride..][..width] {
+      invariant at == k * target.stride + row
+      invariant is_stored_turned(edge, stride, row, width, k, target, old out, out)
+
+      proof positions_of_row(k, target.stride, out.size)
       out[at] = if target.is_blank { total } else { out[at] +% total }
       at += target.stride
     }
   }
+}
+
+inline fn square_at(edge: [Int], stride: Size, first: Size) -> [[Int; 8]; 8] {
+  claim every row in 0..8 {
+    every k in 0..8 { result[row][k] == entry_at(edge, stride, row, first + k) }
+  }
+
+  var square = [[0; 8]; 8]
+  for row in 0..8 {
+    invariant every done in 0..row {
+      every k in 0..8 { square[done][k] == entry_at(edge, stride, done, first + k) }
+    }
+
+    copy_eight(edge[row * stride + first..][..8], edit square[row])
+  }
+
+  square
+}
+
+inline fn copy_eight(from: [Int], edit to: [Int]) {
+  proved require from.size == 8 and to.size == 8
+  claim every k in 0..8 { to[k] == from[k] }
+
+  for k in 0..8 { to[k] = from[k] }
 }

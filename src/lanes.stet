@@ -116,7 +116,7 @@ pub proof fn split_sum_is_exact(whole: i32, high: i32, total: Int, steps: Int) {
 
 // A perfect shuffle of a square's items. It rotates the bits of an item's position by one, so doing
 // it once for each bit of a row's number swaps the rows and the columns.
-pub inline fn riffle<T: Plain, n>(square: [[T; n]; n]) -> [[T; n]; n] {
+inline fn riffle<T: Plain, n>(square: [[T; n]; n]) -> [[T; n]; n] {
   claim every row in 0..n {
     every k in 0..n {
       identical(result[row][k], square[(row + k % 2 * n) / 2][(row % 2 * n + k) / 2])
@@ -141,6 +141,16 @@ pub inline fn transpose_16(square: [[i32; 16]; 16]) -> [[i32; 16]; 16] {
   }
 
   riffle(riffle(riffle(riffle(square))))
+}
+
+pub inline fn transpose_8(square: [[Int; 8]; 8]) -> [[Int; 8]; 8] {
+  claim every row in 0..8 {
+    every k in 0..8 { result[row][k] == square[k][row] }
+  } by {
+    cases row, k
+  }
+
+  riffle(riffle(riffle(square)))
 }
 
 pub proof fn lane_is_its_parts(lane: i32) {

@@ -40,6 +40,12 @@ pub data Pass {
 
 pub type Shift = Int where 0 <= it < 64
 
+pub spec fn Pass.scale(self) -> Int {
+  opaque
+
+  @weight * (1 << @shift)
+}
+
 // Returns the same pass, with the operands' roles swapped.
 pub fn Pass.turned(self) -> Pass {
   lanes: Lanes = match @lanes {
