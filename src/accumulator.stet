@@ -10,6 +10,9 @@ pub table Accumulator | low: Int               | high: Int {
 
 pub spec fn Range.has(self, n: Int) -> Bool { @low <= n <= @high }
 
+// Padding is zeros, whatever the range.
+internal spec fn Range.has_or_pads(self, n: Int) -> Bool { @has(n) or n == 0 }
+
 internal fn Range.is_zero(self) -> Bool { @low == 0 and @high == 0 }
 
 // Returns the narrowest range that holds both.

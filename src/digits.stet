@@ -43,8 +43,12 @@ pub inline fn halves(first: i16, second: i16, bits: HalfBits) -> (i16, i16) {
   (low, (second <<% spare) +% (first >> bits) -% (low >> 15))
 }
 
+pub spec fn can_halve(entry: Int, bits: HalfBits) -> Bool { entry.abs() <= 1 << (2 * bits - 1) }
+
 // Returns the fewest bits for halves that are each at most 2^(bits - 1), or none if it's too many.
 pub fn half_bits(range: Range) -> HalfBits? {
+  claim if result is some(bits) { can_halve(range.low, bits) and can_halve(range.high, bits) }
+
   for bits in 8..=13 {
     limit = 1 << (2 * bits - 1)
     if -limit <= range.low and range.high <= limit { return bits }
@@ -71,8 +75,8 @@ pub proof fn digits_add_up(entry: Int) {
 }
 
 // The halves add up to the entry, and keep to the limit that the passes over them rely on.
-pub proof fn halves_add_up(range: Range, entry: Int, bits: HalfBits) {
-  require range.has(entry), half_bits(range) == bits
+pub proof fn halves_add_up(entry: Int, bits: HalfBits) {
+  require can_halve(entry, bits)
 
   spec cut = halves(digit(entry, 0), digit(entry, 1), bits)
   claim cut.0 + cut.1 * (1 << bits) == entry

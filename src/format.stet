@@ -55,6 +55,35 @@ pub spec fn Format.holds(self, range: Range) -> Bool {
   }
 }
 
+// A kept operand in this format can be read in the other.
+pub spec fn Format.can_become(self, other: Format) -> Bool {
+  self == other or (self, other) is (:bytes(_), :words(1)) | (:words(2), :halves(_))
+}
+
+// The number that stands for an entry in this plane.
+pub spec fn Format.digit(self, entry: Int, plane: Int) -> Int {
+  opaque
+
+  if not (0 <= plane <= 3 and Int.min_value() <= entry <= Int.max_value()) { return 0 }
+  match self {
+    :bytes(bytes) => entry - bytes.bias
+    :words(_) => digits.digit(entry, plane)
+    :halves(bits) => {
+      (low, high) = digits.halves(digits.digit(entry, 0), digits.digit(entry, 1), bits)
+      if plane == 0 { low } else if plane == 1 { high } else { low +% high }
+    }
+  }
+}
+
+// A limit on the words in this plane.
+pub spec fn Format.limit(self, range: Range, plane: Int) -> Int {
+  if self is :halves(bits) {
+    return if plane < 2 { 1 << (bits - 1) } else { 1 << bits }
+  }
+
+  if 0 <= plane <= 3 { digits.magnitude(range, plane) } else { 0 }
+}
+
 // The lane that this plane has for the entries from (row, column) on.
 pub spec fn Format.lane(self, grid: Grid, plane: Int, row: Int, column: Int) -> i32 {
   match self {
@@ -131,4 +160,20 @@ pub fn magnitudes(range: Range) -> List<Magnitude> {
   }
 
   found
+}
+
+pub proof fn digit_keeps_to_its_limit(format: Format, range: Range, entry: Int, plane: Int) {
+  require format is not :bytes(_),
+    format.holds(range),
+    range.has_or_pads(entry),
+    0 <= plane < format.planes()
+  claim format.digit(entry, plane).abs() <= format.limit(range, plane)
+
+  unfold format.digit(entry, plane)
+  if format is :halves(bits) {
+    digits.halves_add_up(entry, bits)
+    cases bits
+  } else if entry != 0 {
+    digits.digits_keep_to_their_magnitude(range, entry, plane)
+  }
 }

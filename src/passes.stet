@@ -1,7 +1,10 @@
 // Splits a product into passes of the kernel, none of which can overflow its 32-bit lanes.
 
+part proofs/passes
+
+import ./accumulator { Range }
 import ./block { block_length }
-import ./digits { HalfBits, Magnitude, digit_bits, half_bits }
+import ./digits { HalfBits, Magnitude, digit, digit_bits, half_bits }
 import ./format { Format, left_format, magnitudes, right_format }
 import ./lanes { are_split_sums_safe, dot_bytes, exact_dot_words, split_run }
 import ./request { Summary }
@@ -60,7 +63,54 @@ pub fn Pass.turned(self) -> Pass {
 // The formats that a product reads its operands in, and the passes that it makes over them.
 pub data Scheme { left: Format, right: Format, passes: List<Pass> }
 
+// What the passes add to a sum for entries x and y, before any terms for the bytes' biases.
+pub spec fn terms(passes: [Pass], left: Format, right: Format, x: Int, y: Int) -> Int {
+  passes.sum(
+    pass => pass.scale() * (left.digit(x, pass.left_plane) * right.digit(y, pass.right_plane))
+  )
+}
+
+// It multiplies planes of words that are there, in runs that are short enough for their limits.
+pub spec fn Scheme.has_room_for(self, pass: Pass, a: Range, b: Range) -> Bool {
+  pass.left_plane < @left.planes()
+    and pass.right_plane < @right.planes()
+    and pass.run > 0
+    and match pass.lanes {
+      :words => pass.run * 2 * @left.limit(a, pass.left_plane) * @right.limit(b, pass.right_plane)
+        <= i32.max_value()
+      :split_words => pass.weight == 1 and pass.run <= split_run
+      :signed_by_unsigned | :unsigned_by_signed => false
+    }
+}
+
+// Together its passes multiply any entries from these ranges, modulo 2^64, and none can overflow.
+pub spec fn Scheme.multiplies(self, a: Range, b: Range) -> Bool {
+  opaque
+
+  @left.holds(a) and @right.holds(b) and match (@left, @right) {
+    (:bytes(left), :bytes(right)) =>
+      left.is_signed and not right.is_signed and @passes == [byte_pass]
+    (:bytes(_), _) | (_, :bytes(_)) => false
+    else => (every pass in @passes { @has_room_for(pass, a, b) }) and every x: Int {
+      every y: Int {
+        if a.has_or_pads(x) and b.has_or_pads(y) {
+          Int.wrap(terms(@passes, @left, @right, x, y)) == Int.wrap(x * y)
+        }
+      }
+    }
+  }
+}
+
 pub fn scheme_for(left: Summary, right: Summary) -> Scheme {
+  claim result.multiplies(left.range, right.range)
+  claim result.left.lane_depth() == result.right.lane_depth()
+  claim result.left.planes() <= 4 and result.right.planes() <= 4
+  claim if not left.range.is_zero() and not right.range.is_zero() {
+    not result.passes.is_empty()
+      and left_format(left.range).can_become(result.left)
+      and right_format(right.range).can_become(result.right)
+  }
+
   formats = (left_format(left.range), right_format(right.range))
   if formats is (:bytes(_), :bytes(_)) {
     return Scheme { left: formats.0, right: formats.1, passes: [byte_pass] }
@@ -69,12 +119,26 @@ pub fn scheme_for(left: Summary, right: Summary) -> Scheme {
   if formats is (:words(2), :words(2))
       and min(left.rows, right.columns) >= min_halving_rows
       and half_bits(left.range.joined(right.range)) is some(bits) {
-    return Scheme { left: :halves(bits), right: :halves(bits), passes: passes_for_halves(bits) }
+    scheme = Scheme { left: :halves(bits), right: :halves(bits), passes: passes_for_halves(bits) }
+    proof unfold scheme.multiplies(left.range, right.range)
+    return scheme
   }
 
   (xs, ys) = (magnitudes(left.range), magnitudes(right.range))
   passes = passes_for(xs, ys, left.columns.ceil_div(2))
-  Scheme { left: :words(xs.size), right: :words(ys.size), passes }
+  scheme = Scheme { left: :words(xs.size), right: :words(ys.size), passes }
+  prove every x: Int {
+    every y: Int {
+      if left.range.has_or_pads(x) and right.range.has_or_pads(y) {
+        Int.wrap(terms(scheme.passes, scheme.left, scheme.right, x, y)) == Int.wrap(x * y)
+      }
+    }
+  } by {
+    digit_products_multiply(left.range, right.range, x, y, xs.size, ys.size)
+  }
+
+  proof unfold scheme.multiplies(left.range, right.range)
+  scheme
 }
 
 // Karatsuba's method needs three products where words would need four or five. With B = 2^bits,
@@ -82,7 +146,17 @@ pub fn scheme_for(left: Summary, right: Summary) -> Scheme {
 fn passes_for_halves(bits: HalfBits) -> List<Pass> {
   spec limits = [1 << (bits - 1), 1 << (bits - 1), 1 << bits]
 
-  claim every pass in result { pass.is_safe(limits, limits) }
+  claim every pass in result { pass.is_safe(limits, limits) and pass.lanes is :words }
+  claim result.size == 3
+  claim every x: Int {
+    every y: Int {
+      if digits.can_halve(x, bits) and digits.can_halve(y, bits) {
+        terms(result, :halves(bits), :halves(bits), x, y) == x * y
+      }
+    }
+  } by {
+    karatsuba(result, bits, x, y)
+  }
 
   base = i32(1) << bits
   pass = Pass { left_plane: 0, right_plane: 0, lanes: :words, run: longest_run(base / 2, base / 2) }
@@ -93,7 +167,7 @@ fn passes_for_halves(bits: HalfBits) -> List<Pass> {
   ]
 }
 
-const byte_pass = Pass {
+pub const byte_pass = Pass {
   left_plane: 0,
   right_plane: 0,
   lanes: :signed_by_unsigned,
@@ -104,21 +178,30 @@ claim byte_pass.is_safe([128], [255])
 
 // Takes the magnitudes of each operand's planes, and the number of steps in a panel.
 pub fn passes_for(left: [Magnitude], right: [Magnitude], steps: Size) -> List<Pass> {
-  claim every pass in result { pass.is_safe(left, right) }
+  claim every pass in result { pass.is_safe(left, right) and pass.is_for_words() }
+  claim if left.size > 0 and right.size > 0 { result.size > 0 }
+  claim are_digit_products(result, left.size, right.size, left.size, 0)
 
   var passes = List<Pass>()
   for left_plane, x in left {
+    invariant every pass in passes { pass.is_safe(left, right) and pass.is_for_words() }
+    invariant if left_plane > 0 and right.size > 0 { passes.size > 0 }
+    invariant are_digit_products(passes, left.size, right.size, left_plane, 0)
+
     for right_plane, y in right {
+      invariant every pass in passes { pass.is_safe(left, right) and pass.is_for_words() }
+      invariant if (left_plane > 0 and right.size > 0) or right_plane > 0 { passes.size > 0 }
+      invariant are_digit_products(passes, left.size, right.size, left_plane, right_plane)
+
       // A multiple of 2^64 can't change a sum that fits in 64 bits.
       if left_plane + right_plane >= 4 { continue }
 
       shift = digit_bits * (left_plane + right_plane)
       pass = Pass { left_plane, right_plane, lanes: :words, shift, run: longest_run(x, y) }
-      if pass.run >= steps.clamp(1, min_run) {
-        passes.push(pass)
-      } else {
-        passes.push(Pass { ..pass, lanes: :split_words, run: split_run })
-      }
+      is_long = pass.run >= steps.clamp(1, min_run)
+      next = if is_long { pass } else { Pass { ..pass, lanes: :split_words, run: split_run } }
+      proof one_more_pass(passes, next, left.size, right.size)
+      passes.push(next)
     }
   }
 
