@@ -144,3 +144,11 @@ pub proof fn wrapped_step_is_exact(sum: i32, x: Int, y: Int) {
   require Accumulator.bits32.holds(sum + x * y)
   claim sum +% i32.wrap(x) *% i32.wrap(y) == sum + x * y
 }
+
+pub proof fn padding_adds_nothing(xs: Grid, ys: Grid, i: Int, j: Int, from: Int, to: Int) {
+  require xs.columns <= from <= to
+  decreases to - from
+  claim dot(xs, ys, i, j, to) == dot(xs, ys, i, j, from)
+
+  if to > from { padding_adds_nothing(xs, ys, i, j, from, to - 1) }
+}
