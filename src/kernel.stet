@@ -33,18 +33,30 @@ type Tile {
 
 type Scratch { sums: Sums, high: Sums }
 
-// Adds the dot product of left's row i and right's row j to out's entry (i, j), modulo 2^64.
-pub fn multiply_blocks(left: Block, right: Block, passes: [Pass], target: Target, edit out: [Int]) {
-  proved require can_multiply(left, right, passes) and right.rows <= target.stride
-  claim every n in 0..out.size {
+// Each entry of the blocks' product has had its total added, and nothing else has changed.
+pub spec fn has_block_totals(
+  left: Block,
+  right: Block,
+  passes: [Pass],
+  target: Target,
+  before: [Int],
+  out: [Int],
+) -> Bool {
+  out.size == before.size and every n in 0..out.size {
     (i, j) = (row_of(n, target.stride), column_of(n, target.stride))
     out[n]
       == if i < left.rows and j < right.rows {
-        target.plus((old out)[n], block_total(left, right, passes, i, j))
+        target.plus(before[n], block_total(left, right, passes, i, j))
       } else {
-        (old out)[n]
+        before[n]
       }
   }
+}
+
+// Adds the dot product of left's row i and right's row j to out's entry (i, j), modulo 2^64.
+pub fn multiply_blocks(left: Block, right: Block, passes: [Pass], target: Target, edit out: [Int]) {
+  proved require can_multiply(left, right, passes) and right.rows <= target.stride
+  claim has_block_totals(left, right, passes, target, old out, out)
 
   add_tiles(left, right, passes, target, edit out)
   spec unbiased = out

@@ -18,13 +18,17 @@ pub trait Operand {
 
   // Returns every block, strip by strip, if they're already there in this format.
   ready(self, format: Format) -> [Block]? uses nothing
-    claim if @is_ready(format) { result is not none }
+    claim (result is not none) == @is_ready(format)
     claim if result is some(blocks) { are_blocks(blocks, @entries(), format) }
 
   // Makes one block that isn't ready.
   fill(self, format: Format, strip: Size, slab: Size, edit block: Block) uses nothing
     proved require @can_fill(format) and has_block(@entries(), format, strip, slab)
     claim is_block(block, @entries(), format, strip, slab)
+}
+
+pub spec fn can_give(operand: any Operand, format: Format) -> Bool {
+  operand.is_ready(format) or operand.can_fill(format)
 }
 
 pub spec fn slabs_in(grid: Grid, format: Format) -> Int {
@@ -85,9 +89,11 @@ pub type Kept {
   pub readonly grid: ProofOnly<Grid>,
 }
   claim @grid.rows == @rows and @grid.columns == @depth and @grid.spans(@range)
+  claim @format.holds(@range)
   claim if @range.is_zero() { @blocks.is_empty() } else { are_blocks(@blocks, @grid, @format) }
 
 pub fn keep<T: Entry>(view: View<T>, format_for: fn(Range) -> Format) -> Kept {
+  proved require every range: Range { format_for(range).holds(range) }
   claim result.grid == view.grid() and result.range == view.grid().range()
   claim result.format == format_for(result.range)
 

@@ -1,0 +1,274 @@
+// Why each way of sharing out a product adds every slab to every entry exactly once.
+
+part of schedule
+
+spec fn Job.has_left(self, operand: any Operand) -> Bool {
+  operand.entries() == @operands.xs and can_give(operand, @left.format)
+}
+
+spec fn Job.has_right(self, operand: any Operand) -> Bool {
+  operand.entries() == @operands.ys and can_give(operand, @right.format)
+}
+
+// What the first few slabs add up to for entry (i, j).
+spec fn Job.sum(self, i: Int, j: Int, slabs: Int) -> Int {
+  opaque
+
+  claim if slabs == 0 { result == 0 }
+
+  dot(@operands.xs, @operands.ys, i, j, slabs * @left.format.slab_depth())
+}
+
+spec fn Job.nth_sum(self, n: Int, slabs: Int) -> Int {
+  @sum(row_of(n, @right.rows), column_of(n, @right.rows), slabs)
+}
+
+spec fn Job.entry(self, n: Int) -> Int { Int.wrap(@nth_sum(n, @slabs)) }
+
+// They're the product's entries from number `first` on.
+spec fn Job.has_entries(self, entries: [Int], first: Int) -> Bool {
+  every n in 0..entries.size { entries[n] == @entry(first + n) }
+}
+
+spec fn Job.is_partial_sum(self, entries: [Int], from: Int, to: Int) -> Bool {
+  entries.size == @left.rows * @right.rows
+    and every n in 0..entries.size { entries[n] == Int.wrap(@nth_sum(n, to) - @nth_sum(n, from)) }
+}
+
+spec fn Job.is_piece(self, piece: [Int], strip: Int) -> Bool {
+  stride = min(@right.rows - strip * block_rows, block_rows)
+  piece.size == @left.rows * stride and every n in 0..piece.size {
+    piece[n] == Int.wrap(@sum(row_of(n, stride), strip * block_rows + column_of(n, stride), @slabs))
+  }
+}
+
+spec fn Job.has_pieces(self, pieces: [List<Int>]) -> Bool {
+  pieces.size == (@right.rows + block_rows - 1) / block_rows
+    and every strip, piece in pieces { @is_piece(piece, strip) }
+}
+
+// A list of this size is all inside the product.
+spec fn Job.fits(self, patch: Patch, size: Int) -> Bool {
+  patch.stride > 0
+    and patch.across * block_rows + patch.stride <= @right.rows
+    and every n in 0..size {
+      patch.down * block_rows + row_of(n, patch.stride) < @left.rows
+    }
+}
+
+spec fn Patch.has_block(self, down: Int, across: Int, slab: Int, columns: Int) -> Bool {
+  down >= @down
+    and across >= @across
+    and slab >= @first_slab
+    and min((across + 1) * block_rows, columns) <= @across * block_rows + @stride
+}
+
+// The patch has its slabs before this one, and this one too for the blocks before (down, across).
+// An entry that has none yet may hold anything.
+spec fn Job.has_added(self, out: [Int], patch: Patch, slab: Int, down: Int, across: Int) -> Bool {
+  every n in 0..out.size { @has_entry(out[n], patch, slab, down, across, n) }
+}
+
+spec fn Job.has_entry(
+  self,
+  entry: Int,
+  patch: Patch,
+  slab: Int,
+  down: Int,
+  across: Int,
+  n: Int,
+) -> Bool {
+  i = patch.down * block_rows + row_of(n, patch.stride)
+  j = patch.across * block_rows + column_of(n, patch.stride)
+  is_ahead = i < down * block_rows or (i < (down + 1) * block_rows and j < across * block_rows)
+  end = if is_ahead { slab + 1 } else { slab }
+  end == patch.first_slab or entry == Int.wrap(@sum(i, j, end) - @sum(i, j, patch.first_slab))
+}
+
+proof fn blocks_meet(job: Job, xs: Block, ys: Block, down: Int, across: Int, slab: Int) {
+  require is_block(xs, job.operands.xs, job.left.format, down, slab),
+    is_block(ys, job.operands.ys, job.right.format, across, slab),
+    slab >= 0
+  claim totals.can_multiply(xs, ys, job.passes)
+  claim xs.rows == min(job.left.rows - down * block_rows, block_rows)
+    and ys.rows == min(job.right.rows - across * block_rows, block_rows)
+  claim every i in 0..xs.rows {
+    every j in 0..ys.rows {
+      (row, column) = (down * block_rows + i, across * block_rows + j)
+      Int.wrap(totals.block_total(xs, ys, job.passes, i, j))
+        == Int.wrap(job.sum(row, column, slab + 1) - job.sum(row, column, slab))
+    }
+  }
+
+  unfold is_block(xs, job.operands.xs, job.left.format, down, slab)
+  unfold is_block(ys, job.operands.ys, job.right.format, across, slab)
+  meeting = Meeting {
+    operands: job.operands,
+    scheme: Scheme { left: job.left.format, right: job.right.format, passes: job.passes },
+    left: xs,
+    right: ys,
+    x_top: down * block_rows,
+    y_top: across * block_rows,
+    start: slab * job.left.format.slab_depth(),
+  }
+
+  slabs.blocks_can_multiply(meeting)
+  prove every i in 0..xs.rows {
+    every j in 0..ys.rows {
+      (row, column) = (down * block_rows + i, across * block_rows + j)
+      Int.wrap(totals.block_total(xs, ys, job.passes, i, j))
+        == Int.wrap(job.sum(row, column, slab + 1) - job.sum(row, column, slab))
+    }
+  } by {
+    slabs.blocks_multiply(meeting, i, j)
+    unfold job.sum(down * block_rows + i, across * block_rows + j, slab)
+    unfold job.sum(down * block_rows + i, across * block_rows + j, slab + 1)
+  }
+}
+
+proof fn block_is_added(
+  job: Job,
+  xs: Block,
+  ys: Block,
+  down: Int,
+  across: Int,
+  slab: Int,
+  patch: Patch,
+  before: [Int],
+  out: [Int],
+  corner: Int,
+) {
+  spec target = Target { stride: patch.stride, is_blank: slab == patch.first_slab }
+
+  require is_block(xs, job.operands.xs, job.left.format, down, slab),
+    is_block(ys, job.operands.ys, job.right.format, across, slab)
+  require job.fits(patch, out.size),
+    patch.has_block(down, across, slab, job.right.rows),
+    job.has_added(before, patch, slab, down, across)
+  require corner == ((down - patch.down) * patch.stride + across - patch.across) * block_rows
+  require 0 <= corner <= out.size, out.size == before.size, out[..corner] == before[..corner]
+  require kernel.has_block_totals(xs, ys, job.passes, target, before[corner..], out[corner..])
+
+  claim job.has_added(out, patch, slab, down, across + 1)
+
+  (top, left) = ((down - patch.down) * block_rows, (across - patch.across) * block_rows)
+  blocks_meet(job, xs, ys, down, across, slab)
+  prove corner == top * patch.stride + left
+  positions_from(top, left, ys.rows, patch.stride, out.size)
+  prove every n in 0..out.size { job.has_entry(out[n], patch, slab, down, across + 1, n) } by {
+    (i, j) = (row_of(n, patch.stride) - top, column_of(n, patch.stride) - left)
+    prove job.has_entry(before[n], patch, slab, down, across, n)
+    if n >= corner {
+      prove out[corner..][n - corner] == out[n] and before[corner..][n - corner] == before[n]
+    }
+
+    if 0 <= i < xs.rows and 0 <= j < ys.rows {
+      (row, column, total) = (
+        down * block_rows + i,
+        across * block_rows + j,
+        totals.block_total(xs, ys, job.passes, i, j),
+      )
+      (first, was, now) = (
+        job.sum(row, column, patch.first_slab),
+        job.sum(row, column, slab),
+        job.sum(row, column, slab + 1),
+      )
+      prove out[n] == target.plus(before[n], total)
+      prove Int.wrap(total) == Int.wrap(now - was)
+      if not target.is_blank {
+        slabs.wrapped_sums_agree(before[n], was - first, total, now - was)
+      }
+
+      prove out[n] == Int.wrap(now - first)
+    } else {
+      prove out[n] == before[n]
+    }
+  }
+}
+
+proof fn band_is_done(job: Job, band: [Int], strip: Size) {
+  require job.has_added(band, Patch { down: strip, stride: job.right.rows }, job.slabs, strip, 0)
+  claim job.has_entries(band, strip * block_rows * job.right.rows)
+
+  prove every n in 0..band.size {
+    band[n] == job.entry(strip * block_rows * job.right.rows + n)
+  } by {
+    flat.position_adds_up(n, job.right.rows)
+    position_is(
+      strip * block_rows + row_of(n, job.right.rows),
+      column_of(n, job.right.rows),
+      job.right.rows,
+    )
+  }
+}
+
+proof fn row_of_a_piece(job: Job, piece: [Int], strip: Int, row: Int) {
+  spec width = min(job.right.rows - strip * block_rows, block_rows)
+
+  require job.is_piece(piece, strip),
+    0 <= strip * block_rows < job.right.rows,
+    0 <= row < job.left.rows
+
+  claim every n in row * width..row * width + width {
+    piece[n] == job.entry(row * job.right.rows + strip * block_rows + n - row * width)
+  } by {
+    position_is(row, n - row * width, width)
+    position_is(row, strip * block_rows + n - row * width, job.right.rows)
+  }
+}
+
+proof fn partial_sums_add_up(
+  job: Job,
+  before: [Int],
+  sum: [Int],
+  out: [Int],
+  from: Int,
+  to: Int,
+  last: Int,
+) {
+  require job.is_partial_sum(sum, from, to), before.size == sum.size == out.size
+  require every n in 0..out.size {
+    before[n] == Int.wrap(job.nth_sum(n, job.slabs) - job.nth_sum(n, last) + job.nth_sum(n, from))
+  }
+
+  require every n in 0..out.size { out[n] == Int.wrap(before[n] + sum[n]) }
+  claim every n in 0..out.size {
+    out[n] == Int.wrap(job.nth_sum(n, job.slabs) - job.nth_sum(n, last) + job.nth_sum(n, to))
+  } by {
+    slabs.wrapped_sums_agree(
+      before[n],
+      job.nth_sum(n, job.slabs) - job.nth_sum(n, last) + job.nth_sum(n, from),
+      sum[n],
+      job.nth_sum(n, to) - job.nth_sum(n, from),
+    )
+  }
+}
+
+// A sum that's right modulo 2^64, and that's known to fit, is exact.
+proof fn all_slabs_make_the_product(job: Job, entries: [Int]) {
+  spec xs = job.operands.xs
+  spec ys = job.operands.ys
+
+  require entries.size == xs.rows * ys.rows,
+    job.has_entries(entries, 0),
+    holds_dots(:bits64, xs, ys)
+
+  claim every i in 0..xs.rows {
+    every j in 0..ys.rows { entries[i * ys.rows + j] == dot(xs, ys, i, j, xs.columns) }
+  } by {
+    position_is(i, j, ys.rows)
+    unfold job.sum(i, j, job.slabs)
+    product.padding_adds_nothing(xs, ys, i, j, xs.columns, job.slabs * job.left.format.slab_depth())
+  }
+}
+
+proof fn zeros_make_zeros(xs: Grid, ys: Grid, a: Range, b: Range) {
+  require xs.is_within(a), ys.is_within(b), xs.columns == ys.columns
+  claim if a.is_zero() or b.is_zero() {
+    every i in 0..xs.rows {
+      every j in 0..ys.rows {
+        every depth in 0..xs.columns + 1 { dot(xs, ys, i, j, depth) == 0 }
+      }
+    }
+  }
+}
