@@ -114,6 +114,12 @@ pub proof fn split_sum_is_exact(whole: i32, high: i32, total: Int, steps: Int) {
   split_total_is_exact(i32(total - 256 * high), high)
 }
 
+pub inline fn copy_lanes(from: [i32; 16], edit to: [i32; 16]) {
+  claim to == from
+
+  for k in 0..16 { to[k] = from[k] }
+}
+
 // A perfect shuffle of a square's items. It rotates the bits of an item's position by one, so doing
 // it once for each bit of a row's number swaps the rows and the columns.
 inline fn riffle<T: Plain, n>(square: [[T; n]; n]) -> [[T; n]; n] {

@@ -462,7 +462,7 @@ pub proof fn byte_lanes_multiply(
   cases left, right
 }
 
-spec fn panel_sum(block: Block, is_signed: Bool, row: Int, steps: Int) -> Int {
+pub spec fn panel_sum(block: Block, is_signed: Bool, row: Int, steps: Int) -> Int {
   if steps <= 0 {
     0
   } else {
@@ -486,7 +486,14 @@ proof fn panel_sum_is_a_byte_sum(block: Block, is_signed: Bool, row: Int, steps:
   }
 }
 
-proof fn row_sum_is_there(block: Block, grid: Grid, format: Format, top: Int, left: Int, row: Int) {
+pub proof fn row_sum_is_there(
+  block: Block,
+  grid: Grid,
+  format: Format,
+  top: Int,
+  left: Int,
+  row: Int,
+) {
   require block.holds(grid, format, top, left), 0 <= row < block.rows
   claim if format is :bytes(bytes) {
     row_sum(block, row) == panel_sum(block, bytes.is_signed, row, block.length)

@@ -7,7 +7,9 @@
 part proofs/tile
 
 import ./block { Step, panel_width }
-import ./lanes as lane_math { dot_bytes, dot_high_bytes, dot_words, is_split_sum, split_run }
+import ./lanes as lane_math {
+  copy_lanes, dot_bytes, dot_high_bytes, dot_words, is_split_sum, split_run,
+}
 import ./passes { Lanes }
 
 pub table Shape | rows: Size | panels: Size {
@@ -188,12 +190,6 @@ inline fn wrapped_product(lanes: Lanes, x: i32, y: i32) -> i32 {
     :unsigned_by_signed => dot_bytes(y, x)
     :words | :split_words => dot_words(x, y)
   }
-}
-
-inline fn copy_lanes(from: Step, edit to: Step) {
-  claim to == from
-
-  for k in 0..panel_width { to[k] = from[k] }
 }
 
 // Multiplies by whole words, and by their high bytes. The first sums wrap, and `split_total`
