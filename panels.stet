@@ -12,7 +12,7 @@ import ./src/layout
 import ./src/matrix
 import ./src/operand { Kept, keep }
 import ./src/request { actual, admit, admit_view, admit_views, refusal_for, summary_of }
-import ./src/product
+import ./src/product { admitted }
 import ./src/schedule
 import ./src/small
 import ./src/vector
@@ -42,13 +42,10 @@ pub fn multiply<A: Entry, B: Entry>(left: View<A>, right: View<B>, route: Route?
   spec refusal = refusal_for(actual(left), actual(right))
 
   claim if fails reason { refusal == reason } else { refusal is none }
+  claim if succeeds { result.is_product(left.grid(), right.grid()) }
 
   (a, b, chosen) = admit_views(left, right)
-  proof {
-    product.sums_fit(chosen, left.grid(), right.grid(), a.range, b.range)
-    product.dots_are_sums(left.grid(), right.grid(), right.transposed().grid())
-  }
-
+  proof admitted(chosen, left.grid(), right.grid(), right.transposed().grid(), a.range, b.range)
   match route else cost.route(a, b, chosen, direct.method_for(left.layout, right.layout)) {
     :direct => direct.multiply(left, right, chosen)
     :packed if small.suits(a, b) => small.multiply(left, right, chosen)
@@ -74,16 +71,27 @@ pub fn plan<A: Entry, B: Entry>(left: View<A>, right: View<B>) -> Plan fails Ref
 
 // A matrix that's ready to be the left operand of many products. It owns a copy of its entries.
 pub type PackedLeft { kept: Kept }
+  claim @kept.format == left_format(@kept.range)
 
 // The same, for the right operand. Its panels are those of its transpose.
-pub type PackedRight { kept: Kept }
+pub type PackedRight { kept: Kept, unturned: ProofOnly<Grid> }
+  claim @kept.format == right_format(@kept.range) and @kept.grid.is_transpose_of(@unturned)
+
+// The matrix that was packed.
+pub spec fn PackedLeft.grid(self) -> Grid { @kept.grid }
+pub spec fn PackedRight.grid(self) -> Grid { @unturned }
 
 pub fn pack_left<T: Entry>(left: View<T>) -> PackedLeft {
+  claim result.grid() == left.grid() and result.summary() == actual(left)
+
   PackedLeft { kept: keep(left, left_format) }
 }
 
 pub fn pack_right<T: Entry>(right: View<T>) -> PackedRight {
-  PackedRight { kept: keep(right.transposed(), right_format) }
+  claim result.grid() == right.grid() and result.summary() == actual(right)
+
+  proof grid.transpose_has_the_same_range(right.grid(), right.transposed().grid())
+  PackedRight { kept: keep(right.transposed(), right_format), unturned: proof_only(right.grid()) }
 }
 
 // This and the next two give the answer or the refusal that `multiply` would.
@@ -91,8 +99,17 @@ pub fn multiply_packed_left<T: Entry>(left: PackedLeft, right: View<T>) -> Matri
   spec refusal = refusal_for(left.summary(), actual(right))
 
   claim if fails reason { refusal == reason } else { refusal is none }
+  claim if succeeds { result.is_product(left.grid(), right.grid()) }
 
   other = admit_view(right, :right, left.summary())
+  proof admitted(
+    :bits64,
+    left.grid(),
+    right.grid(),
+    right.transposed().grid(),
+    left.kept.range,
+    other.range,
+  )
   if other.columns == 1
       and vector.multiply(left.kept, right.transposed(), right_format(other.range))
         is some(entries) {
@@ -106,8 +123,10 @@ pub fn multiply_packed_right<T: Entry>(left: View<T>, right: PackedRight) -> Mat
   spec refusal = refusal_for(actual(left), right.summary())
 
   claim if fails reason { refusal == reason } else { refusal is none }
+  claim if succeeds { result.is_product(left.grid(), right.grid()) }
 
   other = admit_view(left, :left, right.summary())
+  proof admitted(:bits64, left.grid(), right.grid(), right.kept.grid, other.range, right.kept.range)
   if other.rows == 1
       and vector.multiply(right.kept, left, left_format(other.range)) is some(entries) {
     return Matrix { rows: 1, columns: entries.size, entries }
@@ -120,8 +139,17 @@ pub fn multiply_packed(left: PackedLeft, right: PackedRight) -> Matrix fails Ref
   spec refusal = refusal_for(left.summary(), right.summary())
 
   claim if fails reason { refusal == reason } else { refusal is none }
+  claim if succeeds { result.is_product(left.grid(), right.grid()) }
 
   _ = admit(left.summary(), right.summary())
+  proof admitted(
+    :bits64,
+    left.grid(),
+    right.grid(),
+    right.kept.grid,
+    left.kept.range,
+    right.kept.range,
+  )
   schedule.multiply(left.kept, left.summary(), right.kept, right.summary())
 }
 

@@ -77,3 +77,8 @@ pub spec fn Grid.is_part_of(self, whole: Grid, top: Int, left: Int) -> Bool {
     every column in 0..@columns { @at(row, column) == whole.at(top + row, left + column) }
   }
 }
+
+pub proof fn transpose_has_the_same_range(grid: Grid, turned: Grid) {
+  require turned.is_transpose_of(grid)
+  claim turned.range() == grid.range()
+}

@@ -152,3 +152,30 @@ pub proof fn padding_adds_nothing(xs: Grid, ys: Grid, i: Int, j: Int, from: Int,
 
   if to > from { padding_adds_nothing(xs, ys, i, j, from, to - 1) }
 }
+
+// What every route needs to know of a request that was admitted with ranges a and b, and why the
+// dot products that it computes are then the three loops' sums.
+pub proof fn admitted(
+  accumulator: Accumulator,
+  left: Grid,
+  right: Grid,
+  turned: Grid,
+  a: Range,
+  b: Range,
+) {
+  require left.columns == right.rows, 0 <= right.rows <= 1 << 56, turned.is_transpose_of(right)
+  require left.is_within(a), right.is_within(b), accumulator.holds_extremes(a, b, right.rows)
+  claim holds_dots(accumulator, left, turned) and holds_dots(:bits64, left, turned)
+  claim turned.is_within(b)
+  claim every i in 0..left.rows {
+    every j in 0..right.columns {
+      dot(left, turned, i, j, left.columns)
+        == dot(turned, left, j, i, left.columns)
+        == range_list(0, left.columns).sum(k => left.at(i, k) * right.at(k, j))
+    }
+  }
+
+  sums_fit(accumulator, left, right, a, b)
+  dots_are_sums(left, right, turned)
+  dots_are_symmetric(left, turned)
+}

@@ -379,7 +379,11 @@ inline fn with_block(
   edit scratch: Block,
   use: fn(Block),
 ) {
-  proof if slab < job.slabs { position_is(strip, slab, job.slabs) }
+  proved require can_give(operand, side.format)
+    and has_block(operand.entries(), side.format, strip, slab)
+  proved require job.slabs == slabs_in(operand.entries(), side.format)
+
+  proof position_is(strip, slab, job.slabs)
   if operand.ready(side.format) is some(blocks) { return use(blocks[strip * job.slabs + slab]) }
   operand.fill(side.format, strip, slab, edit scratch)
   use(scratch)
