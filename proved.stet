@@ -1,0 +1,141 @@
+// Laws that compare calls, and laws about the harm that must never happen. They're stated from a
+// caller's side, and without the rules that the code follows.
+
+import ./panels { Entry, Grid, Matrix, View }
+import ./src/accumulator
+import ./src/flat { position_adds_up, positions_of_row, row_of, column_of }
+import ./src/product
+import ./src/request { actual }
+
+pub spec fn are_alike(a: Grid, b: Grid) -> Bool {
+  a.rows == b.rows and a.columns == b.columns and every row in 0..a.rows {
+    every column in 0..a.columns { a.at(row, column) == b.at(row, column) }
+  }
+}
+
+// Two views show one matrix, in any layouts and entry types. Packing the first gives the product
+// that multiplying the second does. It has the same shape and range too, which are all that a
+// refusal depends on.
+pub proof fn left_layout_is_ignored<A: Entry, B: Entry, C: Entry>(
+  one: View<A>,
+  other: View<B>,
+  partner: View<C>,
+) {
+  require are_alike(one.grid(), other.grid())
+  claim if panels.pack_left(one) returns kept
+      and panels.multiply_packed_left(kept, partner) returns packed
+      and panels.multiply(other, partner) returns plain {
+    packed == plain
+  }
+
+  claim if panels.pack_left(one) returns kept { kept.summary() == actual(other) }
+
+  ranges_are_alike(one.grid(), other.grid())
+  if panels.pack_left(one) returns kept
+      and panels.multiply_packed_left(kept, partner) returns packed
+      and panels.multiply(other, partner) returns plain {
+    products_are_alike(packed, plain, one.grid(), other.grid(), partner.grid(), partner.grid())
+  }
+}
+
+pub proof fn right_layout_is_ignored<A: Entry, B: Entry, C: Entry>(
+  partner: View<C>,
+  one: View<A>,
+  other: View<B>,
+) {
+  require are_alike(one.grid(), other.grid())
+  claim if panels.pack_right(one) returns kept
+      and panels.multiply_packed_right(partner, kept) returns packed
+      and panels.multiply(partner, other) returns plain {
+    packed == plain
+  }
+
+  claim if panels.pack_right(one) returns kept { kept.summary() == actual(other) }
+
+  ranges_are_alike(one.grid(), other.grid())
+  if panels.pack_right(one) returns kept
+      and panels.multiply_packed_right(partner, kept) returns packed
+      and panels.multiply(partner, other) returns plain {
+    products_are_alike(packed, plain, partner.grid(), partner.grid(), one.grid(), other.grid())
+  }
+}
+
+// No request is accepted if three plain loops would overflow 64 bits on it, even partway.
+pub proof fn accepted_sums_fit<A: Entry, B: Entry>(
+  left: View<A>,
+  right: View<B>,
+  row: Size,
+  column: Size,
+  depth: Size,
+) {
+  spec sum = range_list(0, depth).sum(k => left.grid().at(row, k) * right.grid().at(k, column))
+
+  require row < left.rows(), column < right.columns(), depth <= left.columns()
+
+  claim if panels.multiply(left, right) returns _ { Int.min_value() <= sum <= Int.max_value() } by {
+    product.sums_fit(:bits64, left.grid(), right.grid(), left.grid().range(), right.grid().range())
+    prove sum == product.partial_sum(left.grid(), right.grid(), row, column, depth)
+  }
+}
+
+// A request isn't refused for overflow if its depth times its largest entries fits in 64 bits.
+pub proof fn modest_entries_are_accepted<A: Entry, B: Entry>(
+  left: View<A>,
+  right: View<B>,
+  x: Size,
+  y: Size,
+) {
+  require is_at_most(left.grid(), x),
+    is_at_most(right.grid(), y),
+    right.rows() * (x * y) <= Int.max_value()
+  claim if panels.multiply(left, right) fails reason { reason != :could_overflow }
+
+  modest_ranges_fit(left.grid().range(), right.grid().range(), right.rows(), x, y)
+}
+
+pub spec fn is_at_most(grid: Grid, limit: Int) -> Bool {
+  every row in 0..grid.rows {
+    every column in 0..grid.columns { grid.at(row, column).abs() <= limit }
+  }
+}
+
+proof fn modest_ranges_fit(a: panels.Range, b: panels.Range, depth: Size, x: Size, y: Size) {
+  require -x <= a.low, a.high <= x, -y <= b.low, b.high <= y, depth * (x * y) <= Int.max_value()
+  claim panels.Accumulator.bits64.holds_extremes(a, b, depth)
+
+  accumulator.narrower_ranges_fit(
+    :bits64,
+    (panels.Range { low: -x, high: x }, panels.Range { low: -y, high: y }),
+    (a, b),
+    depth,
+  )
+}
+
+proof fn ranges_are_alike(a: Grid, b: Grid) {
+  require are_alike(a, b)
+  claim a.range() == b.range()
+}
+
+proof fn products_are_alike(
+  one: Matrix,
+  other: Matrix,
+  left: Grid,
+  same_left: Grid,
+  right: Grid,
+  same_right: Grid,
+) {
+  require are_alike(left, same_left), are_alike(right, same_right)
+  require one.is_product(left, right), other.is_product(same_left, same_right)
+  claim one == other
+
+  positions_of_row(one.rows, max(one.columns, 1), one.entries.size)
+  prove every n in 0..one.entries.size { one.entries[n] == other.entries[n] } by {
+    (row, column) = (row_of(n, one.columns), column_of(n, one.columns))
+    position_adds_up(n, one.columns)
+    sum_same(
+      range_list(0, left.columns),
+      k => left.at(row, k) * right.at(k, column),
+      k => same_left.at(row, k) * same_right.at(k, column),
+    )
+  }
+}
