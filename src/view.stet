@@ -6,7 +6,7 @@ import ./entry { Entry }
 import ./grid { Grid }
 import ./layout { Layout }
 
-// A large view is scanned on every core, about this many entries at a time.
+// A view with more entries than this is scanned on every core, in up to `scan_parts` pieces.
 const scan_piece = 1 << 16
 const scan_parts = 32
 

@@ -71,6 +71,14 @@ test "a scan in pieces finds a lone extreme entry in any of them" {
   expect View.row_major(storage, storage.size / 12, 12).range() == Range { low: 1, high: 7 }
 }
 
+test "a scan in pieces copes with one long row, and with more rows than its pieces would hold" {
+  (rows, columns) = each((1, scan_piece + 1), (scan_parts + 1, scan_piece))
+  var storage = List.filled(rows + columns - 1, i16(1))
+  storage[storage.size - 1] = 7
+  view = View.strided(storage, Layout { rows, columns, row_stride: 1, column_stride: 1 })
+  expect view.range() == Range { low: 1, high: 7 }
+}
+
 test "the bounds are the type's range only if the entries need about that much" {
   (entry, low, high) = each((i16(-16_385), -32_768, 32_767), (i16(16_383), 3, 16_383))
   var entries = [i16(3); 40]

@@ -84,3 +84,14 @@ pub fn store_ints(matrix: Matrix, arrangement: Arrangement = :by_rows) -> Stored
 }
 
 pub fn Stored.view(self) -> View<T> { View.strided(@storage, @layout) }
+
+// Reads the entries straight from the storage.
+pub fn Stored.matrix(self) -> Matrix {
+  (rows, columns) = (@layout.rows, @layout.columns)
+  entries = List.filled_by(rows * columns, i => {
+    (row, column) = (i / columns, i % columns)
+    @storage[@layout.offset + row * @layout.row_stride + column * @layout.column_stride].int()
+  })
+
+  Matrix { rows, columns, entries }
+}

@@ -1,6 +1,6 @@
 import panels { Entry, Layout, Matrix, View, multiply }
-import random
-import ./model { Arrangement, filled, plain_product, sample, store, store_ints }
+import random { Rng }
+import ./model { Arrangement, Stored, filled, plain_product, sample, store, store_ints }
 
 type Extent = Int where 0 <= it <= 40
 type Bits = Int where 0 <= it <= 57
@@ -256,4 +256,81 @@ test "a tall view's rows may overlap" {
   taps = Matrix { rows: 5, columns: 2, entries: [1, -1, 4, -2, 6, 0, 4, 2, 1, 1] }
   copied = Matrix { rows: 136, columns: 5, entries: windows.list().map(entry => Int(entry)) }
   expect_product(windows, taps.view(), plain_product(copied, taps))
+}
+
+type Stride = near(Offset) | skipping(Offset) | skipping_back(Offset)
+type Offset = Int where -2 <= it <= 2
+type Width = zero | bytes | unsigned_bytes | words | halves | wide
+
+// A stride that skips goes over about `span` entries, so rows may overlap or leave gaps.
+fn Stride.over(self, span: Int) -> Int {
+  match self {
+    :near(offset) => offset
+    :skipping(offset) => span + offset
+    :skipping_back(offset) => -span + offset
+  }
+}
+
+// The storage starts and ends with one of the view's entries, so any read past it would panic.
+fn tight(
+  edit rng: Rng,
+  rows: Size,
+  columns: Size,
+  strides: (Stride, Stride),
+  width: Width,
+) -> Stored<Int> {
+  (row_stride, column_stride) = (strides.0.over(columns), strides.1.over(rows))
+  (down, across) = (max(rows - 1, 0) * row_stride, max(columns - 1, 0) * column_stride)
+  (low, high) = match width {
+    :zero => (0, 0)
+    :bytes => (-128, 127)
+    :unsigned_bytes => (0, 255)
+    :words => (-32_768, 32_767)
+    :halves => (-(1 << 21), 1 << 21)
+    :wide => (-(1 << 27), 1 << 27)
+  }
+
+  Stored {
+    storage: sample(edit rng, 1, down.abs() + across.abs() + 1, low, high).entries,
+    layout: Layout {
+      rows,
+      columns,
+      row_stride,
+      column_stride,
+      offset: -min(down, 0) - min(across, 0),
+    },
+  }
+}
+
+// The proofs are about calls that return, so this is what shows that they do.
+test "any strides give the plain result, with no storage to spare" (
+  sides: (Extent, Extent, Extent),
+  is_tall: Bool,
+  strides: ((Stride, Stride), (Stride, Stride)),
+  widths: (Width, Width),
+  seed: u32,
+) {
+  var rng = random.new(seed)
+  rows = if is_tall { sides.0 + 120 } else { Int(sides.0) }
+  (depth, columns) = if is_tall {
+    (sides.1 % 10, sides.2 % 10)
+  } else {
+    (Int(sides.1), Int(sides.2))
+  }
+
+  a = tight(edit rng, rows, depth, strides.0, widths.0)
+  b = tight(edit rng, depth, columns, strides.1, widths.1)
+  expect_product(a.view(), b.view(), plain_product(a.matrix(), b.matrix()))
+
+  // Narrow types have paths of their own, and are accepted by their types' ranges.
+  bytes = Stored { storage: a.storage.map(entry => u8.wrap(entry)), layout: a.layout }
+  words = Stored { storage: b.storage.map(entry => i16.wrap(entry)), layout: b.layout }
+  expect_product(bytes.view(), words.view(), plain_product(bytes.matrix(), words.matrix()))
+}
+
+test "a transform may do all of its rows in groups" {
+  var rng = random.new(11)
+  (left, right) = (sample(edit rng, 128, 3, 0, 255), sample(edit rng, 3, 8, -128, 127))
+  a = store(left, :by_rows, u8(99), entry => u8(entry))
+  expect multiply(a.view(), right.view(), :direct) == plain_product(left, right)
 }

@@ -1,5 +1,5 @@
 import panels { Layout, Matrix, Refusal, View, multiply }
-import ./model { filled }
+import ./model { filled, plain_product }
 
 fn expect_refused(left: Matrix, right: Matrix, reason: Refusal) {
   (a, b) = (left.view(), right.view())
@@ -51,4 +51,32 @@ test "a request that its types' ranges would refuse is judged by its entries" {
 
   kept = panels.pack_left(column.transposed())
   expect panels.multiply_packed_left(kept, row.transposed()).entries == [wide[0]]
+}
+
+type Depth = Int where 1 <= it <= 40
+type Bits = Int where 0 <= it <= 56
+
+test "the last entry that fits is accepted, and the next is refused" (
+  depth: Depth,
+  bits: Bits,
+  is_negative: Bool,
+) {
+  x = (1 << bits) + 1
+  (limit, step) = if is_negative { (Int.min_value(), -1) } else { (Int.max_value(), 1) }
+  (left, right) = (filled(2, depth, x), filled(depth, 2, limit / depth / x))
+  (a, b) = (left.view(), right.view())
+  expected = plain_product(left, right)
+  for route in panels.Route.all { expect multiply(a, b, route) == expected }
+  expect panels.multiply_packed(panels.pack_left(a), panels.pack_right(b)) == expected
+
+  expect_refused(left, filled(depth, 2, right.entries[0] + step), :could_overflow)
+}
+
+test "the first of several refusals is given" {
+  entry = [Int.max_value()]
+  layout = Layout { rows: 1 << 40, columns: 2, row_stride: 0, column_stride: 0 }
+  tall = View.strided(entry, layout)
+  expect multiply(tall, tall) fails :shapes_differ
+  expect multiply(tall, tall.transposed()) fails :too_large
+  expect multiply(tall.transposed(), tall) fails :could_overflow
 }
