@@ -1,5 +1,5 @@
-// What the claims mean by a packed block. It depends on the matrix's numbers and the format, and on
-// nothing else. None of this is compiled.
+// What the lanes of a packed block have to hold, which `Format.lane` and `Block.holds` build on. It
+// depends on the matrix's numbers and on nothing else. None of this is compiled.
 
 import ./block { Step, panel_width }
 import ./digits { HalfBits, Place, digit, halves }

@@ -3,6 +3,7 @@
 
 import ./accumulator { Accumulator }
 import ./entry { Entry }
+import ./flat
 import ./layout { Layout }
 import ./matrix { Matrix, is_in_row_major_order }
 import ./product { are_dots, dot, dots_are_symmetric, dots_of_a_row, holds_dots, nth_dot }
@@ -144,6 +145,7 @@ fn along_rows<A: Entry, B: Entry>(
   out.parallel_chunks(band_rows * thin.rows(), (start, edit band) => {
     invariant every n in 0..min(start, out.size) { out[n] == nth_dot(wide.grid(), xs.grid(), n) }
 
+    proof flat.chunk_has_whole_rows(start, band.size, band_rows, wide.rows(), thin.rows())
     match accumulator {
       :bits32 => by_dots<i32, A, B>(xs, wide, start / thin.rows(), edit band)
       :bits64 => by_dots<Int, A, B>(xs, wide, start / thin.rows(), edit band)

@@ -66,3 +66,18 @@ pub proof fn positions_from(top: Int, left: Int, width: Int, stride: Int, size: 
     if column < left and row > top { position_is(row - top - 1, column - left + stride, stride) }
   }
 }
+
+// It's a chunk of up to `height` rows, from a list of `rows` rows.
+pub proof fn chunk_has_whole_rows(start: Int, size: Int, height: Int, rows: Int, stride: Int) {
+  require stride > 0, height > 0, 0 <= start < rows * stride, start % (height * stride) == 0
+  require size == min(height * stride, rows * stride - start)
+  claim start / stride * stride == start and size / stride * stride == size and size % stride == 0
+  claim start / stride + size / stride <= rows
+
+  top = start / (height * stride) * height
+  prove start == top * stride
+  position_is(top, 0, stride)
+  prove top < rows
+  position_is(min(height, rows - top), 0, stride)
+  prove size == min(height, rows - top) * stride
+}

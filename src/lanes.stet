@@ -120,6 +120,21 @@ pub inline fn copy_lanes(from: [i32; 16], edit to: [i32; 16]) {
   for k in 0..16 { to[k] = from[k] }
 }
 
+// Writes a whole vector, or as much of it as there's room for.
+pub inline fn store_lanes<n>(lanes: [Int; n], edit entries: [Int]) {
+  claim every k in 0..entries.size {
+    entries[k] == if k < n { lanes[k] } else { (old entries)[k] }
+  }
+
+  if entries.size >= n {
+    for k in 0..n { entries[k] = lanes[k] }
+  } else {
+    for k in 0..n {
+      if k < entries.size { entries[k] = lanes[k] }
+    }
+  }
+}
+
 // A perfect shuffle of a square's items. It rotates the bits of an item's position by one, so doing
 // it once for each bit of a row's number swaps the rows and the columns.
 inline fn riffle<T: Plain, n>(square: [[T; n]; n]) -> [[T; n]; n] {

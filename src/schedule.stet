@@ -41,8 +41,8 @@ type Job {
 // `stride` columns, and adds up the slabs from `first_slab` on.
 type Patch { down: Size = 0, across: Size = 0, stride: Size, first_slab: Size = 0 }
 
-// The operand is the matrix that's summarized, and can be read in any format that a scheme may ask
-// for in place of its own.
+// The range holds the operand's entries, and it can be read in any format that a scheme may ask for
+// in place of its own.
 pub spec fn is_readable(operand: any Operand, range: Range, own: Format) -> Bool {
   operand.entries().is_within(range)
     and (range.is_zero() or every format: Format {

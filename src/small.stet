@@ -354,15 +354,7 @@ inline fn multiply_tile(
 
       // The lanes past the row's end land in the rows that follow, which then overwrite them.
       spec before = out
-      edit entries = out[row * columns + first..]
-      if entries.size >= panel_width {
-        for k in 0..panel_width { entries[k] = totals[k] }
-      } else {
-        for k in 0..panel_width {
-          if k < entries.size { entries[k] = totals[k] }
-        }
-      }
-
+      lanes.store_lanes(totals, edit out[row * columns + first..])
       proof row_is_stored(part, before, out, totals, row, height, first)
     }
   }

@@ -4,6 +4,7 @@
 import ./accumulator { Accumulator }
 import ./entry { Entry }
 import ./grid { Grid }
+import ./lanes { store_lanes }
 import ./matrix { Matrix, is_in_row_major_order }
 import ./product { are_dots, dot, dots_of_a_row, holds_dots, nth_dot }
 import ./view { View }
@@ -271,14 +272,7 @@ simd fn transform_rows<A: Entry, B: Entry, n>(
     prove row * columns + columns <= out.size
 
     // The lanes past the row's end land in the rows that follow, which then overwrite them.
-    edit entries = out[row * columns..]
-    if entries.size >= n {
-      for j in 0..n { entries[j] = sums[j] }
-    } else {
-      for j in 0..n {
-        if j < entries.size { entries[j] = sums[j] }
-      }
-    }
+    store_lanes(sums, edit out[row * columns..])
 
     // Only the step past the last row can wrap, and that position is never read.
     from = from +% down
