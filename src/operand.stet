@@ -46,6 +46,8 @@ pub spec fn is_block(block: Block, grid: Grid, format: Format, strip: Int, slab:
 }
 
 pub spec fn are_blocks(blocks: [Block], grid: Grid, format: Format) -> Bool {
+  opaque
+
   slabs = slabs_in(grid, format)
   blocks.size == (grid.rows + block_rows - 1) / block_rows * slabs and every n, block in blocks {
     is_block(block, grid, format, row_of(n, slabs), column_of(n, slabs))

@@ -33,7 +33,9 @@ type Job {
   passes: List<Pass>,
   operands: ProofOnly<Operands>,
 }
-  claim @operands.suit(Scheme { left: @left.format, right: @right.format, passes: @passes })
+  claim is_sound(@operands, Scheme { left: @left.format, right: @right.format, passes: @passes })
+  claim @operands.xs.columns == @operands.ys.columns
+    and slabs_in(@operands.ys, @right.format) == @slabs
   claim @left.rows == @operands.xs.rows > 0 and @right.rows == @operands.ys.rows > 0
   claim @depth == @operands.xs.columns > 0 and @slabs == slabs_in(@operands.xs, @left.format)
 
@@ -69,27 +71,54 @@ pub fn multiply(left: any Operand, a: Summary, right: any Operand, b: Summary) -
     return matrix.zeros(rows, columns)
   }
 
-  scheme = scheme_for(a, b)
-  job = Job {
-    left: Side { rows, format: scheme.left },
-    right: Side { rows: columns, format: scheme.right },
-    depth,
-    slabs: scheme.left.slab_count(depth),
-    passes: scheme.passes,
-    operands: proof_only(Operands { xs, ys, a: a.range, b: b.range }),
-  }
-
-  (down, across) = (strip_count(rows), strip_count(columns))
-  entries = if max(down, across) < min(job.slabs, enough_strips) {
-    by_depth(job, left, right)
-  } else if down < min(across, enough_strips) and rows <= depth / 4 {
-    with_blocks(job, left, job.left, lefts => by_columns(job, lefts, right))
-  } else {
-    with_blocks(job, right, job.right, rights => by_rows(job, left, rights))
-  }
-
+  job = job_for(a, b, proof_only(xs), proof_only(ys))
+  prove job.has_left(left) and job.has_right(right)
+  entries = share_out(job, left, right)
   proof all_slabs_make_the_product(job, entries)
   Matrix { rows, columns, entries }
+}
+
+fn job_for(a: Summary, b: Summary, xs: ProofOnly<Grid>, ys: ProofOnly<Grid>) -> Job {
+  proved require a.covers(xs)
+    and ys.is_within(b.range)
+    and ys.rows == b.columns
+    and ys.columns == a.columns
+  proved require a.rows > 0
+    and a.columns > 0
+    and b.columns > 0
+    and not a.range.is_zero()
+    and not b.range.is_zero()
+  claim result.operands.xs == xs and result.operands.ys == ys
+  claim result.left.format.planes() <= 4 and left_format(a.range).can_become(result.left.format)
+  claim result.right.format.planes() <= 4 and right_format(b.range).can_become(result.right.format)
+
+  scheme = scheme_for(a, b)
+  spec operands = Operands { xs, ys, a: a.range, b: b.range }
+  prove is_sound(operands, scheme) by { unfold is_sound(operands, scheme) }
+  Job {
+    left: Side { rows: a.rows, format: scheme.left },
+    right: Side { rows: b.columns, format: scheme.right },
+    depth: a.columns,
+    slabs: scheme.left.slab_count(a.columns),
+    passes: scheme.passes,
+    operands: proof_only(operands),
+  }
+}
+
+fn share_out(job: Job, left: any Operand, right: any Operand) -> List<Int> {
+  proved require job.has_left(left) and job.has_right(right)
+  claim result.size == job.left.rows * job.right.rows and job.has_entries(result, 0)
+
+  (down, across) = (strip_count(job.left.rows), strip_count(job.right.rows))
+  if max(down, across) < min(job.slabs, enough_strips) {
+    by_depth(job, left, right)
+  } else if down < min(across, enough_strips) and job.left.rows <= job.depth / 4 {
+    if left.ready(job.left.format) is some(lefts) { return by_columns(job, lefts, right) }
+    by_columns(job, fill_all(left, job.left.format, job.left.rows, job.depth), right)
+  } else {
+    if right.ready(job.right.format) is some(rights) { return by_rows(job, left, rights) }
+    by_rows(job, left, fill_all(right, job.right.format, job.right.rows, job.depth))
+  }
 }
 
 // The runtime clears a new list of under 2 MB on one core, which takes about 0.1 ms a megabyte.
@@ -100,34 +129,41 @@ fn by_rows(job: Job, left: any Operand, rights: [Block]) -> List<Int> {
   proved require job.has_left(left) and are_blocks(rights, job.operands.ys, job.right.format)
   claim result.size == job.left.rows * job.right.rows and job.has_entries(result, 0)
 
-  (rows, columns) = (job.left.rows, job.right.rows)
-  band_size = block_rows * columns
-
-  // If the product is slow to clear, the first bands are computed in lists of their own meanwhile.
-  early = if is_slow_to_clear(rows * columns) { rows / block_rows / 3 } else { 0 }
-  var (out, bands) =
-    with_pieces(rows * columns, early, strip => whole_band(job, left, strip, rights))
-  prove every strip, band in bands { job.has_entries(band, strip * band_size) }
-
+  band_size = block_rows * job.right.rows
+  var (out, bands) = early_bands(job, left, rights)
   out.parallel_chunks(band_size, (start, edit band) => {
     invariant every n in 0..min(start, out.size) { out[n] == job.entry(n) }
 
     strip = start / band_size
-    prove strip * band_size == start
-    if strip < early {
+    proof band_is_placed(job, strip, start, band.size, out.size)
+    if strip < bands.size {
       band.copy_from(bands[strip])
     } else {
       multiply_band(job, left, strip, rights, edit band)
     }
+
+    prove job.has_entries(band, start)
   })
 
   out
 }
 
+// Returns a cleared product. If that's slow, the first bands are computed meanwhile, in lists of
+// their own.
+fn early_bands(job: Job, left: any Operand, rights: [Block]) -> (List<Int>, List<List<Int>>) {
+  proved require job.has_left(left) and are_blocks(rights, job.operands.ys, job.right.format)
+  claim result.0.size == job.left.rows * job.right.rows
+  claim every strip, band in result.1 { job.has_entries(band, job.band_start(strip)) }
+
+  size = job.left.rows * job.right.rows
+  early = if is_slow_to_clear(size) { job.left.rows / block_rows / 3 } else { 0 }
+  with_pieces(size, early, strip => whole_band(job, left, strip, rights))
+}
+
 fn whole_band(job: Job, left: any Operand, strip: Size, rights: [Block]) -> List<Int> {
   proved require job.has_left(left) and are_blocks(rights, job.operands.ys, job.right.format)
   proved require strip * block_rows + block_rows <= job.left.rows
-  claim job.has_entries(result, strip * block_rows * job.right.rows)
+  claim job.has_entries(result, job.band_start(strip))
 
   var band = List.filled(block_rows * job.right.rows, 0)
   multiply_band(job, left, strip, rights, edit band)
@@ -135,29 +171,77 @@ fn whole_band(job: Job, left: any Operand, strip: Size, rights: [Block]) -> List
 }
 
 fn multiply_band(job: Job, left: any Operand, strip: Size, rights: [Block], edit band: [Int]) {
-  spec height = min(job.left.rows - strip * block_rows, block_rows)
-
   proved require job.has_left(left) and are_blocks(rights, job.operands.ys, job.right.format)
-  proved require height > 0 and band.size <= height * job.right.rows
-  claim job.has_entries(band, strip * block_rows * job.right.rows)
+  proved require job.is_band(strip, band.size)
+  claim job.has_entries(band, job.band_start(strip))
 
+  proof unfold job.is_band(strip, band.size)
   patch = Patch { down: strip, stride: job.right.rows }
-  proof positions_of_row(height, patch.stride, band.size)
   var scratch = Block {}
   for slab in 0..job.slabs {
     invariant job.has_added(band, patch, slab, strip, 0)
 
-    with_block(job, left, job.left, strip, slab, edit scratch, xs => {
-      for across in 0..strip_count(job.right.rows) {
-        invariant job.has_added(band, patch, slab, strip, across)
-
-        proof position_is(across, slab, job.slabs)
-        job.add_blocks(xs, rights[across * job.slabs + slab], strip, across, slab, patch, edit band)
-      }
-    })
+    proof slab_of(rights, job.operands.ys, job.right.format, slab)
+    prepare_block(left, job.left.format, strip, slab, edit scratch)
+    xs = block_of(job, left, job.left.format, strip, slab, scratch)
+    job.add_across(xs, rights[slab..], job.slabs, strip, slab, patch, edit band)
+    proof slab_is_done(job, band, patch, slab, strip + 1)
   }
 
   proof band_is_done(job, band, strip)
+}
+
+// Multiplies one left block by all of its slab's right blocks, which are `spacing` apart.
+fn Job.add_across(
+  self,
+  xs: Block,
+  rights: [Block],
+  spacing: Size,
+  down: Size,
+  slab: Size,
+  patch: Patch,
+  edit out: [Int],
+) {
+  proved require is_block(xs, @operands.xs, @left.format, down, slab)
+    and is_slab(rights, spacing, @operands.ys, @right.format, slab)
+  proved require @fits(patch, out.size)
+    and patch.stride == @right.rows
+    and down >= patch.down
+    and slab >= patch.first_slab
+  proved require @has_added(out, patch, slab, down, 0)
+  claim @has_added(out, patch, slab, down + 1, 0)
+
+  proof unfold is_slab(rights, spacing, @operands.ys, @right.format, slab)
+  for across in 0..strip_count(@right.rows) {
+    invariant @has_added(out, patch, slab, down, across)
+
+    @add_blocks(xs, rights[across * spacing], down, across, slab, patch, edit out)
+  }
+
+  proof row_is_done(self, out, patch, slab, down, strip_count(@right.rows))
+}
+
+// Multiplies all of a slab's left blocks by one right block.
+fn Job.add_down(self, lefts: [Block], ys: Block, slab: Size, patch: Patch, edit out: [Int]) {
+  proved require are_blocks(lefts, @operands.xs, @left.format)
+    and is_block(ys, @operands.ys, @right.format, patch.across, slab)
+  proved require patch.down == 0
+    and patch.first_slab == 0
+    and slab < @slabs
+    and @fits(patch, out.size)
+  proved require patch.stride == min(@right.rows - patch.across * block_rows, block_rows)
+  proved require @has_added(out, patch, slab, 0, patch.across)
+  claim @has_added(out, patch, slab + 1, 0, patch.across)
+
+  for down in 0..strip_count(@left.rows) {
+    invariant @has_added(out, patch, slab, down, patch.across)
+
+    proof position_is(down, slab, @slabs)
+    @add_blocks(lefts[down * @slabs + slab], ys, down, patch.across, slab, patch, edit out)
+    proof row_is_done(self, out, patch, slab, down, patch.across + 1)
+  }
+
+  proof slab_is_done(self, out, patch, slab, strip_count(@left.rows))
 }
 
 // Adds what the left operand's strip `down` and the right one's strip `across` give in one slab.
@@ -196,17 +280,21 @@ fn by_columns(job: Job, lefts: [Block], right: any Operand) -> List<Int> {
     strip_count(columns),
     strip => multiply_columns(job, lefts, right, strip),
   )
-  prove job.has_pieces(pieces)
+  gather(job, pieces, edit out)
+  out
+}
 
+fn gather(job: Job, pieces: [List<Int>], edit out: [Int]) {
+  proved require job.has_pieces(pieces) and out.size == job.left.rows * job.right.rows
+  claim job.has_entries(out, 0)
+
+  columns = job.right.rows
   out.parallel_chunks(columns, (start, edit row) => {
     invariant every n in 0..min(start, out.size) { out[n] == job.entry(n) }
 
-    prove start / columns * columns == start
-    prove start + columns <= rows * columns
+    proof flat.chunk_has_whole_rows(start, row.size, 1, job.left.rows, columns)
     gather_row(job, pieces, start / columns, edit row)
   })
-
-  out
 }
 
 // Returns the product's columns for one strip of the right operand.
@@ -217,20 +305,15 @@ fn multiply_columns(job: Job, lefts: [Block], right: any Operand, strip: Size) -
 
   patch = Patch { across: strip, stride: min(job.right.rows - strip * block_rows, block_rows) }
   var piece = List.filled(job.left.rows * patch.stride, 0), scratch = Block {}
-  proof positions_of_row(job.left.rows, patch.stride, piece.size)
   for slab in 0..job.slabs {
     invariant job.has_added(piece, patch, slab, 0, strip)
 
-    with_block(job, right, job.right, strip, slab, edit scratch, ys => {
-      for down in 0..strip_count(job.left.rows) {
-        invariant job.has_added(piece, patch, slab, down, strip)
-
-        proof position_is(down, slab, job.slabs)
-        job.add_blocks(lefts[down * job.slabs + slab], ys, down, strip, slab, patch, edit piece)
-      }
-    })
+    prepare_block(right, job.right.format, strip, slab, edit scratch)
+    ys = block_of(job, right, job.right.format, strip, slab, scratch)
+    job.add_down(lefts, ys, slab, patch, edit piece)
   }
 
+  proof piece_is_done(job, piece, patch)
   piece
 }
 
@@ -271,21 +354,32 @@ fn by_depth(job: Job, left: any Operand, right: any Operand) -> List<Int> {
   claim result.size == job.left.rows * job.right.rows and job.has_entries(result, 0)
 
   parts = min(job.slabs, max_partial_sums)
-  var sums = parallel.filled_by(parts, part => multiply_part(job, left, right, part, parts))
+  add_up(job, parallel.filled_by(parts, part => multiply_part(job, left, right, part, parts)))
+}
+
+fn add_up(job: Job, take partial_sums: List<List<Int>>) -> List<Int> {
+  spec parts = (old partial_sums).size
+
+  proved require parts > 0 and every part, sum in partial_sums { job.is_part(sum, part, parts) }
+  claim result.size == job.left.rows * job.right.rows and job.has_entries(result, 0)
+
+  var sums = take partial_sums
   prove every part, sum in sums {
-    job.is_partial_sum(sum, first_slab(job, part, parts), first_slab(job, part + 1, parts))
+    job.is_partial_sum(sum, job.first_slab(part, parts), job.first_slab(part + 1, parts))
+  } by {
+    unfold job.is_part(sum, part, parts)
   }
 
   var out = sums.pop() else panic("there's a slab")
-  spec last = first_slab(job, parts - 1, parts)
-  prove first_slab(job, parts, parts) == job.slabs and first_slab(job, 0, parts) == 0
+  spec last = job.first_slab(parts - 1, parts)
+  prove job.first_slab(parts, parts) == job.slabs and job.first_slab(0, parts) == 0
   for part, sum in sums {
     invariant out.size == job.left.rows * job.right.rows
     invariant every n in 0..out.size {
       out[n] == Int.wrap(
         job.nth_sum(n, job.slabs)
           - job.nth_sum(n, last)
-          + job.nth_sum(n, first_slab(job, part, parts))
+          + job.nth_sum(n, job.first_slab(part, parts))
       )
     }
 
@@ -296,8 +390,8 @@ fn by_depth(job: Job, left: any Operand, right: any Operand) -> List<Int> {
       before,
       sum,
       out,
-      first_slab(job, part, parts),
-      first_slab(job, part + 1, parts),
+      job.first_slab(part, parts),
+      job.first_slab(part + 1, parts),
       last,
     )
   }
@@ -305,7 +399,7 @@ fn by_depth(job: Job, left: any Operand, right: any Operand) -> List<Int> {
   out
 }
 
-fn first_slab(job: Job, part: Size, parts: Size) -> Size { part * job.slabs / parts }
+fn Job.first_slab(self, part: Size, parts: Size) -> Size { part * @slabs / parts }
 
 fn multiply_part(
   job: Job,
@@ -315,76 +409,82 @@ fn multiply_part(
   parts: Size,
 ) -> List<Int> {
   proved require job.has_left(left) and job.has_right(right) and part < parts <= job.slabs
-  claim job.is_partial_sum(result, first_slab(job, part, parts), first_slab(job, part + 1, parts))
+  claim job.is_part(result, part, parts)
 
-  patch = Patch { stride: job.right.rows, first_slab: first_slab(job, part, parts) }
-  end = first_slab(job, part + 1, parts)
+  patch = Patch { stride: job.right.rows, first_slab: job.first_slab(part, parts) }
+  end = job.first_slab(part + 1, parts)
   prove patch.first_slab < end <= job.slabs
 
   var sum = List.filled(job.left.rows * patch.stride, 0)
   var scratch = Block {}, made = List.filled(strip_count(job.right.rows), Block {})
-  proof positions_of_row(job.left.rows, patch.stride, sum.size)
   for slab in patch.first_slab..end {
     invariant job.has_added(sum, patch, slab, 0, 0)
 
     ready = right.ready(job.right.format)
-    if ready is none {
-      for across, edit block in made {
-        invariant every done in 0..across {
-          is_block(made[done], job.operands.ys, job.right.format, done, slab)
-        }
-
-        right.fill(job.right.format, across, slab, edit block)
-      }
-    }
+    if ready is none { fill_slab(right, job.right.format, slab, edit made) }
+    rights = if ready is some(blocks) { blocks[slab..] } else { made[..] }
+    spacing: Size = if ready is none { 1 } else { job.slabs }
+    proof if ready is some(blocks) { slab_of(blocks, job.operands.ys, job.right.format, slab) }
+    prove is_slab(rights, spacing, job.operands.ys, job.right.format, slab)
 
     for down in 0..strip_count(job.left.rows) {
       invariant job.has_added(sum, patch, slab, down, 0)
 
-      with_block(job, left, job.left, down, slab, edit scratch, xs => {
-        for across in 0..made.size {
-          invariant job.has_added(sum, patch, slab, down, across)
-
-          proof position_is(across, slab, job.slabs)
-          ys = if ready is some(blocks) { blocks[across * job.slabs + slab] } else { made[across] }
-          job.add_blocks(xs, ys, down, across, slab, patch, edit sum)
-        }
-      })
+      prepare_block(left, job.left.format, down, slab, edit scratch)
+      xs = block_of(job, left, job.left.format, down, slab, scratch)
+      job.add_across(xs, rights, spacing, down, slab, patch, edit sum)
     }
+
+    proof slab_is_done(job, sum, patch, slab, strip_count(job.left.rows))
   }
 
+  proof part_is_done(job, sum, patch, part, parts)
   sum
 }
 
-// Lends all of an operand's blocks, and makes them first if they aren't ready.
-inline fn with_blocks<R: Owned>(
-  job: Job,
-  operand: any Operand,
-  side: Side,
-  use: fn([Block]) -> R,
-) -> R {
-  var made = List<Block>()
-  ready = operand.ready(side.format)
-  if ready is none { made = fill_all(operand, side.format, side.rows, job.depth) }
-  use(ready else made[..])
+fn fill_slab(operand: any Operand, format: Format, slab: Size, edit blocks: [Block]) {
+  spec grid = operand.entries()
+
+  proved require operand.can_fill(format)
+    and slab < slabs_in(grid, format)
+    and blocks.size == (grid.rows + block_rows - 1) / block_rows
+  claim is_slab(blocks, 1, grid, format, slab)
+
+  for strip, edit block in blocks {
+    invariant every done in 0..strip { is_block(blocks[done], grid, format, done, slab) }
+
+    operand.fill(format, strip, slab, edit block)
+  }
 }
 
-// Lends one block, and makes it in `scratch` if it isn't ready.
-inline fn with_block(
-  job: Job,
+// Makes a block in `scratch`, unless it's ready.
+inline fn prepare_block(
   operand: any Operand,
-  side: Side,
+  format: Format,
   strip: Size,
   slab: Size,
   edit scratch: Block,
-  use: fn(Block),
 ) {
-  proved require can_give(operand, side.format)
-    and has_block(operand.entries(), side.format, strip, slab)
-  proved require job.slabs == slabs_in(operand.entries(), side.format)
+  proved require can_give(operand, format) and has_block(operand.entries(), format, strip, slab)
+  claim operand.is_ready(format) or is_block(scratch, operand.entries(), format, strip, slab)
+
+  if operand.ready(format) is none { operand.fill(format, strip, slab, edit scratch) }
+}
+
+// Lends the block that was prepared.
+inline fn block_of(
+  job: Job,
+  operand: any Operand,
+  format: Format,
+  strip: Size,
+  slab: Size,
+  scratch: Block,
+) -> read Block {
+  proved require operand.is_ready(format)
+    or is_block(scratch, operand.entries(), format, strip, slab)
+  proved require slab < job.slabs == slabs_in(operand.entries(), format)
+  claim is_block(result, operand.entries(), format, strip, slab)
 
   proof position_is(strip, slab, job.slabs)
-  if operand.ready(side.format) is some(blocks) { return use(blocks[strip * job.slabs + slab]) }
-  operand.fill(side.format, strip, slab, edit scratch)
-  use(scratch)
+  if operand.ready(format) is some(blocks) { blocks[strip * job.slabs + slab] } else { scratch }
 }

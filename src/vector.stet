@@ -4,6 +4,7 @@
 part proofs/vector
 
 import ./block { Block, Step, block_length, block_panels, block_rows, panel_count, panel_width }
+import ./contents
 import ./entry { Entry }
 import ./flat { position_is }
 import ./format { Bytes, Format }

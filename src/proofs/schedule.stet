@@ -2,6 +2,24 @@
 
 part of schedule
 
+// The predicates here are mostly opaque, since the generic functions are proved once for each pair
+// of operand types, and so should have little to look into.
+spec fn is_sound(operands: Operands, scheme: Scheme) -> Bool {
+  opaque
+
+  operands.suit(scheme)
+}
+
+// They're a slab's blocks for each strip, `spacing` apart.
+spec fn is_slab(blocks: [Block], spacing: Int, grid: Grid, format: Format, slab: Int) -> Bool {
+  opaque
+
+  every strip in 0..(grid.rows + block_rows - 1) / block_rows {
+    0 <= strip * spacing < blocks.size
+      and is_block(blocks[strip * spacing], grid, format, strip, slab)
+  }
+}
+
 spec fn Job.has_left(self, operand: any Operand) -> Bool {
   operand.entries() == @operands.xs and can_give(operand, @left.format)
 }
@@ -23,11 +41,29 @@ spec fn Job.nth_sum(self, n: Int, slabs: Int) -> Int {
   @sum(row_of(n, @right.rows), column_of(n, @right.rows), slabs)
 }
 
-spec fn Job.entry(self, n: Int) -> Int { Int.wrap(@nth_sum(n, @slabs)) }
+spec fn Job.entry(self, n: Int) -> Int {
+  opaque
+
+  Int.wrap(@nth_sum(n, @slabs))
+}
 
 // They're the product's entries from number `first` on.
 spec fn Job.has_entries(self, entries: [Int], first: Int) -> Bool {
   every n in 0..entries.size { entries[n] == @entry(first + n) }
+}
+
+spec fn Job.band_start(self, strip: Int) -> Int {
+  opaque
+
+  strip * block_rows * @right.rows
+}
+
+// The product's rows for this strip have this many entries.
+spec fn Job.is_band(self, strip: Int, size: Int) -> Bool {
+  opaque
+
+  strip * block_rows < @left.rows
+    and size == min(@left.rows - strip * block_rows, block_rows) * @right.rows
 }
 
 spec fn Job.is_partial_sum(self, entries: [Int], from: Int, to: Int) -> Bool {
@@ -35,7 +71,15 @@ spec fn Job.is_partial_sum(self, entries: [Int], from: Int, to: Int) -> Bool {
     and every n in 0..entries.size { entries[n] == Int.wrap(@nth_sum(n, to) - @nth_sum(n, from)) }
 }
 
+spec fn Job.is_part(self, entries: [Int], part: Size, parts: Size) -> Bool {
+  opaque
+
+  part < parts and @is_partial_sum(entries, part * @slabs / parts, (part + 1) * @slabs / parts)
+}
+
 spec fn Job.is_piece(self, piece: [Int], strip: Int) -> Bool {
+  opaque
+
   stride = min(@right.rows - strip * block_rows, block_rows)
   piece.size == @left.rows * stride and every n in 0..piece.size {
     piece[n] == Int.wrap(@sum(row_of(n, stride), strip * block_rows + column_of(n, stride), @slabs))
@@ -51,9 +95,7 @@ spec fn Job.has_pieces(self, pieces: [List<Int>]) -> Bool {
 spec fn Job.fits(self, patch: Patch, size: Int) -> Bool {
   patch.stride > 0
     and patch.across * block_rows + patch.stride <= @right.rows
-    and every n in 0..size {
-      patch.down * block_rows + row_of(n, patch.stride) < @left.rows
-    }
+    and size <= (@left.rows - patch.down * block_rows) * patch.stride
 }
 
 spec fn Patch.has_block(self, down: Int, across: Int, slab: Int, columns: Int) -> Bool {
@@ -66,6 +108,10 @@ spec fn Patch.has_block(self, down: Int, across: Int, slab: Int, columns: Int) -
 // The patch has its slabs before this one, and this one too for the blocks before (down, across).
 // An entry that has none yet may hold anything.
 spec fn Job.has_added(self, out: [Int], patch: Patch, slab: Int, down: Int, across: Int) -> Bool {
+  opaque
+
+  claim if slab == patch.first_slab and down == patch.down and across == patch.across { result }
+
   every n in 0..out.size { @has_entry(out[n], patch, slab, down, across, n) }
 }
 
@@ -112,6 +158,7 @@ proof fn blocks_meet(job: Job, xs: Block, ys: Block, down: Int, across: Int, sla
     start: slab * job.left.format.slab_depth(),
   }
 
+  unfold is_sound(job.operands, meeting.scheme)
   slabs.blocks_can_multiply(meeting)
   prove every i in 0..xs.rows {
     every j in 0..ys.rows {
@@ -154,6 +201,12 @@ proof fn block_is_added(
   (top, left) = ((down - patch.down) * block_rows, (across - patch.across) * block_rows)
   blocks_meet(job, xs, ys, down, across, slab)
   prove corner == top * patch.stride + left
+  unfold job.has_added(before, patch, slab, down, across)
+  unfold job.has_added(out, patch, slab, down, across + 1)
+  if out.size > 0 {
+    positions_of_row(job.left.rows - patch.down * block_rows, patch.stride, out.size)
+  }
+
   positions_from(top, left, ys.rows, patch.stride, out.size)
   prove every n in 0..out.size { job.has_entry(out[n], patch, slab, down, across + 1, n) } by {
     (i, j) = (row_of(n, patch.stride) - top, column_of(n, patch.stride) - left)
@@ -186,10 +239,77 @@ proof fn block_is_added(
   }
 }
 
+proof fn slab_of(blocks: [Block], grid: Grid, format: Format, slab: Int) {
+  spec slabs = slabs_in(grid, format)
+
+  require are_blocks(blocks, grid, format), 0 <= slab < slabs, grid.rows > 0
+
+  claim slab < blocks.size and is_slab(blocks[slab..], slabs, grid, format, slab)
+
+  prove slab < blocks.size
+  unfold is_slab(blocks[slab..], slabs, grid, format, slab)
+  prove every strip in 0..(grid.rows + block_rows - 1) / block_rows {
+    0 <= strip * slabs < blocks.size - slab
+      and is_block(blocks[slab..][strip * slabs], grid, format, strip, slab)
+  } by {
+    position_is(strip, slab, slabs)
+  }
+}
+
+proof fn row_is_done(job: Job, out: [Int], patch: Patch, slab: Int, down: Int, across: Int) {
+  require job.has_added(out, patch, slab, down, across),
+    0 < patch.stride <= (across - patch.across) * block_rows
+  claim job.has_added(out, patch, slab, down + 1, patch.across)
+
+  unfold job.has_added(out, patch, slab, down, across)
+  unfold job.has_added(out, patch, slab, down + 1, patch.across)
+}
+
+proof fn slab_is_done(job: Job, out: [Int], patch: Patch, slab: Int, down: Int) {
+  spec height = min(job.left.rows, down * block_rows) - patch.down * block_rows
+
+  require job.has_added(out, patch, slab, down, patch.across),
+    patch.stride > 0,
+    height >= 0,
+    out.size <= height * patch.stride
+
+  claim job.has_added(out, patch, slab + 1, patch.down, patch.across)
+
+  positions_of_row(height, patch.stride, out.size)
+  unfold job.has_added(out, patch, slab, down, patch.across)
+  unfold job.has_added(out, patch, slab + 1, patch.down, patch.across)
+}
+
+proof fn piece_is_done(job: Job, piece: [Int], patch: Patch) {
+  require patch.down == 0,
+    patch.first_slab == 0,
+    0 < patch.stride == min(job.right.rows - patch.across * block_rows, block_rows)
+  require piece.size == job.left.rows * patch.stride,
+    job.has_added(piece, patch, job.slabs, 0, patch.across)
+  claim job.is_piece(piece, patch.across)
+
+  unfold job.has_added(piece, patch, job.slabs, 0, patch.across)
+  unfold job.is_piece(piece, patch.across)
+}
+
+proof fn part_is_done(job: Job, sum: [Int], patch: Patch, part: Size, parts: Size) {
+  spec end = (part + 1) * job.slabs / parts
+
+  require part < parts, patch.down == 0, patch.across == 0, patch.stride == job.right.rows
+  require patch.first_slab == part * job.slabs / parts, patch.first_slab < end
+  require sum.size == job.left.rows * patch.stride, job.has_added(sum, patch, end, 0, 0)
+
+  claim job.is_part(sum, part, parts)
+
+  unfold job.has_added(sum, patch, end, 0, 0)
+  unfold job.is_part(sum, part, parts)
+}
+
 proof fn band_is_done(job: Job, band: [Int], strip: Size) {
   require job.has_added(band, Patch { down: strip, stride: job.right.rows }, job.slabs, strip, 0)
-  claim job.has_entries(band, strip * block_rows * job.right.rows)
+  claim job.has_entries(band, job.band_start(strip))
 
+  unfold job.band_start(strip)
   prove every n in 0..band.size {
     band[n] == job.entry(strip * block_rows * job.right.rows + n)
   } by {
@@ -271,4 +391,17 @@ proof fn zeros_make_zeros(xs: Grid, ys: Grid, a: Range, b: Range) {
       }
     }
   }
+}
+
+proof fn band_is_placed(job: Job, strip: Int, start: Int, size: Int, total: Int) {
+  spec band_size = block_rows * job.right.rows
+
+  require total == job.left.rows * job.right.rows, 0 <= start < total, start % band_size == 0
+  require strip == start / band_size, size == min(band_size, total - start)
+
+  claim start == job.band_start(strip) and job.is_band(strip, size)
+
+  prove start == strip * band_size
+  unfold job.band_start(strip)
+  unfold job.is_band(strip, size)
 }

@@ -136,8 +136,19 @@ proof fn steps_add_their_share(
     )
     prove lines[slab * slab_lines..][step / panel_width][step % panel_width]
       == Format.bytes(bytes).lane(ys, 0, 0, column)
-    unfold row_total(ys, column + 4) 4
-    cases own, bytes
+    (x, y) = (lane_at(block, 0, row, step), Format.bytes(bytes).lane(ys, 0, 0, column))
+    (rest, is_signed) = (lines[slab * slab_lines..], bytes.is_signed)
+    prove row_total(ys, column + 4)
+        == row_total(ys, column) + contents.byte_total(y, is_signed) + 4 * bytes.bias by {
+      unfold row_total(ys, column + 4) 4
+    }
+
+    prove lane_sum(block, rest, is_signed, row, steps)
+      == lane_sum(block, rest, is_signed, row, step) + byte_product(x, y, is_signed)
+    prove share(kept, ys, top + row, column + 4) - share(kept, ys, top + row, column)
+        == byte_product(x, y, is_signed) + bytes.bias * contents.byte_total(x, not is_signed) by {
+      cases own, bytes
+    }
   }
 }
 
