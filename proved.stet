@@ -82,8 +82,8 @@ pub proof fn accepted_sums_fit<A: Entry, B: Entry>(
 pub proof fn modest_entries_are_accepted<A: Entry, B: Entry>(
   left: View<A>,
   right: View<B>,
-  x: Size,
-  y: Size,
+  x: Limit,
+  y: Limit,
 ) {
   require is_at_most(left.grid(), x),
     is_at_most(right.grid(), y),
@@ -93,13 +93,15 @@ pub proof fn modest_entries_are_accepted<A: Entry, B: Entry>(
   modest_ranges_fit(left.grid().range(), right.grid().range(), right.rows(), x, y)
 }
 
+pub type Limit = Int where 0 <= it <= Int.max_value()
+
 pub spec fn is_at_most(grid: Grid, limit: Int) -> Bool {
   every row in 0..grid.rows {
     every column in 0..grid.columns { grid.at(row, column).abs() <= limit }
   }
 }
 
-proof fn modest_ranges_fit(a: panels.Range, b: panels.Range, depth: Size, x: Size, y: Size) {
+proof fn modest_ranges_fit(a: panels.Range, b: panels.Range, depth: Size, x: Limit, y: Limit) {
   require -x <= a.low, a.high <= x, -y <= b.low, b.high <= y, depth * (x * y) <= Int.max_value()
   claim panels.Accumulator.bits64.holds_extremes(a, b, depth)
 
