@@ -93,24 +93,37 @@ operand takes at least 0.4 µs, so don't keep tiny ones. Two i8 matrices of 16,3
 
 ## What's proved, and what's tested
 
-Proved:
-- No sum of products from the given ranges overflows the accumulator that's chosen, even partway.
-  Ranges are refused only if some matrices with those ranges would overflow 64 bits. Finding the
-  ranges, and going back to the actual ones before a refusal, are only tested.
-- A strided view is accepted exactly when all of its entries lie inside its storage.
-- An entry's digits add up to it, modulo 2^64, and so do its halves. Both keep to the limits that its
-  range gives them.
-- With bytes, digits or halves in those limits, no planned run of the kernel is long enough to
-  overflow a 32-bit lane. Where 16-bit digits are multiplied a byte at a time, that's so of the sums
-  for each byte, and the kernel's formula gets the exact total back from its two lanes. That the
-  kernel follows its plan is only tested.
+Proved, for every entry type, shape, layout and route, of each call that returns or is refused:
+- **Every product equals the three-loop result,** worked out with no limit on its sums. So no padding
+  or neighboring storage gets into it. That's claimed of `multiply` and of the three calls on kept
+  operands (panels.stet).
+- **A request is refused exactly when it has to be,** with the first reason that applies, judging by
+  the operands' least and greatest entries. `plan` refuses the same ones, and names the narrowest
+  accumulator for those ranges.
+- **No request is accepted if three plain loops would overflow 64 bits on it,** even partway. None is
+  refused for overflow if its depth times the two largest magnitudes fits in 64 bits (proved.stet).
+- **A packed operand gives the same products and refusals whatever layout or entry type it came
+  from,** and they're those of `multiply`. Each lane of its panels is fixed by the matrix's numbers, its
+  padding stands for zeros, and it's only ever asked for a format that it can give.
+- **A view shows the entries that you asked for,** and is refused exactly when it doesn't fit. That
+  covers `strided`, `row_major`, `column_major`, `transposed` and `block`, and what `at`, `list` and
+  `range` return. No view's entries lie outside its storage.
+- The estimate's shortcut for tiny products picks the route that the whole estimate would.
+
+To check what those claims say, read `Matrix.is_product` (src/matrix.stet), `refusal_for`
+(src/request.stet), `holds_extremes` (src/accumulator.stet), `View.grid` (src/view.stet) and
+src/grid.stet. The other claims, the lemmas in src/proofs/ and the modules that say that they aren't
+compiled are steps toward these. Your own claims can use `is_product`, and the `grid()` of a view or
+a kept operand, which is its matrix of numbers.
 
 Only tested:
-- That every product equals the three-loop result, and that no padding or neighboring storage gets
-  into it. The tests try every route, entry type and kind of layout, generated shapes and ranges, and
-  sums at the 32-bit and 64-bit limits. test/optimized.sh tries larger products on the real vector
-  instructions and threads.
-- That every layout of a matrix packs to the same panels, and that a kept operand serves any partner.
-- That thin and tiny products go down the direct path.
-
-Indexes that aren't proved are checked at run time.
+- **That a call returns.** The proofs don't rule out a panic or an endless loop. Indexes and sums that
+  aren't proved are checked at run time, so a slip there would panic, and not give a wrong answer. The
+  tests try every route and entry type, generated shapes and strides with no storage to spare, and sums
+  on both sides of the 32-bit and 64-bit limits.
+- **The machine code.** The proofs are about the source, and take it that a parallel loop gives a plain
+  loop's result. test/optimized.sh compares large products with three loops on the real vector
+  instructions, with several threads sharing a kept operand.
+- That thin and tiny products go down the direct path, and when keeping an operand pays. Speed itself
+  is only measured, by bench/.
+- Which `BadView` a refused view gives.
