@@ -104,13 +104,6 @@ pub spec fn is_at_most(grid: Grid, limit: Int) -> Bool {
 proof fn modest_ranges_fit(a: panels.Range, b: panels.Range, depth: Size, x: Limit, y: Limit) {
   require -x <= a.low, a.high <= x, -y <= b.low, b.high <= y, depth * (x * y) <= Int.max_value()
   claim panels.Accumulator.bits64.holds_extremes(a, b, depth)
-
-  accumulator.narrower_ranges_fit(
-    :bits64,
-    (panels.Range { low: -x, high: x }, panels.Range { low: -y, high: y }),
-    (a, b),
-    depth,
-  )
 }
 
 proof fn ranges_are_alike(a: Grid, b: Grid) {
@@ -130,10 +123,8 @@ proof fn products_are_alike(
   require one.is_product(left, right), other.is_product(same_left, same_right)
   claim one == other
 
-  positions_of_row(one.rows, max(one.columns, 1), one.entries.size)
   prove every n in 0..one.entries.size { one.entries[n] == other.entries[n] } by {
     (row, column) = (row_of(n, one.columns), column_of(n, one.columns))
-    position_adds_up(n, one.columns)
     sum_same(
       range_list(0, left.columns),
       k => left.at(row, k) * right.at(k, column),

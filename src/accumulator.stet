@@ -102,6 +102,7 @@ pub proof fn narrower_ranges_fit(
     accumulator.holds_extremes(narrow.0, narrow.1, depth)
   }
 
+  // Each corner of the narrow ranges lies inside the wide ones.
   if accumulator.holds_extremes(wide.0, wide.1, depth) {
     repeated_product_fits(accumulator, wide.0, wide.1, depth, narrow.0.low, narrow.1.low)
     repeated_product_fits(accumulator, wide.0, wide.1, depth, narrow.0.low, narrow.1.high)
@@ -125,5 +126,4 @@ proof fn repeated_product_fits(
   (c, d) = (left.high * right.low, left.high * right.high)
   (least, most) = (min(min(a, b), min(c, d)), max(max(a, b), max(c, d)))
   prove least <= x * y <= most
-  prove depth * least <= depth * (x * y) <= depth * most
 }

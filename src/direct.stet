@@ -196,7 +196,8 @@ inline fn by_runs<A: Entry, B: Entry>(
   var i = start / columns, first = start % columns, done = 0
   while done < entries.size {
     invariant i >= 0 and 0 <= first < columns and i * columns + first == start + done
-    invariant 0 <= done <= entries.size
+
+    // The entries so far are right.
     invariant every n in 0..done { entries[n] == nth_dot(thin.grid(), wide.grid(), start + n) }
 
     proof dots_of_a_row(thin.grid(), wide.grid(), i)
@@ -233,6 +234,7 @@ simd fn by_dots<S: Sum, A: Entry, B: Entry>(
     invariant j * n <= out.size
       and every m in 0..j * n { out[m] == nth_dot(left, right, first * n + m) }
 
+    // This says where each of the four rows goes in `out`.
     proof {
       dots_of_a_row(left, right, first + j)
       dots_of_a_row(left, right, first + j + 1)
@@ -340,33 +342,29 @@ simd fn by_sweeps<S: Sum, A: Entry, B: Entry>(
         sums[m].total() == dot(left, right, i, first + m, if m < j { k + 4 } else { k })
       }
 
-      prove dot(left, right, i, first + j, k + 1)
-        == dot(left, right, i, first + j, k) + a.value() * p[j].value()
-      prove dot(left, right, i, first + j, k + 2)
-        == dot(left, right, i, first + j, k + 1) + b.value() * q[j].value()
-      prove dot(left, right, i, first + j, k + 3)
-        == dot(left, right, i, first + j, k + 2) + c.value() * r[j].value()
-      prove dot(left, right, i, first + j, k + 4)
-        == dot(left, right, i, first + j, k + 3) + d.value() * s[j].value()
+      // Each of the four steps ends on a partial sum, which is known to fit.
+      proof {
+        spec row = first + j
+        prove dot(left, right, i, row, k + 1)
+          == dot(left, right, i, row, k) + a.value() * p[j].value()
+        prove dot(left, right, i, row, k + 2)
+          == dot(left, right, i, row, k + 1) + b.value() * q[j].value()
+        prove dot(left, right, i, row, k + 3)
+          == dot(left, right, i, row, k + 2) + c.value() * r[j].value()
+        prove dot(left, right, i, row, k + 4)
+          == dot(left, right, i, row, k + 3) + d.value() * s[j].value()
+      }
+
       half = sums[j].plus_product(a.int(), p[j].int()).plus_product(b.int(), q[j].int())
       sums[j] = half.plus_product(c.int(), r[j].int()).plus_product(d.int(), s[j].int())
     }
   }
 
-  prove every j in 0..sums.size { sums[j].total() == dot(left, right, i, first + j, grouped) }
   for k in grouped..thin.columns() {
     invariant every j in 0..sums.size { sums[j].total() == dot(left, right, i, first + j, k) }
 
     (a, p) = (thin.at(i, k), column_of(wide, first, k, sums.size))
-    for j in 0..sums.size {
-      invariant every m in 0..sums.size {
-        sums[m].total() == dot(left, right, i, first + m, if m < j { k + 1 } else { k })
-      }
-
-      prove dot(left, right, i, first + j, k + 1)
-        == dot(left, right, i, first + j, k) + a.value() * p[j].value()
-      sums[j] = sums[j].plus_product(a.int(), p[j].int())
-    }
+    for j in 0..sums.size { sums[j] = sums[j].plus_product(a.int(), p[j].int()) }
   }
 
   for j in 0..out.size { out[j] = sums[j].total() }

@@ -35,8 +35,6 @@ pub proof fn positions_of_row(row: Int, stride: Int, size: Int) {
     (row_of(n, stride) < row) == (n < row * stride)
       and (row_of(n, stride) > row) == (n >= row * stride + stride)
       and (if row_of(n, stride) == row { column_of(n, stride) == n - row * stride })
-  } by {
-    position_adds_up(n, stride)
   }
 }
 
@@ -59,11 +57,6 @@ pub proof fn positions_from(top: Int, left: Int, width: Int, stride: Int, size: 
     } else {
       n < corner or column_of(n - corner, stride) >= width
     }
-  } by {
-    (row, column) = (row_of(n, stride), column_of(n, stride))
-    position_adds_up(n, stride)
-    if column >= left and row >= top { position_is(row - top, column - left, stride) }
-    if column < left and row > top { position_is(row - top - 1, column - left + stride, stride) }
   }
 }
 
@@ -76,8 +69,4 @@ pub proof fn chunk_has_whole_rows(start: Int, size: Int, height: Int, rows: Int,
 
   top = start / (height * stride) * height
   prove start == top * stride
-  position_is(top, 0, stride)
-  prove top < rows
-  position_is(min(height, rows - top), 0, stride)
-  prove size == min(height, rows - top) * stride
 }

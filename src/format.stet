@@ -151,9 +151,6 @@ pub fn magnitudes(range: Range) -> List<Magnitude> {
 
   var found = List<Magnitude>()
   for place in 0..4 {
-    invariant found.size == place
-      and every done in 0..place { found[done] == digits.magnitude(range, done) > 0 }
-
     magnitude = digits.magnitude(range, place)
     if magnitude == 0 { break }
     found.push(magnitude)
@@ -169,11 +166,5 @@ pub proof fn digit_keeps_to_its_limit(format: Format, range: Range, entry: Int, 
     0 <= plane < format.planes()
   claim format.digit(entry, plane).abs() <= format.limit(range, plane)
 
-  unfold format.digit(entry, plane)
-  if format is :halves(bits) {
-    digits.halves_add_up(entry, bits)
-    cases bits
-  } else if entry != 0 {
-    digits.digits_keep_to_their_magnitude(range, entry, plane)
-  }
+  if format is :halves(bits) { digits.halves_add_up(entry, bits) }
 }

@@ -59,24 +59,7 @@ pub fn multiply_blocks(left: Block, right: Block, passes: [Pass], target: Target
   claim has_block_totals(left, right, passes, target, old out, out)
 
   add_tiles(left, right, passes, target, edit out)
-  spec unbiased = out
   if left.bias != 0 or right.bias != 0 { add_biases(left, right, target.stride, edit out) }
-  prove every n in 0..out.size {
-    (i, j) = (row_of(n, target.stride), column_of(n, target.stride))
-    if i < left.rows and j < right.rows {
-      out[n] == target.plus((old out)[n], block_total(left, right, passes, i, j))
-    }
-  } by {
-    (i, j) = (row_of(n, target.stride), column_of(n, target.stride))
-    unfold block_total(left, right, passes, i, j)
-    prove out[n] == Int.wrap(unbiased[n] + bias_terms(left, right, i, j))
-    amounts_add_up(
-      target,
-      (old out)[n],
-      passes_sum(left, right, passes, passes.size, i, j, left.length),
-      bias_terms(left, right, i, j),
-    )
-  }
 }
 
 inline fn add_tiles(left: Block, right: Block, passes: [Pass], target: Target, edit out: [Int]) {
@@ -98,20 +81,16 @@ inline fn add_tiles(left: Block, right: Block, passes: [Pass], target: Target, e
   var first_panel = 0
 
   while first_panel < panel_count(ys.rows) {
-    invariant first_panel >= 0
+    // The earlier panels' entries are finished, and the rest are untouched.
     invariant every n in 0..out.size {
       (x, y) = in_tile_order(n, target.stride, is_turned)
+      is_done = x < xs.rows and y < min(first_panel * panel_width, ys.rows)
       out[n]
-        == if x < xs.rows and y < min(first_panel * panel_width, ys.rows) {
-          finished(left, right, passes, target, old out, n)
-        } else {
-          (old out)[n]
-        }
+        == if is_done { finished(left, right, passes, target, old out, n) } else { (old out)[n] }
     }
 
     shape = shape_for(xs.rows, panel_count(ys.rows) - first_panel)
     for top in 0..xs.rows by shape.rows {
-      invariant top == 0 or (top % 8 == 0 and shape.rows == 8) or top >= xs.rows
       invariant every n in 0..out.size {
         (x, y) = in_tile_order(n, target.stride, is_turned)
         end = if x < top { first_panel + shape.panels } else { first_panel }
@@ -169,16 +148,11 @@ inline fn Tile.add_within_edges(
     every k in 0..width {
       entry_at(edge, full_width, row, k) == Int.wrap(@amount(passes, passes.size, row, k))
     }
-  } by {
-    position_is(row, k, full_width)
-    cases @shape
   }
 
   if @is_turned {
-    proof positions_from(first, @top, height, target.stride, out.size)
     store_turned(edge, full_width, height, width, target, edit out[first * target.stride + @top..])
   } else {
-    proof positions_from(@top, first, width, target.stride, out.size)
     store(edge, full_width, height, width, target, edit out[@top * target.stride + first..])
   }
 }
@@ -201,31 +175,14 @@ simd fn add_biases(left: Block, right: Block, stride: Size, edit out: [Int]) {
     invariant are_bias_terms(left, right, row_terms, column_terms, panel * panel_width)
 
     for k in 0..panel_width {
-      invariant are_bias_terms(left, right, row_terms, column_terms, panel * panel_width + k)
-
       row_terms[panel * panel_width + k] =
         right.bias * (left.row_sums[panel][k] + 4 * left.length * left.bias)
       column_terms[panel * panel_width + k] = left.bias * right.row_sums[panel][k]
     }
   }
 
-  prove every i in 0..left.rows {
-    every j in 0..right.rows {
-      row_terms[i] + column_terms[j] == bias_terms(left, right, i, j)
-    }
-  }
-
   if right.rows <= thin_rows {
     for j in 0..right.rows {
-      invariant every n in 0..out.size {
-        out[n]
-          == if is_inside(n, stride, left.rows, j) {
-            biased(left, right, stride, old out, n)
-          } else {
-            (old out)[n]
-          }
-      }
-
       for i in 0..left.rows {
         invariant every n in 0..out.size {
           out[n]
@@ -251,7 +208,6 @@ simd fn add_biases(left: Block, right: Block, stride: Size, edit out: [Int]) {
           }
       }
 
-      proof positions_of_row(i, stride, out.size)
       add_terms(row_terms[i], column_terms[..right.rows], edit out[i * stride..][..right.rows])
     }
   }
@@ -291,12 +247,6 @@ fn Tile.add_to(self, edit out: [Int], target: Target, passes: [Pass], edit scrat
   claim @has_added(old out, out, target, passes, passes.size)
 
   for done, planned in passes {
-    invariant if done == 0 {
-      out == old out
-    } else {
-      @has_added(old out, out, target, passes, done)
-    }
-
     pass = if @is_turned { planned.turned() } else { planned }
     proof totals.turned_pass_can_run(@left(), @right(), planned)
     spec before = out
@@ -317,17 +267,8 @@ inline fn Tile.add_pass(self, edit out: [Int], target: Target, pass: Pass, edit 
   length = @xs.length
   xs = @xs.plane(pass.left_plane).chunk(@top / panel_width, length)
   ys = @ys.plane(pass.right_plane)[@first_panel * length..]
-  proof unfold can_run(@xs, @ys, pass)
-  prove @reads(xs, ys, pass)
 
   for step in 0..length by pass.run {
-    invariant step >= 0
-      and if step == 0 {
-        out == old out
-      } else {
-        @has_added_steps(old out, out, target, pass, min(step, length))
-      }
-
     run = Run {
       xs: xs[step..min(step + pass.run, length)],
       top: @top % panel_width,
@@ -386,17 +327,6 @@ inline fn add_rows(
         edit totals,
         k => lane_total(sums[i][k], high[i][k], is_split, weight, shift),
       )
-      prove every column in p * panel_width..p * panel_width + panel_width {
-        scratch.amount(pass, shape, row, column) == lane_total(
-          sums[i][column - p * panel_width],
-          high[i][column - p * panel_width],
-          is_split,
-          weight,
-          shift,
-        )
-      } by {
-        unfold scratch.amount(pass, shape, row, column)
-      }
     }
   }
 }
@@ -430,7 +360,6 @@ simd fn store(
   for row in 0..height {
     invariant is_stored(edge, stride, row, width, target, old out, out)
 
-    proof positions_of_row(row, target.stride, out.size)
     add_entries(target, edge[row * stride..][..width], edit out[row * target.stride..][..width])
   }
 }
@@ -474,14 +403,11 @@ simd fn store_turned(
   }
 
   for row in 0..height {
-    invariant is_stored_turned(edge, stride, row, width, 0, target, old out, out)
-
     var at = row
     for k, total in edge[row * stride..][..width] {
       invariant at == k * target.stride + row
       invariant is_stored_turned(edge, stride, row, width, k, target, old out, out)
 
-      proof positions_of_row(k, target.stride, out.size)
       out[at] = if target.is_blank { total } else { out[at] +% total }
       at += target.stride
     }
@@ -495,10 +421,6 @@ inline fn square_at(edge: [Int], stride: Size, first: Size) -> [[Int; 8]; 8] {
 
   var square = [[0; 8]; 8]
   for row in 0..8 {
-    invariant every done in 0..row {
-      every k in 0..8 { square[done][k] == entry_at(edge, stride, done, first + k) }
-    }
-
     copy_eight(edge[row * stride + first..][..8], edit square[row])
   }
 

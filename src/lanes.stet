@@ -88,7 +88,6 @@ pub proof fn split_sum_grows(whole: i32, high: i32, total: Int, steps: Int, x: i
   )
 
   word_splits(even(x), even(y))
-  word_splits(odd(x), odd(y))
   wrapped_words_add(whole, total, x, y)
 }
 
@@ -96,8 +95,6 @@ proof fn word_splits(x: Int, y: Int) {
   require -32_768 <= x <= 32_767, -32_768 <= y <= 32_767
   claim (x * (y >> 8)).abs() <= 32_768 * 128
   claim (x * y - 256 * (x * (y >> 8))).abs() <= 32_768 * 255
-
-  prove (x * (y - 256 * (y >> 8))).abs() <= 32_768 * 255
 }
 
 pub proof fn wrapped_words_add(sum: i32, total: Int, x: i32, y: i32) {
@@ -110,7 +107,6 @@ pub proof fn split_sum_is_exact(whole: i32, high: i32, total: Int, steps: Int) {
   require is_split_sum(whole, high, total, steps), steps <= split_run
   claim split_total(whole, high) == total
 
-  unfold is_split_sum(whole, high, total, steps)
   split_total_is_exact(i32(total - 256 * high), high)
 }
 
@@ -157,8 +153,6 @@ inline fn riffle<T: Plain, n>(square: [[T; n]; n]) -> [[T; n]; n] {
 pub inline fn transpose_16(square: [[i32; 16]; 16]) -> [[i32; 16]; 16] {
   claim every row in 0..16 {
     every k in 0..16 { result[row][k] == square[k][row] }
-  } by {
-    cases row, k
   }
 
   riffle(riffle(riffle(riffle(square))))
@@ -167,8 +161,6 @@ pub inline fn transpose_16(square: [[i32; 16]; 16]) -> [[i32; 16]; 16] {
 pub inline fn transpose_8(square: [[Int; 8]; 8]) -> [[Int; 8]; 8] {
   claim every row in 0..8 {
     every k in 0..8 { result[row][k] == square[k][row] }
-  } by {
-    cases row, k
   }
 
   riffle(riffle(riffle(square)))

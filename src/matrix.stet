@@ -65,7 +65,5 @@ pub proof fn is_in_row_major_order(entries: [Int], xs: Grid, ys: Grid) {
   require entries.size == xs.rows * ys.rows, are_dots(entries, xs, ys, 0)
   claim every i in 0..xs.rows {
     every j in 0..ys.rows { entries[i * ys.rows + j] == dot(xs, ys, i, j, xs.columns) }
-  } by {
-    dots_of_a_row(xs, ys, i)
   }
 }

@@ -127,7 +127,6 @@ pub Kept is Operand {
     source = @blocks[strip * slabs + kept_slab]
     proof flat.position_is(strip, kept_slab, slabs)
     prove is_block(source, @grid, @format, strip, kept_slab)
-    proof unfold is_block(source, @grid, @format, strip, kept_slab)
     block.reshape(source.rows, min(@depth - left, format.slab_depth()).ceil_div(2), format.planes())
     match (@format, format) {
       (:bytes(bytes), :words(1)) => {

@@ -30,15 +30,8 @@ pub fn pack_bytes<T: Entry>(view: View<T>, bytes: Bytes, edit block: Block) {
   claim block.holds(view.grid(), format, 0, 0)
 
   pack_plane<T, 4>(view, 0, block.length, edit block.steps)
-  spec unshifted = block.steps
   block.bias = bytes.bias
   if bytes.bias != 0 { shift(edit block.steps) }
-  prove every n in 0..block.steps.size {
-    format.has_step(block.steps[n], view.grid(), 0, 0, 0, block.length, n)
-  } by {
-    unfold Cut { grid: view.grid(), depth: 4, place: 0 }.has_step(unshifted[n], block.length, n)
-    unfold format.has_step(block.steps[n], view.grid(), 0, 0, 0, block.length, n)
-  }
 
   sum_rows(bytes, quad(1, 1, 1, 1), edit block)
 }
@@ -75,20 +68,11 @@ pub fn pack_words<T: Entry>(view: View<T>, planes: Size, edit block: Block) {
   claim every place in 0..planes { block.has_plane(view.grid(), format, place, 0, 0) }
 
   for place in 0..planes {
-    invariant every done in 0..place { block.has_plane(view.grid(), format, done, 0, 0) }
-
     spec before = block
     pack_plane<T, 2>(view, place, block.length, edit block.plane(place))
     spec start = place * block.plane_size()
     prove every n in 0..block.plane_size() {
       format.has_step(block.steps[start + n], view.grid(), place, 0, 0, block.length, n)
-    } by {
-      unfold Cut { grid: view.grid(), depth: 2, place }.has_step(
-        block.steps[start + n],
-        block.length,
-        n,
-      )
-      unfold format.has_step(block.steps[start + n], view.grid(), place, 0, 0, block.length, n)
     }
   }
 }
@@ -125,9 +109,6 @@ inline fn pack_rows<T: Entry, depth>(
 
   var lines = [[i32(0); panel_width]; line_count]
   for panel in 0..panel_count(view.rows()) {
-    invariant panel * length <= steps.size
-      and every n in 0..panel * length { cut.has_step(steps[n], length, n) }
-
     proof positions_of_row(panel, length, steps.size)
     edit run = steps.chunk(panel, length)
     for step in 0..length by line_count {
@@ -135,11 +116,6 @@ inline fn pack_rows<T: Entry, depth>(
 
       load<T, depth>(view, place, panel * panel_width, depth * step, edit lines)
       transpose(lines, edit run[step..])
-      prove every n in panel * length + step..panel * length + min(step + 16, length) {
-        cut.has_step(steps[n], length, n)
-      } by {
-        unfold cut.has_step(steps[n], length, n)
-      }
     }
   }
 }
@@ -194,7 +170,6 @@ inline fn load<T: Entry, depth>(
 
   if depth == 4 {
     load_bytes(view, top, left, edit lines)
-    proof bytes_have_no_place(view.grid(), place, lines, top, left)
   } else {
     load_words(view, place, top, left, edit lines)
   }
@@ -267,7 +242,6 @@ inline fn load_lines<T: Entry, depth>(
       entries = storage[start..][..2 * n]
       line = line_of<depth>(k => bits_of<depth>(entries[2 * k].int(), place))
       for k in 0..panel_width { lines[row][k] = line[k] & mask[k] }
-      prove every k in 0..width { field(line, depth, k) == cut.bits(top + row, left + k) }
       proof masked_line(cut, line, mask, lines[row], top + row, left, width)
     } else {
       for k in 0..width {
@@ -280,8 +254,6 @@ inline fn load_lines<T: Entry, depth>(
   }
 
   for row in height..lines.size {
-    invariant every r in 0..row { cut.has_line(lines[r], top + r, left) }
-
     lines[row] = [0; panel_width]
     proof padding_is_a_line(cut, top + row, left)
   }
@@ -383,12 +355,6 @@ simd fn interleave<depth>(lines: [Step], count: Size, edit steps: [Step], length
         split_into_bytes(group[i], edit bytes[i])
       }
 
-      prove every k in 0..64 {
-        quad(bytes[0][k], bytes[1][k], bytes[2][k], bytes[3][k]) == crossed(lines, depth, step, k)
-      } by {
-        unfold crossed(lines, depth, step, k)
-      }
-
       store_across<4>(
         edit steps[step..],
         length,
@@ -402,12 +368,6 @@ simd fn interleave<depth>(lines: [Step], count: Size, edit steps: [Step], length
         }
 
         split_into_words(group[i], edit words[i])
-      }
-
-      prove every k in 0..32 {
-        pair(words[0][k], words[1][k]) == crossed(lines, depth, step, k)
-      } by {
-        unfold crossed(lines, depth, step, k)
       }
 
       store_across<2>(edit steps[step..], length, k => pair(words[0][k], words[1][k]))
@@ -494,10 +454,6 @@ inline fn sum_lanes(steps: [Step], is_signed: Bool, ones: i32) -> Step {
     invariant every k in 0..panel_width { sums[k] == byte_sum(steps, is_signed, k, done) }
 
     for k in 0..panel_width {
-      invariant every m in 0..panel_width {
-        sums[m] == byte_sum(steps, is_signed, m, if m < k { done + 1 } else { done })
-      }
-
       sums[k] = sums[k]
         +% if is_signed { dot_bytes(step[k], ones) } else { dot_bytes(ones, step[k]) }
     }

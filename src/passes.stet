@@ -120,7 +120,6 @@ pub fn scheme_for(left: Summary, right: Summary) -> Scheme {
       and min(left.rows, right.columns) >= min_halving_rows
       and half_bits(left.range.joined(right.range)) is some(bits) {
     scheme = Scheme { left: :halves(bits), right: :halves(bits), passes: passes_for_halves(bits) }
-    proof unfold scheme.multiplies(left.range, right.range)
     return scheme
   }
 
@@ -137,7 +136,6 @@ pub fn scheme_for(left: Summary, right: Summary) -> Scheme {
     digit_products_multiply(left.range, right.range, x, y, xs.size, ys.size)
   }
 
-  proof unfold scheme.multiplies(left.range, right.range)
   scheme
 }
 
@@ -184,13 +182,11 @@ pub fn passes_for(left: [Magnitude], right: [Magnitude], steps: Size) -> List<Pa
 
   var passes = List<Pass>()
   for left_plane, x in left {
-    invariant every pass in passes { pass.is_safe(left, right) and pass.is_for_words() }
     invariant if left_plane > 0 and right.size > 0 { passes.size > 0 }
     invariant are_digit_products(passes, left.size, right.size, left_plane, 0)
 
     for right_plane, y in right {
       invariant every pass in passes { pass.is_safe(left, right) and pass.is_for_words() }
-      invariant if (left_plane > 0 and right.size > 0) or right_plane > 0 { passes.size > 0 }
       invariant are_digit_products(passes, left.size, right.size, left_plane, right_plane)
 
       // A multiple of 2^64 can't change a sum that fits in 64 bits.

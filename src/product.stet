@@ -55,16 +55,7 @@ pub proof fn dots_of_a_row(xs: Grid, ys: Grid, i: Int) {
     nth_dot(xs, ys, n) == dot(xs, ys, i, n - i * ys.rows, xs.columns)
   }
 
-  claim every n in i * ys.rows..i * ys.rows + ys.rows { n % ys.rows == n - i * ys.rows } by {
-    divides_into(n, ys.rows, i)
-  }
-
-  prove every n in i * ys.rows..i * ys.rows + ys.rows {
-    nth_dot(xs, ys, n) == dot(xs, ys, i, n - i * ys.rows, xs.columns)
-  } by {
-    divides_into(n, ys.rows, i)
-    unfold nth_dot(xs, ys, n)
-  }
+  claim every n in i * ys.rows..i * ys.rows + ys.rows { n % ys.rows == n - i * ys.rows }
 }
 
 pub proof fn divides_into(n: Int, size: Int, row: Int) {
@@ -92,8 +83,6 @@ pub proof fn dots_are_symmetric(xs: Grid, ys: Grid) {
     every j in 0..ys.rows {
       every depth in 0..xs.columns + 1 { dot(xs, ys, i, j, depth) == dot(ys, xs, j, i, depth) }
     }
-  } by {
-    dot_is_symmetric(xs, ys, i, j, depth)
   }
 }
 
@@ -119,7 +108,6 @@ pub proof fn sums_fit(accumulator: Accumulator, left: Grid, right: Grid, a: Rang
     sum_bounds(range_list(0, depth), k => left.at(row, k) * right.at(k, column), least, most)
     prove right.rows * least <= least * depth and most * depth <= right.rows * most
     unfold accumulator.holds_extremes(a, b, right.rows)
-    prove accumulator.holds(right.rows * least) and accumulator.holds(right.rows * most)
   }
 }
 
@@ -177,5 +165,4 @@ pub proof fn admitted(
 
   sums_fit(accumulator, left, right, a, b)
   dots_are_sums(left, right, turned)
-  dots_are_symmetric(left, turned)
 }

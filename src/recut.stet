@@ -30,11 +30,6 @@ pub simd fn widen(source: Block, bytes: Bytes, first_step: Size, edit block: Blo
   bias = i16(if bytes.is_signed { bytes.bias - 128 } else { bytes.bias })
 
   for panel in 0..panel_count(source.rows) {
-    invariant panel * length <= block.steps.size
-    invariant every n in 0..panel * length {
-      is_widened(block.steps[n], source, bytes, first_step, length, n)
-    }
-
     quads = source.steps.chunk(panel, source.length)[first_step..]
     edit pairs = block.steps.chunk(panel, length)
     for step in 0..length.ceil_div(2) {
@@ -47,17 +42,7 @@ pub simd fn widen(source: Block, bytes: Bytes, first_step: Size, edit block: Blo
       widen_step(lanes, 0, bias, edit pairs[2 * step])
       if 2 * step + 1 < length { widen_step(lanes, 2, bias, edit pairs[2 * step + 1]) }
 
-      prove every k in 0..panel_width {
-        lanes[k] == source.steps[panel * source.length + first_step + step][k] ^ flip
-      }
-
       proof positions_of_row(panel, length, block.steps.size)
-      prove every n in panel * length + 2 * step..panel * length + min(2 * step + 2, length) {
-        is_widened(block.steps[n], source, bytes, first_step, length, n)
-      } by {
-        unfold is_widened(block.steps[n], source, bytes, first_step, length, n)
-        cases n == panel * length + 2 * step
-      }
     }
   }
 }
@@ -81,7 +66,6 @@ pub simd fn halve(bits: HalfBits, edit block: Block) {
   size = block.steps.size / 3
   edit steps = block.steps[..]
   for step in 0..size {
-    invariant are_halved((old block).steps, steps, bits, step)
     invariant every n in step..size {
       steps[n] == (old block).steps[n] and steps[size + n] == (old block).steps[size + n]
     }

@@ -72,7 +72,6 @@ pub fn multiply(left: any Operand, a: Summary, right: any Operand, b: Summary) -
   }
 
   job = job_for(a, b, proof_only(xs), proof_only(ys))
-  prove job.has_left(left) and job.has_right(right)
   entries = share_out(job, left, right)
   proof all_slabs_make_the_product(job, entries)
   Matrix { rows, columns, entries }
@@ -94,7 +93,6 @@ fn job_for(a: Summary, b: Summary, xs: ProofOnly<Grid>, ys: ProofOnly<Grid>) -> 
 
   scheme = scheme_for(a, b)
   spec operands = Operands { xs, ys, a: a.range, b: b.range }
-  prove is_sound(operands, scheme) by { unfold is_sound(operands, scheme) }
   Job {
     left: Side { rows: a.rows, format: scheme.left },
     right: Side { rows: b.columns, format: scheme.right },
@@ -141,8 +139,6 @@ fn by_rows(job: Job, left: any Operand, rights: [Block]) -> List<Int> {
     } else {
       multiply_band(job, left, strip, rights, edit band)
     }
-
-    prove job.has_entries(band, start)
   })
 
   out
@@ -175,7 +171,6 @@ fn multiply_band(job: Job, left: any Operand, strip: Size, rights: [Block], edit
   proved require job.is_band(strip, band.size)
   claim job.has_entries(band, job.band_start(strip))
 
-  proof unfold job.is_band(strip, band.size)
   patch = Patch { down: strip, stride: job.right.rows }
   var scratch = Block {}
   for slab in 0..job.slabs {
@@ -185,7 +180,6 @@ fn multiply_band(job: Job, left: any Operand, strip: Size, rights: [Block], edit
     prepare_block(left, job.left.format, strip, slab, edit scratch)
     xs = block_of(job, left, job.left.format, strip, slab, scratch)
     job.add_across(xs, rights[slab..], job.slabs, strip, slab, patch, edit band)
-    proof slab_is_done(job, band, patch, slab, strip + 1)
   }
 
   proof band_is_done(job, band, strip)
@@ -211,14 +205,9 @@ fn Job.add_across(
   proved require @has_added(out, patch, slab, down, 0)
   claim @has_added(out, patch, slab, down + 1, 0)
 
-  proof unfold is_slab(rights, spacing, @operands.ys, @right.format, slab)
   for across in 0..strip_count(@right.rows) {
-    invariant @has_added(out, patch, slab, down, across)
-
     @add_blocks(xs, rights[across * spacing], down, across, slab, patch, edit out)
   }
-
-  proof row_is_done(self, out, patch, slab, down, strip_count(@right.rows))
 }
 
 // Multiplies all of a slab's left blocks by one right block.
@@ -234,11 +223,8 @@ fn Job.add_down(self, lefts: [Block], ys: Block, slab: Size, patch: Patch, edit 
   claim @has_added(out, patch, slab + 1, 0, patch.across)
 
   for down in 0..strip_count(@left.rows) {
-    invariant @has_added(out, patch, slab, down, patch.across)
-
     proof position_is(down, slab, @slabs)
     @add_blocks(lefts[down * @slabs + slab], ys, down, patch.across, slab, patch, edit out)
-    proof row_is_done(self, out, patch, slab, down, patch.across + 1)
   }
 
   proof slab_is_done(self, out, patch, slab, strip_count(@left.rows))
@@ -292,7 +278,6 @@ fn gather(job: Job, pieces: [List<Int>], edit out: [Int]) {
   out.parallel_chunks(columns, (start, edit row) => {
     invariant every n in 0..min(start, out.size) { out[n] == job.entry(n) }
 
-    proof flat.chunk_has_whole_rows(start, row.size, 1, job.left.rows, columns)
     gather_row(job, pieces, start / columns, edit row)
   })
 }
@@ -306,14 +291,11 @@ fn multiply_columns(job: Job, lefts: [Block], right: any Operand, strip: Size) -
   patch = Patch { across: strip, stride: min(job.right.rows - strip * block_rows, block_rows) }
   var piece = List.filled(job.left.rows * patch.stride, 0), scratch = Block {}
   for slab in 0..job.slabs {
-    invariant job.has_added(piece, patch, slab, 0, strip)
-
     prepare_block(right, job.right.format, strip, slab, edit scratch)
     ys = block_of(job, right, job.right.format, strip, slab, scratch)
     job.add_down(lefts, ys, slab, patch, edit piece)
   }
 
-  proof piece_is_done(job, piece, patch)
   piece
 }
 
@@ -322,10 +304,6 @@ inline fn gather_row(job: Job, pieces: [List<Int>], number: Size, edit row: [Int
   claim job.has_entries(row, number * job.right.rows)
 
   for strip, piece in pieces {
-    invariant every j in 0..min(strip * block_rows, row.size) {
-      row[j] == job.entry(number * job.right.rows + j)
-    }
-
     width = min(row.size - strip * block_rows, block_rows)
     proof row_of_a_piece(job, piece, strip, number)
     row[strip * block_rows..][..width].copy_from(piece.chunk(number, width))
@@ -372,7 +350,6 @@ fn add_up(job: Job, take partial_sums: List<List<Int>>) -> List<Int> {
 
   var out = sums.pop() else panic("there's a slab")
   spec last = job.first_slab(parts - 1, parts)
-  prove job.first_slab(parts, parts) == job.slabs and job.first_slab(0, parts) == 0
   for part, sum in sums {
     invariant out.size == job.left.rows * job.right.rows
     invariant every n in 0..out.size {
@@ -383,17 +360,7 @@ fn add_up(job: Job, take partial_sums: List<List<Int>>) -> List<Int> {
       )
     }
 
-    spec before = out
     for i in 0..out.size { out[i] += sum[i] }
-    proof partial_sums_add_up(
-      job,
-      before,
-      sum,
-      out,
-      job.first_slab(part, parts),
-      job.first_slab(part + 1, parts),
-      last,
-    )
   }
 
   out
@@ -418,18 +385,13 @@ fn multiply_part(
   var sum = List.filled(job.left.rows * patch.stride, 0)
   var scratch = Block {}, made = List.filled(strip_count(job.right.rows), Block {})
   for slab in patch.first_slab..end {
-    invariant job.has_added(sum, patch, slab, 0, 0)
-
     ready = right.ready(job.right.format)
     if ready is none { fill_slab(right, job.right.format, slab, edit made) }
     rights = if ready is some(blocks) { blocks[slab..] } else { made[..] }
     spacing: Size = if ready is none { 1 } else { job.slabs }
     proof if ready is some(blocks) { slab_of(blocks, job.operands.ys, job.right.format, slab) }
-    prove is_slab(rights, spacing, job.operands.ys, job.right.format, slab)
 
     for down in 0..strip_count(job.left.rows) {
-      invariant job.has_added(sum, patch, slab, down, 0)
-
       prepare_block(left, job.left.format, down, slab, edit scratch)
       xs = block_of(job, left, job.left.format, down, slab, scratch)
       job.add_across(xs, rights, spacing, down, slab, patch, edit sum)
@@ -438,7 +400,6 @@ fn multiply_part(
     proof slab_is_done(job, sum, patch, slab, strip_count(job.left.rows))
   }
 
-  proof part_is_done(job, sum, patch, part, parts)
   sum
 }
 
@@ -450,11 +411,7 @@ fn fill_slab(operand: any Operand, format: Format, slab: Size, edit blocks: [Blo
     and blocks.size == (grid.rows + block_rows - 1) / block_rows
   claim is_slab(blocks, 1, grid, format, slab)
 
-  for strip, edit block in blocks {
-    invariant every done in 0..strip { is_block(blocks[done], grid, format, done, slab) }
-
-    operand.fill(format, strip, slab, edit block)
-  }
+  for strip, edit block in blocks { operand.fill(format, strip, slab, edit block) }
 }
 
 // Makes a block in `scratch`, unless it's ready.

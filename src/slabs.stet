@@ -62,7 +62,6 @@ pub proof fn blocks_can_multiply(meeting: Meeting) {
   (left, right) = (meeting.left, meeting.right)
   prove every pass in meeting.scheme.passes { can_run(left, right, pass) } by {
     unfold meeting.scheme.multiplies(meeting.operands.a, meeting.operands.b)
-    unfold can_run(left, right, pass)
     if pass.lanes is not :split_words {
       prove every i in 0..left.panels() * panel_width {
         every j in 0..right.panels() * panel_width {
@@ -71,12 +70,7 @@ pub proof fn blocks_can_multiply(meeting: Meeting) {
           }
         }
       } by {
-        if meeting.scheme.left is :bytes(_) {
-          unfold pass.lanes.product(lane_at(left, 0, i, step), lane_at(right, 0, j, step))
-          bytes_have_a_limit(lane_at(left, 0, i, step), lane_at(right, 0, j, step))
-        } else {
-          words_have_a_limit(meeting, pass, i, j, step)
-        }
+        if meeting.scheme.left is not :bytes(_) { words_have_a_limit(meeting, pass, i, j, step) }
       }
     }
   }
@@ -104,16 +98,13 @@ pub proof fn blocks_multiply(meeting: Meeting, i: Int, j: Int) {
     )
   }
 
-  unfold block_total(left, right, meeting.scheme.passes, i, j)
   if format is :bytes(_) {
     bytes_multiply(meeting, i, j, left.length)
     row_sum_is_there(left, xs, format, meeting.x_top, meeting.start, i)
     row_sum_is_there(right, ys, meeting.scheme.right, meeting.y_top, meeting.start, j)
     unfold meeting.scheme.multiplies(meeting.operands.a, meeting.operands.b)
-    prove total == meeting.dot(i, j, depth)
   } else {
     words_multiply(meeting, i, j, left.length)
-    prove bias_terms(left, right, i, j) == 0
   }
 }
 
@@ -137,27 +128,7 @@ pub proof fn lane_is_there(
   claim 0 <= n < block.plane_size()
 
   flat.position_is(row / panel_width, step, block.length)
-  prove 0 <= n < block.plane_size()
   prove block.has_plane(grid, format, plane, top, left)
-  prove format.has_step(
-    block.steps[plane * block.plane_size() + n],
-    grid,
-    plane,
-    top,
-    left,
-    block.length,
-    n,
-  )
-  unfold format.has_step(
-    block.steps[plane * block.plane_size() + n],
-    grid,
-    plane,
-    top,
-    left,
-    block.length,
-    n,
-  )
-  unfold lane_at(block, plane, row, step)
 }
 
 // Words
@@ -169,21 +140,6 @@ proof fn lane_has_digits(format: Format, grid: Grid, plane: Int, row: Int, colum
 
   claim even(lane) == format.digit(grid.at(row, column), plane)
   claim odd(lane) == format.digit(grid.at(row, column + 1), plane)
-
-  unfold format.digit(grid.at(row, column), plane)
-  unfold format.digit(grid.at(row, column + 1), plane)
-  if format is :halves(bits) {
-    unfold cut_lane(grid, 2, 0, row, column)
-    unfold cut_lane(grid, 2, 1, row, column)
-    unfold halved_lane(
-      cut_lane(grid, 2, 0, row, column),
-      cut_lane(grid, 2, 1, row, column),
-      bits,
-      plane,
-    )
-  } else {
-    unfold cut_lane(grid, 2, plane, row, column)
-  }
 }
 
 spec fn Meeting.x(self, i: Int, column: Int) -> Int { @operands.xs.at(@x_top + i, @start + column) }
@@ -210,10 +166,6 @@ proof fn step_multiplies_digits(meeting: Meeting, pass: Pass, i: Int, j: Int, st
   lane_is_there(meeting.right, ys, scheme.right, meeting.y_top, start, pass.right_plane, j, step)
   lane_has_digits(scheme.left, xs, pass.left_plane, meeting.x_top + i, start + 2 * step)
   lane_has_digits(scheme.right, ys, pass.right_plane, meeting.y_top + j, start + 2 * step)
-  unfold pass.lanes.product(
-    lane_at(meeting.left, pass.left_plane, i, step),
-    lane_at(meeting.right, pass.right_plane, j, step),
-  )
 }
 
 proof fn words_have_a_limit(meeting: Meeting, pass: Pass, i: Int, j: Int, step: Int) {
@@ -229,7 +181,6 @@ proof fn words_have_a_limit(meeting: Meeting, pass: Pass, i: Int, j: Int, step: 
   (scheme, a, b) = (meeting.scheme, meeting.operands.a, meeting.operands.b)
   (x_limit, y_limit) =
     (scheme.left.limit(a, pass.left_plane), scheme.right.limit(b, pass.right_plane))
-  unfold scheme.multiplies(a, b)
   step_multiplies_digits(meeting, pass, i, j, step)
   prove every column in 2 * step..2 * step + 2 {
     meeting.digit_product(pass, i, j, column).abs() <= x_limit * y_limit
@@ -237,8 +188,6 @@ proof fn words_have_a_limit(meeting: Meeting, pass: Pass, i: Int, j: Int, step: 
     digit_keeps_to_its_limit(scheme.left, a, meeting.x(i, column), pass.left_plane)
     digit_keeps_to_its_limit(scheme.right, b, meeting.y(j, column), pass.right_plane)
   }
-
-  prove 2 * (x_limit * y_limit) <= i32.max_value() / pass.run
 }
 
 proof fn step_adds_terms(meeting: Meeting, count: Int, i: Int, j: Int, step: Int) {
@@ -271,29 +220,9 @@ proof fn step_adds_terms(meeting: Meeting, count: Int, i: Int, j: Int, step: Int
   if count > 0 {
     pass = scheme.passes[count - 1]
     step_adds_terms(meeting, count - 1, i, j, step)
-    prove scheme.has_room_for(pass, meeting.operands.a, meeting.operands.b) by {
-      unfold scheme.multiplies(meeting.operands.a, meeting.operands.b)
-    }
 
     step_multiplies_digits(meeting, pass, i, j, step)
-    last_term(scheme, count, meeting.x(i, 2 * step), meeting.y(j, 2 * step))
-    last_term(scheme, count, meeting.x(i, 2 * step + 1), meeting.y(j, 2 * step + 1))
-    prove pass_sum(meeting.left, meeting.right, pass, i, j, step + 1)
-      == pass_sum(meeting.left, meeting.right, pass, i, j, step)
-        + meeting.digit_product(pass, i, j, 2 * step)
-        + meeting.digit_product(pass, i, j, 2 * step + 1)
   }
-}
-
-proof fn last_term(scheme: Scheme, count: Int, x: Int, y: Int) {
-  spec pass = scheme.passes[count - 1]
-
-  require 0 < count <= scheme.passes.size
-
-  claim terms(scheme.passes[..count], scheme.left, scheme.right, x, y)
-    == terms(scheme.passes[..count - 1], scheme.left, scheme.right, x, y) + pass.scale() * (
-      scheme.left.digit(x, pass.left_plane) * scheme.right.digit(y, pass.right_plane)
-    )
 }
 
 proof fn no_steps_add_nothing(
@@ -314,9 +243,6 @@ proof fn terms_multiply(operands: Operands, scheme: Scheme, i: Int, j: Int, colu
   require operands.suit(scheme), scheme.left is not :bytes(_)
 
   claim Int.wrap(terms(scheme.passes, scheme.left, scheme.right, x, y)) == Int.wrap(x * y)
-
-  unfold scheme.multiplies(operands.a, operands.b)
-  prove operands.a.has_or_pads(x) and operands.b.has_or_pads(y)
 }
 
 proof fn words_multiply(meeting: Meeting, i: Int, j: Int, steps: Int) {
@@ -357,20 +283,8 @@ proof fn words_multiply(meeting: Meeting, i: Int, j: Int, steps: Int) {
       meeting.y_top + j,
       meeting.start + column + 1,
     )
-    prove passes[..passes.size] == passes
     prove meeting.dot(i, j, column + 1) == meeting.dot(i, j, column) + x * y
     prove meeting.dot(i, j, column + 2) == meeting.dot(i, j, column + 1) + next_x * next_y
-    (sum, first) = (
-      passes_sum(meeting.left, meeting.right, passes, passes.size, i, j, steps - 1),
-      terms(passes, scheme.left, scheme.right, x, y),
-    )
-    wrapped_sums_agree(sum, meeting.dot(i, j, column), first, x * y)
-    wrapped_sums_agree(
-      sum + first,
-      meeting.dot(i, j, column + 1),
-      terms(passes, scheme.left, scheme.right, next_x, next_y),
-      next_x * next_y,
-    )
   }
 }
 
@@ -399,7 +313,6 @@ proof fn lane_has_bytes(bytes: Bytes, grid: Grid, range: Range, row: Int, column
     and read_byte(lane, bytes.is_signed, 2) == grid.at(row, column + 2) - bytes.bias
     and read_byte(lane, bytes.is_signed, 3) == grid.at(row, column + 3) - bytes.bias
 
-  unfold cut_lane(grid, 4, 0, row, column)
   four_bytes_read_back(
     bytes,
     grid.at(row, column),
@@ -420,11 +333,9 @@ proof fn four_bytes_read_back(bytes: Bytes, a: Int, b: Int, c: Int, d: Int) {
     least <= d <= least + 255
 
   claim read_byte(lane, bytes.is_signed, 0) == a - bytes.bias
-      and read_byte(lane, bytes.is_signed, 1) == b - bytes.bias
-      and read_byte(lane, bytes.is_signed, 2) == c - bytes.bias
-      and read_byte(lane, bytes.is_signed, 3) == d - bytes.bias by {
-    cases bytes
-  }
+    and read_byte(lane, bytes.is_signed, 1) == b - bytes.bias
+    and read_byte(lane, bytes.is_signed, 2) == c - bytes.bias
+    and read_byte(lane, bytes.is_signed, 3) == d - bytes.bias
 }
 
 // The terms for the biases make up just what the bytes' products lack.
@@ -459,7 +370,6 @@ pub proof fn byte_lanes_multiply(
   lane_has_bytes(left, operands.xs, operands.a, i, column)
   lane_has_bytes(right, operands.ys, operands.b, j, column)
   unfold dot(operands.xs, operands.ys, i, j, column + 4) 4
-  cases left, right
 }
 
 pub spec fn panel_sum(block: Block, is_signed: Bool, row: Int, steps: Int) -> Int {
@@ -468,21 +378,6 @@ pub spec fn panel_sum(block: Block, is_signed: Bool, row: Int, steps: Int) -> In
   } else {
     panel_sum(block, is_signed, row, steps - 1)
       + byte_total(lane_at(block, 0, row, steps - 1), is_signed)
-  }
-}
-
-proof fn panel_sum_is_a_byte_sum(block: Block, is_signed: Bool, row: Int, steps: Int) {
-  spec start = row / panel_width * block.length
-
-  require row >= 0, 0 <= start, start + block.length <= block.steps.size, 0 <= steps <= block.length
-  decreases steps
-
-  claim byte_sum(block.steps[start..][..block.length], is_signed, row % panel_width, steps)
-    == panel_sum(block, is_signed, row, steps)
-
-  if steps > 0 {
-    panel_sum_is_a_byte_sum(block, is_signed, row, steps - 1)
-    unfold lane_at(block, 0, row, steps - 1)
   }
 }
 
@@ -497,10 +392,6 @@ pub proof fn row_sum_is_there(
   require block.holds(grid, format, top, left), 0 <= row < block.rows
   claim if format is :bytes(bytes) {
     row_sum(block, row) == panel_sum(block, bytes.is_signed, row, block.length)
-  }
-
-  if format is :bytes(bytes) {
-    panel_sum_is_a_byte_sum(block, bytes.is_signed, row, block.length)
   }
 }
 
@@ -520,8 +411,6 @@ proof fn bytes_multiply(meeting: Meeting, i: Int, j: Int, steps: Int) {
       + left.bias * panel_sum(right, false, j, steps)
 
   (scheme, operands) = (meeting.scheme, meeting.operands)
-  unfold scheme.multiplies(operands.a, operands.b)
-  unfold byte_pass.scale()
   prove every n in 0..steps + 1 {
     passes_sum(left, right, scheme.passes, 1, i, j, n) == pass_sum(left, right, byte_pass, i, j, n)
   }
@@ -538,7 +427,5 @@ proof fn bytes_multiply(meeting: Meeting, i: Int, j: Int, steps: Int) {
       meeting.y_top + j,
       meeting.start + 4 * (steps - 1),
     )
-    unfold byte_pass.lanes.product(lane_at(left, 0, i, steps - 1), lane_at(right, 0, j, steps - 1))
-    cases x_bytes, y_bytes
   }
 }

@@ -136,10 +136,6 @@ simd fn pack_panels<T: Entry>(right: View<T>, edit panels: [Panel; 2]) {
   }
 
   for number in 0..panel_count(right.columns()) {
-    invariant every done in 0..number {
-      is_panel(panels[done], ys, done * panel_width, (right.rows() + 1) / 2)
-    }
-
     pack_panel(right, number * panel_width, edit panels[number])
   }
 }
@@ -222,15 +218,9 @@ inline fn multiply_band<T: Entry>(
 
   var xs = [[i32(0); panel_width]; tile_rows]
   for row in 0..rows by tile_rows {
-    invariant row * right.columns <= out.size
-    invariant every n in 0..row * right.columns {
-      out[n] == nth_dot(left.grid(), ys, top * right.columns + n)
-    }
-
     height = min(rows - row, tile_rows)
     load_rows(left, top + row, edit xs[..height])
     spec part = Part { xs: left.grid(), ys, top: top + row }
-    prove (row + height) * right.columns <= out.size
     multiply_tiles(
       xs,
       height,
@@ -239,9 +229,6 @@ inline fn multiply_band<T: Entry>(
       edit out[row * right.columns..],
       proof_only(part),
     )
-    prove every n in 0..(row + height) * right.columns {
-      out[n] == nth_dot(left.grid(), ys, top * right.columns + n)
-    }
   }
 }
 
@@ -252,8 +239,6 @@ simd fn load_rows<T: Entry>(left: View<T>, top: Size, edit xs: [Step]) {
 
   (depth, down) = (left.columns(), left.layout.row_stride)
   for half in 0..2 {
-    invariant every row, x in xs { is_row(x, left.grid(), top + row, 16 * half) }
-
     if 16 * half < depth {
       first = left.layout.index(top, 16 * half)
       for row, edit x in xs {
@@ -282,8 +267,6 @@ simd fn multiply_tiles(
   claim part.is_done_from(0, height, out)
 
   for number in reverse 0..panel_count(right.columns) {
-    invariant part.is_done_from(number * panel_width, height, out)
-
     match accumulator {
       :bits32 => multiply_tile(xs, height, right, number, false, edit out, part)
       :bits64 => multiply_tile(xs, height, right, number, true, edit out, part)
@@ -308,12 +291,7 @@ inline fn multiply_tile(
   (columns, first) = (right.columns, number * panel_width)
   spec panel = right.panels[number]
   var wholes = [[i32(0); panel_width]; tile_rows], highs = [[i32(0); panel_width]; tile_rows]
-  proof lanes.split_sum_starts()
   for step in 0..right.length {
-    invariant every r in 0..tile_rows {
-      are_sums(wholes[r], highs[r], is_split, xs[r], panel, step)
-    }
-
     y = right.panels[number][step]
     for row in 0..tile_rows {
       invariant every r in 0..tile_rows {
@@ -332,7 +310,6 @@ inline fn multiply_tile(
   }
 
   for row in 0..tile_rows {
-    invariant part.is_done_from(first + panel_width, height, out)
     invariant part.is_done_from(first, min(row, height), out)
 
     if row < height {

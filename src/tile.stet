@@ -133,16 +133,8 @@ inline fn sum_steps<rows, panels>(run: Run, lanes: Lanes, edit out: Sums) {
   ys = [run.panel(0), run.panel(1), run.panel(2), run.panel(3)]
   var sums = [[i32(0); panel_width]; rows * panels]
   for step in 0..xs.size {
-    invariant every i in 0..rows * panels {
-      run.has_sums(sums[i], lanes, i / panels, i % panels, step)
-    }
-
     var y = [[i32(0); panel_width]; panels]
-    for p in 0..panels {
-      invariant every done in 0..p { run.has_step(y[done], done, step) }
-
-      copy_lanes(ys[p][step], edit y[p])
-    }
+    for p in 0..panels { copy_lanes(ys[p][step], edit y[p]) }
 
     for row in 0..rows {
       invariant every i in 0..rows * panels {
@@ -213,16 +205,8 @@ inline fn sum_split_steps<rows, panels, group>(
   ys = [run.panel(first), run.panel(first + 1)]
   var wholes = [[i32(0); panel_width]; rows * group], highs = [[i32(0); panel_width]; rows * group]
   for step in 0..xs.size {
-    invariant every n in 0..rows * group {
-      run.has_split_sums(wholes[n], highs[n], n / group, first + n % group, step)
-    }
-
     var y = [[i32(0); panel_width]; group]
-    for p in 0..group {
-      invariant every done in 0..p { run.has_step(y[done], first + done, step) }
-
-      copy_lanes(ys[p][step], edit y[p])
-    }
+    for p in 0..group { copy_lanes(ys[p][step], edit y[p]) }
 
     for row in 0..rows {
       invariant every n in 0..rows * group {

@@ -86,8 +86,6 @@ pub proof fn turned_pass_can_run(left: Block, right: Block, pass: Pass) {
   require can_run(left, right, pass), left.length == right.length
   claim can_run(right, left, pass.turned())
 
-  unfold can_run(left, right, pass)
-  unfold can_run(right, left, pass.turned())
   prove every j in 0..right.panels() * panel_width {
     every i in 0..left.panels() * panel_width {
       every step in 0..left.length {
@@ -95,15 +93,6 @@ pub proof fn turned_pass_can_run(left: Block, right: Block, pass: Pass) {
           == step_product(left, right, pass, i, j, step)
       }
     }
-  } by {
-    turned_step_is_the_same(left, right, pass, i, j, step)
-  }
-}
-
-proof fn turned_step_is_the_same(left: Block, right: Block, pass: Pass, i: Int, j: Int, step: Int) {
-  claim step_product(right, left, pass.turned(), j, i, step)
-      == step_product(left, right, pass, i, j, step) by {
-    cases pass.lanes
   }
 }
 
@@ -119,10 +108,7 @@ pub proof fn turned_sum_is_the_same(
   claim pass_sum(right, left, pass.turned(), j, i, steps)
     == pass_sum(left, right, pass, i, j, steps)
 
-  if steps > 0 {
-    turned_sum_is_the_same(left, right, pass, i, j, steps - 1)
-    turned_step_is_the_same(left, right, pass, i, j, steps - 1)
-  }
+  if steps > 0 { turned_sum_is_the_same(left, right, pass, i, j, steps - 1) }
 }
 
 pub proof fn run_fits_its_lane(
@@ -145,7 +131,6 @@ pub proof fn run_fits_its_lane(
       <= steps * (i32.max_value() / pass.run)
       <= i32.max_value()
 
-  unfold can_run(left, right, pass)
   if steps > 0 {
     run_fits_its_lane(left, right, pass, i, j, from, steps - 1)
     prove step_product(left, right, pass, i, j, from + steps - 1).abs()

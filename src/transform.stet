@@ -40,7 +40,6 @@ pub fn multiply<A: Entry, B: Entry>(
   proved require can_multiply(left, right, accumulator)
   claim result.has_dots(xs, ys)
 
-  prove holds_dots(:bits64, xs, ys)
   (rows, columns) = (left.rows(), right.columns())
   var out = List.filled(rows * columns, 0)
   if rows < min_grouped_rows {
@@ -89,24 +88,19 @@ simd fn transform_groups<A: Entry, B: Entry>(
   (storage, down) = (left.storage, left.layout.row_stride)
   (depth, columns) = (right.rows(), right.columns())
   group = min(16 / columns, (16 - depth) / down + 1)
-  prove 1 <= group and group * columns <= 16 and (group - 1) * down + depth <= 16
   terms = terms_for(right, group, down)
 
   var from = left.layout.index(top, 0), to: Size = 0
   spec var done = 0
   while 0 <= from <= storage.size - 16 and to <= out.size - 16 {
     invariant done >= 0 and to == done * columns and to <= out.size
-    invariant from == left.layout.position(top + done, 0)
-    invariant every n in 0..to { out[n] == nth_dot(xs, ys, top * columns + n) }
 
-    prove top + done + group <= left.rows()
     sums = sum_group(left, from, terms, proof_only(top + done), proof_only(group), proof_only(ys))
     for j in 0..16 { out[to + j] = sums[j] }
     (from, to) = (from + group * down, to + group * columns)
     spec done += group
   }
 
-  prove to / columns == done
   to / columns
 }
 
@@ -237,8 +231,6 @@ simd fn transform_rows<A: Entry, B: Entry, n>(
       }
     }
 
-    invariant every m in 0..min(k, xs.columns) { offsets[m] == m * left.layout.column_stride }
-
     if k < right.rows() { weights[k] = load_row<B, n>(right, k) }
     offsets[k] = min(k, right.rows() - 1) * left.layout.column_stride
   }
@@ -246,7 +238,6 @@ simd fn transform_rows<A: Entry, B: Entry, n>(
   var from = left.layout.index(top, 0)
   for row in 0..rows {
     invariant row == rows or from == left.layout.position(top + row, 0)
-    invariant row * columns <= out.size
     invariant every m in 0..row * columns { out[m] == nth_dot(xs, ys, top * columns + m) }
 
     var sums = [0; n]
@@ -269,7 +260,6 @@ simd fn transform_rows<A: Entry, B: Entry, n>(
     }
 
     proof dots_of_a_row(xs, ys, top + row)
-    prove row * columns + columns <= out.size
 
     // The lanes past the row's end land in the rows that follow, which then overwrite them.
     store_lanes(sums, edit out[row * columns..])

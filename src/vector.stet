@@ -39,7 +39,6 @@ pub fn multiply<T: Entry>(kept: Kept, vector: View<T>, format: Format) -> List<I
 
   lines = pack_byte_lines(vector, bytes)
   packed: ProofOnly<Grid> = proof_only(ys)
-  prove are_lines(lines, bytes, ys)
 
   // Bytes x and y stand for x + a and y + b, so each product is short by b x + a (y + b).
   kept_bias = kept.blocks[0].bias
@@ -90,7 +89,6 @@ inline fn add_strip(
     }
 
     proof position_is(strip, slab, slabs)
-    prove is_block(block, kept.grid, kept.format, strip, slab)
     proof block_adds_its_share(kept, ys, block, lines, bytes, strip, slab)
     add_block(block, lines[slab * slab_lines..], bytes, edit entries)
   }
@@ -100,11 +98,7 @@ fn sum_of<T: Entry>(vector: View<T>) -> Int {
   claim result == row_total(vector.grid(), vector.columns())
 
   var sum = 0
-  for k in 0..vector.columns() {
-    invariant sum == row_total(vector.grid(), k)
-
-    sum += vector.at(0, k).int()
-  }
+  for k in 0..vector.columns() { sum += vector.at(0, k).int() }
 
   sum
 }
@@ -130,13 +124,6 @@ simd fn add_block(block: Block, lines: [Step], bytes: Bytes, edit entries: [Int]
 
     edit totals = entries.chunk_up_to(panel, panel_width)
     for k in 0..min(totals.size, panel_width) {
-      invariant every i in 0..entries.size {
-        entries[i]
-          == (old entries)[i]
-            + if i < panel * panel_width + k { block_sum(block, lines, bytes, i) } else { 0 }
-      }
-
-      proof unfold block_sum(block, lines, bytes, panel * panel_width + k)
       totals[k] += sums[panel][k] + bytes.bias * block.row_sums[panel][k]
     }
   }
@@ -152,10 +139,6 @@ inline fn sum_block(block: Block, lines: [Step], is_signed: Bool) -> [Step; bloc
   panels = [panel_of(block, 0), panel_of(block, 1), panel_of(block, 2), panel_of(block, 3)]
   var sums = [[i32(0); panel_width]; block_panels]
   for step in 0..block.length {
-    invariant every p in 0..block.panels() {
-      are_lane_sums(sums[p], block, lines, is_signed, p, step)
-    }
-
     y = lines[step / panel_width][step % panel_width]
     for p in 0..block_panels {
       invariant every q in 0..block.panels() {
@@ -165,7 +148,7 @@ inline fn sum_block(block: Block, lines: [Step], is_signed: Bool) -> [Step; bloc
       spec was = sums[p]
       add_products(panels[p][step], y, is_signed, edit sums[p])
       proof if p < block.panels() {
-        prove panels[p][step] == block.steps[p * block.length + step] by { cases p }
+        prove panels[p][step] == block.steps[p * block.length + step]
         lane_sums_grow(was, sums[p], block, lines, is_signed, p, step)
       }
     }

@@ -202,7 +202,6 @@ fn range_in_pieces<T: Entry>(view: View<T>) -> Range {
 
   var range = ranges[0]
   for piece, other in ranges {
-    invariant view.grid().has(range.low) and view.grid().has(range.high)
     invariant view.grid().are_rows_within(0, min(piece * height, view.rows()), range)
 
     range = range.joined(other)
@@ -258,7 +257,6 @@ simd fn scan<T: Entry>(view: View<T>) -> Range {
 
     if layout.column_stride == 1 {
       for column, entry in view.storage[layout.index(row, 0)..][..layout.columns] {
-        invariant grid.has(low.value()) and grid.has(high.value()) and low.value() <= high.value()
         invariant grid.are_rows_within(0, row, Range { low: low.value(), high: high.value() })
         invariant every k in 0..column { low.value() <= grid.at(row, k) <= high.value() }
 
@@ -268,7 +266,6 @@ simd fn scan<T: Entry>(view: View<T>) -> Range {
       }
     } else {
       for column in 0..layout.columns {
-        invariant grid.has(low.value()) and grid.has(high.value()) and low.value() <= high.value()
         invariant grid.are_rows_within(0, row, Range { low: low.value(), high: high.value() })
         invariant every k in 0..column { low.value() <= grid.at(row, k) <= high.value() }
 

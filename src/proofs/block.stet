@@ -16,10 +16,8 @@ pub proof fn part_is_a_block(
     part.columns == min(whole.columns - left, format.slab_depth())
   claim block.holds(whole, format, top, left)
 
-  flat.positions_of_row(block.panels(), block.length, block.plane_size())
   prove every plane in 0..format.planes() { block.has_plane(whole, format, plane, top, left) } by {
     start = plane * block.plane_size()
-    prove block.has_plane(part, format, plane, 0, 0)
     prove every n in 0..block.plane_size() {
       format.has_step(block.steps[start + n], whole, plane, top, left, block.length, n)
     } by {
@@ -48,18 +46,12 @@ proof fn step_of_a_part(
   require n >= 0, 0 < length <= block_length, flat.row_of(n, length) < block_panels
   claim format.has_step(step, whole, plane, top, left, length, n)
 
-  unfold format.has_step(step, part, plane, 0, 0, length, n)
-  unfold format.has_step(step, whole, plane, top, left, length, n)
   (row, column) =
     (flat.row_of(n, length) * panel_width, format.lane_depth() * flat.column_of(n, length))
   prove every k in 0..panel_width {
     format.lane(part, plane, row + k, column)
       == format.lane(whole, plane, top + row + k, left + column)
   } by {
-    prove every c in column..column + format.lane_depth() {
-      part.at(row + k, c) == whole.at(top + row + k, left + c)
-    }
-
     same_entries_make_the_same_lane(
       format,
       plane,

@@ -286,8 +286,6 @@ proof fn pass_is_added(
     )
     prove tile.amount(passes, done + 1, row, column)
       == tile.amount(passes, done, row, column) + added
-    amounts_add_up(target, start[n], tile.amount(passes, done, row, column), added)
-    cases done == 0
   }
 }
 
@@ -319,10 +317,6 @@ proof fn run_reads_the_blocks(
     prove (tile.top + row) / panel_width == tile.top / panel_width
     unfold totals.lane_at(tile.xs, pass.left_plane, tile.top + row, s)
     unfold totals.lane_at(tile.ys, pass.right_plane, tile.source(column), s)
-    prove run.xs[count - 1][run.top + row]
-      == totals.lane_at(tile.xs, pass.left_plane, tile.top + row, s)
-    prove run.ys[start + count - 1][column % panel_width]
-      == totals.lane_at(tile.ys, pass.right_plane, tile.source(column), s)
   }
 }
 
@@ -352,19 +346,13 @@ proof fn lane_has_the_run(
   (panel, k) = (column / panel_width, column % panel_width)
   i = row * tile.shape.panels + panel
   prove i < tile.shape.rows * tile.shape.panels
-      and i / tile.shape.panels == row
-      and i % tile.shape.panels == panel by {
-    cases tile.shape
-  }
+    and i / tile.shape.panels == row
+    and i % tile.shape.panels == panel
 
   run_reads_the_blocks(tile, xs, ys, run, pass, step, row, column, run.xs.size)
-  unfold scratch.amount(pass, tile.shape, row, column)
   if pass.lanes is :split_words {
-    unfold can_run(tile.xs, tile.ys, pass)
-    unfold run.has_split_sums(scratch.sums[i], scratch.high[i], row, panel, run.xs.size)
     lanes.split_sum_is_exact(scratch.sums[i][k], scratch.high[i][k], total, run.xs.size)
   } else {
-    unfold run.has_sums(scratch.sums[i], pass.lanes, row, panel, run.xs.size)
     totals.run_fits_its_lane(
       tile.xs,
       tile.ys,
@@ -374,7 +362,6 @@ proof fn lane_has_the_run(
       step,
       run.xs.size,
     )
-    prove scratch.sums[i][k] == total
   }
 
   lane_is_scaled(scratch.sums[i][k], scratch.high[i][k], pass, total)
@@ -389,8 +376,6 @@ proof fn lane_is_scaled(sum: i32, high: i32, pass: Pass, total: Int) {
 
   claim lane_total(sum, high, pass.lanes is :split_words, pass.weight, pass.shift)
     == Int.wrap(pass.scale() * total)
-
-  unfold pass.scale()
 }
 
 proof fn run_is_added(
@@ -444,11 +429,6 @@ proof fn run_is_added(
     }
   } by {
     (row, column) = (row_of(n, target.stride), column_of(n, target.stride))
-    (was, now) =
-      (tile.pass_sum(pass, row, column, step), tile.pass_sum(pass, row, column, step + run.xs.size))
     lane_has_the_run(tile, xs, ys, run, scratch, pass, step, row, column)
-    amounts_add_up(target, start[n], pass.scale() * was, pass.scale() * (now - was))
-    amounts_add_up(target, start[n], pass.scale() * now, 0)
-    cases step == 0
   }
 }

@@ -69,11 +69,6 @@ spec fn Cut.has_steps(
   }
 }
 
-proof fn bytes_have_no_place(grid: Grid, place: Place, lines: [Step], top: Int, left: Int) {
-  require Cut { grid, depth: 4, place: 0 }.has_lines(lines, top, left)
-  claim Cut { grid, depth: 4, place }.has_lines(lines, top, left)
-}
-
 proof fn line_has_its_fields(cut: Cut, line: Step, row: Int, left: Int) {
   require cut.depth == 2 or cut.depth == 4
   require every k in 0..cut.depth * panel_width {
@@ -113,8 +108,6 @@ proof fn lane_has_its_fields(line: Step, depth: Int, k: Int) {
 proof fn padding_is_a_line(cut: Cut, row: Int, left: Int) {
   require cut.depth == 2 or cut.depth == 4, row >= cut.grid.rows
   claim cut.has_line([0; panel_width], row, left)
-
-  line_has_its_fields(cut, [0; panel_width], row, left)
 }
 
 // The mask takes off whatever was loaded from beside the view.
@@ -151,9 +144,6 @@ proof fn masked_field(line: Step, mask: Step, masked: Step, depth: Int, k: Int) 
     field(masked, depth, k) == field(line, depth, k)
   }
 
-  unfold field(mask, depth, k)
-  unfold field(line, depth, k)
-  unfold field(masked, depth, k)
   if depth == 4 {
     masked_byte(line[k / 4], mask[k / 4], k % 4)
   } else {
@@ -216,25 +206,6 @@ spec fn is_interleaved(
   }
 }
 
-proof fn field_of_a_line(cut: Cut, line: Step, row: Int, left: Int, k: Int) {
-  require cut.depth == 2 or cut.depth == 4,
-    cut.has_line(line, row, left),
-    0 <= k < cut.depth * panel_width
-  claim field(line, cut.depth, k) == cut.bits(row, left + k)
-
-  unfold field(line, cut.depth, k)
-  unfold entry_bits(cut.grid.at(row, left + k), cut.depth, cut.place)
-  if cut.depth == 4 {
-    prove line[k / 4] == cut.lane(row, left + 4 * (k / 4))
-    unfold cut_lane(cut.grid, 4, cut.place, row, left + 4 * (k / 4))
-    cases k % 4
-  } else {
-    prove line[k / 2] == cut.lane(row, left + 2 * (k / 2))
-    unfold cut_lane(cut.grid, 2, cut.place, row, left + 2 * (k / 2))
-    cases k % 2
-  }
-}
-
 proof fn crossed_columns(
   cut: Cut,
   turned: Grid,
@@ -253,15 +224,6 @@ proof fn crossed_columns(
 
   claim crossed(lines, cut.depth, step, k) == cut.lane(top + k, left + cut.depth * step)
 
-  prove every i in cut.depth * step..cut.depth * step + cut.depth {
-    field(lines[i], cut.depth, k) == cut.bits(top + k, left + i)
-  } by {
-    field_of_a_line(columns, lines[i], left + i, top, k)
-    prove turned.at(left + i, top + k) == cut.grid.at(top + k, left + i)
-  }
-
-  unfold crossed(lines, cut.depth, step, k)
-  unfold cut_lane(cut.grid, cut.depth, cut.place, top + k, left + cut.depth * step)
   if cut.depth == 4 {
     prove every i in 4 * step..4 * step + 4 {
       field(lines[i], 4, k) == u8.wrap(cut.grid.at(top + k, left + i))
@@ -306,8 +268,6 @@ proof fn columns_become_steps(
       prove every k in 0..panel_width {
         steps[n][k] == cut.lane(row * panel_width + k, cut.depth * column)
       } by {
-        prove steps[corner..][n - corner][k]
-          == crossed(lines, cut.depth, column - step, (row - panel) * panel_width + k)
         crossed_columns(
           cut,
           turned,
@@ -318,14 +278,6 @@ proof fn columns_become_steps(
           (row - panel) * panel_width + k,
         )
       }
-
-      unfold cut.has_step(steps[n], length, n)
-    } else {
-      if n >= corner {
-        prove steps[corner..][n - corner] == before[corner..][n - corner]
-      }
-
-      prove steps[n] == before[n]
     }
   }
 }

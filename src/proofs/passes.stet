@@ -71,20 +71,13 @@ proof fn digit_products_multiply(a: Range, b: Range, x: Int, y: Int, left: Size,
     b.has_or_pads(y)
   claim Int.wrap(digit_rows(x, y, left, right)) == Int.wrap(x * y)
 
-  prove every p in left..4 { digit(x, p) == 0 } by {
-    if x != 0 { digits.digits_keep_to_their_magnitude(a, x, p) }
-  }
+  // The planes that are left out have only zeros.
+  prove every p in left..4 { digit(x, p) == 0 }
 
-  prove every q in right..4 { digit(y, q) == 0 } by {
-    if y != 0 { digits.digits_keep_to_their_magnitude(b, y, q) }
-  }
+  prove every q in right..4 { digit(y, q) == 0 }
 
-  prove every p in 0..4 { digit_row(x, y, p, right) == digit_row(x, y, p, 4) } by {
-    prove every n in right..5 { digit_row(x, y, p, n) == digit_row(x, y, p, right) }
-  }
+  prove every p in 0..4 { digit_row(x, y, p, right) == digit_row(x, y, p, 4) }
 
-  prove every p in left..4 { digit_row(x, y, p, 4) == 0 } by { unfold digit_row(x, y, p, 4) 5 }
-  prove every n in 0..5 { digit_rows(x, y, n, right) == digit_rows(x, y, n, 4) }
   prove every n in left..5 { digit_rows(x, y, n, 4) == digit_rows(x, y, left, 4) }
 
   all_digits_multiply(x, y)
@@ -126,9 +119,13 @@ proof fn long_multiplication(x: Int, y: Int, a: (Int, Int, Int, Int), b: (Int, I
     + a.3 * b.1
     + (1 << 16) * (a.2 * b.3 + a.3 * b.2)
     + (1 << 32) * (a.3 * b.3)
+
+  // The pairs of digits that are left out come to a multiple of 2^64.
   prove whole_x * whole_y == low + (1 << 64) * high
   multiples_drop_out(whole_x * whole_y, low, high)
   lost = (if whole_x == x { 0 } else { y }) + (if whole_y == y { 0 } else { whole_x })
+
+  // So does what's lost if an entry's digits fall short of it by 2^64.
   prove x * y == whole_x * whole_y + (1 << 64) * lost
   multiples_drop_out(x * y, whole_x * whole_y, lost)
 }
@@ -156,12 +153,14 @@ proof fn karatsuba(passes: [Pass], bits: HalfBits, x: Int, y: Int) {
   halved_entry(x, bits)
   halved_entry(y, bits)
   (a, b, c, d) = (format.digit(x, 0), format.digit(x, 1), format.digit(y, 0), format.digit(y, 1))
-  prove passes == [passes[0], passes[1], passes[2]]
+
   prove terms(passes, format, format, x, y)
     == passes[0].scale() * (a * c)
       + passes[1].scale() * (b * d)
       + passes[2].scale() * (format.digit(x, 2) * format.digit(y, 2))
   prove every pass in passes { pass.scale() == pass.weight }
+
+  // This is Karatsuba's identity.
   prove (1 - base) * (a * c) + (base * base - base) * (b * d) + base * ((a + b) * (c + d))
     == (a + b * base) * (c + d * base)
 }

@@ -42,13 +42,10 @@ pub proof fn halved_block_holds(
       and format.has_step(block.steps[2 * size + n], grid, 2, top, left, block.length, n)
   } by {
     unfold Format.words(2).has_step(words.steps[n], grid, 0, top, left, block.length, n)
-    unfold Format.words(2).has_step(words.steps[size + n], grid, 1, top, left, block.length, n)
     unfold format.has_step(block.steps[n], grid, 0, top, left, block.length, n)
     unfold format.has_step(block.steps[size + n], grid, 1, top, left, block.length, n)
     unfold format.has_step(block.steps[2 * size + n], grid, 2, top, left, block.length, n)
   }
-
-  prove every plane in 0..3 { block.has_plane(grid, format, plane, top, left) } by { cases plane }
 }
 
 spec fn widened_lane(lane: i32, bytes: Bytes, is_second: Bool) -> i32 {
@@ -100,7 +97,6 @@ pub proof fn widened_block_holds(
 
   claim block.holds(grid, words, top, left + 4 * first_step)
 
-  prove source.has_plane(grid, :bytes(bytes), 0, top, left)
   prove every n in 0..block.steps.size {
     words.has_step(block.steps[n], grid, 0, top, left + 4 * first_step, block.length, n)
   } by {
@@ -109,7 +105,6 @@ pub proof fn widened_block_holds(
     unfold is_widened(block.steps[n], source, bytes, first_step, block.length, n)
     position_is(panel, first_step + step / 2, source.length)
     prove Format.bytes(bytes).has_step(source.steps[at], grid, 0, top, left, source.length, at)
-    unfold Format.bytes(bytes).has_step(source.steps[at], grid, 0, top, left, source.length, at)
     prove every k in 0..panel_width {
       block.steps[n][k]
         == words.lane(grid, 0, top + panel * panel_width + k, left + 4 * first_step + 2 * step)
@@ -121,10 +116,7 @@ pub proof fn widened_block_holds(
         top + panel * panel_width + k,
         left + 4 * (first_step + step / 2),
       )
-      cases step % 2 == 1
     }
-
-    unfold words.has_step(block.steps[n], grid, 0, top, left + 4 * first_step, block.length, n)
   }
 }
 
@@ -136,9 +128,6 @@ proof fn bytes_widen_to_words(grid: Grid, range: Range, bytes: Bytes, row: Int, 
   claim widened_lane(lane, bytes, false) == contents.cut_lane(grid, 2, 0, row, column)
   claim widened_lane(lane, bytes, true) == contents.cut_lane(grid, 2, 0, row, column + 2)
 
-  unfold contents.cut_lane(grid, 4, 0, row, column)
-  unfold contents.cut_lane(grid, 2, 0, row, column)
-  unfold contents.cut_lane(grid, 2, 0, row, column + 2)
   four_bytes_widen(
     bytes,
     grid.at(row, column),
@@ -158,11 +147,7 @@ proof fn four_bytes_widen(bytes: Bytes, a: Int, b: Int, c: Int, d: Int) {
     least <= c <= least + 255,
     least <= d <= least + 255
 
-  claim widened_lane(lane, bytes, false) == pair(digits.digit(a, 0), digits.digit(b, 0)) by {
-    cases bytes
-  }
+  claim widened_lane(lane, bytes, false) == pair(digits.digit(a, 0), digits.digit(b, 0))
 
-  claim widened_lane(lane, bytes, true) == pair(digits.digit(c, 0), digits.digit(d, 0)) by {
-    cases bytes
-  }
+  claim widened_lane(lane, bytes, true) == pair(digits.digit(c, 0), digits.digit(d, 0))
 }

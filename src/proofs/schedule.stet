@@ -146,8 +146,6 @@ proof fn blocks_meet(job: Job, xs: Block, ys: Block, down: Int, across: Int, sla
     }
   }
 
-  unfold is_block(xs, job.operands.xs, job.left.format, down, slab)
-  unfold is_block(ys, job.operands.ys, job.right.format, across, slab)
   meeting = Meeting {
     operands: job.operands,
     scheme: Scheme { left: job.left.format, right: job.right.format, passes: job.passes },
@@ -158,7 +156,6 @@ proof fn blocks_meet(job: Job, xs: Block, ys: Block, down: Int, across: Int, sla
     start: slab * job.left.format.slab_depth(),
   }
 
-  unfold is_sound(job.operands, meeting.scheme)
   slabs.blocks_can_multiply(meeting)
   prove every i in 0..xs.rows {
     every j in 0..ys.rows {
@@ -168,8 +165,6 @@ proof fn blocks_meet(job: Job, xs: Block, ys: Block, down: Int, across: Int, sla
     }
   } by {
     slabs.blocks_multiply(meeting, i, j)
-    unfold job.sum(down * block_rows + i, across * block_rows + j, slab)
-    unfold job.sum(down * block_rows + i, across * block_rows + j, slab + 1)
   }
 }
 
@@ -200,43 +195,9 @@ proof fn block_is_added(
 
   (top, left) = ((down - patch.down) * block_rows, (across - patch.across) * block_rows)
   blocks_meet(job, xs, ys, down, across, slab)
-  prove corner == top * patch.stride + left
   unfold job.has_added(before, patch, slab, down, across)
-  unfold job.has_added(out, patch, slab, down, across + 1)
-  if out.size > 0 {
-    positions_of_row(job.left.rows - patch.down * block_rows, patch.stride, out.size)
-  }
 
   positions_from(top, left, ys.rows, patch.stride, out.size)
-  prove every n in 0..out.size { job.has_entry(out[n], patch, slab, down, across + 1, n) } by {
-    (i, j) = (row_of(n, patch.stride) - top, column_of(n, patch.stride) - left)
-    prove job.has_entry(before[n], patch, slab, down, across, n)
-    if n >= corner {
-      prove out[corner..][n - corner] == out[n] and before[corner..][n - corner] == before[n]
-    }
-
-    if 0 <= i < xs.rows and 0 <= j < ys.rows {
-      (row, column, total) = (
-        down * block_rows + i,
-        across * block_rows + j,
-        totals.block_total(xs, ys, job.passes, i, j),
-      )
-      (first, was, now) = (
-        job.sum(row, column, patch.first_slab),
-        job.sum(row, column, slab),
-        job.sum(row, column, slab + 1),
-      )
-      prove out[n] == target.plus(before[n], total)
-      prove Int.wrap(total) == Int.wrap(now - was)
-      if not target.is_blank {
-        slabs.wrapped_sums_agree(before[n], was - first, total, now - was)
-      }
-
-      prove out[n] == Int.wrap(now - first)
-    } else {
-      prove out[n] == before[n]
-    }
-  }
 }
 
 proof fn slab_of(blocks: [Block], grid: Grid, format: Format, slab: Int) {
@@ -245,24 +206,6 @@ proof fn slab_of(blocks: [Block], grid: Grid, format: Format, slab: Int) {
   require are_blocks(blocks, grid, format), 0 <= slab < slabs, grid.rows > 0
 
   claim slab < blocks.size and is_slab(blocks[slab..], slabs, grid, format, slab)
-
-  prove slab < blocks.size
-  unfold is_slab(blocks[slab..], slabs, grid, format, slab)
-  prove every strip in 0..(grid.rows + block_rows - 1) / block_rows {
-    0 <= strip * slabs < blocks.size - slab
-      and is_block(blocks[slab..][strip * slabs], grid, format, strip, slab)
-  } by {
-    position_is(strip, slab, slabs)
-  }
-}
-
-proof fn row_is_done(job: Job, out: [Int], patch: Patch, slab: Int, down: Int, across: Int) {
-  require job.has_added(out, patch, slab, down, across),
-    0 < patch.stride <= (across - patch.across) * block_rows
-  claim job.has_added(out, patch, slab, down + 1, patch.across)
-
-  unfold job.has_added(out, patch, slab, down, across)
-  unfold job.has_added(out, patch, slab, down + 1, patch.across)
 }
 
 proof fn slab_is_done(job: Job, out: [Int], patch: Patch, slab: Int, down: Int) {
@@ -274,52 +217,11 @@ proof fn slab_is_done(job: Job, out: [Int], patch: Patch, slab: Int, down: Int) 
     out.size <= height * patch.stride
 
   claim job.has_added(out, patch, slab + 1, patch.down, patch.across)
-
-  positions_of_row(height, patch.stride, out.size)
-  unfold job.has_added(out, patch, slab, down, patch.across)
-  unfold job.has_added(out, patch, slab + 1, patch.down, patch.across)
-}
-
-proof fn piece_is_done(job: Job, piece: [Int], patch: Patch) {
-  require patch.down == 0,
-    patch.first_slab == 0,
-    0 < patch.stride == min(job.right.rows - patch.across * block_rows, block_rows)
-  require piece.size == job.left.rows * patch.stride,
-    job.has_added(piece, patch, job.slabs, 0, patch.across)
-  claim job.is_piece(piece, patch.across)
-
-  unfold job.has_added(piece, patch, job.slabs, 0, patch.across)
-  unfold job.is_piece(piece, patch.across)
-}
-
-proof fn part_is_done(job: Job, sum: [Int], patch: Patch, part: Size, parts: Size) {
-  spec end = (part + 1) * job.slabs / parts
-
-  require part < parts, patch.down == 0, patch.across == 0, patch.stride == job.right.rows
-  require patch.first_slab == part * job.slabs / parts, patch.first_slab < end
-  require sum.size == job.left.rows * patch.stride, job.has_added(sum, patch, end, 0, 0)
-
-  claim job.is_part(sum, part, parts)
-
-  unfold job.has_added(sum, patch, end, 0, 0)
-  unfold job.is_part(sum, part, parts)
 }
 
 proof fn band_is_done(job: Job, band: [Int], strip: Size) {
   require job.has_added(band, Patch { down: strip, stride: job.right.rows }, job.slabs, strip, 0)
   claim job.has_entries(band, job.band_start(strip))
-
-  unfold job.band_start(strip)
-  prove every n in 0..band.size {
-    band[n] == job.entry(strip * block_rows * job.right.rows + n)
-  } by {
-    flat.position_adds_up(n, job.right.rows)
-    position_is(
-      strip * block_rows + row_of(n, job.right.rows),
-      column_of(n, job.right.rows),
-      job.right.rows,
-    )
-  }
 }
 
 proof fn row_of_a_piece(job: Job, piece: [Int], strip: Int, row: Int) {
@@ -333,34 +235,6 @@ proof fn row_of_a_piece(job: Job, piece: [Int], strip: Int, row: Int) {
     piece[n] == job.entry(row * job.right.rows + strip * block_rows + n - row * width)
   } by {
     position_is(row, n - row * width, width)
-    position_is(row, strip * block_rows + n - row * width, job.right.rows)
-  }
-}
-
-proof fn partial_sums_add_up(
-  job: Job,
-  before: [Int],
-  sum: [Int],
-  out: [Int],
-  from: Int,
-  to: Int,
-  last: Int,
-) {
-  require job.is_partial_sum(sum, from, to), before.size == sum.size == out.size
-  require every n in 0..out.size {
-    before[n] == Int.wrap(job.nth_sum(n, job.slabs) - job.nth_sum(n, last) + job.nth_sum(n, from))
-  }
-
-  require every n in 0..out.size { out[n] == Int.wrap(before[n] + sum[n]) }
-  claim every n in 0..out.size {
-    out[n] == Int.wrap(job.nth_sum(n, job.slabs) - job.nth_sum(n, last) + job.nth_sum(n, to))
-  } by {
-    slabs.wrapped_sums_agree(
-      before[n],
-      job.nth_sum(n, job.slabs) - job.nth_sum(n, last) + job.nth_sum(n, from),
-      sum[n],
-      job.nth_sum(n, to) - job.nth_sum(n, from),
-    )
   }
 }
 
@@ -376,8 +250,6 @@ proof fn all_slabs_make_the_product(job: Job, entries: [Int]) {
   claim every i in 0..xs.rows {
     every j in 0..ys.rows { entries[i * ys.rows + j] == dot(xs, ys, i, j, xs.columns) }
   } by {
-    position_is(i, j, ys.rows)
-    unfold job.sum(i, j, job.slabs)
     product.padding_adds_nothing(xs, ys, i, j, xs.columns, job.slabs * job.left.format.slab_depth())
   }
 }
@@ -400,8 +272,4 @@ proof fn band_is_placed(job: Job, strip: Int, start: Int, size: Int, total: Int)
   require strip == start / band_size, size == min(band_size, total - start)
 
   claim start == job.band_start(strip) and job.is_band(strip, size)
-
-  prove start == strip * band_size
-  unfold job.band_start(strip)
-  unfold job.is_band(strip, size)
 }

@@ -50,8 +50,6 @@ proof fn sums_grow(
 
   claim are_sums(now.0, now.1, is_split, x, panel, step + 1)
 
-  unfold are_sums(was.0, was.1, is_split, x, panel, step)
-  unfold are_sums(now.0, now.1, is_split, x, panel, step + 1)
   prove every k in 0..panel_width {
     total = lane_sum(x, panel, k, step + 1)
     if is_split {
@@ -61,11 +59,8 @@ proof fn sums_grow(
     }
   } by {
     so_far = lane_sum(x, panel, k, step)
-    prove lane_sum(x, panel, k, step + 1) == so_far + exact_dot_words(x[step], panel[step][k])
     if is_split {
       lanes.split_sum_grows(was.0[k], was.1[k], so_far, step, x[step], panel[step][k])
-    } else {
-      lanes.wrapped_words_add(was.0[k], so_far, x[step], panel[step][k])
     }
   }
 }
@@ -88,7 +83,6 @@ proof fn sums_are_exact(
     wholes[k] == i32.wrap(lane_sum(x, panel, k, steps))
   }
 
-  unfold are_sums(wholes, highs, is_split, x, panel, steps)
   if is_split {
     lanes.split_sum_is_exact(wholes[k], highs[k], lane_sum(x, panel, k, steps), steps)
   }
@@ -112,11 +106,7 @@ proof fn lane_is_a_dot(
   decreases steps
   claim lane_sum(x, panel, k, steps) == dot(xs, ys, row, first + k, min(2 * steps, xs.columns))
 
-  if steps > 0 {
-    lane_is_a_dot(x, panel, xs, ys, row, first, k, steps - 1)
-    unfold dot(xs, ys, row, first + k, 2 * steps) 2
-    cases 2 * steps <= xs.columns
-  }
+  if steps > 0 { lane_is_a_dot(x, panel, xs, ys, row, first, k, steps - 1) }
 }
 
 proof fn row_is_stored(
@@ -144,8 +134,4 @@ proof fn row_is_stored(
 
   claim part.is_done_from(first + panel_width, height, out)
     and part.is_done_from(first, row + 1, out)
-
-  dots_of_a_row(part.xs, part.ys, row)
-  dots_of_a_row(part.xs, part.ys, part.top + row)
-  prove row * columns + columns <= height * columns
 }

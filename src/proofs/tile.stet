@@ -26,25 +26,12 @@ proof fn sums_grow(
 
   claim run.has_sums(now, lanes, row, panel, step + 1)
 
-  unfold run.has_sums(was, lanes, row, panel, step)
-  unfold run.has_sums(now, lanes, row, panel, step + 1)
   prove every k in 0..panel_width {
     now[k] == i32.wrap(run.total(lanes, row, panel, k, step + 1))
   } by {
     (x, total) = (run.xs[step][run.top + row], run.total(lanes, row, panel, k, step))
     prove run.total(lanes, row, panel, k, step + 1) == total + lanes.product(x, y[k])
-    wrapped_products_add(lanes, was[k], total, x, y[k])
   }
-}
-
-proof fn wrapped_products_add(lanes: Lanes, sum: i32, total: Int, x: i32, y: i32) {
-  require sum == i32.wrap(total)
-  claim sum +% wrapped_product(lanes, x, y) == i32.wrap(total + lanes.product(x, y)) by {
-    cases lanes
-  }
-
-  unfold lanes.product(x, y)
-  lane_math.wrapped_words_add(sum, total, x, y)
 }
 
 proof fn split_sums_grow(
@@ -70,15 +57,10 @@ proof fn split_sums_grow(
 
   claim run.has_split_sums(now.0, now.1, row, panel, step + 1)
 
-  unfold run.has_split_sums(was.0, was.1, row, panel, step)
-  unfold run.has_split_sums(now.0, now.1, row, panel, step + 1)
   prove every k in 0..panel_width {
     is_split_sum(now.0[k], now.1[k], run.total(:split_words, row, panel, k, step + 1), step + 1)
   } by {
     (x, total) = (run.xs[step][run.top + row], run.total(:split_words, row, panel, k, step))
-    unfold Lanes.split_words.product(x, y[k])
-    prove run.total(:split_words, row, panel, k, step + 1)
-      == total + lane_math.exact_dot_words(x, y[k])
     lane_math.split_sum_grows(was.0[k], was.1[k], total, step, x, y[k])
   }
 }

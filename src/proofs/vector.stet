@@ -82,19 +82,6 @@ proof fn lane_sums_grow(
   }
 
   claim are_lane_sums(now, block, lines, is_signed, panel, step + 1)
-
-  prove every k in 0..panel_width {
-    now[k] == lane_sum(block, lines, is_signed, panel * panel_width + k, step + 1)
-      and Int(now[k]).abs() <= (step + 1) * 4 * 128 * 255
-  } by {
-    (x, y) = (block.steps[at][k], lines[step / panel_width][step % panel_width])
-    prove lane_at(block, 0, panel * panel_width + k, step) == x by {
-      unfold lane_at(block, 0, panel * panel_width + k, step)
-    }
-
-    slabs.bytes_have_a_limit(x, y)
-    slabs.bytes_have_a_limit(y, x)
-  }
 }
 
 proof fn steps_add_their_share(
@@ -139,22 +126,11 @@ proof fn steps_add_their_share(
     (x, y) = (lane_at(block, 0, row, step), Format.bytes(bytes).lane(ys, 0, 0, column))
     (rest, is_signed) = (lines[slab * slab_lines..], bytes.is_signed)
     prove row_total(ys, column + 4)
-        == row_total(ys, column) + contents.byte_total(y, is_signed) + 4 * bytes.bias by {
-      unfold row_total(ys, column + 4) 4
-    }
+      == row_total(ys, column) + contents.byte_total(y, is_signed) + 4 * bytes.bias
 
-    prove lane_sum(block, rest, is_signed, row, steps)
-      == lane_sum(block, rest, is_signed, row, step) + byte_product(x, y, is_signed)
     prove share(kept, ys, top + row, column + 4) - share(kept, ys, top + row, column)
-        == byte_product(x, y, is_signed) + bytes.bias * contents.byte_total(x, not is_signed) by {
-      cases own, bytes
-    }
+      == byte_product(x, y, is_signed) + bytes.bias * contents.byte_total(x, not is_signed)
   }
-}
-
-proof fn padding_has_no_total(ys: Grid, depth: Int) {
-  require depth >= ys.columns
-  claim row_total(ys, depth) == row_total(ys, ys.columns)
 }
 
 proof fn block_adds_its_share(
@@ -188,9 +164,6 @@ proof fn block_adds_its_share(
     unfold block_sum(block, lines[slab * slab_lines..], bytes, row)
     if end >= ys.columns {
       product.padding_adds_nothing(kept.grid, ys, top + row, 0, ys.columns, end)
-      padding_has_no_total(ys, end)
     }
   }
-
-  unfold is_block(block, kept.grid, kept.format, strip, slab)
 }
