@@ -80,3 +80,11 @@ test "the first of several refusals is given" {
   expect multiply(tall, tall.transposed()) fails :too_large
   expect multiply(tall.transposed(), tall) fails :could_overflow
 }
+
+test "sliding windows are refused for their shape without being read through" {
+  n = 1 << 20
+  signal = List.filled(2 * n, i32(1))
+  windows = View.strided(signal, Layout { rows: n, columns: n, row_stride: 1, column_stride: 1 })
+  too_short = View.row_major(signal[..n - 1], n - 1, 1)
+  expect multiply(windows, too_short) fails :shapes_differ
+}
