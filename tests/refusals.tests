@@ -1,4 +1,4 @@
-import panels { Layout, Matrix, Refusal, View, multiply }
+import panels { Entry, Layout, Matrix, Refusal, View, multiply }
 import ./model { filled, plain_product }
 
 fn expect_refused(left: Matrix, right: Matrix, reason: Refusal) {
@@ -87,4 +87,48 @@ test "sliding windows are refused for their shape without being read through" {
   windows = View.strided(signal, Layout { rows: n, columns: n, row_stride: 1, column_stride: 1 })
   too_short = View.row_major(signal[..n - 1], n - 1, 1)
   expect multiply(windows, too_short) fails :shapes_differ
+}
+
+type Stride = Int where -2 <= it <= 2
+type Misfit = too_shallow | too_deep | too_wide
+
+// The view has 2^40 entries, so a call that read them all would run out of time.
+fn expect_refused_unread<T: Entry>(entry: T, strides: (Stride, Stride), misfit: Misfit) {
+  n = 1 << 20
+  storage = List.filled(8 * n, entry)
+  layout = Layout {
+    rows: n,
+    columns: n,
+    row_stride: strides.0,
+    column_stride: strides.1,
+    offset: 4 * n,
+  }
+
+  vast = View.strided(storage, layout)
+
+  (rows, columns, reason) = match misfit {
+    :too_shallow => (n - 1, 1, Refusal.shapes_differ)
+    :too_deep => (n + 1, 1, Refusal.shapes_differ)
+    :too_wide => (n, 1 << 29, Refusal.too_large)
+  }
+
+  zero = [0]
+  right = View.strided(zero, Layout { rows, columns, row_stride: 0, column_stride: 0 })
+  expect refusal_of(() => panels.plan(vast, right)) == reason
+  expect refusal_of(() => multiply(vast, right)) == reason
+  expect refusal_of(() => panels.multiply_packed_right(vast, panels.pack_right(right))) == reason
+
+  left = right.transposed()
+  expect refusal_of(() => panels.plan(left, vast)) == reason
+  expect refusal_of(() => multiply(left, vast)) == reason
+  expect refusal_of(() => panels.multiply_packed_left(panels.pack_left(left), vast)) == reason
+}
+
+test "no call reads an operand through when the shapes alone refuse it" (
+  strides: (Stride, Stride),
+  misfit: Misfit,
+) {
+  expect_refused_unread(u8(1), strides, misfit)
+  expect_refused_unread(i16(1), strides, misfit)
+  expect_refused_unread(i32(1), strides, misfit)
 }
