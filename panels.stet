@@ -63,8 +63,8 @@ pub fn plan<A: Entry, B: Entry>(left: View<A>, right: View<B>) -> Plan fails Ref
       == result.accumulator
   }
 
-  narrowest = admit(summary_of(left, left.range()), summary_of(right, right.range()))
   (a, b, chosen) = admit_views(left, right)
+  narrowest = admit(summary_of(left, left.range()), summary_of(right, right.range()))
   estimate = cost.plan(a, b, chosen, direct.method_for(left.layout, right.layout))
   Plan { ..estimate, accumulator: narrowest }
 }

@@ -13,6 +13,12 @@ pub spec fn actual<T: Entry>(view: View<T>) -> Summary {
   Summary { rows: view.rows(), columns: view.columns(), range: view.grid().range() }
 }
 
+// The numbers of rows and of columns.
+type Shape = (Size, Size)
+
+fn Summary.shape(self) -> Shape { (@rows, @columns) }
+fn shape_of<T: Entry>(operand: View<T>) -> Shape { (operand.rows(), operand.columns()) }
+
 // It has the grid's shape, and its range holds every entry.
 pub spec fn Summary.covers(self, grid: Grid) -> Bool {
   @rows == grid.rows and @columns == grid.columns and grid.is_within(@range)
@@ -51,9 +57,16 @@ pub fn admit(left: Summary, right: Summary) -> Accumulator fails Refusal {
   claim if succeeds { refusal_for(left, right) is none }
   claim if succeeds { result.holds_extremes(left.range, right.range, right.rows) }
 
-  if left.columns != right.rows { fail :shapes_differ }
-  if i128(left.rows) * right.columns > Size.max_items() { fail :too_large }
+  check_shapes(left.shape(), right.shape())
   accumulator.choose(left.range, right.range, left.columns) else fail :could_overflow
+}
+
+// This comes before any scan, since a view whose rows overlap can be far larger than its storage.
+inline fn check_shapes(left: Shape, right: Shape) fails Refusal {
+  (rows, depth) = left
+  (right_depth, columns) = right
+  if depth != right_depth { fail :shapes_differ }
+  if i128(rows) * columns > Size.max_items() { fail :too_large }
 }
 
 // Loose bounds on the entries are enough to accept a request, and often take no scan. Only the
@@ -70,6 +83,8 @@ pub fn admit_views<A: Entry, B: Entry>(
       and result.1.covers(right.grid())
       and result.2.holds_extremes(result.0.range, result.1.range, right.rows())
   }
+
+  check_shapes(shape_of(left), shape_of(right))
 
   var a = summary_of(left, left.bounds()), b = summary_of(right, right.bounds())
   proof narrower_ranges_fit(
@@ -89,7 +104,7 @@ pub fn admit_views<A: Entry, B: Entry>(
 // The side that an operand is on, beside a kept one.
 pub type Side = left | right
 
-fn Side.ordered(self, operand: Summary, kept: Summary) -> (Summary, Summary) {
+fn Side.ordered<T: Plain>(self, operand: T, kept: T) -> (T, T) {
   if self is :left { (operand, kept) } else { (kept, operand) }
 }
 
@@ -103,6 +118,9 @@ pub fn admit_view<T: Entry>(operand: View<T>, side: Side, kept: Summary) -> Summ
     admitted = side.ordered(result, kept)
     result.covers(operand.grid()) and refusal_for(admitted.0, admitted.1) is none
   }
+
+  shapes = side.ordered(shape_of(operand), kept.shape())
+  check_shapes(shapes.0, shapes.1)
 
   var summary = summary_of(operand, operand.bounds())
   (a, b) = side.ordered(summary, kept)
