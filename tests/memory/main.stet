@@ -1,23 +1,48 @@
 // Multiplies sliding windows of a signal, whose views are far larger than their storage, and checks
 // the process's peak memory. The products are too large for an ordinary test.
 
-import panels { Layout, View }
+import panels { Entry, Layout, View }
+import random
 import unix
 
 const depth = 1 << 20
 
-// A packed copy of 512 windows would take 512 MB for each byte of an entry.
+// A packed copy of 256 windows would take 256 MB for each byte of an entry.
 const max_bytes = 200 << 20
 
-fn main() {
-  signal = List.filled_by(depth + 512, i => i16(i % 1001))
-  windows =
-    View.strided(signal, Layout { rows: 512, columns: depth, row_stride: 1, column_stride: 1 })
-  _ = panels.multiply(windows, windows.transposed())
+// At a modest depth, these are shared among the cores by rows, by columns and by depth.
+const shapes: List<(Size, Size)> = [(512, 512), (449, 256), (256, 449), (256, 256)]
 
-  :ok(_, _, peak) = Process.resource_usage() else panic("the peak memory is known")
-  if peak > max_bytes {
-    Log.line("the product took {peak >> 20} MB")
-    panic("too much memory")
+fn main() {
+  check_width(7, entry => i8(entry))
+  check_width(12, entry => i16(entry))
+  check_width(17, entry => i32(entry))
+}
+
+fn check_width<T: Entry>(bits: Int, convert: fn(Int) -> T) {
+  var rng = random.new(1)
+  signal = List.filled_by(depth + 512, _ => convert(rng.between(-(1 << bits), (1 << bits) - 1)))
+  for (rows, columns) in shapes {
+    product = panels.multiply(windows(signal, rows), windows(signal, columns).transposed())
+    for (i, j) in [(0, 0), (rng.below(rows), rng.below(columns)), (rows - 1, columns - 1)] {
+      if product.at(i, j) != correlation(signal, i, j) { panic("a wrong product") }
+    }
+
+    :ok(_, _, peak) = Process.resource_usage() else panic("the peak memory is known")
+    if peak > max_bytes {
+      Log.line("{rows} by {columns} windows of {bits + 1} bits took {peak >> 20} MB")
+      panic("too much memory")
+    }
   }
+}
+
+// Row i starts at the signal's entry i.
+fn windows<T: Entry>(signal: [T], rows: Size) -> View<T> {
+  View.strided(signal, Layout { rows, columns: depth, row_stride: 1, column_stride: 1 })
+}
+
+fn correlation<T: Entry>(signal: [T], i: Int, j: Int) -> Int {
+  var sum = 0
+  for k in 0..depth { sum += signal[i + k].int() * signal[j + k].int() }
+  sum
 }
