@@ -4,7 +4,7 @@ part proofs/schedule
 
 import parallel
 import ./accumulator { Range }
-import ./block { Block, block_rows, strip_count }
+import ./block { Block, block_length, block_rows, panel_count, panel_width, strip_count }
 import ./flat { column_of, position_is, positions_from, positions_of_row, row_of }
 import ./format { Format, left_format, right_format }
 import ./grid { Grid }
@@ -23,7 +23,15 @@ const enough_strips = 8
 // A product that's shared by its depth has up to this many partial sums.
 const max_partial_sums = 16
 
+// A packed copy of a whole operand that's no larger than this isn't worth avoiding.
+const small_copy_bytes = 32 << 20
+
 type Side { rows: Size, format: Format }
+
+// Returns the memory that one slab takes once it's packed. A lane is four bytes.
+fn Side.slab_bytes(self) -> i128 {
+  i128(@format.planes()) * panel_count(@rows) * (panel_width * block_length * 4)
+}
 
 type Job {
   left: Side,
@@ -112,11 +120,22 @@ fn share_out(job: Job, left: any Operand, right: any Operand) -> List<Int> {
     by_depth(job, left, right)
   } else if down < min(across, enough_strips) and job.left.rows <= job.depth / 4 {
     if left.ready(job.left.format) is some(lefts) { return by_columns(job, lefts, right) }
+    if job.is_too_deep_to_copy(job.left) { return by_depth(job, left, right) }
     by_columns(job, fill_all(left, job.left.format, job.left.rows, job.depth), right)
   } else {
     if right.ready(job.right.format) is some(rights) { return by_rows(job, left, rights) }
+    if job.is_too_deep_to_copy(job.right) { return by_depth(job, left, right) }
     by_rows(job, left, fill_all(right, job.right.format, job.right.rows, job.depth))
   }
+}
+
+// Sharing by rows or by columns packs the whole of one operand first. If a view's rows overlap,
+// that copy can be far larger than its storage. Sharing by depth needs only a product and one slab
+// of the right operand for each partial sum, however deep it is.
+fn Job.is_too_deep_to_copy(self, side: Side) -> Bool {
+  product_bytes = i128(@left.rows) * @right.rows * 8
+  by_depth_bytes = max_partial_sums * (product_bytes + @right.slab_bytes())
+  side.slab_bytes() * @slabs > max(by_depth_bytes, small_copy_bytes)
 }
 
 // The runtime clears a new list of under 2 MB on one core, which takes about 0.1 ms a megabyte.
