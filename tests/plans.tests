@@ -11,6 +11,10 @@ test "tiny and thin products go down the direct path" {
   expect plan_for(rows, depth, columns).route() == :direct
 }
 
+test "a tall outer product is packed, since the direct path would have to transpose it" {
+  expect plan_for(4097, 1, 4096).route() == :packed
+}
+
 test "products that use each entry many times are packed" {
   (rows, depth, columns) = each((48, 48, 48), (200, 200, 200), (16, 200, 200), (200, 200, 16))
   expect plan_for(rows, depth, columns, each(100, 30_000, 1 << 22)).route() == :packed
