@@ -1,6 +1,8 @@
 #!/bin/sh
 set -e
 
-# Checks that deep products of overlapping views don't need a copy of either operand.
-stet build tests/memory/main.stet -o tmp/memory
-tmp/memory
+# Checks that large products take no needless copy of an operand, or of themselves.
+for name in deep shallow; do
+  stet build tests/memory/$name.stet -o tmp/$name
+  tmp/$name
+done

@@ -3,7 +3,7 @@
 
 import panels { Entry, Layout, View }
 import random
-import unix
+import ./peak { check_peak }
 
 const depth = 1 << 20
 
@@ -28,11 +28,7 @@ fn check_width<T: Entry>(bits: Int, convert: fn(Int) -> T) {
       if product.at(i, j) != correlation(signal, i, j) { panic("a wrong product") }
     }
 
-    :ok(_, _, peak) = Process.resource_usage() else panic("the peak memory is known")
-    if peak > max_bytes {
-      Log.line("{rows} by {columns} windows of {bits + 1} bits took {peak >> 20} MB")
-      panic("too much memory")
-    }
+    check_peak(max_bytes, "{rows} by {columns} windows of {bits + 1} bits")
   }
 }
 
