@@ -23,6 +23,10 @@ const pack_square_ns = 35.0
 const row_step_ns = 0.28
 const row_store_ns = 4.0
 
+// Transposing a product costs little until it has more entries than the cache holds.
+const cached_entries = 1_000_000.0
+const transpose_entry_ns = 4.0
+
 table vector_product_ns(accumulator: Accumulator) -> F64 {
   :bits32 => 0.055
   :bits64 => 0.2
@@ -99,12 +103,18 @@ fn direct_ns(left: Summary, right: Summary, accumulator: Accumulator, method: Me
   thin = F64(min(left.rows, right.columns))
   wide = F64(max(left.rows, right.columns))
   depth = F64(left.columns)
-  match method {
+  sums_ns = match method {
     :transform => F64(left.rows) * F64(max(right.rows, right.columns)) * transform_term_ns
     :dots => thin * wide * (loop_start_ns + depth * vector_product_ns(accumulator))
     :sweeps => thin * depth * (loop_start_ns + wide * vector_product_ns(accumulator))
     :scalar => thin * wide * (loop_start_ns + depth * scalar_product_ns)
   }
+
+  if thin * wide > cached_entries and method.transposes(left.rows, right.columns) {
+    return sums_ns + thin * wide * transpose_entry_ns
+  }
+
+  sums_ns
 }
 
 fn small_ns(left: Summary, right: Summary) -> F64 {

@@ -35,6 +35,15 @@ pub fn method_for(left: Layout, right: Layout) -> Method {
   :scalar
 }
 
+// Says whether a product of this shape is computed as its transpose, which then has to be copied.
+pub fn Method.transposes(self, rows: Size, columns: Size) -> Bool {
+  min(rows, columns) > 1 and match self {
+    :transform => false
+    :dots => rows <= columns
+    :sweeps | :scalar => rows > columns
+  }
+}
+
 // The arithmetic wraps only to keep guards out of the vector loops.
 trait Sum: Addable {
   const accumulator: Accumulator

@@ -3,18 +3,25 @@
 import panels { View }
 import ./peak { check_peak }
 
-// Each product takes about 256 MB.
+// Each product takes 256 MB, and the operands' storage 64 MB.
 const shapes: List<(Size, Size)> = [(8192, 4096), (4096, 8192), (1 << 18, 128), (128, 1 << 18)]
-const max_bytes = 400 << 20
+const max_bytes = 480 << 20
 
 fn main() {
-  ones = List.filled(16 << 18, i8(1))
+  check_entries(1, 1)
+
+  // Entries with many digits make the packed route costlier.
+  check_entries(0x7f_7fff_7fff, 0x7_7fff)
+}
+
+fn check_entries(x: Int, y: Int) {
+  (xs, ys) = (List.filled(16 << 18, x), List.filled(16 << 18, y))
   for (rows, columns) in shapes {
     for depth in [1, 2, 4, 16] {
-      for left in layouts(ones, rows, depth) {
-        for right in layouts(ones, depth, columns) {
+      for left in layouts(xs, rows, depth) {
+        for right in layouts(ys, depth, columns) {
           product = panels.multiply(left, right)
-          if product.at(rows - 1, columns - 1) != depth { panic("a wrong product") }
+          if product.at(rows - 1, columns - 1) != depth * x * y { panic("a wrong product") }
           check_peak(max_bytes, "{left.layout} by {right.layout}")
         }
       }
@@ -22,7 +29,7 @@ fn main() {
   }
 }
 
-fn layouts(storage: [i8], rows: Size, columns: Size) -> [View<i8>; 2] {
+fn layouts(storage: [Int], rows: Size, columns: Size) -> [View<Int>; 2] {
   entries = storage[..rows * columns]
   [View.row_major(entries, rows, columns), View.column_major(entries, rows, columns)]
 }
