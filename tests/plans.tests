@@ -29,6 +29,10 @@ test "keeping a matrix for products with vectors pays only if there are several"
   expect not on_left.pays_to_keep_right(100) and not on_right.pays_to_keep_left(100)
 }
 
+test "keeping a tall matrix pays even if its rows are short" {
+  expect plan_for(2000, 9, 1).pays_to_keep_left(100)
+}
+
 test "keeping pays from the second large product on, and never for tiny ones" {
   expect not plan_for(64, 64, 64).pays_to_keep_left(1)
   expect plan_for(64, 64, 64).pays_to_keep_left(2)
