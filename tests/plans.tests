@@ -33,6 +33,21 @@ test "keeping a tall matrix pays even if its rows are short" {
   expect plan_for(2000, 9, 1).pays_to_keep_left(100)
 }
 
+type Height = Int where 500 <= it <= 2000
+type Depth = Int where 9 <= it <= 70
+
+test "keeping a large matrix for many vectors pays on either side, with short rows or long" (
+  height: Height,
+  depth: Depth,
+) {
+  entry = each(100, 200, 30_000, 1 << 22)
+  expect plan_for(height, depth, 1, entry).pays_to_keep_left(1000)
+
+  // The same product, transposed.
+  (matrix, vector) = (filled(height, depth, entry), filled(1, depth, entry))
+  expect panels.plan(vector.view(), matrix.view().transposed()).pays_to_keep_right(1000)
+}
+
 test "keeping pays from the second large product on, and never for tiny ones" {
   expect not plan_for(64, 64, 64).pays_to_keep_left(1)
   expect plan_for(64, 64, 64).pays_to_keep_left(2)
