@@ -71,13 +71,14 @@ pub fn plan(left: Summary, right: Summary, accumulator: Accumulator, method: Met
 
   direct = direct_ns(left, right, accumulator, method)
   if small.suits(left, right) {
-    // Packing is part of this kernel's work, so keeping an operand would save nothing.
+    // This kernel packs as it goes. Whatever keeping the left operand would save counts as packing.
+    (whole, kept) = (small_ns(left, right), small_kept_ns(left, right, method))
     return Plan {
       accumulator,
       direct_ns: direct,
-      pack_left_ns: 0.0,
+      pack_left_ns: max(whole - kept, 0.0),
       pack_right_ns: 0.0,
-      kernel_ns: small_ns(left, right),
+      kernel_ns: min(whole, kept),
     }
   }
 
@@ -122,6 +123,18 @@ fn small_ns(left: Summary, right: Summary) -> F64 {
 
   row_ns = row_store_ns + F64(left.columns) * row_step_ns
   small_setup_ns + F64(left.rows.round_up(8)) * F64(panel_count(right.columns)) * row_ns
+}
+
+// The time for a small product whose left operand is kept. It's only much less for a single vector
+// that's too long for a transform, which the small kernel would pad to a whole panel.
+fn small_kept_ns(left: Summary, right: Summary, method: Method) -> F64 {
+  claim result >= small_setup_ns
+
+  whole = small_ns(left, right)
+  if right.columns > 1 or method is :transform or whole <= packed_setup_ns { return whole }
+
+  scheme = scheme_for(left, right)
+  pack_ns(right, scheme.right) + kernel_ns(left, right, scheme)
 }
 
 // Padding counts here, which is what makes a thin operand costly to pack.

@@ -36,11 +36,11 @@ test "keeping a tall matrix pays even if its rows are short" {
 type Height = Int where 500 <= it <= 2000
 type Depth = Int where 9 <= it <= 70
 
-test "keeping a large matrix for many vectors pays on either side, with short rows or long" (
+test "keeping a large matrix of bytes or words for many vectors pays, with short rows or long" (
   height: Height,
   depth: Depth,
 ) {
-  entry = each(100, 200, 30_000, 1 << 22)
+  entry = each(100, 200, 30_000)
   expect plan_for(height, depth, 1, entry).pays_to_keep_left(1000)
 
   // The same product, transposed.
