@@ -8,6 +8,9 @@
 - SPEC.md has packing widen narrow entries. Bytes are widened to 16 bits only for a partner that's
   wider than a byte. Between two operands of bytes the kernel's multiply widens them, which is twice
   as fast in half the memory. Is that within the spec's meaning?
+- SPEC.md doesn't say how good the cost estimate has to be. It leaves out the range scan, the cost of
+  packing strided entries and the number of cores, and README.md says what that can cost. Should it
+  be refitted to count them?
 
 ## What must always hold
 1. Every product equals the plain three-loop result, whichever path computes it.
@@ -27,4 +30,6 @@
 - `plan` reports the narrowest accumulator for the actual ranges. A product may use a wider one, if
   that saves scanning its operands.
 - Packing never refuses. Whether a sum could overflow depends on the partner, so each product decides.
+- Packing copies every entry that a view shows, even those that overlap or repeat in its storage. A
+  direct product may copy its thinner operand, which can be large if you name that route yourself.
 - Callers can't add entry types of their own.

@@ -64,19 +64,24 @@ Making a view fails with a `BadView` if it doesn't fit its storage. A product fa
 4. The kernel adds up tiles of 8 × 32 in 32-bit lanes (src/tile.stet), and empties them into the
    64-bit product before they could overflow (src/kernel.stet). A right operand of up to 32 × 32
    (src/small.stet), and a single vector of bytes by kept bytes (src/vector.stet), have leaner ones.
-5. Large products use every core, on either route. Packed ones are shared by rows, by columns or by
-   depth (src/schedule.stet).
+5. Large products are shared among the cores, on either route. Packed ones are shared by rows, by
+   columns or by depth (src/schedule.stet). Some leave cores idle: a product whose depth is under
+   four times its rows, such as 64 × 200 × 500,000, gets one core for each 64 rows, and a single dot
+   product gets one core.
 
 A kept operand suits any partner. It takes 1 byte an entry if its range fits in an i8 or a u8, and
 otherwise 2 bytes for each digit. Its rows (on the right, its columns) are rounded up to 16, so a
 lone vector is a poor thing to pack.
 
+The packed route may hold a packed copy of one operand while it works. A very deep product holds 16
+partial products instead, if they're smaller. So its memory stops growing with its depth, even for
+sliding windows, whose rows overlap in the storage.
+
 ## Speed
 
 `stet build bench/main.stet -o tmp/bench && tmp/bench` times every route, and bench/load.stet times
 a mixed load. These are rough times in milliseconds, from a shared Xeon with AVX-512, on one core
-unless it says otherwise. Built without AVX-512, large products take about twice as long there. The
-cost estimate was fitted to this machine, and near the break-even point it may pick the slower route.
+unless it says otherwise. Built without AVX-512, large products take about twice as long there.
 
 | Rows × depth × columns | Entries | Three loops | `multiply` | Left kept | `multiply`, 4 cores |
 |-|-|-:|-:|-:|-:|
@@ -91,15 +96,20 @@ A 4 × 4 product of i16 takes about 0.07 µs, and a 32 × 32 one about 1 µs. A 
 operand takes at least 0.4 µs, so don't keep tiny ones. Two i8 matrices of 16,384 × 16,384 take
 8 s on four cores, and 2.9 GB in all.
 
+The cost estimate was fitted to one core of that machine. For thin or strided operands it may pick a
+route that's several times slower than the other. It doesn't count the range scan that a kept operand
+saves, so `pays_to_keep_left` and `pays_to_keep_right` may say no where keeping is ten times as fast,
+above all for small numbers in Ints. If it matters, time both ways.
+
 ## What's proved, and what's tested
 
 Proved, for every entry type, shape, layout and route, of each call that returns or is refused:
 - **Every product equals the three-loop result,** worked out with no limit on its sums. So no padding
   or neighboring storage gets into it. That's claimed of `multiply` and of the three calls on kept
   operands (panels.stet).
-- **A request is refused exactly when it has to be,** with the first reason that applies, judging by
-  the operands' least and greatest entries. `plan` refuses the same ones, and names the narrowest
-  accumulator for those ranges.
+- **A request is refused exactly when one of the three reasons above applies.** Overflow is judged by
+  the operands' least and greatest entries, so a product whose own sums would fit can still be
+  refused. `plan` refuses the same requests, and names the narrowest accumulator for those ranges.
 - **No request is accepted if three plain loops would overflow 64 bits on it,** even partway. None is
   refused for overflow if its depth times the two largest magnitudes fits in 64 bits (proved.stet).
 - **A packed operand gives the same products and refusals whatever layout or entry type it came
@@ -111,10 +121,10 @@ Proved, for every entry type, shape, layout and route, of each call that returns
 - The estimate's shortcut for tiny products picks the route that the whole estimate would.
 
 To check what those claims say, read `Matrix.is_product` (src/matrix.stet), `refusal_for`
-(src/request.stet), `holds_extremes` (src/accumulator.stet), `View.grid` (src/view.stet) and
-src/grid.stet. The other claims, the lemmas in src/proofs/ and the modules that say that they aren't
-compiled are steps toward these. Your own claims can use `is_product`, and the `grid()` of a view or
-a kept operand, which is its matrix of numbers.
+(src/request.stet), `holds_extremes` (src/accumulator.stet), `View.grid` (src/view.stet),
+`Layout.position` (src/layout.stet) and src/grid.stet. The other claims, the lemmas in src/proofs/
+and the modules that say that they aren't compiled are steps toward these. Your own claims can use
+`is_product`, and the `grid()` of a view or a kept operand, which is its matrix of numbers.
 
 Only tested:
 - **That a call returns.** The proofs don't rule out a panic or an endless loop. Indexes and sums that
@@ -126,4 +136,6 @@ Only tested:
   instructions, with several threads sharing a kept operand.
 - That thin and tiny products go down the direct path, and when keeping an operand pays. Speed itself
   is only measured, by bench/.
+- That a request whose shapes are wrong or too large is refused before any entry is read.
+- How much memory deep products and large, shallow ones take (test/memory.sh).
 - Which `BadView` a refused view gives.
