@@ -73,6 +73,9 @@ A kept operand suits any partner. It takes 1 byte an entry if its range fits in 
 otherwise 2 bytes for each digit. Its rows (on the right, its columns) are rounded up to 16, so a
 lone vector is a poor thing to pack.
 
+A view whose rows overlap can be far larger than its storage. Packing one may copy every entry that
+it shows, and `range()` may read every one. `range()` can't take 2^63 entries or more, and panics.
+
 The packed route may hold a packed copy of one operand while it works. A very deep product holds 16
 partial products instead, if they're smaller. So its memory stops growing with its depth, even for
 sliding windows, whose rows overlap in the storage.
