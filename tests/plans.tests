@@ -1,4 +1,4 @@
-import panels { Plan, View }
+import panels { Entry, Layout, Plan, View }
 import ./model { filled }
 
 fn plan_for(rows: Size, depth: Size, columns: Size, entry: Int = 100) -> Plan {
@@ -52,6 +52,41 @@ test "keeping pays from the second large product on, and never for tiny ones" {
   expect not plan_for(64, 64, 64).pays_to_keep_left(1)
   expect plan_for(64, 64, 64).pays_to_keep_left(2)
   expect not plan_for(2, 2, 2).pays_to_keep_left(1 << 56)
+}
+
+// The same product, transposed, has the matrix on the right.
+fn expect_keeping_pays<A: Entry, B: Entry>(matrix: View<A>, partner: View<B>) {
+  on_left = panels.plan(matrix, partner)
+  on_right = panels.plan(partner.transposed(), matrix.transposed())
+  for products in [Size(0), 1, 1000] {
+    expect on_left.pays_to_keep_left(products) == (products == 1000)
+    expect on_right.pays_to_keep_right(products) == (products == 1000)
+  }
+}
+
+fn small_entries(count: Size) -> List<Int> { List.filled_by(count, i => i % 201 - 100) }
+
+test "keeping pays for short rows of bytes, which multiply would transform" {
+  (xs, ys) = (small_entries(5000 * 8).map(x => i8(x)), small_entries(8).map(y => i8(y)))
+  expect_keeping_pays(View.row_major(xs, 5000, 8), View.column_major(ys, 8, 1))
+}
+
+test "keeping pays for every third entry of a buffer of Ints" {
+  (depth, columns): (Size, Size) = each((8, 1), (32, 8))
+  (xs, ys) = (small_entries(3 * 5000 * depth), small_entries(depth * columns))
+  layout = Layout { rows: 5000, columns: depth, row_stride: 3 * depth, column_stride: 3 }
+  expect_keeping_pays(View.strided(xs, layout), View.column_major(ys, depth, columns))
+}
+
+test "keeping pays for a few long rows of Ints that are stored by columns" {
+  xs = small_entries(400_000)
+  expect_keeping_pays(View.column_major(xs, 4, 100_000), View.column_major(xs, 100_000, 4))
+}
+
+test "keeping pays on neither side of a tiny product" {
+  n: Size = each(2, 4)
+  plan = plan_for(n, n, n)
+  expect not plan.pays_to_keep_left(1_000_000) and not plan.pays_to_keep_right(1_000_000)
 }
 
 test "the accumulator follows the entries, and not their type" {
