@@ -1,5 +1,5 @@
 import panels { Entry, Layout, Plan, View }
-import ./model { filled }
+import ./model { Arrangement, filled, store }
 
 fn plan_for(rows: Size, depth: Size, columns: Size, entry: Int = 100) -> Plan {
   panels.plan(filled(rows, depth, entry).view(), filled(depth, columns, entry).view())
@@ -81,6 +81,43 @@ test "keeping pays for every third entry of a buffer of Ints" {
 test "keeping pays for a few long rows of Ints that are stored by columns" {
   xs = small_entries(400_000)
   expect_keeping_pays(View.column_major(xs, 4, 100_000), View.column_major(xs, 100_000, 4))
+}
+
+type Length = Int where 8 <= it <= 40
+type Gap = Int where 3 <= it <= 9
+type Few = Int where 1 <= it <= 4
+
+// A kept operand is read as dense bytes or words, however it was stored.
+fn expect_gaps_count<T: Entry>(entry: T, layout: Layout, columns: Size) {
+  storage = List.filled(9 * layout.rows * layout.columns, entry)
+  partner = View.column_major(storage[..layout.columns * columns], layout.columns, columns)
+  expect_keeping_pays(View.strided(storage, layout), partner)
+}
+
+test "keeping a large matrix with gaps between its entries pays, whatever its type and order" (
+  depth: Length,
+  gap: Gap,
+  columns: Few,
+) {
+  by_rows = Layout { rows: 300, columns: depth, row_stride: gap * depth, column_stride: gap }
+  layout = each(
+    by_rows,
+    Layout { ..by_rows, row_stride: gap, column_stride: gap * 300 },
+    Layout { ..by_rows, column_stride: -gap, offset: gap * (depth - 1) },
+  )
+  expect_gaps_count(i8(100), layout, columns)
+  expect_gaps_count(u16(100), layout, columns)
+  expect_gaps_count(100, layout, columns)
+}
+
+test "keeping a large matrix of small numbers in a wide type pays, in any layout" (
+  length: Length,
+  arrangement: Arrangement,
+) {
+  (rows, depth): (Size, Size) = each((600, length), (length, 600))
+  (matrix, vector) = (filled(rows, depth, 100), filled(depth, 1, 100))
+  expect_keeping_pays(store(matrix, arrangement, 0, x => x).view(), vector.view())
+  expect_keeping_pays(store(matrix, arrangement, i32(0), x => i32(x)).view(), vector.view())
 }
 
 test "keeping pays on neither side of a tiny product" {
