@@ -99,10 +99,17 @@ A 4 × 4 product of i16 takes about 0.07 µs, and a 32 × 32 one about 1 µs. A 
 operand takes at least 0.4 µs, so don't keep tiny ones. Two i8 matrices of 16,384 × 16,384 take
 8 s on four cores, and 2.9 GB in all.
 
-The cost estimate was fitted to one core of that machine. For thin or strided operands it may pick a
-route that's several times slower than the other. It doesn't count the range scan that a kept operand
-saves, so `pays_to_keep_left` and `pays_to_keep_right` may say no where keeping is ten times as fast,
-above all for small numbers in Ints. If it matters, time both ways.
+The choice of route was fitted to one core of that machine. For thin or strided operands it may pick
+a route that's several times slower than the other.
+
+The advice on keeping (src/keeping.stet) counts all that `multiply` does to an operand on each call
+and a kept product doesn't: scanning its range, and reading it at its own entry width and strides, by
+whichever route and kernel `multiply` would take. It has these limits, so if it matters, time both ways:
+- It's an estimate for one core, and for operands that fit in the cache. Where one way is under about
+  three times as fast as the other, it may name the slower.
+- It's always no for fewer than two products, for empty ones, and for tiny ones, which `multiply` does
+  in about 0.5 µs or less. Kept bytes by a single vector can be five times as fast even then.
+- It's about keeping one operand, and not both. It's for partners like the one that you planned with.
 
 ## What's proved, and what's tested
 

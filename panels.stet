@@ -8,6 +8,7 @@ import ./src/direct
 import ./src/entry
 import ./src/format { left_format, right_format }
 import ./src/grid
+import ./src/keeping
 import ./src/layout
 import ./src/matrix
 import ./src/operand { Kept, keep }
@@ -17,6 +18,8 @@ import ./src/schedule
 import ./src/small
 import ./src/vector
 import ./src/view
+
+pub type BreakEven = cost.BreakEven
 
 // The types that a matrix can hold: i8, u8, i16, u16, i32, u32 and Int.
 pub trait Entry = entry.Entry
@@ -64,9 +67,12 @@ pub fn plan<A: Entry, B: Entry>(left: View<A>, right: View<B>) -> Plan fails Ref
   }
 
   (a, b, chosen) = admit_views(left, right)
-  narrowest = admit(summary_of(left, left.range()), summary_of(right, right.range()))
+  (left_range, right_range) = (left.range(), right.range())
+  narrowest = admit(summary_of(left, left_range), summary_of(right, right_range))
   estimate = cost.plan(a, b, chosen, direct.method_for(left.layout, right.layout))
-  Plan { ..estimate, accumulator: narrowest }
+  (left_break_even, right_break_even) =
+    keeping.break_evens(left, left_range, right, right_range, estimate)
+  Plan { ..estimate, accumulator: narrowest, left_break_even, right_break_even }
 }
 
 // A matrix that's ready to be the left operand of many products. It owns a copy of its entries.

@@ -1,7 +1,7 @@
 // Estimates how long each route would take, to decide whether packing pays.
 //
 // The constants are nanoseconds on one core, fitted to what bench/ measured on a Xeon with AVX-512.
-// Work that both routes share, such as scanning the ranges, is left out.
+// Work that both routes share, such as scanning the ranges, is left to keeping.stet.
 
 import ./accumulator { Accumulator }
 import ./block { panel_count }
@@ -34,13 +34,19 @@ table vector_product_ns(accumulator: Accumulator) -> F64 {
 
 pub type Route = direct | packed
 
-// The accumulator that a product needs, and rough times for its parts, which only serve to compare.
+// The fewest products that repay keeping an operand.
+pub type BreakEven = Int where it >= 2
+
+// The accumulator that a product needs, and rough times for its parts, which only serve to compare
+// the routes. An operand has no break-even point if keeping it never pays.
 pub data Plan {
   accumulator: Accumulator,
   direct_ns: F64,
   pack_left_ns: F64,
   pack_right_ns: F64,
   kernel_ns: F64,
+  left_break_even: BreakEven? = none,
+  right_break_even: BreakEven? = none,
 }
 
 // Returns the cheaper route for a single product.
@@ -50,35 +56,29 @@ pub fn Plan.route(self) -> Route {
 
 // Says whether this many such products would be faster with the left operand packed once and kept.
 pub fn Plan.pays_to_keep_left(self, products: Size) -> Bool {
-  @pays_to_keep(@pack_left_ns, products)
+  @left_break_even is some(fewest) and products >= fewest
 }
 
 pub fn Plan.pays_to_keep_right(self, products: Size) -> Bool {
-  @pays_to_keep(@pack_right_ns, products)
-}
-
-fn Plan.pays_to_keep(self, pack_ns: F64, products: Size) -> Bool {
-  kept = F64(products) * @packed_ns() - F64(products - 1) * pack_ns
-  kept < F64(products) * min(@direct_ns, @packed_ns())
+  @right_break_even is some(fewest) and products >= fewest
 }
 
 fn Plan.packed_ns(self) -> F64 { @pack_left_ns + @pack_right_ns + @kernel_ns }
 
-// `method` is how the direct path would read these operands.
+// Plans the route alone. `method` is how the direct path would read these operands.
 pub fn plan(left: Summary, right: Summary, accumulator: Accumulator, method: Method) -> Plan {
   claim result.direct_ns == direct_ns(left, right, accumulator, method)
   claim result.packed_ns() >= small_setup_ns
 
   direct = direct_ns(left, right, accumulator, method)
   if small.suits(left, right) {
-    // This kernel packs as it goes. Whatever keeping the left operand would save counts as packing.
-    (whole, kept) = (small_ns(left, right), small_kept_ns(left, right, method))
+    // This kernel packs as it goes.
     return Plan {
       accumulator,
       direct_ns: direct,
-      pack_left_ns: max(whole - kept, 0.0),
+      pack_left_ns: 0.0,
       pack_right_ns: 0.0,
-      kernel_ns: min(whole, kept),
+      kernel_ns: small_ns(left, right),
     }
   }
 
@@ -125,18 +125,6 @@ fn small_ns(left: Summary, right: Summary) -> F64 {
   small_setup_ns + F64(left.rows.round_up(8)) * F64(panel_count(right.columns)) * row_ns
 }
 
-// The time for a small product whose left operand is kept. It's only much less for a single vector
-// that's too long for a transform, which the small kernel would pad to a whole panel.
-fn small_kept_ns(left: Summary, right: Summary, method: Method) -> F64 {
-  claim result >= small_setup_ns
-
-  whole = small_ns(left, right)
-  if right.columns > 1 or method is :transform or whole <= packed_setup_ns { return whole }
-
-  scheme = scheme_for(left, right)
-  pack_ns(right, scheme.right) + kernel_ns(left, right, scheme)
-}
-
 // Padding counts here, which is what makes a thin operand costly to pack.
 fn pack_ns(operand: Summary, format: Format) -> F64 {
   claim 0.0 <= result <= 1e55
@@ -145,7 +133,7 @@ fn pack_ns(operand: Summary, format: Format) -> F64 {
   F64(format.planes()) * squares * pack_square_ns
 }
 
-fn kernel_ns(left: Summary, right: Summary, scheme: Scheme) -> F64 {
+pub fn kernel_ns(left: Summary, right: Summary, scheme: Scheme) -> F64 {
   claim result >= packed_setup_ns
 
   steps = left.columns.ceil_div(scheme.left.lane_depth())

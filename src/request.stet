@@ -104,7 +104,7 @@ pub fn admit_views<A: Entry, B: Entry>(
 // The side that an operand is on, beside a kept one.
 pub type Side = left | right
 
-fn Side.ordered<T: Plain>(self, operand: T, kept: T) -> (T, T) {
+pub fn Side.ordered<T: Plain>(self, operand: T, kept: T) -> (T, T) {
   if self is :left { (operand, kept) } else { (kept, operand) }
 }
 

@@ -48,10 +48,7 @@ pub fn multiply<A: Entry, B: Entry>(
     return Matrix { rows, columns, entries: out }
   }
 
-  can_group = accumulator is :bits32
-    and A.greatest <= u16.max_value()
-    and left.layout.column_stride == 1
-    and left.layout.row_stride > 0
+  can_group = groups_rows(left, accumulator)
   out.parallel_chunks(band_rows * columns, (start, edit band) => {
     invariant every n in 0..min(start, out.size) { out[n] == nth_dot(xs, ys, n) }
 
@@ -64,6 +61,15 @@ pub fn multiply<A: Entry, B: Entry>(
 
   proof is_in_row_major_order(out, xs, ys)
   Matrix { rows, columns, entries: out }
+}
+
+// Says whether several rows are computed at a time, which is much faster.
+pub inline fn groups_rows<T: Entry>(left: View<T>, accumulator: Accumulator) -> Bool {
+  left.rows() >= min_grouped_rows
+    and accumulator is :bits32
+    and T.greatest <= u16.max_value()
+    and left.layout.column_stride == 1
+    and left.layout.row_stride > 0
 }
 
 // Computes as many rows at a time as fit in 16 lanes of 32 bits, for as long as there's room to

@@ -155,29 +155,33 @@ pub fn View.range(self) -> Range {
   range_in_pieces(lines)
 }
 
-// Returns a range that holds every entry. It's the type's own range, which takes no scan, if the
-// entries are bytes, or words that are few or whose first few show that it isn't much too wide.
+// Returns a range that holds every entry. It's the type's own, unless a scan is worthwhile.
 internal fn View.bounds(self) -> Range {
   claim @grid().is_within(result)
   claim if @rows() == 0 or @columns() == 0 { result.is_zero() }
 
-  whole = Range { low: T.least, high: T.greatest }
-  if @rows() == 0 or @columns() == 0 or @layout.repeats_entries() { return @range() }
-  if T.greatest <= u8.max_value() { return whole }
-  if T.greatest <= i16.max_value() and max(@rows(), @columns()) <= sample_size { return whole }
-  if T.greatest > u16.max_value() { return @range() }
+  if @is_worth_scanning() { @range() } else { Range { low: T.least, high: T.greatest } }
+}
+
+// The type's range will do for bytes, and for words that are few or whose first few show that it
+// isn't much too wide.
+internal inline fn View.is_worth_scanning(self) -> Bool {
+  if @rows() == 0 or @columns() == 0 or @layout.repeats_entries() { return true }
+  if T.greatest <= u8.max_value() { return false }
+  if T.greatest <= i16.max_value() and max(@rows(), @columns()) <= sample_size { return false }
+  if T.greatest > u16.max_value() { return true }
 
   lines = if @layout.reads_best_by_rows() { self } else { @transposed() }
   for column in 0..min(lines.columns(), sample_size) {
-    if not (T.least / 2 <= lines.at(0, column).int() <= T.greatest / 2) { return whole }
+    if not (T.least / 2 <= lines.at(0, column).int() <= T.greatest / 2) { return false }
   }
 
-  @range()
+  true
 }
 
 // Returns a view of the same entries whose rows follow the storage. A zero stride only repeats
 // entries, and can make a view far larger than its storage, so the repeats are left out.
-fn View.distinct_lines(self) -> View<T> {
+internal fn View.distinct_lines(self) -> View<T> {
   proved require @rows() > 0 and @columns() > 0
   claim result.rows() > 0 and result.columns() > 0
   claim every range: Range {
