@@ -128,6 +128,8 @@ Proved, for every entry type, shape, layout and route, of each call that returns
 - **A view shows the entries that you asked for,** and is refused exactly when it doesn't fit. That
   covers `strided`, `row_major`, `column_major`, `transposed` and `block`, and what `at`, `list` and
   `range` return. No view's entries lie outside its storage.
+- **Keeping is never said to pay for fewer than two products,** and if it's said to pay for some
+  number of them, it is for any more (proved.stet). Whether it really pays is only tested.
 - The estimate's shortcut for tiny products picks the route that the whole estimate would.
 
 To check what those claims say, read `Matrix.is_product` (src/matrix.stet), `refusal_for`

@@ -1,7 +1,7 @@
 // Laws that compare calls, and laws about the harm that must never happen. They're stated from a
 // caller's side, and without the rules that the code follows.
 
-import ./panels { Entry, Grid, Matrix, View }
+import ./panels { Entry, Grid, Matrix, Plan, View }
 import ./src/accumulator
 import ./src/flat { position_adds_up, positions_of_row, row_of, column_of }
 import ./src/product
@@ -91,6 +91,19 @@ pub proof fn modest_entries_are_accepted<A: Entry, B: Entry>(
   claim if panels.multiply(left, right) fails reason { reason != :could_overflow }
 
   modest_ranges_fit(left.grid().range(), right.grid().range(), right.rows(), x, y)
+}
+
+// Keeping an operand never pays for fewer than two products.
+pub proof fn one_product_never_pays(plan: Plan, products: Size) {
+  require products < 2
+  claim not plan.pays_to_keep_left(products) and not plan.pays_to_keep_right(products)
+}
+
+// If it pays for some number of them, it pays for any more.
+pub proof fn more_products_still_pay(plan: Plan, products: Size, more: Size) {
+  require products <= more
+  claim if plan.pays_to_keep_left(products) { plan.pays_to_keep_left(more) }
+  claim if plan.pays_to_keep_right(products) { plan.pays_to_keep_right(more) }
 }
 
 pub type Limit = Int where 0 <= it <= Int.max_value()

@@ -126,6 +126,16 @@ test "keeping pays on neither side of a tiny product" {
   expect not plan.pays_to_keep_left(1_000_000) and not plan.pays_to_keep_right(1_000_000)
 }
 
+test "the advice takes any strides, and entries that are only accepted after a second scan" {
+  wild = each(Int.min_value(), Int.max_value(), 0)
+  (xs, ys) = (List.filled(2000, 1 << 50), List.filled(2000, i8(1)))
+  row = View.strided(xs, Layout { rows: 1, columns: 2000, row_stride: wild, column_stride: 1 })
+  repeated = Layout { rows: 2000, columns: 1 << 30, row_stride: 1, column_stride: 0 }
+  expect not panels.plan(row, View.strided(ys, repeated)).pays_to_keep_left(1)
+  expect not panels.plan(row, View.row_major(ys, 2000, 1)).pays_to_keep_right(1)
+  expect not panels.plan(row.block(0, 0, 0, 2000), row.transposed()).pays_to_keep_right(1000)
+}
+
 test "the accumulator follows the entries, and not their type" {
   expect plan_for(2, 2, 2, 32_767).accumulator == :bits32
 
