@@ -57,6 +57,24 @@ fn main() {
   (signed, unsigned) = (Range { low: -128, high: 127 }, Range { low: 0, high: 255 })
   check_pair(signed, unsigned, entry => i8(entry), entry => u8(entry))
   check_pair(unsigned, Range { low: -128, high: 255 }, entry => u8(entry), entry => i16(entry))
+
+  check_filters(64, 200, 500_000, [(0, 255, -1_632_000), (63, 499_999, 192_200)])
+  check_filters(37, 27, 100_003, [(0, 1, -864), (36, 100_002, 17_496)])
+}
+
+// A few filters meet many patches. Each sample is a row, a column and the entry that's there.
+fn check_filters(rows: Size, depth: Size, columns: Size, samples: [(Int, Int, Int)]) {
+  xs = List.filled_by(rows * depth, n => i8(n / depth - 32))
+  ys = List.filled_by(depth * columns, n => u8(n / depth % 256))
+  (left, right) = (View.row_major(xs, rows, depth), View.column_major(ys, depth, columns))
+  expected = List.filled_by(rows * columns, n => depth * (n / columns - 32) * (n % columns % 256))
+  (kept_left, kept_right) = (panels.pack_left(left), panels.pack_right(right))
+  is_right = samples.all(((i, j, entry)) => expected[i * columns + j] == entry)
+    and panels.multiply(left, right).entries == expected
+    and panels.multiply_packed_left(kept_left, right).entries == expected
+    and panels.multiply_packed_right(left, kept_right).entries == expected
+    and panels.multiply_packed(kept_left, kept_right).entries == expected
+  if not is_right { panic("a wrong product of {rows} filters") }
 }
 
 fn check_type<T: Entry>(low: Int, high: Int, convert: pure fn(Int) -> T) {
