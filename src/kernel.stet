@@ -21,10 +21,20 @@ pub spec fn Target.plus(self, entry: Int, amount: Int) -> Int {
   Int.wrap(if @is_blank { amount } else { entry + amount })
 }
 
-// Part of the product of two blocks. If it's turned, `xs` is the right one.
+// Some of a block's rows, from `top` on.
+pub data Band { top: Size, rows: Size }
+
+// A band starts where a tile can, which is at the top of a panel or halfway down.
+pub spec fn Band.is_in(self, block: Block) -> Bool {
+  @top % 8 == 0 and @rows > 0 and @top + @rows <= block.rows
+}
+
+// Part of the product of two blocks. If it's turned, `xs` is the right one. `top` counts from the
+// first row of the band, which is in `xs`.
 type Tile {
   xs: read Block,
   ys: read Block,
+  band: Band,
   is_turned: Bool,
   shape: Shape,
   top: Size,
@@ -33,9 +43,10 @@ type Tile {
 
 type Scratch { sums: Sums, high: Sums }
 
-// Each entry of the blocks' product has had its total added, and nothing else has changed.
+// Each entry of the band's product has had its total added, and nothing else has changed.
 pub spec fn has_block_totals(
   left: Block,
+  band: Band,
   right: Block,
   passes: [Pass],
   target: Target,
@@ -45,37 +56,57 @@ pub spec fn has_block_totals(
   out.size == before.size and every n in 0..out.size {
     (i, j) = (row_of(n, target.stride), column_of(n, target.stride))
     out[n]
-      == if i < left.rows and j < right.rows {
-        target.plus(before[n], block_total(left, right, passes, i, j))
+      == if i < band.rows and j < right.rows {
+        target.plus(before[n], block_total(left, right, passes, band.top + i, j))
       } else {
         before[n]
       }
   }
 }
 
-// Adds the dot product of left's row i and right's row j to out's entry (i, j), modulo 2^64.
-pub fn multiply_blocks(left: Block, right: Block, passes: [Pass], target: Target, edit out: [Int]) {
-  proved require can_multiply(left, right, passes) and right.rows <= target.stride
-  claim has_block_totals(left, right, passes, target, old out, out)
+// Adds the dot product of row i of left's band and right's row j to out's entry (i, j), modulo
+// 2^64.
+pub fn multiply_blocks(
+  left: Block,
+  band: Band,
+  right: Block,
+  passes: [Pass],
+  target: Target,
+  edit out: [Int],
+) {
+  proved require can_multiply(left, right, passes)
+    and band.is_in(left)
+    and right.rows <= target.stride
+  claim has_block_totals(left, band, right, passes, target, old out, out)
 
-  add_tiles(left, right, passes, target, edit out)
-  if left.bias != 0 or right.bias != 0 { add_biases(left, right, target.stride, edit out) }
+  add_tiles(left, band, right, passes, target, edit out)
+  if left.bias != 0 or right.bias != 0 { add_biases(left, band, right, target.stride, edit out) }
 }
 
-inline fn add_tiles(left: Block, right: Block, passes: [Pass], target: Target, edit out: [Int]) {
-  proved require can_multiply(left, right, passes) and right.rows <= target.stride
+inline fn add_tiles(
+  left: Block,
+  band: Band,
+  right: Block,
+  passes: [Pass],
+  target: Target,
+  edit out: [Int],
+) {
+  proved require can_multiply(left, right, passes)
+    and band.is_in(left)
+    and right.rows <= target.stride
   claim every n in 0..out.size {
     out[n]
-      == if is_inside(n, target.stride, left.rows, right.rows) {
-        finished(left, right, passes, target, old out, n)
+      == if is_inside(n, target.stride, band.rows, right.rows) {
+        finished(left, band.top, right, passes, target, old out, n)
       } else {
         (old out)[n]
       }
   }
 
-  is_turned = right.rows <= thin_rows and right.rows < left.rows
+  is_turned = right.rows <= thin_rows and right.rows < left.rows and band.rows == left.rows
   xs = if is_turned { right } else { left }
   ys = if is_turned { left } else { right }
+  x_band = if is_turned { Band { top: 0, rows: right.rows } } else { band }
   var scratch = Scratch { sums: [[0; panel_width]; 16], high: [[0; panel_width]; 16] }
   var edge = [0; 16 * panel_width]
   var first_panel = 0
@@ -84,25 +115,29 @@ inline fn add_tiles(left: Block, right: Block, passes: [Pass], target: Target, e
     // The earlier panels' entries are finished, and the rest are untouched.
     invariant every n in 0..out.size {
       (x, y) = in_tile_order(n, target.stride, is_turned)
-      is_done = x < xs.rows and y < min(first_panel * panel_width, ys.rows)
+      is_done = x < x_band.rows and y < min(first_panel * panel_width, ys.rows)
       out[n]
-        == if is_done { finished(left, right, passes, target, old out, n) } else { (old out)[n] }
+        == if is_done {
+          finished(left, band.top, right, passes, target, old out, n)
+        } else {
+          (old out)[n]
+        }
     }
 
-    shape = shape_for(xs.rows, panel_count(ys.rows) - first_panel)
-    for top in 0..xs.rows by shape.rows {
+    shape = shape_for(x_band.rows, panel_count(ys.rows) - first_panel)
+    for top in 0..x_band.rows by shape.rows {
       invariant every n in 0..out.size {
         (x, y) = in_tile_order(n, target.stride, is_turned)
         end = if x < top { first_panel + shape.panels } else { first_panel }
         out[n]
-          == if x < xs.rows and y < min(end * panel_width, ys.rows) {
-            finished(left, right, passes, target, old out, n)
+          == if x < x_band.rows and y < min(end * panel_width, ys.rows) {
+            finished(left, band.top, right, passes, target, old out, n)
           } else {
             (old out)[n]
           }
       }
 
-      tile = Tile { xs, ys, is_turned, shape, top, first_panel }
+      tile = Tile { xs, ys, band: x_band, is_turned, shape, top, first_panel }
       tile.add_within_edges(edit out, target, passes, edit scratch, edit edge)
     }
 
@@ -110,7 +145,7 @@ inline fn add_tiles(left: Block, right: Block, passes: [Pass], target: Target, e
   }
 }
 
-// Takes all of the blocks' product, and leaves alone whatever is beside the tile's part of it.
+// Takes all of the band's product, and leaves alone whatever is beside the tile's part of it.
 inline fn Tile.add_within_edges(
   self,
   edit out: [Int],
@@ -126,14 +161,14 @@ inline fn Tile.add_within_edges(
     (x, y) = in_tile_order(n, target.stride, @is_turned)
     out[n]
       == if @covers(x, y) {
-        finished(@left(), @right(), passes, target, old out, n)
+        finished(@left(), @band.top, @right(), passes, target, old out, n)
       } else {
         (old out)[n]
       }
   }
 
   (first, full_width) = (@first_panel * panel_width, @shape.panels * panel_width)
-  (height, width) = (min(@xs.rows - @top, @shape.rows), min(@ys.rows - first, full_width))
+  (height, width) = (min(@band.rows - @top, @shape.rows), min(@ys.rows - first, full_width))
   if height == @shape.rows and width == full_width and not @is_turned {
     proof positions_from(@top, first, width, target.stride, out.size)
     edit corner = out[@top * target.stride + first..]
@@ -159,12 +194,14 @@ inline fn Tile.add_within_edges(
 
 // The tiles multiplied bytes x and y that stand for x + a and y + b. Each product was short by
 // b (x + a) + a y, and that adds up to a term for its row and one for its column.
-simd fn add_biases(left: Block, right: Block, stride: Size, edit out: [Int]) {
-  proved require left.rows <= block_rows and 0 < right.rows <= min(block_rows, stride)
+simd fn add_biases(left: Block, band: Band, right: Block, stride: Size, edit out: [Int]) {
+  proved require band.is_in(left)
+    and left.rows <= block_rows
+    and 0 < right.rows <= min(block_rows, stride)
   claim every n in 0..out.size {
     out[n]
-      == if is_inside(n, stride, left.rows, right.rows) {
-        biased(left, right, stride, old out, n)
+      == if is_inside(n, stride, band.rows, right.rows) {
+        biased(left, band.top, right, stride, old out, n)
       } else {
         (old out)[n]
       }
@@ -183,32 +220,37 @@ simd fn add_biases(left: Block, right: Block, stride: Size, edit out: [Int]) {
 
   if right.rows <= thin_rows {
     for j in 0..right.rows {
-      for i in 0..left.rows {
+      for i in 0..band.rows {
         invariant every n in 0..out.size {
           out[n]
-            == if is_inside(n, stride, left.rows, j) or is_inside(n, stride, i, j + 1) {
-              biased(left, right, stride, old out, n)
+            == if is_inside(n, stride, band.rows, j) or is_inside(n, stride, i, j + 1) {
+              biased(left, band.top, right, stride, old out, n)
             } else {
               (old out)[n]
             }
         }
 
         proof positions_of_row(i, stride, out.size)
-        out[i * stride + j] = plus_terms(out[i * stride + j], row_terms[i], column_terms[j])
+        out[i * stride + j] =
+          plus_terms(out[i * stride + j], row_terms[band.top + i], column_terms[j])
       }
     }
   } else {
-    for i in 0..left.rows {
+    for i in 0..band.rows {
       invariant every n in 0..out.size {
         out[n]
           == if is_inside(n, stride, i, right.rows) {
-            biased(left, right, stride, old out, n)
+            biased(left, band.top, right, stride, old out, n)
           } else {
             (old out)[n]
           }
       }
 
-      add_terms(row_terms[i], column_terms[..right.rows], edit out[i * stride..][..right.rows])
+      add_terms(
+        row_terms[band.top + i],
+        column_terms[..right.rows],
+        edit out[i * stride..][..right.rows],
+      )
     }
   }
 }
@@ -264,14 +306,14 @@ inline fn Tile.add_pass(self, edit out: [Int], target: Target, pass: Pass, edit 
   proved require @is_placed() and can_run(@xs, @ys, pass) and @fits(target)
   claim @has_added_steps(old out, out, target, pass, @xs.length)
 
-  length = @xs.length
-  xs = @xs.plane(pass.left_plane).chunk(@top / panel_width, length)
+  (length, top) = (@xs.length, @band.top + @top)
+  xs = @xs.plane(pass.left_plane).chunk(top / panel_width, length)
   ys = @ys.plane(pass.right_plane)[@first_panel * length..]
 
   for step in 0..length by pass.run {
     run = Run {
       xs: xs[step..min(step + pass.run, length)],
-      top: @top % panel_width,
+      top: top % panel_width,
       ys: ys[step..],
       stride: length,
     }

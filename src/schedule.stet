@@ -8,7 +8,7 @@ import ./block { Block, block_length, block_rows, panel_count, panel_width, stri
 import ./flat { column_of, position_is, positions_from, positions_of_row, row_of }
 import ./format { Format, left_format, right_format }
 import ./grid { Grid }
-import ./kernel { Target, multiply_blocks }
+import ./kernel { Band, Target, multiply_blocks }
 import ./matrix { Matrix }
 import ./operand { Operand, are_blocks, can_give, fill_all, has_block, is_block, slabs_in }
 import ./passes { Pass, Scheme, scheme_for }
@@ -269,7 +269,7 @@ inline fn Job.add_blocks(
   proof blocks_meet(self, xs, ys, down, across, slab)
   corner = ((down - patch.down) * patch.stride + across - patch.across) * block_rows
   target = Target { stride: patch.stride, is_blank: slab == patch.first_slab }
-  multiply_blocks(xs, ys, @passes, target, edit out[corner..])
+  multiply_blocks(xs, Band { top: 0, rows: xs.rows }, ys, @passes, target, edit out[corner..])
   proof block_is_added(self, xs, ys, down, across, slab, patch, old out, out, corner)
 }
 

@@ -10,9 +10,14 @@ spec fn Tile.right(self) -> Block {
   if @is_turned { @xs } else { @ys }
 }
 
+// The row of `xs` that it starts at.
+spec fn Tile.x_top(self) -> Int { @band.top + @top }
+
 // It starts inside both blocks, and its rows are all in one panel.
 spec fn Tile.is_placed(self) -> Bool {
-  @top < @xs.rows
+  @band.is_in(@xs)
+    and (if @is_turned { @band.top == 0 })
+    and @top < @band.rows
     and @top % 8 == 0
     and @first_panel * panel_width < @ys.rows
     and @ys.length == @xs.length > 0
@@ -21,7 +26,7 @@ spec fn Tile.is_placed(self) -> Bool {
 spec fn Tile.fits(self, target: Target) -> Bool { @shape.panels * panel_width <= target.stride }
 
 spec fn Tile.covers(self, x: Int, y: Int) -> Bool {
-  @top <= x < min(@top + @shape.rows, @xs.rows)
+  @top <= x < min(@top + @shape.rows, @band.rows)
     and @first_panel * panel_width
       <= y
       < min((@first_panel + @shape.panels) * panel_width, @ys.rows)
@@ -38,7 +43,7 @@ spec fn Tile.source(self, column: Int) -> Int {
 }
 
 spec fn Tile.amount(self, passes: [Pass], count: Int, row: Int, column: Int) -> Int {
-  (x, y) = (@top + row, @source(column))
+  (x, y) = (@x_top() + row, @source(column))
   if @is_turned {
     passes_sum(@ys, @xs, passes, count, y, x, @xs.length)
   } else {
@@ -68,7 +73,7 @@ spec fn Tile.has_added(
 }
 
 spec fn Tile.pass_sum(self, pass: Pass, row: Int, column: Int, steps: Int) -> Int {
-  pass_sum(@xs, @ys, pass, @top + row, @source(column), steps)
+  pass_sum(@xs, @ys, pass, @x_top() + row, @source(column), steps)
 }
 
 spec fn Tile.has_added_steps(
@@ -95,7 +100,7 @@ spec fn Tile.has_added_steps(
 
 // These are the tile's panel of `xs`, and the panels of `ys` from its first one on.
 spec fn Tile.reads(self, xs: [Step], ys: [Step], pass: Pass) -> Bool {
-  x_start = pass.left_plane * @xs.plane_size() + @top / panel_width * @xs.length
+  x_start = pass.left_plane * @xs.plane_size() + @x_top() / panel_width * @xs.length
   y_start = pass.right_plane * @ys.plane_size() + @first_panel * @ys.length
   xs.size == @xs.length
     and ys.size == (@ys.panels() - @first_panel) * @ys.length
@@ -112,7 +117,7 @@ spec fn Tile.is_run(self, run: Run, xs: [Step], ys: [Step], pass: Pass, step: In
     and step <= ys.size
     and run.xs == xs[step..min(step + pass.run, xs.size)]
     and run.ys == ys[step..]
-    and run.top == @top % panel_width
+    and run.top == @x_top() % panel_width
     and run.stride == @xs.length
 }
 
@@ -124,22 +129,23 @@ spec fn in_tile_order(n: Int, stride: Int, is_turned: Bool) -> (Int, Int) {
   }
 }
 
-// What entry n is after all of the passes.
+// What entry n is after all of the passes, if the first row is for left's row `top`.
 spec fn finished(
   left: Block,
+  top: Int,
   right: Block,
   passes: [Pass],
   target: Target,
   before: [Int],
   n: Int,
 ) -> Int {
-  (i, j) = (row_of(n, target.stride), column_of(n, target.stride))
+  (i, j) = (top + row_of(n, target.stride), column_of(n, target.stride))
   target.plus(before.get(n) else 0, passes_sum(left, right, passes, passes.size, i, j, left.length))
 }
 
-spec fn biased(left: Block, right: Block, stride: Int, before: [Int], n: Int) -> Int {
+spec fn biased(left: Block, top: Int, right: Block, stride: Int, before: [Int], n: Int) -> Int {
   Int.wrap(
-    (before.get(n) else 0) + bias_terms(left, right, row_of(n, stride), column_of(n, stride))
+    (before.get(n) else 0) + bias_terms(left, right, top + row_of(n, stride), column_of(n, stride))
   )
 }
 
@@ -281,7 +287,7 @@ proof fn pass_is_added(
       tile.xs,
       passes[done],
       tile.source(column),
-      tile.top + row,
+      tile.x_top() + row,
       tile.xs.length,
     )
     prove tile.amount(passes, done + 1, row, column)
@@ -314,8 +320,8 @@ proof fn run_reads_the_blocks(
     start = if is_there { panel * length } else { 0 }
     prove start + s < ys.size
     prove tile.source(column) / panel_width * length == tile.first_panel * length + start
-    prove (tile.top + row) / panel_width == tile.top / panel_width
-    unfold totals.lane_at(tile.xs, pass.left_plane, tile.top + row, s)
+    prove (tile.x_top() + row) / panel_width == tile.x_top() / panel_width
+    unfold totals.lane_at(tile.xs, pass.left_plane, tile.x_top() + row, s)
     unfold totals.lane_at(tile.ys, pass.right_plane, tile.source(column), s)
   }
 }
@@ -357,7 +363,7 @@ proof fn lane_has_the_run(
       tile.xs,
       tile.ys,
       pass,
-      tile.top + row,
+      tile.x_top() + row,
       tile.source(column),
       step,
       run.xs.size,

@@ -189,7 +189,15 @@ proof fn block_is_added(
     job.has_added(before, patch, slab, down, across)
   require corner == ((down - patch.down) * patch.stride + across - patch.across) * block_rows
   require 0 <= corner <= out.size, out.size == before.size, out[..corner] == before[..corner]
-  require kernel.has_block_totals(xs, ys, job.passes, target, before[corner..], out[corner..])
+  require kernel.has_block_totals(
+    xs,
+    Band { top: 0, rows: xs.rows },
+    ys,
+    job.passes,
+    target,
+    before[corner..],
+    out[corner..],
+  )
 
   claim job.has_added(out, patch, slab, down, across + 1)
 
