@@ -65,9 +65,18 @@ Making a view fails with a `BadView` if it doesn't fit its storage. A product fa
    64-bit product before they could overflow (src/kernel.stet). A right operand of up to 32 × 32
    (src/small.stet), and a single vector of bytes by kept bytes (src/vector.stet), have leaner ones.
 5. Large products are shared among the cores, on either route. Packed ones are shared by rows, by
-   columns or by depth (src/schedule.stet). Some leave cores idle: a product whose depth is under
-   four times its rows, such as 64 × 200 × 500,000, gets one core for each 64 rows, and a single dot
-   product gets one core.
+   columns or by depth (src/schedule.stet). A short, wide one such as 64 × 200 × 500,000 is cut into
+   bands of as few as 8 rows.
+
+These shapes still leave cores idle:
+- A packed product whose depth is under four times its rows is shared by rows alone. With under 32
+  rows it gets one core for each 8. With under 262,144 entries it gets one for each 64, or for each 1,024
+  if its right operand is at most 32 × 32.
+- Rows that don't divide evenly leave some cores idle at the end. The worst case from 32 rows on is
+  40, whose five bands take as long as eight would.
+- Bands are sized for four cores, so a wide product of under 512 rows may leave any others idle.
+- A product that has at most 192 rows and 192 columns may get fewer than four cores, unless it's over
+  6,144 deep. A single dot product gets one, and so does the direct path's transposed copy.
 
 A kept operand suits any partner. It takes 1 byte an entry if its range fits in an i8 or a u8, and
 otherwise 2 bytes for each digit. Its rows (on the right, its columns) are rounded up to 16, so a
@@ -149,5 +158,6 @@ Only tested:
 - That thin and tiny products go down the direct path, and when keeping an operand pays. Speed itself
   is only measured, by bench/.
 - That a request whose shapes are wrong or too large is refused before any entry is read.
-- How much memory deep products and large, shallow ones take (test/memory.sh).
+- How much memory deep, shallow and wide products take (test/memory.sh), and that wide ones keep the
+  cores busy (test/cores.sh).
 - Which `BadView` a refused view gives.

@@ -131,6 +131,40 @@ spec fn Job.has_entry(
   end == patch.first_slab or entry == Int.wrap(@sum(i, j, end) - @sum(i, j, patch.first_slab))
 }
 
+// The right operand has these strips.
+spec fn Job.has_strips(self, first: Int, end: Int) -> Bool {
+  0 <= first < end <= (@right.rows + block_rows - 1) / block_rows
+}
+
+// They're the right operand's blocks for these strips.
+spec fn Job.is_batch(self, blocks: [Block], first: Int, end: Int) -> Bool {
+  opaque
+
+  blocks.size == (end - first) * @slabs and every n, block in blocks {
+    is_block(block, @operands.ys, @right.format, first + row_of(n, @slabs), column_of(n, @slabs))
+  }
+}
+
+// The band is in the left operand's strip `down`, and its rows of the product have this size.
+spec fn Job.has_band(self, down: Int, band: Band, size: Int) -> Bool {
+  band.top % 8 == 0
+    and band.rows > 0
+    and band.top + band.rows <= min(@left.rows - down * block_rows, block_rows)
+    and size == band.rows * @right.rows
+}
+
+// Entry n is finished if it's before the strip `across`, and has this many slabs if it's in it.
+spec fn Job.has_slabs(self, entry: Int, n: Int, across: Int, slabs: Int) -> Bool {
+  j = column_of(n, @right.rows)
+  if j < across * block_rows { return entry == @entry(n) }
+  slabs == 0 or j >= (across + 1) * block_rows or entry == Int.wrap(@nth_sum(n, slabs))
+}
+
+// That holds of these entries, which are the product's from number `start` on.
+spec fn Job.has_columns(self, entries: [Int], start: Int, across: Int, slabs: Int) -> Bool {
+  every n in 0..entries.size { @has_slabs(entries[n], start + n, across, slabs) }
+}
+
 proof fn blocks_meet(job: Job, xs: Block, ys: Block, down: Int, across: Int, slab: Int) {
   require is_block(xs, job.operands.xs, job.left.format, down, slab),
     is_block(ys, job.operands.ys, job.right.format, across, slab),
@@ -230,6 +264,71 @@ proof fn slab_is_done(job: Job, out: [Int], patch: Patch, slab: Int, down: Int) 
 proof fn band_is_done(job: Job, band: [Int], strip: Size) {
   require job.has_added(band, Patch { down: strip, stride: job.right.rows }, job.slabs, strip, 0)
   claim job.has_entries(band, job.band_start(strip))
+}
+
+proof fn batch_of(job: Job, blocks: [Block], first: Int, end: Int) {
+  require are_blocks(blocks, job.operands.ys, job.right.format), job.has_strips(first, end)
+  claim 0 <= first * job.slabs <= end * job.slabs <= blocks.size
+    and job.is_batch(blocks[first * job.slabs..end * job.slabs], first, end)
+
+  positions_from(first, 0, job.slabs, job.slabs, blocks.size)
+}
+
+proof fn band_is_in_a_strip(job: Job, start: Int, size: Size, height: Size) {
+  spec columns = job.right.rows
+  spec top = start / columns
+
+  require height is 8 | 16 | 32 | 64, 0 <= start < job.left.rows * columns
+  require start % (height * columns) == 0,
+    size == min(height * columns, job.left.rows * columns - start)
+
+  claim start == top * columns
+  claim job.has_band(top / block_rows, Band { top: top % block_rows, rows: size / columns }, size)
+
+  flat.chunk_has_whole_rows(start, size, height, job.left.rows, columns)
+  prove top == start / (height * columns) * height
+}
+
+proof fn band_is_added(
+  job: Job,
+  xs: Block,
+  band: Band,
+  ys: Block,
+  down: Int,
+  across: Int,
+  slab: Int,
+  before: [Int],
+  out: [Int],
+) {
+  spec top = down * block_rows + band.top
+  spec corner = across * block_rows
+  spec target = Target { stride: job.right.rows, is_blank: slab == 0 }
+
+  require is_block(xs, job.operands.xs, job.left.format, down, slab),
+    is_block(ys, job.operands.ys, job.right.format, across, slab),
+    down >= 0,
+    slab >= 0
+  require job.has_band(down, band, out.size),
+    job.has_columns(before, top * job.right.rows, across, slab)
+  require 0 <= corner <= out.size, out.size == before.size, out[..corner] == before[..corner]
+  require kernel.has_block_totals(xs, band, ys, job.passes, target, before[corner..], out[corner..])
+
+  claim job.has_columns(out, top * job.right.rows, across, slab + 1)
+
+  blocks_meet(job, xs, ys, down, across, slab)
+  positions_from(0, corner, ys.rows, job.right.rows, out.size)
+  positions_of_row(band.rows, job.right.rows, out.size)
+  prove every n in 0..out.size {
+    job.has_slabs(out[n], top * job.right.rows + n, across, slab + 1)
+  } by {
+    flat.position_adds_up(n, job.right.rows)
+    position_is(top + row_of(n, job.right.rows), column_of(n, job.right.rows), job.right.rows)
+  }
+}
+
+proof fn all_columns_are_done(job: Job, entries: [Int], strips: Int) {
+  require job.has_columns(entries, 0, strips, 0), strips * block_rows >= job.right.rows
+  claim job.has_entries(entries, 0)
 }
 
 proof fn row_of_a_piece(job: Job, piece: [Int], strip: Int, row: Int) {

@@ -26,6 +26,8 @@ const shapes: List<(Size, Size, Size)> = [
   (140, 2051, 8),
   (12, 1100, 200),
   (70, 4500, 17),
+  (37, 9, 7105),
+  (330, 3, 801),
 ]
 
 fn main() {

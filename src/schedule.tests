@@ -1,0 +1,56 @@
+import random { Rng }
+
+type Height = Int where 1 <= it <= 140
+type Width = Int where 449 <= it <= 1100
+type Spread = signed_bytes | unsigned_bytes | words | halves
+
+fn draw(edit rng: Rng, rows: Size, columns: Size, spread: Spread) -> Matrix {
+  (low, high) = match spread {
+    :signed_bytes => (-128, 127)
+    :unsigned_bytes => (0, 255)
+    :words => (-32_768, 32_767)
+    :halves => (-(1 << 20), 1 << 20)
+  }
+
+  entries = List.filled_by(rows * columns, n => if n == 0 { high } else { rng.between(low, high) })
+  Matrix { rows, columns, entries }
+}
+
+// Takes the right operand transposed. With no memory to spare, a batch has only eight strips, so a
+// small product has several.
+fn expect_batches(xs: Matrix, ys: Matrix) {
+  (left, right) = (xs.view(), ys.view())
+  a = request.summary_of(left, left.range())
+  b = request.summary_of(right.transposed(), right.range())
+  job = job_for(a, b, proof_only(left.grid()), proof_only(right.grid()))
+  lefts = fill_all(left, job.left.format, xs.rows, xs.columns)
+  expected = List.filled_by(xs.rows * ys.rows, n => {
+    var sum = 0
+    for k in 0..xs.columns { sum += xs.at(n / ys.rows, k) * ys.at(n % ys.rows, k) }
+    sum
+  })
+
+  expect by_bands(job, lefts, right, 0) == expected
+  expect by_bands(job, lefts, operand.keep(right, right_format), 0) == expected
+}
+
+test "a wide product is the plain one, wherever its bands and batches end" (
+  rows: Height,
+  columns: Width,
+  spreads: (Spread, Spread),
+  seed: u32,
+) {
+  var rng = random.new(seed)
+  depth = Size(rng.between(1, 5))
+  expect_batches(draw(edit rng, rows, depth, spreads.0), draw(edit rng, columns, depth, spreads.1))
+}
+
+test "a wide product's batches may span several slabs" {
+  var rng = random.new(1)
+  expect_batches(draw(edit rng, 9, 1030, :words), draw(edit rng, 515, 1030, :words))
+}
+
+test "from 32 rows on, a short product has a band for each of four cores" {
+  rows: Size = each(32..=448)
+  expect rows.ceil_div(band_rows(rows)) >= 4
+}
