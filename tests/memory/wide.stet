@@ -4,7 +4,14 @@ import panels { View }
 import ./peak { check_peak }
 
 // Each product takes 256 MB, and the right operand's storage 128 MB.
-const shapes: List<(Size, Size, Size)> = [(64, 200, 500_000), (32, 27, 1_000_000)]
+const shapes: List<(Size, Size, Size)> = [
+  (64, 200, 500_000),
+  (32, 27, 1_000_000),
+  (64, 256, 500_000),
+  (32, 128, 1_000_000),
+  (256, 1024, 125_000),
+]
+
 const max_bytes = 420 << 20
 
 fn main() {
