@@ -27,7 +27,7 @@ None.
 - If several refusals apply, the first of `:shapes_differ`, `:too_large` and `:could_overflow` is given.
 - The advice on keeping counts all that `multiply` does to that operand on each call and a kept product
   doesn't, on either side. It needn't be right near the break-even point, and is no for tiny products.
-- A large, wide packed product of 32 rows or more uses four cores, kept or not.
+- A large, wide packed product of 32 rows or more uses four cores, kept or not, and is held only once.
 - `plan` reports the narrowest accumulator for the actual ranges. A product may use a wider one, if
   that saves scanning its operands.
 - Packing never refuses. Whether a sum could overflow depends on the partner, so each product decides.

@@ -85,7 +85,8 @@ lone vector is a poor thing to pack.
 A view whose rows overlap can be far larger than its storage. Packing one may copy every entry that
 it shows, and `range()` may read every one. `range()` can't take 2^63 entries or more, and panics.
 
-The packed route may hold a packed copy of one operand while it works. A very deep product holds 16
+The packed route may hold a packed copy of one operand while it works. A short, wide product goes
+through its columns in batches, and holds about 8 MB more for one batch. A very deep product holds 16
 partial products instead, if they're smaller. So its memory stops growing with its depth, even for
 sliding windows, whose rows overlap in the storage.
 

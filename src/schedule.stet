@@ -434,42 +434,77 @@ fn prefetch(block: Block) {
   for step in 0..block.steps.size { block.steps.prefetch(step) }
 }
 
-// A core can't write to columns of a shared list, so each strip's go in a list of their own first.
-// That's why this is only for products that are small beside their right operand.
-fn by_columns(job: Job, lefts: [Block], right: any Operand) -> List<Int> {
+// A core can't write to columns of a shared list, so each strip's go in a list of their own first,
+// a batch at a time. That copy is why this is only for products that are small beside their right
+// operand.
+fn by_columns(
+  job: Job,
+  lefts: [Block],
+  right: any Operand,
+  bytes: Size = batch_bytes,
+) -> List<Int> {
   proved require are_blocks(lefts, job.operands.xs, job.left.format) and job.has_right(right)
   claim result.size == job.left.rows * job.right.rows and job.has_entries(result, 0)
 
-  (rows, columns) = (job.left.rows, job.right.rows)
+  (rows, strips) = (job.left.rows, strip_count(job.right.rows))
+  batch = min(batch_strips(bytes, 8 * rows * block_rows), strips)
   var (out, pieces) = with_pieces(
-    rows * columns,
-    strip_count(columns),
-    strip => multiply_columns(job, lefts, right, strip),
+    rows * job.right.rows,
+    batch,
+    strip => multiply_columns(job, lefts, right, strip, []),
   )
-  gather(job, pieces, edit out)
+  gather(job, pieces, 0, edit out)
+
+  for first in batch..strips by batch {
+    invariant out.size == rows * job.right.rows and job.has_columns(out, 0, first, 0)
+    invariant pieces.size == batch or first >= strips
+
+    pieces.truncate(strips - first)
+    pieces.parallel_each((i, edit piece) => {
+      invariant every n in 0..i { job.is_piece(pieces[n], first + n) }
+
+      piece = multiply_columns(job, lefts, right, first + i, replace(edit piece, []))
+    })
+
+    gather(job, pieces, first, edit out)
+  }
+
+  proof all_columns_are_done(job, out, strips)
   out
 }
 
-fn gather(job: Job, pieces: [List<Int>], edit out: [Int]) {
-  proved require job.has_pieces(pieces) and out.size == job.left.rows * job.right.rows
-  claim job.has_entries(out, 0)
+// The pieces are for the strips from `first` on.
+fn gather(job: Job, pieces: [List<Int>], first: Size, edit out: [Int]) {
+  proved require job.has_pieces(pieces, first) and out.size == job.left.rows * job.right.rows
+  proved require job.has_columns(out, 0, first, 0)
+  claim job.has_columns(out, 0, first + pieces.size, 0)
 
   columns = job.right.rows
   out.parallel_chunks(columns, (start, edit row) => {
-    invariant every n in 0..min(start, out.size) { out[n] == job.entry(n) }
+    invariant every n in 0..out.size {
+      job.has_slabs(out[n], n, if n < start { first + pieces.size } else { first }, 0)
+    }
 
-    gather_row(job, pieces, start / columns, edit row)
+    proof flat.chunk_has_whole_rows(start, row.size, 1, job.left.rows, columns)
+    gather_row(job, pieces, first, start / columns, edit row)
   })
 }
 
-// Returns the product's columns for one strip of the right operand.
-fn multiply_columns(job: Job, lefts: [Block], right: any Operand, strip: Size) -> List<Int> {
+// Returns the product's columns for one strip of the right operand, in the spare list if that fits.
+fn multiply_columns(
+  job: Job,
+  lefts: [Block],
+  right: any Operand,
+  strip: Size,
+  take spare: List<Int>,
+) -> List<Int> {
   proved require are_blocks(lefts, job.operands.xs, job.left.format) and job.has_right(right)
   proved require strip * block_rows < job.right.rows
   claim job.is_piece(result, strip)
 
   patch = Patch { across: strip, stride: min(job.right.rows - strip * block_rows, block_rows) }
-  var piece = List.filled(job.left.rows * patch.stride, 0), scratch = Block {}
+  size = job.left.rows * patch.stride
+  var piece = if spare.size == size { spare } else { List.filled(size, 0) }, scratch = Block {}
   for slab in 0..job.slabs {
     prepare_block(right, job.right.format, strip, slab, edit scratch)
     ys = block_of(job, right, job.right.format, strip, slab, scratch)
@@ -479,15 +514,26 @@ fn multiply_columns(job: Job, lefts: [Block], right: any Operand, strip: Size) -
   piece
 }
 
-inline fn gather_row(job: Job, pieces: [List<Int>], number: Size, edit row: [Int]) {
-  proved require job.has_pieces(pieces) and row.size == job.right.rows and number < job.left.rows
-  claim job.has_entries(row, number * job.right.rows)
+inline fn gather_row(job: Job, pieces: [List<Int>], first: Size, number: Size, edit row: [Int]) {
+  spec start = number * job.right.rows
+  spec is_up_to_date = job.has_columns(old row, start, first, 0)
 
-  for strip, piece in pieces {
+  proved require job.has_pieces(pieces, first)
+    and row.size == job.right.rows
+    and number < job.left.rows
+  claim if is_up_to_date { job.has_columns(row, start, first + pieces.size, 0) }
+
+  proof columns_of_a_row(job, old row, number, first)
+  for i, piece in pieces {
+    invariant if is_up_to_date { job.has_strips_of_row(row, start, first + i) }
+
+    strip = first + i
     width = min(row.size - strip * block_rows, block_rows)
     proof row_of_a_piece(job, piece, strip, number)
     row[strip * block_rows..][..width].copy_from(piece.chunk(number, width))
   }
+
+  proof columns_of_a_row(job, row, number, first + pieces.size)
 }
 
 // Returns a list of zeros, and the pieces that will go in it. One core clears the list while the

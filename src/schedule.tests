@@ -31,7 +31,11 @@ fn expect_batches(xs: Matrix, ys: Matrix) {
   })
 
   expect by_bands(job, lefts, right, 0) == expected
-  expect by_bands(job, lefts, operand.keep(right, right_format), 0) == expected
+  expect by_columns(job, lefts, right, 0) == expected
+
+  kept = operand.keep(right, right_format)
+  expect by_bands(job, lefts, kept, 0) == expected
+  expect by_columns(job, lefts, kept, 0) == expected
 }
 
 test "a wide product is the plain one, wherever its bands and batches end" (

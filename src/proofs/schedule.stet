@@ -86,9 +86,9 @@ spec fn Job.is_piece(self, piece: [Int], strip: Int) -> Bool {
   }
 }
 
-spec fn Job.has_pieces(self, pieces: [List<Int>]) -> Bool {
-  pieces.size == (@right.rows + block_rows - 1) / block_rows
-    and every strip, piece in pieces { @is_piece(piece, strip) }
+spec fn Job.has_pieces(self, pieces: [List<Int>], first: Int) -> Bool {
+  @has_strips(first, first + pieces.size)
+    and every i, piece in pieces { @is_piece(piece, first + i) }
 }
 
 // A list of this size is all inside the product.
@@ -163,6 +163,11 @@ spec fn Job.has_slabs(self, entry: Int, n: Int, across: Int, slabs: Int) -> Bool
 // That holds of these entries, which are the product's from number `start` on.
 spec fn Job.has_columns(self, entries: [Int], start: Int, across: Int, slabs: Int) -> Bool {
   every n in 0..entries.size { @has_slabs(entries[n], start + n, across, slabs) }
+}
+
+// The row starts at the product's entry `start`, and is finished before the strip `across`.
+spec fn Job.has_strips_of_row(self, row: [Int], start: Int, across: Int) -> Bool {
+  every j in 0..min(across * block_rows, row.size) { row[j] == @entry(start + j) }
 }
 
 proof fn blocks_meet(job: Job, xs: Block, ys: Block, down: Int, across: Int, slab: Int) {
@@ -329,6 +334,18 @@ proof fn band_is_added(
 proof fn all_columns_are_done(job: Job, entries: [Int], strips: Int) {
   require job.has_columns(entries, 0, strips, 0), strips * block_rows >= job.right.rows
   claim job.has_entries(entries, 0)
+}
+
+proof fn columns_of_a_row(job: Job, row: [Int], number: Int, across: Int) {
+  spec start = number * job.right.rows
+
+  require number >= 0, row.size == job.right.rows
+
+  claim job.has_columns(row, start, across, 0) == job.has_strips_of_row(row, start, across)
+
+  prove every j in 0..row.size { column_of(start + j, job.right.rows) == j } by {
+    position_is(number, j, job.right.rows)
+  }
 }
 
 proof fn row_of_a_piece(job: Job, piece: [Int], strip: Int, row: Int) {
