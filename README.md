@@ -86,7 +86,7 @@ A view whose rows overlap can be far larger than its storage. Packing one may co
 it shows, and `range()` may read every one. `range()` can't take 2^63 entries or more, and panics.
 
 The packed route may hold a packed copy of one operand while it works. A short, wide product goes
-through its columns in batches, and holds about 8 MB more for one batch. A very deep product holds 16
+through its columns in batches, and holds about 4 or 8 MB more for one batch. A very deep product holds 16
 partial products instead, if they're smaller. So its memory stops growing with its depth, even for
 sliding windows, whose rows overlap in the storage.
 
@@ -108,6 +108,16 @@ unless it says otherwise. Built without AVX-512, large products take about twice
 A 4 × 4 product of i16 takes about 0.07 µs, and a 32 × 32 one about 1 µs. A product with a kept
 operand takes at least 0.4 µs, so don't keep tiny ones. Two i8 matrices of 16,384 × 16,384 take
 8 s on four cores, and 2.9 GB in all.
+
+A short, wide product still takes longer than its transpose. Cores can only share it by rows, so they
+pass the packed right operand or pieces of the product between them. These are milliseconds on four
+cores of a shared EPYC, for i8 by rows times u8 by columns:
+
+| Rows × depth × columns | `multiply`, or left kept | Right kept | The transposed product |
+|-|-:|-:|-:|
+| 64 × 200 × 500,000 | 23 | 17 | 12 |
+| 64 × 147 × 50,176 | 2.0 | 1.2 | 0.9 |
+| 32 × 27 × 1,000,000 | 13 | 10 | 10 |
 
 The choice of route was fitted to one core of that machine. For thin or strided operands it may pick
 a route that's several times slower than the other.

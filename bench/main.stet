@@ -30,6 +30,7 @@ const shapes: List<(Size, Size, Size)> = [
   (100_000, 3, 3),
   (512, 1, 512),
   (512, 4, 512),
+  (64, 147, 50_176),
 ]
 
 // The plain loops would take minutes on more multiply-adds than this.

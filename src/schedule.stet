@@ -30,8 +30,10 @@ const small_copy_bytes = 32 << 20
 const band_cores = 4
 const min_banded_entries = 1 << 18
 
-// A wide product goes through its columns in batches, which take about this much memory.
-const batch_bytes = 8 << 20
+// A wide product goes through its columns in batches, which take about this much memory. The cores
+// wait for each other after each one, but one that several bands read has to stay in the cache.
+const band_batch_bytes = 4 << 20
+const column_batch_bytes = 8 << 20
 
 type Side { rows: Size, format: Format }
 
@@ -305,7 +307,12 @@ fn band_rows(rows: Size) -> Size {
 
 // Each core takes a band of a strip's rows. The right operand is packed a batch of strips at a
 // time, which stays in the cache while the bands read it.
-fn by_bands(job: Job, lefts: [Block], right: any Operand, bytes: Size = batch_bytes) -> List<Int> {
+fn by_bands(
+  job: Job,
+  lefts: [Block],
+  right: any Operand,
+  bytes: Size = band_batch_bytes,
+) -> List<Int> {
   proved require are_blocks(lefts, job.operands.xs, job.left.format) and job.has_right(right)
   claim result.size == job.left.rows * job.right.rows and job.has_entries(result, 0)
 
@@ -441,7 +448,7 @@ fn by_columns(
   job: Job,
   lefts: [Block],
   right: any Operand,
-  bytes: Size = batch_bytes,
+  bytes: Size = column_batch_bytes,
 ) -> List<Int> {
   proved require are_blocks(lefts, job.operands.xs, job.left.format) and job.has_right(right)
   claim result.size == job.left.rows * job.right.rows and job.has_entries(result, 0)
