@@ -321,7 +321,8 @@ fn by_bands(
   batch = batch_strips(bytes, 4 * lanes)
   var out = List.filled(job.left.rows * job.right.rows, 0), made = List<Block>()
   for first in 0..strips by batch {
-    invariant out.size == job.left.rows * job.right.rows and job.has_columns(out, 0, first, 0)
+    // The earlier batches' columns are finished.
+    invariant job.has_columns(out, 0, first, 0)
 
     end = min(first + batch, strips)
     if right.ready(format) is some(blocks) {
@@ -334,7 +335,6 @@ fn by_bands(
     }
   }
 
-  proof all_columns_are_done(job, out, strips)
   out
 }
 
@@ -463,7 +463,8 @@ fn by_columns(
   gather(job, pieces, 0, edit out)
 
   for first in batch..strips by batch {
-    invariant out.size == rows * job.right.rows and job.has_columns(out, 0, first, 0)
+    // The earlier batches' columns are finished.
+    invariant job.has_columns(out, 0, first, 0)
     invariant pieces.size == batch or first >= strips
 
     pieces.truncate(strips - first)
@@ -476,7 +477,6 @@ fn by_columns(
     gather(job, pieces, first, edit out)
   }
 
-  proof all_columns_are_done(job, out, strips)
   out
 }
 
@@ -488,11 +488,11 @@ fn gather(job: Job, pieces: [List<Int>], first: Size, edit out: [Int]) {
 
   columns = job.right.rows
   out.parallel_chunks(columns, (start, edit row) => {
+    // The earlier rows have this batch's columns too.
     invariant every n in 0..out.size {
       job.has_slabs(out[n], n, if n < start { first + pieces.size } else { first }, 0)
     }
 
-    proof flat.chunk_has_whole_rows(start, row.size, 1, job.left.rows, columns)
     gather_row(job, pieces, first, start / columns, edit row)
   })
 }
@@ -530,7 +530,6 @@ inline fn gather_row(job: Job, pieces: [List<Int>], first: Size, number: Size, e
     and number < job.left.rows
   claim if is_up_to_date { job.has_columns(row, start, first + pieces.size, 0) }
 
-  proof columns_of_a_row(job, old row, number, first)
   for i, piece in pieces {
     invariant if is_up_to_date { job.has_strips_of_row(row, start, first + i) }
 
@@ -539,8 +538,6 @@ inline fn gather_row(job: Job, pieces: [List<Int>], first: Size, number: Size, e
     proof row_of_a_piece(job, piece, strip, number)
     row[strip * block_rows..][..width].copy_from(piece.chunk(number, width))
   }
-
-  proof columns_of_a_row(job, row, number, first + pieces.size)
 }
 
 // Returns a list of zeros, and the pieces that will go in it. One core clears the list while the

@@ -291,7 +291,6 @@ proof fn band_is_in_a_strip(job: Job, start: Int, size: Size, height: Size) {
   claim job.has_band(top / block_rows, Band { top: top % block_rows, rows: size / columns }, size)
 
   flat.chunk_has_whole_rows(start, size, height, job.left.rows, columns)
-  prove top == start / (height * columns) * height
 }
 
 proof fn band_is_added(
@@ -322,29 +321,10 @@ proof fn band_is_added(
 
   blocks_meet(job, xs, ys, down, across, slab)
   positions_from(0, corner, ys.rows, job.right.rows, out.size)
-  positions_of_row(band.rows, job.right.rows, out.size)
   prove every n in 0..out.size {
     job.has_slabs(out[n], top * job.right.rows + n, across, slab + 1)
   } by {
-    flat.position_adds_up(n, job.right.rows)
     position_is(top + row_of(n, job.right.rows), column_of(n, job.right.rows), job.right.rows)
-  }
-}
-
-proof fn all_columns_are_done(job: Job, entries: [Int], strips: Int) {
-  require job.has_columns(entries, 0, strips, 0), strips * block_rows >= job.right.rows
-  claim job.has_entries(entries, 0)
-}
-
-proof fn columns_of_a_row(job: Job, row: [Int], number: Int, across: Int) {
-  spec start = number * job.right.rows
-
-  require number >= 0, row.size == job.right.rows
-
-  claim job.has_columns(row, start, across, 0) == job.has_strips_of_row(row, start, across)
-
-  prove every j in 0..row.size { column_of(start + j, job.right.rows) == j } by {
-    position_is(number, j, job.right.rows)
   }
 }
 
