@@ -465,19 +465,34 @@ fn by_columns(
   for first in batch..strips by batch {
     // The earlier batches' columns are finished.
     invariant job.has_columns(out, 0, first, 0)
-    invariant pieces.size == batch or first >= strips
 
-    pieces.truncate(strips - first)
-    pieces.parallel_each((i, edit piece) => {
-      invariant every n in 0..i { job.is_piece(pieces[n], first + n) }
-
-      piece = multiply_columns(job, lefts, right, first + i, replace(edit piece, []))
-    })
-
+    refill_pieces(job, lefts, right, first, min(first + batch, strips), edit pieces)
     gather(job, pieces, first, edit out)
   }
 
   out
+}
+
+// Computes the pieces for the strips from `first` to `end`, in the last batch's memory.
+fn refill_pieces(
+  job: Job,
+  lefts: [Block],
+  right: any Operand,
+  first: Size,
+  end: Size,
+  edit pieces: List<List<Int>>,
+) {
+  proved require are_blocks(lefts, job.operands.xs, job.left.format) and job.has_right(right)
+  proved require job.has_strips(first, end)
+  claim pieces.size == end - first and job.has_pieces(pieces, first)
+
+  pieces.grow_to(end - first, [])
+  pieces.truncate(end - first)
+  pieces.parallel_each((i, edit piece) => {
+    invariant every n in 0..i { job.is_piece(pieces[n], first + n) }
+
+    piece = multiply_columns(job, lefts, right, first + i, replace(edit piece, []))
+  })
 }
 
 // The pieces are for the strips from `first` on.
