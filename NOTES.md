@@ -1,7 +1,9 @@
 # Notes
 
 ## Open questions
-None.
+- A short, wide product should take about as long as its transpose. It uses four cores, but often takes
+  twice as long (README.md has times), since a core can't write its own columns of a row-major product.
+  Is that close enough, or may such a product be returned by columns?
 
 ## What must always hold
 1. Every product equals the plain three-loop result, whichever path computes it.

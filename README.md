@@ -70,8 +70,8 @@ Making a view fails with a `BadView` if it doesn't fit its storage. A product fa
 
 These shapes still leave cores idle:
 - A packed product whose depth is under four times its rows is shared by rows alone. With under 32
-  rows it gets one core for each 8. With under 262,144 entries it gets one for each 64, or for each 1,024
-  if its right operand is at most 32 × 32.
+  rows it gets one core for each 8. With under 262,144 entries it gets one for each 64, or for each
+  1,024 if its right operand is at most 32 × 32.
 - Rows that don't divide evenly leave some cores idle at the end. The worst case from 32 rows on is
   40, whose five bands take as long as eight would.
 - Bands are sized for four cores, so a wide product of under 512 rows may leave any others idle.
@@ -86,9 +86,9 @@ A view whose rows overlap can be far larger than its storage. Packing one may co
 it shows, and `range()` may read every one. `range()` can't take 2^63 entries or more, and panics.
 
 The packed route may hold a packed copy of one operand while it works. A short, wide product goes
-through its columns in batches, and holds about 4 or 8 MB more for one batch. A very deep product holds 16
-partial products instead, if they're smaller. So its memory stops growing with its depth, even for
-sliding windows, whose rows overlap in the storage.
+through its columns in batches, and holds about 4 or 8 MB more for one batch. A very deep product
+holds 16 partial products instead, if they're smaller. So its memory stops growing with its depth, even
+for sliding windows, whose rows overlap in the storage.
 
 ## Speed
 
