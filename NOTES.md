@@ -1,20 +1,25 @@
 # Notes
 
 ## Open questions
-- A short, wide product should take about as long as its transpose. It uses four cores, but often takes
-  twice as long (README.md has times), since a core can't write its own columns of a row-major product.
-  Is that close enough, or may such a product be returned by columns?
+None.
 
 ## What must always hold
-1. Every product equals the plain three-loop result, whichever path computes it.
+1. Every plain product equals the three-loop result, whichever path computes it.
 2. Padding never leaks into a product, and nor does storage that lies between a view's entries.
 3. No sum ever overflows: the accumulator is wide enough for the operands' actual ranges, or the
    request is refused.
-4. A request isn't refused for its ranges if 64 bits are enough for them.
+4. A request isn't refused for its ranges if 64 bits are enough for them. For a scaled product, that's
+   both with and without the zero points taken off. Bias and scale never count.
 5. A packed operand gives the same answers whatever layout it came from, however often it's used.
 6. A view never reaches outside the storage that it was given.
 7. Keeping never pays for fewer than two products, and if it pays for some number of them, it pays
    for any more.
+8. Every scaled entry is exactly what these steps give, with no limit on any number along the way: add
+   up the products of the entries less their zero points, add the bias, multiply by the multiplier
+   over 2^shift, round to the nearest integer (a tie to the even one), add the output zero point, and
+   clamp. So it's rounded once, never wraps, and lies within the bounds.
+9. Scaled answers and refusals don't depend on layout, operand type or what was kept.
+10. Scaled products cost plain ones nothing: those answer and refuse as before, and are no slower.
 
 ## Other rules
 - The widest accumulator has 64 bits. There's no 128-bit one.
@@ -27,9 +32,17 @@
 - `row_major` and `column_major` need exactly rows × columns entries. For part of a larger buffer,
   slice it or use `strided`.
 - If several refusals apply, the first of `:shapes_differ`, `:too_large` and `:could_overflow` is given.
+  A scaled product's `:bad_settings` comes just before `:could_overflow`, and no operand is read first.
+- Settings are bad even for an empty product, which is never refused for overflow.
+- Either bound of a scaled product may be left out by itself. The output zero point may lie outside
+  the bounds, and an operand's zero point outside its entry type.
+- A large scaled product never holds all of its 64-bit sums at once. With bytes in and out,
+  64 × 200 × 500,000 takes under 64 MB beyond its operands and result. On four cores, it,
+  32 × 27 × 1,000,000 and 2048 × 2048 × 512 take at most half as long again as the plain product.
 - The advice on keeping counts all that `multiply` does to that operand on each call and a kept product
   doesn't, on either side. It needn't be right near the break-even point, and is no for tiny products.
 - A large, wide packed product of 32 rows or more uses four cores, kept or not, and is held only once.
+  It may take twice its transpose's time, and be a little slower on one core. Products stay row-major.
 - `plan` reports the narrowest accumulator for the actual ranges. A product may use a wider one, if
   that saves scanning its operands.
 - Packing never refuses. Whether a sum could overflow depends on the partner, so each product decides.
