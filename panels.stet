@@ -28,7 +28,7 @@ pub type View<T: Entry> = view.View<T>
 pub type Layout = layout.Layout
 pub type Range = accumulator.Range
 pub type Summary = request.Summary
-pub type Matrix = matrix.Matrix
+pub type Matrix<T: Entry = Int> = matrix.Matrix<T>
 pub type Accumulator = accumulator.Accumulator
 pub type Route = cost.Route
 pub type Plan = cost.Plan

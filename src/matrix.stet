@@ -1,18 +1,19 @@
 // A matrix that owns its entries, as a product does.
 
+import ./entry { Entry }
 import ./grid { Grid }
 import ./product { are_dots, dot, dots_of_a_row }
 import ./view { View }
 
-// The entries are in row-major order.
-pub data Matrix { rows: Size, columns: Size, entries: List<Int> }
+// The entries are in row-major order. A plain product's are Ints.
+pub data Matrix<T: Entry = Int> { rows: Size, columns: Size, entries: List<T> }
   where entries.size == i128(rows) * columns
 
 // It's what three plain loops would give, if their sums had no limit.
 pub spec fn Matrix.is_product(self, left: Grid, right: Grid) -> Bool {
   @rows == left.rows and @columns == right.columns and every row in 0..@rows {
     every column in 0..@columns {
-      @entries[row * @columns + column]
+      @entries[row * @columns + column].value()
         == range_list(0, left.columns).sum(k => left.at(row, k) * right.at(k, column))
     }
   }
@@ -21,21 +22,23 @@ pub spec fn Matrix.is_product(self, left: Grid, right: Grid) -> Bool {
 // It has the dot product of each row of `xs` with each row of `ys`.
 internal spec fn Matrix.has_dots(self, xs: Grid, ys: Grid) -> Bool {
   @rows == xs.rows and @columns == ys.rows and every i in 0..@rows {
-    every j in 0..@columns { @entries[i * @columns + j] == dot(xs, ys, i, j, xs.columns) }
+    every j in 0..@columns {
+      @entries[i * @columns + j].value() == dot(xs, ys, i, j, xs.columns)
+    }
   }
 }
 
-pub fn Matrix.at(self, row: Int, column: Int) -> Int {
+pub fn Matrix.at(self, row: Int, column: Int) -> T {
   require 0 <= row < @rows, 0 <= column < @columns
 
   @entries[row * @columns + column]
 }
 
 // Borrows the matrix, so that it can be an operand of another product.
-pub fn Matrix.view(self) -> View<Int> {
+pub fn Matrix.view(self) -> View<T> {
   claim result.rows() == @rows and result.columns() == @columns
   claim every row in 0..@rows {
-    every column in 0..@columns { result.grid().at(row, column) == @at(row, column) }
+    every column in 0..@columns { result.grid().at(row, column) == @at(row, column).value() }
   }
 
   View.row_major(@entries, @rows, @columns) catch _ { panic("a matrix has exactly its entries") }

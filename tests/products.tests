@@ -29,6 +29,13 @@ test "a product worked by hand, which is then an operand" {
   expect multiply(square.view(), view).at(1, 2) == -474
 }
 
+test "a matrix may own narrow entries, and lends them as they are" {
+  bytes = Matrix<u8> { rows: 1, columns: 2, entries: [3, 255] }
+  view: View<u8> = bytes.view()
+  expect bytes.at(0, 1) == u8(255)
+  expect_product(view, view.transposed(), filled(1, 1, 65_034))
+}
+
 test "any shapes, layouts and ranges give the plain result" (
   rows: Extent,
   depth: Extent,
