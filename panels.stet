@@ -14,8 +14,10 @@ import ./src/matrix
 import ./src/operand { Kept, keep }
 import ./src/request { actual, admit, admit_view, admit_views, refusal_for, summary_of }
 import ./src/product { admitted }
+import ./src/routes
+import ./src/scaled
+import ./src/scaling
 import ./src/schedule
-import ./src/small
 import ./src/vector
 import ./src/view
 
@@ -34,6 +36,10 @@ pub type Route = cost.Route
 pub type Plan = cost.Plan
 pub type BadView = view.BadView
 pub type Refusal = request.Refusal
+pub type Scaling = scaling.Scaling
+pub type Scale = scaling.Scale
+pub type Setting<T: Plain> = scaling.Setting<T>
+pub type ScaledRefusal = scaled.ScaledRefusal
 
 // The numbers of a matrix, which is what the claims speak of.
 pub type Grid = grid.Grid
@@ -48,12 +54,7 @@ pub fn multiply<A: Entry, B: Entry>(left: View<A>, right: View<B>, route: Route?
   claim if succeeds { result.is_product(left.grid(), right.grid()) }
 
   (a, b, chosen) = admit_views(left, right)
-  proof admitted(chosen, left.grid(), right.grid(), right.transposed().grid(), a.range, b.range)
-  match route else cost.route(a, b, chosen, direct.method_for(left.layout, right.layout)) {
-    :direct => direct.multiply(left, right, chosen)
-    :packed if small.suits(a, b) => small.multiply(left, right, chosen)
-    :packed => schedule.multiply(left, a, right.transposed(), b)
-  }
+  routes.multiply(left, a, right, b, chosen, route)
 }
 
 // Says what `multiply` would do, and whether to keep an operand packed. It scans both operands.
@@ -166,4 +167,15 @@ pub fn PackedLeft.summary(self) -> Summary {
 
 pub fn PackedRight.summary(self) -> Summary {
   Summary { rows: @kept.depth, columns: @kept.rows, range: @kept.range }
+}
+
+// Returns the product with its zero points, bias and scale applied, as entries of type O. Each is
+// worked out exactly, rounded once, and clamped.
+pub fn multiply_scaled<O: Entry>(
+  left: View<any Entry>,
+  right: View<any Entry>,
+  settings: Scaling,
+) -> Matrix<O> fails ScaledRefusal {
+  (a, b, chosen) = scaled.admit<O>(left, right.transposed(), settings)
+  scaled.whole<O>(routes.multiply(left, a, right, b, chosen, none), settings)
 }

@@ -17,6 +17,10 @@ pub trait Integer: Plain + Ordered {
     claim terminates
     claim Self.least <= result <= Self.greatest
     claim every other: Self { (self < other) == (result < other.value()) }
+
+  // Keeps the number's low bits.
+  wrapped(n: Int) -> Self uses nothing
+    claim if Self.least <= n <= Self.greatest { result.value() == n }
 }
 
 pub trait Entry: Integer {}
@@ -27,6 +31,7 @@ i8 is Integer, Entry {
   greatest = i8.max_value()
   spec fn value(self) -> Int { self }
   fn int(self) -> Int { self }
+  fn wrapped(n: Int) -> i8 { i8.wrap(n) }
 }
 
 u8 is Integer, Entry {
@@ -35,6 +40,7 @@ u8 is Integer, Entry {
   greatest = u8.max_value()
   spec fn value(self) -> Int { self }
   fn int(self) -> Int { self }
+  fn wrapped(n: Int) -> u8 { u8.wrap(n) }
 }
 
 i16 is Integer, Entry {
@@ -43,6 +49,7 @@ i16 is Integer, Entry {
   greatest = i16.max_value()
   spec fn value(self) -> Int { self }
   fn int(self) -> Int { self }
+  fn wrapped(n: Int) -> i16 { i16.wrap(n) }
 }
 
 u16 is Integer, Entry {
@@ -51,6 +58,7 @@ u16 is Integer, Entry {
   greatest = u16.max_value()
   spec fn value(self) -> Int { self }
   fn int(self) -> Int { self }
+  fn wrapped(n: Int) -> u16 { u16.wrap(n) }
 }
 
 i32 is Integer, Entry {
@@ -59,6 +67,7 @@ i32 is Integer, Entry {
   greatest = i32.max_value()
   spec fn value(self) -> Int { self }
   fn int(self) -> Int { self }
+  fn wrapped(n: Int) -> i32 { i32.wrap(n) }
 }
 
 u32 is Integer, Entry {
@@ -67,6 +76,7 @@ u32 is Integer, Entry {
   greatest = u32.max_value()
   spec fn value(self) -> Int { self }
   fn int(self) -> Int { self }
+  fn wrapped(n: Int) -> u32 { u32.wrap(n) }
 }
 
 Int is Integer, Entry {
@@ -75,4 +85,5 @@ Int is Integer, Entry {
   greatest = Int.max_value()
   spec fn value(self) -> Int { self }
   fn int(self) -> Int { self }
+  fn wrapped(n: Int) -> Int { n }
 }

@@ -14,7 +14,7 @@ pub spec fn actual<T: Entry>(view: View<T>) -> Summary {
 }
 
 // The numbers of rows and of columns.
-type Shape = (Size, Size)
+pub type Shape = (Size, Size)
 
 fn Summary.shape(self) -> Shape { (@rows, @columns) }
 fn shape_of<T: Entry>(operand: View<T>) -> Shape { (operand.rows(), operand.columns()) }
@@ -62,7 +62,7 @@ pub fn admit(left: Summary, right: Summary) -> Accumulator fails Refusal {
 }
 
 // This comes before any scan, since a view whose rows overlap can be far larger than its storage.
-inline fn check_shapes(left: Shape, right: Shape) fails Refusal {
+pub inline fn check_shapes(left: Shape, right: Shape) fails Refusal {
   (rows, depth) = left
   (right_depth, columns) = right
   if depth != right_depth { fail :shapes_differ }

@@ -1,0 +1,33 @@
+// Sends a plain product that has been admitted down one of the routes.
+
+import ./accumulator { Accumulator }
+import ./cost { Route }
+import ./direct
+import ./entry { Entry }
+import ./matrix { Matrix }
+import ./product { admitted }
+import ./request { Summary }
+import ./schedule
+import ./small
+import ./view { View }
+
+// The cost estimate picks the route if none is given.
+pub inline fn multiply<A: Entry, B: Entry>(
+  left: View<A>,
+  a: Summary,
+  right: View<B>,
+  b: Summary,
+  chosen: Accumulator,
+  route: Route?,
+) -> Matrix {
+  proved require a.covers(left.grid()) and b.covers(right.grid()) and a.columns == b.rows
+  proved require chosen.holds_extremes(a.range, b.range, b.rows)
+  claim result.is_product(left.grid(), right.grid())
+
+  proof admitted(chosen, left.grid(), right.grid(), right.transposed().grid(), a.range, b.range)
+  match route else cost.route(a, b, chosen, direct.method_for(left.layout, right.layout)) {
+    :direct => direct.multiply(left, right, chosen)
+    :packed if small.suits(a, b) => small.multiply(left, right, chosen)
+    :packed => schedule.multiply(left, a, right.transposed(), b)
+  }
+}

@@ -1,0 +1,149 @@
+import panels { Entry, Layout, Matrix, Scale, ScaledRefusal, Scaling, View, multiply_scaled }
+import random
+import ./model { Arrangement, filled, sample, store_ints }
+import ./scaled_model { any_scale, any_setting, number, scaled_product }
+
+type Extent = Int where 0 <= it <= 20
+type Bits = Int where 1 <= it <= 64
+
+fn expect_scaled<O: Entry>(
+  left: View<any Entry>,
+  right: View<any Entry>,
+  settings: Scaling,
+  entries: [Int],
+) {
+  product = multiply_scaled<O>(left, right, settings)
+  expect (product.rows, product.columns) == (left.rows(), right.columns())
+  expect product.entries.map(entry => entry.int()) == entries
+}
+
+fn expect_refused<O: Entry>(
+  left: View<any Entry>,
+  right: View<any Entry>,
+  settings: Scaling,
+  reason: ScaledRefusal,
+) {
+  expect refusal_of(() => multiply_scaled<O>(left, right, settings)) == reason
+}
+
+fn refusal_of<T>(attempt: fn() -> T fails ScaledRefusal) -> ScaledRefusal? {
+  _ = attempt() catch reason { return reason }
+  none
+}
+
+const weights = Matrix<i8> { rows: 2, columns: 3, entries: [1, 2, 3, 4, 5, 6] }
+
+const pixels = Matrix<u8> {
+  rows: 3,
+  columns: 3,
+  entries: [128, 130, 255, 129, 126, 255, 138, 108, 128],
+}
+
+test "a tie goes to the even integer, before the output zero point is added" {
+  odds = Matrix { rows: 1, columns: 6, entries: [-5, -3, -1, 1, 3, 5] }
+  settings = Scaling { scale: :all(Scale { shift: 1 }), output_zero: 1 }
+  expect_scaled<i8>(filled(1, 1, 1).view(), odds.view(), settings, [-1, -1, 1, 1, 3, 3])
+}
+
+test "numbers along the way may have more than 64 bits" {
+  x = filled(1, 1, 1 << 31)
+  scale = Scale { multiplier: (1 << 31) - 1, shift: 62 }
+  settings = Scaling { bias: :all(Int.max_value()), scale: :all(scale) }
+  expect_scaled<Int>(x.view(), x.view(), settings, [6_442_450_941])
+
+  unshifted = Scaling { ..settings, scale: :all(Scale { ..scale, shift: 0 }) }
+  expect_scaled<Int>(x.view(), x.view(), unshifted, [Int.max_value()])
+  expect_scaled<i8>(x.view(), x.view(), unshifted, [127])
+
+  // The output zero point brings this one back inside the bounds.
+  lowered = Scaling { bias: :all(Int.max_value()), output_zero: Int.min_value() }
+  expect_scaled<i8>(filled(1, 1, 2).view(), filled(1, 1, 3).view(), lowered, [5])
+}
+
+test "each output type is its own bounds" {
+  ends = Matrix { rows: 1, columns: 3, entries: [Int.min_value(), 1, Int.max_value()] }
+  one = filled(1, 1, 1)
+  (left, right, settings) = (one.view(), ends.view(), Scaling {})
+  expect_scaled<i8>(left, right, settings, [-128, 1, 127])
+  expect_scaled<u8>(left, right, settings, [0, 1, 255])
+  expect_scaled<i16>(left, right, settings, [-32_768, 1, 32_767])
+  expect_scaled<u16>(left, right, settings, [0, 1, 65_535])
+  expect_scaled<i32>(left, right, settings, [-(1 << 31), 1, (1 << 31) - 1])
+  expect_scaled<u32>(left, right, settings, [0, 1, (1 << 32) - 1])
+  expect_scaled<Int>(left, right, settings, ends.entries)
+  expect_scaled<i8>(left, right, Scaling { least: 0 }, [0, 1, 127])
+  expect_scaled<i8>(left, right, Scaling { greatest: 0 }, [-128, 0, 0])
+}
+
+test "any shapes, layouts and settings give what the five steps do" (
+  rows: Extent,
+  depth: Extent,
+  columns: Extent,
+  layouts: (Arrangement, Arrangement),
+  bias_bits: Bits,
+  zero_bits: Bits,
+  seed: u32,
+) {
+  var rng = random.new(seed)
+  bits = rng.between(0, 55)
+  other_bits = rng.between(0, 55 - bits)
+  left = sample(edit rng, rows, depth, -(1 << bits), (1 << bits) - 1)
+  right = sample(edit rng, depth, columns, -(1 << other_bits), 1 << other_bits)
+  settings = Scaling {
+    output_zero: number(edit rng, zero_bits),
+    bias: any_setting(edit rng, rows, columns, (edit r) => number(edit r, bias_bits)),
+    scale: any_setting(edit rng, rows, columns, any_scale),
+  }
+
+  (a, b) = (store_ints(left, layouts.0), store_ints(right, layouts.1))
+  wide = scaled_product(left, right, settings, Int.min_value(), Int.max_value())
+  expect_scaled<Int>(a.view(), b.view(), settings, wide.entries)
+
+  bounded = Scaling { ..settings, least: rng.between(-128, 0), greatest: rng.between(0, 127) }
+  narrow = scaled_product(left, right, bounded, -128, 127)
+  expect_scaled<i8>(a.view(), b.view(), bounded, narrow.entries)
+}
+
+test "bad settings are refused" {
+  settings = each(
+    Scaling { bias: :per_row([1, 2, 3]) },
+    Scaling { bias: :per_column([1, 2]) },
+    Scaling { scale: :per_row([Scale {}]) },
+    Scaling { scale: :per_column([]) },
+    Scaling { scale: :all(Scale { multiplier: -1 }) },
+    Scaling { scale: :all(Scale { multiplier: 1 << 31 }) },
+    Scaling { scale: :per_row([Scale {}, Scale { shift: -1 }]) },
+    Scaling { scale: :per_column([Scale {}, Scale {}, Scale { shift: 63 }]) },
+    Scaling { least: 0, greatest: 256 },
+    Scaling { least: -1 },
+    Scaling { least: 256 },
+    Scaling { least: 8, greatest: 7 },
+  )
+
+  expect_refused<u8>(weights.view(), pixels.view(), settings, :bad_settings)
+}
+
+test "an empty product still needs good settings" {
+  (left, right) = (filled(0, 2, 1), filled(2, 3, 1))
+  expect_refused<u8>(left.view(), right.view(), Scaling { bias: :per_column([]) }, :bad_settings)
+  expect_refused<u8>(left.view(), right.view(), Scaling { least: -1 }, :bad_settings)
+  expect_scaled<u8>(left.view(), right.view(), Scaling { bias: :per_row([]) }, [])
+}
+
+test "the first of several refusals is given" {
+  bad = Scaling { scale: :all(Scale { shift: 63 }) }
+  (huge, tall) = (filled(1, 1, 1 << 40), filled(1 << 40, 0, 1))
+  expect_refused<u8>(weights.view(), weights.view(), bad, :shapes_differ)
+  expect_refused<u8>(tall.view(), tall.view().transposed(), bad, :too_large)
+  expect_refused<u8>(huge.view(), huge.view(), bad, :bad_settings)
+  expect_refused<u8>(huge.view(), huge.view(), Scaling {}, :could_overflow)
+}
+
+// The view has 2^40 entries, so a call that read them all would run out of time.
+test "bad settings are refused before an operand is read" {
+  n = 1 << 20
+  signal = List.filled(2 * n, i32(1))
+  vast = View.strided(signal, Layout { rows: n, columns: n, row_stride: 1, column_stride: 1 })
+  bad = Scaling { least: -1 }
+  expect multiply_scaled<u8>(vast, vast, bad) fails :bad_settings
+}
