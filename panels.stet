@@ -177,5 +177,6 @@ pub fn multiply_scaled<O: Entry>(
   settings: Scaling,
 ) -> Matrix<O> fails ScaledRefusal {
   (a, b, chosen) = scaled.admit<O>(left, right.transposed(), settings)
-  scaled.whole<O>(routes.multiply(left, a, right, b, chosen, none), settings)
+  sums = routes.multiply(left, a, right, b, chosen, none)
+  scaled.whole<O>(sums, left, right.transposed(), settings)
 }

@@ -1,12 +1,13 @@
 // Accepts or refuses a scaled product, and makes its entries from a plain product's sums.
 
 import ./accumulator { Accumulator }
+import ./center { center, sums_fit, terms }
 import ./entry { Entry }
+import ./factor { Factor }
 import ./matrix { Matrix }
 import ./narrow { narrow }
-import ./request { Refusal, Summary, admit_views, check_shapes }
+import ./request { Refusal, Summary, check_shapes }
 import ./scaling { Scaling }
-import ./view { View }
 
 // It's a type of its own so that callers of plain products needn't handle `:bad_settings`.
 pub type ScaledRefusal = shapes_differ | too_large | bad_settings | could_overflow
@@ -29,20 +30,46 @@ table scaled_refusal(plain: Refusal) -> ScaledRefusal {
   :could_overflow => :could_overflow
 }
 
-// Takes the right operand transposed. The summaries are of the operands as the caller gave them.
+// Takes the right operand transposed. The summaries are of the operands as the caller gave them,
+// and the accumulator is for their plain product.
 pub fn admit<O: Entry>(
-  left: View<any Entry>,
-  right: View<any Entry>,
+  left: any Factor,
+  right: any Factor,
   settings: Scaling,
 ) -> (Summary, Summary, Accumulator) fails ScaledRefusal {
-  check_shapes((left.rows(), left.columns()), (right.columns(), right.rows())) catch reason {
-    fail scaled_refusal(reason)
-  }
+  (rows, depth) = left.shape()
+  (columns, right_depth) = right.shape()
+  check_shapes((rows, depth), (right_depth, columns)) catch reason { fail scaled_refusal(reason) }
+  if not settings.suits<O>(rows, columns) { fail :bad_settings }
 
-  if not settings.suits<O>(left.rows(), right.rows()) { fail :bad_settings }
-  admit_views(left, right.transposed()) catch reason { fail scaled_refusal(reason) }
+  // Loose ranges are enough to accept a request, but only the actual ones can refuse it.
+  var a = Summary { rows, columns: depth, range: left.loose_range() }
+  var b = Summary { rows: depth, columns, range: right.loose_range() }
+  if accumulator_for(a, b, settings) is some(chosen) { return (a, b, chosen) }
+
+  (a.range, b.range) = (left.actual_range(), right.actual_range())
+  (a, b, accumulator_for(a, b, settings) else fail :could_overflow)
 }
 
-pub fn whole<O: Entry>(sums: Matrix, settings: Scaling) -> Matrix<O> {
-  Matrix { rows: sums.rows, columns: sums.columns, entries: narrow<O>(sums, settings) }
+// It's none if a sum could overflow, with or without the zero points.
+fn accumulator_for(a: Summary, b: Summary, settings: Scaling) -> Accumulator? {
+  is_empty = a.rows == 0 or b.columns == 0
+  if not is_empty and not sums_fit(a.range, b.range, b.rows, settings) { return none }
+  accumulator.choose(a.range, b.range, b.rows)
+}
+
+// Scales all of a plain product at once. Takes the right operand transposed.
+pub fn whole<O: Entry>(
+  take sums: Matrix,
+  left: any Factor,
+  right: any Factor,
+  settings: Scaling,
+) -> Matrix<O> {
+  (rows, columns) = (sums.rows, sums.columns)
+  if rows == 0 or columns == 0 { return Matrix { rows, columns, entries: [] } }
+
+  row_terms = terms(left, 0, rows, settings.right_zero)
+  column_terms = terms(right, 0, columns, settings.left_zero)
+  center(edit sums.entries, row_terms, column_terms, left.shape().1, settings)
+  Matrix { rows, columns, entries: narrow<O>(sums, settings) }
 }

@@ -14,6 +14,8 @@ pub data Scale { multiplier: Int = 1, shift: Int = 0 }
 // Any numbers can be written here, since it's a product that refuses bad ones. A bound that's left
 // out is the output type's own.
 pub data Scaling {
+  left_zero: Int = 0,
+  right_zero: Int = 0,
   output_zero: Int = 0,
   bias: Setting<Int> = :all(0),
   scale: Setting<Scale> = :all(Scale {}),

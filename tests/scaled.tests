@@ -1,4 +1,6 @@
-import panels { Entry, Layout, Matrix, Scale, ScaledRefusal, Scaling, View, multiply_scaled }
+import panels {
+  Entry, Layout, Matrix, Scale, ScaledRefusal, Scaling, Setting, View, multiply_scaled,
+}
 import random
 import ./model { Arrangement, filled, sample, store_ints }
 import ./scaled_model { any_scale, any_setting, number, scaled_product }
@@ -37,6 +39,43 @@ const pixels = Matrix<u8> {
   rows: 3,
   columns: 3,
   entries: [128, 130, 255, 129, 126, 255, 138, 108, 128],
+}
+
+test "two layers worked by hand" {
+  (left, right) = (weights.view(), pixels.view())
+  expect_scaled<Int>(left, right, Scaling { right_zero: 128 }, [32, -62, 381, 65, -122, 1143])
+
+  first = Scaling {
+    right_zero: 128,
+    bias: :per_row([10, -20]),
+    scale: :per_row([Scale { multiplier: 1, shift: 1 }, Scale { multiplier: 3, shift: 2 }]),
+    output_zero: 100,
+  }
+
+  expect_scaled<u8>(left, right, first, [121, 74, 255, 134, 0, 255])
+  bounded = Scaling { ..first, least: 100, greatest: 200 }
+  expect_scaled<u8>(left, right, bounded, [121, 100, 200, 134, 100, 200])
+
+  hidden = multiply_scaled<u8>(left, right, first)
+  difference = Matrix { rows: 1, columns: 2, entries: [1, -1] }
+  expect_scaled<i8>(difference.view(), hidden.view(), Scaling { right_zero: 100 }, [-13, 74, 0])
+}
+
+test "zero points count for an operand of zeros, but not for padding" {
+  (sevens, zeros) = (filled(17, 33, 7), filled(33, 19, 0))
+  settings = Scaling { left_zero: 5, right_zero: 3, bias: :per_column(List.filled_by(19, j => j)) }
+  expected = List.filled_by(17 * 19, n => n % 19 - 198)
+  expect_scaled<i16>(sevens.view(), zeros.view(), settings, expected)
+}
+
+test "at depth zero the sums are zero, and the other steps still apply" {
+  (left_zero, right_zero) = each((5, 3), (Int.min_value(), Int.min_value()))
+  scale: Setting<Scale> = :per_column([Scale { shift: 0 }, Scale { shift: 1 }])
+  settings = Scaling { left_zero, right_zero, bias: :per_row([9, -9]), scale }
+  wild = Layout { rows: 2, columns: 0, row_stride: Int.max_value(), column_stride: 1, offset: -7 }
+  nothing = List<i8>()
+  left = View.strided(nothing, wild)
+  expect_scaled<i16>(left, left.transposed(), settings, [9, 4, -9, -4])
 }
 
 test "a tie goes to the even integer, before the output zero point is added" {
@@ -90,6 +129,8 @@ test "any shapes, layouts and settings give what the five steps do" (
   left = sample(edit rng, rows, depth, -(1 << bits), (1 << bits) - 1)
   right = sample(edit rng, depth, columns, -(1 << other_bits), 1 << other_bits)
   settings = Scaling {
+    left_zero: if rng.chance(0.3) { 0 } else { number(edit rng, bits + 1) },
+    right_zero: if rng.chance(0.3) { 0 } else { number(edit rng, other_bits + 1) },
     output_zero: number(edit rng, zero_bits),
     bias: any_setting(edit rng, rows, columns, (edit r) => number(edit r, bias_bits)),
     scale: any_setting(edit rng, rows, columns, any_scale),
@@ -102,6 +143,43 @@ test "any shapes, layouts and settings give what the five steps do" (
   bounded = Scaling { ..settings, least: rng.between(-128, 0), greatest: rng.between(0, 127) }
   narrow = scaled_product(left, right, bounded, -128, 127)
   expect_scaled<i8>(a.view(), b.view(), bounded, narrow.entries)
+}
+
+test "a sum has to fit in 64 bits both with and without the zero points" {
+  (zero, huge) = (filled(1, 1, 0), filled(1, 1, 1 << 40))
+  settings = Scaling { left_zero: 1 << 32, right_zero: 1 << 31 }
+  expect_refused<Int>(zero.view(), zero.view(), settings, :could_overflow)
+
+  negated = Scaling { ..settings, right_zero: -(1 << 31) }
+  expect_scaled<Int>(zero.view(), zero.view(), negated, [Int.min_value()])
+
+  canceling = Scaling { left_zero: 1 << 40, right_zero: 1 << 40 }
+  expect_refused<Int>(huge.view(), huge.view(), canceling, :could_overflow)
+}
+
+test "a row's sum, or an entry less its zero point, may overflow where the total doesn't" {
+  (row, zeros) = (filled(1, 3, Int.max_value()), filled(3, 1, 0))
+  near = Scaling { left_zero: Int.max_value() - 2, right_zero: 7 }
+  expect_scaled<Int>(row.view(), zeros.view(), near, [-42])
+  expect_scaled<Int>(row.view(), zeros.view(), Scaling { left_zero: Int.min_value() }, [0])
+
+  far = Scaling { left_zero: Int.min_value(), right_zero: Int.min_value() }
+  expect_refused<Int>(row.view(), zeros.view(), far, :could_overflow)
+}
+
+test "zero points that would overflow with a type's whole range are judged by the entries" {
+  bytes = Matrix<u8> { rows: 1, columns: 2, entries: [0, 1] }
+  (row, column) = (bytes.view(), bytes.view().transposed())
+  expect_scaled<Int>(row, column, Scaling { left_zero: 1 << 60 }, [1 - (1 << 60)])
+  expect_scaled<Int>(row, column, Scaling { right_zero: 1 << 60 }, [1 - (1 << 60)])
+}
+
+test "an empty product never overflows, and costs nothing however long it is" {
+  settings = Scaling { left_zero: Int.max_value(), right_zero: Int.max_value() }
+  (empty, full, long) = (filled(0, 2, 1), filled(2, 2, 1), filled(1 << 56, 0, 1))
+  expect_scaled<u8>(empty.view(), full.view(), settings, [])
+  expect_scaled<u8>(full.view(), empty.view().transposed(), settings, [])
+  expect_scaled<u8>(long.view(), filled(0, 0, 1).view(), settings, [])
 }
 
 test "bad settings are refused" {

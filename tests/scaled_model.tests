@@ -16,7 +16,11 @@ pub fn scaled_product(
   for i in 0..left.rows {
     for j in 0..right.columns {
       var sum = i128(0)
-      for k in 0..left.columns { sum += i128(left.at(i, k)) * right.at(k, j) }
+      for k in 0..left.columns {
+        x = i128(left.at(i, k)) - settings.left_zero
+        y = i128(right.at(k, j)) - settings.right_zero
+        sum += x * y
+      }
 
       scale = pick(settings.scale, i, j)
       rounded = Integer.from_i128(sum + pick(settings.bias, i, j))
