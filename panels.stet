@@ -18,7 +18,6 @@ import ./src/routes
 import ./src/scaled
 import ./src/scaling
 import ./src/schedule
-import ./src/vector
 import ./src/view
 
 pub type BreakEven = cost.BreakEven
@@ -117,13 +116,7 @@ pub fn multiply_packed_left<T: Entry>(left: PackedLeft, right: View<T>) -> Matri
     left.kept.range,
     other.range,
   )
-  if other.columns == 1
-      and vector.multiply(left.kept, right.transposed(), right_format(other.range))
-        is some(entries) {
-    return Matrix { rows: entries.size, columns: 1, entries }
-  }
-
-  schedule.multiply(left.kept, left.summary(), right.transposed(), other)
+  routes.multiply_kept_left(left.kept, left.summary(), right, other)
 }
 
 pub fn multiply_packed_right<T: Entry>(left: View<T>, right: PackedRight) -> Matrix fails Refusal {
@@ -134,12 +127,7 @@ pub fn multiply_packed_right<T: Entry>(left: View<T>, right: PackedRight) -> Mat
 
   other = admit_view(left, :left, right.summary())
   proof admitted(:bits64, left.grid(), right.grid(), right.kept.grid, other.range, right.kept.range)
-  if other.rows == 1
-      and vector.multiply(right.kept, left, left_format(other.range)) is some(entries) {
-    return Matrix { rows: 1, columns: entries.size, entries }
-  }
-
-  schedule.multiply(left, other, right.kept, right.summary())
+  routes.multiply_kept_right(left, other, right.kept, right.summary())
 }
 
 pub fn multiply_packed(left: PackedLeft, right: PackedRight) -> Matrix fails Refusal {
@@ -179,4 +167,35 @@ pub fn multiply_scaled<O: Entry>(
   (a, b, chosen) = scaled.admit<O>(left, right.transposed(), settings)
   sums = routes.multiply(left, a, right, b, chosen, none)
   scaled.whole<O>(sums, left, right.transposed(), settings)
+}
+
+// This and the next two give the answer or the refusal that `multiply_scaled` would.
+pub fn multiply_scaled_packed_left<O: Entry>(
+  left: PackedLeft,
+  right: View<any Entry>,
+  settings: Scaling,
+) -> Matrix<O> fails ScaledRefusal {
+  (_, b, _) = scaled.admit<O>(left.kept, right.transposed(), settings)
+  sums = routes.multiply_kept_left(left.kept, left.summary(), right, b)
+  scaled.whole<O>(sums, left.kept, right.transposed(), settings)
+}
+
+pub fn multiply_scaled_packed_right<O: Entry>(
+  left: View<any Entry>,
+  right: PackedRight,
+  settings: Scaling,
+) -> Matrix<O> fails ScaledRefusal {
+  (a, _, _) = scaled.admit<O>(left, right.kept, settings)
+  sums = routes.multiply_kept_right(left, a, right.kept, right.summary())
+  scaled.whole<O>(sums, left, right.kept, settings)
+}
+
+pub fn multiply_scaled_packed<O: Entry>(
+  left: PackedLeft,
+  right: PackedRight,
+  settings: Scaling,
+) -> Matrix<O> fails ScaledRefusal {
+  _ = scaled.admit<O>(left.kept, right.kept, settings)
+  sums = schedule.multiply(left.kept, left.summary(), right.kept, right.summary())
+  scaled.whole<O>(sums, left.kept, right.kept, settings)
 }

@@ -6,12 +6,12 @@
 
 import cpu/simd512
 import ./accumulator { Range }
+import ./block { block_rows }
 import ./factor { Factor }
 import ./scaling { Scaling }
 
-// A core adds up about this many of an operand's entries at a time, but never fewer rows than this.
+// A core adds up about this many of an operand's entries at a time, in whole strips.
 const share = 1 << 17
-const min_rows = 64
 
 // Says whether no sum could overflow, once the zero points are taken from entries in these ranges.
 pub fn sums_fit(left: Range, right: Range, depth: Size, settings: Scaling) -> Bool {
@@ -33,7 +33,7 @@ pub fn terms(operand: any Factor, top: Size, rows: Size, other_zero: Int) -> Lis
   var sums = List.filled(rows, 0)
   if other_zero == 0 or depth == 0 { return sums }
 
-  sums.parallel_chunks((share / depth + 1).round_up(min_rows), (start, edit chunk) => {
+  sums.parallel_chunks((share / depth + 1).round_up(block_rows), (start, edit chunk) => {
     operand.sum_rows(top + start, edit chunk)
     for edit sum in chunk { sum = sum *% other_zero }
   })

@@ -3,8 +3,12 @@
 
 import cpu/simd512
 import ./accumulator { Range }
+import ./block { Block, Step, block_rows, panel_count, panel_width }
+import ./digits { digit_bits }
 import ./entry { Entry }
-import ./operand { Operand }
+import ./format { Format }
+import ./lanes { even, odd }
+import ./operand { Kept, Operand }
 import ./request { Shape }
 import ./view { View }
 
@@ -16,7 +20,8 @@ pub trait Factor: Operand {
 
   actual_range(self) -> Range uses nothing
 
-  // Adds up each row from `top` on, modulo 2^64. There has to be a column.
+  // Adds up each row from `top` on, modulo 2^64. That has to start a strip, and there has to be a
+  // column.
   sum_rows(self, top: Size, edit sums: [Int]) uses nothing
 }
 
@@ -57,4 +62,67 @@ simd fn sum_by_columns<T: Entry>(view: View<T>, top: Size, edit sums: [Int]) {
     entries = view.storage[view.layout.index(top, k)..][..sums.size]
     for i in 0..sums.size { sums[i] = sums[i] +% entries[i].int() }
   }
+}
+
+Kept is Factor {
+  fn shape(self) -> Shape { (@rows, @depth) }
+  fn loose_range(self) -> Range { @range }
+  fn actual_range(self) -> Range { @range }
+
+  fn sum_rows(self, top: Size, edit sums: [Int]) {
+    if @range.is_zero() { return sums.fill(0) }
+
+    for first in 0..sums.size by block_rows {
+      totals = sum_strip(self, (top + first) / block_rows)
+      height = min(sums.size - first, block_rows)
+      sums[first..][..height].copy_from(totals[..height])
+    }
+  }
+}
+
+fn sum_strip(kept: Kept, strip: Size) -> [Int; block_rows] {
+  var totals = [0; block_rows]
+  for block in kept.blocks.chunk(strip, kept.format.slab_count(kept.depth)) {
+    for panel in 0..panel_count(block.rows) {
+      sums = sum_panel(block, kept.format, panel)
+      for k in 0..panel_width {
+        totals[panel * panel_width + k] = totals[panel * panel_width + k] +% sums[k]
+      }
+    }
+  }
+
+  totals
+}
+
+fn sum_panel(block: Block, format: Format, panel: Size) -> [Int; panel_width] {
+  var sums = [0; panel_width]
+  match format {
+    // Bytes were added up as they were packed, but without their bias.
+    :bytes(_) => {
+      for k in 0..panel_width {
+        sums[k] = block.row_sums[panel][k] + 4 * block.length * block.bias
+      }
+    }
+    :words(planes) => {
+      for plane in 0..planes {
+        words = sum_words(block.plane(plane).chunk(panel, block.length))
+        for k in 0..panel_width {
+          sums[k] = sums[k] +% (Int(words[k]) <<% (digit_bits * plane))
+        }
+      }
+    }
+    :halves(_) => panic("no operand is kept in halves")
+  }
+
+  sums
+}
+
+// A panel is too short for these sums to wrap.
+simd fn sum_words(steps: [Step]) -> Step {
+  var sums = [i32(0); panel_width]
+  for step in steps {
+    for k in 0..panel_width { sums[k] = sums[k] +% (i32(even(step[k])) + odd(step[k])) }
+  }
+
+  sums
 }

@@ -4,11 +4,14 @@ import ./accumulator { Accumulator }
 import ./cost { Route }
 import ./direct
 import ./entry { Entry }
+import ./format { left_format, right_format }
 import ./matrix { Matrix }
+import ./operand { Kept }
 import ./product { admitted }
 import ./request { Summary }
 import ./schedule
 import ./small
+import ./vector
 import ./view { View }
 
 // The cost estimate picks the route if none is given.
@@ -30,4 +33,31 @@ pub inline fn multiply<A: Entry, B: Entry>(
     :packed if small.suits(a, b) => small.multiply(left, right, chosen)
     :packed => schedule.multiply(left, a, right.transposed(), b)
   }
+}
+
+pub inline fn multiply_kept_left<T: Entry>(
+  left: Kept,
+  a: Summary,
+  right: View<T>,
+  b: Summary,
+) -> Matrix {
+  if b.columns == 1
+      and vector.multiply(left, right.transposed(), right_format(b.range)) is some(entries) {
+    return Matrix { rows: entries.size, columns: 1, entries }
+  }
+
+  schedule.multiply(left, a, right.transposed(), b)
+}
+
+pub inline fn multiply_kept_right<T: Entry>(
+  left: View<T>,
+  a: Summary,
+  right: Kept,
+  b: Summary,
+) -> Matrix {
+  if a.rows == 1 and vector.multiply(right, left, left_format(a.range)) is some(entries) {
+    return Matrix { rows: 1, columns: entries.size, entries }
+  }
+
+  schedule.multiply(left, a, right, b)
 }

@@ -1,5 +1,6 @@
 import panels {
   Entry, Layout, Matrix, Scale, ScaledRefusal, Scaling, Setting, View, multiply_scaled,
+  multiply_scaled_packed, multiply_scaled_packed_left, multiply_scaled_packed_right,
 }
 import random
 import ./model { Arrangement, filled, sample, store_ints }
@@ -8,6 +9,7 @@ import ./scaled_model { any_scale, any_setting, number, scaled_product }
 type Extent = Int where 0 <= it <= 20
 type Bits = Int where 1 <= it <= 64
 
+// Computes the product with neither, either and both operands kept.
 fn expect_scaled<O: Entry>(
   left: View<any Entry>,
   right: View<any Entry>,
@@ -17,6 +19,11 @@ fn expect_scaled<O: Entry>(
   product = multiply_scaled<O>(left, right, settings)
   expect (product.rows, product.columns) == (left.rows(), right.columns())
   expect product.entries.map(entry => entry.int()) == entries
+
+  (kept_left, kept_right) = (panels.pack_left(left), panels.pack_right(right))
+  expect multiply_scaled_packed_left<O>(kept_left, right, settings) == product
+  expect multiply_scaled_packed_right<O>(left, kept_right, settings) == product
+  expect multiply_scaled_packed<O>(kept_left, kept_right, settings) == product
 }
 
 fn expect_refused<O: Entry>(
@@ -26,6 +33,11 @@ fn expect_refused<O: Entry>(
   reason: ScaledRefusal,
 ) {
   expect refusal_of(() => multiply_scaled<O>(left, right, settings)) == reason
+
+  (kept_left, kept_right) = (panels.pack_left(left), panels.pack_right(right))
+  expect refusal_of(() => multiply_scaled_packed_left<O>(kept_left, right, settings)) == reason
+  expect refusal_of(() => multiply_scaled_packed_right<O>(left, kept_right, settings)) == reason
+  expect refusal_of(() => multiply_scaled_packed<O>(kept_left, kept_right, settings)) == reason
 }
 
 fn refusal_of<T>(attempt: fn() -> T fails ScaledRefusal) -> ScaledRefusal? {
@@ -145,6 +157,28 @@ test "any shapes, layouts and settings give what the five steps do" (
   expect_scaled<i8>(a.view(), b.view(), bounded, narrow.entries)
 }
 
+test "a kept operand's rows are added up in each of its formats, over several blocks" {
+  (low, high) = each((-128, 127), (0, 255), (-32_768, -32_768), (0, 65_535), (-(1 << 48), 1 << 48))
+  var rng = random.new(1)
+  (tall, vector) = (sample(edit rng, 67, 2051, low, high), sample(edit rng, 2051, 1, 0, 1))
+  settings = Scaling { left_zero: 3, right_zero: 1 }
+  expected = scaled_product(tall, vector, settings, Int.min_value(), Int.max_value()).entries
+  expect_scaled<Int>(tall.view(), vector.view(), settings, expected)
+
+  turned = Scaling { left_zero: 1, right_zero: 3 }
+  expect_scaled<Int>(vector.view().transposed(), tall.view().transposed(), turned, expected)
+}
+
+test "one kept operand serves plain products, and scaled ones with any settings" {
+  (kept, right) = (panels.pack_left(weights.view()), pixels.view())
+  for zero in [0, 128, -7] {
+    settings = Scaling { left_zero: zero, right_zero: zero }
+    expect multiply_scaled_packed_left<i16>(kept, right, settings)
+      == multiply_scaled<i16>(weights.view(), right, settings)
+    expect panels.multiply_packed_left(kept, right) == panels.multiply(weights.view(), right)
+  }
+}
+
 test "a sum has to fit in 64 bits both with and without the zero points" {
   (zero, huge) = (filled(1, 1, 0), filled(1, 1, 1 << 40))
   settings = Scaling { left_zero: 1 << 32, right_zero: 1 << 31 }
@@ -224,4 +258,9 @@ test "bad settings are refused before an operand is read" {
   vast = View.strided(signal, Layout { rows: n, columns: n, row_stride: 1, column_stride: 1 })
   bad = Scaling { least: -1 }
   expect multiply_scaled<u8>(vast, vast, bad) fails :bad_settings
+
+  vector = vast.block(0, 0, n, 1)
+  (kept_left, kept_right) = (panels.pack_left(vector.transposed()), panels.pack_right(vector))
+  expect multiply_scaled_packed_left<u8>(kept_left, vast, bad) fails :bad_settings
+  expect multiply_scaled_packed_right<u8>(vast, kept_right, bad) fails :bad_settings
 }
