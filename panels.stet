@@ -13,9 +13,11 @@ import ./src/layout
 import ./src/matrix
 import ./src/operand { Kept, keep }
 import ./src/request { actual, admit, admit_view, admit_views, refusal_for, summary_of }
+import ./src/piece { Parts }
 import ./src/product { admitted }
 import ./src/routes
-import ./src/scaled
+import ./src/scaled_request
+import ./src/scaled_schedule { in_pieces, is_large, whole }
 import ./src/scaling
 import ./src/schedule
 import ./src/view
@@ -38,7 +40,7 @@ pub type Refusal = request.Refusal
 pub type Scaling = scaling.Scaling
 pub type Scale = scaling.Scale
 pub type Setting<T: Plain> = scaling.Setting<T>
-pub type ScaledRefusal = scaled.ScaledRefusal
+pub type ScaledRefusal = scaled_request.ScaledRefusal
 
 // The numbers of a matrix, which is what the claims speak of.
 pub type Grid = grid.Grid
@@ -164,9 +166,13 @@ pub fn multiply_scaled<O: Entry>(
   right: View<any Entry>,
   settings: Scaling,
 ) -> Matrix<O> fails ScaledRefusal {
-  (a, b, chosen) = scaled.admit<O>(left, right.transposed(), settings)
+  (a, b, chosen) = scaled_request.admit<O>(left, right.transposed(), settings)
+  if is_large(a, b) {
+    return in_pieces<O>(Parts { left, a, right, b, chosen }, left, right.transposed(), settings)
+  }
+
   sums = routes.multiply(left, a, right, b, chosen, none)
-  scaled.whole<O>(sums, left, right.transposed(), settings)
+  whole<O>(sums, left, right.transposed(), settings)
 }
 
 // This and the next two give the answer or the refusal that `multiply_scaled` would.
@@ -175,9 +181,9 @@ pub fn multiply_scaled_packed_left<O: Entry>(
   right: View<any Entry>,
   settings: Scaling,
 ) -> Matrix<O> fails ScaledRefusal {
-  (_, b, _) = scaled.admit<O>(left.kept, right.transposed(), settings)
+  (_, b, _) = scaled_request.admit<O>(left.kept, right.transposed(), settings)
   sums = routes.multiply_kept_left(left.kept, left.summary(), right, b)
-  scaled.whole<O>(sums, left.kept, right.transposed(), settings)
+  whole<O>(sums, left.kept, right.transposed(), settings)
 }
 
 pub fn multiply_scaled_packed_right<O: Entry>(
@@ -185,9 +191,9 @@ pub fn multiply_scaled_packed_right<O: Entry>(
   right: PackedRight,
   settings: Scaling,
 ) -> Matrix<O> fails ScaledRefusal {
-  (a, _, _) = scaled.admit<O>(left, right.kept, settings)
+  (a, _, _) = scaled_request.admit<O>(left, right.kept, settings)
   sums = routes.multiply_kept_right(left, a, right.kept, right.summary())
-  scaled.whole<O>(sums, left, right.kept, settings)
+  whole<O>(sums, left, right.kept, settings)
 }
 
 pub fn multiply_scaled_packed<O: Entry>(
@@ -195,7 +201,7 @@ pub fn multiply_scaled_packed<O: Entry>(
   right: PackedRight,
   settings: Scaling,
 ) -> Matrix<O> fails ScaledRefusal {
-  _ = scaled.admit<O>(left.kept, right.kept, settings)
+  _ = scaled_request.admit<O>(left.kept, right.kept, settings)
   sums = schedule.multiply(left.kept, left.summary(), right.kept, right.summary())
-  scaled.whole<O>(sums, left.kept, right.kept, settings)
+  whole<O>(sums, left.kept, right.kept, settings)
 }

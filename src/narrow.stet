@@ -2,19 +2,20 @@
 
 import ./entry { Entry }
 import ./matrix { Matrix }
+import ./piece { Piece }
 import ./scaling { Scale, Scaling }
 
-// Returns an entry for each of the sums.
-pub fn narrow<O: Entry>(sums: Matrix, settings: Scaling) -> List<O> {
+// Takes the sums for this piece of the product, with the zero points already taken off.
+pub fn narrow<O: Entry>(sums: Matrix, piece: Piece, settings: Scaling) -> Matrix<O> {
   (least, greatest) = settings.bounds<O>()
   var out = List.filled(sums.entries.size, O.zero)
   for n, sum in sums.entries {
-    (i, j) = (n / sums.columns, n % sums.columns)
+    (i, j) = (piece.top + n / sums.columns, piece.left + n % sums.columns)
     rounded = scale_wide(i128(sum) + settings.bias.at(i, j), settings.scale.at(i, j))
     out[n] = O.wrapped(Int((rounded + settings.output_zero).clamp(least, greatest)))
   }
 
-  out
+  Matrix { rows: sums.rows, columns: sums.columns, entries: out }
 }
 
 // A sum and its bias take up to 65 bits, and so their product with a multiplier takes up to 96.

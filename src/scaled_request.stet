@@ -1,11 +1,9 @@
-// Accepts or refuses a scaled product, and makes its entries from a plain product's sums.
+// Decides whether a scaled product can be computed. Every one passes through `admit`.
 
 import ./accumulator { Accumulator }
-import ./center { center, sums_fit, terms }
+import ./center { sums_fit }
 import ./entry { Entry }
 import ./factor { Factor }
-import ./matrix { Matrix }
-import ./narrow { narrow }
 import ./request { Refusal, Summary, check_shapes }
 import ./scaling { Scaling }
 
@@ -56,20 +54,4 @@ fn accumulator_for(a: Summary, b: Summary, settings: Scaling) -> Accumulator? {
   is_empty = a.rows == 0 or b.columns == 0
   if not is_empty and not sums_fit(a.range, b.range, b.rows, settings) { return none }
   accumulator.choose(a.range, b.range, b.rows)
-}
-
-// Scales all of a plain product at once. Takes the right operand transposed.
-pub fn whole<O: Entry>(
-  take sums: Matrix,
-  left: any Factor,
-  right: any Factor,
-  settings: Scaling,
-) -> Matrix<O> {
-  (rows, columns) = (sums.rows, sums.columns)
-  if rows == 0 or columns == 0 { return Matrix { rows, columns, entries: [] } }
-
-  row_terms = terms(left, 0, rows, settings.right_zero)
-  column_terms = terms(right, 0, columns, settings.left_zero)
-  center(edit sums.entries, row_terms, column_terms, left.shape().1, settings)
-  Matrix { rows, columns, entries: narrow<O>(sums, settings) }
 }
