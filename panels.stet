@@ -17,7 +17,7 @@ import ./src/piece { Parts }
 import ./src/product { admitted }
 import ./src/routes
 import ./src/scaled_request
-import ./src/scaled_schedule { in_pieces, is_large, whole }
+import ./src/scaled_schedule { by_strips, in_pieces, is_large, whole }
 import ./src/scaling
 import ./src/schedule
 import ./src/view
@@ -166,13 +166,16 @@ pub fn multiply_scaled<O: Entry>(
   right: View<any Entry>,
   settings: Scaling,
 ) -> Matrix<O> fails ScaledRefusal {
-  (a, b, chosen) = scaled_request.admit<O>(left, right.transposed(), settings)
-  if is_large(a, b) {
-    return in_pieces<O>(Parts { left, a, right, b, chosen }, left, right.transposed(), settings)
+  turned = right.transposed()
+  (a, b, chosen) = scaled_request.admit<O>(left, turned, settings)
+  if not is_large(a, b) {
+    whole<O>(routes.multiply(left, a, right, b, chosen, none), left, turned, settings)
+  } else if routes.takes_blocks(left.layout, a, right.layout, b, chosen)
+      and not schedule.is_too_deep_for_strips(left, a, turned, b) {
+    by_strips<O>(left, a, turned, b, settings)
+  } else {
+    in_pieces<O>(Parts { left, a, right, b, chosen }, left, turned, settings)
   }
-
-  sums = routes.multiply(left, a, right, b, chosen, none)
-  whole<O>(sums, left, right.transposed(), settings)
 }
 
 // This and the next two give the answer or the refusal that `multiply_scaled` would.
@@ -181,9 +184,10 @@ pub fn multiply_scaled_packed_left<O: Entry>(
   right: View<any Entry>,
   settings: Scaling,
 ) -> Matrix<O> fails ScaledRefusal {
-  (_, b, _) = scaled_request.admit<O>(left.kept, right.transposed(), settings)
-  sums = routes.multiply_kept_left(left.kept, left.summary(), right, b)
-  whole<O>(sums, left.kept, right.transposed(), settings)
+  turned = right.transposed()
+  (a, b, _) = scaled_request.admit<O>(left.kept, turned, settings)
+  if is_large(a, b) { return by_strips<O>(left.kept, a, turned, b, settings) }
+  whole<O>(routes.multiply_kept_left(left.kept, a, right, b), left.kept, turned, settings)
 }
 
 pub fn multiply_scaled_packed_right<O: Entry>(
@@ -191,9 +195,9 @@ pub fn multiply_scaled_packed_right<O: Entry>(
   right: PackedRight,
   settings: Scaling,
 ) -> Matrix<O> fails ScaledRefusal {
-  (a, _, _) = scaled_request.admit<O>(left, right.kept, settings)
-  sums = routes.multiply_kept_right(left, a, right.kept, right.summary())
-  whole<O>(sums, left, right.kept, settings)
+  (a, b, _) = scaled_request.admit<O>(left, right.kept, settings)
+  if is_large(a, b) { return by_strips<O>(left, a, right.kept, b, settings) }
+  whole<O>(routes.multiply_kept_right(left, a, right.kept, b), left, right.kept, settings)
 }
 
 pub fn multiply_scaled_packed<O: Entry>(
@@ -201,7 +205,7 @@ pub fn multiply_scaled_packed<O: Entry>(
   right: PackedRight,
   settings: Scaling,
 ) -> Matrix<O> fails ScaledRefusal {
-  _ = scaled_request.admit<O>(left.kept, right.kept, settings)
-  sums = schedule.multiply(left.kept, left.summary(), right.kept, right.summary())
-  whole<O>(sums, left.kept, right.kept, settings)
+  (a, b, _) = scaled_request.admit<O>(left.kept, right.kept, settings)
+  if is_large(a, b) { return by_strips<O>(left.kept, a, right.kept, b, settings) }
+  whole<O>(schedule.multiply(left.kept, a, right.kept, b), left.kept, right.kept, settings)
 }

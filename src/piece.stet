@@ -10,6 +10,9 @@ import ./view { View }
 // Some of a product's rows and columns, from (top, left) on.
 pub data Piece { top: Size = 0, left: Size = 0, rows: Size, columns: Size }
 
+// A product is cut along its longer side, so a piece has all of its columns or all of its rows.
+pub fn is_cut_by_rows(rows: Size, columns: Size) -> Bool { rows >= columns }
+
 // Where a piece's sums come from.
 pub trait Source {
   // Returns that piece of the plain product, which has to be made of whole strips.

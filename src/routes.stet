@@ -5,6 +5,7 @@ import ./cost { Route }
 import ./direct
 import ./entry { Entry }
 import ./format { left_format, right_format }
+import ./layout { Layout }
 import ./matrix { Matrix }
 import ./operand { Kept }
 import ./product { admitted }
@@ -33,6 +34,17 @@ pub inline fn multiply<A: Entry, B: Entry>(
     :packed if small.suits(a, b) => small.multiply(left, right, chosen)
     :packed => schedule.multiply(left, a, right.transposed(), b)
   }
+}
+
+// Says whether `multiply` would choose the general kernel.
+pub fn takes_blocks(
+  left: Layout,
+  a: Summary,
+  right: Layout,
+  b: Summary,
+  chosen: Accumulator,
+) -> Bool {
+  cost.route(a, b, chosen, direct.method_for(left, right)) is :packed and not small.suits(a, b)
 }
 
 pub inline fn multiply_kept_left<T: Entry>(

@@ -8,9 +8,10 @@ import ./entry { Entry }
 import ./factor { Factor }
 import ./matrix { Matrix }
 import ./narrow { narrow }
-import ./piece { Piece, Source }
+import ./piece { Piece, Source, is_cut_by_rows }
 import ./request { Summary }
 import ./scaling { Scaling }
+import ./schedule { strips_of }
 
 // A product with this many entries is large. A smaller one's sums take under 2 MB.
 const min_large_entries = 1 << 18
@@ -40,6 +41,16 @@ pub fn whole<O: Entry>(
   narrow<O>(sums, Piece { rows, columns }, settings)
 }
 
+pub fn by_strips<O: Entry>(
+  left: any Factor,
+  a: Summary,
+  right: any Factor,
+  b: Summary,
+  settings: Scaling,
+) -> Matrix<O> {
+  in_pieces<O>(strips_of(left, a, right, b), left, right, settings)
+}
+
 pub fn in_pieces<O: Entry>(
   source: any Source,
   left: any Factor,
@@ -48,7 +59,7 @@ pub fn in_pieces<O: Entry>(
 ) -> Matrix<O> {
   (rows, columns) = (left.shape().0, right.shape().0)
   var out = List.filled(rows * columns, O.zero)
-  if rows >= columns {
+  if is_cut_by_rows(rows, columns) {
     by_rows(source, left, right, settings, edit out)
   } else {
     by_columns(source, left, right, settings, edit out)

@@ -1,7 +1,7 @@
 // Multiplies sliding windows of a signal, whose views are far larger than their storage, and checks
 // the process's peak memory. The products are too large for an ordinary test.
 
-import panels { Entry, Layout, View }
+import panels { Entry, Layout, Scaling, View }
 import random
 import ./peak { check_peak }
 
@@ -30,6 +30,12 @@ fn check_width<T: Entry>(bits: Int, convert: fn(Int) -> T) {
 
     check_peak(max_bytes, "{rows} by {columns} windows of {bits + 1} bits")
   }
+
+  // This one is large enough to be scaled a piece at a time.
+  (left, right) = (windows(signal, 512), windows(signal, 512).transposed())
+  scaled = panels.multiply_scaled<Int>(left, right, Scaling { bias: :all(1) })
+  if scaled.at(511, 70) != correlation(signal, 511, 70) + 1 { panic("a wrong scaled product") }
+  check_peak(max_bytes, "scaled windows of {bits + 1} bits")
 }
 
 // Row i starts at the signal's entry i.

@@ -10,6 +10,9 @@ const columns = 500_000
 // The right operand, the result, and 64 MB beyond them.
 const max_bytes = depth * columns + rows * columns + 64_000_000
 
+// Once it's kept, the right operand is there twice.
+const max_bytes_kept = max_bytes + depth * columns
+
 const samples: List<(Int, Int, Int)> = [
   (0, 0, 255),
   (0, 136, 116),
@@ -25,11 +28,17 @@ fn main() {
   settings = Scaling { right_zero: 128, scale: :all(Scale { shift: 12 }), output_zero: 128 }
   check(panels.multiply_scaled<u8>(left, right, settings).view(), max_bytes)
 
+  // The transposed product is cut by rows.
   turned = Scaling { ..settings, left_zero: 128, right_zero: 0 }
-  check(
-    panels.multiply_scaled<u8>(right.transposed(), left.transposed(), turned).view().transposed(),
-    max_bytes,
-  )
+  (tall, short) = (right.transposed(), left.transposed())
+  check(panels.multiply_scaled<u8>(tall, short, turned).view().transposed(), max_bytes)
+
+  kept_left = panels.pack_left(left)
+  check(panels.multiply_scaled_packed_left<u8>(kept_left, right, settings).view(), max_bytes)
+
+  kept_right = panels.pack_right(right)
+  check(panels.multiply_scaled_packed_right<u8>(left, kept_right, settings).view(), max_bytes_kept)
+  check(panels.multiply_scaled_packed<u8>(kept_left, kept_right, settings).view(), max_bytes_kept)
 }
 
 fn check(product: View<u8>, limit: Int) {
