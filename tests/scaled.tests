@@ -111,6 +111,42 @@ test "numbers along the way may have more than 64 bits" {
   expect_scaled<i8>(filled(1, 1, 2).view(), filled(1, 1, 3).view(), lowered, [5])
 }
 
+// Each sum is scaled alone, so that it's tried on both sides of what 64 bits can hold on the way.
+test "one sum of any size gives what the five steps do" (bits: (Bits, Bits, Bits), seed: u32) {
+  var rng = random.new(seed)
+  one = filled(1, 1, 1)
+  for _ in 0..50 {
+    sum = filled(1, 1, number(edit rng, bits.0))
+    settings = Scaling {
+      bias: :all(number(edit rng, bits.1)),
+      scale: :all(any_scale(edit rng)),
+      output_zero: number(edit rng, bits.2),
+    }
+
+    expect multiply_scaled<Int>(one.view(), sum.view(), settings)
+      == scaled_product(one, sum, settings, Int.min_value(), Int.max_value())
+  }
+}
+
+test "ties and their neighbors are rounded rightly at every shift, however large they are" {
+  shift = each(1..=62)
+  half = 1 << (shift - 1)
+  near = Matrix {
+    rows: 1,
+    columns: 6,
+    entries: [-half - 1, -half, 1 - half, half - 1, half, half + 1],
+  }
+
+  one = filled(1, 1, 1)
+  for bias in [0, 2 * half, Int.min_value(), Int.max_value() - 2 * half + 1] {
+    for multiplier in [1, (1 << 31) - 1] {
+      settings = Scaling { bias: :all(bias), scale: :all(Scale { multiplier, shift }) }
+      expect multiply_scaled<Int>(one.view(), near.view(), settings)
+        == scaled_product(one, near, settings, Int.min_value(), Int.max_value())
+    }
+  }
+}
+
 test "each output type is its own bounds" {
   ends = Matrix { rows: 1, columns: 3, entries: [Int.min_value(), 1, Int.max_value()] }
   one = filled(1, 1, 1)

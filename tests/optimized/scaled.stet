@@ -46,13 +46,17 @@ fn check_pair<A: Entry, B: Entry, O: Entry>(
     xs = List.filled_by(rows * depth, _ => to_left(rng.between(a.low, a.high)))
     ys = List.filled_by(depth * columns, _ => to_right(rng.between(b.low, b.high)))
 
-    // Each way that the bias can go meets each way that the scale can.
-    settings = List.filled_by(9, n => Scaling {
-      left_zero: rng.between(a.low, a.high) * rng.below(2),
-      right_zero: rng.between(b.low - 3, b.high) * rng.below(2),
-      output_zero: rng.between(-100, 100),
-      bias: setting(n / 3, rows, columns, () => rng.between(-a.high * b.high, a.high * b.high)),
-      scale: setting(n % 3, rows, columns, () => draw_scale(edit rng, a.high * b.high)),
+    // Each way that the bias can go meets each way that the scale can. The larger biases take
+    // more than 64 bits to scale.
+    settings = List.filled_by(9, n => {
+      size = if rng.chance(0.7) { a.high * b.high } else { 1 << 61 }
+      Scaling {
+        left_zero: rng.between(a.low, a.high) * rng.below(2),
+        right_zero: rng.between(b.low - 3, b.high) * rng.below(2),
+        output_zero: rng.between(-100, 100),
+        bias: setting(n / 3, rows, columns, () => rng.between(-size, size)),
+        scale: setting(n % 3, rows, columns, () => draw_scale(edit rng, size, O.greatest)),
+      }
     })
 
     check_products<O>(
@@ -76,10 +80,10 @@ fn setting<T: Plain>(way: Int, rows: Size, columns: Size, draw: fn() -> T) -> Se
   }
 }
 
-// It brings a sum of about this size down to a few bits, so that few entries are clamped.
-fn draw_scale(edit rng: Rng, size: Int) -> Scale {
+// It brings a number of about this size down to the output's, so that few entries are clamped.
+fn draw_scale(edit rng: Rng, size: Int, greatest: Int) -> Scale {
   bits = rng.between(1, 31)
-  shift = bits + (64 - u64(size).leading_zeros()) - 5
+  shift = bits + u64(greatest).leading_zeros() - u64(size).leading_zeros() + 2
   Scale { multiplier: rng.below(1 << bits), shift: shift.clamp(0, 62) }
 }
 
@@ -114,8 +118,9 @@ fn five_steps(
     }
 
     scale = pick(settings.scale, i, j)
-    rounded = sum.mul_div(scale.multiplier, 1 << scale.shift, :half_even) else panic("it's small")
-    (rounded + settings.output_zero).clamp(least, greatest)
+    rounded =
+      (i128(sum) * scale.multiplier).div_round(1 << scale.shift, :half_even) else panic("it fits")
+    Int((rounded + settings.output_zero).clamp(least, greatest))
   })
 }
 
