@@ -1,9 +1,10 @@
 // The settings of a scaled product.
 
 import ./entry { Entry }
+import ./steps { are_good }
 
-pub const max_multiplier = (1 << 31) - 1
-pub const max_shift = 62
+const max_multiplier = (1 << 31) - 1
+const max_shift = 62
 
 // One value for the whole product, one for each of its rows, or one for each of its columns.
 pub type Setting<T: Plain> = all(T) | per_row(List<T>) | per_column(List<T>)
@@ -50,6 +51,8 @@ internal fn Scaling.bounds<O: Entry>(self) -> (Int, Int) {
 
 // Says whether the settings are good for a product of this shape and output type.
 internal fn Scaling.suits<O: Entry>(self, rows: Size, columns: Size) -> Bool {
+  claim result == are_good<O>(self, rows, columns)
+
   (least, greatest) = @bounds<O>()
   O.least <= least <= greatest <= O.greatest
     and @bias.fits(rows, columns)
