@@ -4,17 +4,26 @@
 //
 // Those terms may overflow. But the total is known to fit in 64 bits, so it's exact if they wrap.
 
+part proofs/center
+
 import cpu/simd512
-import ./accumulator { Range }
+import ./accumulator { Accumulator, Range }
 import ./block { block_rows }
-import ./factor { Factor }
+import ./factor { Factor, row_total }
+import ./flat { column_of, positions_of_row, row_of }
+import ./grid { Grid }
+import ./piece { Piece }
+import ./product { dot }
 import ./scaling { Scaling }
+import ./steps { holds_centered }
 
 // A core adds up about this many of an operand's entries at a time, in whole strips.
 const share = 1 << 17
 
 // Says whether no sum could overflow, once the zero points are taken from entries in these ranges.
 pub fn sums_fit(left: Range, right: Range, depth: Size, settings: Scaling) -> Bool {
+  claim result == holds_centered(left, right, depth, settings)
+
   (p, q) = (i128(settings.left_zero), i128(settings.right_zero))
   can_repeat(left.low - p, right.low - q, depth)
     and can_repeat(left.low - p, right.high - q, depth)
@@ -24,21 +33,40 @@ pub fn sums_fit(left: Range, right: Range, depth: Size, settings: Scaling) -> Bo
 
 // The depth comes first, since x y alone can overflow an i128 even if the depth is zero.
 fn can_repeat(x: i128, y: i128, depth: Size) -> Bool {
+  claim result == Accumulator.bits64.holds(depth * (x * y))
+
   (depth * x).checked_mul(y) is some(sum) and Int.min_value() <= sum <= Int.max_value()
 }
 
 // Returns the sum of each of these rows, times the other operand's zero point.
 pub fn terms(operand: any Factor, top: Size, rows: Size, other_zero: Int) -> List<Int> {
+  proved require top % block_rows == 0 and top + rows <= operand.entries().rows
+  claim result.size == rows and are_terms(result, operand.entries(), top, other_zero)
+
   (_, depth) = operand.shape()
   var sums = List.filled(rows, 0)
   if other_zero == 0 or depth == 0 { return sums }
 
-  sums.parallel_chunks((share / depth + 1).round_up(block_rows), (start, edit chunk) => {
+  height = (share / depth + 1).round_up(block_rows)
+  sums.parallel_chunks(height, (start, edit chunk) => {
+    invariant every i in 0..min(start, rows) {
+      sums[i] == term(operand.entries(), top + i, other_zero)
+    }
+
+    proof chunks_start_strips(start, height)
     operand.sum_rows(top + start, edit chunk)
-    for edit sum in chunk { sum = sum *% other_zero }
+    spec totals = chunk
+    multiply_all(other_zero, edit chunk)
+    proof totals_make_terms(totals, chunk, operand.entries(), top + start, other_zero)
   })
 
   sums
+}
+
+fn multiply_all(factor: Int, edit sums: [Int]) {
+  claim every i in 0..sums.size { sums[i] == Int.wrap((old sums)[i] * factor) }
+
+  for edit sum in sums { sum = sum *% factor }
 }
 
 // Takes the terms for the sums' rows, and those for their columns.
@@ -49,14 +77,34 @@ pub simd fn center(
   depth: Size,
   settings: Scaling,
 ) {
+  proved require sums.size == row_terms.size * column_terms.size and column_terms.size > 0
+  claim every n in 0..sums.size {
+    sums[n] == with_terms(old sums, row_terms, column_terms, depth, settings, n)
+  }
+
   simd512.enable()
   if settings.left_zero == 0 and settings.right_zero == 0 { return }
 
   shared_term = settings.left_zero *% settings.right_zero *% depth
+  prove shared_term == Int.wrap(settings.left_zero * settings.right_zero * depth)
   for i, row_term in row_terms {
-    edit row = sums.chunk(i, column_terms.size)
-    for j in 0..column_terms.size {
-      row[j] = row[j] +% (shared_term -% row_term) -% column_terms[j]
+    invariant every n in 0..sums.size {
+      sums[n]
+        == if n < i * column_terms.size {
+          with_terms(old sums, row_terms, column_terms, depth, settings, n)
+        } else {
+          (old sums)[n]
+        }
     }
+
+    proof positions_of_row(i, column_terms.size, sums.size)
+    subtract_terms(shared_term -% row_term, column_terms, edit sums.chunk(i, column_terms.size))
   }
+}
+
+inline fn subtract_terms(added: Int, column_terms: [Int], edit row: [Int]) {
+  proved require row.size == column_terms.size
+  claim every j in 0..row.size { row[j] == Int.wrap((old row)[j] + added - column_terms[j]) }
+
+  for j in 0..row.size { row[j] = row[j] +% added -% column_terms[j] }
 }

@@ -1,31 +1,48 @@
 // What a scaled product needs of an operand, beyond its blocks. As there, a right operand is
 // transposed first.
 
+part proofs/factor
+
 import cpu/simd512
 import ./accumulator { Range }
 import ./block { Block, Step, block_rows, panel_count, panel_width }
-import ./digits { digit_bits }
+import ./digits { Place, digit, digit_bits }
 import ./entry { Entry }
-import ./format { Format }
+import ./flat
+import ./format { Bytes, Format }
+import ./grid { Grid }
 import ./lanes { even, odd }
-import ./operand { Kept, Operand }
+import ./operand { Kept, Operand, is_block, slabs_in }
 import ./request { Shape }
+import ./slabs
+import ./totals as block_totals { lane_at, row_sum }
 import ./view { View }
 
 pub trait Factor: Operand {
+  spec knows_its_range(self) -> Bool
+
   shape(self) -> Shape uses nothing
+    claim result.0 == @entries().rows and result.1 == @entries().columns
 
   // Returns a range that holds every entry, and that may take no scan.
   loose_range(self) -> Range uses nothing
+    claim result.has(@entries().range().low) and result.has(@entries().range().high)
+    claim if @knows_its_range() { result == @entries().range() }
 
   actual_range(self) -> Range uses nothing
+    claim result == @entries().range()
 
-  // Adds up each row from `top` on, modulo 2^64. That has to start a strip, and there has to be a
-  // column.
+  // Adds up each row from `top` on, modulo 2^64.
   sum_rows(self, top: Size, edit sums: [Int]) uses nothing
+    proved require top % block_rows == 0
+      and top + sums.size <= @entries().rows
+      and @entries().columns > 0
+    claim are_row_sums(sums, @entries(), top, @entries().columns)
 }
 
 View<T: Entry> is Factor {
+  spec fn knows_its_range(self) -> Bool { false }
+
   fn shape(self) -> Shape { (@rows(), @columns()) }
   fn loose_range(self) -> Range { @bounds() }
   fn actual_range(self) -> Range { @range() }
@@ -40,15 +57,27 @@ View<T: Entry> is Factor {
 }
 
 simd fn sum_by_rows<T: Entry>(view: View<T>, top: Size, edit sums: [Int]) {
+  proved require top + sums.size <= view.rows() and view.columns() > 0
+  claim are_row_sums(sums, view.grid(), top, view.columns())
+
   simd512.enable()
   for i in 0..sums.size {
+    invariant are_row_sums(sums[..i], view.grid(), top, view.columns())
+
     var sum = 0
     if view.layout.column_stride == 1 {
-      for entry in view.storage[view.layout.index(top + i, 0)..][..view.columns()] {
+      for k, entry in view.storage[view.layout.index(top + i, 0)..][..view.columns()] {
+        invariant sum == Int.wrap(row_total(view.grid(), top + i, k))
+
+        prove entry.value() == view.grid().at(top + i, k)
         sum = sum +% entry.int()
       }
     } else {
-      for k in 0..view.columns() { sum = sum +% view.at(top + i, k).int() }
+      for k in 0..view.columns() {
+        invariant sum == Int.wrap(row_total(view.grid(), top + i, k))
+
+        sum = sum +% view.at(top + i, k).int()
+      }
     }
 
     sums[i] = sum
@@ -56,23 +85,37 @@ simd fn sum_by_rows<T: Entry>(view: View<T>, top: Size, edit sums: [Int]) {
 }
 
 simd fn sum_by_columns<T: Entry>(view: View<T>, top: Size, edit sums: [Int]) {
+  proved require top + sums.size <= view.rows() and view.layout.row_stride == 1
+  claim are_row_sums(sums, view.grid(), top, view.columns())
+
   simd512.enable()
   sums.fill(0)
   for k in 0..view.columns() {
+    invariant are_row_sums(sums, view.grid(), top, k)
+
     entries = view.storage[view.layout.index(top, k)..][..sums.size]
+    prove every i in 0..sums.size { entries[i].value() == view.grid().at(top + i, k) }
     for i in 0..sums.size { sums[i] = sums[i] +% entries[i].int() }
   }
 }
 
 Kept is Factor {
+  spec fn knows_its_range(self) -> Bool { true }
+
   fn shape(self) -> Shape { (@rows, @depth) }
   fn loose_range(self) -> Range { @range }
   fn actual_range(self) -> Range { @range }
 
   fn sum_rows(self, top: Size, edit sums: [Int]) {
-    if @range.is_zero() { return sums.fill(0) }
+    if @range.is_zero() {
+      proof zeros_add_up_to_zero(@grid, @range)
+      return sums.fill(0)
+    }
 
     for first in 0..sums.size by block_rows {
+      invariant first % block_rows == 0
+        and are_row_sums(sums[..min(first, sums.size)], @grid, top, @depth)
+
       totals = sum_strip(self, (top + first) / block_rows)
       height = min(sums.size - first, block_rows)
       sums[first..][..height].copy_from(totals[..height])
@@ -81,20 +124,57 @@ Kept is Factor {
 }
 
 fn sum_strip(kept: Kept, strip: Size) -> [Int; block_rows] {
+  spec top = strip * block_rows
+  spec height = min(kept.rows - top, block_rows)
+
+  proved require top < kept.rows and not kept.range.is_zero()
+  claim are_row_sums(result[..height], kept.grid, top, kept.depth)
+
+  slab_count = kept.format.slab_count(kept.depth)
   var totals = [0; block_rows]
-  for block in kept.blocks.chunk(strip, kept.format.slab_count(kept.depth)) {
-    for panel in 0..panel_count(block.rows) {
-      sums = sum_panel(block, kept.format, panel)
-      for k in 0..panel_width {
-        totals[panel * panel_width + k] = totals[panel * panel_width + k] +% sums[k]
-      }
-    }
+  for slab in 0..slab_count {
+    invariant are_row_sums(totals[..height], kept.grid, top, slab * kept.format.slab_depth())
+
+    block = kept.blocks[strip * slab_count + slab]
+    proof flat.position_is(strip, slab, slab_count)
+    prove is_block(block, kept.grid, kept.format, strip, slab)
+    spec before = totals
+    add_block(block, kept.format, edit totals)
+    proof block_adds_its_slab(kept, block, strip, slab, before, totals)
   }
 
+  proof padding_adds_nothing(kept.grid, slab_count * kept.format.slab_depth())
   totals
 }
 
+fn add_block(block: Block, format: Format, edit totals: [Int; block_rows]) {
+  proved require block.rows <= block_rows and format.planes() <= 4
+  claim every i in 0..block.rows {
+    totals[i] == Int.wrap((old totals)[i] + block_sum(block, format, i))
+  }
+
+  for panel in 0..panel_count(block.rows) {
+    invariant every i in 0..block_rows {
+      totals[i]
+        == if i < panel * panel_width {
+          Int.wrap((old totals)[i] + block_sum(block, format, i))
+        } else {
+          (old totals)[i]
+        }
+    }
+
+    sums = sum_panel(block, format, panel)
+    edit part = totals[panel * panel_width..][..panel_width]
+    for k in 0..panel_width { part[k] = part[k] +% sums[k] }
+  }
+}
+
 fn sum_panel(block: Block, format: Format, panel: Size) -> [Int; panel_width] {
+  proved require panel < block.panels() <= 4 and format.planes() <= 4
+  claim every k in 0..panel_width {
+    result[k] == Int.wrap(block_sum(block, format, panel * panel_width + k))
+  }
+
   var sums = [0; panel_width]
   match format {
     // Bytes were added up as they were packed, but without their bias.
@@ -105,7 +185,13 @@ fn sum_panel(block: Block, format: Format, panel: Size) -> [Int; panel_width] {
     }
     :words(planes) => {
       for plane in 0..planes {
-        words = sum_words(block.plane(plane).chunk(panel, block.length))
+        invariant every k in 0..panel_width {
+          sums[k] == Int.wrap(
+            planes_sum(block, planes: plane, row: panel * panel_width + k, steps: block.length)
+          )
+        }
+
+        words = sum_words(block, plane, panel)
         for k in 0..panel_width {
           sums[k] = sums[k] +% (Int(words[k]) <<% (digit_bits * plane))
         }
@@ -118,9 +204,21 @@ fn sum_panel(block: Block, format: Format, panel: Size) -> [Int; panel_width] {
 }
 
 // A panel is too short for these sums to wrap.
-simd fn sum_words(steps: [Step]) -> Step {
+simd fn sum_words(block: Block, plane: Size, panel: Size) -> Step {
+  claim every k in 0..panel_width {
+    result[k] == word_sum(block, plane, panel * panel_width + k, block.length)
+  }
+
   var sums = [i32(0); panel_width]
-  for step in steps {
+  for at, step in block.plane(plane).chunk(panel, block.length) {
+    invariant every k in 0..panel_width {
+      sums[k] == word_sum(block, plane, panel * panel_width + k, at)
+    }
+
+    prove every k in 0..panel_width {
+      step[k] == lane_at(block, plane, panel * panel_width + k, at)
+    }
+
     for k in 0..panel_width { sums[k] = sums[k] +% (i32(even(step[k])) + odd(step[k])) }
   }
 

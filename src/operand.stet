@@ -91,11 +91,14 @@ pub type Kept {
   pub readonly grid: ProofOnly<Grid>,
 }
   claim @grid.rows == @rows and @grid.columns == @depth and @grid.spans(@range)
-  claim @format.holds(@range)
+  claim @format.holds(@range) and @format is not :halves(_)
   claim if @range.is_zero() { @blocks.is_empty() } else { are_blocks(@blocks, @grid, @format) }
 
 pub fn keep<T: Entry>(view: View<T>, format_for: fn(Range) -> Format) -> Kept {
-  proved require every range: Range { format_for(range).holds(range) }
+  proved require every range: Range {
+    format_for(range).holds(range) and format_for(range) is not :halves(_)
+  }
+
   claim result.grid == view.grid() and result.range == view.grid().range()
   claim result.format == format_for(result.range)
 

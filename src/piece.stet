@@ -2,13 +2,27 @@
 
 import ./accumulator { Accumulator }
 import ./entry { Entry }
+import ./flat { column_of, row_of }
+import ./grid { Grid }
 import ./matrix { Matrix }
+import ./product { dot }
 import ./request { Summary }
 import ./routes
 import ./view { View }
 
 // Some of a product's rows and columns, from (top, left) on.
 pub data Piece { top: Size = 0, left: Size = 0, rows: Size, columns: Size }
+
+// The entries are its dot products, modulo 2^64.
+pub spec fn Piece.has_dots(self, entries: [Int], xs: Grid, ys: Grid) -> Bool {
+  opaque
+
+  entries.size == @rows * @columns and every n in 0..entries.size {
+    entries[n] == Int.wrap(
+      dot(xs, ys, @top + row_of(n, @columns), @left + column_of(n, @columns), xs.columns)
+    )
+  }
+}
 
 // A product is cut along its longer side, so a piece has all of its columns or all of its rows.
 pub fn is_cut_by_rows(rows: Size, columns: Size) -> Bool { rows >= columns }

@@ -133,7 +133,7 @@ pub proof fn lane_is_there(
 
 // Words
 
-proof fn lane_has_digits(format: Format, grid: Grid, plane: Int, row: Int, column: Int) {
+pub proof fn lane_has_digits(format: Format, grid: Grid, plane: Int, row: Int, column: Int) {
   spec lane = format.lane(grid, plane, row, column)
 
   require format is not :bytes(_), 0 <= plane < min(format.planes(), 4)
@@ -299,11 +299,11 @@ pub proof fn bytes_have_a_limit(x: i32, y: i32) {
   claim -4 * 128 * 255 <= dot_bytes(x, y) <= 4 * 128 * 255
 }
 
-spec fn read_byte(lane: i32, is_signed: Bool, n: lanes.Quarter) -> Int {
+pub spec fn read_byte(lane: i32, is_signed: Bool, n: lanes.Quarter) -> Int {
   if is_signed { signed_byte(lane, n) } else { unsigned_byte(lane, n) }
 }
 
-proof fn lane_has_bytes(bytes: Bytes, grid: Grid, range: Range, row: Int, column: Int) {
+pub proof fn lane_has_bytes(bytes: Bytes, grid: Grid, range: Range, row: Int, column: Int) {
   spec lane = Format.bytes(bytes).lane(grid, 0, row, column)
 
   require grid.is_within(range), Format.bytes(bytes).holds(range)

@@ -1,5 +1,6 @@
 // What the claims mean by a scaled product. None of this is compiled, and its arithmetic is exact.
 
+import ./accumulator { Accumulator, Range }
 import ./entry { Entry }
 import ./scaling { Scale, Scaling, Setting }
 
@@ -51,4 +52,16 @@ pub spec fn has_right_length<T: Plain>(setting: Setting<T>, rows: Int, columns: 
 
 pub spec fn is_good(scale: Scale) -> Bool {
   0 <= scale.multiplier < 1 << 31 and 0 <= scale.shift <= 62
+}
+
+// 64 bits hold the product of any two matrices that are filled with an end of their ranges, once
+// the zero points are taken off.
+pub spec fn holds_centered(left: Range, right: Range, depth: Int, settings: Scaling) -> Bool {
+  opaque
+
+  (p, q, wide) = (settings.left_zero, settings.right_zero, Accumulator.bits64)
+  wide.holds(depth * ((left.low - p) * (right.low - q)))
+    and wide.holds(depth * ((left.low - p) * (right.high - q)))
+    and wide.holds(depth * ((left.high - p) * (right.low - q)))
+    and wide.holds(depth * ((left.high - p) * (right.high - q)))
 }

@@ -1,0 +1,205 @@
+// Why wrapped terms take the zero points off exactly.
+
+part of center
+
+// The dot product of two rows, with the zero points taken from their entries.
+pub spec fn centered_dot(xs: Grid, ys: Grid, settings: Scaling, i: Int, j: Int, depth: Int) -> Int {
+  claim result == range_list(0, depth)
+    .sum(k => (xs.at(i, k) - settings.left_zero) * (ys.at(j, k) - settings.right_zero))
+
+  if depth <= 0 { return 0 }
+  centered_dot(xs, ys, settings, i, j, depth - 1)
+    + (xs.at(i, depth - 1) - settings.left_zero) * (ys.at(j, depth - 1) - settings.right_zero)
+}
+
+pub spec fn holds_centered_dots(xs: Grid, ys: Grid, settings: Scaling) -> Bool {
+  opaque
+
+  every i in 0..xs.rows {
+    every j in 0..ys.rows {
+      Accumulator.bits64.holds(centered_dot(xs, ys, settings, i, j, xs.columns))
+    }
+  }
+}
+
+spec fn term(grid: Grid, row: Int, other_zero: Int) -> Int {
+  opaque
+
+  claim if other_zero == 0 or grid.columns == 0 { result == 0 }
+
+  Int.wrap(row_total(grid, row, grid.columns) * other_zero)
+}
+
+pub spec fn are_terms(terms: [Int], grid: Grid, top: Int, other_zero: Int) -> Bool {
+  every i in 0..terms.size { terms[i] == term(grid, top + i, other_zero) }
+}
+
+// What `center` makes of sum n.
+pub spec fn with_terms(
+  sums: [Int],
+  row_terms: [Int],
+  column_terms: [Int],
+  depth: Int,
+  settings: Scaling,
+  n: Int,
+) -> Int {
+  sum = sums.get(n) else 0
+  if settings.left_zero == 0 and settings.right_zero == 0 { return sum }
+
+  row_term = row_terms.get(row_of(n, column_terms.size)) else 0
+  column_term = column_terms.get(column_of(n, column_terms.size)) else 0
+  Int.wrap(sum + settings.left_zero * settings.right_zero * depth - row_term - column_term)
+}
+
+proof fn chunks_start_strips(start: Int, height: Int) {
+  require height > 0, height % block_rows == 0, start >= 0, start % height == 0
+  claim start % block_rows == 0
+
+  prove start == start / height * (height / block_rows) * block_rows
+}
+
+proof fn totals_make_terms(totals: [Int], terms: [Int], grid: Grid, top: Int, other_zero: Int) {
+  require factor.are_row_sums(totals, grid, top, grid.columns), terms.size == totals.size
+  require every i in 0..terms.size { terms[i] == Int.wrap(totals[i] * other_zero) }
+  claim every i in 0..terms.size { terms[i] == term(grid, top + i, other_zero) } by {
+    wrapped_factor(row_total(grid, top + i, grid.columns), other_zero)
+  }
+}
+
+proof fn wrapped_factor(x: Int, y: Int) { claim Int.wrap(Int.wrap(x) * y) == Int.wrap(x * y) }
+
+proof fn dot_expands(xs: Grid, ys: Grid, settings: Scaling, i: Int, j: Int, depth: Int) {
+  require depth >= 0
+  decreases depth
+  claim centered_dot(xs, ys, settings, i, j, depth)
+    == dot(xs, ys, i, j, depth)
+      + settings.left_zero * settings.right_zero * depth
+      - row_total(xs, i, depth) * settings.right_zero
+      - row_total(ys, j, depth) * settings.left_zero
+
+  if depth > 0 { dot_expands(xs, ys, settings, i, j, depth - 1) }
+}
+
+pub proof fn centering_is_exact(
+  sums: [Int],
+  row_terms: [Int],
+  column_terms: [Int],
+  piece: Piece,
+  xs: Grid,
+  ys: Grid,
+  settings: Scaling,
+) {
+  require piece.has_dots(sums, xs, ys),
+    holds_centered_dots(xs, ys, settings),
+    xs.columns == ys.columns >= 0
+  require piece.top + piece.rows <= xs.rows,
+    piece.left + piece.columns <= ys.rows,
+    piece.columns > 0
+  require row_terms.size == piece.rows, are_terms(row_terms, xs, piece.top, settings.right_zero)
+  require column_terms.size == piece.columns,
+    are_terms(column_terms, ys, piece.left, settings.left_zero)
+
+  claim every n in 0..sums.size {
+    with_terms(sums, row_terms, column_terms, xs.columns, settings, n) == centered_dot(
+      xs,
+      ys,
+      settings,
+      piece.top + row_of(n, piece.columns),
+      piece.left + column_of(n, piece.columns),
+      xs.columns,
+    )
+  } by {
+    (i, j) = (piece.top + row_of(n, piece.columns), piece.left + column_of(n, piece.columns))
+    positions_of_row(piece.rows, piece.columns, sums.size)
+    prove i < xs.rows and j < ys.rows
+    prove sums[n] == Int.wrap(dot(xs, ys, i, j, xs.columns))
+    prove Accumulator.bits64.holds(centered_dot(xs, ys, settings, i, j, xs.columns))
+    dot_expands(xs, ys, settings, i, j, xs.columns)
+    unfold term(xs, i, settings.right_zero)
+    unfold term(ys, j, settings.left_zero)
+  }
+}
+
+// Ranges that pass the test for overflow leave every sum within 64 bits.
+pub proof fn centered_dots_fit(xs: Grid, ys: Grid, a: Range, b: Range, settings: Scaling) {
+  require xs.is_within(a), ys.is_within(b), xs.columns == ys.columns >= 0
+  require xs.rows <= 0 or ys.rows <= 0 or holds_centered(a, b, xs.columns, settings)
+  claim holds_centered_dots(xs, ys, settings)
+
+  (p, q, depth) = (settings.left_zero, settings.right_zero, xs.columns)
+  (least, most) = extremes(a.low - p, a.high - p, b.low - q, b.high - q)
+  prove every i in 0..xs.rows {
+    every j in 0..ys.rows {
+      Accumulator.bits64.holds(centered_dot(xs, ys, settings, i, j, depth))
+    }
+  } by {
+    prove every k in 0..depth { least <= (xs.at(i, k) - p) * (ys.at(j, k) - q) <= most } by {
+      is_between_extremes(
+        a.low - p,
+        a.high - p,
+        b.low - q,
+        b.high - q,
+        xs.at(i, k) - p,
+        ys.at(j, k) - q,
+      )
+    }
+
+    sum_bounds(range_list(0, depth), k => (xs.at(i, k) - p) * (ys.at(j, k) - q), least, most)
+    extremes_fit(a, b, depth, settings)
+  }
+}
+
+// So ranges that are looser than the actual ones are safe to accept a request by.
+pub proof fn narrower_ranges_fit_centered(
+  wide: (Range, Range),
+  narrow: (Range, Range),
+  depth: Size,
+  settings: Scaling,
+) {
+  require wide.0.has(narrow.0.low), wide.0.has(narrow.0.high)
+  require wide.1.has(narrow.1.low), wide.1.has(narrow.1.high)
+  claim if holds_centered(wide.0, wide.1, depth, settings) {
+    holds_centered(narrow.0, narrow.1, depth, settings)
+  }
+
+  if holds_centered(wide.0, wide.1, depth, settings) {
+    repeated_product_fits(wide.0, wide.1, depth, settings, narrow.0.low, narrow.1.low)
+    repeated_product_fits(wide.0, wide.1, depth, settings, narrow.0.low, narrow.1.high)
+    repeated_product_fits(wide.0, wide.1, depth, settings, narrow.0.high, narrow.1.low)
+    repeated_product_fits(wide.0, wide.1, depth, settings, narrow.0.high, narrow.1.high)
+  }
+}
+
+proof fn repeated_product_fits(a: Range, b: Range, depth: Size, settings: Scaling, x: Int, y: Int) {
+  spec p = settings.left_zero
+  spec q = settings.right_zero
+
+  require holds_centered(a, b, depth, settings), a.has(x), b.has(y)
+
+  claim Accumulator.bits64.holds(depth * ((x - p) * (y - q)))
+
+  is_between_extremes(a.low - p, a.high - p, b.low - q, b.high - q, x - p, y - q)
+  extremes_fit(a, b, depth, settings)
+}
+
+// The least and the greatest product of a number from a to b and one from c to d.
+spec fn extremes(a: Int, b: Int, c: Int, d: Int) -> (Int, Int) {
+  opaque
+
+  (min(min(a * c, a * d), min(b * c, b * d)), max(max(a * c, a * d), max(b * c, b * d)))
+}
+
+proof fn is_between_extremes(a: Int, b: Int, c: Int, d: Int, x: Int, y: Int) {
+  require a <= x <= b, c <= y <= d
+  claim extremes(a, b, c, d).0 <= x * y <= extremes(a, b, c, d).1
+}
+
+proof fn extremes_fit(a: Range, b: Range, depth: Int, settings: Scaling) {
+  spec p = settings.left_zero
+  spec q = settings.right_zero
+  spec ends = extremes(a.low - p, a.high - p, b.low - q, b.high - q)
+
+  require holds_centered(a, b, depth, settings)
+
+  claim Accumulator.bits64.holds(depth * ends.0) and Accumulator.bits64.holds(depth * ends.1)
+}
