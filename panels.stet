@@ -13,11 +13,11 @@ import ./src/layout
 import ./src/matrix
 import ./src/operand { Kept, keep }
 import ./src/request { actual, admit, admit_view, admit_views, refusal_for, summary_of }
-import ./src/piece { Parts }
+import ./src/piece { parts_of }
 import ./src/product { admitted }
 import ./src/routes
-import ./src/scaled_request
-import ./src/scaled_schedule { by_strips, in_pieces, is_large, whole }
+import ./src/scaled_request { scaled_refusal_for }
+import ./src/scaled_schedule { by_strips, by_parts, is_large, scaled_admitted, whole }
 import ./src/scaling
 import ./src/schedule
 import ./src/view
@@ -118,7 +118,7 @@ pub fn multiply_packed_left<T: Entry>(left: PackedLeft, right: View<T>) -> Matri
     left.kept.range,
     other.range,
   )
-  routes.multiply_kept_left(left.kept, left.summary(), right, other)
+  routes.multiply_kept_left(left.kept, left.summary(), right.transposed(), other)
 }
 
 pub fn multiply_packed_right<T: Entry>(left: View<T>, right: PackedRight) -> Matrix fails Refusal {
@@ -166,15 +166,24 @@ pub fn multiply_scaled<O: Entry>(
   right: View<any Entry>,
   settings: Scaling,
 ) -> Matrix<O> fails ScaledRefusal {
+  spec refusal = scaled_refusal_for<O>(actual(left), actual(right), settings)
+
+  claim if fails reason { refusal == reason } else { refusal is none }
+  claim if succeeds {
+    result.is_scaled_product(left.grid(), right.grid(), settings)
+  }
+
   turned = right.transposed()
+  proof grid.transpose_has_the_same_range(right.grid(), turned.grid())
   (a, b, chosen) = scaled_request.admit<O>(left, turned, settings)
+  proof scaled_admitted<O>(left.grid(), right.grid(), turned.grid(), settings)
   if not is_large(a, b) {
     whole<O>(routes.multiply(left, a, right, b, chosen, none), left, turned, settings)
   } else if routes.takes_blocks(left.layout, a, right.layout, b, chosen)
       and not schedule.is_too_deep_for_strips(left, a, turned, b) {
     by_strips<O>(left, a, turned, b, settings)
   } else {
-    in_pieces<O>(Parts { left, a, right, b, chosen }, left, turned, settings)
+    by_parts<O>(parts_of(left, a, right, b, chosen), left, turned, settings)
   }
 }
 
@@ -184,10 +193,19 @@ pub fn multiply_scaled_packed_left<O: Entry>(
   right: View<any Entry>,
   settings: Scaling,
 ) -> Matrix<O> fails ScaledRefusal {
+  spec refusal = scaled_refusal_for<O>(left.summary(), actual(right), settings)
+
+  claim if fails reason { refusal == reason } else { refusal is none }
+  claim if succeeds {
+    result.is_scaled_product(left.grid(), right.grid(), settings)
+  }
+
   turned = right.transposed()
+  proof grid.transpose_has_the_same_range(right.grid(), turned.grid())
   (a, b, _) = scaled_request.admit<O>(left.kept, turned, settings)
+  proof scaled_admitted<O>(left.grid(), right.grid(), turned.grid(), settings)
   if is_large(a, b) { return by_strips<O>(left.kept, a, turned, b, settings) }
-  whole<O>(routes.multiply_kept_left(left.kept, a, right, b), left.kept, turned, settings)
+  whole<O>(routes.multiply_kept_left(left.kept, a, turned, b), left.kept, turned, settings)
 }
 
 pub fn multiply_scaled_packed_right<O: Entry>(
@@ -195,7 +213,16 @@ pub fn multiply_scaled_packed_right<O: Entry>(
   right: PackedRight,
   settings: Scaling,
 ) -> Matrix<O> fails ScaledRefusal {
+  spec refusal = scaled_refusal_for<O>(actual(left), right.summary(), settings)
+
+  claim if fails reason { refusal == reason } else { refusal is none }
+  claim if succeeds {
+    result.is_scaled_product(left.grid(), right.grid(), settings)
+  }
+
+  proof grid.transpose_has_the_same_range(right.grid(), right.kept.grid)
   (a, b, _) = scaled_request.admit<O>(left, right.kept, settings)
+  proof scaled_admitted<O>(left.grid(), right.grid(), right.kept.grid, settings)
   if is_large(a, b) { return by_strips<O>(left, a, right.kept, b, settings) }
   whole<O>(routes.multiply_kept_right(left, a, right.kept, b), left, right.kept, settings)
 }
@@ -205,7 +232,16 @@ pub fn multiply_scaled_packed<O: Entry>(
   right: PackedRight,
   settings: Scaling,
 ) -> Matrix<O> fails ScaledRefusal {
+  spec refusal = scaled_refusal_for<O>(left.summary(), right.summary(), settings)
+
+  claim if fails reason { refusal == reason } else { refusal is none }
+  claim if succeeds {
+    result.is_scaled_product(left.grid(), right.grid(), settings)
+  }
+
+  proof grid.transpose_has_the_same_range(right.grid(), right.kept.grid)
   (a, b, _) = scaled_request.admit<O>(left.kept, right.kept, settings)
+  proof scaled_admitted<O>(left.grid(), right.grid(), right.kept.grid, settings)
   if is_large(a, b) { return by_strips<O>(left.kept, a, right.kept, b, settings) }
   whole<O>(schedule.multiply(left.kept, a, right.kept, b), left.kept, right.kept, settings)
 }

@@ -3,6 +3,8 @@
 import ./entry { Entry }
 import ./grid { Grid }
 import ./product { are_dots, dot, dots_of_a_row }
+import ./scaling { Scaling }
+import ./steps { scaled_entry }
 import ./view { View }
 
 // The entries are in row-major order. A plain product's are Ints.
@@ -15,6 +17,18 @@ pub spec fn Matrix.is_product(self, left: Grid, right: Grid) -> Bool {
     every column in 0..@columns {
       @entries[row * @columns + column].value()
         == range_list(0, left.columns).sum(k => left.at(row, k) * right.at(k, column))
+    }
+  }
+}
+
+// It's what the five steps of a scaled product would give, if their numbers had no limit.
+pub spec fn Matrix.is_scaled_product(self, left: Grid, right: Grid, settings: Scaling) -> Bool {
+  @rows == left.rows and @columns == right.columns and every row in 0..@rows {
+    every column in 0..@columns {
+      sum = range_list(0, left.columns).sum(
+        k => (left.at(row, k) - settings.left_zero) * (right.at(k, column) - settings.right_zero)
+      )
+      @entries[row * @columns + column].value() == scaled_entry<T>(settings, sum, row, column)
     }
   }
 }

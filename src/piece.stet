@@ -1,11 +1,12 @@
 // A large scaled product is made a piece at a time, so that it never holds all of its 64-bit sums.
 
 import ./accumulator { Accumulator }
+import ./block { block_rows }
 import ./entry { Entry }
-import ./flat { column_of, row_of }
+import ./flat { column_of, position_adds_up, positions_of_row, row_of }
 import ./grid { Grid }
 import ./matrix { Matrix }
-import ./product { dot }
+import ./product { dot, partial_sum }
 import ./request { Summary }
 import ./routes
 import ./view { View }
@@ -27,26 +28,125 @@ pub spec fn Piece.has_dots(self, entries: [Int], xs: Grid, ys: Grid) -> Bool {
 // A product is cut along its longer side, so a piece has all of its columns or all of its rows.
 pub fn is_cut_by_rows(rows: Size, columns: Size) -> Bool { rows >= columns }
 
-// Where a piece's sums come from.
+// It's some whole strips of the longer side.
+pub spec fn Piece.is_cut_from(self, rows: Int, columns: Int) -> Bool {
+  opaque
+
+  claim if result {
+    @rows > 0
+      and @columns > 0
+      and @top + @rows <= rows
+      and @left + @columns <= columns
+      and @top % block_rows == 0
+      and @left % block_rows == 0
+      and if rows >= columns {
+        @left == 0 and @columns == columns
+      } else {
+        @top == 0 and @rows == rows
+      }
+  }
+
+  @rows > 0
+    and @columns > 0
+    and if rows >= columns {
+      are_strips(@top, @rows, rows) and @left == 0 and @columns == columns
+    } else {
+      are_strips(@left, @columns, columns) and @top == 0 and @rows == rows
+    }
+}
+
+pub spec fn are_strips(start: Int, length: Int, whole: Int) -> Bool {
+  start % block_rows == 0
+    and start + length <= whole
+    and (length % block_rows == 0 or start + length == whole)
+}
+
+// Where a piece's sums come from. Each source also has a method `sums`. That isn't a member, since
+// the prover then finds a circle among the claims, by way of `Operand.fill`.
 pub trait Source {
-  // Returns that piece of the plain product, which has to be made of whole strips.
-  sums(self, piece: Piece) -> Matrix uses nothing
+  // The operands, with the right one transposed.
+  spec xs(self) -> Grid
+  spec ys(self) -> Grid
 }
 
 // Multiplies parts of two views, each time by the route that suits them.
-pub data Parts<A: Entry, B: Entry> {
+pub type Parts<A: Entry, B: Entry> {
   left: View<A>,
   a: Summary,
   right: View<B>,
   b: Summary,
   chosen: Accumulator,
+  turned: ProofOnly<Grid>,
+}
+  claim @a.covers(@left.grid()) and @b.covers(@right.grid()) and @a.columns == @b.rows
+  claim @chosen.holds_extremes(@a.range, @b.range, @b.rows)
+    and @turned.is_transpose_of(@right.grid())
+
+pub fn parts_of<A: Entry, B: Entry>(
+  left: View<A>,
+  a: Summary,
+  right: View<B>,
+  b: Summary,
+  chosen: Accumulator,
+) -> Parts<A, B> {
+  proved require a.covers(left.grid())
+    and b.covers(right.grid())
+    and a.columns == b.rows
+    and chosen.holds_extremes(a.range, b.range, b.rows)
+  claim result.xs() == left.grid() and result.ys() == right.transposed().grid()
+
+  Parts { left, a, right, b, chosen, turned: proof_only(right.transposed().grid()) }
 }
 
 pub Parts<A: Entry, B: Entry> is Source {
-  fn sums(self, piece: Piece) -> Matrix {
-    xs = @left.part(piece.top, 0, piece.rows, @a.columns)
-    ys = @right.part(0, piece.left, @b.rows, piece.columns)
-    (a, b) = (Summary { ..@a, rows: piece.rows }, Summary { ..@b, columns: piece.columns })
-    routes.multiply(xs, a, ys, b, @chosen, none)
+  spec fn xs(self) -> Grid { @left.grid() }
+  spec fn ys(self) -> Grid { @turned }
+}
+
+// Returns that piece of the plain product.
+pub fn Parts.sums(self, piece: Piece) -> Matrix {
+  proved require piece.is_cut_from(@xs().rows, @ys().rows)
+  claim result.rows == piece.rows and result.columns == piece.columns
+  claim piece.has_dots(result.entries, @xs(), @ys())
+
+  left = @left.part(piece.top, 0, piece.rows, @a.columns)
+  right = @right.part(0, piece.left, @b.rows, piece.columns)
+  (a, b) = (Summary { ..@a, rows: piece.rows }, Summary { ..@b, columns: piece.columns })
+  sums = routes.multiply(left, a, right, b, @chosen, none)
+  proof parts_make_a_piece(sums, left.grid(), right.grid(), piece, @xs(), @right.grid(), @ys())
+  sums
+}
+
+proof fn parts_make_a_piece(
+  sums: Matrix,
+  left: Grid,
+  right: Grid,
+  piece: Piece,
+  xs: Grid,
+  unturned: Grid,
+  ys: Grid,
+) {
+  require sums.is_product(left, right), sums.rows == piece.rows, sums.columns == piece.columns > 0
+  require left.is_part_of(xs, piece.top, 0), right.is_part_of(unturned, 0, piece.left)
+  require ys.is_transpose_of(unturned), left.columns == right.rows == xs.columns, right.rows >= 0
+  require piece.left + piece.columns <= ys.rows
+  claim piece.has_dots(sums.entries, xs, ys)
+
+  prove every n in 0..sums.entries.size {
+    sums.entries[n] == dot(
+      xs,
+      ys,
+      piece.top + row_of(n, piece.columns),
+      piece.left + column_of(n, piece.columns),
+      xs.columns,
+    )
+  } by {
+    (i, j) = (row_of(n, piece.columns), column_of(n, piece.columns))
+    position_adds_up(n, piece.columns)
+    positions_of_row(piece.rows, piece.columns, sums.entries.size)
+    prove sums.entries[n] == partial_sum(left, right, i, j, xs.columns)
+    prove every depth in 0..xs.columns + 1 {
+      partial_sum(left, right, i, j, depth) == dot(xs, ys, piece.top + i, piece.left + j, depth)
+    }
   }
 }

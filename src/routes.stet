@@ -8,7 +8,7 @@ import ./format { left_format, right_format }
 import ./layout { Layout }
 import ./matrix { Matrix }
 import ./operand { Kept }
-import ./product { admitted }
+import ./product { admitted, dots_are_symmetric, holds_dots }
 import ./request { Summary }
 import ./schedule
 import ./small
@@ -47,26 +47,33 @@ pub fn takes_blocks(
   cost.route(a, b, chosen, direct.method_for(left, right)) is :packed and not small.suits(a, b)
 }
 
-pub inline fn multiply_kept_left<T: Entry>(
-  left: Kept,
-  a: Summary,
-  right: View<T>,
-  b: Summary,
-) -> Matrix {
-  if b.columns == 1
-      and vector.multiply(left, right.transposed(), right_format(b.range)) is some(entries) {
+// Here and below, the right operand is transposed.
+pub fn multiply_kept_left<T: Entry>(left: Kept, a: Summary, right: View<T>, b: Summary) -> Matrix {
+  spec ys = right.grid()
+
+  proved require a.rows == left.rows and a.columns == left.depth and a.range == left.range
+  proved require b.rows == a.columns == ys.columns
+    and b.columns == ys.rows
+    and ys.is_within(b.range)
+  proved require holds_dots(:bits64, left.grid, ys) and left.format == left_format(a.range)
+  claim result.has_dots(left.grid, ys)
+
+  if b.columns == 1 and vector.multiply(left, right, right_format(b.range)) is some(entries) {
     return Matrix { rows: entries.size, columns: 1, entries }
   }
 
-  schedule.multiply(left, a, right.transposed(), b)
+  schedule.multiply(left, a, right, b)
 }
 
-pub inline fn multiply_kept_right<T: Entry>(
-  left: View<T>,
-  a: Summary,
-  right: Kept,
-  b: Summary,
-) -> Matrix {
+pub fn multiply_kept_right<T: Entry>(left: View<T>, a: Summary, right: Kept, b: Summary) -> Matrix {
+  proved require b.columns == right.rows and b.rows == right.depth and b.range == right.range
+  proved require a.covers(left.grid()) and a.columns == b.rows
+  proved require holds_dots(:bits64, left.grid(), right.grid)
+    and right.format == right_format(b.range)
+  claim result.has_dots(left.grid(), right.grid)
+
+  proof dots_are_symmetric(left.grid(), right.grid)
+
   if a.rows == 1 and vector.multiply(right, left, left_format(a.range)) is some(entries) {
     return Matrix { rows: 1, columns: entries.size, entries }
   }

@@ -1,6 +1,6 @@
 // Shares the blocks of a product among the cores: by its rows, by its columns, or by its depth.
 
-part proofs/schedule, strips
+part proofs/schedule, proofs/strips, strips
 
 import parallel
 import ./accumulator { Range }
@@ -12,7 +12,7 @@ import ./kernel { Band, Target, multiply_blocks }
 import ./matrix { Matrix }
 import ./operand { Operand, are_blocks, can_give, fill_all, has_block, is_block, slabs_in }
 import ./passes { Pass, Scheme, scheme_for }
-import ./piece { Piece, Source, is_cut_by_rows }
+import ./piece { Piece, Source, are_strips, is_cut_by_rows }
 import ./product { dot, holds_dots }
 import ./request { Summary }
 import ./slabs { Meeting, Operands }

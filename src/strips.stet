@@ -10,6 +10,17 @@ pub type Strips<L: Operand, R: Operand> {
   job: Job?,
   copied: List<Block>,
 }
+  claim if @job is some(job) {
+    job.has_left(@left)
+      and job.has_right(@right)
+      and if job.left.rows >= job.right.rows {
+        is_ready_or_copied(@right, job.right.format, @copied)
+      } else {
+        is_ready_or_copied(@left, job.left.format, @copied)
+      }
+  } else {
+    are_dots_zero(@left.entries(), @right.entries())
+  }
 
 // Takes what `multiply` does, for a product that isn't empty.
 pub fn strips_of<L: Operand, R: Operand>(
@@ -18,7 +29,13 @@ pub fn strips_of<L: Operand, R: Operand>(
   right: R,
   b: Summary,
 ) -> Strips<L, R> {
-  if has_only_zeros(a, b) { return Strips { left, right, job: none, copied: [] } }
+  proved require a.rows > 0 and b.columns > 0 and are_operands(left, a, right, b)
+  claim result.xs() == left.entries() and result.ys() == right.entries()
+
+  if has_only_zeros(a, b) {
+    proof dots_are_zero(left.entries(), right.entries(), a.range, b.range)
+    return Strips { left, right, job: none, copied: [] }
+  }
 
   job = job_for(a, b, proof_only(left.entries()), proof_only(right.entries()))
   copied = if is_cut_by_rows(a.rows, b.columns) {
@@ -37,6 +54,8 @@ pub fn is_too_deep_for_strips(
   right: any Operand,
   b: Summary,
 ) -> Bool {
+  proved require a.rows > 0 and b.columns > 0 and are_operands(left, a, right, b)
+
   if has_only_zeros(a, b) { return false }
 
   job = job_for(a, b, proof_only(left.entries()), proof_only(right.entries()))
@@ -48,6 +67,10 @@ fn has_only_zeros(a: Summary, b: Summary) -> Bool {
 }
 
 fn copy_unless_ready(operand: any Operand, side: Side, depth: Size) -> List<Block> {
+  proved require can_give(operand, side.format)
+  proved require side.rows == operand.entries().rows and depth == operand.entries().columns
+  claim is_ready_or_copied(operand, side.format, result)
+
   if operand.ready(side.format) is none {
     fill_all(operand, side.format, side.rows, depth)
   } else {
@@ -56,37 +79,88 @@ fn copy_unless_ready(operand: any Operand, side: Side, depth: Size) -> List<Bloc
 }
 
 pub Strips<L: Operand, R: Operand> is Source {
-  fn sums(self, piece: Piece) -> Matrix {
-    job = @job else return matrix.zeros(piece.rows, piece.columns)
-    entries = if is_cut_by_rows(job.left.rows, job.right.rows) {
-      piece_of_rows(job, @left, @right.ready(job.right.format) else @copied[..], piece)
-    } else {
-      piece_of_columns(job, @left.ready(job.left.format) else @copied[..], @right, piece)
-    }
+  spec fn xs(self) -> Grid { @left.entries() }
+  spec fn ys(self) -> Grid { @right.entries() }
+}
 
-    Matrix { rows: piece.rows, columns: piece.columns, entries }
+// Returns that piece of the plain product.
+pub fn Strips.sums(self, piece: Piece) -> Matrix {
+  proved require piece.is_cut_from(@xs().rows, @ys().rows)
+  claim result.rows == piece.rows and result.columns == piece.columns
+  claim piece.has_dots(result.entries, @xs(), @ys())
+
+  job = @job else {
+    zeros = matrix.zeros(piece.rows, piece.columns)
+    proof zeros_make_a_piece(zeros.entries, piece, @xs(), @ys())
+    return zeros
   }
+
+  entries = if is_cut_by_rows(job.left.rows, job.right.rows) {
+    piece_of_rows(job, @left, @right.ready(job.right.format) else @copied[..], piece)
+  } else {
+    piece_of_columns(job, @left.ready(job.left.format) else @copied[..], @right, piece)
+  }
+
+  proof all_slabs_make_a_piece(job, entries, piece)
+  Matrix { rows: piece.rows, columns: piece.columns, entries }
 }
 
 fn piece_of_rows(job: Job, left: any Operand, rights: [Block], piece: Piece) -> List<Int> {
+  proved require job.has_left(left) and are_blocks(rights, job.operands.ys, job.right.format)
+  proved require are_strips(piece.top, piece.rows, job.left.rows)
+    and piece.left == 0
+    and piece.columns == job.right.rows
+  claim job.has_piece(result, piece, piece.columns)
+
   var out = List.filled(piece.rows * piece.columns, 0)
   for n in 0..strip_count(piece.rows) {
+    invariant out.size == piece.rows * piece.columns
+    invariant every k in 0..min(n * (block_rows * piece.columns), out.size) {
+      out[k] == job.entry(piece.top * piece.columns + k)
+    }
+
+    strip = piece.top / block_rows + n
     edit band = out.chunk_up_to(n, block_rows * piece.columns)
-    multiply_band(job, left, piece.top / block_rows + n, rights, edit band)
+    proof band_is_in_a_piece(job, piece, n, band.size)
+    multiply_band(job, left, strip, rights, edit band)
   }
 
+  proof rows_make_a_piece(job, out, piece)
   out
 }
 
 fn piece_of_columns(job: Job, lefts: [Block], right: any Operand, piece: Piece) -> List<Int> {
+  proved require are_blocks(lefts, job.operands.xs, job.left.format) and job.has_right(right)
+  proved require are_strips(piece.left, piece.columns, job.right.rows)
+    and piece.top == 0
+    and piece.rows == job.left.rows
+    and piece.columns > 0
+  claim job.has_piece(result, piece, piece.columns)
+
   var out = List.filled(piece.rows * piece.columns, 0), strip = List<Int>()
   for first in 0..piece.columns by block_rows {
-    strip = multiply_columns(job, lefts, right, (piece.left + first) / block_rows, strip)
+    invariant first % block_rows == 0 and job.has_piece(out, piece, first)
+
+    number = (piece.left + first) / block_rows
+    strip = multiply_columns(job, lefts, right, number, strip)
     width = min(piece.columns - first, block_rows)
-    for i in 0..piece.rows {
-      out[i * piece.columns + first..][..width].copy_from(strip.chunk(i, width))
-    }
+    spec before = out
+    place(strip, piece.rows, width, piece.columns, first, edit out)
+    proof strip_is_placed(job, strip, number, piece, first, before, out)
   }
 
   out
+}
+
+// Copies a matrix that's `width` wide into one that's `stride` wide, from its column `first` on.
+fn place(from: [Int], rows: Size, width: Size, stride: Size, first: Size, edit out: [Int]) {
+  proved require 0 < width and first + width <= stride and out.size == rows * stride
+  claim is_placed(from, rows, width, stride, first, old out, out)
+
+  for i in 0..rows {
+    invariant is_placed(from, i, width, stride, first, old out, out)
+
+    proof positions_of_row(i, stride, out.size)
+    out[i * stride + first..][..width].copy_from(from.chunk(i, width))
+  }
 }

@@ -31,6 +31,8 @@ spec fn term(grid: Grid, row: Int, other_zero: Int) -> Int {
 }
 
 pub spec fn are_terms(terms: [Int], grid: Grid, top: Int, other_zero: Int) -> Bool {
+  opaque
+
   every i in 0..terms.size { terms[i] == term(grid, top + i, other_zero) }
 }
 
