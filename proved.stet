@@ -1,11 +1,12 @@
 // Laws that compare calls, and laws about the harm that must never happen. They're stated from a
 // caller's side, and without the rules that the code follows.
 
-import ./panels { Entry, Grid, Matrix, Plan, View }
+import ./panels { Entry, Grid, Matrix, Plan, Scaling, View }
 import ./src/accumulator
 import ./src/flat { position_adds_up, positions_of_row, row_of, column_of }
 import ./src/product
 import ./src/request { actual }
+import ./src/steps { rounded, scaled_entry }
 
 pub spec fn are_alike(a: Grid, b: Grid) -> Bool {
   a.rows == b.rows and a.columns == b.columns and every row in 0..a.rows {
@@ -104,6 +105,97 @@ pub proof fn more_products_still_pay(plan: Plan, products: Size, more: Size) {
   require products <= more
   claim if plan.pays_to_keep_left(products) { plan.pays_to_keep_left(more) }
   claim if plan.pays_to_keep_right(products) { plan.pays_to_keep_right(more) }
+}
+
+// No scaled entry lies outside the bounds that were asked for.
+pub proof fn scaled_entries_keep_to_their_bounds<O: Entry>(
+  product: Matrix<O>,
+  left: Grid,
+  right: Grid,
+  settings: Scaling,
+) {
+  spec least = settings.least else O.least
+  spec greatest = settings.greatest else O.greatest
+
+  require product.is_scaled_product(left, right, settings), least <= greatest
+
+  claim every n in 0..product.entries.size { least <= product.entries[n].value() <= greatest } by {
+    position_adds_up(n, product.columns)
+    positions_of_row(product.rows, product.columns, product.entries.size)
+    (row, column) = (row_of(n, product.columns), column_of(n, product.columns))
+    (p, q) = (settings.left_zero, settings.right_zero)
+    sum = range_list(0, left.columns).sum(k => (left.at(row, k) - p) * (right.at(k, column) - q))
+    prove product.entries[row * product.columns + column].value()
+      == scaled_entry<O>(settings, sum, row, column)
+    unfold scaled_entry<O>(settings, sum, row, column)
+  }
+}
+
+// Rounding moves a number by at most a half, and by a whole half only to an even integer.
+pub proof fn rounding_is_to_the_nearest(n: Int, shift: Int) {
+  require 0 <= shift <= 62
+  claim {
+    twice_the_error = 2 * (rounded(n, shift) * (1 << shift) - n).abs()
+    twice_the_error < 1 << shift or (twice_the_error == 1 << shift and rounded(n, shift) % 2 == 0)
+  } by {
+    cases shift
+  }
+}
+
+// With every setting left out, a scaled product of Ints is the plain one.
+pub proof fn no_settings_change_nothing(scaled: Matrix, plain: Matrix, left: Grid, right: Grid) {
+  require scaled.is_scaled_product(left, right, Scaling {}), plain.is_product(left, right)
+  claim scaled == plain
+
+  prove every row in 0..plain.rows {
+    every column in 0..plain.columns {
+      scaled.entries[row * plain.columns + column] == plain.entries[row * plain.columns + column]
+    }
+  } by {
+    sum = plain.entries[row * plain.columns + column]
+    sum_same(
+      range_list(0, left.columns),
+      k => (left.at(row, k) - 0) * (right.at(k, column) - 0),
+      k => left.at(row, k) * right.at(k, column),
+    )
+    prove rounded(sum, 0) == sum
+  }
+
+  products_are_alike(scaled, plain, left, left, right, right)
+}
+
+// Scaled products and their refusals go by the operands' numbers alone. So they can't depend on
+// layout, entry type or what was kept.
+pub proof fn scaling_goes_by_the_numbers<O: Entry>(
+  product: Matrix<O>,
+  left: Grid,
+  same_left: Grid,
+  right: Grid,
+  same_right: Grid,
+  settings: Scaling,
+) {
+  require are_alike(left, same_left), are_alike(right, same_right)
+  claim left.range() == same_left.range() and right.range() == same_right.range()
+  claim if product.is_scaled_product(left, right, settings) {
+    product.is_scaled_product(same_left, same_right, settings)
+  }
+
+  ranges_are_alike(left, same_left)
+  ranges_are_alike(right, same_right)
+  (p, q) = (settings.left_zero, settings.right_zero)
+  prove every row in 0..left.rows {
+    every column in 0..right.columns {
+      range_list(0, left.columns).sum(k => (left.at(row, k) - p) * (right.at(k, column) - q))
+        == range_list(0, same_left.columns)
+          .sum(k => (same_left.at(row, k) - p) * (same_right.at(k, column) - q))
+    }
+  } by {
+    sum_same(
+      range_list(0, left.columns),
+      k => (left.at(row, k) - p) * (right.at(k, column) - q),
+      k => (same_left.at(row, k) - p) * (same_right.at(k, column) - q),
+    )
+  }
 }
 
 pub type Limit = Int where 0 <= it <= Int.max_value()
