@@ -229,11 +229,18 @@ fn Scaler.scale(self, take sums: Matrix, piece: Piece, number: ProofOnly<Size>) 
 }
 
 // Makes each piece by its number, and puts them together.
-inline fn assemble<O: Entry>(
+fn assemble<O: Entry>(
   cut: Cut,
   task: ProofOnly<Task>,
   make: pure fn(Size) -> Matrix<O>,
 ) -> Matrix<O> {
+  proved require cut.is_for(task.xs.rows, task.ys.rows)
+  proved require every n in 0..cut.pieces {
+    if make(n) returns piece { is_nth_piece(piece, n, cut, task) }
+  }
+
+  claim is_done(result, task)
+
   var out = List.filled(cut.rows * cut.columns, O.zero)
   if is_cut_by_rows(cut.rows, cut.columns) {
     by_rows(cut, task, make, edit out)
@@ -244,12 +251,20 @@ inline fn assemble<O: Entry>(
   Matrix { rows: cut.rows, columns: cut.columns, entries: out }
 }
 
-inline fn by_rows<O: Entry>(
+fn by_rows<O: Entry>(
   cut: Cut,
   task: ProofOnly<Task>,
   make: pure fn(Size) -> Matrix<O>,
   edit out: [O],
 ) {
+  proved require cut.is_for(task.xs.rows, task.ys.rows) and cut.rows >= cut.columns
+  proved require out.size == cut.rows * cut.columns
+  proved require every n in 0..cut.pieces {
+    if make(n) returns piece { is_nth_piece(piece, n, cut, task) }
+  }
+
+  claim has_entries(out, 0, task)
+
   band_size = cut.length * cut.columns
   out.parallel_chunks(band_size, (start, edit band) => {
     invariant every n in 0..min(start, out.size) { out[n].value() == nth_entry<O>(task, n) }
@@ -261,12 +276,20 @@ inline fn by_rows<O: Entry>(
 }
 
 // A core can't write to columns of a shared list, so the pieces go in lists of their own first.
-inline fn by_columns<O: Entry>(
+fn by_columns<O: Entry>(
   cut: Cut,
   task: ProofOnly<Task>,
   make: pure fn(Size) -> Matrix<O>,
   edit out: [O],
 ) {
+  proved require cut.is_for(task.xs.rows, task.ys.rows) and cut.rows < cut.columns
+  proved require out.size == cut.rows * cut.columns
+  proved require every n in 0..cut.pieces {
+    if make(n) returns piece { is_nth_piece(piece, n, cut, task) }
+  }
+
+  claim has_entries(out, 0, task)
+
   var first: Size = 0
   while first < cut.pieces {
     // The earlier batches' columns are finished.
