@@ -36,7 +36,8 @@ None.
 - Settings are bad even for an empty product, which is never refused for overflow.
 - Either bound of a scaled product may be left out by itself. The output zero point may lie outside
   the bounds, and an operand's zero point outside its entry type.
-- A large scaled product never holds all of its 64-bit sums at once. With bytes in and out,
+- A scaled product of 262,144 entries or more never holds all of its 64-bit sums at once, though each
+  core holds a piece of them. With bytes in and out,
   64 × 200 × 500,000 takes under 64 MB beyond its operands and result. On four cores, it,
   32 × 27 × 1,000,000 and 2048 × 2048 × 512 take at most half as long again as the plain product.
 - The advice on keeping counts all that `multiply` does to that operand on each call and a kept product
@@ -47,6 +48,6 @@ None.
   that saves scanning its operands.
 - Packing never refuses. Whether a sum could overflow depends on the partner, so each product decides.
 - Packing may copy every entry that a view shows, even those that overlap or repeat in its storage,
-  and `range()` may read every one.
+  and `range()` may read every one. So may a scaled product, if the other operand has a zero point.
 - A direct product may copy its thinner operand, which can be large if you name that route yourself.
 - Callers can't add entry types of their own.

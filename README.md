@@ -2,7 +2,8 @@
 
 Exact, fast products of integer matrices, as a Stet package. It repacks operands into the narrow
 panels that its vector kernel wants, skips that for thin or tiny products, and lets you keep a packed
-operand for later calls. A product that could overflow is refused.
+operand for later calls. A product that could overflow is refused. A scaled product gives narrow
+entries back, ready for a quantized network's next layer.
 
 Add it to your project with `stet add PATH/TO/THIS/FOLDER local/panels`.
 
@@ -30,8 +31,8 @@ demo/main.stet is a longer example: `stet build demo/main.stet -o tmp/demo && tm
 
 ## Calls
 
-Entries may be i8, u8, i16, u16, i32, u32 or Int. A product is a `Matrix` of Ints, with `rows`,
-`columns`, row-major `entries`, `at(row, column)`, and `view()` to use it as an operand.
+Entries may be i8, u8, i16, u16, i32, u32 or Int. A plain product is a `Matrix` of Ints, with
+`rows`, `columns`, row-major `entries`, `at(row, column)`, and `view()` to use it as an operand.
 
 | Call | What it does |
 |-|-|
@@ -41,13 +42,66 @@ Entries may be i8, u8, i16, u16, i32, u32 or Int. A product is a `Matrix` of Int
 | `multiply(left, right)` | Multiplies by the route that looks cheaper. To choose, add `:direct` or `:packed` |
 | `pack_left(view)`, `pack_right(view)` | Packs an operand to keep. It's a copy, which threads can share |
 | `multiply_packed_left(packed, view)`, `multiply_packed_right(view, packed)`, `multiply_packed(left, right)` | Multiplies kept operands, always by the kernel |
+| `multiply_scaled<T>(left, right, settings)` | Makes a scaled product, which is a `Matrix<T>` |
+| `multiply_scaled_packed_left<T>(…)`, `multiply_scaled_packed_right<T>(…)`, `multiply_scaled_packed<T>(…)` | The same, with kept operands. One kept operand serves plain products and any settings |
 | `plan(left, right)` | Gives the `accumulator`, the `route()`, and `pays_to_keep_left(n)` and `pays_to_keep_right(n)` for n such products |
 
-Making a view fails with a `BadView` if it doesn't fit its storage. A product fails with a `Refusal`:
+Making a view fails with a `BadView` if it doesn't fit its storage. A plain product fails with a
+`Refusal`:
 - `:shapes_differ`: the left operand's columns don't match the right one's rows.
 - `:could_overflow`: judging by each operand's least and greatest entry, a sum could exceed 64 bits.
 - `:too_large`: the product has over 2^48 entries, which no list can hold. Running out of memory
   below that isn't a refusal, and ends the program as it would anywhere.
+
+## Scaled products
+
+Here are two layers in a row. The first one's bytes are the second one's operand, with no copy.
+
+```stet
+import local/panels { Scale, Scaling, View }
+
+fn main() {
+  weights: List<i8> = [1, 2, 3, 4, 5, 6]
+  pixels: List<u8> = [128, 130, 255, 129, 126, 255, 138, 108, 128]
+  kept = panels.pack_left(View.row_major(weights, 2, 3))
+  first = Scaling {
+    right_zero: 128,
+    bias: :per_row([10, -20]),
+    scale: :per_row([Scale { multiplier: 1, shift: 1 }, Scale { multiplier: 3, shift: 2 }]),
+    output_zero: 100,
+  }
+
+  hidden = panels.multiply_scaled_packed_left<u8>(kept, View.row_major(pixels, 3, 3), first)
+  Console.print("{hidden.entries.map(byte => Int(byte))}")  // [121, 74, 255, 134, 0, 255]
+
+  // The first layer's output zero point is the second one's right zero point.
+  difference: List<i8> = [1, -1]
+  second = Scaling { right_zero: 100 }
+  output = panels.multiply_scaled<i8>(View.row_major(difference, 1, 2), hidden.view(), second)
+  Console.print("{output.entries}")  // [-13, 74, 0]
+}
+```
+
+| Field of `Scaling` | Values | If left out |
+|-|-|-|
+| `left_zero`, `right_zero`, `output_zero` | Any Int | 0 |
+| `bias` | Ints, as `:all(n)`, `:per_row(list)` or `:per_column(list)` | 0 |
+| `scale` | `Scale { multiplier, shift }`, in the same three ways. A multiplier is from 0 to 2^31 − 1, and a shift from 0 to 62 | 1, with shift 0 |
+| `least`, `greatest` | The bounds, which have to be inside the output type | The output type's own |
+
+Rows and columns are the product's. Each entry is found by five steps, with no limit on any number:
+1. Add up (left entry − `left_zero`) × (right entry − `right_zero`) over the depth.
+2. Add the bias.
+3. Multiply by the multiplier, and divide by 2^shift.
+4. Round to the nearest integer. A tie goes to the even one.
+5. Add `output_zero`, and clamp to the bounds.
+
+A scaled product fails with a `ScaledRefusal`, which is the first of these that applies:
+- `:shapes_differ` or `:too_large`, as for a plain product.
+- `:bad_settings`: a list has the wrong length, a multiplier or shift is out of range, or the bounds
+  are reversed or outside the output type. That holds even for an empty product.
+- `:could_overflow`: the plain product would be refused for that, or would be if the zero points were
+  taken from the operands' entries. An empty product never is, and bias and scale never count.
 
 ## How it works
 
@@ -67,6 +121,10 @@ Making a view fails with a `BadView` if it doesn't fit its storage. A product fa
 5. Large products are shared among the cores, on either route. Packed ones are shared by rows, by
    columns or by depth (src/schedule.stet). A short, wide one such as 64 × 200 × 500,000 is cut into
    bands of as few as 8 rows.
+6. A scaled product starts from the plain sums. It takes the zero points off by the operands' row and
+   column sums (src/center.stet), and scales in vector lanes (src/narrow.stet). From 262,144 entries
+   on, it's cut along its longer side, and each core holds the sums for just one piece at a time
+   (src/scaled_schedule.stet). A piece has about 32,768 entries, or 64 rows or columns if that's more.
 
 These shapes still leave cores idle:
 - A packed product whose depth is under four times its rows is shared by rows alone. With under 32
@@ -119,6 +177,20 @@ cores of a shared EPYC, for i8 by rows times u8 by columns:
 | 64 × 147 × 50,176 | 2.0 | 1.2 | 0.9 |
 | 32 × 27 × 1,000,000 | 13 | 10 | 10 |
 
+bench/scaled.stet times scaled products beside plain ones. These are for the same entries and cores,
+with u8 out, both operands' zero points, and a bias and a scale for each column:
+
+| Rows × depth × columns | Plain | Scaled | Plain, both kept | Scaled, both kept |
+|-|-:|-:|-:|-:|
+| 64 × 200 × 500,000 | 23 | 15 | 17 | 14 |
+| 32 × 27 × 1,000,000 | 13 | 10 | 10 | 10 |
+| 2048 × 2048 × 512 | 1.3 | 1.5 | 1.2 | 1.3 |
+
+Each takes about 5 MB beyond its operands and result. Scaling costs more beside a product that's small
+or has very few columns: 256 × 256 × 256 takes about twice as long as the plain one, and
+4,000,000 × 3 × 3 or 1024 × 1024 × 1 three or four times. Sums or biases of over 32 bits may add a
+quarter. Built without AVX-512, those can bring 32 × 27 × 1,000,000 to 1.7 times the plain product.
+
 The choice of route was fitted to one core of that machine. For thin or strided operands it may pick
 a route that's several times slower than the other.
 
@@ -134,10 +206,10 @@ whichever route and kernel `multiply` would take. It has these limits, so if it 
 ## What's proved, and what's tested
 
 Proved, for every entry type, shape, layout and route, of each call that returns or is refused:
-- **Every product equals the three-loop result,** worked out with no limit on its sums. So no padding
+- **Every plain product equals the three-loop result,** worked out with no limit on its sums. So no padding
   or neighboring storage gets into it. That's claimed of `multiply` and of the three calls on kept
   operands (panels.stet).
-- **A request is refused exactly when one of the three reasons above applies.** Overflow is judged by
+- **A plain request is refused exactly when one of the three reasons above applies.** Overflow is judged by
   the operands' least and greatest entries, so a product whose own sums would fit can still be
   refused. `plan` refuses the same requests, and names the narrowest accumulator for those ranges.
 - **No request is accepted if three plain loops would overflow 64 bits on it,** even partway. None is
@@ -145,6 +217,12 @@ Proved, for every entry type, shape, layout and route, of each call that returns
 - **A packed operand gives the same products and refusals whatever layout or entry type it came
   from,** and they're those of `multiply`. Each lane of its panels is fixed by the matrix's numbers, its
   padding stands for zeros, and it's only ever asked for a format that it can give.
+- **Every scaled entry is exactly what the five steps give,** for each output type and all four calls
+  (panels.stet). So it's rounded once, to the nearest integer or on a tie the even one, never wraps, and
+  lies within the bounds. With no settings and Ints out, it's the plain product's (proved.stet).
+- **A scaled request is refused exactly when one of its four reasons applies,** and for the first of them.
+- **Scaled answers and refusals go by the operands' numbers alone,** and so not by their layout, their
+  entry type or what was kept.
 - **A view shows the entries that you asked for,** and is refused exactly when it doesn't fit. That
   covers `strided`, `row_major`, `column_major`, `transposed` and `block`, and what `at`, `list` and
   `range` return. No view's entries lie outside its storage.
@@ -154,9 +232,11 @@ Proved, for every entry type, shape, layout and route, of each call that returns
 
 To check what those claims say, read `Matrix.is_product` (src/matrix.stet), `refusal_for`
 (src/request.stet), `holds_extremes` (src/accumulator.stet), `View.grid` (src/view.stet),
-`Layout.position` (src/layout.stet) and src/grid.stet. The other claims, the lemmas in src/proofs/
-and the modules that say that they aren't compiled are steps toward these. Your own claims can use
-`is_product`, and the `grid()` of a view or a kept operand, which is its matrix of numbers.
+`Layout.position` (src/layout.stet) and src/grid.stet. For scaled products, add
+`Matrix.is_scaled_product`, src/steps.stet and `scaled_refusal_for` (src/scaled_request.stet). The other
+claims, the lemmas in src/proofs/ and the modules that say that they aren't compiled are steps toward
+these. Your own claims can use `is_product`, `is_scaled_product`, and the `grid()` of a view or a kept
+operand, which is its matrix of numbers.
 
 Only tested:
 - **That a call returns.** The proofs don't rule out a panic or an endless loop. Indexes and sums that
@@ -165,10 +245,12 @@ Only tested:
   on both sides of the 32-bit and 64-bit limits.
 - **The machine code.** The proofs are about the source, and take it that a parallel loop gives a plain
   loop's result. test/optimized.sh compares large products with three loops on the real vector
-  instructions, with several threads sharing a kept operand.
+  instructions, with several threads sharing a kept operand. test/scaled.sh does so for scaled ones.
 - That thin and tiny products go down the direct path, and when keeping an operand pays. Speed itself
   is only measured, by bench/.
-- That a request whose shapes are wrong or too large is refused before any entry is read.
-- How much memory deep, shallow and wide products take (test/memory.sh), and that wide ones keep the
-  cores busy (test/cores.sh).
+- That a request whose shapes are wrong or too large, or whose settings are bad, is refused before any
+  entry is read.
+- How much memory deep, shallow, wide and scaled products take (test/memory.sh), that wide ones keep
+  the cores busy, and that the three scaled ones above take at most 1.5 times as long as plain ones
+  (test/cores.sh).
 - Which `BadView` a refused view gives.
