@@ -17,7 +17,7 @@ import ./src/piece { parts_of }
 import ./src/product { admitted }
 import ./src/routes
 import ./src/scaled_request { scaled_refusal_for }
-import ./src/scaled_schedule { by_strips, by_parts, is_large, scaled_admitted, whole }
+import ./src/scaled_schedule { by_parts, by_strips, is_large, scaled_admitted, whole }
 import ./src/scaling
 import ./src/schedule
 import ./src/view

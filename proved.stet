@@ -137,8 +137,6 @@ pub proof fn rounding_is_to_the_nearest(n: Int, shift: Int) {
   claim {
     twice_the_error = 2 * (rounded(n, shift) * (1 << shift) - n).abs()
     twice_the_error < 1 << shift or (twice_the_error == 1 << shift and rounded(n, shift) % 2 == 0)
-  } by {
-    cases shift
   }
 }
 
@@ -153,11 +151,6 @@ pub proof fn no_settings_change_nothing(scaled: Matrix, plain: Matrix, left: Gri
     }
   } by {
     sum = plain.entries[row * plain.columns + column]
-    sum_same(
-      range_list(0, left.columns),
-      k => (left.at(row, k) - 0) * (right.at(k, column) - 0),
-      k => left.at(row, k) * right.at(k, column),
-    )
     prove rounded(sum, 0) == sum
   }
 
@@ -180,8 +173,6 @@ pub proof fn scaling_goes_by_the_numbers<O: Entry>(
     product.is_scaled_product(same_left, same_right, settings)
   }
 
-  ranges_are_alike(left, same_left)
-  ranges_are_alike(right, same_right)
   (p, q) = (settings.left_zero, settings.right_zero)
   prove every row in 0..left.rows {
     every column in 0..right.columns {
@@ -189,12 +180,6 @@ pub proof fn scaling_goes_by_the_numbers<O: Entry>(
         == range_list(0, same_left.columns)
           .sum(k => (same_left.at(row, k) - p) * (same_right.at(k, column) - q))
     }
-  } by {
-    sum_same(
-      range_list(0, left.columns),
-      k => (left.at(row, k) - p) * (right.at(k, column) - q),
-      k => (same_left.at(row, k) - p) * (same_right.at(k, column) - q),
-    )
   }
 }
 

@@ -86,7 +86,6 @@ pub simd fn center(
   if settings.left_zero == 0 and settings.right_zero == 0 { return }
 
   shared_term = settings.left_zero *% settings.right_zero *% depth
-  prove shared_term == Int.wrap(settings.left_zero * settings.right_zero * depth)
   for i, row_term in row_terms {
     invariant every n in 0..sums.size {
       sums[n]
@@ -97,7 +96,6 @@ pub simd fn center(
         }
     }
 
-    proof positions_of_row(i, column_terms.size, sums.size)
     subtract_terms(shared_term -% row_term, column_terms, edit sums.chunk(i, column_terms.size))
   }
 }

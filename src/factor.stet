@@ -62,14 +62,11 @@ simd fn sum_by_rows<T: Entry>(view: View<T>, top: Size, edit sums: [Int]) {
 
   simd512.enable()
   for i in 0..sums.size {
-    invariant are_row_sums(sums[..i], view.grid(), top, view.columns())
-
     var sum = 0
     if view.layout.column_stride == 1 {
       for k, entry in view.storage[view.layout.index(top + i, 0)..][..view.columns()] {
         invariant sum == Int.wrap(row_total(view.grid(), top + i, k))
 
-        prove entry.value() == view.grid().at(top + i, k)
         sum = sum +% entry.int()
       }
     } else {
@@ -91,10 +88,10 @@ simd fn sum_by_columns<T: Entry>(view: View<T>, top: Size, edit sums: [Int]) {
   simd512.enable()
   sums.fill(0)
   for k in 0..view.columns() {
+    // Each sum has its row's first k entries.
     invariant are_row_sums(sums, view.grid(), top, k)
 
     entries = view.storage[view.layout.index(top, k)..][..sums.size]
-    prove every i in 0..sums.size { entries[i].value() == view.grid().at(top + i, k) }
     for i in 0..sums.size { sums[i] = sums[i] +% entries[i].int() }
   }
 }
@@ -107,10 +104,7 @@ Kept is Factor {
   fn actual_range(self) -> Range { @range }
 
   fn sum_rows(self, top: Size, edit sums: [Int]) {
-    if @range.is_zero() {
-      proof zeros_add_up_to_zero(@grid, @range)
-      return sums.fill(0)
-    }
+    if @range.is_zero() { return sums.fill(0) }
 
     for first in 0..sums.size by block_rows {
       invariant first % block_rows == 0
@@ -137,13 +131,11 @@ fn sum_strip(kept: Kept, strip: Size) -> [Int; block_rows] {
 
     block = kept.blocks[strip * slab_count + slab]
     proof flat.position_is(strip, slab, slab_count)
-    prove is_block(block, kept.grid, kept.format, strip, slab)
     spec before = totals
     add_block(block, kept.format, edit totals)
     proof block_adds_its_slab(kept, block, strip, slab, before, totals)
   }
 
-  proof padding_adds_nothing(kept.grid, slab_count * kept.format.slab_depth())
   totals
 }
 
@@ -211,10 +203,6 @@ simd fn sum_words(block: Block, plane: Size, panel: Size) -> Step {
 
   var sums = [i32(0); panel_width]
   for at, step in block.plane(plane).chunk(panel, block.length) {
-    invariant every k in 0..panel_width {
-      sums[k] == word_sum(block, plane, panel * panel_width + k, at)
-    }
-
     prove every k in 0..panel_width {
       step[k] == lane_at(block, plane, panel * panel_width + k, at)
     }

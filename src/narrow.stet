@@ -191,6 +191,8 @@ inline fn wide_entry(sum: Int, bias: Int, multiplier: Int, shift: Shift, zero: I
   prove total.value() == sum + bias and -(1 << 32) <= total.high < 1 << 32
   prove -(1 << 63) + (1 << 32) <= total.high * multiplier <= (1 << 63) - (1 << 32) - (1 << 31) + 1
   prove 0 <= total.low * multiplier <= (1 << 63) - (1 << 32)
+
+  // Neither half has wrapped.
   prove product.value() == (sum + bias) * multiplier
   floor = product.over(shift)
   proof rounding_is_nearest(product.value(), shift, product.low_bits(), floor.low)

@@ -142,7 +142,6 @@ proof fn parts_make_a_piece(
     )
   } by {
     (i, j) = (row_of(n, piece.columns), column_of(n, piece.columns))
-    position_adds_up(n, piece.columns)
     positions_of_row(piece.rows, piece.columns, sums.entries.size)
     prove sums.entries[n] == partial_sum(left, right, i, j, xs.columns)
     prove every depth in 0..xs.columns + 1 {

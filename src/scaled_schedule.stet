@@ -136,7 +136,6 @@ fn Cut.piece(self, number: Size) -> Piece {
   proved require @is_for(@rows, @columns) and number < @pieces
   claim result.is_cut_from(@rows, @columns) and @is_nth(result, number)
 
-  proof multiples_start_strips(number, @length)
   start = number * @length
   if is_cut_by_rows(@rows, @columns) {
     Piece { top: start, rows: min(@rows - start, @length), columns: @columns }

@@ -133,7 +133,7 @@ pub proof fn lane_is_there(
 
 // Words
 
-pub proof fn lane_has_digits(format: Format, grid: Grid, plane: Int, row: Int, column: Int) {
+proof fn lane_has_digits(format: Format, grid: Grid, plane: Int, row: Int, column: Int) {
   spec lane = format.lane(grid, plane, row, column)
 
   require format is not :bytes(_), 0 <= plane < min(format.planes(), 4)

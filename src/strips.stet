@@ -158,9 +158,6 @@ fn place(from: [Int], rows: Size, width: Size, stride: Size, first: Size, edit o
   claim is_placed(from, rows, width, stride, first, old out, out)
 
   for i in 0..rows {
-    invariant is_placed(from, i, width, stride, first, old out, out)
-
-    proof positions_of_row(i, stride, out.size)
     out[i * stride + first..][..width].copy_from(from.chunk(i, width))
   }
 }

@@ -56,19 +56,13 @@ pub spec fn with_terms(
 proof fn chunks_start_strips(start: Int, height: Int) {
   require height > 0, height % block_rows == 0, start >= 0, start % height == 0
   claim start % block_rows == 0
-
-  prove start == start / height * (height / block_rows) * block_rows
 }
 
 proof fn totals_make_terms(totals: [Int], terms: [Int], grid: Grid, top: Int, other_zero: Int) {
   require factor.are_row_sums(totals, grid, top, grid.columns), terms.size == totals.size
   require every i in 0..terms.size { terms[i] == Int.wrap(totals[i] * other_zero) }
-  claim every i in 0..terms.size { terms[i] == term(grid, top + i, other_zero) } by {
-    wrapped_factor(row_total(grid, top + i, grid.columns), other_zero)
-  }
+  claim every i in 0..terms.size { terms[i] == term(grid, top + i, other_zero) }
 }
-
-proof fn wrapped_factor(x: Int, y: Int) { claim Int.wrap(Int.wrap(x) * y) == Int.wrap(x * y) }
 
 proof fn dot_expands(xs: Grid, ys: Grid, settings: Scaling, i: Int, j: Int, depth: Int) {
   require depth >= 0
@@ -113,12 +107,7 @@ pub proof fn centering_is_exact(
   } by {
     (i, j) = (piece.top + row_of(n, piece.columns), piece.left + column_of(n, piece.columns))
     positions_of_row(piece.rows, piece.columns, sums.size)
-    prove i < xs.rows and j < ys.rows
-    prove sums[n] == Int.wrap(dot(xs, ys, i, j, xs.columns))
-    prove Accumulator.bits64.holds(centered_dot(xs, ys, settings, i, j, xs.columns))
     dot_expands(xs, ys, settings, i, j, xs.columns)
-    unfold term(xs, i, settings.right_zero)
-    unfold term(ys, j, settings.left_zero)
   }
 }
 

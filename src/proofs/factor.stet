@@ -36,13 +36,6 @@ spec fn block_sum(block: Block, format: Format, row: Int) -> Int {
   planes_sum(block, format.planes(), row, block.length)
 }
 
-proof fn zeros_add_up_to_zero(grid: Grid, range: Range) {
-  require range.is_zero(), grid.is_within(range)
-  claim every row in 0..grid.rows {
-    every depth in 0..grid.columns + 1 { row_total(grid, row, depth) == 0 }
-  }
-}
-
 proof fn padding_adds_nothing(grid: Grid, depth: Int) {
   require depth >= grid.columns
   decreases depth - grid.columns
@@ -118,7 +111,6 @@ proof fn bytes_add_up(
     bytes_add_up(block, grid, range, bytes, top, left, i, steps - 1)
     slabs.lane_is_there(block, grid, :bytes(bytes), top, left, 0, i, steps - 1)
     slabs.lane_has_bytes(bytes, grid, range, top + i, left + 4 * (steps - 1))
-    unfold row_total(grid, top + i, left + 4 * steps) 4
   }
 }
 
@@ -135,13 +127,8 @@ proof fn planes_are_enough(range: Range, planes: Size, entry: Int) {
   require Format.words(planes).holds(range), range.has_or_pads(entry)
   claim digits_sum(entry, planes) == entry or digits_sum(entry, planes) == entry - (1 << 64)
 
+  // All four digits add up to the entry, and those that the format leaves out are zero.
   digits.digits_add_up(entry)
-  if range.has(entry) {
-    digits.digits_keep_to_their_magnitude(range, entry, 0)
-    digits.digits_keep_to_their_magnitude(range, entry, 1)
-    digits.digits_keep_to_their_magnitude(range, entry, 2)
-    digits.digits_keep_to_their_magnitude(range, entry, 3)
-  }
 }
 
 proof fn words_add_up(
@@ -174,15 +161,11 @@ proof fn words_add_up(
           + Format.words(4).digit(y, plane)
     } by {
       slabs.lane_is_there(block, grid, :words(planes), top, left, plane, i, steps - 1)
-      slabs.lane_has_digits(:words(planes), grid, plane, row, column)
     }
 
     prove planes_sum(block, planes, i, steps)
       == planes_sum(block, planes, i, steps - 1) + digits_sum(x, planes) + digits_sum(y, planes)
     planes_are_enough(range, planes, x)
     planes_are_enough(range, planes, y)
-    prove row_total(grid, row, column + 2) == row_total(grid, row, column) + x + y by {
-      unfold row_total(grid, row, column + 2) 2
-    }
   }
 }

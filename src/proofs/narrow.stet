@@ -62,8 +62,6 @@ proof fn entries_are_within(matrix: Matrix, grid: Grid, range: Range) {
   }
 
   claim every n in 0..matrix.entries.size { range.has(matrix.entries[n]) } by {
-    flat.position_adds_up(n, grid.columns)
-    positions_of_row(grid.rows, grid.columns, matrix.entries.size)
     prove matrix.entries[n] == grid.at(row_of(n, grid.columns), column_of(n, grid.columns))
   }
 }
@@ -90,8 +88,6 @@ proof fn limits_are_modest(
   claim if (sum + bias + 2) * multiplier + settings.output_zero.abs() < Int.max_value() {
     are_all_modest(sums, piece, settings)
   }
-
-  positions_of_row(piece.rows, piece.columns, sums.size)
 }
 
 spec fn Wide.value(self) -> Int { @high * (1 << 32) + @low }
@@ -104,5 +100,5 @@ proof fn rounding_is_nearest(n: Int, shift: Shift, product: Int, floor: Int) {
   require shift <= 62, product == Int.wrap(n)
   require Int.min_value() <= floor <= Int.max_value(), floor.floor_mod(2) == below.floor_mod(2)
 
-  claim rounded(n, shift) == below + Int(rounds_up(product, floor, shift)) by { cases shift }
+  claim rounded(n, shift) == below + Int(rounds_up(product, floor, shift))
 }

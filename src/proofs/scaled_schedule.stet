@@ -146,19 +146,6 @@ spec fn has_columns<O: Entry>(entries: [O], start: Int, task: Task, end: Int) ->
 proof fn product_is_a_piece(sums: Matrix, task: Task) {
   require task.has_sums(sums), sums.columns > 0
   claim Piece { rows: sums.rows, columns: sums.columns }.has_dots(sums.entries, task.xs, task.ys)
-
-  prove every n in 0..sums.entries.size {
-    sums.entries[n] == product.dot(
-      task.xs,
-      task.ys,
-      row_of(n, sums.columns),
-      column_of(n, sums.columns),
-      task.xs.columns,
-    )
-  } by {
-    position_adds_up(n, sums.columns)
-    positions_of_row(sums.rows, sums.columns, sums.entries.size)
-  }
 }
 
 proof fn rows_are_in_order<O: Entry>(scaled: Matrix<O>, piece: Piece, task: Task, start: Int) {
@@ -166,9 +153,6 @@ proof fn rows_are_in_order<O: Entry>(scaled: Matrix<O>, piece: Piece, task: Task
   require start == piece.top * piece.columns
   claim every n in 0..scaled.entries.size {
     scaled.entries[n].value() == nth_entry<O>(task, start + n)
-  } by {
-    position_adds_up(n, piece.columns)
-    position_is(piece.top + row_of(n, piece.columns), column_of(n, piece.columns), piece.columns)
   }
 }
 
@@ -185,7 +169,6 @@ proof fn band_is_in_order<O: Entry>(
     scaled.entries[n].value() == nth_entry<O>(task, start + n)
   }
 
-  unfold is_nth_piece(scaled, number, cut, task)
   piece = Piece { top: number * cut.length, rows: scaled.rows, columns: cut.columns }
   rows_are_in_order(scaled, piece, task, start)
 }
@@ -208,13 +191,6 @@ proof fn pieces_make_the_product<O: Entry>(out: [O], task: Task, cut: Cut) {
     task.ys.rows > 0,
     has_pieces(out, task, cut, cut.pieces)
   claim has_entries(out, 0, task)
-}
-
-proof fn multiples_start_strips(number: Int, length: Int) {
-  require number >= 0, length > 0, length % block_rows == 0
-  claim number * length % block_rows == 0
-
-  prove number * length == number * (length / block_rows) * block_rows
 }
 
 proof fn row_gains_a_piece<O: Entry>(
@@ -249,12 +225,7 @@ proof fn row_gains_a_piece<O: Entry>(
   claim has_columns(row, start, task, (number + 1) * width)
 
   prove every j in 0..row.size { has_entry(row[j], start + j, task, left + width) } by {
-    position_is(i, j, task.ys.rows)
-    if left <= j < left + width {
-      position_is(i, j - left, piece.columns)
-      unfold is_nth_piece(piece, number, cut, task)
-      prove row[j].value() == entry_at<O>(task, i, j)
-    }
+    if left <= j < left + width { position_is(i, j - left, piece.columns) }
   }
 }
 
@@ -300,12 +271,6 @@ proof fn done_is_the_product<O: Entry>(scaled: Matrix<O>, right: Grid, task: Tas
       scaled.entries[i * scaled.columns + j].value() == scaled_entry<O>(settings, sum, i, j)
     }
   } by {
-    position_is(i, j, scaled.columns)
     prove scaled.entries[i * scaled.columns + j].value() == entry_at<O>(task, i, j)
-    sum_same(
-      range_list(0, left.columns),
-      k => (left.at(i, k) - p) * (right.at(k, j) - q),
-      k => (left.at(i, k) - p) * (task.ys.at(j, k) - q),
-    )
   }
 }

@@ -28,16 +28,12 @@ proof fn dots_are_zero(xs: Grid, ys: Grid, a: Range, b: Range) {
   require xs.is_within(a), ys.is_within(b), xs.columns == ys.columns >= 0
   require xs.columns == 0 or a.is_zero() or b.is_zero()
   claim are_dots_zero(xs, ys)
-
-  zeros_make_zeros(xs, ys, a, b)
 }
 
 proof fn zeros_make_a_piece(entries: [Int], piece: Piece, xs: Grid, ys: Grid) {
   require are_dots_zero(xs, ys), piece.is_cut_from(xs.rows, ys.rows)
   require entries.size == piece.rows * piece.columns, every entry in entries { entry == 0 }
   claim piece.has_dots(entries, xs, ys)
-
-  positions_of_row(piece.rows, piece.columns, entries.size)
 }
 
 // The piece's first few columns are finished.
@@ -59,9 +55,6 @@ proof fn all_slabs_make_a_piece(job: Job, entries: [Int], piece: Piece) {
   prove every n in 0..entries.size {
     (i, j) = (piece.top + row_of(n, piece.columns), piece.left + column_of(n, piece.columns))
     job.sum(i, j, job.slabs) == dot(xs, ys, i, j, xs.columns)
-  } by {
-    (i, j) = (piece.top + row_of(n, piece.columns), piece.left + column_of(n, piece.columns))
-    product.padding_adds_nothing(xs, ys, i, j, xs.columns, job.slabs * job.left.format.slab_depth())
   }
 }
 
@@ -89,9 +82,7 @@ proof fn rows_make_a_piece(job: Job, entries: [Int], piece: Piece) {
       job.sum(piece.top + row_of(n, piece.columns), column_of(n, piece.columns), job.slabs)
     )
   } by {
-    flat.position_adds_up(n, piece.columns)
     position_is(piece.top + row_of(n, piece.columns), column_of(n, piece.columns), piece.columns)
-    unfold job.entry(piece.top * piece.columns + n)
   }
 }
 
@@ -138,12 +129,4 @@ proof fn strip_is_placed(
   claim job.has_piece(out, piece, first + block_rows)
 
   prove width == min(job.right.rows - number * block_rows, block_rows)
-  positions_of_row(piece.rows, piece.columns, out.size)
-  prove every n in 0..out.size {
-    (i, j) = (row_of(n, piece.columns), column_of(n, piece.columns))
-    if first <= j < first + block_rows { out[n] == Int.wrap(job.sum(i, piece.left + j, job.slabs)) }
-  } by {
-    (i, j) = (row_of(n, piece.columns), column_of(n, piece.columns))
-    if first <= j < first + block_rows { position_is(i, j - first, width) }
-  }
 }
