@@ -7,8 +7,10 @@ import ./flat { column_of, row_of }
 import ./grid { Grid }
 import ./entry { Entry }
 import ./format { Format }
+import ./matrix { Matrix }
 import ./pack { pack_bytes, pack_words }
 import ./recut { halve, widen }
+import ./unpack { unpack }
 import ./view { View }
 
 pub trait Operand {
@@ -65,19 +67,23 @@ View<T: Entry> is Operand {
     (top, left) = (strip * block_rows, slab * format.slab_depth())
     (rows, depth) = (min(@rows() - top, block_rows), min(@columns() - left, format.slab_depth()))
     part = @part(top, left, rows, depth)
-    block.reshape(rows, depth.ceil_div(format.lane_depth()), format.planes())
-    match format {
-      :bytes(bytes) => pack_bytes(part, bytes, edit block)
-      :words(planes) => pack_words(part, planes, edit block)
-      :halves(bits) => {
-        pack_words(part, 2, edit block)
-        spec words = block
-        halve(bits, edit block)
-        proof recut.halved_block_holds(words, block, bits, part.grid(), 0, 0)
-      }
-    }
-
+    pack_block(part, format, edit block)
     proof part_is_a_block(block, part.grid(), @grid(), format, top, left)
+  }
+}
+
+// Packs a view that has just one block's entries.
+inline fn pack_block<T: Entry>(part: View<T>, format: Format, edit block: Block) {
+  block.reshape(part.rows(), part.columns().ceil_div(format.lane_depth()), format.planes())
+  match format {
+    :bytes(bytes) => pack_bytes(part, bytes, edit block)
+    :words(planes) => pack_words(part, planes, edit block)
+    :halves(bits) => {
+      pack_words(part, 2, edit block)
+      spec words = block
+      halve(bits, edit block)
+      proof recut.halved_block_holds(words, block, bits, part.grid(), 0, 0)
+    }
   }
 }
 
@@ -183,4 +189,39 @@ pub fn fill_all(operand: any Operand, format: Format, rows: Size, depth: Size) -
   })
 
   blocks
+}
+
+// Returns the transpose of a strip's columns from `left` on, which have to lie in one slab.
+fn Kept.unpacked(self, strip: Size, left: Size, columns: Size) -> Matrix {
+  if @range.is_zero() {
+    return matrix.zeros(columns, min(@rows - strip * block_rows, block_rows))
+  }
+
+  block = @blocks[strip * @format.slab_count(@depth) + left / @format.slab_depth()]
+  unpack(block, @format, left % @format.slab_depth(), columns)
+}
+
+// Packs a kept operand again, in a format whose slabs are no deeper than its own.
+type Repacker { kept: read Kept }
+
+Repacker is Operand {
+  spec fn entries(self) -> Grid { @kept.grid }
+  spec fn is_ready(self, _format: Format) -> Bool { false }
+
+  spec fn can_fill(self, format: Format) -> Bool {
+    format.planes() <= 4 and format.lane_depth() <= @kept.format.lane_depth()
+  }
+
+  fn ready(self, _format: Format) -> [Block]? { none }
+
+  fn fill(self, format: Format, strip: Size, slab: Size, edit block: Block) {
+    left = slab * format.slab_depth()
+    turned = @kept.unpacked(strip, left, min(@kept.depth - left, format.slab_depth()))
+    pack_block(turned.view().transposed(), format, edit block)
+  }
+}
+
+// Returns the blocks that the operand would have in a wider format.
+pub fn Kept.repacked(self, format: Format) -> List<Block> {
+  fill_all(Repacker { kept: self }, format, @rows, @depth)
 }
