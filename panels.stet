@@ -12,7 +12,7 @@ import ./src/keeping
 import ./src/layout
 import ./src/matrix
 import ./src/operand { Kept, keep }
-import ./src/request { actual, admit, admit_view, admit_views, refusal_for, summary_of }
+import ./src/request { actual, admit, admit_kept, admit_views, refusal_for, summary_of }
 import ./src/piece { parts_of }
 import ./src/product { admitted }
 import ./src/routes
@@ -109,16 +109,18 @@ pub fn multiply_packed_left<T: Entry>(left: PackedLeft, right: View<T>) -> Matri
   claim if fails reason { refusal == reason } else { refusal is none }
   claim if succeeds { result.is_product(left.grid(), right.grid()) }
 
-  other = admit_view(right, :right, left.summary())
+  turned = right.transposed()
+  proof grid.transpose_has_the_same_range(right.grid(), turned.grid())
+  (_, b) = admit_kept(left.kept, turned)
   proof admitted(
     :bits64,
     left.grid(),
     right.grid(),
-    right.transposed().grid(),
-    left.kept.range,
-    other.range,
+    turned.grid(),
+    left.grid().range(),
+    right.grid().range(),
   )
-  routes.multiply_kept_left(left.kept, left.summary(), right.transposed(), other)
+  routes.multiply_kept_left(left.kept, left.summary(), turned, b)
 }
 
 pub fn multiply_packed_right<T: Entry>(left: View<T>, right: PackedRight) -> Matrix fails Refusal {
@@ -127,9 +129,17 @@ pub fn multiply_packed_right<T: Entry>(left: View<T>, right: PackedRight) -> Mat
   claim if fails reason { refusal == reason } else { refusal is none }
   claim if succeeds { result.is_product(left.grid(), right.grid()) }
 
-  other = admit_view(left, :left, right.summary())
-  proof admitted(:bits64, left.grid(), right.grid(), right.kept.grid, other.range, right.kept.range)
-  routes.multiply_kept_right(left, other, right.kept, right.summary())
+  proof grid.transpose_has_the_same_range(right.grid(), right.kept.grid)
+  (a, _) = admit_kept(left, right.kept)
+  proof admitted(
+    :bits64,
+    left.grid(),
+    right.grid(),
+    right.kept.grid,
+    left.grid().range(),
+    right.grid().range(),
+  )
+  routes.multiply_kept_right(left, a, right.kept, right.summary())
 }
 
 pub fn multiply_packed(left: PackedLeft, right: PackedRight) -> Matrix fails Refusal {
@@ -138,14 +148,15 @@ pub fn multiply_packed(left: PackedLeft, right: PackedRight) -> Matrix fails Ref
   claim if fails reason { refusal == reason } else { refusal is none }
   claim if succeeds { result.is_product(left.grid(), right.grid()) }
 
-  _ = admit(left.summary(), right.summary())
+  proof grid.transpose_has_the_same_range(right.grid(), right.kept.grid)
+  _ = admit_kept(left.kept, right.kept)
   proof admitted(
     :bits64,
     left.grid(),
     right.grid(),
     right.kept.grid,
-    left.kept.range,
-    right.kept.range,
+    left.grid().range(),
+    right.grid().range(),
   )
   schedule.multiply(left.kept, left.summary(), right.kept, right.summary())
 }

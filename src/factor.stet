@@ -1,5 +1,5 @@
-// What a scaled product needs of an operand, beyond its blocks. As there, a right operand is
-// transposed first.
+// What a product needs of an operand, beyond its blocks. As there, a right operand is transposed
+// first.
 
 part proofs/factor
 

@@ -12,7 +12,7 @@ import ./entry { Entry }
 import ./format { Format, left_format, right_format }
 import ./layout { Layout }
 import ./passes { scheme_for }
-import ./request { Side, Summary }
+import ./request { Summary }
 import ./small
 import ./transform
 import ./view { View }
@@ -41,6 +41,13 @@ const grouped_share = 0.2
 // The kernel for a single vector. A step is one multiply-add, or one row's store.
 const vector_setup_ns = 100.0
 const vector_step_ns = 0.5
+
+// The side that an operand is on.
+type Side = left | right
+
+fn Side.ordered<T: Plain>(self, operand: T, partner: T) -> (T, T) {
+  if self is :left { (operand, partner) } else { (partner, operand) }
+}
 
 // An operand, as far as the time to read it goes. Its rows run along the product's depth.
 type Source {

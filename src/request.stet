@@ -2,6 +2,7 @@
 
 import ./accumulator { Accumulator, Range, narrower_ranges_fit }
 import ./entry { Entry }
+import ./factor { Factor }
 import ./grid { Grid }
 import ./view { View }
 
@@ -101,37 +102,34 @@ pub fn admit_views<A: Entry, B: Entry>(
   (a, b, chosen)
 }
 
-// The side that an operand is on, beside a kept one.
-pub type Side = left | right
-
-pub fn Side.ordered<T: Plain>(self, operand: T, kept: T) -> (T, T) {
-  if self is :left { (operand, kept) } else { (kept, operand) }
-}
-
-// Like `admit_views`, for the partner of a kept operand.
-pub fn admit_view<T: Entry>(operand: View<T>, side: Side, kept: Summary) -> Summary fails Refusal {
-  spec exact = side.ordered(actual(operand), kept)
-  spec refusal = refusal_for(exact.0, exact.1)
+// Like `admit_views`, where an operand is kept. It takes the right one transposed.
+pub fn admit_kept(left: any Factor, right: any Factor) -> (Summary, Summary) fails Refusal {
+  spec xs = left.entries()
+  spec ys = right.entries()
+  spec refusal = refusal_for(
+    Summary { rows: left.shape().0, columns: left.shape().1, range: xs.range() },
+    Summary { rows: right.shape().1, columns: right.shape().0, range: ys.range() },
+  )
 
   claim if fails reason { refusal == reason } else { refusal is none }
   claim if succeeds {
-    admitted = side.ordered(result, kept)
-    result.covers(operand.grid()) and refusal_for(admitted.0, admitted.1) is none
+    (a, b) = result
+    a.covers(xs) and b.rows == ys.columns and b.columns == ys.rows and ys.is_within(b.range)
   }
 
-  shapes = side.ordered(shape_of(operand), kept.shape())
-  check_shapes(shapes.0, shapes.1)
+  (rows, depth) = left.shape()
+  (columns, right_depth) = right.shape()
+  check_shapes((rows, depth), (right_depth, columns))
 
-  var summary = summary_of(operand, operand.bounds())
-  (a, b) = side.ordered(summary, kept)
-  proof narrower_ranges_fit(:bits64, (a.range, b.range), (exact.0.range, exact.1.range), b.rows)
+  var a = Summary { rows, columns: depth, range: left.loose_range() }
+  var b = Summary { rows: depth, columns, range: right.loose_range() }
+  proof narrower_ranges_fit(:bits64, (a.range, b.range), (xs.range(), ys.range()), b.rows)
   _ = admit(a, b) catch :could_overflow {
-    summary = summary_of(operand, operand.range())
-    (left, right) = side.ordered(summary, kept)
-    admit(left, right)
+    (a.range, b.range) = (left.actual_range(), right.actual_range())
+    admit(a, b)
   }
 
-  summary
+  (a, b)
 }
 
 pub fn summary_of<T: Entry>(operand: View<T>, range: Range) -> Summary {
