@@ -79,11 +79,11 @@ pub fn plan<A: Entry, B: Entry>(left: View<A>, right: View<B>) -> Plan fails Ref
 
 // A matrix that's ready to be the left operand of many products. It owns a copy of its entries.
 pub type PackedLeft { kept: Kept }
-  claim @kept.format == left_format(@kept.range)
+  claim @kept.format == left_format(@kept.bounds)
 
 // The same, for the right operand. Its panels are those of its transpose.
 pub type PackedRight { kept: Kept, unturned: ProofOnly<Grid> }
-  claim @kept.format == right_format(@kept.range) and @kept.grid.is_transpose_of(@unturned)
+  claim @kept.format == right_format(@kept.bounds) and @kept.grid.is_transpose_of(@unturned)
 
 // The matrix that was packed.
 pub spec fn PackedLeft.grid(self) -> Grid { @kept.grid }
@@ -120,7 +120,7 @@ pub fn multiply_packed_left<T: Entry>(left: PackedLeft, right: View<T>) -> Matri
     left.grid().range(),
     right.grid().range(),
   )
-  routes.multiply_kept_left(left.kept, left.summary(), turned, b)
+  routes.multiply_kept_left(left.kept, left.loose_summary(), turned, b)
 }
 
 pub fn multiply_packed_right<T: Entry>(left: View<T>, right: PackedRight) -> Matrix fails Refusal {
@@ -139,7 +139,7 @@ pub fn multiply_packed_right<T: Entry>(left: View<T>, right: PackedRight) -> Mat
     left.grid().range(),
     right.grid().range(),
   )
-  routes.multiply_kept_right(left, a, right.kept, right.summary())
+  routes.multiply_kept_right(left, a, right.kept, right.loose_summary())
 }
 
 pub fn multiply_packed(left: PackedLeft, right: PackedRight) -> Matrix fails Refusal {
@@ -158,16 +158,25 @@ pub fn multiply_packed(left: PackedLeft, right: PackedRight) -> Matrix fails Ref
     left.grid().range(),
     right.grid().range(),
   )
-  schedule.multiply(left.kept, left.summary(), right.kept, right.summary())
+  schedule.multiply(left.kept, left.loose_summary(), right.kept, right.loose_summary())
 }
 
 // Returns the shape and the range of the matrix that was packed.
 pub fn PackedLeft.summary(self) -> Summary {
-  Summary { rows: @kept.rows, columns: @kept.depth, range: @kept.range }
+  Summary { rows: @kept.rows, columns: @kept.depth, range: @kept.range() }
 }
 
 pub fn PackedRight.summary(self) -> Summary {
-  Summary { rows: @kept.depth, columns: @kept.rows, range: @kept.range }
+  Summary { rows: @kept.depth, columns: @kept.rows, range: @kept.range() }
+}
+
+// The kernel goes by the bounds that the panels were packed for, even if the range is narrower.
+fn PackedLeft.loose_summary(self) -> Summary {
+  Summary { rows: @kept.rows, columns: @kept.depth, range: @kept.bounds }
+}
+
+fn PackedRight.loose_summary(self) -> Summary {
+  Summary { rows: @kept.depth, columns: @kept.rows, range: @kept.bounds }
 }
 
 // Returns the product with its zero points, bias and scale applied, as entries of type O. Each is
@@ -213,7 +222,8 @@ pub fn multiply_scaled_packed_left<O: Entry>(
 
   turned = right.transposed()
   proof grid.transpose_has_the_same_range(right.grid(), turned.grid())
-  (a, b, _) = scaled_request.admit<O>(left.kept, turned, settings)
+  (_, b, _) = scaled_request.admit<O>(left.kept, turned, settings)
+  a = left.loose_summary()
   proof scaled_admitted<O>(left.grid(), right.grid(), turned.grid(), settings)
   if is_large(a, b) { return by_strips<O>(left.kept, a, turned, b, settings) }
   whole<O>(routes.multiply_kept_left(left.kept, a, turned, b), left.kept, turned, settings)
@@ -232,7 +242,8 @@ pub fn multiply_scaled_packed_right<O: Entry>(
   }
 
   proof grid.transpose_has_the_same_range(right.grid(), right.kept.grid)
-  (a, b, _) = scaled_request.admit<O>(left, right.kept, settings)
+  (a, _, _) = scaled_request.admit<O>(left, right.kept, settings)
+  b = right.loose_summary()
   proof scaled_admitted<O>(left.grid(), right.grid(), right.kept.grid, settings)
   if is_large(a, b) { return by_strips<O>(left, a, right.kept, b, settings) }
   whole<O>(routes.multiply_kept_right(left, a, right.kept, b), left, right.kept, settings)
@@ -251,7 +262,8 @@ pub fn multiply_scaled_packed<O: Entry>(
   }
 
   proof grid.transpose_has_the_same_range(right.grid(), right.kept.grid)
-  (a, b, _) = scaled_request.admit<O>(left.kept, right.kept, settings)
+  _ = scaled_request.admit<O>(left.kept, right.kept, settings)
+  (a, b) = (left.loose_summary(), right.loose_summary())
   proof scaled_admitted<O>(left.grid(), right.grid(), right.kept.grid, settings)
   if is_large(a, b) { return by_strips<O>(left.kept, a, right.kept, b, settings) }
   whole<O>(schedule.multiply(left.kept, a, right.kept, b), left.kept, right.kept, settings)

@@ -19,15 +19,12 @@ import ./totals as block_totals { lane_at, row_sum }
 import ./view { View }
 
 pub trait Factor: Operand {
-  spec knows_its_range(self) -> Bool
-
   shape(self) -> Shape uses nothing
     claim result.0 == @entries().rows and result.1 == @entries().columns
 
   // Returns a range that holds every entry, and that may take no scan.
   loose_range(self) -> Range uses nothing
     claim result.has(@entries().range().low) and result.has(@entries().range().high)
-    claim if @knows_its_range() { result == @entries().range() }
 
   actual_range(self) -> Range uses nothing
     claim result == @entries().range()
@@ -41,8 +38,6 @@ pub trait Factor: Operand {
 }
 
 View<T: Entry> is Factor {
-  spec fn knows_its_range(self) -> Bool { false }
-
   fn shape(self) -> Shape { (@rows(), @columns()) }
   fn loose_range(self) -> Range { @bounds() }
   fn actual_range(self) -> Range { @range() }
@@ -97,14 +92,12 @@ simd fn sum_by_columns<T: Entry>(view: View<T>, top: Size, edit sums: [Int]) {
 }
 
 Kept is Factor {
-  spec fn knows_its_range(self) -> Bool { true }
-
   fn shape(self) -> Shape { (@rows, @depth) }
-  fn loose_range(self) -> Range { @range }
-  fn actual_range(self) -> Range { @range }
+  fn loose_range(self) -> Range { @bounds }
+  fn actual_range(self) -> Range { @range() }
 
   fn sum_rows(self, top: Size, edit sums: [Int]) {
-    if @range.is_zero() { return sums.fill(0) }
+    if @bounds.is_zero() { return sums.fill(0) }
 
     for first in 0..sums.size by block_rows {
       invariant first % block_rows == 0
@@ -121,7 +114,7 @@ fn sum_strip(kept: Kept, strip: Size) -> [Int; block_rows] {
   spec top = strip * block_rows
   spec height = min(kept.rows - top, block_rows)
 
-  proved require top < kept.rows and not kept.range.is_zero()
+  proved require top < kept.rows and not kept.bounds.is_zero()
   claim are_row_sums(result[..height], kept.grid, top, kept.depth)
 
   slab_count = kept.format.slab_count(kept.depth)

@@ -1,6 +1,7 @@
 // Where the kernel's blocks come from: a view, which is packed as it's needed, or a kept operand.
 // Either one's rows run along the product's depth, so a right operand is transposed first.
 
+import parallel
 import ./accumulator { Range }
 import ./block { Block, block_rows, part_is_a_block, strip_count }
 import ./flat { column_of, row_of }
@@ -87,40 +88,53 @@ inline fn pack_block<T: Entry>(part: View<T>, format: Format, edit block: Block)
   }
 }
 
-// A matrix of zeros has no blocks, since no product reads them.
+// `bounds` span every entry that it has ever held, and its format is for those. So they may be
+// wider than its range once a row is replaced. If they're zero it has no blocks, as no product
+// reads them.
 pub type Kept {
   pub readonly rows: Size,
   pub readonly depth: Size,
-  pub readonly range: Range,
+  pub readonly bounds: Range,
+  are_bounds_exact: Bool,
   pub readonly format: Format,
   pub readonly blocks: List<Block>,
   pub readonly grid: ProofOnly<Grid>,
 }
-  claim @grid.rows == @rows and @grid.columns == @depth and @grid.spans(@range)
-  claim @format.holds(@range) and @format is not :halves(_)
-  claim if @range.is_zero() { @blocks.is_empty() } else { are_blocks(@blocks, @grid, @format) }
+  claim @grid.rows == @rows and @grid.columns == @depth
+  claim @bounds.has(@grid.range().low) and @bounds.has(@grid.range().high)
+  claim if @are_bounds_exact { @bounds == @grid.range() }
+  claim @format.holds(@bounds) and @format is not :halves(_)
+  claim if @bounds.is_zero() { @blocks.is_empty() } else { are_blocks(@blocks, @grid, @format) }
 
 pub fn keep<T: Entry>(view: View<T>, format_for: fn(Range) -> Format) -> Kept {
   proved require every range: Range {
     format_for(range).holds(range) and format_for(range) is not :halves(_)
   }
 
-  claim result.grid == view.grid() and result.range == view.grid().range()
-  claim result.format == format_for(result.range)
+  claim result.grid == view.grid() and result.bounds == view.grid().range()
+  claim result.format == format_for(result.bounds)
 
   (rows, depth, range) = (view.rows(), view.columns(), view.range())
   format = format_for(range)
   blocks = if range.is_zero() { List<Block>() } else { fill_all(view, format, rows, depth) }
-  Kept { rows, depth, range, format, blocks, grid: proof_only(view.grid()) }
+  Kept {
+    rows,
+    depth,
+    bounds: range,
+    are_bounds_exact: true,
+    format,
+    blocks,
+    grid: proof_only(view.grid()),
+  }
 }
 
 pub Kept is Operand {
   spec fn entries(self) -> Grid { @grid }
-  spec fn is_ready(self, format: Format) -> Bool { format == @format and not @range.is_zero() }
+  spec fn is_ready(self, format: Format) -> Bool { format == @format and not @bounds.is_zero() }
 
   spec fn can_fill(self, format: Format) -> Bool {
-    not @range.is_zero() and match (@format, format) {
-      (:bytes(_), :words(1)) => @format.holds(@range)
+    not @bounds.is_zero() and match (@format, format) {
+      (:bytes(_), :words(1)) => @format.holds(@bounds)
       (:words(2), :halves(_)) => true
       else => false
     }
@@ -147,7 +161,7 @@ pub Kept is Operand {
           first_step,
           block,
           @grid,
-          @range,
+          @bounds,
           strip * block_rows,
           kept_slab * 2048,
         )
@@ -193,12 +207,31 @@ pub fn fill_all(operand: any Operand, format: Format, rows: Size, depth: Size) -
 
 // Returns the transpose of a strip's columns from `left` on, which have to lie in one slab.
 fn Kept.unpacked(self, strip: Size, left: Size, columns: Size) -> Matrix {
-  if @range.is_zero() {
+  if @bounds.is_zero() {
     return matrix.zeros(columns, min(@rows - strip * block_rows, block_rows))
   }
 
   block = @blocks[strip * @format.slab_count(@depth) + left / @format.slab_depth()]
   unpack(block, @format, left % @format.slab_depth(), columns)
+}
+
+// Returns the least and greatest entries, or zero for both if there are none.
+pub fn Kept.range(self) -> Range {
+  claim result == @grid.range()
+
+  if @are_bounds_exact or @bounds.is_zero() { @bounds } else { @scan() }
+}
+
+fn Kept.scan(self) -> Range {
+  (slabs, slab_depth) = (@format.slab_count(@depth), @format.slab_depth())
+  ranges = parallel.filled_by(@blocks.size, n => {
+    left = n % slabs * slab_depth
+    @unpacked(n / slabs, left, min(@depth - left, slab_depth)).view().range()
+  })
+
+  var range = ranges[0]
+  for other in ranges { range = range.joined(other) }
+  range
 }
 
 // Packs a kept operand again, in a format whose slabs are no deeper than its own.

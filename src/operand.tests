@@ -1,6 +1,6 @@
 import random
 import ./format { left_format, right_format }
-import /tests/model { sample }
+import /tests/model { filled, sample }
 
 test "a kept operand is packed again just as its view would be" {
   var rng = random.new(1)
@@ -12,4 +12,13 @@ test "a kept operand is packed again just as its view would be" {
     if format.lane_depth() > kept.format.lane_depth() { continue }
     expect kept.repacked(format) == fill_all(original.view(), format, rows, depth)
   }
+}
+
+test "a scan finds a lone entry in any block, and doesn't count the padding" {
+  (rows, depth) = (65, 2049)
+  (usual, lone) = each((5, 9), (-5, -9), (200, 130), (1000, 1 << 40))
+  var original = filled(rows, depth, usual)
+  original.entries[each(0, depth - 1, 64 * depth, rows * depth - 1)] = lone
+  expect keep(original.view(), left_format).scan()
+    == Range { low: min(usual, lone), high: max(usual, lone) }
 }

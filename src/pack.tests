@@ -48,7 +48,7 @@ fn packed<T: Entry>(view: View<T>) -> Packed {
   Packed {
     rows: kept.rows,
     depth: kept.depth,
-    range: kept.range,
+    range: kept.range(),
     format: kept.format,
     blocks: kept.blocks,
   }

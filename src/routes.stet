@@ -51,7 +51,7 @@ pub fn takes_blocks(
 pub fn multiply_kept_left<T: Entry>(left: Kept, a: Summary, right: View<T>, b: Summary) -> Matrix {
   spec ys = right.grid()
 
-  proved require a.rows == left.rows and a.columns == left.depth and a.range == left.range
+  proved require a.rows == left.rows and a.columns == left.depth and a.range == left.bounds
   proved require b.rows == a.columns == ys.columns
     and b.columns == ys.rows
     and ys.is_within(b.range)
@@ -66,7 +66,7 @@ pub fn multiply_kept_left<T: Entry>(left: Kept, a: Summary, right: View<T>, b: S
 }
 
 pub fn multiply_kept_right<T: Entry>(left: View<T>, a: Summary, right: Kept, b: Summary) -> Matrix {
-  proved require b.columns == right.rows and b.rows == right.depth and b.range == right.range
+  proved require b.columns == right.rows and b.rows == right.depth and b.range == right.bounds
   proved require a.covers(left.grid()) and a.columns == b.rows
   proved require holds_dots(:bits64, left.grid(), right.grid)
     and right.format == right_format(b.range)

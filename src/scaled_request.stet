@@ -68,8 +68,6 @@ pub fn admit<O: Entry>(
       and b.columns == ys.rows
       and ys.is_within(b.range)
       and chosen.holds_extremes(a.range, b.range, b.rows)
-      and (if left.knows_its_range() { a.range == xs.range() })
-      and (if right.knows_its_range() { b.range == ys.range() })
   }
 
   (rows, depth) = left.shape()
