@@ -37,6 +37,7 @@ pub type Route = cost.Route
 pub type Plan = cost.Plan
 pub type BadView = view.BadView
 pub type Refusal = request.Refusal
+pub type BadReplacement = operand.BadReplacement
 pub type Scaling = scaling.Scaling
 pub type Scale = scaling.Scale
 pub type Setting<T: Plain> = scaling.Setting<T>
@@ -85,7 +86,7 @@ pub type PackedLeft { kept: Kept }
 pub type PackedRight { kept: Kept, unturned: ProofOnly<Grid> }
   claim @kept.format == right_format(@kept.bounds) and @kept.grid.is_transpose_of(@unturned)
 
-// The matrix that was packed.
+// The matrix that it holds.
 pub spec fn PackedLeft.grid(self) -> Grid { @kept.grid }
 pub spec fn PackedRight.grid(self) -> Grid { @unturned }
 
@@ -100,6 +101,19 @@ pub fn pack_right<T: Entry>(right: View<T>) -> PackedRight {
 
   proof grid.transpose_has_the_same_range(right.grid(), right.transposed().grid())
   PackedRight { kept: keep(right.transposed(), right_format), unturned: proof_only(right.grid()) }
+}
+
+// Copies a 1 × depth view over a row, in place. If its entries need wider panels than the operand
+// has ever had, all of it is packed again.
+pub fn PackedLeft.replace_row<T: Entry>(edit self, row: Int, entries: View<T>)
+    fails BadReplacement {
+  @kept.replace_row(row, entries, left_format)
+}
+
+// The same, for a column and a depth × 1 view.
+pub fn PackedRight.replace_column<T: Entry>(edit self, column: Int, entries: View<T>)
+    fails BadReplacement {
+  @kept.replace_row(column, entries.transposed(), right_format)
 }
 
 // This and the next two give the answer or the refusal that `multiply` would.
@@ -161,7 +175,12 @@ pub fn multiply_packed(left: PackedLeft, right: PackedRight) -> Matrix fails Ref
   schedule.multiply(left.kept, left.loose_summary(), right.kept, right.loose_summary())
 }
 
-// Returns the shape and the range of the matrix that was packed.
+pub fn PackedLeft.rows(self) -> Size { @kept.rows }
+pub fn PackedLeft.columns(self) -> Size { @kept.depth }
+pub fn PackedRight.rows(self) -> Size { @kept.depth }
+pub fn PackedRight.columns(self) -> Size { @kept.rows }
+
+// Returns the matrix's shape and range. After a replacement, that may read every entry.
 pub fn PackedLeft.summary(self) -> Summary {
   Summary { rows: @kept.rows, columns: @kept.depth, range: @kept.range() }
 }

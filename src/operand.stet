@@ -1,9 +1,11 @@
 // Where the kernel's blocks come from: a view, which is packed as it's needed, or a kept operand.
 // Either one's rows run along the product's depth, so a right operand is transposed first.
 
+part replace
+
 import parallel
 import ./accumulator { Range }
-import ./block { Block, block_rows, part_is_a_block, strip_count }
+import ./block { Block, block_rows, panel_width, part_is_a_block, strip_count }
 import ./flat { column_of, row_of }
 import ./grid { Grid }
 import ./entry { Entry }
@@ -255,6 +257,6 @@ Repacker is Operand {
 }
 
 // Returns the blocks that the operand would have in a wider format.
-pub fn Kept.repacked(self, format: Format) -> List<Block> {
+fn Kept.repacked(self, format: Format) -> List<Block> {
   fill_all(Repacker { kept: self }, format, @rows, @depth)
 }
