@@ -21,6 +21,14 @@ pub fn plain_product(left: Matrix, right: Matrix) -> Matrix {
   Matrix { rows: left.rows, columns: right.columns, entries }
 }
 
+pub fn with_row(matrix: Matrix, row: Size, entries: [Int]) -> Matrix {
+  changed = List.filled_by(matrix.entries.size, n => {
+    if n / matrix.columns == row { entries[n % matrix.columns] } else { matrix.entries[n] }
+  })
+
+  Matrix { ..matrix, entries: changed }
+}
+
 pub fn filled(rows: Size, columns: Size, entry: Int) -> Matrix {
   Matrix { rows, columns, entries: List.filled(rows * columns, entry) }
 }

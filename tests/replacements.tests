@@ -1,8 +1,10 @@
 import panels {
-  Layout, Matrix, PackedLeft, Range, Scaling, Summary, View, multiply_packed, multiply_packed_left,
-  multiply_packed_right, pack_left, pack_right,
+  Entry, Layout, Matrix, PackedLeft, PackedRight, Range, Scaling, Summary, View, multiply_packed,
+  multiply_packed_left, multiply_packed_right, pack_left, pack_right,
 }
-import ./model { filled }
+import random { Rng }
+import ./model { Arrangement, filled, plain_product, sample, store, store_ints, with_row }
+import ./scaled_model { scaled_product }
 
 const a = Matrix<i8> { rows: 3, columns: 3, entries: [1, 2, 3, 4, 5, 6, -9, 0, 9] }
 const b = Matrix { rows: 3, columns: 2, entries: [1, 0, 0, 1, 1, 1] }
@@ -100,4 +102,154 @@ test "a replacement copies its entries, and leaves a copy of the operand alone" 
   entries.fill(0)
   expect_product(kept, b, [4, 5, 9, -6, 0, 9])
   expect_product(before, b, [4, 5, 10, 11, 0, 9])
+}
+
+// One matrix: plain, kept on the left, and transposed and kept on the right.
+type Table { plain: Matrix, left: PackedLeft, right: PackedRight }
+
+fn table_of(plain: Matrix) -> Table {
+  Table { plain, left: pack_left(plain.view()), right: pack_right(plain.view().transposed()) }
+}
+
+fn Table.replace<T: Entry>(edit self, row: Size, entries: View<T>) {
+  @plain = with_row(@plain, row, entries.list().map(entry => entry.int()))
+  @left.replace_row(row, entries)
+  @right.replace_column(row, entries.transposed())
+}
+
+// Tries all six calls. Those with the table on the right give the transposed product.
+fn Table.expect_products(self, partner: Matrix) {
+  (low, high) = (@plain.entries.min() else 0, @plain.entries.max() else 0)
+  summary = Summary { rows: @plain.rows, columns: @plain.columns, range: Range { low, high } }
+  expect @left.summary() == summary
+  expect @right.summary() == Summary { ..summary, rows: @plain.columns, columns: @plain.rows }
+
+  (ys, xs) = (partner.view(), partner.view().transposed())
+  expected = plain_product(@plain, partner)
+  turned = expected.view().transposed().list()
+  expect multiply_packed_left(@left, ys) == expected
+  expect multiply_packed(@left, pack_right(ys)) == expected
+  expect multiply_packed_right(xs, @right).entries == turned
+  expect multiply_packed(pack_left(xs), @right).entries == turned
+
+  settings = Scaling { left_zero: 3, right_zero: 3 }
+  scaled = scaled_product(@plain, partner, settings, Int.min_value(), Int.max_value())
+  expect panels.multiply_scaled_packed_left<Int>(@left, ys, settings) == scaled
+  expect panels.multiply_scaled_packed<Int>(@left, pack_right(ys), settings) == scaled
+  expect panels.multiply_scaled_packed_right<Int>(xs, @right, settings).entries
+    == scaled.view().transposed().list()
+}
+
+fn Table.expect_overflow(self, partner: Matrix) {
+  (ys, xs) = (partner.view(), partner.view().transposed())
+  expect multiply_packed_left(@left, ys) fails :could_overflow
+  expect multiply_packed_right(xs, @right) fails :could_overflow
+  expect multiply_packed(@left, pack_right(ys)) fails :could_overflow
+  expect panels.multiply_scaled_packed_left<Int>(@left, ys, Scaling {}) fails :could_overflow
+  expect panels.multiply_scaled_packed_right<Int>(xs, @right, Scaling {}) fails :could_overflow
+  expect panels.multiply_scaled_packed<Int>(pack_left(xs), @right, Scaling {}) fails :could_overflow
+}
+
+// Between them, these need every format of panels.
+table Width      | low: Int            | high: Int {
+  zeros          | 0                   | 0
+  small          | 1                   | 100
+  signed_bytes   | -128                | 127
+  unsigned_bytes | 0                   | 255
+  signed_words   | -32_768             | 32_767
+  unsigned_words | 0                   | 65_535
+  halves         | -0x80_0000          | 0x80_0000
+  signed_32      | -0x8000_0000        | 0x7fff_ffff
+  unsigned_32    | 0                   | 0xffff_ffff
+  four_digits    | -0x1_0000_0000_0000 | 0x1_0000_0000_0000
+}
+
+fn Width.sample(self, edit rng: Rng, rows: Size, columns: Size) -> Matrix {
+  sample(edit rng, rows, columns, @low, @high)
+}
+
+// The new entries have the type that suits their width, with junk between them.
+fn Table.replace_any(edit self, edit rng: Rng, width: Width, arrangement: Arrangement) {
+  (row, entries) = (rng.below(@plain.rows), width.sample(edit rng, 1, @plain.columns))
+  match width {
+    :signed_bytes => @replace(row, store(entries, arrangement, i8(99), n => i8(n)).view())
+    :unsigned_bytes => @replace(row, store(entries, arrangement, u8(99), n => u8(n)).view())
+    :signed_words => @replace(row, store(entries, arrangement, i16(99), n => i16(n)).view())
+    :unsigned_words => @replace(row, store(entries, arrangement, u16(99), n => u16(n)).view())
+    :signed_32 => @replace(row, store(entries, arrangement, i32(99), n => i32(n)).view())
+    :unsigned_32 => @replace(row, store(entries, arrangement, u32(99), n => u32(n)).view())
+    else => @replace(row, store_ints(entries, arrangement).view())
+  }
+}
+
+type Rows = Int where 1 <= it <= 70
+type Depth = Int where 0 <= it <= 9
+type Changes = List<(Width, Arrangement)> where it.size <= 6
+
+test "after any replacements, products are those of the entries that it has now" (
+  rows: Rows,
+  depth: Depth,
+  first: Width,
+  changes: Changes,
+  seed: u64,
+) {
+  var rng = random.new(seed)
+  var table = table_of(first.sample(edit rng, rows, depth))
+  for (width, arrangement) in changes {
+    table.replace_any(edit rng, width, arrangement)
+    limit = if rng.below(2) == 0 { 127 } else { 1000 }
+    table.expect_products(sample(edit rng, depth, 1 + rng.below(2), -limit, limit))
+  }
+}
+
+test "panels of any width take a row of any other, and then the old one back" {
+  var rng = random.new(1)
+  (first, next) = (each(Width.all), each(Width.all))
+  original = first.sample(edit rng, 17, 5)
+  var table = table_of(original)
+
+  // With 16 columns, entries of up to 26 bits are cut in halves.
+  limit = if max(first.high, next.high) <= Width.halves.high { 1 << 20 } else { 127 }
+  partners = [sample(edit rng, 5, 1, 0, 255), sample(edit rng, 5, 16, -limit, limit)]
+  for entries in [next.sample(edit rng, 1, 5).view(), original.view().block(16, 0, 1, 5)] {
+    table.replace(16, entries)
+    for partner in partners { table.expect_products(partner) }
+  }
+}
+
+test "a deep operand is widened one format after another" {
+  var rng = random.new(1)
+  var table = table_of(filled(3, 2051, 0))
+  for width in [Width.small, :unsigned_bytes, :signed_bytes, :halves, :unsigned_32, :four_digits] {
+    table.replace_any(edit rng, width, :by_rows)
+    table.expect_products(sample(edit rng, 2051, 1, -3, 3))
+  }
+}
+
+test "a product is refused for overflow only while the huge entry is there" {
+  (huge, row) = (each(Int.max_value(), Int.min_value()), each(0, 64))
+  (with_huge, without) = (with_row(filled(65, 2, 1), row, [1, huge]), filled(65, 2, 1))
+  partner = filled(2, 1, 1 << 60)
+  var table = table_of(each(with_huge, without))
+  for _ in 0..2 {
+    table.replace(row, with_huge.view().block(row, 0, 1, 2))
+    table.expect_overflow(partner)
+
+    // Another row's replacement doesn't hide it.
+    table.replace(1, filled(1, 2, 0).view())
+    table.expect_overflow(partner)
+
+    table.replace(row, filled(1, 2, 2).view())
+    table.expect_products(partner)
+  }
+}
+
+test "an operand whose rows all become zeros accepts any partner" {
+  var table = table_of(filled(2, 2, 1 << 40))
+  for row in 0..2 { table.replace(row, filled(1, 2, 0).view()) }
+
+  partner = filled(2, 1, Int.max_value())
+  expect multiply_packed_left(table.left, partner.view()).entries == [0, 0]
+  expect multiply_packed_right(partner.view().transposed(), table.right).entries == [0, 0]
+  table.expect_products(filled(2, 1, 7))
 }
