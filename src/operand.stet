@@ -1,7 +1,7 @@
 // Where the kernel's blocks come from: a view, which is packed as it's needed, or a kept operand.
 // Either one's rows run along the product's depth, so a right operand is transposed first.
 
-part replace
+part proofs/operand, replace
 
 import parallel
 import ./accumulator { Range }
@@ -13,7 +13,7 @@ import ./format { Format }
 import ./matrix { Matrix }
 import ./pack { pack_bytes, pack_words }
 import ./recut { halve, widen }
-import ./unpack { unpack }
+import ./unpack { is_turned_part, unpack, unpacking_gives_the_entries }
 import ./view { View }
 
 pub trait Operand {
@@ -77,6 +77,10 @@ View<T: Entry> is Operand {
 
 // Packs a view that has just one block's entries.
 inline fn pack_block<T: Entry>(part: View<T>, format: Format, edit block: Block) {
+  proved require 0 < part.rows() <= block_rows and 0 < part.columns() <= format.slab_depth()
+  proved require format.planes() <= 4
+  claim block.holds(part.grid(), format, 0, 0)
+
   block.reshape(part.rows(), part.columns().ceil_div(format.lane_depth()), format.planes())
   match format {
     :bytes(bytes) => pack_bytes(part, bytes, edit block)
@@ -104,6 +108,7 @@ pub type Kept {
 }
   claim @grid.rows == @rows and @grid.columns == @depth
   claim @bounds.has(@grid.range().low) and @bounds.has(@grid.range().high)
+  claim if @rows == 0 or @depth == 0 { @bounds.is_zero() }
   claim if @are_bounds_exact { @bounds == @grid.range() }
   claim @format.holds(@bounds) and @format is not :halves(_)
   claim if @bounds.is_zero() { @blocks.is_empty() } else { are_blocks(@blocks, @grid, @format) }
@@ -209,12 +214,34 @@ pub fn fill_all(operand: any Operand, format: Format, rows: Size, depth: Size) -
 
 // Returns the transpose of a strip's columns from `left` on, which have to lie in one slab.
 fn Kept.unpacked(self, strip: Size, left: Size, columns: Size) -> Matrix {
+  spec top = strip * block_rows
+
+  proved require top < @rows and 0 < columns and left + columns <= @depth
+  proved require @bounds.is_zero() or left % @format.slab_depth() + columns <= @format.slab_depth()
+
+  claim result.rows == columns and result.columns == min(@rows - top, block_rows)
+  claim is_turned_part(result, @grid, top, left)
+
   if @bounds.is_zero() {
     return matrix.zeros(columns, min(@rows - strip * block_rows, block_rows))
   }
 
-  block = @blocks[strip * @format.slab_count(@depth) + left / @format.slab_depth()]
-  unpack(block, @format, left % @format.slab_depth(), columns)
+  (slabs, slab) = (@format.slab_count(@depth), left / @format.slab_depth())
+  (block, first) = (@blocks[strip * slabs + slab], left % @format.slab_depth())
+  proof flat.position_is(strip, slab, slabs)
+  prove is_block(block, @grid, @format, strip, slab)
+  turned = unpack(block, @format, first, columns)
+  proof unpacking_gives_the_entries(
+    turned,
+    block,
+    @format,
+    first,
+    @grid,
+    @bounds,
+    top,
+    slab * @format.slab_depth(),
+  )
+  turned
 }
 
 // Returns the least and greatest entries, or zero for both if there are none.
@@ -225,15 +252,33 @@ pub fn Kept.range(self) -> Range {
 }
 
 fn Kept.scan(self) -> Range {
-  (slabs, slab_depth) = (@format.slab_count(@depth), @format.slab_depth())
-  ranges = parallel.filled_by(@blocks.size, n => {
-    left = n % slabs * slab_depth
-    @unpacked(n / slabs, left, min(@depth - left, slab_depth)).view().range()
-  })
+  proved require not @bounds.is_zero()
+  claim @grid.spans(result)
 
+  ranges = parallel.filled_by(@blocks.size, n => @range_of_block(n))
   var range = ranges[0]
-  for other in ranges { range = range.joined(other) }
+  for n, other in ranges {
+    invariant @grid.has(range.low) and @grid.has(range.high)
+    invariant every done in 0..n { @is_block_within(done, range) }
+
+    range = range.joined(other)
+  }
+
+  proof blocks_cover_the_grid(self, range)
   range
+}
+
+fn Kept.range_of_block(self, n: Size) -> Range {
+  require n < @blocks.size
+  claim @grid.has(result.low) and @grid.has(result.high) and @is_block_within(n, result)
+
+  slabs = @format.slab_count(@depth)
+  (strip, left) = (n / slabs, n % slabs * @format.slab_depth())
+  prove strip == row_of(n, slabs) and n % slabs == column_of(n, slabs)
+  turned = @unpacked(strip, left, min(@depth - left, @format.slab_depth()))
+  part = turned.view().transposed()
+  prove part.grid().is_part_of(@grid, strip * block_rows, left)
+  part.range()
 }
 
 // Packs a kept operand again, in a format whose slabs are no deeper than its own.
@@ -252,11 +297,16 @@ Repacker is Operand {
   fn fill(self, format: Format, strip: Size, slab: Size, edit block: Block) {
     left = slab * format.slab_depth()
     turned = @kept.unpacked(strip, left, min(@kept.depth - left, format.slab_depth()))
-    pack_block(turned.view().transposed(), format, edit block)
+    part = turned.view().transposed()
+    pack_block(part, format, edit block)
+    proof part_is_a_block(block, part.grid(), @kept.grid, format, strip * block_rows, left)
   }
 }
 
 // Returns the blocks that the operand would have in a wider format.
 fn Kept.repacked(self, format: Format) -> List<Block> {
+  proved require format.planes() <= 4 and format.lane_depth() <= @format.lane_depth()
+  claim are_blocks(result, @grid, format)
+
   fill_all(Repacker { kept: self }, format, @rows, @depth)
 }

@@ -115,7 +115,7 @@ proof fn bytes_add_up(
 }
 
 // What an entry's first few digits stand for.
-spec fn digits_sum(entry: Int, planes: Int) -> Int {
+pub spec fn digits_sum(entry: Int, planes: Int) -> Int {
   format = Format.words(4)
   (if planes > 0 { format.digit(entry, 0) } else { 0 })
     + (if planes > 1 { format.digit(entry, 1) * (1 << 16) } else { 0 })
@@ -123,7 +123,7 @@ spec fn digits_sum(entry: Int, planes: Int) -> Int {
     + (if planes > 3 { format.digit(entry, 3) * (1 << 48) } else { 0 })
 }
 
-proof fn planes_are_enough(range: Range, planes: Size, entry: Int) {
+pub proof fn planes_are_enough(range: Range, planes: Size, entry: Int) {
   require Format.words(planes).holds(range), range.has_or_pads(entry)
   claim digits_sum(entry, planes) == entry or digits_sum(entry, planes) == entry - (1 << 64)
 
