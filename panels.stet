@@ -107,13 +107,35 @@ pub fn pack_right<T: Entry>(right: View<T>) -> PackedRight {
 // has ever had, all of it is packed again.
 pub fn PackedLeft.replace_row<T: Entry>(edit self, row: Int, entries: View<T>)
     fails BadReplacement {
+  spec has_row = 0 <= row < (old self).grid().rows
+  spec has_shape = entries.rows() == 1 and entries.columns() == (old self).grid().columns
+
+  claim succeeds == (has_row and has_shape)
+  claim if succeeds { @grid().replaces_row((old self).grid(), row, entries.grid()) }
+  claim if fails reason {
+    (reason == :wrong_shape) == has_row and identical(self, old self)
+  }
+
   @kept.replace_row(row, entries, left_format)
 }
 
 // The same, for a column and a depth × 1 view.
 pub fn PackedRight.replace_column<T: Entry>(edit self, column: Int, entries: View<T>)
     fails BadReplacement {
+  spec has_column = 0 <= column < (old self).grid().columns
+  spec has_shape = entries.rows() == (old self).grid().rows and entries.columns() == 1
+
+  claim succeeds == (has_column and has_shape)
+  claim if succeeds {
+    @grid().replaces_column((old self).grid(), column, entries.grid())
+  }
+
+  claim if fails reason {
+    (reason == :wrong_shape) == has_column and identical(self, old self)
+  }
+
   @kept.replace_row(column, entries.transposed(), right_format)
+  @unturned = proof_only(@kept.grid.transposed())
 }
 
 // This and the next two give the answer or the refusal that `multiply` would.
@@ -182,10 +204,17 @@ pub fn PackedRight.columns(self) -> Size { @kept.rows }
 
 // Returns the matrix's shape and range. After a replacement, that may read every entry.
 pub fn PackedLeft.summary(self) -> Summary {
+  claim result.rows == @grid().rows and result.columns == @grid().columns
+  claim result.range == @grid().range()
+
   Summary { rows: @kept.rows, columns: @kept.depth, range: @kept.range() }
 }
 
 pub fn PackedRight.summary(self) -> Summary {
+  claim result.rows == @grid().rows and result.columns == @grid().columns
+  claim result.range == @grid().range()
+
+  proof grid.transpose_has_the_same_range(@grid(), @kept.grid)
   Summary { rows: @kept.depth, columns: @kept.rows, range: @kept.range() }
 }
 

@@ -78,6 +78,42 @@ pub spec fn Grid.is_part_of(self, whole: Grid, top: Int, left: Int) -> Bool {
   }
 }
 
+// It's the other grid with the line's entries in this row, and no other change.
+pub spec fn Grid.replaces_row(self, other: Grid, row: Int, line: Grid) -> Bool {
+  @rows == other.rows and @columns == other.columns and every i in 0..@rows {
+    every j in 0..@columns {
+      @at(i, j) == if i == row { line.at(0, j) } else { other.at(i, j) }
+    }
+  }
+}
+
+pub spec fn Grid.replaces_column(self, other: Grid, column: Int, line: Grid) -> Bool {
+  @rows == other.rows and @columns == other.columns and every i in 0..@rows {
+    every j in 0..@columns {
+      @at(i, j) == if j == column { line.at(i, 0) } else { other.at(i, j) }
+    }
+  }
+}
+
+pub spec fn Grid.with_row(self, row: Int, line: Grid) -> Grid {
+  opaque
+
+  claim result.replaces_row(self, row, line)
+
+  cells = range_list(0, @rows)
+    .map(i => range_list(0, @columns).map(j => if i == row { line.at(0, j) } else { @at(i, j) }))
+  Grid { ..self, cells }
+}
+
+pub spec fn Grid.transposed(self) -> Grid {
+  opaque
+
+  claim result.is_transpose_of(self)
+
+  cells = range_list(0, @columns).map(j => range_list(0, @rows).map(i => @at(i, j)))
+  Grid { rows: @columns, columns: @rows, cells }
+}
+
 pub proof fn transpose_has_the_same_range(grid: Grid, turned: Grid) {
   require turned.is_transpose_of(grid)
   claim turned.range() == grid.range()

@@ -1,11 +1,12 @@
 // Where the kernel's blocks come from: a view, which is packed as it's needed, or a kept operand.
 // Either one's rows run along the product's depth, so a right operand is transposed first.
 
-part proofs/operand, replace
+part proofs/operand, proofs/replace, replace
 
 import parallel
 import ./accumulator { Range }
-import ./block { Block, block_rows, panel_width, part_is_a_block, strip_count }
+import ./block { Block, Step, block_rows, panel_width, part_is_a_block, strip_count }
+import ./contents { byte_sum }
 import ./flat { column_of, row_of }
 import ./grid { Grid }
 import ./entry { Entry }

@@ -20,36 +20,108 @@ pub fn Kept.replace_row<T: Entry>(
   entries: View<T>,
   format_for: fn(Range) -> Format,
 ) fails BadReplacement {
+  spec has_row = 0 <= row < old @rows
+
+  proved require @format == format_for(@bounds)
+  proved require every range: Range {
+    format_for(range).holds(range)
+      and format_for(range) is not :halves(_)
+      and (if range.has(@bounds.low) and range.has(@bounds.high) {
+        format_for(range).lane_depth() <= @format.lane_depth()
+      })
+  }
+
+  claim succeeds == (has_row and entries.rows() == 1 and entries.columns() == old @depth)
+  claim if succeeds { @grid.replaces_row(old @grid, row, entries.grid()) }
+  claim if fails reason {
+    (reason == :wrong_shape) == has_row and identical(self, old self)
+  }
+
+  claim @format == format_for(@bounds)
+
   if not (0 <= row < @rows) { fail :outside_operand }
   if entries.rows() != 1 or entries.columns() != @depth { fail :wrong_shape }
 
-  // The bounds never shrink, or a row that came and went would have everything packed again each
-  // time.
+  // The bounds never shrink, or a wide row that came and went would cost a packing each time.
   bounds = @bounds.joined(entries.range())
   if bounds.is_zero() { return }
 
   format = format_for(bounds)
   if format != @format or @bounds.is_zero() { @blocks = @repacked(format) }
-  write_row(edit @blocks, format, row, entries)
-  (@bounds, @are_bounds_exact, @format) = (bounds, false, format)
+
+  grid: ProofOnly<Grid> = proof_only(@grid.with_row(row, entries.grid()))
+  write_row(entries, row, format, @grid, grid, edit @blocks)
+  prove grid.is_within(bounds)
+  (@bounds, @are_bounds_exact, @format, @grid) = (bounds, false, format, grid)
 }
 
 // Packs the entries by themselves, and copies their lanes over the row's in each slab.
-fn write_row<T: Entry>(edit blocks: [Block], format: Format, row: Size, entries: View<T>) {
+fn write_row<T: Entry>(
+  entries: View<T>,
+  row: Size,
+  format: Format,
+  before: ProofOnly<Grid>,
+  after: ProofOnly<Grid>,
+  edit blocks: [Block],
+) {
+  spec change = Change { before, after, row, line: entries.grid() }
+
+  proved require change.is_sound() and format.planes() <= 4 and are_blocks(blocks, before, format)
+  claim are_blocks(blocks, after, format)
+
+  (strip, slabs) = (row / block_rows, format.slab_count(entries.columns()))
   var packed = Block {}
-  for slab, edit block in blocks.chunk(row / block_rows, format.slab_count(entries.columns())) {
+  for slab in 0..slabs {
+    invariant change.has_reached(blocks, format, slab)
+
+    proof flat.position_is(strip, slab, slabs)
+    proof flat.positions_of_row(strip, slabs, blocks.size)
     entries.fill(format, 0, slab, edit packed)
-    copy_row(packed, format.planes(), row % block_rows, edit block)
+    spec was = blocks[strip * slabs + slab]
+    prove is_block(was, before, format, strip, slab)
+    copy_row(packed, format.planes(), row % block_rows, edit blocks[strip * slabs + slab])
+    proof copying_makes_the_change(change, format, slab, packed, was, blocks[strip * slabs + slab])
   }
+
+  proof other_strips_stay(change, format, blocks)
 }
 
 // Takes a block of one row.
 fn copy_row(packed: Block, planes: Size, row: Size, edit block: Block) {
-  (panel, k) = (row / panel_width, row % panel_width)
+  proved require packed.rows == 1 and packed.length == block.length > 0
+  proved require row < block.rows <= block_rows and block.steps.size == planes * block.plane_size()
+  proved require planes <= 4 and packed.steps.size == planes * packed.length
+  claim is_row_copied(packed, planes, row, old block, block)
+
   for plane in 0..planes {
-    edit steps = block.plane(plane).chunk(panel, packed.length)
-    for n, step in packed.plane(plane) { steps[n][k] = step[0] }
+    invariant identical(block, Block { ..old block, steps: block.steps })
+      and block.steps.size == (old block).steps.size
+    invariant every done in 0..plane { is_plane_copied(packed, done, row, old block, block) }
+    invariant every n in plane * block.plane_size()..block.steps.size {
+      block.steps[n] == (old block).steps[n]
+    }
+
+    copy_row_in_plane(packed.plane(plane), row, edit block.plane(plane))
   }
 
-  block.row_sums[panel][k] = packed.row_sums[0][0]
+  block.row_sums[row / panel_width][row % panel_width] = packed.row_sums[0][0]
+}
+
+// Takes a plane of each block.
+fn copy_row_in_plane(packed: [Step], row: Size, edit steps: [Step]) {
+  proved require packed.size > 0
+  claim every n in 0..steps.size {
+    every k in 0..panel_width {
+      steps[n][k]
+        == if is_lane_of(row, n, k, packed.size) {
+          packed[column_of(n, packed.size)][0]
+        } else {
+          (old steps)[n][k]
+        }
+    }
+  }
+
+  edit panel = steps.chunk(row / panel_width, packed.size)
+  for n, step in packed { panel[n][row % panel_width] = step[0] }
+  proof flat.positions_of_row(row / panel_width, packed.size, steps.size)
 }
