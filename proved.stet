@@ -183,6 +183,43 @@ pub proof fn scaling_goes_by_the_numbers<O: Entry>(
   }
 }
 
+// Replacing one vector of a table never changes what another one scores, on either side.
+pub proof fn other_rows_score_the_same(
+  table: Grid,
+  changed: Grid,
+  row: Int,
+  line: Grid,
+  queries: Grid,
+  before: Matrix,
+  after: Matrix,
+) {
+  require changed.replaces_row(table, row, line)
+  require before.is_product(table, queries), after.is_product(changed, queries)
+  claim every i in 0..before.rows {
+    every j in 0..before.columns {
+      i == row or after.entries[i * after.columns + j] == before.entries[i * before.columns + j]
+    }
+  }
+}
+
+pub proof fn other_columns_score_the_same(
+  table: Grid,
+  changed: Grid,
+  column: Int,
+  line: Grid,
+  queries: Grid,
+  before: Matrix,
+  after: Matrix,
+) {
+  require changed.replaces_column(table, column, line)
+  require before.is_product(queries, table), after.is_product(queries, changed)
+  claim every i in 0..before.rows {
+    every j in 0..before.columns {
+      j == column or after.entries[i * after.columns + j] == before.entries[i * before.columns + j]
+    }
+  }
+}
+
 pub type Limit = Int where 0 <= it <= Int.max_value()
 
 pub spec fn is_at_most(grid: Grid, limit: Int) -> Bool {
