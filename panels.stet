@@ -90,14 +90,23 @@ pub type PackedRight { kept: Kept, unturned: ProofOnly<Grid> }
 pub spec fn PackedLeft.grid(self) -> Grid { @kept.grid }
 pub spec fn PackedRight.grid(self) -> Grid { @unturned }
 
+// Its shape and its actual range, which `summary` returns.
+pub spec fn PackedLeft.actual(self) -> Summary {
+  Summary { rows: @kept.rows, columns: @kept.depth, range: @grid().range() }
+}
+
+pub spec fn PackedRight.actual(self) -> Summary {
+  Summary { rows: @kept.depth, columns: @kept.rows, range: @grid().range() }
+}
+
 pub fn pack_left<T: Entry>(left: View<T>) -> PackedLeft {
-  claim result.grid() == left.grid() and result.summary() == actual(left)
+  claim result.grid() == left.grid() and result.actual() == actual(left)
 
   PackedLeft { kept: keep(left, left_format) }
 }
 
 pub fn pack_right<T: Entry>(right: View<T>) -> PackedRight {
-  claim result.grid() == right.grid() and result.summary() == actual(right)
+  claim result.grid() == right.grid() and result.actual() == actual(right)
 
   proof grid.transpose_has_the_same_range(right.grid(), right.transposed().grid())
   PackedRight { kept: keep(right.transposed(), right_format), unturned: proof_only(right.grid()) }
@@ -140,7 +149,7 @@ pub fn PackedRight.replace_column<T: Entry>(edit self, column: Int, entries: Vie
 
 // This and the next two give the answer or the refusal that `multiply` would.
 pub fn multiply_packed_left<T: Entry>(left: PackedLeft, right: View<T>) -> Matrix fails Refusal {
-  spec refusal = refusal_for(left.summary(), actual(right))
+  spec refusal = refusal_for(left.actual(), actual(right))
 
   claim if fails reason { refusal == reason } else { refusal is none }
   claim if succeeds { result.is_product(left.grid(), right.grid()) }
@@ -160,7 +169,7 @@ pub fn multiply_packed_left<T: Entry>(left: PackedLeft, right: View<T>) -> Matri
 }
 
 pub fn multiply_packed_right<T: Entry>(left: View<T>, right: PackedRight) -> Matrix fails Refusal {
-  spec refusal = refusal_for(actual(left), right.summary())
+  spec refusal = refusal_for(actual(left), right.actual())
 
   claim if fails reason { refusal == reason } else { refusal is none }
   claim if succeeds { result.is_product(left.grid(), right.grid()) }
@@ -179,7 +188,7 @@ pub fn multiply_packed_right<T: Entry>(left: View<T>, right: PackedRight) -> Mat
 }
 
 pub fn multiply_packed(left: PackedLeft, right: PackedRight) -> Matrix fails Refusal {
-  spec refusal = refusal_for(left.summary(), right.summary())
+  spec refusal = refusal_for(left.actual(), right.actual())
 
   claim if fails reason { refusal == reason } else { refusal is none }
   claim if succeeds { result.is_product(left.grid(), right.grid()) }
@@ -204,15 +213,13 @@ pub fn PackedRight.columns(self) -> Size { @kept.rows }
 
 // Returns the matrix's shape and range. After a replacement, that may read every entry.
 pub fn PackedLeft.summary(self) -> Summary {
-  claim result.rows == @grid().rows and result.columns == @grid().columns
-  claim result.range == @grid().range()
+  claim result == @actual()
 
   Summary { rows: @kept.rows, columns: @kept.depth, range: @kept.range() }
 }
 
 pub fn PackedRight.summary(self) -> Summary {
-  claim result.rows == @grid().rows and result.columns == @grid().columns
-  claim result.range == @grid().range()
+  claim result == @actual()
 
   proof grid.transpose_has_the_same_range(@grid(), @kept.grid)
   Summary { rows: @kept.depth, columns: @kept.rows, range: @kept.range() }
@@ -261,7 +268,7 @@ pub fn multiply_scaled_packed_left<O: Entry>(
   right: View<any Entry>,
   settings: Scaling,
 ) -> Matrix<O> fails ScaledRefusal {
-  spec refusal = scaled_refusal_for<O>(left.summary(), actual(right), settings)
+  spec refusal = scaled_refusal_for<O>(left.actual(), actual(right), settings)
 
   claim if fails reason { refusal == reason } else { refusal is none }
   claim if succeeds {
@@ -282,7 +289,7 @@ pub fn multiply_scaled_packed_right<O: Entry>(
   right: PackedRight,
   settings: Scaling,
 ) -> Matrix<O> fails ScaledRefusal {
-  spec refusal = scaled_refusal_for<O>(actual(left), right.summary(), settings)
+  spec refusal = scaled_refusal_for<O>(actual(left), right.actual(), settings)
 
   claim if fails reason { refusal == reason } else { refusal is none }
   claim if succeeds {
@@ -302,7 +309,7 @@ pub fn multiply_scaled_packed<O: Entry>(
   right: PackedRight,
   settings: Scaling,
 ) -> Matrix<O> fails ScaledRefusal {
-  spec refusal = scaled_refusal_for<O>(left.summary(), right.summary(), settings)
+  spec refusal = scaled_refusal_for<O>(left.actual(), right.actual(), settings)
 
   claim if fails reason { refusal == reason } else { refusal is none }
   claim if succeeds {
