@@ -2,8 +2,8 @@
 
 Exact, fast products of integer matrices, as a Stet package. It repacks operands into the narrow
 panels that its vector kernel wants, skips that for thin or tiny products, and lets you keep a packed
-operand for later calls. A product that could overflow is refused. A scaled product gives narrow
-entries back, ready for a quantized network's next layer.
+operand for later calls, and replace its vectors one at a time. A product that could overflow is
+refused. A scaled product gives narrow entries back, ready for a quantized network's next layer.
 
 Add it to your project with `stet add PATH/TO/THIS/FOLDER local/panels`.
 
@@ -42,6 +42,8 @@ Entries may be i8, u8, i16, u16, i32, u32 or Int. A plain product is a `Matrix` 
 | `multiply(left, right)` | Multiplies by the route that looks cheaper. To choose, add `:direct` or `:packed` |
 | `pack_left(view)`, `pack_right(view)` | Packs an operand to keep. It's a copy, which threads can share |
 | `multiply_packed_left(packed, view)`, `multiply_packed_right(view, packed)`, `multiply_packed(left, right)` | Multiplies kept operands, always by the kernel |
+| `packed.replace_row(i, view)`, `packed.replace_column(j, view)` | Replaces a row of a kept left operand, or a column of a kept right one |
+| `packed.rows()`, `packed.columns()`, `packed.summary()` | Gives a kept operand's shape, or its shape and range |
 | `multiply_scaled<T>(left, right, settings)` | Makes a scaled product, which is a `Matrix<T>` |
 | `multiply_scaled_packed_left<T>(…)`, `multiply_scaled_packed_right<T>(…)`, `multiply_scaled_packed<T>(…)` | The same, with kept operands. One kept operand serves plain products and any settings |
 | `plan(left, right)` | Gives the `accumulator`, the `route()`, and `pays_to_keep_left(n)` and `pays_to_keep_right(n)` for n such products |
@@ -52,6 +54,39 @@ Making a view fails with a `BadView` if it doesn't fit its storage. A plain prod
 - `:could_overflow`: judging by each operand's least and greatest entry, a sum could exceed 64 bits.
 - `:too_large`: the product has over 2^48 entries, which no list can hold. Running out of memory
   below that isn't a refusal, and ends the program as it would anywhere.
+
+## Replacing a row or a column
+
+```stet
+import local/panels { View }
+
+fn main() {
+  vectors: List<i8> = [1, 2, 3, 4, 5, 6, -9, 0, 9]
+  var table = panels.pack_left(View.row_major(vectors, 3, 3))
+  query = View.column_major([1, 0, 1], 3, 1)
+  Console.print("{panels.multiply_packed_left(table, query).entries}")  // [4, 10, 0]
+
+  // The new entries are copied, and may have any layout and entry type.
+  table.replace_row(1, View.row_major([7, -8, 2], 1, 3))
+  Console.print("{panels.multiply_packed_left(table, query).entries}")  // [4, 9, 0]
+}
+```
+
+The view is 1 × depth for a row, and depth × 1 for a column. Later products and their refusals go by
+the new entries alone. A replacement that's refused changes nothing, and fails with a `BadReplacement`:
+- `:outside_operand`: the operand has no such row or column. They're counted from 0.
+- `:wrong_shape`: it has, but the view has the wrong shape.
+
+The change is made in place. In a table of 100,000 × 256 bytes, on either side, it takes about 0.25 µs,
+where packing the table takes 1 ms. These things cost more:
+- **Entries that outgrow the panels have the whole operand packed again,** as the first 1,000 in a table
+  of bytes does, or the first entry that isn't zero in a table of zeros. That takes about 7 ms in that
+  table, and holds the old panels and the new ones at once. It happens at most six times in an
+  operand's life, since panels never get narrower again.
+- So products keep the speed and memory of the widest entries that the operand has ever held. In that
+  table a query takes about three times as long after a 1,000, even once it's gone.
+- After a replacement, `summary()` reads the whole operand to find its range, in 2 ms there. So does a
+  product that might overflow, judging by all that the operand has held. `rows()` and `columns()` don't.
 
 ## Scaled products
 
@@ -125,6 +160,9 @@ A scaled product fails with a `ScaledRefusal`, which is the first of these that 
    column sums (src/center.stet), and scales in vector lanes (src/narrow.stet). From 262,144 entries
    on, it's cut along its longer side, and each core holds the sums for just one piece at a time
    (src/scaled_schedule.stet). A piece has about 32,768 entries, or 64 rows or columns if that's more.
+7. A replacement packs the new row by itself, and copies its lanes over the old row's (src/replace.stet).
+   A kept operand has bounds on its entries, which only grow. Its entries are read back from the panels
+   (src/unpack.stet) only to widen those, or to find its actual range.
 
 These shapes still leave cores idle:
 - A packed product whose depth is under four times its rows is shared by rows alone. With under 32
@@ -137,8 +175,8 @@ These shapes still leave cores idle:
   6,144 deep. A single dot product gets one, and so does the direct path's transposed copy.
 
 A kept operand suits any partner. It takes 1 byte an entry if its range fits in an i8 or a u8, and
-otherwise 2 bytes for each digit. Its rows (on the right, its columns) are rounded up to 16, so a
-lone vector is a poor thing to pack.
+otherwise 2 bytes for each digit. Entries that were replaced count toward that. Its rows (on the right,
+its columns) are rounded up to 16, so a lone vector is a poor thing to pack.
 
 A view whose rows overlap can be far larger than its storage. Packing one may copy every entry that
 it shows, and `range()` may read every one. `range()` can't take 2^63 entries or more, and panics.
@@ -215,8 +253,15 @@ Proved, for every entry type, shape, layout and route, of each call that returns
 - **No request is accepted if three plain loops would overflow 64 bits on it,** even partway. None is
   refused for overflow if its depth times the two largest magnitudes fits in 64 bits (proved.stet).
 - **A packed operand gives the same products and refusals whatever layout or entry type it came
-  from,** and they're those of `multiply`. Each lane of its panels is fixed by the matrix's numbers, its
-  padding stands for zeros, and it's only ever asked for a format that it can give.
+  from,** and they're those of `multiply`. Each lane of its panels is fixed by their format and the
+  matrix's numbers, its padding stands for zeros, and it's only ever asked for a format that it can
+  give.
+- **A replacement puts the view's entries in that row or column, and changes no other entry,** nor the
+  shape (panels.stet). So no other vector's plain scores change (proved.stet). All that's said here of
+  kept operands' products and refusals holds after any number of replacements, for the entries that
+  they have then, and `summary()` gives those entries' range.
+- **A replacement is refused exactly when there's no such row or column, or else the view's shape is
+  wrong.** It says which, and changes nothing.
 - **Every scaled entry is exactly what the five steps give,** for each output type and all four calls
   (panels.stet). So it's rounded once, to the nearest integer or on a tie the even one, never wraps, and
   lies within the bounds. With no settings and Ints out, it's the plain product's (proved.stet).
@@ -232,7 +277,7 @@ Proved, for every entry type, shape, layout and route, of each call that returns
 
 To check what those claims say, read `Matrix.is_product` (src/matrix.stet), `refusal_for`
 (src/request.stet), `holds_extremes` (src/accumulator.stet), `View.grid` (src/view.stet),
-`Layout.position` (src/layout.stet) and src/grid.stet. For scaled products, add
+`Layout.position` (src/layout.stet), `actual` (panels.stet) and src/grid.stet. For scaled products, add
 `Matrix.is_scaled_product`, src/steps.stet and `scaled_refusal_for` (src/scaled_request.stet). The other
 claims, the lemmas in src/proofs/ and the modules that say that they aren't compiled are steps toward
 these. Your own claims can use `is_product`, `is_scaled_product`, and the `grid()` of a view or a kept
@@ -245,7 +290,10 @@ Only tested:
   on both sides of the 32-bit and 64-bit limits.
 - **The machine code.** The proofs are about the source, and take it that a parallel loop gives a plain
   loop's result. test/optimized.sh compares large products with three loops on the real vector
-  instructions, with several threads sharing a kept operand. test/scaled.sh does so for scaled ones.
+  instructions, with several threads sharing a kept operand. test/scaled.sh does so for scaled ones,
+  and test/replaced.sh checks products after replacements.
+- That a refused replacement doesn't panic or read the view's entries, and that replacing a row or a
+  column of the table above averages under a hundredth of the time to pack it (test/replaced.sh).
 - That thin and tiny products go down the direct path, and when keeping an operand pays. Speed itself
   is only measured, by bench/.
 - That a request whose shapes are wrong or too large, or whose settings are bad, is refused before any
