@@ -221,7 +221,6 @@ pub fn PackedLeft.summary(self) -> Summary {
 pub fn PackedRight.summary(self) -> Summary {
   claim result == @actual()
 
-  proof grid.transpose_has_the_same_range(@grid(), @kept.grid)
   Summary { rows: @kept.depth, columns: @kept.rows, range: @kept.range() }
 }
 

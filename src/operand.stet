@@ -230,7 +230,6 @@ fn Kept.unpacked(self, strip: Size, left: Size, columns: Size) -> Matrix {
   (slabs, slab) = (@format.slab_count(@depth), left / @format.slab_depth())
   (block, first) = (@blocks[strip * slabs + slab], left % @format.slab_depth())
   proof flat.position_is(strip, slab, slabs)
-  prove is_block(block, @grid, @format, strip, slab)
   turned = unpack(block, @format, first, columns)
   proof unpacking_gives_the_entries(
     turned,

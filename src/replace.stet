@@ -94,8 +94,6 @@ fn copy_row(packed: Block, planes: Size, row: Size, edit block: Block) {
   claim is_row_copied(packed, planes, row, old block, block)
 
   for plane in 0..planes {
-    invariant identical(block, Block { ..old block, steps: block.steps })
-      and block.steps.size == (old block).steps.size
     invariant every done in 0..plane { is_plane_copied(packed, done, row, old block, block) }
     invariant every n in plane * block.plane_size()..block.steps.size {
       block.steps[n] == (old block).steps[n]
@@ -123,5 +121,4 @@ fn copy_row_in_plane(packed: [Step], row: Size, edit steps: [Step]) {
 
   edit panel = steps.chunk(row / panel_width, packed.size)
   for n, step in packed { panel[n][row % panel_width] = step[0] }
-  proof flat.positions_of_row(row / panel_width, packed.size, steps.size)
 }

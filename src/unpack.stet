@@ -6,7 +6,7 @@ import ./accumulator { Range }
 import ./block { Block, panel_count, panel_width }
 import ./digits { digit_bits }
 import ./factor { digits_sum, planes_are_enough }
-import ./flat { column_of, positions_of_row, row_of }
+import ./flat { column_of, row_of }
 import ./format { Bytes, Format }
 import ./grid { Grid }
 import ./lanes { Quarter, even, odd, signed_byte, store_lanes, unsigned_byte }
@@ -24,10 +24,10 @@ pub simd fn unpack(block: Block, format: Format, first: Size, columns: Size) -> 
 
   var entries = List.filled(columns * block.rows, 0)
   for j in 0..columns {
+    // The earlier columns are finished.
     invariant are_unpacked(entries, block, format, first, j * block.rows)
 
     read_column(block, format, first + j, edit entries.chunk(j, block.rows))
-    proof positions_of_row(j, block.rows, entries.size)
   }
 
   Matrix { rows: columns, columns: block.rows, entries }
@@ -38,10 +38,6 @@ inline fn read_column(block: Block, format: Format, column: Size, edit entries: 
   claim every i in 0..entries.size { entries[i] == entry_at(block, format, i, column) }
 
   for panel in 0..panel_count(block.rows) {
-    invariant every i in 0..min(panel * panel_width, entries.size) {
-      entries[i] == entry_at(block, format, i, column)
-    }
-
     found = match format {
       :bytes(bytes) => read_bytes(block, bytes, panel, column)
       :words(planes) => read_words(block, planes, panel, column)

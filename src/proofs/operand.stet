@@ -24,7 +24,5 @@ proof fn blocks_cover_the_grid(kept: Kept, range: Range) {
   } by {
     (strip, slab) = (i / block_rows, j / kept.format.slab_depth())
     flat.position_is(strip, slab, slabs)
-    prove strip * slabs + slab < kept.blocks.size
-    prove kept.is_block_within(strip * slabs + slab, range)
   }
 }

@@ -73,6 +73,7 @@ proof fn only_the_rows_lanes_change(change: Change, format: Format, plane: Int, 
       format.lane(change.before, plane, i, j)
     }
 
+  // A lane depends only on a few entries of its own row.
   if i == change.row {
     block.same_entries_make_the_same_lane(format, plane, change.after, i, j, change.line, 0, j)
   } else {
@@ -98,7 +99,6 @@ proof fn copying_makes_the_change(
   claim is_block(now, change.after, format, strip, slab)
 
   (top, left) = (strip * block_rows, slab * format.slab_depth())
-  prove was.holds(change.before, format, top, left) and packed.holds(change.line, format, 0, left)
   prove every plane in 0..format.planes() {
     now.has_plane(change.after, format, plane, top, left)
   } by {
@@ -106,7 +106,6 @@ proof fn copying_makes_the_change(
   }
 
   if format is :bytes(bytes) {
-    prove is_plane_copied(packed, 0, row, was, now)
     copying_keeps_the_row_sums(bytes.is_signed, row, packed, was, now)
   }
 }
@@ -136,7 +135,6 @@ proof fn copying_changes_a_plane(
   } by {
     (first, step) = (top + row_of(n, length) * panel_width, column_of(n, length))
     column = left + format.lane_depth() * step
-    flat.position_is(0, step, length)
     unfold format.has_step(packed.steps[from + step], change.line, plane, 0, left, length, step)
     unfold format.has_step(was.steps[start + n], change.before, plane, top, left, length, n)
     prove packed.steps[from + step][0] == format.lane(change.line, plane, 0, column)
@@ -168,7 +166,6 @@ proof fn copying_keeps_the_row_sums(
         == byte_sum(now.steps[panel * length..][..length], is_signed, k, length)
     }
   } by {
-    flat.positions_of_row(panel, length, was.plane_size())
     steps = now.steps[panel * length..][..length]
     prove every k in 0..panel_width {
       now.row_sums[panel][k] == byte_sum(steps, is_signed, k, length)
@@ -234,14 +231,11 @@ proof fn other_block_stays(change: Change, format: Format, other: Block, strip: 
     other.has_plane(change.after, format, plane, top, left)
   } by {
     start = plane * other.plane_size()
-    prove other.has_plane(change.before, format, plane, top, left)
-    flat.positions_of_row(other.panels(), length, other.plane_size())
     prove every n in 0..other.plane_size() {
       format.has_step(other.steps[start + n], change.after, plane, top, left, length, n)
     } by {
       (first, column) =
         (top + row_of(n, length) * panel_width, left + format.lane_depth() * column_of(n, length))
-      unfold format.has_step(other.steps[start + n], change.before, plane, top, left, length, n)
       prove every k in 0..panel_width {
         other.steps[start + n][k] == format.lane(change.after, plane, first + k, column)
       } by {

@@ -70,7 +70,6 @@ pub proof fn unpacking_gives_the_entries(
       turned.entries[j * turned.columns + i] == grid.at(top + i, left + first + j)
     }
   } by {
-    flat.position_is(j, i, block.rows)
     entry_is_there(block, format, grid, range, top, left, i, first + j)
   }
 }
@@ -104,7 +103,6 @@ proof fn entry_is_there(
       slabs.lane_is_there(block, grid, format, top, left, plane, i, j / 2)
     }
 
-    prove words_at(block, planes, i, j) == digits_sum(entry, planes)
     planes_are_enough(range, planes, entry)
   }
 }
