@@ -243,39 +243,41 @@ whichever route and kernel `multiply` would take. It has these limits, so if it 
 
 ## What's proved, and what's tested
 
-Proved, for every entry type, shape, layout and route, of each call that returns or is refused:
+These are proved for every entry type, shape, layout and route. They're about calls that return or are
+refused. That a call never panics or hangs is only tested.
 - **Every plain product equals the three-loop result,** worked out with no limit on its sums. So no padding
-  or neighboring storage gets into it. That's claimed of `multiply` and of the three calls on kept
-  operands (panels.stet).
-- **A plain request is refused exactly when one of the three reasons above applies.** Overflow is judged by
-  the operands' least and greatest entries, so a product whose own sums would fit can still be
-  refused. `plan` refuses the same requests, and names the narrowest accumulator for those ranges.
-- **No request is accepted if three plain loops would overflow 64 bits on it,** even partway. None is
-  refused for overflow if its depth times the two largest magnitudes fits in 64 bits (proved.stet).
-- **A packed operand gives the same products and refusals whatever layout or entry type it came
-  from,** and they're those of `multiply`. Each lane of its panels is fixed by their format and the
-  matrix's numbers, its padding stands for zeros, and it's only ever asked for a format that it can
-  give.
+  or neighboring storage gets into it. That holds for `multiply` and the three calls on kept operands.
+- **A plain product is refused exactly when the shapes differ, it's too large, or it could overflow.**
+  Overflow is judged by the operands' least and greatest entries, so a product whose own sums would fit
+  can still be refused. `plan` refuses the same requests, and names the narrowest accumulator for those
+  entries.
+- **A plain product is always refused if three loops would overflow 64 bits on it,** even partway. It's
+  never refused for overflow if its depth times each operand's largest magnitude fits in 64 bits. A
+  scaled product still can be, because of its zero points.
+- **A kept operand gives the same products and refusals as `multiply`,** whatever layout or entry type
+  it came from, and `summary()` gives its shape and range. After any number of replacements, all of
+  those go by the entries that it has then.
 - **A replacement puts the view's entries in that row or column, and changes no other entry,** nor the
-  shape (panels.stet). So no other vector's plain scores change (proved.stet). All that's said here of
-  kept operands' products and refusals holds after any number of replacements, for the entries that
-  they have then, and `summary()` gives those entries' range.
+  shape. So the other rows or columns of a plain product stay the same, unless the new entries are so
+  large that the whole product is refused.
 - **A replacement is refused exactly when there's no such row or column, or else the view's shape is
   wrong.** It says which, and changes nothing.
-- **Every scaled entry is exactly what the five steps give,** for each output type and all four calls
-  (panels.stet). So it's rounded once, to the nearest integer or on a tie the even one, never wraps, and
-  lies within the bounds. With no settings and Ints out, it's the plain product's (proved.stet).
-- **A scaled request is refused exactly when one of its four reasons applies,** and for the first of them.
+- **Every scaled entry is exactly what the five steps give,** for each output type and all four calls.
+  So it's rounded once, to the nearest integer or on a tie the even one, never wraps, and lies within
+  the bounds. With no settings and Ints out, it's the plain product's entry.
+- **A scaled product is refused exactly when one of the four reasons under "Scaled products" applies,**
+  and it gives the first of them.
 - **Scaled answers and refusals go by the operands' numbers alone,** and so not by their layout, their
   entry type or what was kept.
 - **A view shows the entries that you asked for,** and is refused exactly when it doesn't fit. That
   covers `strided`, `row_major`, `column_major`, `transposed` and `block`, and what `at`, `list` and
   `range` return. No view's entries lie outside its storage.
-- **Keeping is never said to pay for fewer than two products,** and if it's said to pay for some
-  number of them, it is for any more (proved.stet). Whether it really pays is only tested.
-- The estimate's shortcut for tiny products picks the route that the whole estimate would.
+- **`plan` never says that keeping an operand pays for fewer than two products.** If it says so for some
+  number of them, it does for any more. Whether it really pays is only tested.
+- **Tiny products skip most of the cost estimate,** and still take the route that it would pick.
 
-To check what those claims say, read `Matrix.is_product` (src/matrix.stet), `refusal_for`
+The main claims are in panels.stet, proved.stet and src/view.stet.
+To check what they say, read `Matrix.is_product` (src/matrix.stet), `refusal_for`
 (src/request.stet), `holds_extremes` (src/accumulator.stet), `View.grid` (src/view.stet),
 `Layout.position` (src/layout.stet), `actual` (panels.stet) and src/grid.stet. For scaled products, add
 `Matrix.is_scaled_product`, src/steps.stet and `scaled_refusal_for` (src/scaled_request.stet). The other
@@ -301,4 +303,4 @@ Only tested:
 - How much memory deep, shallow, wide and scaled products take (test/memory.sh), that wide ones keep
   the cores busy, and that the three scaled ones above take at most 1.5 times as long as plain ones
   (test/cores.sh).
-- Which `BadView` a refused view gives.
+- Which `BadView` a refused view gives, and what a kept operand's `rows()` and `columns()` return.
