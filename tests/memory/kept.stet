@@ -1,4 +1,4 @@
-// Checks that a deep scaled product with a kept operand takes no memory by its depth.
+// Checks that a deep scaled product takes no memory by its depth, whichever operands are kept.
 
 import panels { Entry, Layout, Matrix, Scale, Scaling, View }
 import ./peak { check_peak }
@@ -8,8 +8,16 @@ const kept_bytes = 512_000_000
 const max_bytes = 200_000_000
 
 fn main() {
+  check_unkept()
   check_sound()
   check_signal()
+}
+
+// At this depth, a copy of 64 of the left operand's rows for each core would just pass the limit.
+fn check_unkept() {
+  (xs, ys) = (List.filled(400_512, 3), List.filled(400_512, 1 << 34))
+  product = panels.multiply_scaled<Int>(windows(xs), windows(ys).transposed(), Scaling {})
+  check(product.view(), [1_200_000 << 34; 3], 0, "entries of three digits")
 }
 
 fn check_sound() {

@@ -2,10 +2,14 @@
 
 import unix
 
-pub fn check_peak(max_bytes: Int, request: Str) {
+pub fn peak_bytes() -> Int {
   :ok(_, _, peak) = Process.resource_usage() else panic("the peak memory is known")
-  if peak > max_bytes {
-    Log.line("{request} took {peak >> 20} MB")
+  peak
+}
+
+pub fn check_peak(max_bytes: Int, request: Str) {
+  if peak_bytes() > max_bytes {
+    Log.line("{request} took {peak_bytes() >> 20} MB")
     panic("too much memory")
   }
 }
