@@ -44,9 +44,11 @@
 - Either bound of a scaled product may be left out by itself. The output zero point may lie outside
   the bounds, and an operand's zero point outside its entry type.
 - A scaled product of 262,144 entries or more never holds all of its 64-bit sums at once, though each
-  core holds a piece of them. With bytes in and out,
-  64 × 200 × 500,000 takes under 64 MB beyond its operands and result. On four cores, it,
+  core holds a piece of them. Only a very deep one may, where that takes less memory. With bytes in and
+  out, 64 × 200 × 500,000 takes under 64 MB beyond its operands and result. On four cores, it,
   32 × 27 × 1,000,000 and 2048 × 2048 × 512 take at most half as long again as the plain product.
+- A scaled product of 512 × 512 entries takes under 200 MB on four cores at any depth from 250,000 on,
+  whatever its entries and whichever operands are kept.
 - The advice on keeping counts all that `multiply` does to that operand on each call and a kept product
   doesn't, on either side. It needn't be right near the break-even point, and is no for tiny products.
 - A large, wide packed product of 32 rows or more uses four cores, kept or not, and is held only once.

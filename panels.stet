@@ -17,7 +17,7 @@ import ./src/piece { parts_of }
 import ./src/product { admitted }
 import ./src/routes
 import ./src/scaled_request { scaled_refusal_for }
-import ./src/scaled_schedule { by_parts, by_strips, is_large, scaled_admitted, whole }
+import ./src/scaled_schedule { by_parts, by_strips, is_large, scaled_admitted, suits_strips, whole }
 import ./src/scaling
 import ./src/schedule
 import ./src/view
@@ -254,7 +254,7 @@ pub fn multiply_scaled<O: Entry>(
   if not is_large(a, b) {
     whole<O>(routes.multiply(left, a, right, b, chosen, none), left, turned, settings)
   } else if routes.takes_blocks(left.layout, a, right.layout, b, chosen)
-      and not schedule.is_too_deep_for_strips(left, a, turned, b) {
+      and suits_strips(left, a, turned, b) {
     by_strips<O>(left, a, turned, b, settings)
   } else {
     by_parts<O>(parts_of(left, a, right, b, chosen), left, turned, settings)
@@ -279,7 +279,10 @@ pub fn multiply_scaled_packed_left<O: Entry>(
   (_, b, _) = scaled_request.admit<O>(left.kept, turned, settings)
   a = left.loose_summary()
   proof scaled_admitted<O>(left.grid(), right.grid(), turned.grid(), settings)
-  if is_large(a, b) { return by_strips<O>(left.kept, a, turned, b, settings) }
+  if suits_strips(left.kept, a, turned, b) {
+    return by_strips<O>(left.kept, a, turned, b, settings)
+  }
+
   whole<O>(routes.multiply_kept_left(left.kept, a, turned, b), left.kept, turned, settings)
 }
 
@@ -299,7 +302,7 @@ pub fn multiply_scaled_packed_right<O: Entry>(
   (a, _, _) = scaled_request.admit<O>(left, right.kept, settings)
   b = right.loose_summary()
   proof scaled_admitted<O>(left.grid(), right.grid(), right.kept.grid, settings)
-  if is_large(a, b) { return by_strips<O>(left, a, right.kept, b, settings) }
+  if suits_strips(left, a, right.kept, b) { return by_strips<O>(left, a, right.kept, b, settings) }
   whole<O>(routes.multiply_kept_right(left, a, right.kept, b), left, right.kept, settings)
 }
 
@@ -319,6 +322,9 @@ pub fn multiply_scaled_packed<O: Entry>(
   _ = scaled_request.admit<O>(left.kept, right.kept, settings)
   (a, b) = (left.loose_summary(), right.loose_summary())
   proof scaled_admitted<O>(left.grid(), right.grid(), right.kept.grid, settings)
-  if is_large(a, b) { return by_strips<O>(left.kept, a, right.kept, b, settings) }
+  if suits_strips(left.kept, a, right.kept, b) {
+    return by_strips<O>(left.kept, a, right.kept, b, settings)
+  }
+
   whole<O>(schedule.multiply(left.kept, a, right.kept, b), left.kept, right.kept, settings)
 }

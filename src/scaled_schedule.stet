@@ -22,7 +22,7 @@ import ./piece { Parts, Piece, Source, are_strips, is_cut_by_rows }
 import ./product
 import ./request { Summary }
 import ./scaling { Scaling }
-import ./schedule { Strips, are_operands, strips_of }
+import ./schedule { Strips, are_operands, is_too_deep_for_strips, strips_of }
 import ./steps { are_good, holds_centered, scaled_entry }
 
 // A product with this many entries is large. A smaller one's sums take under 2 MB.
@@ -37,7 +37,16 @@ const min_batch = 8
 
 pub fn is_large(a: Summary, b: Summary) -> Bool { i128(a.rows) * b.columns >= min_large_entries }
 
-// Scales all of a plain product at once. Here and below, the right operand is transposed.
+// A product that's too deep for strips takes less memory whole, or by parts. Here and below, the
+// right operand is transposed.
+pub fn suits_strips(left: any Factor, a: Summary, right: any Factor, b: Summary) -> Bool {
+  proved require are_operands(left, a, right, b)
+  claim if result { a.rows > 0 and b.columns > 0 }
+
+  is_large(a, b) and not is_too_deep_for_strips(left, a, right, b)
+}
+
+// Scales all of a plain product at once.
 pub fn whole<O: Entry>(
   take sums: Matrix,
   left: any Factor,

@@ -27,8 +27,10 @@ const max_partial_sums = 16
 // A packed copy of a whole operand that's no larger than this isn't worth avoiding.
 const small_copy_bytes = 32 << 20
 
-// A short product is cut into bands that suit this many cores, once it has this many entries.
-const band_cores = 4
+// Bands, and estimates of memory, are for this many cores.
+const usual_cores = 4
+
+// A short product is cut into bands once it has this many entries.
 const min_banded_entries = 1 << 18
 
 // A wide product goes through its columns in batches, which take about this much memory. The cores
@@ -143,11 +145,11 @@ fn share_out(job: Job, left: any Operand, right: any Operand) -> List<Int> {
 }
 
 // Sharing by rows or by columns packs the whole of one operand first. If a view's rows overlap,
-// that copy can be far larger than its storage. Sharing by depth needs only a product and one slab
-// of the right operand for each partial sum, however deep it is.
-fn Job.is_too_deep_to_copy(self, side: Side) -> Bool {
+// that copy can be far larger than its storage. Sharing by depth needs only a product for each
+// partial sum, and one slab of the right operand for each core, however deep it is.
+fn Job.is_too_deep_to_copy(self, side: Side, cores: Size = usual_cores) -> Bool {
   product_bytes = i128(@left.rows) * @right.rows * 8
-  by_depth_bytes = max_partial_sums * (product_bytes + @right.slab_bytes())
+  by_depth_bytes = max_partial_sums * product_bytes + cores * @right.slab_bytes()
   side.slab_bytes() * @slabs > max(by_depth_bytes, small_copy_bytes)
 }
 
@@ -298,9 +300,9 @@ fn band_rows(rows: Size) -> Size {
   claim result is 8 | 16 | 32 | 64
 
   for height in [Size(64), 32, 16] {
-    round = band_cores * height
+    round = usual_cores * height
     busiest = rows / round * height + min(rows % round, height)
-    if band_cores * busiest <= rows + rows / 4 { return height }
+    if usual_cores * busiest <= rows + rows / 4 { return height }
   }
 
   8

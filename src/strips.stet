@@ -47,7 +47,8 @@ pub fn strips_of<L: Operand, R: Operand>(
   Strips { left, right, job, copied }
 }
 
-// Says whether `strips_of` would take too much memory, as it can if a view's rows overlap.
+// Says whether `strips_of` would make too large a copy. It may copy a view, or a kept operand whose
+// panels aren't in the format that this partner needs.
 pub fn is_too_deep_for_strips(
   left: any Operand,
   a: Summary,
@@ -59,7 +60,14 @@ pub fn is_too_deep_for_strips(
   if has_only_zeros(a, b) { return false }
 
   job = job_for(a, b, proof_only(left.entries()), proof_only(right.entries()))
-  job.is_too_deep_to_copy(if is_cut_by_rows(a.rows, b.columns) { job.right } else { job.left })
+  (side, is_ready) = if is_cut_by_rows(a.rows, b.columns) {
+    (job.right, right.ready(job.right.format) is not none)
+  } else {
+    (job.left, left.ready(job.left.format) is not none)
+  }
+
+  // Parts are slower than strips, so the copy may take all that sharing by depth ever could.
+  not is_ready and job.is_too_deep_to_copy(side, cores: max_partial_sums)
 }
 
 fn has_only_zeros(a: Summary, b: Summary) -> Bool {
