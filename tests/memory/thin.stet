@@ -1,0 +1,22 @@
+// Checks that adding up a long column takes no copy of the row of ones that it's multiplied by.
+
+import panels { Layout, Matrix, Scaling, View }
+import ./peak { check_peak }
+
+const depth = 500_000_000
+
+// The column, and 64 MB beyond it.
+const max_bytes = depth + 64_000_000
+
+fn main() {
+  (one, bytes) = ([1], List.filled_by(depth, k => u8(k % 256)))
+  ones = View.strided(one, Layout { rows: 1, columns: depth, row_stride: 0, column_stride: 0 })
+  column = View.row_major(bytes, depth, 1)
+  check(panels.multiply(ones, column), 63_750_000_000, max_bytes)
+  check(panels.multiply_scaled<Int>(ones, column, Scaling {}), 63_750_000_000, max_bytes)
+}
+
+fn check(product: Matrix, sum: Int, limit: Int) {
+  if product.entries != [sum] { panic("a wrong sum") }
+  check_peak(limit, "a sum of {sum}")
+}
