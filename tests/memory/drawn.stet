@@ -7,6 +7,7 @@ import ./peak { peak_bytes }
 
 table Kind | max_bytes: Int {
   deep     | 200_000_000
+  thin     | 64_000_000
 }
 
 table Call     | keeps_left: Bool | keeps_right: Bool {
@@ -21,7 +22,7 @@ table Call     | keeps_left: Bool | keeps_right: Bool {
 }
 
 // The bits in each operand's entries. Between them, these have panels of bytes, words and halves.
-const widths: List<(Int, Int)> = [(8, 8), (8, 35), (35, 8), (21, 21)]
+const widths: List<(Int, Int)> = [(8, 8), (8, 33), (33, 8), (20, 20)]
 
 // Its rows run along the product's depth.
 type Operand { storage: List<Int>, layout: Layout }
@@ -35,6 +36,7 @@ fn main() {
   bits = widths[number / Call.all.size % widths.size]
   (left, right) = match kind {
     :deep => draw_deep(edit rng, bits)
+    :thin => draw_thin(edit rng, bits)
   }
 
   check(left.view(), right.view().transposed(), Call.all[number % Call.all.size], kind.max_bytes)
@@ -46,9 +48,21 @@ fn draw_deep(edit rng: Rng, bits: (Int, Int)) -> (Operand, Operand) {
   (draw_operand(edit rng, windows, bits.0), draw_operand(edit rng, windows, bits.1))
 }
 
+// The thinner operand is on either side. Its entries repeat, run backward or lie apart.
+fn draw_thin(edit rng: Rng, bits: (Int, Int)) -> (Operand, Operand) {
+  (rows, depth) = (rng.between(1, 2), rng.between(9_000_000, 10_000_000))
+  column_stride = [0, -1, 2][rng.below(3)]
+  thin = Layout { rows, columns: depth, row_stride: rng.between(0, 1), column_stride }
+  wide = Layout { rows: rows + rng.below(3), columns: depth, row_stride: 1, column_stride: 1 }
+  (left, right) = if rng.chance(0.5) { (thin, wide) } else { (wide, thin) }
+  (draw_operand(edit rng, left, bits.0), draw_operand(edit rng, right, bits.1))
+}
+
 fn draw_operand(edit rng: Rng, layout: Layout, bits: Int) -> Operand {
-  size = (layout.rows - 1) * layout.row_stride + (layout.columns - 1) * layout.column_stride + 1
-  Operand { storage: List.filled_by(size, _ => Int.wrap(rng.next()) >> (64 - bits)), layout }
+  (down, across) =
+    ((layout.rows - 1) * layout.row_stride, (layout.columns - 1) * layout.column_stride)
+  storage = List.filled_by(down + across.abs() + 1, _ => Int.wrap(rng.next()) >> (64 - bits))
+  Operand { storage, layout: Layout { ..layout, offset: max(-across, 0) } }
 }
 
 fn Operand.view(self) -> View<Int> { View.strided(@storage, @layout) }

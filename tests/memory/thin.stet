@@ -14,6 +14,11 @@ fn main() {
   column = View.row_major(bytes, depth, 1)
   check(panels.multiply(ones, column), 63_750_000_000, max_bytes)
   check(panels.multiply_scaled<Int>(ones, column, Scaling {}), 63_750_000_000, max_bytes)
+
+  // A kept column is padded to 16, so this is only a fifth of it.
+  kept = panels.pack_right(column.block(0, 0, depth / 5, 1))
+  product = panels.multiply_packed_right(ones.block(0, 0, 1, depth / 5), kept)
+  check(product, 12_750_000_000, max_bytes + 16 * depth / 5)
 }
 
 fn check(product: Matrix, sum: Int, limit: Int) {
