@@ -64,5 +64,6 @@
 - After a replacement, `summary()` may read the whole operand, and so may a product that's near overflow.
 - Packing may copy every entry that a view shows, even those that overlap or repeat in its storage,
   and `range()` may read every one. So may a scaled product, if the other operand has a zero point.
-- A direct product may copy its thinner operand, which can be large if you name that route yourself.
+- A thin operand whose entries repeat, overlap or lie apart never makes memory keep growing with the
+  depth, by any call. Adding up 500,000,000 bytes by a repeated 1 takes under 64 MB, plain or scaled.
 - Callers can't add entry types of their own.

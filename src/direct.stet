@@ -44,6 +44,12 @@ pub fn Method.transposes(self, rows: Size, columns: Size) -> Bool {
   }
 }
 
+// Says whether the thinner operand is copied, to put the entries of each dot product side by side.
+pub fn copies_thin(left: Layout, right: Layout) -> Bool {
+  stride = if left.rows <= right.columns { left.column_stride } else { right.row_stride }
+  stride != 1 and method_for(left, right) is :dots
+}
+
 // The arithmetic wraps only to keep guards out of the vector loops.
 trait Sum: Addable {
   const accumulator: Accumulator

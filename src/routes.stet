@@ -3,6 +3,7 @@
 import ./accumulator { Accumulator }
 import ./cost { Route }
 import ./direct
+import ./direct_parts
 import ./entry { Entry }
 import ./format { left_format, right_format }
 import ./layout { Layout }
@@ -30,7 +31,7 @@ pub inline fn multiply<A: Entry, B: Entry>(
 
   proof admitted(chosen, left.grid(), right.grid(), right.transposed().grid(), a.range, b.range)
   match route else cost.route(a, b, chosen, direct.method_for(left.layout, right.layout)) {
-    :direct => direct.multiply(left, right, chosen)
+    :direct => direct_parts.multiply(left, a, right, b, chosen)
     :packed if small.suits(a, b) => small.multiply(left, right, chosen)
     :packed => schedule.multiply(left, a, right.transposed(), b)
   }

@@ -19,8 +19,11 @@ import ./view { View }
 
 const slab_lines = block_length / panel_width
 
-// Returns the dot product of each kept row and the view's one row. It returns none unless
-// both are bytes, in which case one has to be signed and the other unsigned.
+// The whole vector is packed at once, so a longer one is left to the general kernel.
+const max_vector_bytes = 4 << 20
+
+// Returns the dot product of each kept row and the view's one row. It returns none if they're too
+// deep, or unless both are bytes, in which case one has to be signed and the other unsigned.
 pub fn multiply<T: Entry>(kept: Kept, vector: View<T>, format: Format) -> List<Int>? {
   spec ys = vector.grid()
 
@@ -35,7 +38,9 @@ pub fn multiply<T: Entry>(kept: Kept, vector: View<T>, format: Format) -> List<I
   }
 
   :bytes(bytes) = format else return none
-  if kept.format is not :bytes(_) or kept.blocks.is_empty() { return none }
+  if kept.format is not :bytes(_) or kept.blocks.is_empty() or kept.depth > max_vector_bytes {
+    return none
+  }
 
   lines = pack_byte_lines(vector, bytes)
   packed: ProofOnly<Grid> = proof_only(ys)

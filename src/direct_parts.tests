@@ -1,0 +1,22 @@
+import random
+import /tests/model { Arrangement, plain_product, sample, store_ints }
+
+type Extent = Int where 0 <= it <= 40
+type Length = Int where 1 <= it <= 40
+type Bits = Int where 0 <= it <= 28
+
+test "a direct product is the plain one, wherever its parts end" (
+  shape: (Extent, Extent, Extent),
+  length: Length,
+  layouts: (Arrangement, Arrangement),
+  bits: Bits,
+  seed: u32,
+) {
+  var rng = random.new(seed)
+  xs = sample(edit rng, shape.0, shape.1, -(1 << bits), 1 << bits)
+  ys = sample(edit rng, shape.1, shape.2, -(1 << bits), 1 << bits)
+  (stored_xs, stored_ys) = (store_ints(xs, layouts.0), store_ints(ys, layouts.1))
+  (left, right) = (stored_xs.view(), stored_ys.view())
+  (a, b, chosen) = request.admit_views(left, right)
+  expect by_stretches(left, a, right, b, chosen, length) == plain_product(xs, ys)
+}
