@@ -2,7 +2,7 @@
 set -e
 
 # Checks that large products take no needless copy of an operand, or of themselves.
-for name in deep shallow wide scaled thin; do
+for name in deep shallow wide scaled thin short; do
   stet build tests/memory/$name.stet -o tmp/$name
   tmp/$name
 done

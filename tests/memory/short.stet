@@ -1,0 +1,29 @@
+// Checks that a very wide product of a few rows takes no whole copy of its right operand.
+
+import panels { View }
+import ./peak { check_peak }
+
+const depth = 27
+const columns = 16_000_000
+
+fn main() {
+  ys = List.filled_by(depth * columns, n => u8(n / depth % 256))
+  right = View.column_major(ys, depth, columns)
+  for (rows, last) in [(6, 41_310), (7, 48_195), (8, 55_080), (9, 61_965)] {
+    xs = List.filled_by(rows * depth, n => i8(n / depth + 1))
+    left = View.row_major(xs, rows, depth)
+    for is_kept in [false, true] {
+      product = if is_kept {
+        panels.multiply_packed_left(panels.pack_left(left), right)
+      } else {
+        panels.multiply(left, right)
+      }
+
+      if [product.at(0, 0), product.at(0, 1), product.at(rows - 1, columns - 1)] != [0, 27, last] {
+        panic("a wrong product")
+      }
+
+      check_peak(ys.size + 8 * rows * columns + 64_000_000, "{rows} x {depth} x {columns}")
+    }
+  }
+}
