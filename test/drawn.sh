@@ -3,8 +3,7 @@ set -e
 
 # Checks the memory that drawn products take on four cores, by every call and for every width of entry.
 stet build tests/memory/drawn.stet -o tmp/drawn
-for kind in deep thin; do
-  for number in $(seq 0 31); do
-    STET_CORES=4 tmp/drawn $kind $number
-  done
-done
+export STET_CORES=4
+for number in $(seq 0 31); do tmp/drawn deep $number; done
+for number in $(seq 0 31); do tmp/drawn thin $number; done
+for number in $(seq 0 95); do tmp/drawn wide $number; done

@@ -8,6 +8,7 @@ import ./peak { peak_bytes }
 table Kind | max_bytes: Int {
   deep     | 200_000_000
   thin     | 64_000_000
+  wide     | 24_000_000
 }
 
 table Call     | keeps_left: Bool | keeps_right: Bool {
@@ -37,6 +38,7 @@ fn main() {
   (left, right) = match kind {
     :deep => draw_deep(edit rng, bits)
     :thin => draw_thin(edit rng, bits)
+    :wide => draw_wide(edit rng, bits)
   }
 
   check(left.view(), right.view().transposed(), Call.all[number % Call.all.size], kind.max_bytes)
@@ -56,6 +58,15 @@ fn draw_thin(edit rng: Rng, bits: (Int, Int)) -> (Operand, Operand) {
   wide = Layout { rows: rows + rng.below(3), columns: depth, row_stride: 1, column_stride: 1 }
   (left, right) = if rng.chance(0.5) { (thin, wide) } else { (wide, thin) }
   (draw_operand(edit rng, left, bits.0), draw_operand(edit rng, right, bits.1))
+}
+
+// It has up to seven strips of rows, and often very few. The product takes 128 MB.
+fn draw_wide(edit rng: Rng, bits: (Int, Int)) -> (Operand, Operand) {
+  rows = rng.between(1, [4, 8, 64, 448][rng.below(4)])
+  depth = rng.between(1, max(5 * rows, 32))
+  short = Layout { rows, columns: depth, row_stride: depth, column_stride: 1 }
+  wide = Layout { rows: 16_000_000 / rows, columns: depth, row_stride: 1, column_stride: 1 }
+  (draw_operand(edit rng, short, bits.0), draw_operand(edit rng, wide, bits.1))
 }
 
 fn draw_operand(edit rng: Rng, layout: Layout, bits: Int) -> Operand {
