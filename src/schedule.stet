@@ -45,6 +45,11 @@ fn Side.slab_bytes(self) -> i128 {
   i128(@format.planes()) * panel_count(@rows) * (panel_width * block_length * 4)
 }
 
+// The same, for one strip of an operand of this depth.
+fn Side.strip_bytes(self, depth: Size) -> Int {
+  4 * @format.planes() * block_rows * depth.ceil_div(@format.lane_depth())
+}
+
 type Job {
   left: Side,
   right: Side,
@@ -134,7 +139,7 @@ fn share_out(job: Job, left: any Operand, right: any Operand) -> List<Int> {
     if left.ready(job.left.format) is some(lefts) { return by_columns(job, lefts, right) }
     if job.is_too_deep_to_copy(job.left) { return by_depth(job, left, right) }
     by_columns(job, fill_all(left, job.left.format, job.left.rows, job.depth), right)
-  } else if down < enough_strips and job.needs_bands() {
+  } else if down < enough_strips and (job.needs_bands() or job.needs_batches(right)) {
     if left.ready(job.left.format) is some(lefts) { return by_bands(job, lefts, right) }
     by_bands(job, fill_all(left, job.left.format, job.left.rows, job.depth), right)
   } else {
@@ -294,6 +299,12 @@ fn Job.needs_bands(self) -> Bool {
     and band_rows(@left.rows) < min(@left.rows, block_rows)
 }
 
+// A packed copy of all of its right operand would take more than even the larger kind of batch.
+fn Job.needs_batches(self, right: any Operand) -> Bool {
+  right.ready(@right.format) is none
+    and strip_count(@right.rows) > batch_strips(column_batch_bytes, @right.strip_bytes(@depth))
+}
+
 // Returns the tallest bands that give no core over a quarter more than its share of the rows, or
 // else the shortest. Each band reads all of the right operand, so fewer are better.
 fn band_rows(rows: Size) -> Size {
@@ -320,8 +331,7 @@ fn by_bands(
   claim result.size == job.left.rows * job.right.rows and job.has_entries(result, 0)
 
   (format, strips) = (job.right.format, strip_count(job.right.rows))
-  lanes = format.planes() * block_rows * job.depth.ceil_div(format.lane_depth())
-  batch = batch_strips(bytes, 4 * lanes)
+  batch = batch_strips(bytes, job.right.strip_bytes(job.depth))
   var out = List.filled(job.left.rows * job.right.rows, 0), made = List<Block>()
   for first in 0..strips by batch {
     // The earlier batches' columns are finished.
