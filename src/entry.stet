@@ -25,6 +25,9 @@ pub trait Integer: Plain + Ordered {
 
 pub trait Entry: Integer {}
 
+// Returns the memory that one entry takes.
+pub fn bytes_of<T: Entry>() -> Int { u64(T.greatest).bit_width().ceil_div(8) }
+
 i8 is Integer, Entry {
   zero = 0
   least = i8.min_value()

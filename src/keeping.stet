@@ -156,7 +156,7 @@ fn source_of<T: Entry>(view: View<T>, range: Range, side: Side) -> Source {
   is_one_run = lines.column_stride == 1 and lines.row_stride == lines.columns
   loads_ns = if is_one_run { run_ns } else { load_ns(lines, lines.columns) }
 
-  entry_bytes = F64(u64(T.greatest).bit_width().ceil_div(8))
+  entry_bytes = F64(entry.bytes_of<T>())
   source = Source {
     side,
     layout: if side is :left { view.layout } else { view.layout.transposed() },

@@ -31,8 +31,10 @@ const min_large_entries = 1 << 18
 // A piece has about this many entries, unless a single strip has more.
 const piece_entries = 1 << 15
 
-// A wide product's pieces are made in batches of about this many entries, but enough to share.
+// A wide product's pieces are made in batches, which keep to both limits unless that's too few to
+// share.
 const batch_entries = 1 << 21
+const batch_bytes = 8 << 20
 const min_batch = 8
 
 pub fn is_large(a: Summary, b: Summary) -> Bool { i128(a.rows) * b.columns >= min_large_entries }
@@ -323,7 +325,8 @@ fn Cut.blank_batch<O: Entry>(self, first: Size) -> List<Matrix<O>> {
   require first < @pieces
   claim 0 < result.size <= @pieces - first
 
-  size = min(@pieces - first, max(batch_entries / @rows / @length, min_batch))
+  entries = min(batch_entries, batch_bytes / entry.bytes_of<O>())
+  size = min(@pieces - first, max(entries / @rows / @length, min_batch))
   List.filled(size, Matrix<O> { rows: 0, columns: 0, entries: [] })
 }
 

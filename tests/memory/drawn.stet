@@ -8,7 +8,7 @@ import ./peak { peak_bytes }
 table Kind | max_bytes: Int {
   deep     | 200_000_000
   thin     | 64_000_000
-  wide     | 24_000_000
+  wide     | 32_000_000
 }
 
 table Call     | keeps_left: Bool | keeps_right: Bool {
