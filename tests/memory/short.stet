@@ -1,12 +1,32 @@
-// Checks that a very wide product of a few rows takes no whole copy of its right operand.
+// Checks that a very wide product of a few rows takes no whole copy of its right operand, or of
+// itself.
 
-import panels { View }
+import panels { Layout, View }
 import ./peak { check_peak }
 
 const depth = 27
 const columns = 16_000_000
 
 fn main() {
+  check_direct()
+  check_packed()
+}
+
+// Entries of three digits are costly to pack, so this one is computed directly, as its transpose.
+fn check_direct() {
+  (xs, ys) = (List.filled(2 * 200, 3), List.filled(columns + 200, 1 << 33))
+  left = View.row_major(xs, 2, 200)
+  right = View.strided(ys, Layout { rows: 200, columns, row_stride: 1, column_stride: 1 })
+  for route in [none, panels.Route.direct] {
+    if panels.multiply(left, right, route).at(1, columns - 1) != 600 << 33 {
+      panic("a wrong product")
+    }
+
+    check_peak(8 * ys.size + 8 * 2 * columns + 64_000_000, "2 x 200 x {columns}")
+  }
+}
+
+fn check_packed() {
   ys = List.filled_by(depth * columns, n => u8(n / depth % 256))
   right = View.column_major(ys, depth, columns)
   for (rows, last) in [(6, 41_310), (7, 48_195), (8, 55_080), (9, 61_965)] {
