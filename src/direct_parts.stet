@@ -26,19 +26,48 @@ pub inline fn multiply<A: Entry, B: Entry>(
   proved require are_admitted(left.grid(), a, right.grid(), b, chosen)
   claim result.is_product(left.grid(), right.grid())
 
-  if a.columns > min_length and direct.copies_thin(left.layout, right.layout) {
-    length = part_length(min(a.rows, b.columns))
-    if length < a.columns { return by_stretches(left, a, right, b, chosen, length) }
+  // A tiny product can't afford the rest, and an empty one may have any depth.
+  thin = min(a.rows, b.columns)
+  if thin == 0 or max(a.columns, b.columns) <= min_length {
+    return at_once(left, a, right, b, chosen)
   }
 
-  at_once(left, a, right, b, chosen)
+  length = max(max_copied / thin, min_length)
+  is_deep = a.columns > length and direct.copies_thin(left.layout, right.layout)
+  depth = if is_deep { length } else { a.columns }
+
+  // A product is held twice if it's added up from stretches, or computed as its transpose. So is a
+  // batch, which saves nothing unless there are more than two.
+  method = direct.method_for(left.layout, right.layout)
+  if b.columns > max(a.rows, 2 * length) and (is_deep or method.transposes(a.rows, b.columns)) {
+    return by_batches(left, a, right, b, chosen, length, depth)
+  }
+
+  by_stretches(left, a, right, b, chosen, depth)
 }
 
-// Returns how long a part can be, if this many of its rows are copied.
-fn part_length(rows: Size) -> Size {
-  claim result > 0
+// Puts together the products for each batch of the columns.
+fn by_batches<A: Entry, B: Entry>(
+  left: View<A>,
+  a: Summary,
+  right: View<B>,
+  b: Summary,
+  chosen: Accumulator,
+  width: Size,
+  length: Size,
+) -> Matrix {
+  proved require are_admitted(left.grid(), a, right.grid(), b, chosen) and width > 0
+  claim result.is_product(left.grid(), right.grid())
 
-  max(max_copied / max(rows, 1), min_length)
+  var out = List.filled(a.rows * b.columns, 0)
+  for first in 0..b.columns by width {
+    columns = min(b.columns - first, width)
+    ys = right.part(0, first, b.rows, columns)
+    sums = by_stretches(left, a, ys, Summary { ..b, columns }, chosen, length)
+    matrix.place(sums.entries, a.rows, columns, b.columns, first, edit out)
+  }
+
+  Matrix { rows: a.rows, columns: b.columns, entries: out }
 }
 
 // Adds up the products for each stretch of the depth.
@@ -50,8 +79,10 @@ fn by_stretches<A: Entry, B: Entry>(
   chosen: Accumulator,
   length: Size,
 ) -> Matrix {
-  proved require are_admitted(left.grid(), a, right.grid(), b, chosen) and length > 0
+  proved require are_admitted(left.grid(), a, right.grid(), b, chosen)
   claim result.is_product(left.grid(), right.grid())
+
+  if a.columns <= length { return at_once(left, a, right, b, chosen) }
 
   var out = List.filled(a.rows * b.columns, 0)
   for first in 0..a.columns by length {

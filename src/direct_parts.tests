@@ -7,6 +7,7 @@ type Bits = Int where 0 <= it <= 28
 
 test "a direct product is the plain one, wherever its parts end" (
   shape: (Extent, Extent, Extent),
+  width: Length,
   length: Length,
   layouts: (Arrangement, Arrangement),
   bits: Bits,
@@ -18,5 +19,7 @@ test "a direct product is the plain one, wherever its parts end" (
   (stored_xs, stored_ys) = (store_ints(xs, layouts.0), store_ints(ys, layouts.1))
   (left, right) = (stored_xs.view(), stored_ys.view())
   (a, b, chosen) = request.admit_views(left, right)
-  expect by_stretches(left, a, right, b, chosen, length) == plain_product(xs, ys)
+  expected = plain_product(xs, ys)
+  expect by_stretches(left, a, right, b, chosen, length) == expected
+  expect by_batches(left, a, right, b, chosen, width, length) == expected
 }

@@ -1,6 +1,7 @@
 // A matrix that owns its entries, as a product does.
 
 import ./entry { Entry }
+import ./flat { column_of, row_of }
 import ./grid { Grid }
 import ./product { are_dots, dot, dots_of_a_row }
 import ./scaling { Scaling }
@@ -76,6 +77,36 @@ pub fn transpose(take matrix: Matrix) -> Matrix {
   (rows, columns) = (matrix.columns, matrix.rows)
   if rows <= 1 or columns <= 1 { return Matrix { rows, columns, entries: matrix.entries } }
   Matrix { rows, columns, entries: matrix.view().transposed().list() }
+}
+
+// Copies a matrix that's `width` wide into one that's `stride` wide, from its column `first` on.
+pub fn place(from: [Int], rows: Size, width: Size, stride: Size, first: Size, edit out: [Int]) {
+  proved require 0 < width and first + width <= stride and out.size == rows * stride
+  claim is_placed(from, rows, width, stride, first, old out, out)
+
+  for i in 0..rows {
+    out[i * stride + first..][..width].copy_from(from.chunk(i, width))
+  }
+}
+
+// The first few rows have been copied, and nothing else has changed.
+pub spec fn is_placed(
+  from: [Int],
+  rows: Int,
+  width: Int,
+  stride: Int,
+  first: Int,
+  before: [Int],
+  out: [Int],
+) -> Bool {
+  out.size == before.size and every n in 0..out.size {
+    (i, j) = (row_of(n, stride), column_of(n, stride) - first)
+    if i < rows and 0 <= j < width {
+      from.get(i * width + j) == out[n]
+    } else {
+      out[n] == before[n]
+    }
+  }
 }
 
 pub proof fn is_in_row_major_order(entries: [Int], xs: Grid, ys: Grid) {

@@ -153,19 +153,9 @@ fn piece_of_columns(job: Job, lefts: [Block], right: any Operand, piece: Piece) 
     strip = multiply_columns(job, lefts, right, number, strip)
     width = min(piece.columns - first, block_rows)
     spec before = out
-    place(strip, piece.rows, width, piece.columns, first, edit out)
+    matrix.place(strip, piece.rows, width, piece.columns, first, edit out)
     proof strip_is_placed(job, strip, number, piece, first, before, out)
   }
 
   out
-}
-
-// Copies a matrix that's `width` wide into one that's `stride` wide, from its column `first` on.
-fn place(from: [Int], rows: Size, width: Size, stride: Size, first: Size, edit out: [Int]) {
-  proved require 0 < width and first + width <= stride and out.size == rows * stride
-  claim is_placed(from, rows, width, stride, first, old out, out)
-
-  for i in 0..rows {
-    out[i * stride + first..][..width].copy_from(from.chunk(i, width))
-  }
 }

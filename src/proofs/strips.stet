@@ -86,26 +86,6 @@ proof fn rows_make_a_piece(job: Job, entries: [Int], piece: Piece) {
   }
 }
 
-// The first few rows have been copied, and nothing else has changed.
-spec fn is_placed(
-  from: [Int],
-  rows: Int,
-  width: Int,
-  stride: Int,
-  first: Int,
-  before: [Int],
-  out: [Int],
-) -> Bool {
-  out.size == before.size and every n in 0..out.size {
-    (i, j) = (row_of(n, stride), column_of(n, stride) - first)
-    if i < rows and 0 <= j < width {
-      from.get(i * width + j) == out[n]
-    } else {
-      out[n] == before[n]
-    }
-  }
-}
-
 proof fn strip_is_placed(
   job: Job,
   strip: [Int],
@@ -124,7 +104,7 @@ proof fn strip_is_placed(
     piece.top == 0,
     piece.rows == job.left.rows
   require job.has_piece(before, piece, first),
-    is_placed(strip, piece.rows, width, piece.columns, first, before, out)
+    matrix.is_placed(strip, piece.rows, width, piece.columns, first, before, out)
 
   claim job.has_piece(out, piece, first + block_rows)
 
