@@ -36,6 +36,8 @@
 - The choice of route is a rough estimate. It needn't be refitted, or count the cores.
 - Any dimension may be zero. A product of depth zero is all zeros, and an empty view may have any
   strides and offset.
+- A product with no rows or no columns reads neither operand, and nor does `plan` for one. Its shapes
+  and settings are still checked.
 - `row_major` and `column_major` need exactly rows × columns entries. For part of a larger buffer,
   slice it or use `strided`.
 - If several refusals apply, the first of `:shapes_differ`, `:too_large` and `:could_overflow` is given.

@@ -59,7 +59,8 @@ pub fn multiply<A: Entry, B: Entry>(left: View<A>, right: View<B>, route: Route?
   routes.multiply(left, a, right, b, chosen, route)
 }
 
-// Says what `multiply` would do, and whether to keep an operand packed. It scans both operands.
+// Says what `multiply` would do, and whether to keep an operand packed. It scans both operands,
+// unless the product is empty.
 pub fn plan<A: Entry, B: Entry>(left: View<A>, right: View<B>) -> Plan fails Refusal {
   spec refusal = refusal_for(actual(left), actual(right))
 
@@ -70,9 +71,11 @@ pub fn plan<A: Entry, B: Entry>(left: View<A>, right: View<B>) -> Plan fails Ref
   }
 
   (a, b, chosen) = admit_views(left, right)
+  estimate = cost.plan(a, b, chosen, direct.method_for(left.layout, right.layout))
+  if a.rows == 0 or b.columns == 0 { return Plan { ..estimate, accumulator: :bits32 } }
+
   (left_range, right_range) = (left.range(), right.range())
   narrowest = admit(summary_of(left, left_range), summary_of(right, right_range))
-  estimate = cost.plan(a, b, chosen, direct.method_for(left.layout, right.layout))
   (left_break_even, right_break_even) =
     keeping.break_evens(left, left_range, right, right_range, estimate)
   Plan { ..estimate, accumulator: narrowest, left_break_even, right_break_even }

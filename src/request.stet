@@ -70,6 +70,29 @@ pub inline fn check_shapes(left: Shape, right: Shape) fails Refusal {
   if i128(rows) * columns > Size.max_items() { fail :too_large }
 }
 
+// An empty product has no sums, so it's accepted with neither operand read. One of them is empty,
+// and the other may hold anything.
+pub fn admit_empty(rows: Size, depth: Size, columns: Size) -> (Summary, Summary, Accumulator) {
+  proved require rows == 0 or columns == 0
+  claim result.0 == Summary { rows, columns: depth, range: widest_range(rows) }
+  claim result.1 == Summary { rows: depth, columns, range: widest_range(columns) }
+  claim result.2.holds_extremes(result.0.range, result.1.range, depth)
+  claim Accumulator.bits64.holds_extremes(result.0.range, result.1.range, depth)
+
+  a = Summary { rows, columns: depth, range: widest_range(rows) }
+  b = Summary { rows: depth, columns, range: widest_range(columns) }
+  (a, b, :bits32)
+}
+
+// Returns a range that holds any operand with this many rows.
+pub fn widest_range(rows: Size) -> Range {
+  if rows == 0 {
+    Range { low: 0, high: 0 }
+  } else {
+    Range { low: Int.min_value(), high: Int.max_value() }
+  }
+}
+
 // Loose bounds on the entries are enough to accept a request, and often take no scan. Only the
 // actual ranges can refuse one.
 pub fn admit_views<A: Entry, B: Entry>(
@@ -86,6 +109,9 @@ pub fn admit_views<A: Entry, B: Entry>(
   }
 
   check_shapes(shape_of(left), shape_of(right))
+  if left.rows() == 0 or right.columns() == 0 {
+    return admit_empty(left.rows(), left.columns(), right.columns())
+  }
 
   var a = summary_of(left, left.bounds()), b = summary_of(right, right.bounds())
   proof narrower_ranges_fit(
@@ -120,6 +146,10 @@ pub fn admit_kept(left: any Factor, right: any Factor) -> (Summary, Summary) fai
   (rows, depth) = left.shape()
   (columns, right_depth) = right.shape()
   check_shapes((rows, depth), (right_depth, columns))
+  if rows == 0 or columns == 0 {
+    (a, b, _) = admit_empty(rows, depth, columns)
+    return (a, b)
+  }
 
   var a = Summary { rows, columns: depth, range: left.loose_range() }
   var b = Summary { rows: depth, columns, range: right.loose_range() }

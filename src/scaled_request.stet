@@ -4,7 +4,7 @@ import ./accumulator { Accumulator, narrower_ranges_fit }
 import ./center { narrower_ranges_fit_centered, sums_fit }
 import ./entry { Entry }
 import ./factor { Factor }
-import ./request { Refusal, Summary, check_shapes, refusal_for }
+import ./request { Refusal, Summary, admit_empty, check_shapes, refusal_for }
 import ./scaling { Scaling }
 import ./steps { are_good, holds_centered }
 
@@ -74,6 +74,7 @@ pub fn admit<O: Entry>(
   (columns, right_depth) = right.shape()
   check_shapes((rows, depth), (right_depth, columns)) catch reason { fail scaled_refusal(reason) }
   if not settings.suits<O>(rows, columns) { fail :bad_settings }
+  if rows == 0 or columns == 0 { return admit_empty(rows, depth, columns) }
 
   // Loose ranges are enough to accept a request, but only the actual ones can refuse it.
   var a = Summary { rows, columns: depth, range: left.loose_range() }
@@ -88,7 +89,6 @@ pub fn admit<O: Entry>(
 
 // It's none if a sum could overflow, with or without the zero points.
 fn accumulator_for(a: Summary, b: Summary, settings: Scaling) -> Accumulator? {
-  is_empty = a.rows == 0 or b.columns == 0
-  if not is_empty and not sums_fit(a.range, b.range, b.rows, settings) { return none }
+  if not sums_fit(a.range, b.range, b.rows, settings) { return none }
   accumulator.choose(a.range, b.range, b.rows)
 }
