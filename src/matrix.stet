@@ -79,6 +79,15 @@ pub fn transpose(take matrix: Matrix) -> Matrix {
   Matrix { rows, columns, entries: matrix.view().transposed().list() }
 }
 
+// Returns the rows of one matrix, and then those of the other.
+pub fn stacked(take upper: Matrix, lower: Matrix) -> Matrix {
+  proved require upper.columns == lower.columns
+  claim result.rows == upper.rows + lower.rows and result.columns == lower.columns
+  claim result.entries == upper.entries + lower.entries
+
+  Matrix { ..upper, rows: upper.rows + lower.rows, entries: upper.entries + lower.entries }
+}
+
 // Copies a matrix that's `width` wide into one that's `stride` wide, from its column `first` on.
 pub fn place(from: [Int], rows: Size, width: Size, stride: Size, first: Size, edit out: [Int]) {
   proved require 0 < width and first + width <= stride and out.size == rows * stride

@@ -281,31 +281,37 @@ fn Kept.range_of_block(self, n: Size) -> Range {
   part.range()
 }
 
-// Packs a kept operand again, in a format whose slabs are no deeper than its own.
+// Packs a kept operand again, in any format.
 type Repacker { kept: read Kept }
 
 Repacker is Operand {
   spec fn entries(self) -> Grid { @kept.grid }
   spec fn is_ready(self, _format: Format) -> Bool { false }
 
-  spec fn can_fill(self, format: Format) -> Bool {
-    format.planes() <= 4 and format.lane_depth() <= @kept.format.lane_depth()
-  }
+  spec fn can_fill(self, format: Format) -> Bool { format.planes() <= 4 }
 
   fn ready(self, _format: Format) -> [Block]? { none }
 
   fn fill(self, format: Format, strip: Size, slab: Size, edit block: Block) {
     left = slab * format.slab_depth()
-    turned = @kept.unpacked(strip, left, min(@kept.depth - left, format.slab_depth()))
+    columns = min(@kept.depth - left, format.slab_depth())
+    first = min(columns, @kept.format.slab_depth())
+    var turned = @kept.unpacked(strip, left, first)
+
+    // A slab of bytes is as deep as two of words.
+    if first < columns {
+      turned = matrix.stacked(turned, @kept.unpacked(strip, left + first, columns - first))
+    }
+
     part = turned.view().transposed()
     pack_block(part, format, edit block)
     proof part_is_a_block(block, part.grid(), @kept.grid, format, strip * block_rows, left)
   }
 }
 
-// Returns the blocks that the operand would have in a wider format.
+// Returns the blocks that the operand would have in another format.
 fn Kept.repacked(self, format: Format) -> List<Block> {
-  proved require format.planes() <= 4 and format.lane_depth() <= @format.lane_depth()
+  proved require format.planes() <= 4
   claim are_blocks(result, @grid, format)
 
   fill_all(Repacker { kept: self }, format, @rows, @depth)

@@ -5,11 +5,10 @@ import /tests/model { filled, sample }
 test "a kept operand is packed again just as its view would be" {
   var rng = random.new(1)
   (low, high) = each((0, 0), (0, 127), (-128, 127), (0, 255), (-1000, 1000), (0, 1 << 40))
-  (rows, depth) = each((67, 5), (2, 2051))
+  (rows, depth) = each((67, 5), (2, 1024), (2, 1025), (2, 2051), (2, 3100))
   original = sample(edit rng, rows, depth, low, high)
   kept = keep(original.view(), if each(true, false) { left_format } else { right_format })
   for format in [Format.bytes(:shifted_to_signed), :words(1), :words(4)] {
-    if format.lane_depth() > kept.format.lane_depth() { continue }
     expect kept.repacked(format) == fill_all(original.view(), format, rows, depth)
   }
 }

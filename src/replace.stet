@@ -24,11 +24,7 @@ pub fn Kept.replace_row<T: Entry>(
 
   proved require @format == format_for(@bounds)
   proved require every range: Range {
-    format_for(range).holds(range)
-      and format_for(range) is not :halves(_)
-      and (if range.has(@bounds.low) and range.has(@bounds.high) {
-        format_for(range).lane_depth() <= @format.lane_depth()
-      })
+    format_for(range).holds(range) and format_for(range) is not :halves(_)
   }
 
   claim succeeds == (has_row and entries.rows() == 1 and entries.columns() == old @depth)
