@@ -1,10 +1,7 @@
 # Notes
 
 ## Open questions
-- May a replacement that outgrows a kept operand's panels pack them all again? Its time should go by
-  the row's length, but the first 1,000 in a table of bytes needs wider panels. Widening only that row's
-  would put the cost on every later product. So for now the whole operand is widened, which can happen
-  at most six times in its life.
+None.
 
 ## What must always hold
 1. Every plain product equals the three-loop result, whichever path computes it.
@@ -27,6 +24,8 @@
 12. After any replacements, a kept operand's products, refusals and `summary()` go by the entries that
     it has now, as if they had just been packed.
 13. Callers who never replace anything get the same answers as before, and their products are no slower.
+14. Shrinking changes no entry, shape, product or refusal.
+15. What README.md says of a product's working memory is true of every call, plain or scaled, kept or not.
 
 ## Other rules
 - The widest accumulator has 64 bits. There's no 128-bit one.
@@ -60,11 +59,14 @@
 - `plan` reports the narrowest accumulator for the actual ranges. A product may use a wider one, if
   that saves scanning its operands.
 - Packing never refuses. Whether a sum could overflow depends on the partner, so each product decides.
-- A replacement is never refused for its entries either. It's refused if there's no such row or column,
-  as for a negative number, or else if the view isn't 1 × depth for a row or depth × 1 for a column.
-- A replacement's time goes by the row's length, unless it widens the panels. For 100,000 × 256 random
-  bytes, on either side, it averages under a hundredth of the time of packing them again.
-- Panels never get narrower again, so products keep the speed of the widest entries that they've held.
+- A replacement is never refused for its entries either, even if they get later products refused. It's
+  refused if there's no such row or column, as for a negative number, or else if the view isn't
+  1 × depth for a row or depth × 1 for a column.
+- A replacement's time goes by the row's length, unless it outgrows the panels, when it may pack the
+  whole operand again. For 100,000 × 256 random bytes, on either side, it averages under a hundredth of
+  the time of packing them again.
+- Panels only get narrower when the caller asks to shrink them. That's never refused, and its time may go
+  by the whole operand. The operand is then as small and as fast as if its entries had just been packed.
 - After a replacement, `summary()` may read the whole operand, and so may a product that's near overflow.
 - Packing may copy every entry that a view shows, even those that overlap or repeat in its storage,
   and `range()` may read every one. So may a scaled product, if the other operand has a zero point.

@@ -116,7 +116,7 @@ pub fn pack_right<T: Entry>(right: View<T>) -> PackedRight {
 }
 
 // Copies a 1 × depth view over a row, in place. If its entries need wider panels than the operand
-// has ever had, all of it is packed again.
+// has, all of it is packed again.
 pub fn PackedLeft.replace_row<T: Entry>(edit self, row: Int, entries: View<T>)
     fails BadReplacement {
   spec has_row = 0 <= row < (old self).grid().rows
@@ -148,6 +148,23 @@ pub fn PackedRight.replace_column<T: Entry>(edit self, column: Int, entries: Vie
 
   @kept.replace_row(column, entries.transposed(), right_format)
   @unturned = proof_only(@kept.grid.transposed())
+}
+
+// Makes it as small and as fast as if its entries had just been packed, which it may not be once
+// wide ones have been replaced. This may read every entry, and pack them all again.
+pub fn PackedLeft.shrink_to_fit(edit self) {
+  claim @grid() == (old self).grid() and @actual() == (old self).actual()
+  claim @kept.bounds == @grid().range()
+
+  @kept.shrink_to_fit(left_format)
+}
+
+pub fn PackedRight.shrink_to_fit(edit self) {
+  claim @grid() == (old self).grid() and @actual() == (old self).actual()
+  claim @kept.bounds == @grid().range()
+
+  proof grid.transpose_has_the_same_range(@grid(), @kept.grid)
+  @kept.shrink_to_fit(right_format)
 }
 
 // This and the next two give the answer or the refusal that `multiply` would.

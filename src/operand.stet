@@ -95,9 +95,9 @@ inline fn pack_block<T: Entry>(part: View<T>, format: Format, edit block: Block)
   }
 }
 
-// `bounds` span every entry that it has ever held, and its format is for those. So they may be
-// wider than its range once a row is replaced. If they're zero it has no blocks, as no product
-// reads them.
+// `bounds` span every entry that it has held since it was packed or shrunk, and its format is for
+// those. So they may be wider than its range once a row is replaced. If they're zero it has no
+// blocks, as no product reads them.
 pub type Kept {
   pub readonly rows: Size,
   pub readonly depth: Size,

@@ -21,3 +21,21 @@ test "a scan finds a lone entry in any block, and doesn't count the padding" {
   expect keep(original.view(), left_format).scan()
     == Range { low: min(usual, lone), high: max(usual, lone) }
 }
+
+test "a shrunk operand has just the panels and bounds that packing its entries gives" {
+  var rng = random.new(1)
+  (low, high) = each((0, 0), (0, 127), (-128, 127), (0, 255), (-1000, 1000), (0, 1 << 40))
+  (rows, depth) = each((67, 5), (2, 3100))
+  original = sample(edit rng, rows, depth, low, high)
+  is_left = each(true, false)
+  fresh = keep(original.view(), if is_left { left_format } else { right_format })
+  var kept = copy fresh
+  passing = filled(1, depth, each(-1, 200, 30_000, Int.max_value()))
+  for entries in [passing.view(), original.view().block(1, 0, 1, depth)] {
+    kept.replace_row(1, entries, if is_left { left_format } else { right_format })
+  }
+
+  kept.shrink_to_fit(if is_left { left_format } else { right_format })
+  expect (kept.bounds, kept.are_bounds_exact, kept.format) == (fresh.bounds, true, fresh.format)
+  expect kept.blocks == fresh.blocks
+}

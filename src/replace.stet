@@ -1,4 +1,5 @@
-// Replaces one row of a kept operand in place. A right operand's column is a row of its transpose.
+// Replaces one row of a kept operand in place, and shrinks the operand afterward if that's asked
+// for. A right operand's column is a row of its transpose.
 
 part of operand
 
@@ -38,7 +39,7 @@ pub fn Kept.replace_row<T: Entry>(
   if not (0 <= row < @rows) { fail :outside_operand }
   if entries.rows() != 1 or entries.columns() != @depth { fail :wrong_shape }
 
-  // The bounds never shrink, or a wide row that came and went would cost a packing each time.
+  // The bounds don't shrink here, or a wide row that came and went would cost a packing each time.
   bounds = @bounds.joined(entries.range())
   if bounds.is_zero() { return }
 
@@ -49,6 +50,22 @@ pub fn Kept.replace_row<T: Entry>(
   write_row(entries, row, format, @grid, grid, edit @blocks)
   prove grid.is_within(bounds)
   (@bounds, @are_bounds_exact, @format, @grid) = (bounds, false, format, grid)
+}
+
+// Leaves it just as `keep` would make it from its entries.
+pub fn Kept.shrink_to_fit(edit self, format_for: fn(Range) -> Format) {
+  proved require every range: Range {
+    format_for(range).holds(range) and format_for(range) is not :halves(_)
+  }
+
+  claim @grid == old @grid
+  claim @bounds == @grid.range() and @format == format_for(@bounds)
+
+  range = @range()
+  format = format_for(range)
+  if range.is_zero() { @blocks = [] } else if format != @format { @blocks = @repacked(format) }
+
+  (@bounds, @are_bounds_exact, @format) = (range, true, format)
 }
 
 // Packs the entries by themselves, and copies their lanes over the row's in each slab.

@@ -117,6 +117,11 @@ fn Table.replace<T: Entry>(edit self, row: Size, entries: View<T>) {
   @right.replace_column(row, entries.transposed())
 }
 
+fn Table.shrink(edit self) {
+  @left.shrink_to_fit()
+  @right.shrink_to_fit()
+}
+
 // Tries all six calls. Those with the table on the right give the transposed product.
 fn Table.expect_products(self, partner: Matrix) {
   (low, high) = (@plain.entries.min() else 0, @plain.entries.max() else 0)
@@ -184,9 +189,9 @@ fn Table.replace_any(edit self, edit rng: Rng, width: Width, arrangement: Arrang
 
 type Rows = Int where 1 <= it <= 70
 type Depth = Int where 0 <= it <= 9
-type Changes = List<(Width, Arrangement)> where it.size <= 6
+type Changes = List<(Width, Arrangement, Bool)> where it.size <= 6
 
-test "after any replacements, products are those of the entries that it has now" (
+test "after any replacements and shrinking, products are those of the entries that it has now" (
   rows: Rows,
   depth: Depth,
   first: Width,
@@ -195,8 +200,9 @@ test "after any replacements, products are those of the entries that it has now"
 ) {
   var rng = random.new(seed)
   var table = table_of(first.sample(edit rng, rows, depth))
-  for (width, arrangement) in changes {
+  for (width, arrangement, shrinks) in changes {
     table.replace_any(edit rng, width, arrangement)
+    if shrinks { table.shrink() }
     limit = if rng.below(2) == 0 { 127 } else { 1000 }
     table.expect_products(sample(edit rng, depth, 1 + rng.below(2), -limit, limit))
   }
@@ -252,4 +258,41 @@ test "an operand whose rows all become zeros accepts any partner" {
   expect multiply_packed_left(table.left, partner.view()).entries == [0, 0]
   expect multiply_packed_right(partner.view().transposed(), table.right).entries == [0, 0]
   table.expect_products(filled(2, 1, 7))
+}
+
+test "a shrunk operand keeps its entries, and takes more replacements" {
+  var kept = pack_left(View.row_major([i8(1), 2, 3, 4], 2, 2))
+  ones = filled(2, 1, 1)
+  kept.replace_row(1, View.row_major([1000, -5], 1, 2))
+  kept.shrink_to_fit()
+  expect_product(kept, ones, [3, 995])
+  expect kept.summary().range == Range { low: -5, high: 1000 }
+
+  for row in 0..2 { kept.replace_row(row, filled(1, 2, 0).view()) }
+  kept.shrink_to_fit()
+  expect_product(kept, ones, [0, 0])
+
+  kept.replace_row(0, View.row_major([7, 300], 1, 2))
+  expect_product(kept, ones, [307, 0])
+}
+
+test "an empty operand keeps its shape when it's shrunk" {
+  (rows, depth) = each((0, 3), (3, 0))
+  var table = table_of(filled(rows, depth, 1))
+  table.shrink()
+  expect (table.left.rows(), table.left.columns()) == (rows, depth)
+  expect (table.right.rows(), table.right.columns()) == (depth, rows)
+  table.expect_products(filled(depth, 2, 1))
+}
+
+test "shrinking neither lifts a refusal nor adds one" {
+  var table = table_of(filled(65, 2, 1))
+  partner = filled(2, 1, 1 << 60)
+  table.replace(64, filled(1, 2, Int.max_value()).view())
+  table.shrink()
+  table.expect_overflow(partner)
+
+  table.replace(64, filled(1, 2, 2).view())
+  table.shrink()
+  table.expect_products(partner)
 }
