@@ -1,5 +1,5 @@
-// Checks replacements in a large table, on the real instructions and threads, and how long they
-// take.
+// Checks replacements and shrinking in a large table, on the real instructions and threads, and how
+// long things take.
 
 import panels { Range, Scaling, View }
 import random
@@ -12,6 +12,7 @@ fn main() {
   check_every_row()
   check_widening()
   check_times()
+  check_shrinking()
 }
 
 fn check_every_row() {
@@ -97,6 +98,51 @@ fn check_times() {
   if left.summary().range != (Range { low: -128, high: 127 }) { panic("a wrong range") }
 }
 
+// A row is marked with the greatest Int, and then put back.
+fn check_shrinking() {
+  entries = List.filled_by(rows * depth, n => i8(n / depth % 100))
+  table = View.row_major(entries, rows, depth)
+  (fresh_left, fresh_right) = (panels.pack_left(table), panels.pack_right(table.transposed()))
+  var left = panels.pack_left(table), right = panels.pack_right(table.transposed())
+  for entry in [Int.max_value(), 77] {
+    row = List.filled(depth, entry)
+    left.replace_row(77, View.row_major(row, 1, depth))
+    right.replace_column(77, View.row_major(row, depth, 1))
+  }
+
+  left.shrink_to_fit()
+  right.shrink_to_fit()
+
+  ones = List.filled(depth, i8(1))
+  query = View.row_major(ones, depth, 1)
+  check_query(
+    () => panels.multiply_packed_left(left, query).entries,
+    () => panels.multiply_packed_left(fresh_left, query).entries,
+  )
+  check_query(
+    () => panels.multiply_packed_right(query.transposed(), right).entries,
+    () => panels.multiply_packed_right(query.transposed(), fresh_right).entries,
+  )
+}
+
+fn check_query(
+  shrunk: fn() -> List<Int> fails panels.Refusal,
+  fresh: fn() -> List<Int> fails panels.Refusal,
+) {
+  sums = shrunk()
+  if [sums[0], sums[77], sums[99_999]] != [0, 19_712, 25_344] or sums != fresh() {
+    panic("a wrong product after shrinking")
+  }
+
+  for _ in 0..max_tries {
+    (shrunk_us, fresh_us) = (best_micros(() => shrunk().size), best_micros(() => fresh().size))
+    Console.print("a query: {shrunk_us.to_fixed(0)} µs shrunk, and {fresh_us.to_fixed(0)} µs fresh")
+    if shrunk_us <= 2.0 * fresh_us { return }
+  }
+
+  panic("a shrunk table is too slow")
+}
+
 // Other work on the machine can spoil a try, so one good one is enough.
 fn check_time<E>(title: Str, pack_us: F64, replace: fn(Int) fails E) fails E {
   for _ in 0..max_tries {
@@ -110,11 +156,11 @@ fn check_time<E>(title: Str, pack_us: F64, replace: fn(Int) fails E) fails E {
   panic("a replacement is too slow")
 }
 
-fn best_micros(pack: fn() -> Size) -> F64 {
+fn best_micros<E>(count_rows: fn() -> Size fails E) -> F64 fails E {
   var best = F64.infinity()
   for _ in 0..max_tries {
     start = Clock.monotonic()
-    if pack() != rows { panic("a wrong shape") }
+    if count_rows() != rows { panic("a wrong shape") }
     best = min(best, micros_since(start))
   }
 
