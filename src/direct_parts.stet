@@ -2,7 +2,7 @@
 
 part proofs/direct_parts
 
-import ./accumulator { Accumulator }
+import ./accumulator { Accumulator, Range }
 import ./direct
 import ./entry { Entry }
 import ./flat { column_of, position_adds_up, position_is, positions_of_row, row_of }
@@ -61,12 +61,17 @@ fn by_batches<A: Entry, B: Entry>(
 
   var out = List.filled(a.rows * b.columns, 0)
   for first in 0..b.columns by width {
+    invariant has_sums(out, left.grid(), right.grid(), columns: first, depth: a.columns)
+
     columns = min(b.columns - first, width)
     ys = right.part(0, first, b.rows, columns)
     sums = by_stretches(left, a, ys, Summary { ..b, columns }, chosen, length)
+    spec before = out
     matrix.place(sums.entries, a.rows, columns, b.columns, first, edit out)
+    proof batch_is_placed(left.grid(), right.grid(), ys.grid(), first, width, sums, before, out)
   }
 
+  proof sums_make_the_product(out, left.grid(), right.grid())
   Matrix { rows: a.rows, columns: b.columns, entries: out }
 }
 
@@ -86,12 +91,28 @@ fn by_stretches<A: Entry, B: Entry>(
 
   var out = List.filled(a.rows * b.columns, 0)
   for first in 0..a.columns by length {
+    invariant has_sums(out, left.grid(), right.grid(), columns: b.columns, depth: first)
+
     depth = min(a.columns - first, length)
+    proof shorter_sums_fit(chosen, a.range, b.range, b.rows, depth)
     (xs, ys) = (left.part(0, first, a.rows, depth), right.part(first, 0, depth, b.columns))
     sums = at_once(xs, Summary { ..a, columns: depth }, ys, Summary { ..b, rows: depth }, chosen)
+    spec before = out
     add(sums.entries, edit out)
+    proof stretch_is_added(
+      left.grid(),
+      right.grid(),
+      xs.grid(),
+      ys.grid(),
+      first,
+      length,
+      sums,
+      before,
+      out,
+    )
   }
 
+  proof sums_make_the_product(out, left.grid(), right.grid())
   Matrix { rows: a.rows, columns: b.columns, entries: out }
 }
 
