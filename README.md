@@ -43,6 +43,7 @@ Entries may be i8, u8, i16, u16, i32, u32 or Int. A plain product is a `Matrix` 
 | `pack_left(view)`, `pack_right(view)` | Packs an operand to keep. It's a copy, which threads can share |
 | `multiply_packed_left(packed, view)`, `multiply_packed_right(view, packed)`, `multiply_packed(left, right)` | Multiplies kept operands, always by the kernel |
 | `packed.replace_row(i, view)`, `packed.replace_column(j, view)` | Replaces a row of a kept left operand, or a column of a kept right one |
+| `packed.shrink_to_fit()` | Makes a kept operand as small and fast as if its entries had just been packed |
 | `packed.rows()`, `packed.columns()`, `packed.summary()` | Gives a kept operand's shape, or its shape and range |
 | `multiply_scaled<T>(left, right, settings)` | Makes a scaled product, which is a `Matrix<T>` |
 | `multiply_scaled_packed_left<T>(…)`, `multiply_scaled_packed_right<T>(…)`, `multiply_scaled_packed<T>(…)` | The same, with kept operands. One kept operand serves plain products and any settings |
@@ -54,6 +55,8 @@ Making a view fails with a `BadView` if it doesn't fit its storage. A plain prod
 - `:could_overflow`: judging by each operand's least and greatest entry, a sum could exceed 64 bits.
 - `:too_large`: the product has over 2^48 entries, which no list can hold. Running out of memory
   below that isn't a refusal, and ends the program as it would anywhere.
+
+A product with no rows or no columns reads neither operand, so it answers at once.
 
 ## Replacing a row or a column
 
@@ -81,12 +84,21 @@ The change is made in place. In a table of 100,000 × 256 bytes, on either side,
 where packing the table takes 1 ms. These things cost more:
 - **Entries that outgrow the panels have the whole operand packed again,** as the first 1,000 in a table
   of bytes does, or the first entry that isn't zero in a table of zeros. That takes about 7 ms in that
-  table, and holds the old panels and the new ones at once. It happens at most six times in an
-  operand's life, since panels never get narrower again.
-- So products keep the speed and memory of the widest entries that the operand has ever held. In that
-  table a query takes about three times as long after a 1,000, even once it's gone.
+  table, and holds the old panels and the new ones at once. It happens at most six times unless
+  you shrink the operand, since panels never get narrower by themselves.
+- So products keep the speed and memory of the widest entries that the operand has held. In that
+  table a query takes about three times as long after a 1,000, even once it's gone. After Int's greatest
+  value it takes 70 times as long or more, and the table takes eight times the memory.
 - After a replacement, `summary()` reads the whole operand to find its range, in 2 ms there. So does a
   product that might overflow, judging by all that the operand has held. `rows()` and `columns()` don't.
+
+**Call `shrink_to_fit()` once the wide entries are gone,** if they aren't about to come back. It leaves a
+kept operand, on either side, just as if its entries had been packed afresh, which ends those last two
+costs. It's never refused, and changes no entry, shape, product or refusal. You can go on replacing.
+
+Don't call it after every replacement. It reads the whole operand, and if narrower panels will do, it
+packs them while it still holds the old ones. In that table it takes about 70 ms after Int's greatest
+value. The old panels' memory is then free for the program to reuse, though the system may still count it.
 
 ## Scaled products
 
@@ -144,7 +156,8 @@ A scaled product fails with a `ScaledRefusal`, which is the first of these that 
    type's own range often settles that, and otherwise a scan finds the actual one. Only the actual
    ranges can refuse a request (src/request.stet).
 2. A cost estimate picks the route (src/cost.stet). The direct one reads the views where they lie
-   (src/direct.stet), and keeps a right operand of up to 8 × 8 in registers (src/transform.stet).
+   (src/direct.stet), and keeps a right operand of up to 8 × 8 in registers (src/transform.stet). It
+   takes a very deep or wide product a part at a time (src/direct_parts.stet).
 3. Packing transposes or interleaves an operand into panels of 16 rows, a cache-sized block at a time,
    and pads the edges with zeros (src/pack.stet). If both operands' ranges fit in a byte, a 32-bit lane
    holds four entries. Otherwise it holds two 16-bit digits: bytes are widened, and larger entries
@@ -160,9 +173,10 @@ A scaled product fails with a `ScaledRefusal`, which is the first of these that 
    column sums (src/center.stet), and scales in vector lanes (src/narrow.stet). From 262,144 entries
    on, it's cut along its longer side, and each core holds the sums for just one piece at a time
    (src/scaled_schedule.stet). A piece has about 32,768 entries, or 64 rows or columns if that's more.
+   A very deep one with a kept operand holds all of its sums instead, where that takes less memory.
 7. A replacement packs the new row by itself, and copies its lanes over the old row's (src/replace.stet).
-   A kept operand has bounds on its entries, which only grow. Its entries are read back from the panels
-   (src/unpack.stet) only to widen those, or to find its actual range.
+   A kept operand has bounds on its entries, which only grow until it's shrunk. Its entries are read back
+   from the panels (src/unpack.stet) only to widen or narrow those, or to find its actual range.
 
 These shapes still leave cores idle:
 - A packed product whose depth is under four times its rows is shared by rows alone. With under 32
@@ -175,16 +189,29 @@ These shapes still leave cores idle:
   6,144 deep. A single dot product gets one, and so does the direct path's transposed copy.
 
 A kept operand suits any partner. It takes 1 byte an entry if its range fits in an i8 or a u8, and
-otherwise 2 bytes for each digit. Entries that were replaced count toward that. Its rows (on the right,
-its columns) are rounded up to 16, so a lone vector is a poor thing to pack.
+otherwise 2 bytes for each digit. Entries that were replaced count toward that, until it's shrunk. Its
+rows (on the right, its columns) are rounded up to 16, so a lone vector is a poor thing to pack. Very
+short ones take up to about 8 bytes more each.
 
 A view whose rows overlap can be far larger than its storage. Packing one may copy every entry that
 it shows, and `range()` may read every one. `range()` can't take 2^63 entries or more, and panics.
 
-The packed route may hold a packed copy of one operand while it works. A short, wide product goes
-through its columns in batches, and holds about 4 or 8 MB more for one batch. A very deep product
-holds 16 partial products instead, if they're smaller. So its memory stops growing with its depth, even
-for sliding windows, whose rows overlap in the storage.
+## Working memory
+
+This is what any call holds beyond its operands and result, plain or scaled, kept or not, on four cores.
+The cores' scratch and the allocator's slack add up to about 15 MB.
+- **The packed route may hold a packed copy of one operand.** That can be a kept one, if its partner
+  needs it in another format.
+- **A short, wide product goes through its columns in batches,** and holds about 4 or 8 MB for one batch.
+  Any larger copy is of the short operand. Short means up to 448 rows.
+- **A very deep product's memory stops growing with its depth,** even for sliding windows, whose rows
+  overlap in the storage. Once the copy would be over 32 MB, it holds 16 partial products and 8 to
+  32 KB for each column instead, if that's less. At 512 × 512, any call takes under 200 MB at any depth.
+- A large scaled product lets its copy grow by up to 96 KB a column more first. After that, one with a kept
+  operand is made whole, as the plain one is. Otherwise each core makes its piece as a product of its own.
+- **The direct route may copy its thinner operand, but only 4 MB at a time.** It may hold a product twice,
+  unless it's a wide one of over 8 MB. If you name that route for over 1,024 rows and columns, its copies
+  and batches may be larger, at up to 8 KB for each row or column of the thinner operand.
 
 ## Speed
 
@@ -262,6 +289,8 @@ refused. That a call never panics or hangs is only tested.
   large that the whole product is refused.
 - **A replacement is refused exactly when there's no such row or column, or else the view's shape is
   wrong.** It says which, and changes nothing.
+- **Shrinking changes no entry, nor the shape,** and so no product or refusal. It leaves the operand
+  with the kind of panels, and the bounds, that packing its entries would give.
 - **Every scaled entry is exactly what the five steps give,** for each output type and all four calls.
   So it's rounded once, to the nearest integer or on a tie the even one, never wraps, and lies within
   the bounds. With no settings and Ints out, it's the plain product's entry.
@@ -299,8 +328,10 @@ Only tested:
 - That thin and tiny products go down the direct path, and when keeping an operand pays. Speed itself
   is only measured, by bench/.
 - That a request whose shapes are wrong or too large, or whose settings are bad, is refused before any
-  entry is read.
-- How much memory deep, shallow, wide and scaled products take (test/memory.sh), that wide ones keep
-  the cores busy, and that the three scaled ones above take at most 1.5 times as long as plain ones
-  (test/cores.sh).
+  entry is read, and that an empty product reads none.
+- That a shrunk operand is as small as a fresh one, and that a query of the table above then takes at most
+  twice as long (test/replaced.sh).
+- How much memory deep, thin, shallow, wide and scaled products take (test/memory.sh, and test/drawn.sh
+  for drawn ones by every call), that wide ones keep the cores busy, and that the three scaled ones above
+  take at most 1.5 times as long as plain ones (test/cores.sh).
 - Which `BadView` a refused view gives, and what a kept operand's `rows()` and `columns()` return.
