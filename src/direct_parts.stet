@@ -5,7 +5,7 @@ part proofs/direct_parts
 import ./accumulator { Accumulator, Range }
 import ./direct
 import ./entry { Entry }
-import ./flat { column_of, position_adds_up, position_is, positions_of_row, row_of }
+import ./flat { column_of, position_is, row_of }
 import ./grid { Grid }
 import ./matrix { Matrix }
 import ./product { admitted, partial_sum }
@@ -61,6 +61,7 @@ fn by_batches<A: Entry, B: Entry>(
 
   var out = List.filled(a.rows * b.columns, 0)
   for first in 0..b.columns by width {
+    // The earlier batches' columns are finished.
     invariant has_sums(out, left.grid(), right.grid(), columns: first, depth: a.columns)
 
     columns = min(b.columns - first, width)

@@ -33,7 +33,6 @@ proof fn sums_make_the_product(out: [Int], left: Grid, right: Grid) {
     }
   } by {
     position_is(i, j, right.columns)
-    prove out[i * right.columns + j] == partial_sum(left, right, i, j, left.columns)
   }
 }
 
@@ -66,9 +65,6 @@ proof fn stretch_is_added(
     out[n] == partial_sum(left, right, i, j, first + xs.columns)
   } by {
     (i, j) = (row_of(n, right.columns), column_of(n, right.columns))
-    position_adds_up(n, right.columns)
-    positions_of_row(left.rows, right.columns, out.size)
-    prove sums.entries[n] == partial_sum(xs, ys, i, j, xs.columns)
     sum_goes_on(left, right, xs, ys, first, i, j, xs.columns)
   }
 }
@@ -114,12 +110,8 @@ proof fn batch_is_placed(
     j >= first + width or out[n] == partial_sum(left, right, i, j, left.columns)
   } by {
     (i, j) = (row_of(n, right.columns), column_of(n, right.columns))
-    positions_of_row(left.rows, right.columns, out.size)
     if first <= j < first + width {
       prove out[n] == partial_sum(left, ys, i, j - first, left.columns)
-      prove every depth in 0..left.columns + 1 {
-        partial_sum(left, ys, i, j - first, depth) == partial_sum(left, right, i, j, depth)
-      }
     }
   }
 }
