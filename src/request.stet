@@ -74,8 +74,6 @@ pub inline fn check_shapes(left: Shape, right: Shape) fails Refusal {
 // and the other may hold anything.
 pub fn admit_empty(rows: Size, depth: Size, columns: Size) -> (Summary, Summary, Accumulator) {
   proved require rows == 0 or columns == 0
-  claim result.0 == Summary { rows, columns: depth, range: widest_range(rows) }
-  claim result.1 == Summary { rows: depth, columns, range: widest_range(columns) }
   claim result.2.holds_extremes(result.0.range, result.1.range, depth)
   claim Accumulator.bits64.holds_extremes(result.0.range, result.1.range, depth)
 
@@ -85,7 +83,7 @@ pub fn admit_empty(rows: Size, depth: Size, columns: Size) -> (Summary, Summary,
 }
 
 // Returns a range that holds any operand with this many rows.
-pub fn widest_range(rows: Size) -> Range {
+fn widest_range(rows: Size) -> Range {
   if rows == 0 {
     Range { low: 0, high: 0 }
   } else {

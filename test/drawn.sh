@@ -1,7 +1,8 @@
 #!/bin/sh
 set -e
 
-# Checks the memory that drawn products take on four cores, by every call and for every width of entry.
+# Checks the memory that drawn products take on four cores, by every call and for each width of
+# entry.
 stet build tests/memory/drawn.stet -o tmp/drawn
 export STET_CORES=4
 for number in $(seq 0 31); do tmp/drawn deep $number; done
