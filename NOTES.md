@@ -54,8 +54,8 @@ None.
   doesn't, on either side. It needn't be right near the break-even point, and is no for tiny products.
 - A large, wide packed product of 32 rows or more uses four cores, kept or not, and is held only once.
   It may take twice its transpose's time, and be a little slower on one core. Products stay row-major.
-- A short, wide product never holds a packed copy of all of its right operand, or itself twice. With 1 to
-  64 rows of 27 bytes, it takes under 64 MB however many columns it has, with the left kept or not.
+- A short, wide product's memory doesn't keep growing with its columns. With 1 to 64 rows of 27 bytes, it
+  takes under 64 MB however many columns it has, with the left operand kept or not.
 - `plan` reports the narrowest accumulator for the actual ranges. A product may use a wider one, if
   that saves scanning its operands.
 - Packing never refuses. Whether a sum could overflow depends on the partner, so each product decides.
