@@ -1,4 +1,4 @@
-import panels { Entry, Layout, Matrix, Refusal, View, multiply }
+import panels { Entry, Layout, Matrix, Refusal, Scaling, View, multiply }
 import ./model { filled, plain_product }
 
 fn expect_refused(left: Matrix, right: Matrix, reason: Refusal) {
@@ -131,4 +131,24 @@ test "no call reads an operand through when the shapes alone refuse it" (
   expect_refused_unread(u8(1), strides, misfit)
   expect_refused_unread(i16(1), strides, misfit)
   expect_refused_unread(i32(1), strides, misfit)
+}
+
+fn wording_of<T, E: Shown>(attempt: fn() -> T fails E) -> Text {
+  _ = attempt() catch reason { return "{reason}" }
+  "accepted"
+}
+
+test "refusals are shown in plain words" {
+  entries: List<i8> = [1, 2, 3, 4, 5, 6]
+  a = View.row_major(entries, 2, 3)
+  expect wording_of(() => multiply(a, a))
+    == "the left matrix needs as many columns as the right one has rows"
+  expect wording_of(() => panels.multiply_scaled<u8>(a, a.transposed(), Scaling { least: -1 }))
+    == "a list of settings has the wrong length, or a scale or bound is out of range"
+  expect wording_of(() => View.row_major(entries, 2, 2))
+    == "the storage doesn't hold exactly rows times columns entries"
+
+  var kept = panels.pack_left(a)
+  row = a.block(0, 0, 1, 3)
+  expect wording_of(() => kept.replace_row(2, row)) == "the kept operand has no such row or column"
 }

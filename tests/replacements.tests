@@ -1,6 +1,6 @@
 import panels {
-  Entry, Layout, Matrix, PackedLeft, PackedRight, Range, Scaling, Summary, View, multiply_packed,
-  multiply_packed_left, multiply_packed_right, pack_left, pack_right,
+  Entry, Layout, Matrix, PackedLeft, PackedRight, Range, Scale, Scaling, Summary, View,
+  multiply_packed, multiply_packed_left, multiply_packed_right, pack_left, pack_right,
 }
 import random { Rng }
 import ./model { Arrangement, filled, plain_product, sample, store, store_ints, with_row }
@@ -295,4 +295,37 @@ test "shrinking neither lifts a refusal nor adds one" {
   table.replace(64, filled(1, 2, 2).view())
   table.shrink()
   table.expect_products(partner)
+}
+
+test "a copy keeps its wide column when the original's is replaced and shrunk" {
+  var original = pack_right(View.row_major([i8(1), 2, 3, 4], 2, 2))
+  repeated = Layout { rows: 2, columns: 1, row_stride: 0, column_stride: 0 }
+  original.replace_column(0, View.strided([70_000], repeated))
+  copied = original
+  original.replace_column(0, View.row_major([-1, 5], 2, 1))
+  original.shrink_to_fit()
+
+  row = Matrix { rows: 1, columns: 2, entries: [2, 3] }
+  expect multiply_packed_right(row.view(), original).entries == [13, 16]
+  expect original.summary().range == Range { low: -1, high: 5 }
+  expect multiply_packed_right(row.view(), copied).entries == [350_000, 16]
+  expect copied.summary().range == Range { low: 2, high: 70_000 }
+
+  // The original's entries are ties, from 2.5 and 1.5.
+  scale = Scale { multiplier: 1, shift: 1 }
+  settings = Scaling { left_zero: 1, right_zero: 2, bias: :per_column([2, -1]), scale: :all(scale) }
+  expect panels.multiply_scaled_packed_right<i8>(row.view(), original, settings).entries == [2, 2]
+  expect panels.multiply_scaled_packed_right<i8>(row.view(), copied, settings).entries == [127, 2]
+}
+
+test "a zero point gets a product refused only while the huge entry is there" {
+  var kept = pack_left(View.row_major([1, 2], 2, 1))
+  (one, settings) = (filled(1, 1, 1), Scaling { right_zero: 1 << 30 })
+  kept.replace_row(1, filled(1, 1, 1 << 40).view())
+  expect_product(kept, one, [1, 1 << 40])
+  expect panels.multiply_scaled_packed_left<Int>(kept, one.view(), settings) fails :could_overflow
+
+  kept.replace_row(1, filled(1, 1, 2).view())
+  expect panels.multiply_scaled_packed_left<Int>(kept, one.view(), settings).entries
+    == [-1_073_741_823, -2_147_483_646]
 }

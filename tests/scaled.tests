@@ -96,6 +96,15 @@ test "a tie goes to the even integer, before the output zero point is added" {
   expect_scaled<i8>(filled(1, 1, 1).view(), odds.view(), settings, [-1, -1, 1, 1, 3, 3])
 }
 
+test "a multiplier of zero, or bounds that are equal, leave only one possible entry" {
+  column = Matrix { rows: 3, columns: 1, entries: [1, 0, -1] }
+  zeroed = Scaling { scale: :all(Scale { multiplier: 0 }), output_zero: 7 }
+  expect_scaled<i16>(weights.view(), column.view(), zeroed, [7, 7])
+
+  pinned = Scaling { output_zero: 1000, least: 5, greatest: 5 }
+  expect_scaled<i16>(weights.view(), column.view(), pinned, [5, 5])
+}
+
 test "numbers along the way may have more than 64 bits" {
   x = filled(1, 1, 1 << 31)
   scale = Scale { multiplier: (1 << 31) - 1, shift: 62 }

@@ -62,6 +62,34 @@ fn main() {
 
   check_filters(64, 200, 500_000, [(0, 255, -1_632_000), (63, 499_999, 192_200)])
   check_filters(37, 27, 100_003, [(0, 1, -864), (36, 100_002, 17_496)])
+
+  // Kept bytes take a vector by a kernel of its own up to the first depth, and not at the second.
+  check_long_vector(4_194_304, -136_902_082_560)
+  check_long_vector(4_194_305, -136_902_115_200)
+
+  check_stretches_and_batches()
+}
+
+fn check_long_vector(depth: Size, sum: Int) {
+  (xs, ys) = (List.filled(depth, i8(-128)), List.filled(depth, u8(255)))
+  (row, column) = (View.row_major(xs, 1, depth), View.row_major(ys, depth, 1))
+  is_right = panels.multiply(row, column).entries == [sum]
+    and panels.multiply_packed_left(panels.pack_left(row), column).entries == [sum]
+    and panels.multiply_packed_right(row, panels.pack_right(column)).entries == [sum]
+  if not is_right { panic("a wrong dot product at a depth of {depth}") }
+}
+
+// The direct route takes this in stretches and batches of 512, and the last of each has just one.
+fn check_stretches_and_batches() {
+  (rows, depth, columns) = (1024, 513, 1025)
+  xs = List.filled_by(rows * depth, n => i8((n % rows + n / rows) % 5))
+  ys = List.filled_by(depth * columns, n => u8((n % depth + 2 * (n / depth)) % 7))
+  (left, right) = (View.column_major(xs, rows, depth), View.column_major(ys, depth, columns))
+  product = panels.multiply(left, right, :direct)
+  samples = [product.at(0, 0), product.at(1, 511), product.at(1, 512), product.at(1023, 1024)]
+  if samples != [3061, 3070, 3085, 3093] or product != panels.multiply(left, right, :packed) {
+    panic("a wrong product in stretches and batches")
+  }
 }
 
 // A few filters meet many patches. Each sample is a row, a column and the entry that's there.
