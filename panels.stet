@@ -12,11 +12,11 @@ import ./src/keeping
 import ./src/layout
 import ./src/matrix
 import ./src/operand { Kept, keep }
-import ./src/request { actual, admit, admit_kept, admit_views, refusal_for, summary_of }
+import ./src/request { actual, admit, refusal_for }
 import ./src/piece { parts_of }
 import ./src/product { admitted }
 import ./src/routes
-import ./src/scaled_request { scaled_refusal_for }
+import ./src/scaled_request { admit_scaled, scaled_refusal_for }
 import ./src/scaled_schedule { by_parts, by_strips, is_large, scaled_admitted, suits_strips, whole }
 import ./src/scaling
 import ./src/schedule
@@ -55,8 +55,7 @@ pub fn multiply<A: Entry, B: Entry>(left: View<A>, right: View<B>, route: Route?
   claim if fails reason { refusal == reason } else { refusal is none }
   claim if succeeds { result.is_product(left.grid(), right.grid()) }
 
-  (a, b, chosen) = admit_views(left, right)
-  routes.multiply(left, a, right, b, chosen, route)
+  routes.multiply(left, right, admit(left, right, is_turned: false), route)
 }
 
 // Says what `multiply` would do, and whether to keep an operand packed. It scans both operands,
@@ -70,12 +69,14 @@ pub fn plan<A: Entry, B: Entry>(left: View<A>, right: View<B>) -> Plan fails Ref
       == result.accumulator
   }
 
-  (a, b, chosen) = admit_views(left, right)
-  estimate = cost.plan(a, b, chosen, direct.method_for(left.layout, right.layout))
-  if a.rows == 0 or b.columns == 0 { return Plan { ..estimate, accumulator: :bits32 } }
+  admission = admit(left, right, is_turned: false)
+  method = direct.method_for(left.layout, right.layout)
+  estimate = cost.plan(admission.left, admission.right, admission.accumulator, method)
+  if not admission.has_terms() { return Plan { ..estimate, accumulator: :bits32 } }
 
   (left_range, right_range) = (left.range(), right.range())
-  narrowest = admit(summary_of(left, left_range), summary_of(right, right_range))
+  narrowest =
+    accumulator.choose(left_range, right_range, admission.depth()) else fail :could_overflow
   (left_break_even, right_break_even) =
     keeping.break_evens(left, left_range, right, right_range, estimate)
   Plan { ..estimate, accumulator: narrowest, left_break_even, right_break_even }
@@ -176,7 +177,7 @@ pub fn multiply_packed_left<T: Entry>(left: PackedLeft, right: View<T>) -> Matri
 
   turned = right.transposed()
   proof grid.transpose_has_the_same_range(right.grid(), turned.grid())
-  (_, b) = admit_kept(left.kept, turned)
+  b = admit(left.kept, turned, is_turned: true).right
   proof admitted(
     :bits64,
     left.grid(),
@@ -195,7 +196,7 @@ pub fn multiply_packed_right<T: Entry>(left: View<T>, right: PackedRight) -> Mat
   claim if succeeds { result.is_product(left.grid(), right.grid()) }
 
   proof grid.transpose_has_the_same_range(right.grid(), right.kept.grid)
-  (a, _) = admit_kept(left, right.kept)
+  a = admit(left, right.kept, is_turned: true).left
   proof admitted(
     :bits64,
     left.grid(),
@@ -214,7 +215,7 @@ pub fn multiply_packed(left: PackedLeft, right: PackedRight) -> Matrix fails Ref
   claim if succeeds { result.is_product(left.grid(), right.grid()) }
 
   proof grid.transpose_has_the_same_range(right.grid(), right.kept.grid)
-  _ = admit_kept(left.kept, right.kept)
+  _ = admit(left.kept, right.kept, is_turned: true)
   proof admitted(
     :bits64,
     left.grid(),
@@ -269,15 +270,16 @@ pub fn multiply_scaled<O: Entry>(
 
   turned = right.transposed()
   proof grid.transpose_has_the_same_range(right.grid(), turned.grid())
-  (a, b, chosen) = scaled_request.admit<O>(left, turned, settings)
+  admission = admit_scaled<O>(left, turned, settings)
+  (a, b) = (admission.left, admission.right)
   proof scaled_admitted<O>(left.grid(), right.grid(), turned.grid(), settings)
   if not is_large(a, b) {
-    whole<O>(routes.multiply(left, a, right, b, chosen, none), left, turned, settings)
-  } else if routes.takes_blocks(left.layout, a, right.layout, b, chosen)
+    whole<O>(routes.multiply(left, right, admission, none), left, turned, settings)
+  } else if routes.takes_blocks(left.layout, right.layout, admission)
       and suits_strips(left, a, turned, b) {
     by_strips<O>(left, a, turned, b, settings)
   } else {
-    by_parts<O>(parts_of(left, a, right, b, chosen), left, turned, settings)
+    by_parts<O>(parts_of(left, right, admission), left, turned, settings)
   }
 }
 
@@ -296,7 +298,7 @@ pub fn multiply_scaled_packed_left<O: Entry>(
 
   turned = right.transposed()
   proof grid.transpose_has_the_same_range(right.grid(), turned.grid())
-  (_, b, _) = scaled_request.admit<O>(left.kept, turned, settings)
+  b = admit_scaled<O>(left.kept, turned, settings).right
   a = left.loose_summary()
   proof scaled_admitted<O>(left.grid(), right.grid(), turned.grid(), settings)
   if suits_strips(left.kept, a, turned, b) {
@@ -319,7 +321,7 @@ pub fn multiply_scaled_packed_right<O: Entry>(
   }
 
   proof grid.transpose_has_the_same_range(right.grid(), right.kept.grid)
-  (a, _, _) = scaled_request.admit<O>(left, right.kept, settings)
+  a = admit_scaled<O>(left, right.kept, settings).left
   b = right.loose_summary()
   proof scaled_admitted<O>(left.grid(), right.grid(), right.kept.grid, settings)
   if suits_strips(left, a, right.kept, b) { return by_strips<O>(left, a, right.kept, b, settings) }
@@ -339,7 +341,7 @@ pub fn multiply_scaled_packed<O: Entry>(
   }
 
   proof grid.transpose_has_the_same_range(right.grid(), right.kept.grid)
-  _ = scaled_request.admit<O>(left.kept, right.kept, settings)
+  _ = admit_scaled<O>(left.kept, right.kept, settings)
   (a, b) = (left.loose_summary(), right.loose_summary())
   proof scaled_admitted<O>(left.grid(), right.grid(), right.kept.grid, settings)
   if suits_strips(left.kept, a, right.kept, b) {

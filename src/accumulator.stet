@@ -37,6 +37,25 @@ pub spec fn Accumulator.holds_extremes(self, left: Range, right: Range, depth: I
     and @holds(depth * (left.high * right.high))
 }
 
+// What a scaled product takes from each of its operands' entries. A plain product takes nothing.
+pub data ZeroPoints { left: Int = 0, right: Int = 0 }
+
+// 64 bits hold the product of any two matrices that are filled with an end of their ranges, once
+// the zero points are taken off.
+pub spec fn holds_centered(left: Range, right: Range, depth: Int, zeros: ZeroPoints) -> Bool {
+  opaque
+
+  claim if zeros.left == 0 and zeros.right == 0 {
+    result == Accumulator.bits64.holds_extremes(left, right, depth)
+  }
+
+  (p, q, wide) = (zeros.left, zeros.right, Accumulator.bits64)
+  wide.holds(depth * ((left.low - p) * (right.low - q)))
+    and wide.holds(depth * ((left.low - p) * (right.high - q)))
+    and wide.holds(depth * ((left.high - p) * (right.low - q)))
+    and wide.holds(depth * ((left.high - p) * (right.high - q)))
+}
+
 // Returns the narrowest accumulator for sums of `depth` products, or none if there isn't one.
 pub fn choose(left: Range, right: Range, depth: Size) -> Accumulator? {
   claim (result is not none) == Accumulator.bits64.holds_extremes(left, right, depth)
@@ -59,6 +78,25 @@ fn Accumulator.can_repeat(self, x: Int, y: Int, depth: Size) -> Bool {
   claim result == @holds(depth * (x * y))
 
   (i128(x) * y).checked_mul(depth) is some(sum) and @low <= sum <= @high
+}
+
+// Says whether no sum could overflow 64 bits, once the zero points are taken from entries in these
+// ranges.
+pub fn fits_centered(left: Range, right: Range, depth: Size, zeros: ZeroPoints) -> Bool {
+  claim result == holds_centered(left, right, depth, zeros)
+
+  (p, q) = (i128(zeros.left), i128(zeros.right))
+  can_repeat_centered(left.low - p, right.low - q, depth)
+    and can_repeat_centered(left.low - p, right.high - q, depth)
+    and can_repeat_centered(left.high - p, right.low - q, depth)
+    and can_repeat_centered(left.high - p, right.high - q, depth)
+}
+
+// The depth comes first, since x y alone can overflow an i128 even if the depth is zero.
+fn can_repeat_centered(x: i128, y: i128, depth: Size) -> Bool {
+  claim result == Accumulator.bits64.holds(depth * (x * y))
+
+  (depth * x).checked_mul(y) is some(sum) and Int.min_value() <= sum <= Int.max_value()
 }
 
 // No sum overflows the chosen accumulator, even partway through, and in whatever order it's added.
@@ -126,4 +164,9 @@ proof fn repeated_product_fits(
   (c, d) = (left.high * right.low, left.high * right.high)
   (least, most) = (min(min(a, b), min(c, d)), max(max(a, b), max(c, d)))
   prove least <= x * y <= most
+}
+
+pub proof fn shorter_sums_fit(chosen: Accumulator, a: Range, b: Range, depth: Size, shorter: Size) {
+  require chosen.holds_extremes(a, b, depth), shorter <= depth
+  claim chosen.holds_extremes(a, b, shorter)
 }

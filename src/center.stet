@@ -7,7 +7,7 @@
 part proofs/center
 
 import cpu/simd512
-import ./accumulator { Accumulator, Range }
+import ./accumulator { Accumulator, Range, ZeroPoints, holds_centered }
 import ./block { block_rows }
 import ./factor { Factor, row_total }
 import ./flat { column_of, positions_of_row, row_of }
@@ -15,35 +15,17 @@ import ./grid { Grid }
 import ./piece { Piece }
 import ./product { dot }
 import ./scaling { Scaling }
-import ./steps { holds_centered }
+import ./steps { zero_points_of }
 
 // A core adds up about this many of an operand's entries at a time, in whole strips.
 const share = 1 << 17
-
-// Says whether no sum could overflow, once the zero points are taken from entries in these ranges.
-pub fn sums_fit(left: Range, right: Range, depth: Size, settings: Scaling) -> Bool {
-  claim result == holds_centered(left, right, depth, settings)
-
-  (p, q) = (i128(settings.left_zero), i128(settings.right_zero))
-  can_repeat(left.low - p, right.low - q, depth)
-    and can_repeat(left.low - p, right.high - q, depth)
-    and can_repeat(left.high - p, right.low - q, depth)
-    and can_repeat(left.high - p, right.high - q, depth)
-}
-
-// The depth comes first, since x y alone can overflow an i128 even if the depth is zero.
-fn can_repeat(x: i128, y: i128, depth: Size) -> Bool {
-  claim result == Accumulator.bits64.holds(depth * (x * y))
-
-  (depth * x).checked_mul(y) is some(sum) and Int.min_value() <= sum <= Int.max_value()
-}
 
 // Returns the sum of each of these rows, times the other operand's zero point.
 pub fn terms(operand: any Factor, top: Size, rows: Size, other_zero: Int) -> List<Int> {
   proved require top % block_rows == 0 and top + rows <= operand.entries().rows
   claim result.size == rows and are_terms(result, operand.entries(), top, other_zero)
 
-  (_, depth) = operand.shape()
+  depth = operand.shape().columns
   var sums = List.filled(rows, 0)
   if other_zero == 0 or depth == 0 { return sums }
 

@@ -18,8 +18,8 @@ test "a direct product is the plain one, wherever its parts end" (
   ys = sample(edit rng, shape.1, shape.2, -(1 << bits), 1 << bits)
   (stored_xs, stored_ys) = (store_ints(xs, layouts.0), store_ints(ys, layouts.1))
   (left, right) = (stored_xs.view(), stored_ys.view())
-  (a, b, chosen) = request.admit_views(left, right)
+  admission = request.admit(left, right, is_turned: false)
   expected = plain_product(xs, ys)
-  expect by_stretches(left, a, right, b, chosen, length) == expected
-  expect by_batches(left, a, right, b, chosen, width, length) == expected
+  expect by_stretches(left, right, admission, length) == expected
+  expect by_batches(left, right, admission, width, length) == expected
 }

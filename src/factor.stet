@@ -20,7 +20,7 @@ import ./view { View }
 
 pub trait Factor: Operand {
   shape(self) -> Shape uses nothing
-    claim result.0 == @entries().rows and result.1 == @entries().columns
+    claim result.rows == @entries().rows and result.columns == @entries().columns
 
   // Returns a range that holds every entry, and that may take no scan.
   loose_range(self) -> Range uses nothing
@@ -38,7 +38,7 @@ pub trait Factor: Operand {
 }
 
 View<T: Entry> is Factor {
-  fn shape(self) -> Shape { (@rows(), @columns()) }
+  fn shape(self) -> Shape { Shape { rows: @rows(), columns: @columns() } }
   fn loose_range(self) -> Range { @bounds() }
   fn actual_range(self) -> Range { @range() }
 
@@ -92,7 +92,7 @@ simd fn sum_by_columns<T: Entry>(view: View<T>, top: Size, edit sums: [Int]) {
 }
 
 Kept is Factor {
-  fn shape(self) -> Shape { (@rows, @depth) }
+  fn shape(self) -> Shape { Shape { rows: @rows, columns: @depth } }
   fn loose_range(self) -> Range { @bounds }
   fn actual_range(self) -> Range { @range() }
 

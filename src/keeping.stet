@@ -71,9 +71,7 @@ pub fn break_evens<A: Entry, B: Entry>(
   right_range: Range,
   plan: Plan,
 ) -> (BreakEven?, BreakEven?) {
-  if left.rows() == 0 or left.columns() == 0 or right.rows() == 0 or right.columns() == 0 {
-    return (none, none)
-  }
+  proved require left.rows() > 0 and left.columns() == right.rows() > 0 and right.columns() > 0
 
   (xs, ys) = (source_of(left, left_range, :left), source_of(right, right_range, :right))
   each_ns = multiply_ns(xs, ys, plan, transform.groups_rows(left, plan.accumulator))

@@ -1,13 +1,12 @@
 // A large scaled product is made a piece at a time, so that it never holds all of its 64-bit sums.
 
-import ./accumulator { Accumulator }
 import ./block { block_rows }
 import ./entry { Entry }
 import ./flat { column_of, position_adds_up, positions_of_row, row_of }
 import ./grid { Grid }
 import ./matrix { Matrix }
 import ./product { dot, partial_sum }
-import ./request { Summary }
+import ./request { Admission }
 import ./routes
 import ./view { View }
 
@@ -72,30 +71,21 @@ pub trait Source {
 // Multiplies parts of two views, each time by the route that suits them.
 pub type Parts<A: Entry, B: Entry> {
   left: View<A>,
-  a: Summary,
   right: View<B>,
-  b: Summary,
-  chosen: Accumulator,
+  admission: Admission,
   turned: ProofOnly<Grid>,
 }
-  claim @a.covers(@left.grid()) and @b.covers(@right.grid()) and @a.columns == @b.rows
-  claim @chosen.holds_extremes(@a.range, @b.range, @b.rows)
-    and @turned.is_transpose_of(@right.grid())
+  claim @admission.covers(@left.grid(), @right.grid()) and @turned.is_transpose_of(@right.grid())
 
 pub fn parts_of<A: Entry, B: Entry>(
   left: View<A>,
-  a: Summary,
   right: View<B>,
-  b: Summary,
-  chosen: Accumulator,
+  admission: Admission,
 ) -> Parts<A, B> {
-  proved require a.covers(left.grid())
-    and b.covers(right.grid())
-    and a.columns == b.rows
-    and chosen.holds_extremes(a.range, b.range, b.rows)
+  proved require admission.covers(left.grid(), right.grid())
   claim result.xs() == left.grid() and result.ys() == right.transposed().grid()
 
-  Parts { left, a, right, b, chosen, turned: proof_only(right.transposed().grid()) }
+  Parts { left, right, admission, turned: proof_only(right.transposed().grid()) }
 }
 
 pub Parts<A: Entry, B: Entry> is Source {
@@ -109,10 +99,10 @@ pub fn Parts.sums(self, piece: Piece) -> Matrix {
   claim result.rows == piece.rows and result.columns == piece.columns
   claim piece.has_dots(result.entries, @xs(), @ys())
 
-  left = @left.part(piece.top, 0, piece.rows, @a.columns)
-  right = @right.part(0, piece.left, @b.rows, piece.columns)
-  (a, b) = (Summary { ..@a, rows: piece.rows }, Summary { ..@b, columns: piece.columns })
-  sums = routes.multiply(left, a, right, b, @chosen, none)
+  depth = @admission.depth()
+  left = @left.part(piece.top, 0, piece.rows, depth)
+  right = @right.part(0, piece.left, depth, piece.columns)
+  sums = routes.multiply(left, right, @admission.for_parts(piece.rows, depth, piece.columns), none)
   proof parts_make_a_piece(sums, left.grid(), right.grid(), piece, @xs(), @right.grid(), @ys())
   sums
 }

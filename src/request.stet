@@ -1,10 +1,17 @@
-// Decides whether a product can be computed. Every product passes through `admit`.
+// Decides whether a product can be computed. Every one, plain or scaled, passes through `admit`.
 
-import ./accumulator { Accumulator, Range, narrower_ranges_fit }
+import ./accumulator {
+  Accumulator, Range, ZeroPoints, fits_centered, holds_centered, narrower_ranges_fit,
+}
+import ./center { narrower_ranges_fit_centered }
 import ./entry { Entry }
 import ./factor { Factor }
 import ./grid { Grid }
 import ./view { View }
+
+pub data Shape { rows: Size, columns: Size }
+
+pub fn Shape.transposed(self) -> Shape { Shape { rows: @columns, columns: @rows } }
 
 // All that's needed of an operand to accept or refuse it.
 pub data Summary { rows: Size, columns: Size, range: Range }
@@ -14,15 +21,17 @@ pub spec fn actual<T: Entry>(view: View<T>) -> Summary {
   Summary { rows: view.rows(), columns: view.columns(), range: view.grid().range() }
 }
 
-// The numbers of rows and of columns.
-pub type Shape = (Size, Size)
-
-fn Summary.shape(self) -> Shape { (@rows, @columns) }
-fn shape_of<T: Entry>(operand: View<T>) -> Shape { (operand.rows(), operand.columns()) }
+pub fn summary_of(shape: Shape, range: Range) -> Summary {
+  Summary { rows: shape.rows, columns: shape.columns, range }
+}
 
 // It has the grid's shape, and its range holds every entry.
 pub spec fn Summary.covers(self, grid: Grid) -> Bool {
   @rows == grid.rows and @columns == grid.columns and grid.is_within(@range)
+}
+
+pub spec fn Summary.covers_transpose_of(self, grid: Grid) -> Bool {
+  @rows == grid.columns and @columns == grid.rows and grid.is_within(@range)
 }
 
 pub type Refusal = shapes_differ | too_large | could_overflow
@@ -48,38 +57,100 @@ pub spec fn refusal_for(left: Summary, right: Summary) -> Refusal? {
   none
 }
 
-pub fn admit(left: Summary, right: Summary) -> Accumulator fails Refusal {
-  spec chosen = accumulator.choose(left.range, right.range, right.rows)
+// A request that was accepted. Its ranges may be wider than the operands' actual ones, and its
+// accumulator is for their plain product.
+pub type Admission {
+  pub readonly left: Summary,
+  pub readonly right: Summary,
+  pub readonly accumulator: Accumulator,
+}
+  claim @left.columns == @right.rows
+  claim @accumulator.holds_extremes(@left.range, @right.range, @right.rows)
 
-  claim succeeds
-    == (left.columns == right.rows and left.rows * right.columns <= 1 << 48 and chosen is not none)
-  claim if succeeds { chosen == result }
-  claim if fails reason { refusal_for(left, right) == reason }
-  claim if succeeds { refusal_for(left, right) is none }
-  claim if succeeds { result.holds_extremes(left.range, right.range, right.rows) }
+pub spec fn Admission.covers(self, left: Grid, right: Grid) -> Bool {
+  @left.covers(left) and @right.covers(right)
+}
 
-  check_shapes(left.shape(), right.shape())
-  accumulator.choose(left.range, right.range, left.columns) else fail :could_overflow
+pub fn Admission.rows(self) -> Size { @left.rows }
+pub fn Admission.depth(self) -> Size { @left.columns }
+pub fn Admission.columns(self) -> Size { @right.columns }
+
+// Says whether the product has anything to add up, in which case neither operand is empty.
+pub fn Admission.has_terms(self) -> Bool { @rows() > 0 and @depth() > 0 and @columns() > 0 }
+
+// Returns the admission for a product of parts of the same operands.
+pub fn Admission.for_parts(self, rows: Size, depth: Size, columns: Size) -> Admission {
+  proved require depth <= @depth()
+
+  proof accumulator.shorter_sums_fit(@accumulator, @left.range, @right.range, @depth(), depth)
+  Admission {
+    left: Summary { rows, columns: depth, range: @left.range },
+    right: Summary { rows: depth, columns, range: @right.range },
+    accumulator: @accumulator,
+  }
+}
+
+// `is_turned` says that the right operand is given as its transpose, which is how the kernel reads
+// it. The admission is for the operands as they stand in the product.
+pub inline fn admit(
+  left: any Factor,
+  right: any Factor,
+  is_turned: Bool,
+  zeros: ZeroPoints = ZeroPoints {},
+) -> Admission fails Refusal {
+  spec xs = left.entries()
+  spec ys = right.entries()
+  spec a = summary_of(left.shape(), xs.range())
+  spec b =
+    summary_of(if is_turned { right.shape().transposed() } else { right.shape() }, ys.range())
+  spec refusal = refusal_for(a, b)
+  spec can_center = a.rows == 0 or b.columns == 0 or holds_centered(a.range, b.range, b.rows, zeros)
+
+  claim succeeds == (refusal is none and can_center)
+  claim if fails reason { reason == (refusal else :could_overflow) }
+  claim if succeeds {
+    result.left.covers(xs)
+      and if is_turned { result.right.covers_transpose_of(ys) } else { result.right.covers(ys) }
+  }
+
+  left_shape = left.shape()
+  right_shape = if is_turned { right.shape().transposed() } else { right.shape() }
+  check_shapes(left_shape, right_shape)
+  if left_shape.rows == 0 or right_shape.columns == 0 {
+    return admit_empty(left_shape, right_shape)
+  }
+
+  // Loose ranges are enough to accept a request, and often take no scan. Only the actual ones can
+  // refuse it.
+  loose = (left.loose_range(), right.loose_range())
+  proof narrower_ranges_fit(:bits64, loose, (a.range, b.range), b.rows)
+  proof narrower_ranges_fit_centered(loose, (a.range, b.range), b.rows, zeros)
+  admit_ranges(summary_of(left_shape, loose.0), summary_of(right_shape, loose.1), zeros)
+    else admit_ranges(
+      summary_of(left_shape, left.actual_range()),
+      summary_of(right_shape, right.actual_range()),
+      zeros,
+    )
+    else fail :could_overflow
 }
 
 // This comes before any scan, since a view whose rows overlap can be far larger than its storage.
 pub inline fn check_shapes(left: Shape, right: Shape) fails Refusal {
-  (rows, depth) = left
-  (right_depth, columns) = right
-  if depth != right_depth { fail :shapes_differ }
-  if i128(rows) * columns > Size.max_items() { fail :too_large }
+  if left.columns != right.rows { fail :shapes_differ }
+  if i128(left.rows) * right.columns > Size.max_items() { fail :too_large }
 }
 
 // An empty product has no sums, so it's accepted with neither operand read. One of them is empty,
 // and the other may hold anything.
-pub fn admit_empty(rows: Size, depth: Size, columns: Size) -> (Summary, Summary, Accumulator) {
-  proved require rows == 0 or columns == 0
-  claim result.2.holds_extremes(result.0.range, result.1.range, depth)
-  claim Accumulator.bits64.holds_extremes(result.0.range, result.1.range, depth)
+fn admit_empty(left: Shape, right: Shape) -> Admission {
+  proved require left.columns == right.rows and (left.rows == 0 or right.columns == 0)
+  claim Accumulator.bits64.holds_extremes(result.left.range, result.right.range, right.rows)
 
-  a = Summary { rows, columns: depth, range: widest_range(rows) }
-  b = Summary { rows: depth, columns, range: widest_range(columns) }
-  (a, b, :bits32)
+  Admission {
+    left: summary_of(left, widest_range(left.rows)),
+    right: summary_of(right, widest_range(right.columns)),
+    accumulator: :bits32,
+  }
 }
 
 // Returns a range that holds any operand with this many rows.
@@ -91,75 +162,19 @@ fn widest_range(rows: Size) -> Range {
   }
 }
 
-// Loose bounds on the entries are enough to accept a request, and often take no scan. Only the
-// actual ranges can refuse one.
-pub fn admit_views<A: Entry, B: Entry>(
-  left: View<A>,
-  right: View<B>,
-) -> (Summary, Summary, Accumulator) fails Refusal {
-  spec refusal = refusal_for(actual(left), actual(right))
+// Returns none if a sum could overflow, with or without the zero points.
+inline fn admit_ranges(left: Summary, right: Summary, zeros: ZeroPoints) -> Admission? {
+  spec depth = right.rows
 
-  claim if fails reason { refusal == reason } else { refusal is none }
-  claim if succeeds {
-    result.0.covers(left.grid())
-      and result.1.covers(right.grid())
-      and result.2.holds_extremes(result.0.range, result.1.range, right.rows())
-  }
+  proved require left.columns == depth
+  claim (result is not none)
+    == (Accumulator.bits64.holds_extremes(left.range, right.range, depth)
+      and holds_centered(left.range, right.range, depth, zeros))
+  claim if result is some(admission) { admission.left == left and admission.right == right }
 
-  check_shapes(shape_of(left), shape_of(right))
-  if left.rows() == 0 or right.columns() == 0 {
-    return admit_empty(left.rows(), left.columns(), right.columns())
-  }
+  has_zeros = zeros.left != 0 or zeros.right != 0
+  if has_zeros and not fits_centered(left.range, right.range, right.rows, zeros) { return none }
 
-  var a = summary_of(left, left.bounds()), b = summary_of(right, right.bounds())
-  proof narrower_ranges_fit(
-    :bits64,
-    (a.range, b.range),
-    (left.grid().range(), right.grid().range()),
-    b.rows,
-  )
-  chosen = admit(a, b) catch :could_overflow {
-    (a, b) = (summary_of(left, left.range()), summary_of(right, right.range()))
-    admit(a, b)
-  }
-
-  (a, b, chosen)
-}
-
-// Like `admit_views`, where an operand is kept. It takes the right one transposed.
-pub fn admit_kept(left: any Factor, right: any Factor) -> (Summary, Summary) fails Refusal {
-  spec xs = left.entries()
-  spec ys = right.entries()
-  spec refusal = refusal_for(
-    Summary { rows: left.shape().0, columns: left.shape().1, range: xs.range() },
-    Summary { rows: right.shape().1, columns: right.shape().0, range: ys.range() },
-  )
-
-  claim if fails reason { refusal == reason } else { refusal is none }
-  claim if succeeds {
-    (a, b) = result
-    a.covers(xs) and b.rows == ys.columns and b.columns == ys.rows and ys.is_within(b.range)
-  }
-
-  (rows, depth) = left.shape()
-  (columns, right_depth) = right.shape()
-  check_shapes((rows, depth), (right_depth, columns))
-  if rows == 0 or columns == 0 {
-    (a, b, _) = admit_empty(rows, depth, columns)
-    return (a, b)
-  }
-
-  var a = Summary { rows, columns: depth, range: left.loose_range() }
-  var b = Summary { rows: depth, columns, range: right.loose_range() }
-  proof narrower_ranges_fit(:bits64, (a.range, b.range), (xs.range(), ys.range()), b.rows)
-  _ = admit(a, b) catch :could_overflow {
-    (a.range, b.range) = (left.actual_range(), right.actual_range())
-    admit(a, b)
-  }
-
-  (a, b)
-}
-
-pub fn summary_of<T: Entry>(operand: View<T>, range: Range) -> Summary {
-  Summary { rows: operand.rows(), columns: operand.columns(), range }
+  chosen = try accumulator.choose(left.range, right.range, right.rows)
+  Admission { left, right, accumulator: chosen }
 }

@@ -1,6 +1,5 @@
 // Sends a plain product that has been admitted down one of the routes.
 
-import ./accumulator { Accumulator }
 import ./cost { Route }
 import ./direct
 import ./direct_parts
@@ -10,7 +9,7 @@ import ./layout { Layout }
 import ./matrix { Matrix }
 import ./operand { Kept }
 import ./product { admitted, dots_are_symmetric, holds_dots }
-import ./request { Summary }
+import ./request { Admission, Summary }
 import ./schedule
 import ./small
 import ./vector
@@ -19,33 +18,30 @@ import ./view { View }
 // The cost estimate picks the route if none is given.
 pub inline fn multiply<A: Entry, B: Entry>(
   left: View<A>,
-  a: Summary,
   right: View<B>,
-  b: Summary,
-  chosen: Accumulator,
+  admission: Admission,
   route: Route?,
 ) -> Matrix {
-  proved require a.covers(left.grid()) and b.covers(right.grid()) and a.columns == b.rows
-  proved require chosen.holds_extremes(a.range, b.range, b.rows)
+  proved require admission.covers(left.grid(), right.grid())
   claim result.is_product(left.grid(), right.grid())
 
+  (a, b, chosen) = (admission.left, admission.right, admission.accumulator)
   proof admitted(chosen, left.grid(), right.grid(), right.transposed().grid(), a.range, b.range)
-  match route else cost.route(a, b, chosen, direct.method_for(left.layout, right.layout)) {
-    :direct => direct_parts.multiply(left, a, right, b, chosen)
+  match route else cheaper_route(left.layout, right.layout, admission) {
+    :direct => direct_parts.multiply(left, right, admission)
     :packed if small.suits(a, b) => small.multiply(left, right, chosen)
     :packed => schedule.multiply(left, a, right.transposed(), b)
   }
 }
 
 // Says whether `multiply` would choose the general kernel.
-pub fn takes_blocks(
-  left: Layout,
-  a: Summary,
-  right: Layout,
-  b: Summary,
-  chosen: Accumulator,
-) -> Bool {
-  cost.route(a, b, chosen, direct.method_for(left, right)) is :packed and not small.suits(a, b)
+pub fn takes_blocks(left: Layout, right: Layout, admission: Admission) -> Bool {
+  cheaper_route(left, right, admission) is :packed
+    and not small.suits(admission.left, admission.right)
+}
+
+inline fn cheaper_route(left: Layout, right: Layout, admission: Admission) -> Route {
+  cost.route(admission.left, admission.right, admission.accumulator, direct.method_for(left, right))
 }
 
 // Here and below, the right operand is transposed.
@@ -53,9 +49,7 @@ pub fn multiply_kept_left<T: Entry>(left: Kept, a: Summary, right: View<T>, b: S
   spec ys = right.grid()
 
   proved require a.rows == left.rows and a.columns == left.depth and a.range == left.bounds
-  proved require b.rows == a.columns == ys.columns
-    and b.columns == ys.rows
-    and ys.is_within(b.range)
+  proved require b.covers_transpose_of(ys) and a.columns == b.rows
   proved require holds_dots(:bits64, left.grid, ys) and left.format == left_format(a.range)
   claim result.has_dots(left.grid, ys)
 

@@ -3,7 +3,7 @@
 
 part proofs/scaled_schedule
 
-import ./accumulator { Accumulator }
+import ./accumulator { Accumulator, holds_centered }
 import ./block { block_rows }
 import ./center {
   are_terms, center, centered_dot, centered_dots_fit, centering_is_exact, holds_centered_dots,
@@ -23,7 +23,7 @@ import ./product
 import ./request { Summary }
 import ./scaling { Scaling }
 import ./schedule { Strips, are_operands, is_too_deep_for_strips, strips_of }
-import ./steps { are_good, holds_centered, scaled_entry }
+import ./steps { are_good, scaled_entry, zero_points_of }
 
 // A product with this many entries is large. A smaller one's sums take under 2 MB.
 const min_large_entries = 1 << 18
@@ -67,8 +67,15 @@ pub fn whole<O: Entry>(
   column_terms = terms(right, 0, columns, settings.left_zero)
   piece = Piece { rows, columns }
   proof product_is_a_piece(sums, task)
-  scaled =
-    finish<O>(sums, piece, row_terms, column_terms, left.shape().1, settings, proof_only(task))
+  scaled = finish<O>(
+    sums,
+    piece,
+    row_terms,
+    column_terms,
+    left.shape().columns,
+    settings,
+    proof_only(task),
+  )
   proof rows_are_in_order(scaled, piece, task, 0)
   scaled
 }
@@ -183,7 +190,7 @@ fn scaler_of<S: Source, L: Factor, R: Factor, O: Entry>(
   proved require is_sound<O>(task) and task.is_from(source)
   claim identical(result.task, task)
 
-  (rows, columns) = (left.shape().0, right.shape().0)
+  (rows, columns) = (left.shape().rows, right.shape().rows)
   shared_terms = if is_cut_by_rows(rows, columns) {
     terms(right, 0, columns, settings.left_zero)
   } else {
@@ -225,7 +232,7 @@ fn Scaler.scale(self, take sums: Matrix, piece: Piece, number: ProofOnly<Size>) 
     and piece.has_dots(sums.entries, @task.xs, @task.ys)
   claim is_nth_piece(result, number, @cut, @task)
 
-  depth = @left.shape().1
+  depth = @left.shape().columns
   scaled = if is_cut_by_rows(@cut.rows, @cut.columns) {
     row_terms = terms(@left, piece.top, piece.rows, @settings.right_zero)
     finish<O>(sums, piece, row_terms, @shared_terms, depth, @settings, @task)

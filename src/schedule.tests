@@ -20,8 +20,8 @@ fn draw(edit rng: Rng, rows: Size, columns: Size, spread: Spread) -> Matrix {
 // small product has several.
 fn expect_batches(xs: Matrix, ys: Matrix) {
   (left, right) = (xs.view(), ys.view())
-  a = request.summary_of(left, left.range())
-  b = request.summary_of(right.transposed(), right.range())
+  a = Summary { rows: xs.rows, columns: xs.columns, range: left.range() }
+  b = Summary { rows: ys.columns, columns: ys.rows, range: right.range() }
   job = job_for(a, b, proof_only(left.grid()), proof_only(right.grid()))
   lefts = fill_all(left, job.left.format, xs.rows, xs.columns)
   expected = List.filled_by(xs.rows * ys.rows, n => {

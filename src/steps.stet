@@ -1,6 +1,6 @@
 // What the claims mean by a scaled product. None of this is compiled, and its arithmetic is exact.
 
-import ./accumulator { Accumulator, Range }
+import ./accumulator { ZeroPoints }
 import ./entry { Entry }
 import ./scaling { Scale, Scaling, Setting }
 
@@ -54,14 +54,7 @@ pub spec fn is_good(scale: Scale) -> Bool {
   0 <= scale.multiplier < 1 << 31 and 0 <= scale.shift <= 62
 }
 
-// 64 bits hold the product of any two matrices that are filled with an end of their ranges, once
-// the zero points are taken off.
-pub spec fn holds_centered(left: Range, right: Range, depth: Int, settings: Scaling) -> Bool {
-  opaque
-
-  (p, q, wide) = (settings.left_zero, settings.right_zero, Accumulator.bits64)
-  wide.holds(depth * ((left.low - p) * (right.low - q)))
-    and wide.holds(depth * ((left.low - p) * (right.high - q)))
-    and wide.holds(depth * ((left.high - p) * (right.low - q)))
-    and wide.holds(depth * ((left.high - p) * (right.high - q)))
+// What step 1 takes from the operands' entries.
+pub spec fn zero_points_of(settings: Scaling) -> ZeroPoints {
+  ZeroPoints { left: settings.left_zero, right: settings.right_zero }
 }

@@ -114,7 +114,7 @@ pub proof fn centering_is_exact(
 // Ranges that pass the test for overflow leave every sum within 64 bits.
 pub proof fn centered_dots_fit(xs: Grid, ys: Grid, a: Range, b: Range, settings: Scaling) {
   require xs.is_within(a), ys.is_within(b), xs.columns == ys.columns >= 0
-  require xs.rows <= 0 or ys.rows <= 0 or holds_centered(a, b, xs.columns, settings)
+  require xs.rows <= 0 or ys.rows <= 0 or holds_centered(a, b, xs.columns, zero_points_of(settings))
   claim holds_centered_dots(xs, ys, settings)
 
   (p, q, depth) = (settings.left_zero, settings.right_zero, xs.columns)
@@ -136,7 +136,7 @@ pub proof fn centered_dots_fit(xs: Grid, ys: Grid, a: Range, b: Range, settings:
     }
 
     sum_bounds(range_list(0, depth), k => (xs.at(i, k) - p) * (ys.at(j, k) - q), least, most)
-    extremes_fit(a, b, depth, settings)
+    extremes_fit(a, b, depth, zero_points_of(settings))
   }
 }
 
@@ -145,32 +145,32 @@ pub proof fn narrower_ranges_fit_centered(
   wide: (Range, Range),
   narrow: (Range, Range),
   depth: Size,
-  settings: Scaling,
+  zeros: ZeroPoints,
 ) {
   require wide.0.has(narrow.0.low), wide.0.has(narrow.0.high)
   require wide.1.has(narrow.1.low), wide.1.has(narrow.1.high)
-  claim if holds_centered(wide.0, wide.1, depth, settings) {
-    holds_centered(narrow.0, narrow.1, depth, settings)
+  claim if holds_centered(wide.0, wide.1, depth, zeros) {
+    holds_centered(narrow.0, narrow.1, depth, zeros)
   }
 
-  if holds_centered(wide.0, wide.1, depth, settings) {
-    repeated_product_fits(wide.0, wide.1, depth, settings, narrow.0.low, narrow.1.low)
-    repeated_product_fits(wide.0, wide.1, depth, settings, narrow.0.low, narrow.1.high)
-    repeated_product_fits(wide.0, wide.1, depth, settings, narrow.0.high, narrow.1.low)
-    repeated_product_fits(wide.0, wide.1, depth, settings, narrow.0.high, narrow.1.high)
+  if holds_centered(wide.0, wide.1, depth, zeros) {
+    repeated_product_fits(wide.0, wide.1, depth, zeros, narrow.0.low, narrow.1.low)
+    repeated_product_fits(wide.0, wide.1, depth, zeros, narrow.0.low, narrow.1.high)
+    repeated_product_fits(wide.0, wide.1, depth, zeros, narrow.0.high, narrow.1.low)
+    repeated_product_fits(wide.0, wide.1, depth, zeros, narrow.0.high, narrow.1.high)
   }
 }
 
-proof fn repeated_product_fits(a: Range, b: Range, depth: Size, settings: Scaling, x: Int, y: Int) {
-  spec p = settings.left_zero
-  spec q = settings.right_zero
+proof fn repeated_product_fits(a: Range, b: Range, depth: Size, zeros: ZeroPoints, x: Int, y: Int) {
+  spec p = zeros.left
+  spec q = zeros.right
 
-  require holds_centered(a, b, depth, settings), a.has(x), b.has(y)
+  require holds_centered(a, b, depth, zeros), a.has(x), b.has(y)
 
   claim Accumulator.bits64.holds(depth * ((x - p) * (y - q)))
 
   is_between_extremes(a.low - p, a.high - p, b.low - q, b.high - q, x - p, y - q)
-  extremes_fit(a, b, depth, settings)
+  extremes_fit(a, b, depth, zeros)
 }
 
 // The least and the greatest product of a number from a to b and one from c to d.
@@ -185,12 +185,12 @@ proof fn is_between_extremes(a: Int, b: Int, c: Int, d: Int, x: Int, y: Int) {
   claim extremes(a, b, c, d).0 <= x * y <= extremes(a, b, c, d).1
 }
 
-proof fn extremes_fit(a: Range, b: Range, depth: Int, settings: Scaling) {
-  spec p = settings.left_zero
-  spec q = settings.right_zero
+proof fn extremes_fit(a: Range, b: Range, depth: Int, zeros: ZeroPoints) {
+  spec p = zeros.left
+  spec q = zeros.right
   spec ends = extremes(a.low - p, a.high - p, b.low - q, b.high - q)
 
-  require holds_centered(a, b, depth, settings)
+  require holds_centered(a, b, depth, zeros)
 
   claim Accumulator.bits64.holds(depth * ends.0) and Accumulator.bits64.holds(depth * ends.1)
 }

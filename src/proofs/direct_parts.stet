@@ -2,20 +2,6 @@
 
 part of direct_parts
 
-// The summaries describe the operands, and the accumulator is wide enough for them.
-pub spec fn are_admitted(
-  left: Grid,
-  a: Summary,
-  right: Grid,
-  b: Summary,
-  chosen: Accumulator,
-) -> Bool {
-  a.covers(left)
-    and b.covers(right)
-    and a.columns == b.rows
-    and chosen.holds_extremes(a.range, b.range, b.rows)
-}
-
 // The product's first few columns are added up as far as this depth. Either may be past the end.
 spec fn has_sums(out: [Int], left: Grid, right: Grid, columns: Int, depth: Int) -> Bool {
   out.size == left.rows * right.columns and every n in 0..out.size {
@@ -34,11 +20,6 @@ proof fn sums_make_the_product(out: [Int], left: Grid, right: Grid) {
   } by {
     position_is(i, j, right.columns)
   }
-}
-
-proof fn shorter_sums_fit(chosen: Accumulator, a: Range, b: Range, depth: Size, shorter: Size) {
-  require chosen.holds_extremes(a, b, depth), shorter <= depth
-  claim chosen.holds_extremes(a, b, shorter)
 }
 
 // `xs` and `ys` are the operands' stretches from `first` on.

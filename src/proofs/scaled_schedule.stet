@@ -239,7 +239,7 @@ pub proof fn scaled_admitted<O: Entry>(left: Grid, right: Grid, turned: Grid, se
   require Accumulator.bits64.holds_extremes(left.range(), right.range(), right.rows)
   require left.rows <= 0
     or right.columns <= 0
-    or holds_centered(left.range(), right.range(), right.rows, settings)
+    or holds_centered(left.range(), right.range(), right.rows, zero_points_of(settings))
 
   claim is_sound<O>(task) and product.holds_dots(:bits64, left, turned)
   claim every sums: Matrix {
