@@ -6,7 +6,6 @@ import ./src/accumulator
 import ./src/cost
 import ./src/direct
 import ./src/entry
-import ./src/format { left_format, right_format }
 import ./src/grid
 import ./src/keeping
 import ./src/layout
@@ -84,11 +83,11 @@ pub fn plan<A: Entry, B: Entry>(left: View<A>, right: View<B>) -> Plan fails Ref
 
 // A matrix that's ready to be the left operand of many products. It owns a copy of its entries.
 pub type PackedLeft { kept: Kept }
-  claim @kept.format == left_format(@kept.bounds)
+  claim @kept.side is :left
 
 // The same, for the right operand. Its panels are those of its transpose.
 pub type PackedRight { kept: Kept, unturned: ProofOnly<Grid> }
-  claim @kept.format == right_format(@kept.bounds) and @kept.grid.is_transpose_of(@unturned)
+  claim @kept.side is :right and @kept.grid.is_transpose_of(@unturned)
 
 // The matrix that it holds.
 pub spec fn PackedLeft.grid(self) -> Grid { @kept.grid }
@@ -106,14 +105,14 @@ pub spec fn PackedRight.actual(self) -> Summary {
 pub fn pack_left<T: Entry>(left: View<T>) -> PackedLeft {
   claim result.grid() == left.grid() and result.actual() == actual(left)
 
-  PackedLeft { kept: keep(left, left_format) }
+  PackedLeft { kept: keep(left, :left) }
 }
 
 pub fn pack_right<T: Entry>(right: View<T>) -> PackedRight {
   claim result.grid() == right.grid() and result.actual() == actual(right)
 
   proof grid.transpose_has_the_same_range(right.grid(), right.transposed().grid())
-  PackedRight { kept: keep(right.transposed(), right_format), unturned: proof_only(right.grid()) }
+  PackedRight { kept: keep(right.transposed(), :right), unturned: proof_only(right.grid()) }
 }
 
 // Copies a 1 × depth view over a row, in place. If its entries need wider panels than the operand
@@ -129,7 +128,7 @@ pub fn PackedLeft.replace_row<T: Entry>(edit self, row: Int, entries: View<T>)
     (reason == :wrong_shape) == has_row and identical(self, old self)
   }
 
-  @kept.replace_row(row, entries, left_format)
+  @kept.replace_row(row, entries)
 }
 
 // The same, for a column and a depth × 1 view.
@@ -147,7 +146,7 @@ pub fn PackedRight.replace_column<T: Entry>(edit self, column: Int, entries: Vie
     (reason == :wrong_shape) == has_column and identical(self, old self)
   }
 
-  @kept.replace_row(column, entries.transposed(), right_format)
+  @kept.replace_row(column, entries.transposed())
   @unturned = proof_only(@kept.grid.transposed())
 }
 
@@ -157,7 +156,7 @@ pub fn PackedLeft.shrink_to_fit(edit self) {
   claim @grid() == (old self).grid() and @actual() == (old self).actual()
   claim @kept.bounds == @grid().range()
 
-  @kept.shrink_to_fit(left_format)
+  @kept.shrink_to_fit()
 }
 
 pub fn PackedRight.shrink_to_fit(edit self) {
@@ -165,7 +164,7 @@ pub fn PackedRight.shrink_to_fit(edit self) {
   claim @kept.bounds == @grid().range()
 
   proof grid.transpose_has_the_same_range(@grid(), @kept.grid)
-  @kept.shrink_to_fit(right_format)
+  @kept.shrink_to_fit()
 }
 
 // This and the next two give the answer or the refusal that `multiply` would.

@@ -121,6 +121,16 @@ pub spec fn Format.has_step(
   }
 }
 
+// The side of a product that an operand is on.
+pub type Side = left | right
+
+// Returns the smallest format for an operand on this side.
+pub fn Side.format_for(self, range: Range) -> Format {
+  claim result.holds(range) and result is not :halves(_)
+
+  if self is :left { left_format(range) } else { right_format(range) }
+}
+
 // Returns the smallest format for a left operand.
 pub fn left_format(range: Range) -> Format {
   claim result.holds(range)

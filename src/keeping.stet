@@ -9,7 +9,7 @@ import ./block { block_rows, panel_count, panel_width }
 import ./cost { BreakEven, Plan }
 import ./direct { Method }
 import ./entry { Entry }
-import ./format { Format, left_format, right_format }
+import ./format { Format, Side }
 import ./layout { Layout }
 import ./passes { scheme_for }
 import ./request { Summary }
@@ -41,13 +41,6 @@ const grouped_share = 0.2
 // The kernel for a single vector. A step is one multiply-add, or one row's store.
 const vector_setup_ns = 100.0
 const vector_step_ns = 0.5
-
-// The side that an operand is on.
-type Side = left | right
-
-fn Side.ordered<T: Plain>(self, operand: T, partner: T) -> (T, T) {
-  if self is :left { (operand, partner) } else { (partner, operand) }
-}
 
 // An operand, as far as the time to read it goes. Its rows run along the product's depth.
 type Source {
@@ -83,7 +76,7 @@ fn break_even(operand: Source, partner: Source, each_ns: F64) -> BreakEven? {
   saved_ns = each_ns - kept_product_ns(operand, partner)
   if saved_ns <= 0.0 { return none }
 
-  once_ns = operand.scan_ns + operand.pack_ns(operand.kept_format())
+  once_ns = operand.scan_ns + operand.pack_ns(operand.side.format_for(operand.range))
   too_few = try (once_ns / saved_ns).to_int(0, 1 << 56)
   max(too_few + 1, 2)
 }
@@ -124,7 +117,8 @@ fn direct_ns(left: Source, right: Source, sums_ns: F64, groups_rows: Bool) -> F6
 // A kept operand is never scanned or read where it lay. Its partner still is.
 fn kept_product_ns(operand: Source, partner: Source) -> F64 {
   (kept, other) = admitted(Source { ..operand, bounds: operand.range }, partner)
-  (a, b) = kept.side.ordered(kept.summary(), other.summary())
+  (left, right) = if kept.side is :left { (kept, other) } else { (other, kept) }
+  (a, b) = (left.summary(), right.summary())
   scheme = scheme_for(a, b)
   format = if other.side is :left { scheme.left } else { scheme.right }
   if other.layout.rows > 1 or format is not :bytes(_) {
@@ -174,10 +168,6 @@ fn Source.scans_ns(self) -> F64 { F64(@scans) * @scan_ns }
 fn Source.summary(self) -> Summary {
   layout = if @side is :left { @layout } else { @layout.transposed() }
   Summary { rows: layout.rows, columns: layout.columns, range: @bounds }
-}
-
-fn Source.kept_format(self) -> Format {
-  if @side is :left { left_format(@range) } else { right_format(@range) }
 }
 
 // Returns the layout whose rows follow the storage.

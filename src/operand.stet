@@ -10,7 +10,7 @@ import ./contents { byte_sum }
 import ./flat { column_of, row_of }
 import ./grid { Grid }
 import ./entry { Entry }
-import ./format { Format }
+import ./format { Format, Side }
 import ./matrix { Matrix }
 import ./pack { pack_bytes, pack_words }
 import ./recut { halve, widen }
@@ -99,6 +99,7 @@ inline fn pack_block<T: Entry>(part: View<T>, format: Format, edit block: Block)
 // those. So they may be wider than its range once a row is replaced. If they're zero it has no
 // blocks, as no product reads them.
 pub type Kept {
+  pub readonly side: Side,
   pub readonly rows: Size,
   pub readonly depth: Size,
   pub readonly bounds: Range,
@@ -111,21 +112,19 @@ pub type Kept {
   claim @bounds.has(@grid.range().low) and @bounds.has(@grid.range().high)
   claim if @rows == 0 or @depth == 0 { @bounds.is_zero() }
   claim if @are_bounds_exact { @bounds == @grid.range() }
+  claim @format == @side.format_for(@bounds)
   claim @format.holds(@bounds) and @format is not :halves(_)
   claim if @bounds.is_zero() { @blocks.is_empty() } else { are_blocks(@blocks, @grid, @format) }
 
-pub fn keep<T: Entry>(view: View<T>, format_for: fn(Range) -> Format) -> Kept {
-  proved require every range: Range {
-    format_for(range).holds(range) and format_for(range) is not :halves(_)
-  }
-
+pub fn keep<T: Entry>(view: View<T>, side: Side) -> Kept {
   claim result.grid == view.grid() and result.bounds == view.grid().range()
-  claim result.format == format_for(result.bounds)
+  claim result.side == side
 
   (rows, depth, range) = (view.rows(), view.columns(), view.range())
-  format = format_for(range)
+  format = side.format_for(range)
   blocks = if range.is_zero() { List<Block>() } else { fill_all(view, format, rows, depth) }
   Kept {
+    side,
     rows,
     depth,
     bounds: range,
@@ -171,7 +170,7 @@ pub Kept is Operand {
           @grid,
           @bounds,
           strip * block_rows,
-          kept_slab * 2048,
+          kept_slab * @format.slab_depth(),
         )
       }
       (:words(2), :halves(bits)) => {

@@ -1,5 +1,4 @@
 import random
-import ./format { left_format, right_format }
 import /tests/model { filled, sample }
 
 test "a kept operand is packed again just as its view would be" {
@@ -7,7 +6,7 @@ test "a kept operand is packed again just as its view would be" {
   (low, high) = each((0, 0), (0, 127), (-128, 127), (0, 255), (-1000, 1000), (0, 1 << 40))
   (rows, depth) = each((67, 5), (2, 1024), (2, 1025), (2, 2051), (2, 3100))
   original = sample(edit rng, rows, depth, low, high)
-  kept = keep(original.view(), if each(true, false) { left_format } else { right_format })
+  kept = keep(original.view(), each(Side.all))
   for format in [Format.bytes(:shifted_to_signed), :words(1), :words(4)] {
     expect kept.repacked(format) == fill_all(original.view(), format, rows, depth)
   }
@@ -18,7 +17,7 @@ test "a scan finds a lone entry in any block, and doesn't count the padding" {
   (usual, lone) = each((5, 9), (-5, -9), (200, 130), (1000, 1 << 40))
   var original = filled(rows, depth, usual)
   original.entries[each(0, depth - 1, 64 * depth, rows * depth - 1)] = lone
-  expect keep(original.view(), left_format).scan()
+  expect keep(original.view(), :left).scan()
     == Range { low: min(usual, lone), high: max(usual, lone) }
 }
 
@@ -27,15 +26,14 @@ test "a shrunk operand has just the panels and bounds that packing its entries g
   (low, high) = each((0, 0), (0, 127), (-128, 127), (0, 255), (-1000, 1000), (0, 1 << 40))
   (rows, depth) = each((67, 5), (2, 3100))
   original = sample(edit rng, rows, depth, low, high)
-  is_left = each(true, false)
-  fresh = keep(original.view(), if is_left { left_format } else { right_format })
+  fresh = keep(original.view(), each(Side.all))
   var kept = copy fresh
   passing = filled(1, depth, each(-1, 200, 30_000, Int.max_value()))
   for entries in [passing.view(), original.view().block(1, 0, 1, depth)] {
-    kept.replace_row(1, entries, if is_left { left_format } else { right_format })
+    kept.replace_row(1, entries)
   }
 
-  kept.shrink_to_fit(if is_left { left_format } else { right_format })
+  kept.shrink_to_fit()
   expect (kept.bounds, kept.are_bounds_exact, kept.format) == (fresh.bounds, true, fresh.format)
   expect kept.blocks == fresh.blocks
 }

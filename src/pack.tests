@@ -1,7 +1,6 @@
 import random
-import ./format { left_format, words_for }
 import ./accumulator { Range }
-import ./operand { keep }
+import ./operand { fill_all, keep }
 import /tests/model { Arrangement, sample, store, store_ints }
 
 test "a step has a pair of digits for each row, and zeros past the edges" {
@@ -10,7 +9,7 @@ test "a step has a pair of digits for each row, and zeros past the edges" {
   var steps = List.filled(2, [i32(0); 16])
   (steps[0][0], steps[0][1]) = (0x0002_0001, 0x0005_ffff)
   (steps[1][0], steps[1][1]) = (0x0000_0003, 0x0000_fffe)
-  expect keep(view, words_for).blocks == [Block { rows: 2, length: 2, steps }]
+  expect fill_all(view, :words(1), 2, 3) == [Block { rows: 2, length: 2, steps }]
 }
 
 test "a step has four bytes for each row, and its padding stands for zeros" {
@@ -44,7 +43,7 @@ data Packed { rows: Size, depth: Size, range: Range, format: Format, blocks: Lis
 
 // All of a kept operand but its proof-only field, which can't be compared.
 fn packed<T: Entry>(view: View<T>) -> Packed {
-  kept = keep(view, left_format)
+  kept = keep(view, :left)
   Packed {
     rows: kept.rows,
     depth: kept.depth,

@@ -14,19 +14,8 @@ BadReplacement is Shown {
   }
 }
 
-// `format_for` is the one that it was kept with.
-pub fn Kept.replace_row<T: Entry>(
-  edit self,
-  row: Int,
-  entries: View<T>,
-  format_for: fn(Range) -> Format,
-) fails BadReplacement {
+pub fn Kept.replace_row<T: Entry>(edit self, row: Int, entries: View<T>) fails BadReplacement {
   spec has_row = 0 <= row < old @rows
-
-  proved require @format == format_for(@bounds)
-  proved require every range: Range {
-    format_for(range).holds(range) and format_for(range) is not :halves(_)
-  }
 
   claim succeeds == (has_row and entries.rows() == 1 and entries.columns() == old @depth)
   claim if succeeds { @grid.replaces_row(old @grid, row, entries.grid()) }
@@ -34,7 +23,7 @@ pub fn Kept.replace_row<T: Entry>(
     (reason == :wrong_shape) == has_row and identical(self, old self)
   }
 
-  claim @format == format_for(@bounds)
+  claim @side == old @side
 
   if not (0 <= row < @rows) { fail :outside_operand }
   if entries.rows() != 1 or entries.columns() != @depth { fail :wrong_shape }
@@ -43,7 +32,7 @@ pub fn Kept.replace_row<T: Entry>(
   bounds = @bounds.joined(entries.range())
   if bounds.is_zero() { return }
 
-  format = format_for(bounds)
+  format = @side.format_for(bounds)
   if format != @format or @bounds.is_zero() { @blocks = @repacked(format) }
 
   grid: ProofOnly<Grid> = proof_only(@grid.with_row(row, entries.grid()))
@@ -53,16 +42,12 @@ pub fn Kept.replace_row<T: Entry>(
 }
 
 // Leaves it just as `keep` would make it from its entries.
-pub fn Kept.shrink_to_fit(edit self, format_for: fn(Range) -> Format) {
-  proved require every range: Range {
-    format_for(range).holds(range) and format_for(range) is not :halves(_)
-  }
-
-  claim @grid == old @grid
-  claim @bounds == @grid.range() and @format == format_for(@bounds)
+pub fn Kept.shrink_to_fit(edit self) {
+  claim @grid == old @grid and @side == old @side
+  claim @bounds == @grid.range() and @format == @side.format_for(@bounds)
 
   range = @range()
-  format = format_for(range)
+  format = @side.format_for(range)
   if range.is_zero() { @blocks = [] } else if format != @format { @blocks = @repacked(format) }
 
   (@bounds, @are_bounds_exact, @format) = (range, true, format)

@@ -50,7 +50,7 @@ pub fn multiply_kept_left<T: Entry>(left: Kept, a: Summary, right: View<T>, b: S
 
   proved require a.rows == left.rows and a.columns == left.depth and a.range == left.bounds
   proved require b.covers_transpose_of(ys) and a.columns == b.rows
-  proved require holds_dots(:bits64, left.grid, ys) and left.format == left_format(a.range)
+  proved require holds_dots(:bits64, left.grid, ys) and left.side is :left
   claim result.has_dots(left.grid, ys)
 
   if b.columns == 1 and vector.multiply(left, right, right_format(b.range)) is some(entries) {
@@ -63,8 +63,7 @@ pub fn multiply_kept_left<T: Entry>(left: Kept, a: Summary, right: View<T>, b: S
 pub fn multiply_kept_right<T: Entry>(left: View<T>, a: Summary, right: Kept, b: Summary) -> Matrix {
   proved require b.columns == right.rows and b.rows == right.depth and b.range == right.bounds
   proved require a.covers(left.grid()) and a.columns == b.rows
-  proved require holds_dots(:bits64, left.grid(), right.grid)
-    and right.format == right_format(b.range)
+  proved require holds_dots(:bits64, left.grid(), right.grid) and right.side is :right
   claim result.has_dots(left.grid(), right.grid)
 
   proof dots_are_symmetric(left.grid(), right.grid)

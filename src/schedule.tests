@@ -33,7 +33,7 @@ fn expect_batches(xs: Matrix, ys: Matrix) {
   expect by_bands(job, lefts, right, 0) == expected
   expect by_columns(job, lefts, right, 0) == expected
 
-  kept = operand.keep(right, right_format)
+  kept = operand.keep(right, :right)
   expect by_bands(job, lefts, kept, 0) == expected
   expect by_columns(job, lefts, kept, 0) == expected
 }

@@ -1,5 +1,4 @@
 import random
-import ./format { left_format, right_format }
 import ./operand { keep }
 import /tests/model { sample }
 
@@ -17,7 +16,7 @@ test "a block's entries are read back in every format, without its padding" {
   (rows, depth) = each((1, 1), (16, 4), (17, 7), (64, 33))
   var rng = random.new(1)
   original = sample(edit rng, rows, depth, low, high)
-  for kept in [keep(original.view(), left_format), keep(original.view(), right_format)] {
+  for kept in [keep(original.view(), :left), keep(original.view(), :right)] {
     for first in [0, depth / 2] {
       wanted = original.view().block(0, first, rows, depth - first).transposed()
       expect unpack(kept.blocks[0], kept.format, first, depth - first).entries == wanted.list()
