@@ -8,9 +8,9 @@ import ./src/direct
 import ./src/entry
 import ./src/grid
 import ./src/keeping
+import ./src/kept { Kept, keep }
 import ./src/layout
 import ./src/matrix
-import ./src/operand { Kept, keep }
 import ./src/request { actual, admit, refusal_for }
 import ./src/piece { parts_of }
 import ./src/product { admitted }
@@ -36,7 +36,7 @@ pub type Route = cost.Route
 pub type Plan = cost.Plan
 pub type BadView = view.BadView
 pub type Refusal = request.Refusal
-pub type BadReplacement = operand.BadReplacement
+pub type BadReplacement = kept.BadReplacement
 pub type Scaling = scaling.Scaling
 pub type Scale = scaling.Scale
 pub type Setting<T: Plain> = scaling.Setting<T>

@@ -9,11 +9,12 @@ part proofs/center
 import cpu/simd512
 import ./accumulator { Accumulator, Range, ZeroPoints, holds_centered }
 import ./block { block_rows }
-import ./factor { Factor, row_total }
 import ./flat { column_of, positions_of_row, row_of }
 import ./grid { Grid }
+import ./operand { Operand }
 import ./piece { Piece }
 import ./product { dot }
+import ./row_sums { are_row_sums, row_total }
 import ./scaling { Scaling }
 import ./steps { zero_points_of }
 
@@ -21,7 +22,7 @@ import ./steps { zero_points_of }
 const share = 1 << 17
 
 // Returns the sum of each of these rows, times the other operand's zero point.
-pub fn terms(operand: any Factor, top: Size, rows: Size, other_zero: Int) -> List<Int> {
+pub fn terms(operand: any Operand, top: Size, rows: Size, other_zero: Int) -> List<Int> {
   proved require top % block_rows == 0 and top + rows <= operand.entries().rows
   claim result.size == rows and are_terms(result, operand.entries(), top, other_zero)
 

@@ -1,6 +1,7 @@
 import random
 import ./accumulator { Range }
-import ./operand { fill_all, keep }
+import ./kept { keep }
+import ./operand { fill_all }
 import /tests/model { Arrangement, sample, store, store_ints }
 
 test "a step has a pair of digits for each row, and zeros past the edges" {
@@ -9,7 +10,7 @@ test "a step has a pair of digits for each row, and zeros past the edges" {
   var steps = List.filled(2, [i32(0); 16])
   (steps[0][0], steps[0][1]) = (0x0002_0001, 0x0005_ffff)
   (steps[1][0], steps[1][1]) = (0x0000_0003, 0x0000_fffe)
-  expect fill_all(view, :words(1), 2, 3) == [Block { rows: 2, length: 2, steps }]
+  expect fill_all(view, :words(1)) == [Block { rows: 2, length: 2, steps }]
 }
 
 test "a step has four bytes for each row, and its padding stands for zeros" {

@@ -5,8 +5,8 @@ import ./accumulator {
 }
 import ./center { narrower_ranges_fit_centered }
 import ./entry { Entry }
-import ./factor { Factor }
 import ./grid { Grid }
+import ./operand { Operand }
 import ./view { View }
 
 pub data Shape { rows: Size, columns: Size }
@@ -93,8 +93,8 @@ pub fn Admission.for_parts(self, rows: Size, depth: Size, columns: Size) -> Admi
 // `is_turned` says that the right operand is given as its transpose, which is how the kernel reads
 // it. The admission is for the operands as they stand in the product.
 pub inline fn admit(
-  left: any Factor,
-  right: any Factor,
+  left: any Operand,
+  right: any Operand,
   is_turned: Bool,
   zeros: ZeroPoints = ZeroPoints {},
 ) -> Admission fails Refusal {

@@ -5,9 +5,9 @@ import ./direct
 import ./direct_parts
 import ./entry { Entry }
 import ./format { left_format, right_format }
+import ./kept { Kept }
 import ./layout { Layout }
 import ./matrix { Matrix }
-import ./operand { Kept }
 import ./product { admitted, dots_are_symmetric, holds_dots }
 import ./request { Admission, Summary }
 import ./schedule

@@ -2,7 +2,7 @@
 
 import ./accumulator { ZeroPoints, holds_centered }
 import ./entry { Entry }
-import ./factor { Factor }
+import ./operand { Operand }
 import ./request { Admission, Refusal, Summary, admit, check_shapes, refusal_for, summary_of }
 import ./scaling { Scaling }
 import ./steps { are_good, zero_points_of }
@@ -48,7 +48,7 @@ pub spec fn scaled_refusal_for<O: Entry>(
 }
 
 // Takes the right operand transposed.
-pub fn admit_scaled<O: Entry>(left: any Factor, right: any Factor, settings: Scaling) -> Admission
+pub fn admit_scaled<O: Entry>(left: any Operand, right: any Operand, settings: Scaling) -> Admission
     fails ScaledRefusal {
   spec xs = left.entries()
   spec ys = right.entries()

@@ -10,7 +10,6 @@ import ./center {
   terms,
 }
 import ./entry { Entry }
-import ./factor { Factor }
 import ./flat {
   chunk_has_whole_rows, column_of, position_adds_up, position_is, positions_from, positions_of_row,
   row_of,
@@ -18,6 +17,7 @@ import ./flat {
 import ./grid { Grid }
 import ./matrix { Matrix }
 import ./narrow { covers, is_narrowed, narrow }
+import ./operand { Operand }
 import ./piece { Parts, Piece, Source, are_strips, is_cut_by_rows }
 import ./product
 import ./request { Summary }
@@ -41,7 +41,7 @@ pub fn is_large(a: Summary, b: Summary) -> Bool { i128(a.rows) * b.columns >= mi
 
 // A product that's too deep for strips takes less memory whole, or by parts. Here and below, the
 // right operand is transposed.
-pub fn suits_strips(left: any Factor, a: Summary, right: any Factor, b: Summary) -> Bool {
+pub fn suits_strips(left: any Operand, a: Summary, right: any Operand, b: Summary) -> Bool {
   proved require are_operands(left, a, right, b)
   claim if result { a.rows > 0 and b.columns > 0 }
 
@@ -51,8 +51,8 @@ pub fn suits_strips(left: any Factor, a: Summary, right: any Factor, b: Summary)
 // Scales all of a plain product at once.
 pub fn whole<O: Entry>(
   take sums: Matrix,
-  left: any Factor,
-  right: any Factor,
+  left: any Operand,
+  right: any Operand,
   settings: Scaling,
 ) -> Matrix<O> {
   spec task = Task { xs: left.entries(), ys: right.entries(), settings }
@@ -106,9 +106,9 @@ fn finish<O: Entry>(
 }
 
 pub fn by_strips<O: Entry>(
-  left: any Factor,
+  left: any Operand,
   a: Summary,
-  right: any Factor,
+  right: any Operand,
   b: Summary,
   settings: Scaling,
 ) -> Matrix<O> {
@@ -127,8 +127,8 @@ pub fn by_strips<O: Entry>(
 
 pub fn by_parts<O: Entry>(
   parts: Parts<any Entry, any Entry>,
-  left: any Factor,
-  right: any Factor,
+  left: any Operand,
+  right: any Operand,
   settings: Scaling,
 ) -> Matrix<O> {
   spec task = Task { xs: left.entries(), ys: right.entries(), settings }
@@ -164,7 +164,7 @@ fn Cut.piece(self, number: Size) -> Piece {
 
 // What the cores share. `shared_terms` are the zero points' terms for the shorter side, and `zero`
 // only fixes the output type.
-type Scaler<S: Source, L: Factor, R: Factor, O: Entry> {
+type Scaler<S: Source, L: Operand, R: Operand, O: Entry> {
   source: read S,
   left: read L,
   right: read R,
@@ -178,7 +178,7 @@ type Scaler<S: Source, L: Factor, R: Factor, O: Entry> {
   claim @left.entries() == @task.xs and @right.entries() == @task.ys
   claim @cut.is_for(@task.xs.rows, @task.ys.rows) and @task.has_shared_terms(@shared_terms)
 
-fn scaler_of<S: Source, L: Factor, R: Factor, O: Entry>(
+fn scaler_of<S: Source, L: Operand, R: Operand, O: Entry>(
   source: S,
   left: L,
   right: R,
@@ -203,7 +203,7 @@ fn scaler_of<S: Source, L: Factor, R: Factor, O: Entry>(
 
 // Parallel loops call this and the next, so they have no `proved require`. One would have the
 // prover read all the code that they call, which takes many minutes.
-fn scale_strips<L: Factor, R: Factor, O: Entry>(
+fn scale_strips<L: Operand, R: Operand, O: Entry>(
   scaler: Scaler<Strips<L, R>, L, R, O>,
   number: Size,
 ) -> Matrix<O> {
@@ -214,7 +214,7 @@ fn scale_strips<L: Factor, R: Factor, O: Entry>(
   scaler.scale(scaler.source.sums(piece), piece, proof_only(number))
 }
 
-fn scale_parts<A: Entry, B: Entry, L: Factor, R: Factor, O: Entry>(
+fn scale_parts<A: Entry, B: Entry, L: Operand, R: Operand, O: Entry>(
   scaler: Scaler<Parts<A, B>, L, R, O>,
   number: Size,
 ) -> Matrix<O> {

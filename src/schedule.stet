@@ -138,14 +138,14 @@ fn share_out(job: Job, left: any Operand, right: any Operand) -> List<Int> {
   } else if down < min(across, enough_strips) and job.left.rows <= job.depth / 4 {
     if left.ready(job.left.format) is some(lefts) { return by_columns(job, lefts, right) }
     if job.is_too_deep_to_copy(job.left) { return by_depth(job, left, right) }
-    by_columns(job, fill_all(left, job.left.format, job.left.rows, job.depth), right)
+    by_columns(job, fill_all(left, job.left.format), right)
   } else if down < enough_strips and (job.needs_bands() or job.needs_batches(right)) {
     if left.ready(job.left.format) is some(lefts) { return by_bands(job, lefts, right) }
-    by_bands(job, fill_all(left, job.left.format, job.left.rows, job.depth), right)
+    by_bands(job, fill_all(left, job.left.format), right)
   } else {
     if right.ready(job.right.format) is some(rights) { return by_rows(job, left, rights) }
     if job.is_too_deep_to_copy(job.right) { return by_depth(job, left, right) }
-    by_rows(job, left, fill_all(right, job.right.format, job.right.rows, job.depth))
+    by_rows(job, left, fill_all(right, job.right.format))
   }
 }
 

@@ -1,4 +1,5 @@
 import random { Rng }
+import ./kept { keep }
 
 type Height = Int where 1 <= it <= 140
 type Width = Int where 449 <= it <= 1100
@@ -23,7 +24,7 @@ fn expect_batches(xs: Matrix, ys: Matrix) {
   a = Summary { rows: xs.rows, columns: xs.columns, range: left.range() }
   b = Summary { rows: ys.columns, columns: ys.rows, range: right.range() }
   job = job_for(a, b, proof_only(left.grid()), proof_only(right.grid()))
-  lefts = fill_all(left, job.left.format, xs.rows, xs.columns)
+  lefts = fill_all(left, job.left.format)
   expected = List.filled_by(xs.rows * ys.rows, n => {
     var sum = 0
     for k in 0..xs.columns { sum += xs.at(n / ys.rows, k) * ys.at(n % ys.rows, k) }
@@ -33,7 +34,7 @@ fn expect_batches(xs: Matrix, ys: Matrix) {
   expect by_bands(job, lefts, right, 0) == expected
   expect by_columns(job, lefts, right, 0) == expected
 
-  kept = operand.keep(right, :right)
+  kept = keep(right, :right)
   expect by_bands(job, lefts, kept, 0) == expected
   expect by_columns(job, lefts, kept, 0) == expected
 }

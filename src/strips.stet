@@ -39,9 +39,9 @@ pub fn strips_of<L: Operand, R: Operand>(
 
   job = job_for(a, b, proof_only(left.entries()), proof_only(right.entries()))
   copied = if is_cut_by_rows(a.rows, b.columns) {
-    copy_unless_ready(right, job.right, job.depth)
+    copy_unless_ready(right, job.right.format)
   } else {
-    copy_unless_ready(left, job.left, job.depth)
+    copy_unless_ready(left, job.left.format)
   }
 
   Strips { left, right, job, copied }
@@ -74,16 +74,11 @@ fn has_only_zeros(a: Summary, b: Summary) -> Bool {
   a.columns == 0 or a.range.is_zero() or b.range.is_zero()
 }
 
-fn copy_unless_ready(operand: any Operand, side: Side, depth: Size) -> List<Block> {
-  proved require can_give(operand, side.format)
-  proved require side.rows == operand.entries().rows and depth == operand.entries().columns
-  claim is_ready_or_copied(operand, side.format, result)
+fn copy_unless_ready(operand: any Operand, format: Format) -> List<Block> {
+  proved require can_give(operand, format)
+  claim is_ready_or_copied(operand, format, result)
 
-  if operand.ready(side.format) is none {
-    fill_all(operand, side.format, side.rows, depth)
-  } else {
-    []
-  }
+  if operand.ready(format) is none { fill_all(operand, format) } else { [] }
 }
 
 pub Strips<L: Operand, R: Operand> is Source {

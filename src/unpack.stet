@@ -5,12 +5,12 @@ part proofs/unpack
 import ./accumulator { Range }
 import ./block { Block, panel_count, panel_width }
 import ./digits { digit_bits }
-import ./factor { digits_sum, planes_are_enough }
 import ./flat { column_of, row_of }
 import ./format { Bytes, Format }
 import ./grid { Grid }
 import ./lanes { Quarter, even, odd, signed_byte, store_lanes, unsigned_byte }
 import ./matrix { Matrix }
+import ./row_sums { digits_sum, planes_are_enough }
 import ./slabs
 import ./totals { lane_at }
 

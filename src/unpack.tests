@@ -1,5 +1,5 @@
 import random
-import ./operand { keep }
+import ./kept { keep }
 import /tests/model { sample }
 
 test "a block's entries are read back in every format, without its padding" {

@@ -9,8 +9,9 @@ import ./entry { Entry }
 import ./flat { position_is }
 import ./format { Bytes, Format }
 import ./grid { Grid }
+import ./kept { Kept }
 import ./lanes { copy_lanes, dot_bytes }
-import ./operand { Kept, is_block, slabs_in }
+import ./operand { is_block, slabs_in }
 import ./pack { pack_byte_lines }
 import ./product { dot }
 import ./slabs { Operands }

@@ -59,7 +59,7 @@ proof fn chunks_start_strips(start: Int, height: Int) {
 }
 
 proof fn totals_make_terms(totals: [Int], terms: [Int], grid: Grid, top: Int, other_zero: Int) {
-  require factor.are_row_sums(totals, grid, top, grid.columns), terms.size == totals.size
+  require are_row_sums(totals, grid, top, grid.columns), terms.size == totals.size
   require every i in 0..terms.size { terms[i] == Int.wrap(totals[i] * other_zero) }
   claim every i in 0..terms.size { terms[i] == term(grid, top + i, other_zero) }
 }

@@ -1,7 +1,6 @@
-// What a product needs of an operand, beyond its blocks. As there, a right operand is transposed
-// first.
+// Adds up an operand's rows from `top` on, modulo 2^64, which a scaled product's zero points need.
 
-part proofs/factor
+part proofs/row_sums
 
 import cpu/simd512
 import ./accumulator { Range }
@@ -11,43 +10,21 @@ import ./entry { Entry }
 import ./flat
 import ./format { Bytes, Format }
 import ./grid { Grid }
+import ./kept { Kept }
 import ./lanes { even, odd }
-import ./operand { Kept, Operand, is_block, slabs_in }
-import ./request { Shape }
+import ./operand { is_block }
 import ./slabs
 import ./totals as block_totals { lane_at, row_sum }
 import ./view { View }
 
-pub trait Factor: Operand {
-  shape(self) -> Shape uses nothing
-    claim result.rows == @entries().rows and result.columns == @entries().columns
+pub fn sum_view_rows<T: Entry>(view: View<T>, top: Size, edit sums: [Int]) {
+  proved require top + sums.size <= view.rows() and view.columns() > 0
+  claim are_row_sums(sums, view.grid(), top, view.columns())
 
-  // Returns a range that holds every entry, and that may take no scan.
-  loose_range(self) -> Range uses nothing
-    claim result.has(@entries().range().low) and result.has(@entries().range().high)
-
-  actual_range(self) -> Range uses nothing
-    claim result == @entries().range()
-
-  // Adds up each row from `top` on, modulo 2^64.
-  sum_rows(self, top: Size, edit sums: [Int]) uses nothing
-    proved require top % block_rows == 0
-      and top + sums.size <= @entries().rows
-      and @entries().columns > 0
-    claim are_row_sums(sums, @entries(), top, @entries().columns)
-}
-
-View<T: Entry> is Factor {
-  fn shape(self) -> Shape { Shape { rows: @rows(), columns: @columns() } }
-  fn loose_range(self) -> Range { @bounds() }
-  fn actual_range(self) -> Range { @range() }
-
-  fn sum_rows(self, top: Size, edit sums: [Int]) {
-    if @layout.row_stride == 1 and not @layout.reads_best_by_rows() {
-      sum_by_columns(self, top, edit sums)
-    } else {
-      sum_by_rows(self, top, edit sums)
-    }
+  if view.layout.row_stride == 1 and not view.layout.reads_best_by_rows() {
+    sum_by_columns(view, top, edit sums)
+  } else {
+    sum_by_rows(view, top, edit sums)
   }
 }
 
@@ -91,22 +68,19 @@ simd fn sum_by_columns<T: Entry>(view: View<T>, top: Size, edit sums: [Int]) {
   }
 }
 
-Kept is Factor {
-  fn shape(self) -> Shape { Shape { rows: @rows, columns: @depth } }
-  fn loose_range(self) -> Range { @bounds }
-  fn actual_range(self) -> Range { @range() }
+pub fn sum_kept_rows(kept: Kept, top: Size, edit sums: [Int]) {
+  proved require top % block_rows == 0 and top + sums.size <= kept.rows and kept.depth > 0
+  claim are_row_sums(sums, kept.grid, top, kept.depth)
 
-  fn sum_rows(self, top: Size, edit sums: [Int]) {
-    if @bounds.is_zero() { return sums.fill(0) }
+  if kept.bounds.is_zero() { return sums.fill(0) }
 
-    for first in 0..sums.size by block_rows {
-      invariant first % block_rows == 0
-        and are_row_sums(sums[..min(first, sums.size)], @grid, top, @depth)
+  for first in 0..sums.size by block_rows {
+    invariant first % block_rows == 0
+      and are_row_sums(sums[..min(first, sums.size)], kept.grid, top, kept.depth)
 
-      totals = sum_strip(self, (top + first) / block_rows)
-      height = min(sums.size - first, block_rows)
-      sums[first..][..height].copy_from(totals[..height])
-    }
+    totals = sum_strip(kept, (top + first) / block_rows)
+    height = min(sums.size - first, block_rows)
+    sums[first..][..height].copy_from(totals[..height])
   }
 }
 

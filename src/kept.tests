@@ -8,7 +8,7 @@ test "a kept operand is packed again just as its view would be" {
   original = sample(edit rng, rows, depth, low, high)
   kept = keep(original.view(), each(Side.all))
   for format in [Format.bytes(:shifted_to_signed), :words(1), :words(4)] {
-    expect kept.repacked(format) == fill_all(original.view(), format, rows, depth)
+    expect kept.repacked(format) == fill_all(original.view(), format)
   }
 }
 

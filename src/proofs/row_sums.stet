@@ -1,6 +1,6 @@
 // Why the sums of a kept operand's lanes are those of its rows, modulo 2^64.
 
-part of factor
+part of row_sums
 
 // Adds up a row's entries, as far as this depth.
 pub spec fn row_total(grid: Grid, row: Int, depth: Int) -> Int {

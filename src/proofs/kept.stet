@@ -1,6 +1,6 @@
 // Why the ranges of a kept operand's blocks make up its own.
 
-part of operand
+part of kept
 
 // The range holds the entries of block number n.
 spec fn Kept.is_block_within(self, n: Int, range: Range) -> Bool {

@@ -1,57 +1,6 @@
-// Replaces one row of a kept operand in place, and shrinks the operand afterward if that's asked
-// for. A right operand's column is a row of its transpose.
+// Writes one row's lanes into blocks that are already packed.
 
-part of operand
-
-pub type BadReplacement = outside_operand | wrong_shape
-
-BadReplacement is Shown {
-  fn text(self) -> Text {
-    match self {
-      :outside_operand => "the kept operand has no such row or column"
-      :wrong_shape => "the view doesn't have the shape of the row or column that it would replace"
-    }
-  }
-}
-
-pub fn Kept.replace_row<T: Entry>(edit self, row: Int, entries: View<T>) fails BadReplacement {
-  spec has_row = 0 <= row < old @rows
-
-  claim succeeds == (has_row and entries.rows() == 1 and entries.columns() == old @depth)
-  claim if succeeds { @grid.replaces_row(old @grid, row, entries.grid()) }
-  claim if fails reason {
-    (reason == :wrong_shape) == has_row and identical(self, old self)
-  }
-
-  claim @side == old @side
-
-  if not (0 <= row < @rows) { fail :outside_operand }
-  if entries.rows() != 1 or entries.columns() != @depth { fail :wrong_shape }
-
-  // The bounds don't shrink here, or a wide row that came and went would cost a packing each time.
-  bounds = @bounds.joined(entries.range())
-  if bounds.is_zero() { return }
-
-  format = @side.format_for(bounds)
-  if format != @format or @bounds.is_zero() { @blocks = @repacked(format) }
-
-  grid: ProofOnly<Grid> = proof_only(@grid.with_row(row, entries.grid()))
-  write_row(entries, row, format, @grid, grid, edit @blocks)
-  prove grid.is_within(bounds)
-  (@bounds, @are_bounds_exact, @format, @grid) = (bounds, false, format, grid)
-}
-
-// Leaves it just as `keep` would make it from its entries.
-pub fn Kept.shrink_to_fit(edit self) {
-  claim @grid == old @grid and @side == old @side
-  claim @bounds == @grid.range() and @format == @side.format_for(@bounds)
-
-  range = @range()
-  format = @side.format_for(range)
-  if range.is_zero() { @blocks = [] } else if format != @format { @blocks = @repacked(format) }
-
-  (@bounds, @are_bounds_exact, @format) = (range, true, format)
-}
+part of kept
 
 // Packs the entries by themselves, and copies their lanes over the row's in each slab.
 fn write_row<T: Entry>(

@@ -1,6 +1,6 @@
 // Why copying a packed row's lanes gives the blocks of the matrix that has that row.
 
-part of operand
+part of kept
 
 // The line's entries take the place of a row.
 spec data Change { before: Grid, after: Grid, row: Int, line: Grid }
