@@ -11,12 +11,13 @@ import ./src/keeping
 import ./src/kept { Kept, keep }
 import ./src/layout
 import ./src/matrix
+import ./src/memory { is_large }
 import ./src/request { actual, admit, refusal_for }
 import ./src/piece { parts_of }
 import ./src/product { admitted }
 import ./src/routes
 import ./src/scaled_request { admit_scaled, scaled_refusal_for }
-import ./src/scaled_schedule { by_parts, by_strips, is_large, scaled_admitted, suits_strips, whole }
+import ./src/scaled_schedule { by_parts, by_strips, scaled_admitted, suits_strips, whole }
 import ./src/scaling
 import ./src/schedule
 import ./src/view
@@ -272,7 +273,7 @@ pub fn multiply_scaled<O: Entry>(
   admission = admit_scaled<O>(left, turned, settings)
   (a, b) = (admission.left, admission.right)
   proof scaled_admitted<O>(left.grid(), right.grid(), turned.grid(), settings)
-  if not is_large(a, b) {
+  if not is_large(a.rows, b.columns) {
     whole<O>(routes.multiply(left, right, admission, none), left, turned, settings)
   } else if routes.takes_blocks(left.layout, right.layout, admission)
       and suits_strips(left, a, turned, b) {

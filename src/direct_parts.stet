@@ -7,13 +7,10 @@ import ./entry { Entry }
 import ./flat { column_of, position_is, row_of }
 import ./grid { Grid }
 import ./matrix { Matrix }
+import ./memory { direct_length, min_direct_length }
 import ./product { admitted, partial_sum }
 import ./request { Admission }
 import ./view { View }
-
-// A copy has up to this many entries, unless that would make a part shorter than the least.
-const max_copied = 1 << 19
-const min_length = 512
 
 pub inline fn multiply<A: Entry, B: Entry>(
   left: View<A>,
@@ -27,9 +24,11 @@ pub inline fn multiply<A: Entry, B: Entry>(
 
   // A tiny product can't afford the rest, and an empty one may have any depth.
   thin = min(rows, columns)
-  if thin == 0 or max(depth, columns) <= min_length { return at_once(left, right, admission) }
+  if thin == 0 or max(depth, columns) <= min_direct_length {
+    return at_once(left, right, admission)
+  }
 
-  length = max(max_copied / thin, min_length)
+  length = direct_length(thin)
   is_deep = depth > length and direct.copies_thin(left.layout, right.layout)
   stretch = if is_deep { length } else { depth }
 

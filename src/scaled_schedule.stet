@@ -16,6 +16,7 @@ import ./flat {
 }
 import ./grid { Grid }
 import ./matrix { Matrix }
+import ./memory { batch_pieces, is_large, piece_strips }
 import ./narrow { covers, is_narrowed, narrow }
 import ./operand { Operand }
 import ./piece { Parts, Piece, Source, are_strips, is_cut_by_rows }
@@ -25,27 +26,13 @@ import ./scaling { Scaling }
 import ./schedule { Strips, are_operands, is_too_deep_for_strips, strips_of }
 import ./steps { are_good, scaled_entry, zero_points_of }
 
-// A product with this many entries is large. A smaller one's sums take under 2 MB.
-const min_large_entries = 1 << 18
-
-// A piece has about this many entries, unless a single strip has more.
-const piece_entries = 1 << 15
-
-// A wide product's pieces are made in batches, which keep to both limits unless that's too few to
-// share.
-const batch_entries = 1 << 21
-const batch_bytes = 8 << 20
-const min_batch = 8
-
-pub fn is_large(a: Summary, b: Summary) -> Bool { i128(a.rows) * b.columns >= min_large_entries }
-
 // A product that's too deep for strips takes less memory whole, or by parts. Here and below, the
 // right operand is transposed.
 pub fn suits_strips(left: any Operand, a: Summary, right: any Operand, b: Summary) -> Bool {
   proved require are_operands(left, a, right, b)
   claim if result { a.rows > 0 and b.columns > 0 }
 
-  is_large(a, b) and not is_too_deep_for_strips(left, a, right, b)
+  is_large(a.rows, b.columns) and not is_too_deep_for_strips(left, a, right, b)
 }
 
 // Scales all of a plain product at once.
@@ -146,7 +133,7 @@ type Cut { rows: Size, columns: Size, length: Size, pieces: Size }
 fn cut_of(rows: Size, columns: Size) -> Cut {
   claim result.is_for(rows, columns)
 
-  length = max(piece_entries / min(rows, columns) / block_rows, 1) * block_rows
+  length = piece_strips(min(rows, columns)) * block_rows
   Cut { rows, columns, length, pieces: max(rows, columns).ceil_div(length) }
 }
 
@@ -332,8 +319,7 @@ fn Cut.blank_batch<O: Entry>(self, first: Size) -> List<Matrix<O>> {
   require first < @pieces
   claim 0 < result.size <= @pieces - first
 
-  entries = min(batch_entries, batch_bytes / entry.bytes_of<O>())
-  size = min(@pieces - first, max(entries / @rows / @length, min_batch))
+  size = min(@pieces - first, batch_pieces(@rows, @length, entry.bytes_of<O>()))
   List.filled(size, Matrix<O> { rows: 0, columns: 0, entries: [] })
 }
 

@@ -4,12 +4,16 @@ part proofs/schedule, proofs/strips, strips
 
 import parallel
 import ./accumulator { Range }
-import ./block { Block, block_length, block_rows, panel_count, panel_width, strip_count }
+import ./block { Block, block_rows, strip_count }
 import ./flat { column_of, position_is, positions_from, positions_of_row, row_of }
 import ./format { Format, left_format, right_format }
 import ./grid { Grid }
 import ./kernel { Band, Target, multiply_blocks }
 import ./matrix { Matrix }
+import ./memory {
+  Packing, band_batch_bytes, batch_strips, column_batch_bytes, max_partial_sums, sum_bytes,
+  usual_cores,
+}
 import ./operand { Operand, are_blocks, can_give, fill_all, has_block, is_block, slabs_in }
 import ./passes { Pass, Scheme, scheme_for }
 import ./piece { Piece, Source, are_strips, is_cut_by_rows }
@@ -21,38 +25,12 @@ import ./totals
 // With this many strips of rows, there's no need to look elsewhere for work to share.
 const enough_strips = 8
 
-// A product that's shared by its depth has up to this many partial sums.
-const max_partial_sums = 16
-
-// A packed copy of a whole operand that's no larger than this isn't worth avoiding.
-const small_copy_bytes = 32 << 20
-
-// Bands, and estimates of memory, are for this many cores.
-const usual_cores = 4
-
 // A short product is cut into bands once it has this many entries.
 const min_banded_entries = 1 << 18
 
-// A wide product goes through its columns in batches, which take about this much memory. The cores
-// wait for each other after each one, but one that several bands read has to stay in the cache.
-const band_batch_bytes = 4 << 20
-const column_batch_bytes = 8 << 20
-
-type Side { rows: Size, format: Format }
-
-// Returns the memory that one slab takes once it's packed. A lane is four bytes.
-fn Side.slab_bytes(self) -> i128 {
-  i128(@format.planes()) * panel_count(@rows) * (panel_width * block_length * 4)
-}
-
-// The same, for one strip of an operand of this depth.
-fn Side.strip_bytes(self, depth: Size) -> Int {
-  4 * @format.planes() * block_rows * depth.ceil_div(@format.lane_depth())
-}
-
 type Job {
-  left: Side,
-  right: Side,
+  left: Packing,
+  right: Packing,
   depth: Size,
   slabs: Size,
   passes: List<Pass>,
@@ -119,8 +97,8 @@ fn job_for(a: Summary, b: Summary, xs: ProofOnly<Grid>, ys: ProofOnly<Grid>) -> 
   scheme = scheme_for(a, b)
   spec operands = Operands { xs, ys, a: a.range, b: b.range }
   Job {
-    left: Side { rows: a.rows, format: scheme.left },
-    right: Side { rows: b.columns, format: scheme.right },
+    left: Packing { rows: a.rows, format: scheme.left },
+    right: Packing { rows: b.columns, format: scheme.right },
     depth: a.columns,
     slabs: scheme.left.slab_count(a.columns),
     passes: scheme.passes,
@@ -149,13 +127,8 @@ fn share_out(job: Job, left: any Operand, right: any Operand) -> List<Int> {
   }
 }
 
-// Sharing by rows or by columns packs the whole of one operand first. If a view's rows overlap,
-// that copy can be far larger than its storage. Sharing by depth needs only a product for each
-// partial sum, and one slab of the right operand for each core, however deep it is.
-fn Job.is_too_deep_to_copy(self, side: Side, cores: Size = usual_cores) -> Bool {
-  product_bytes = i128(@left.rows) * @right.rows * 8
-  by_depth_bytes = max_partial_sums * product_bytes + cores * @right.slab_bytes()
-  side.slab_bytes() * @slabs > max(by_depth_bytes, small_copy_bytes)
+fn Job.is_too_deep_to_copy(self, packing: Packing) -> Bool {
+  packing.copy_bytes(@depth) > memory.max_copy_bytes(@left, @right)
 }
 
 // The runtime clears a new list of under 2 MB on one core, which takes about 0.1 ms a megabyte.
@@ -351,13 +324,6 @@ fn by_bands(
   out
 }
 
-// Returns how many strips fit in a batch, but always enough to share.
-fn batch_strips(bytes: Size, strip_bytes: Int) -> Size {
-  claim result > 0
-
-  max(bytes / strip_bytes, enough_strips)
-}
-
 // Packs the right operand's strips from `first` to `end`, in the last batch's memory.
 fn fill_batch(job: Job, right: any Operand, first: Size, end: Size, edit blocks: List<Block>) {
   spec ys = job.operands.ys
@@ -467,7 +433,7 @@ fn by_columns(
   claim result.size == job.left.rows * job.right.rows and job.has_entries(result, 0)
 
   (rows, strips) = (job.left.rows, strip_count(job.right.rows))
-  batch = min(batch_strips(bytes, 8 * rows * block_rows), strips)
+  batch = min(batch_strips(bytes, sum_bytes * rows * block_rows), strips)
   var (out, pieces) = with_pieces(
     rows * job.right.rows,
     batch,

@@ -60,14 +60,13 @@ pub fn is_too_deep_for_strips(
   if has_only_zeros(a, b) { return false }
 
   job = job_for(a, b, proof_only(left.entries()), proof_only(right.entries()))
-  (side, is_ready) = if is_cut_by_rows(a.rows, b.columns) {
+  (packing, is_ready) = if is_cut_by_rows(a.rows, b.columns) {
     (job.right, right.ready(job.right.format) is not none)
   } else {
     (job.left, left.ready(job.left.format) is not none)
   }
 
-  // Parts are slower than strips, so the copy may take all that sharing by depth ever could.
-  not is_ready and job.is_too_deep_to_copy(side, cores: max_partial_sums)
+  not is_ready and packing.copy_bytes(job.depth) > memory.max_scaled_copy_bytes(job.left, job.right)
 }
 
 fn has_only_zeros(a: Summary, b: Summary) -> Bool {

@@ -11,6 +11,7 @@ import ./format { Bytes, Format }
 import ./grid { Grid }
 import ./kept { Kept }
 import ./lanes { copy_lanes, dot_bytes }
+import ./memory { max_vector_bytes }
 import ./operand { is_block, slabs_in }
 import ./pack { pack_byte_lines }
 import ./product { dot }
@@ -19,9 +20,6 @@ import ./totals { lane_at, row_sum }
 import ./view { View }
 
 const slab_lines = block_length / panel_width
-
-// The whole vector is packed at once, so a longer one is left to the general kernel.
-const max_vector_bytes = 4 << 20
 
 // Returns the dot product of each kept row and the view's one row. It returns none if they're too
 // deep, or unless both are bytes, in which case one has to be signed and the other unsigned.
