@@ -48,11 +48,21 @@ type Patch { down: Size = 0, across: Size = 0, stride: Size, first_slab: Size = 
 
 // The range holds the operand's entries, and it can be read in any format that a scheme may ask for
 // in place of its own.
-pub spec fn is_readable(operand: any Operand, range: Range, own: Format) -> Bool {
+spec fn is_readable(operand: any Operand, range: Range, own: Format) -> Bool {
   operand.entries().is_within(range)
     and (range.is_zero() or every format: Format {
       if format.planes() <= 4 and own.can_become(format) { can_give(operand, format) }
     })
+}
+
+// The summaries describe the operands, which the kernel can read.
+pub spec fn are_operands(left: any Operand, a: Summary, right: any Operand, b: Summary) -> Bool {
+  (xs, ys) = (left.entries(), right.entries())
+  xs.rows == a.rows
+    and ys.rows == b.columns
+    and xs.columns == ys.columns == a.columns
+    and is_readable(left, a.range, left_format(a.range))
+    and is_readable(right, b.range, right_format(b.range))
 }
 
 // `a` and `b` describe the operands before the right one was transposed.
@@ -60,17 +70,13 @@ pub fn multiply(left: any Operand, a: Summary, right: any Operand, b: Summary) -
   spec xs = left.entries()
   spec ys = right.entries()
 
-  proved require xs.rows == a.rows
-    and ys.rows == b.columns
-    and xs.columns == ys.columns == a.columns
-  proved require is_readable(left, a.range, left_format(a.range))
-    and is_readable(right, b.range, right_format(b.range))
-  proved require holds_dots(:bits64, xs, ys)
+  proved require are_operands(left, a, right, b) and holds_dots(:bits64, xs, ys)
   claim result.has_dots(xs, ys)
 
-  (rows, depth, columns) = (a.rows, a.columns, b.columns)
-  if rows == 0 or depth == 0 or columns == 0 or a.range.is_zero() or b.range.is_zero() {
-    proof zeros_make_zeros(xs, ys, a.range, b.range)
+  (rows, columns) = (a.rows, b.columns)
+  if rows == 0 or columns == 0 { return matrix.zeros(rows, columns) }
+  if has_only_zeros(a, b) {
+    proof dots_are_zero(xs, ys, a.range, b.range)
     return matrix.zeros(rows, columns)
   }
 
@@ -80,16 +86,16 @@ pub fn multiply(left: any Operand, a: Summary, right: any Operand, b: Summary) -
   Matrix { rows, columns, entries }
 }
 
+fn has_only_zeros(a: Summary, b: Summary) -> Bool {
+  a.columns == 0 or a.range.is_zero() or b.range.is_zero()
+}
+
 fn job_for(a: Summary, b: Summary, xs: ProofOnly<Grid>, ys: ProofOnly<Grid>) -> Job {
   proved require a.covers(xs)
     and ys.is_within(b.range)
     and ys.rows == b.columns
     and ys.columns == a.columns
-  proved require a.rows > 0
-    and a.columns > 0
-    and b.columns > 0
-    and not a.range.is_zero()
-    and not b.range.is_zero()
+  proved require a.rows > 0 and b.columns > 0 and not has_only_zeros(a, b)
   claim result.operands.xs == xs and result.operands.ys == ys
   claim result.left.format.planes() <= 4 and left_format(a.range).can_become(result.left.format)
   claim result.right.format.planes() <= 4 and right_format(b.range).can_become(result.right.format)
@@ -110,25 +116,65 @@ fn share_out(job: Job, left: any Operand, right: any Operand) -> List<Int> {
   proved require job.has_left(left) and job.has_right(right)
   claim result.size == job.left.rows * job.right.rows and job.has_entries(result, 0)
 
-  (down, across) = (strip_count(job.left.rows), strip_count(job.right.rows))
-  if max(down, across) < min(job.slabs, enough_strips) {
-    by_depth(job, left, right)
-  } else if down < min(across, enough_strips) and job.left.rows <= job.depth / 4 {
-    if left.ready(job.left.format) is some(lefts) { return by_columns(job, lefts, right) }
-    if job.is_too_deep_to_copy(job.left) { return by_depth(job, left, right) }
-    by_columns(job, fill_all(left, job.left.format), right)
-  } else if down < enough_strips and (job.needs_bands() or job.needs_batches(right)) {
-    if left.ready(job.left.format) is some(lefts) { return by_bands(job, lefts, right) }
-    by_bands(job, fill_all(left, job.left.format), right)
-  } else {
-    if right.ready(job.right.format) is some(rights) { return by_rows(job, left, rights) }
-    if job.is_too_deep_to_copy(job.right) { return by_depth(job, left, right) }
-    by_rows(job, left, fill_all(right, job.right.format))
+  (lefts, rights) = (left.ready(job.left.format), right.ready(job.right.format))
+  match job.sharing(is_left_ready: lefts is not none, is_right_ready: rights is not none) {
+    :by_rows => {
+      copied = copy_unless_ready(right, job.right.format)
+      by_rows(job, left, rights else copied[..])
+    }
+    :by_columns => {
+      copied = copy_unless_ready(left, job.left.format)
+      by_columns(job, lefts else copied[..], right)
+    }
+    :by_bands => {
+      copied = copy_unless_ready(left, job.left.format)
+      by_bands(job, lefts else copied[..], right)
+    }
+    :by_depth => by_depth(job, left, right)
   }
 }
 
-fn Job.is_too_deep_to_copy(self, packing: Packing) -> Bool {
-  packing.copy_bytes(@depth) > memory.max_copy_bytes(@left, @right)
+// Sharing by rows needs all of the right operand's blocks, and by columns or by bands all of the
+// left one's. Sharing by depth needs neither.
+type Sharing = by_rows | by_columns | by_bands | by_depth
+
+// An operand is ready if it's kept in the format that the job reads.
+fn Job.sharing(self, is_left_ready: Bool, is_right_ready: Bool) -> Sharing {
+  (down, across) = (strip_count(@left.rows), strip_count(@right.rows))
+  is_short = down < enough_strips
+
+  // It has more slabs to share than strips.
+  if max(down, across) < min(@slabs, enough_strips) { return :by_depth }
+
+  // The product is small beside its right operand, so it can afford to be gathered from pieces.
+  if is_short and down < across and @left.rows <= @depth / 4 {
+    return if is_left_ready or @can_copy(@left) { :by_columns } else { :by_depth }
+  }
+
+  if is_short and (@needs_bands() or (not is_right_ready and @needs_batches())) { return :by_bands }
+  if is_right_ready or @can_copy(@right) { :by_rows } else { :by_depth }
+}
+
+fn Job.can_copy(self, packing: Packing) -> Bool {
+  packing.copy_bytes(@depth) <= memory.max_copy_bytes(@left, @right)
+}
+
+// It's large, and whole strips of its rows wouldn't keep the cores busy.
+fn Job.needs_bands(self) -> Bool {
+  i128(@left.rows) * @right.rows >= min_banded_entries
+    and band_rows(@left.rows) < min(@left.rows, block_rows)
+}
+
+// A packed copy of all of its right operand would take more than even the larger kind of batch.
+fn Job.needs_batches(self) -> Bool {
+  strip_count(@right.rows) > batch_strips(column_batch_bytes, @right.strip_bytes(@depth))
+}
+
+fn copy_unless_ready(operand: any Operand, format: Format) -> List<Block> {
+  proved require can_give(operand, format)
+  claim is_ready_or_copied(operand, format, result)
+
+  if operand.ready(format) is none { fill_all(operand, format) } else { [] }
 }
 
 // The runtime clears a new list of under 2 MB on one core, which takes about 0.1 ms a megabyte.
@@ -264,18 +310,6 @@ inline fn Job.add_blocks(
   target = Target { stride: patch.stride, is_blank: slab == patch.first_slab }
   multiply_blocks(xs, Band { top: 0, rows: xs.rows }, ys, @passes, target, edit out[corner..])
   proof block_is_added(self, xs, ys, down, across, slab, patch, old out, out, corner)
-}
-
-// It's large, and whole strips of its rows wouldn't keep the cores busy.
-fn Job.needs_bands(self) -> Bool {
-  i128(@left.rows) * @right.rows >= min_banded_entries
-    and band_rows(@left.rows) < min(@left.rows, block_rows)
-}
-
-// A packed copy of all of its right operand would take more than even the larger kind of batch.
-fn Job.needs_batches(self, right: any Operand) -> Bool {
-  right.ready(@right.format) is none
-    and strip_count(@right.rows) > batch_strips(column_batch_bytes, @right.strip_bytes(@depth))
 }
 
 // Returns the tallest bands that give no core over a quarter more than its share of the rows, or

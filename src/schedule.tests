@@ -1,5 +1,8 @@
 import random { Rng }
+import ./format { Side }
 import ./kept { keep }
+import ./layout { Layout }
+import ./view { View }
 
 type Height = Int where 1 <= it <= 140
 type Width = Int where 449 <= it <= 1100
@@ -58,4 +61,30 @@ test "a wide product's batches may span several slabs" {
 test "from 32 rows on, a short product has a band for each of four cores" {
   rows: Size = each(32..=448)
   expect rows.ceil_div(band_rows(rows)) >= 4
+}
+
+// Says how a product of bytes would be shared, if these operands were ready.
+fn sharing_of(rows: Size, depth: Size, columns: Size, ready: [Side] = []) -> Sharing {
+  (one, range) = ([1], Range { low: 1, high: 1 })
+  ones = Layout { rows, columns: depth, row_stride: 0, column_stride: 0 }
+  (left, right) = (View.strided(one, ones), View.strided(one, Layout { ..ones, rows: columns }))
+  (a, b) = (Summary { rows, columns: depth, range }, Summary { rows: depth, columns, range })
+  job_for(a, b, proof_only(left.grid()), proof_only(right.grid()))
+    .sharing(is_left_ready: ready.has(:left), is_right_ready: ready.has(:right))
+}
+
+test "a product is shared along whichever side has enough work" {
+  expect sharing_of(1024, 1024, 1024) == :by_rows
+  expect sharing_of(8, 1024, 1024) == :by_columns
+  expect sharing_of(64, 200, 500_000) == :by_bands
+  expect sharing_of(64, 200_000, 64) == :by_depth
+}
+
+test "a product is shared another way to avoid a large copy, unless that operand is ready" {
+  expect sharing_of(512, 1 << 20, 512, [:left]) == :by_depth
+  expect sharing_of(512, 1 << 20, 512, [:right]) == :by_rows
+  expect sharing_of(256, 1 << 20, 512, [:right]) == :by_depth
+  expect sharing_of(256, 1 << 20, 512, [:left]) == :by_columns
+  expect sharing_of(8, 27, 16_000_000, [:left]) == :by_bands
+  expect sharing_of(8, 27, 16_000_000, [:right]) == :by_rows
 }

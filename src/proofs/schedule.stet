@@ -358,17 +358,6 @@ proof fn all_slabs_make_the_product(job: Job, entries: [Int]) {
   }
 }
 
-proof fn zeros_make_zeros(xs: Grid, ys: Grid, a: Range, b: Range) {
-  require xs.is_within(a), ys.is_within(b), xs.columns == ys.columns
-  claim if a.is_zero() or b.is_zero() {
-    every i in 0..xs.rows {
-      every j in 0..ys.rows {
-        every depth in 0..xs.columns + 1 { dot(xs, ys, i, j, depth) == 0 }
-      }
-    }
-  }
-}
-
 proof fn band_is_placed(job: Job, strip: Int, start: Int, size: Int, total: Int) {
   spec band_size = block_rows * job.right.rows
 
@@ -376,4 +365,22 @@ proof fn band_is_placed(job: Job, strip: Int, start: Int, size: Int, total: Int)
   require strip == start / band_size, size == min(band_size, total - start)
 
   claim start == job.band_start(strip) and job.is_band(strip, size)
+}
+
+spec fn is_ready_or_copied(operand: any Operand, format: Format, copied: [Block]) -> Bool {
+  operand.is_ready(format) or are_blocks(copied, operand.entries(), format)
+}
+
+spec fn are_dots_zero(xs: Grid, ys: Grid) -> Bool {
+  opaque
+
+  every i in 0..xs.rows {
+    every j in 0..ys.rows { dot(xs, ys, i, j, xs.columns) == 0 }
+  }
+}
+
+proof fn dots_are_zero(xs: Grid, ys: Grid, a: Range, b: Range) {
+  require xs.is_within(a), ys.is_within(b), xs.columns == ys.columns >= 0
+  require xs.columns == 0 or a.is_zero() or b.is_zero()
+  claim are_dots_zero(xs, ys)
 }

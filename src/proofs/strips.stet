@@ -2,34 +2,6 @@
 
 part of schedule
 
-// The summaries describe the operands, which the kernel can read.
-pub spec fn are_operands(left: any Operand, a: Summary, right: any Operand, b: Summary) -> Bool {
-  (xs, ys) = (left.entries(), right.entries())
-  xs.rows == a.rows
-    and ys.rows == b.columns
-    and xs.columns == ys.columns == a.columns
-    and is_readable(left, a.range, left_format(a.range))
-    and is_readable(right, b.range, right_format(b.range))
-}
-
-spec fn is_ready_or_copied(operand: any Operand, format: Format, copied: [Block]) -> Bool {
-  operand.is_ready(format) or are_blocks(copied, operand.entries(), format)
-}
-
-spec fn are_dots_zero(xs: Grid, ys: Grid) -> Bool {
-  opaque
-
-  every i in 0..xs.rows {
-    every j in 0..ys.rows { dot(xs, ys, i, j, xs.columns) == 0 }
-  }
-}
-
-proof fn dots_are_zero(xs: Grid, ys: Grid, a: Range, b: Range) {
-  require xs.is_within(a), ys.is_within(b), xs.columns == ys.columns >= 0
-  require xs.columns == 0 or a.is_zero() or b.is_zero()
-  claim are_dots_zero(xs, ys)
-}
-
 proof fn zeros_make_a_piece(entries: [Int], piece: Piece, xs: Grid, ys: Grid) {
   require are_dots_zero(xs, ys), piece.is_cut_from(xs.rows, ys.rows)
   require entries.size == piece.rows * piece.columns, every entry in entries { entry == 0 }
