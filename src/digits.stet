@@ -57,11 +57,6 @@ pub fn half_bits(range: Range) -> HalfBits? {
   none
 }
 
-pub proof fn digits_keep_to_their_magnitude(range: Range, entry: Int, place: Place) {
-  require range.has(entry)
-  claim -magnitude(range, place) <= digit(entry, place) <= magnitude(range, place)
-}
-
 // They do so modulo 2^64, which is enough for a sum that's known to fit in 64 bits.
 pub proof fn digits_add_up(entry: Int) {
   require Int.min_value() <= entry <= Int.max_value()

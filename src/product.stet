@@ -58,15 +58,6 @@ pub proof fn dots_of_a_row(xs: Grid, ys: Grid, i: Int) {
   claim every n in i * ys.rows..i * ys.rows + ys.rows { n % ys.rows == n - i * ys.rows }
 }
 
-pub proof fn divides_into(n: Int, size: Int, row: Int) {
-  require row >= 0, row * size <= n < row * size + size
-  claim n / size == row and n % size == n - row * size
-}
-
-pub proof fn dot_is_symmetric(xs: Grid, ys: Grid, i: Int, j: Int, depth: Int) {
-  claim dot(xs, ys, i, j, depth) == dot(ys, xs, j, i, depth)
-}
-
 pub proof fn dots_are_sums(left: Grid, right: Grid, turned: Grid) {
   require turned.is_transpose_of(right), left.columns == right.rows
   claim every i in 0..left.rows {

@@ -13,7 +13,7 @@ import ./grid { Grid }
 import ./kept { Kept }
 import ./lanes { even, odd }
 import ./operand { is_block }
-import ./slabs
+import ./proofs/slabs
 import ./totals as block_totals { lane_at, row_sum }
 import ./view { View }
 

@@ -20,7 +20,7 @@ import ./passes { Pass, Scheme, scheme_for }
 import ./piece { Piece, Source, are_strips, is_cut_by_rows }
 import ./product { dot, holds_dots }
 import ./request { Summary }
-import ./slabs { Meeting, Operands }
+import ./proofs/slabs { Meeting, Operands }
 import ./totals
 
 // With this many strips of rows, there's no need to look elsewhere for work to share.

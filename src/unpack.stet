@@ -11,7 +11,7 @@ import ./grid { Grid }
 import ./lanes { Quarter, even, odd, signed_byte, store_lanes, unsigned_byte }
 import ./matrix { Matrix }
 import ./row_sums { digits_sum, planes_are_enough }
-import ./slabs
+import ./proofs/slabs
 import ./totals { lane_at }
 
 type Entries = [Int; panel_width]

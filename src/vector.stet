@@ -15,7 +15,7 @@ import ./memory { max_vector_bytes }
 import ./operand { is_block, slabs_in }
 import ./pack { pack_byte_lines }
 import ./product { dot }
-import ./slabs { Operands }
+import ./proofs/slabs { Operands }
 import ./totals { lane_at, row_sum }
 import ./view { View }
 

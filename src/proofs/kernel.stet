@@ -239,12 +239,6 @@ spec fn is_emptied(
   }
 }
 
-pub proof fn amounts_add_up(target: Target, entry: Int, first: Int, second: Int) {
-  claim Int.wrap(target.plus(entry, first) + second) == target.plus(entry, first + second)
-  claim target.plus(entry, Int.wrap(first)) == target.plus(entry, first)
-  claim Int.wrap(target.plus(entry, first) + Int.wrap(second)) == target.plus(entry, first + second)
-}
-
 proof fn pass_is_added(
   tile: Tile,
   start: [Int],

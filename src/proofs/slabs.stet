@@ -1,16 +1,16 @@
 // Why the kernel's totals for two packed blocks are their matrices' dot products over that slab.
 // None of this is compiled.
 
-import ./accumulator { Range }
-import ./block { Block, block_rows, panel_width }
-import ./contents { byte_sum, byte_total, cut_lane, halved_lane }
-import ./flat
-import ./format { Bytes, Format, digit_keeps_to_its_limit }
-import ./grid { Grid }
-import ./lanes { dot_bytes, even, odd, quad, signed_byte, top_bits, unsigned_byte }
-import ./passes { Pass, Scheme, byte_pass, terms }
-import ./product { dot }
-import ./totals {
+import ../accumulator { Range }
+import ../block { Block, block_rows, panel_width }
+import ../contents { byte_sum, byte_total, cut_lane, halved_lane }
+import ../flat
+import ../format { Bytes, Format, digit_keeps_to_its_limit }
+import ../grid { Grid }
+import ../lanes { dot_bytes, even, odd, quad, signed_byte, top_bits, unsigned_byte }
+import ../passes { Pass, Scheme, byte_pass, terms }
+import ../product { dot }
+import ../totals {
   bias_terms, block_total, can_multiply, can_run, lane_at, pass_sum, passes_sum, row_sum,
   step_product,
 }
@@ -288,16 +288,7 @@ proof fn words_multiply(meeting: Meeting, i: Int, j: Int, steps: Int) {
   }
 }
 
-pub proof fn wrapped_sums_agree(a: Int, b: Int, c: Int, d: Int) {
-  require Int.wrap(a) == Int.wrap(b), Int.wrap(c) == Int.wrap(d)
-  claim Int.wrap(a + c) == Int.wrap(b + d)
-}
-
 // Bytes
-
-pub proof fn bytes_have_a_limit(x: i32, y: i32) {
-  claim -4 * 128 * 255 <= dot_bytes(x, y) <= 4 * 128 * 255
-}
 
 pub spec fn read_byte(lane: i32, is_signed: Bool, n: lanes.Quarter) -> Int {
   if is_signed { signed_byte(lane, n) } else { unsigned_byte(lane, n) }
