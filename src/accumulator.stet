@@ -1,5 +1,7 @@
 // Chooses how wide a sum has to be, from the ranges of the numbers that go into it.
 
+import ./proofs/corners { corners_fit, corners_of, product_is_between_corners }
+
 // Both ends are included.
 pub data Range { low: Int, high: Int } where low <= high
 
@@ -107,63 +109,14 @@ pub proof fn no_sum_overflows(left: Range, right: Range, depth: Size, terms: [(I
     chosen.holds(terms.sum(term => term.0 * term.1))
   }
 
-  least = min(
-    0,
-    min(
-      min(left.low * right.low, left.low * right.high),
-      min(left.high * right.low, left.high * right.high),
-    ),
-  )
-  most = max(
-    0,
-    max(
-      max(left.low * right.low, left.low * right.high),
-      max(left.high * right.low, left.high * right.high),
-    ),
-  )
+  ends = corners_of(left, right, ZeroPoints {})
+  (least, most) = (min(0, ends.least), max(0, ends.most))
+  prove every term in terms { least <= term.0 * term.1 <= most } by {
+    product_is_between_corners(left, right, ZeroPoints {}, term.0, term.1)
+  }
 
-  // A product is at its least and greatest where both factors are at an end of their ranges.
-  prove every term in terms { least <= term.0 * term.1 <= most }
   prove depth * least <= terms.sum(term => term.0 * term.1) <= depth * most
-}
-
-// So ranges that are looser than the actual ones are safe to accept a request by.
-pub proof fn narrower_ranges_fit(
-  accumulator: Accumulator,
-  wide: (Range, Range),
-  narrow: (Range, Range),
-  depth: Size,
-) {
-  require wide.0.has(narrow.0.low), wide.0.has(narrow.0.high)
-  require wide.1.has(narrow.1.low), wide.1.has(narrow.1.high)
-  claim if accumulator.holds_extremes(wide.0, wide.1, depth) {
-    accumulator.holds_extremes(narrow.0, narrow.1, depth)
-  }
-
-  // Each corner of the narrow ranges lies inside the wide ones.
-  if accumulator.holds_extremes(wide.0, wide.1, depth) {
-    repeated_product_fits(accumulator, wide.0, wide.1, depth, narrow.0.low, narrow.1.low)
-    repeated_product_fits(accumulator, wide.0, wide.1, depth, narrow.0.low, narrow.1.high)
-    repeated_product_fits(accumulator, wide.0, wide.1, depth, narrow.0.high, narrow.1.low)
-    repeated_product_fits(accumulator, wide.0, wide.1, depth, narrow.0.high, narrow.1.high)
-  }
-}
-
-proof fn repeated_product_fits(
-  accumulator: Accumulator,
-  left: Range,
-  right: Range,
-  depth: Size,
-  x: Int,
-  y: Int,
-) {
-  require accumulator.holds_extremes(left, right, depth), left.has(x), right.has(y)
-  claim accumulator.holds(depth * (x * y))
-
-  (a, b) = (left.low * right.low, left.low * right.high)
-  (c, d) = (left.high * right.low, left.high * right.high)
-  (least, most) = (min(min(a, b), min(c, d)), max(max(a, b), max(c, d)))
-  prove least <= x * y <= most
+  if choose(left, right, depth) is some(chosen) { corners_fit(chosen, left, right, depth) }
 }
 
 pub proof fn shorter_sums_fit(chosen: Accumulator, a: Range, b: Range, depth: Size, shorter: Size) {

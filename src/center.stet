@@ -7,13 +7,14 @@
 part proofs/center
 
 import cpu/simd512
-import ./accumulator { Accumulator, Range, ZeroPoints, holds_centered }
+import ./accumulator { Accumulator, Range, holds_centered }
 import ./block { block_rows }
 import ./flat { column_of, positions_of_row, row_of }
 import ./grid { Grid }
 import ./operand { Operand }
 import ./piece { Piece }
 import ./product { dot }
+import ./proofs/corners { centered_corners_fit, corners_of, product_is_between_corners }
 import ./row_sums { are_row_sums, row_total }
 import ./scaling { Scaling }
 import ./steps { zero_points_of }

@@ -1,7 +1,8 @@
 // What the claims mean by a product. None of this is compiled, and its arithmetic is exact.
 
-import ./accumulator { Accumulator, Range }
+import ./accumulator { Accumulator, Range, ZeroPoints }
 import ./grid { Grid }
+import ./proofs/corners { corners_fit, corners_of, product_is_between_corners }
 
 // The innermost of the three loops, as far as this depth.
 pub spec fn partial_sum(left: Grid, right: Grid, row: Int, column: Int, depth: Int) -> Int {
@@ -90,22 +91,16 @@ pub proof fn sums_fit(accumulator: Accumulator, left: Grid, right: Grid, a: Rang
       }
     }
   } by {
-    (p, q, r, s) = (a.low * b.low, a.low * b.high, a.high * b.low, a.high * b.high)
-    (least, most) = (min(0, min(min(p, q), min(r, s))), max(0, max(max(p, q), max(r, s))))
+    ends = corners_of(a, b, ZeroPoints {})
+    (least, most) = (min(0, ends.least), max(0, ends.most))
     prove every k in 0..depth { least <= left.at(row, k) * right.at(k, column) <= most } by {
-      product_is_between_corners(a, b, left.at(row, k), right.at(k, column))
+      product_is_between_corners(a, b, ZeroPoints {}, left.at(row, k), right.at(k, column))
     }
 
     sum_bounds(range_list(0, depth), k => left.at(row, k) * right.at(k, column), least, most)
     prove right.rows * least <= least * depth and most * depth <= right.rows * most
-    unfold accumulator.holds_extremes(a, b, right.rows)
+    corners_fit(accumulator, a, b, right.rows)
   }
-}
-
-proof fn product_is_between_corners(a: Range, b: Range, x: Int, y: Int) {
-  require a.has(x), b.has(y)
-  claim x * y >= min(min(a.low * b.low, a.low * b.high), min(a.high * b.low, a.high * b.high))
-  claim x * y <= max(max(a.low * b.low, a.low * b.high), max(a.high * b.low, a.high * b.high))
 }
 
 pub proof fn copies_have_the_same_dots(xs: Grid, ys: Grid, copied: Grid) {

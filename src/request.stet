@@ -1,12 +1,10 @@
 // Decides whether a product can be computed. Every one, plain or scaled, passes through `admit`.
 
-import ./accumulator {
-  Accumulator, Range, ZeroPoints, fits_centered, holds_centered, narrower_ranges_fit,
-}
-import ./center { narrower_ranges_fit_centered }
+import ./accumulator { Accumulator, Range, ZeroPoints, fits_centered, holds_centered }
 import ./entry { Entry }
 import ./grid { Grid }
 import ./operand { Operand }
+import ./proofs/corners { narrower_ranges_fit }
 import ./view { View }
 
 pub data Shape { rows: Size, columns: Size }
@@ -123,8 +121,8 @@ pub inline fn admit(
   // Loose ranges are enough to accept a request, and often take no scan. Only the actual ones can
   // refuse it.
   loose = (left.loose_range(), right.loose_range())
-  proof narrower_ranges_fit(:bits64, loose, (a.range, b.range), b.rows)
-  proof narrower_ranges_fit_centered(loose, (a.range, b.range), b.rows, zeros)
+  proof narrower_ranges_fit(loose, (a.range, b.range), b.rows, ZeroPoints {})
+  proof narrower_ranges_fit(loose, (a.range, b.range), b.rows, zeros)
   admit_ranges(summary_of(left_shape, loose.0), summary_of(right_shape, loose.1), zeros)
     else admit_ranges(
       summary_of(left_shape, left.actual_range()),

@@ -118,79 +118,18 @@ pub proof fn centered_dots_fit(xs: Grid, ys: Grid, a: Range, b: Range, settings:
   claim holds_centered_dots(xs, ys, settings)
 
   (p, q, depth) = (settings.left_zero, settings.right_zero, xs.columns)
-  (least, most) = extremes(a.low - p, a.high - p, b.low - q, b.high - q)
+  zeros = zero_points_of(settings)
+  (least, most) = (corners_of(a, b, zeros).least, corners_of(a, b, zeros).most)
   prove every i in 0..xs.rows {
     every j in 0..ys.rows {
       Accumulator.bits64.holds(centered_dot(xs, ys, settings, i, j, depth))
     }
   } by {
     prove every k in 0..depth { least <= (xs.at(i, k) - p) * (ys.at(j, k) - q) <= most } by {
-      is_between_extremes(
-        a.low - p,
-        a.high - p,
-        b.low - q,
-        b.high - q,
-        xs.at(i, k) - p,
-        ys.at(j, k) - q,
-      )
+      product_is_between_corners(a, b, zeros, xs.at(i, k), ys.at(j, k))
     }
 
     sum_bounds(range_list(0, depth), k => (xs.at(i, k) - p) * (ys.at(j, k) - q), least, most)
-    extremes_fit(a, b, depth, zero_points_of(settings))
+    centered_corners_fit(a, b, depth, zeros)
   }
-}
-
-// So ranges that are looser than the actual ones are safe to accept a request by.
-pub proof fn narrower_ranges_fit_centered(
-  wide: (Range, Range),
-  narrow: (Range, Range),
-  depth: Size,
-  zeros: ZeroPoints,
-) {
-  require wide.0.has(narrow.0.low), wide.0.has(narrow.0.high)
-  require wide.1.has(narrow.1.low), wide.1.has(narrow.1.high)
-  claim if holds_centered(wide.0, wide.1, depth, zeros) {
-    holds_centered(narrow.0, narrow.1, depth, zeros)
-  }
-
-  if holds_centered(wide.0, wide.1, depth, zeros) {
-    repeated_product_fits(wide.0, wide.1, depth, zeros, narrow.0.low, narrow.1.low)
-    repeated_product_fits(wide.0, wide.1, depth, zeros, narrow.0.low, narrow.1.high)
-    repeated_product_fits(wide.0, wide.1, depth, zeros, narrow.0.high, narrow.1.low)
-    repeated_product_fits(wide.0, wide.1, depth, zeros, narrow.0.high, narrow.1.high)
-  }
-}
-
-proof fn repeated_product_fits(a: Range, b: Range, depth: Size, zeros: ZeroPoints, x: Int, y: Int) {
-  spec p = zeros.left
-  spec q = zeros.right
-
-  require holds_centered(a, b, depth, zeros), a.has(x), b.has(y)
-
-  claim Accumulator.bits64.holds(depth * ((x - p) * (y - q)))
-
-  is_between_extremes(a.low - p, a.high - p, b.low - q, b.high - q, x - p, y - q)
-  extremes_fit(a, b, depth, zeros)
-}
-
-// The least and the greatest product of a number from a to b and one from c to d.
-spec fn extremes(a: Int, b: Int, c: Int, d: Int) -> (Int, Int) {
-  opaque
-
-  (min(min(a * c, a * d), min(b * c, b * d)), max(max(a * c, a * d), max(b * c, b * d)))
-}
-
-proof fn is_between_extremes(a: Int, b: Int, c: Int, d: Int, x: Int, y: Int) {
-  require a <= x <= b, c <= y <= d
-  claim extremes(a, b, c, d).0 <= x * y <= extremes(a, b, c, d).1
-}
-
-proof fn extremes_fit(a: Range, b: Range, depth: Int, zeros: ZeroPoints) {
-  spec p = zeros.left
-  spec q = zeros.right
-  spec ends = extremes(a.low - p, a.high - p, b.low - q, b.high - q)
-
-  require holds_centered(a, b, depth, zeros)
-
-  claim Accumulator.bits64.holds(depth * ends.0) and Accumulator.bits64.holds(depth * ends.1)
 }
