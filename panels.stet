@@ -155,14 +155,14 @@ pub fn PackedRight.replace_column<T: Entry>(edit self, column: Int, entries: Vie
 // wide ones have been replaced. This may read every entry, and pack them all again.
 pub fn PackedLeft.shrink_to_fit(edit self) {
   claim @grid() == (old self).grid() and @actual() == (old self).actual()
-  claim @kept.bounds == @grid().range()
+  claim @kept.packed_range == @grid().range()
 
   @kept.shrink_to_fit()
 }
 
 pub fn PackedRight.shrink_to_fit(edit self) {
   claim @grid() == (old self).grid() and @actual() == (old self).actual()
-  claim @kept.bounds == @grid().range()
+  claim @kept.packed_range == @grid().range()
 
   proof grid.transpose_has_the_same_range(@grid(), @kept.grid)
   @kept.shrink_to_fit()
@@ -245,13 +245,13 @@ pub fn PackedRight.summary(self) -> Summary {
   Summary { rows: @kept.depth, columns: @kept.rows, range: @kept.range() }
 }
 
-// The kernel goes by the bounds that the panels were packed for, even if the range is narrower.
+// The kernel goes by the range that the panels were packed for, even if the actual one is narrower.
 fn PackedLeft.loose_summary(self) -> Summary {
-  Summary { rows: @kept.rows, columns: @kept.depth, range: @kept.bounds }
+  Summary { rows: @kept.rows, columns: @kept.depth, range: @kept.packed_range }
 }
 
 fn PackedRight.loose_summary(self) -> Summary {
-  Summary { rows: @kept.depth, columns: @kept.rows, range: @kept.bounds }
+  Summary { rows: @kept.depth, columns: @kept.rows, range: @kept.packed_range }
 }
 
 // Returns the product with its zero points, bias and scale applied, as entries of type O. Each is

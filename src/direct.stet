@@ -257,8 +257,8 @@ simd fn by_dots<S: Sum, A: Entry, B: Entry>(
       dots_of_a_row(left, right, first + j + 3)
     }
 
-    (p, q) = (row_of(wide, first + j), row_of(wide, first + j + 1))
-    (r, s) = (row_of(wide, first + j + 2), row_of(wide, first + j + 3))
+    (p, q) = (row_slice(wide, first + j), row_slice(wide, first + j + 1))
+    (r, s) = (row_slice(wide, first + j + 2), row_slice(wide, first + j + 3))
     for i in 0..n {
       invariant every m in 0..j * n + i { out[m] == nth_dot(left, right, first * n + m) }
       invariant every m in j * n + n..j * n + n + i {
@@ -273,7 +273,7 @@ simd fn by_dots<S: Sum, A: Entry, B: Entry>(
         out[m] == nth_dot(left, right, first * n + m)
       }
 
-      xs = row_of(thin, i)
+      xs = row_slice(thin, i)
       var a: S = 0, b: S = 0, c: S = 0, d: S = 0
       for k in 0..depth {
         invariant a.total() == dot(left, right, first + j, i, k)
@@ -298,11 +298,11 @@ simd fn by_dots<S: Sum, A: Entry, B: Entry>(
 
     proof dots_of_a_row(left, right, first + j)
     prove j * n + n <= out.size
-    ys = row_of(wide, first + j)
+    ys = row_slice(wide, first + j)
     for i in 0..n {
       invariant every m in 0..j * n + i { out[m] == nth_dot(left, right, first * n + m) }
 
-      xs = row_of(thin, i)
+      xs = row_slice(thin, i)
       var sum: S = 0
       for k in 0..depth {
         invariant sum.total() == dot(left, right, first + j, i, k)
@@ -319,7 +319,7 @@ fn dense<T: Entry>(entries: [T], rows: Size, columns: Size) -> View<T> {
   View.row_major(entries, rows, columns) catch _ { panic("a copy has exactly its view's entries") }
 }
 
-inline fn row_of<T: Entry>(view: View<T>, row: Size) -> [T] {
+inline fn row_slice<T: Entry>(view: View<T>, row: Size) -> [T] {
   proved require view.layout.column_stride == 1 and row < view.rows()
   claim result.size == view.columns()
   claim every k in 0..result.size { result[k].value() == view.grid().at(row, k) }
@@ -348,10 +348,10 @@ simd fn by_sweeps<S: Sum, A: Entry, B: Entry>(
     invariant k % 4 == 0
     invariant every j in 0..sums.size { sums[j].total() == dot(left, right, i, first + j, k) }
 
-    (a, p) = (thin.at(i, k), column_of(wide, first, k, sums.size))
-    (b, q) = (thin.at(i, k + 1), column_of(wide, first, k + 1, sums.size))
-    (c, r) = (thin.at(i, k + 2), column_of(wide, first, k + 2, sums.size))
-    (d, s) = (thin.at(i, k + 3), column_of(wide, first, k + 3, sums.size))
+    (a, p) = (thin.at(i, k), column_slice(wide, first, k, sums.size))
+    (b, q) = (thin.at(i, k + 1), column_slice(wide, first, k + 1, sums.size))
+    (c, r) = (thin.at(i, k + 2), column_slice(wide, first, k + 2, sums.size))
+    (d, s) = (thin.at(i, k + 3), column_slice(wide, first, k + 3, sums.size))
     for j in 0..sums.size {
       invariant every m in 0..sums.size {
         sums[m].total() == dot(left, right, i, first + m, if m < j { k + 4 } else { k })
@@ -378,14 +378,14 @@ simd fn by_sweeps<S: Sum, A: Entry, B: Entry>(
   for k in grouped..thin.columns() {
     invariant every j in 0..sums.size { sums[j].total() == dot(left, right, i, first + j, k) }
 
-    (a, p) = (thin.at(i, k), column_of(wide, first, k, sums.size))
+    (a, p) = (thin.at(i, k), column_slice(wide, first, k, sums.size))
     for j in 0..sums.size { sums[j] = sums[j].plus_product(a.int(), p[j].int()) }
   }
 
   for j in 0..out.size { out[j] = sums[j].total() }
 }
 
-inline fn column_of<T: Entry>(view: View<T>, top: Size, column: Size, count: Size) -> [T] {
+inline fn column_slice<T: Entry>(view: View<T>, top: Size, column: Size, count: Size) -> [T] {
   proved require view.layout.row_stride == 1
     and top + count <= view.rows()
     and column < view.columns()

@@ -43,14 +43,14 @@ const vector_setup_ns = 100.0
 const vector_step_ns = 0.5
 
 // An operand, as far as the time to read it goes. Its rows run along the product's depth.
-type Source {
+type Reading {
   side: Side,
   layout: Layout,
   entry_bytes: F64,
   range: Range,
 
   // The range that a product goes by, how many scans it takes to find, and the time for each.
-  bounds: Range,
+  loose_range: Range,
   scans: Size,
   scan_ns: F64,
 }
@@ -66,13 +66,13 @@ pub fn break_evens<A: Entry, B: Entry>(
 ) -> (BreakEven?, BreakEven?) {
   proved require left.rows() > 0 and left.columns() == right.rows() > 0 and right.columns() > 0
 
-  (xs, ys) = (source_of(left, left_range, :left), source_of(right, right_range, :right))
+  (xs, ys) = (reading_of(left, left_range, :left), reading_of(right, right_range, :right))
   each_ns = multiply_ns(xs, ys, plan, transform.groups_rows(left, plan.accumulator))
   if each_ns <= tiny_ns { return (none, none) }
   (break_even(xs, ys, each_ns), break_even(ys, xs, each_ns))
 }
 
-fn break_even(operand: Source, partner: Source, each_ns: F64) -> BreakEven? {
+fn break_even(operand: Reading, partner: Reading, each_ns: F64) -> BreakEven? {
   saved_ns = each_ns - kept_product_ns(operand, partner)
   if saved_ns <= 0.0 { return none }
 
@@ -81,7 +81,7 @@ fn break_even(operand: Source, partner: Source, each_ns: F64) -> BreakEven? {
   max(too_few + 1, 2)
 }
 
-fn multiply_ns(left: Source, right: Source, plan: Plan, groups_rows: Bool) -> F64 {
+fn multiply_ns(left: Reading, right: Reading, plan: Plan, groups_rows: Bool) -> F64 {
   (xs, ys) = admitted(left, right)
   (a, b) = (xs.summary(), ys.summary())
   scans_ns = xs.scans_ns() + ys.scans_ns()
@@ -100,7 +100,7 @@ fn multiply_ns(left: Source, right: Source, plan: Plan, groups_rows: Bool) -> F6
 }
 
 // The sums go on while the entries are being fetched.
-fn direct_ns(left: Source, right: Source, sums_ns: F64, groups_rows: Bool) -> F64 {
+fn direct_ns(left: Reading, right: Reading, sums_ns: F64, groups_rows: Bool) -> F64 {
   (rows, columns) = (left.layout.rows, right.layout.rows)
   fetch_ns = left.fetch_ns() + right.fetch_ns()
   method = direct.method_for(left.layout, right.layout.transposed())
@@ -115,8 +115,8 @@ fn direct_ns(left: Source, right: Source, sums_ns: F64, groups_rows: Bool) -> F6
 }
 
 // A kept operand is never scanned or read where it lay. Its partner still is.
-fn kept_product_ns(operand: Source, partner: Source) -> F64 {
-  (kept, other) = admitted(Source { ..operand, bounds: operand.range }, partner)
+fn kept_product_ns(operand: Reading, partner: Reading) -> F64 {
+  (kept, other) = admitted(Reading { ..operand, loose_range: operand.range }, partner)
   (left, right) = if kept.side is :left { (kept, other) } else { (other, kept) }
   (a, b) = (left.summary(), right.summary())
   scheme = scheme_for(a, b)
@@ -131,16 +131,16 @@ fn kept_product_ns(operand: Source, partner: Source) -> F64 {
   other.scans_ns() + other.digits_ns(format) + vector_setup_ns + work * vector_step_ns
 }
 
-// If their bounds could overflow, a product scans for the actual ranges.
-fn admitted(one: Source, other: Source) -> (Source, Source) {
-  if accumulator.choose(one.bounds, other.bounds, one.layout.columns) is not none {
+// If their loose ranges could overflow, a product scans for the actual ranges.
+fn admitted(one: Reading, other: Reading) -> (Reading, Reading) {
+  if accumulator.choose(one.loose_range, other.loose_range, one.layout.columns) is not none {
     return (one, other)
   }
 
   (one.scanned(), other.scanned())
 }
 
-fn source_of<T: Entry>(view: View<T>, range: Range, side: Side) -> Source {
+fn reading_of<T: Entry>(view: View<T>, range: Range, side: Side) -> Reading {
   proved require view.rows() > 0 and view.columns() > 0
 
   // Rows with no gaps between them are scanned as one.
@@ -149,43 +149,43 @@ fn source_of<T: Entry>(view: View<T>, range: Range, side: Side) -> Source {
   loads_ns = if is_one_run { run_ns } else { load_ns(lines, lines.columns) }
 
   entry_bytes = F64(entry.bytes_of<T>())
-  source = Source {
+  reading = Reading {
     side,
     layout: if side is :left { view.layout } else { view.layout.transposed() },
     entry_bytes,
     range,
-    bounds: Range { low: T.least, high: T.greatest },
+    loose_range: Range { low: T.least, high: T.greatest },
     scans: 0,
     scan_ns: fetch_lines_ns(lines, entry_bytes) + loads_ns,
   }
 
-  if view.is_worth_scanning() { source.scanned() } else { source }
+  if view.is_worth_scanning() { reading.scanned() } else { reading }
 }
 
-fn Source.scanned(self) -> Source { Source { ..self, bounds: @range, scans: @scans + 1 } }
-fn Source.scans_ns(self) -> F64 { F64(@scans) * @scan_ns }
+fn Reading.scanned(self) -> Reading { Reading { ..self, loose_range: @range, scans: @scans + 1 } }
+fn Reading.scans_ns(self) -> F64 { F64(@scans) * @scan_ns }
 
-fn Source.summary(self) -> Summary {
+fn Reading.summary(self) -> Summary {
   layout = if @side is :left { @layout } else { @layout.transposed() }
-  Summary { rows: layout.rows, columns: layout.columns, range: @bounds }
+  Summary { rows: layout.rows, columns: layout.columns, range: @loose_range }
 }
 
 // Returns the layout whose rows follow the storage.
-fn Source.lines(self) -> Layout {
+fn Reading.lines(self) -> Layout {
   if @layout.reads_best_by_rows() { @layout } else { @layout.transposed() }
 }
 
-fn Source.fetch_ns(self) -> F64 { fetch_lines_ns(@lines(), @entry_bytes) }
+fn Reading.fetch_ns(self) -> F64 { fetch_lines_ns(@lines(), @entry_bytes) }
 
 // Each plane of digits reads the operand again, and is padded to whole panels.
-fn Source.pack_ns(self, format: Format) -> F64 {
+fn Reading.pack_ns(self, format: Format) -> F64 {
   steps = @layout.columns.ceil_div(format.lane_depth()).round_up(panel_width)
   steps_ns = F64(panel_count(@layout.rows)) * F64(steps) * pack_step_ns
   F64(format.planes()) * (@digits_ns(format) + steps_ns)
 }
 
 // Packing can load every second entry as a vector too.
-fn Source.digits_ns(self, format: Format) -> F64 {
+fn Reading.digits_ns(self, format: Format) -> F64 {
   @fetch_ns() + load_ns(@lines(), panel_width * format.lane_depth(), max_stride: 2)
 }
 

@@ -19,29 +19,33 @@ import ./row_sums { sum_kept_rows }
 import ./unpack { is_turned_part, unpack, unpacking_gives_the_entries }
 import ./view { View }
 
-// `bounds` span every entry that it has held since it was packed or shrunk, and its format is for
-// those. So they may be wider than its range once a row is replaced. If they're zero it has no
-// blocks, as no product reads them.
+// `packed_range` spans every entry that it has held since it was packed or shrunk, and its format
+// is for that range. So it may be wider than the actual one once a row is replaced, unless it's
+// known to be exact. If it's zero there are no blocks, as no product reads them.
 pub type Kept {
   pub readonly side: Side,
   pub readonly rows: Size,
   pub readonly depth: Size,
-  pub readonly bounds: Range,
-  are_bounds_exact: Bool,
+  pub readonly packed_range: Range,
+  is_range_exact: Bool,
   pub readonly format: Format,
   pub readonly blocks: List<Block>,
   pub readonly grid: ProofOnly<Grid>,
 }
   claim @grid.rows == @rows and @grid.columns == @depth
-  claim @bounds.has(@grid.range().low) and @bounds.has(@grid.range().high)
-  claim if @rows == 0 or @depth == 0 { @bounds.is_zero() }
-  claim if @are_bounds_exact { @bounds == @grid.range() }
-  claim @format == @side.format_for(@bounds)
-  claim @format.holds(@bounds) and @format is not :halves(_)
-  claim if @bounds.is_zero() { @blocks.is_empty() } else { are_blocks(@blocks, @grid, @format) }
+  claim @packed_range.has(@grid.range().low) and @packed_range.has(@grid.range().high)
+  claim if @rows == 0 or @depth == 0 { @packed_range.is_zero() }
+  claim if @is_range_exact { @packed_range == @grid.range() }
+  claim @format == @side.format_for(@packed_range)
+  claim @format.holds(@packed_range) and @format is not :halves(_)
+  claim if @packed_range.is_zero() {
+    @blocks.is_empty()
+  } else {
+    are_blocks(@blocks, @grid, @format)
+  }
 
 pub fn keep<T: Entry>(view: View<T>, side: Side) -> Kept {
-  claim result.grid == view.grid() and result.bounds == view.grid().range()
+  claim result.grid == view.grid() and result.packed_range == view.grid().range()
   claim result.side == side
 
   (rows, depth, range) = (view.rows(), view.columns(), view.range())
@@ -51,8 +55,8 @@ pub fn keep<T: Entry>(view: View<T>, side: Side) -> Kept {
     side,
     rows,
     depth,
-    bounds: range,
-    are_bounds_exact: true,
+    packed_range: range,
+    is_range_exact: true,
     format,
     blocks,
     grid: proof_only(view.grid()),
@@ -84,45 +88,48 @@ pub fn Kept.replace_row<T: Entry>(edit self, row: Int, entries: View<T>) fails B
   if not (0 <= row < @rows) { fail :outside_operand }
   if entries.rows() != 1 or entries.columns() != @depth { fail :wrong_shape }
 
-  // The bounds don't shrink here, or a wide row that came and went would cost a packing each time.
-  bounds = @bounds.joined(entries.range())
-  if bounds.is_zero() { return }
+  // The range doesn't shrink here, or a wide row that came and went would cost a packing each time.
+  packed_range = @packed_range.joined(entries.range())
+  if packed_range.is_zero() { return }
 
-  format = @side.format_for(bounds)
-  if format != @format or @bounds.is_zero() { @blocks = @repacked(format) }
+  format = @side.format_for(packed_range)
+  if format != @format or @packed_range.is_zero() { @blocks = @repacked(format) }
 
   grid: ProofOnly<Grid> = proof_only(@grid.with_row(row, entries.grid()))
   write_row(entries, row, format, @grid, grid, edit @blocks)
-  prove grid.is_within(bounds)
-  (@bounds, @are_bounds_exact, @format, @grid) = (bounds, false, format, grid)
+  prove grid.is_within(packed_range)
+  (@packed_range, @is_range_exact, @format, @grid) = (packed_range, false, format, grid)
 }
 
 // Leaves it just as `keep` would make it from its entries.
 pub fn Kept.shrink_to_fit(edit self) {
   claim @grid == old @grid and @side == old @side
-  claim @bounds == @grid.range() and @format == @side.format_for(@bounds)
+  claim @packed_range == @grid.range() and @format == @side.format_for(@packed_range)
 
   range = @range()
   format = @side.format_for(range)
   if range.is_zero() { @blocks = [] } else if format != @format { @blocks = @repacked(format) }
 
-  (@bounds, @are_bounds_exact, @format) = (range, true, format)
+  (@packed_range, @is_range_exact, @format) = (range, true, format)
 }
 
 pub Kept is Operand {
   spec fn entries(self) -> Grid { @grid }
-  spec fn is_ready(self, format: Format) -> Bool { format == @format and not @bounds.is_zero() }
+
+  spec fn is_ready(self, format: Format) -> Bool {
+    format == @format and not @packed_range.is_zero()
+  }
 
   spec fn can_fill(self, format: Format) -> Bool {
-    not @bounds.is_zero() and match (@format, format) {
-      (:bytes(_), :words(1)) => @format.holds(@bounds)
+    not @packed_range.is_zero() and match (@format, format) {
+      (:bytes(_), :words(1)) => @format.holds(@packed_range)
       (:words(2), :halves(_)) => true
       else => false
     }
   }
 
   fn shape(self) -> Shape { Shape { rows: @rows, columns: @depth } }
-  fn loose_range(self) -> Range { @bounds }
+  fn loose_range(self) -> Range { @packed_range }
   fn actual_range(self) -> Range { @range() }
   fn sum_rows(self, top: Size, edit sums: [Int]) { sum_kept_rows(self, top, edit sums) }
 
@@ -147,7 +154,7 @@ pub Kept is Operand {
           first_step,
           block,
           @grid,
-          @bounds,
+          @packed_range,
           strip * block_rows,
           kept_slab * @format.slab_depth(),
         )
@@ -173,11 +180,11 @@ pub Kept is Operand {
 pub fn Kept.range(self) -> Range {
   claim result == @grid.range()
 
-  if @are_bounds_exact or @bounds.is_zero() { @bounds } else { @scan() }
+  if @is_range_exact or @packed_range.is_zero() { @packed_range } else { @scan() }
 }
 
 fn Kept.scan(self) -> Range {
-  proved require not @bounds.is_zero()
+  proved require not @packed_range.is_zero()
   claim @grid.spans(result)
 
   ranges = parallel.filled_by(@blocks.size, n => @range_of_block(n))
@@ -251,12 +258,13 @@ fn Kept.unpacked(self, strip: Size, left: Size, columns: Size) -> Matrix {
   spec top = strip * block_rows
 
   proved require top < @rows and 0 < columns and left + columns <= @depth
-  proved require @bounds.is_zero() or left % @format.slab_depth() + columns <= @format.slab_depth()
+  proved require @packed_range.is_zero()
+    or left % @format.slab_depth() + columns <= @format.slab_depth()
 
   claim result.rows == columns and result.columns == min(@rows - top, block_rows)
   claim is_turned_part(result, @grid, top, left)
 
-  if @bounds.is_zero() {
+  if @packed_range.is_zero() {
     return matrix.zeros(columns, min(@rows - strip * block_rows, block_rows))
   }
 
@@ -270,7 +278,7 @@ fn Kept.unpacked(self, strip: Size, left: Size, columns: Size) -> Matrix {
     @format,
     first,
     @grid,
-    @bounds,
+    @packed_range,
     top,
     slab * @format.slab_depth(),
   )

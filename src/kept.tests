@@ -21,7 +21,7 @@ test "a scan finds a lone entry in any block, and doesn't count the padding" {
     == Range { low: min(usual, lone), high: max(usual, lone) }
 }
 
-test "a shrunk operand has just the panels and bounds that packing its entries gives" {
+test "a shrunk operand has just the panels and range that packing its entries gives" {
   var rng = random.new(1)
   (low, high) = each((0, 0), (0, 127), (-128, 127), (0, 255), (-1000, 1000), (0, 1 << 40))
   (rows, depth) = each((67, 5), (2, 3100))
@@ -34,6 +34,7 @@ test "a shrunk operand has just the panels and bounds that packing its entries g
   }
 
   kept.shrink_to_fit()
-  expect (kept.bounds, kept.are_bounds_exact, kept.format) == (fresh.bounds, true, fresh.format)
+  expect (kept.packed_range, kept.is_range_exact, kept.format)
+    == (fresh.packed_range, true, fresh.format)
   expect kept.blocks == fresh.blocks
 }

@@ -80,7 +80,7 @@ View<T: Entry> is Operand {
   spec fn can_fill(self, format: Format) -> Bool { format.planes() <= 4 }
 
   fn shape(self) -> Shape { Shape { rows: @rows(), columns: @columns() } }
-  fn loose_range(self) -> Range { @bounds() }
+  fn loose_range(self) -> Range { @loose_range() }
   fn actual_range(self) -> Range { @range() }
   fn sum_rows(self, top: Size, edit sums: [Int]) { sum_view_rows(self, top, edit sums) }
   fn ready(self, _format: Format) -> [Block]? { none }

@@ -48,7 +48,7 @@ inline fn cheaper_route(left: Layout, right: Layout, admission: Admission) -> Ro
 pub fn multiply_kept_left<T: Entry>(left: Kept, a: Summary, right: View<T>, b: Summary) -> Matrix {
   spec ys = right.grid()
 
-  proved require a.rows == left.rows and a.columns == left.depth and a.range == left.bounds
+  proved require a.rows == left.rows and a.columns == left.depth and a.range == left.packed_range
   proved require b.covers_transpose_of(ys) and a.columns == b.rows
   proved require holds_dots(:bits64, left.grid, ys) and left.side is :left
   claim result.has_dots(left.grid, ys)
@@ -61,7 +61,7 @@ pub fn multiply_kept_left<T: Entry>(left: Kept, a: Summary, right: View<T>, b: S
 }
 
 pub fn multiply_kept_right<T: Entry>(left: View<T>, a: Summary, right: Kept, b: Summary) -> Matrix {
-  proved require b.columns == right.rows and b.rows == right.depth and b.range == right.bounds
+  proved require b.columns == right.rows and b.rows == right.depth and b.range == right.packed_range
   proved require a.covers(left.grid()) and a.columns == b.rows
   proved require holds_dots(:bits64, left.grid(), right.grid) and right.side is :right
   claim result.has_dots(left.grid(), right.grid)

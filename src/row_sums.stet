@@ -72,7 +72,7 @@ pub fn sum_kept_rows(kept: Kept, top: Size, edit sums: [Int]) {
   proved require top % block_rows == 0 and top + sums.size <= kept.rows and kept.depth > 0
   claim are_row_sums(sums, kept.grid, top, kept.depth)
 
-  if kept.bounds.is_zero() { return sums.fill(0) }
+  if kept.packed_range.is_zero() { return sums.fill(0) }
 
   for first in 0..sums.size by block_rows {
     invariant first % block_rows == 0
@@ -88,7 +88,7 @@ fn sum_strip(kept: Kept, strip: Size) -> [Int; block_rows] {
   spec top = strip * block_rows
   spec height = min(kept.rows - top, block_rows)
 
-  proved require top < kept.rows and not kept.bounds.is_zero()
+  proved require top < kept.rows and not kept.packed_range.is_zero()
   claim are_row_sums(result[..height], kept.grid, top, kept.depth)
 
   slab_count = kept.format.slab_count(kept.depth)

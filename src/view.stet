@@ -156,7 +156,7 @@ pub fn View.range(self) -> Range {
 }
 
 // Returns a range that holds every entry. It's the type's own, unless a scan is worthwhile.
-internal fn View.bounds(self) -> Range {
+internal fn View.loose_range(self) -> Range {
   claim @grid().is_within(result)
   claim if @rows() == 0 or @columns() == 0 { result.is_zero() }
 

@@ -79,9 +79,9 @@ test "a scan in pieces copes with one long row, and with more rows than its piec
   expect view.range() == Range { low: 1, high: 7 }
 }
 
-test "the bounds are the type's range only if the entries need about that much" {
+test "the loose range is the type's own only if the entries need about that much" {
   (entry, low, high) = each((i16(-16_385), -32_768, 32_767), (i16(16_383), 3, 16_383))
   var entries = [i16(3); 40]
   entries[1] = entry
-  expect View.row_major(entries, 1, 40).bounds() == Range { low, high }
+  expect View.row_major(entries, 1, 40).loose_range() == Range { low, high }
 }

@@ -189,11 +189,11 @@ test "lanes are emptied before they fill, when every half is the largest" {
   expect_plain(filled(16, 1030, entry), filled(1030, 16, entry))
 }
 
-type Side = Int where 1 <= it <= 8
+type Tiny = Int where 1 <= it <= 8
 
 test "many short rows are transformed by a tiny matrix" (
-  depth: Side,
-  columns: Side,
+  depth: Tiny,
+  columns: Tiny,
   arrangement: Arrangement,
   seed: u32,
 ) {

@@ -14,7 +14,7 @@ spec fn Kept.is_block_within(self, n: Int, range: Range) -> Bool {
 proof fn blocks_cover_the_grid(kept: Kept, range: Range) {
   spec slabs = slabs_in(kept.grid, kept.format)
 
-  require not kept.bounds.is_zero()
+  require not kept.packed_range.is_zero()
   require every n in 0..kept.blocks.size { kept.is_block_within(n, range) }
 
   claim kept.grid.is_within(range)

@@ -79,11 +79,11 @@ proof fn block_adds_its_slab(
   } by {
     if kept.format is :bytes(bytes) {
       slabs.row_sum_is_there(block, kept.grid, kept.format, top, left, i)
-      bytes_add_up(block, kept.grid, kept.bounds, bytes, top, left, i, block.length)
+      bytes_add_up(block, kept.grid, kept.packed_range, bytes, top, left, i, block.length)
     }
 
     if kept.format is :words(planes) {
-      words_add_up(block, kept.grid, kept.bounds, planes, top, left, i, block.length)
+      words_add_up(block, kept.grid, kept.packed_range, planes, top, left, i, block.length)
     }
   }
 }

@@ -7,7 +7,7 @@ const slab_depth = 4 * block_length
 spec fn suits(kept: Kept, ys: Grid, bytes: Bytes) -> Bool {
   kept.format is :bytes(own)
     and own.is_signed != bytes.is_signed
-    and not kept.bounds.is_zero()
+    and not kept.packed_range.is_zero()
     and ys.columns == kept.depth
     and Format.bytes(bytes).holds(ys.range())
 }
@@ -114,7 +114,7 @@ proof fn steps_add_their_share(
     steps_add_their_share(kept, ys, block, lines, bytes, strip, slab, row, step)
     slabs.lane_is_there(block, kept.grid, kept.format, top, left, 0, row, step)
     slabs.byte_lanes_multiply(
-      Operands { xs: kept.grid, ys, a: kept.bounds, b: ys.range() },
+      Operands { xs: kept.grid, ys, a: kept.packed_range, b: ys.range() },
       own,
       bytes,
       top + row,
