@@ -13,11 +13,11 @@ import ./src/layout
 import ./src/matrix
 import ./src/memory { is_large }
 import ./src/request { actual, admit, refusal_for }
-import ./src/piece { parts_of }
+import ./src/piece { views_of }
 import ./src/product { admitted }
 import ./src/routes
 import ./src/scaled_request { admit_scaled, scaled_refusal_for }
-import ./src/scaled_schedule { by_parts, by_strips, scaled_admitted, suits_strips, whole }
+import ./src/scaled_schedule { by_views, by_strips, scaled_admitted, suits_strips, whole }
 import ./src/scaling
 import ./src/schedule
 import ./src/view
@@ -279,7 +279,7 @@ pub fn multiply_scaled<O: Entry>(
       and suits_strips(left, a, turned, b) {
     by_strips<O>(left, a, turned, b, settings)
   } else {
-    by_parts<O>(parts_of(left, right, admission), left, turned, settings)
+    by_views<O>(views_of(left, right, admission), left, turned, settings)
   }
 }
 

@@ -1,5 +1,5 @@
 // Times a mixed load: a kept matrix of bytes, large products of each width, images and tiny pairs.
-// Name some parts to run only those. Each part prints a checksum, so that builds can be compared.
+// Name some loads to run only those. Each load prints a checksum, so that builds can be compared.
 
 import panels { Layout, Matrix, View }
 import random { Rng }
@@ -9,19 +9,19 @@ const side = 2048
 fn main() {
   wanted = Env.args().map(arg => "{arg}")
   var total = 0s
-  for part in Part.all {
-    if not wanted.is_empty() and not wanted.has(part.name) { continue }
+  for load in Load.all {
+    if not wanted.is_empty() and not wanted.has(load.name) { continue }
 
     var timer = Timer {}, rng = random.new(1)
-    run(part, edit rng, edit timer)
-    report(part.name, timer.elapsed, timer.checksum.hex(16))
+    run(load, edit rng, edit timer)
+    report(load.name, timer.elapsed, timer.checksum.hex(16))
     total += timer.elapsed
   }
 
   report("total", total, "")
 }
 
-type Part =
+type Load =
   | kept_1
   | kept_8
   | kept_64
@@ -37,8 +37,8 @@ type Part =
   | tiny_16
   | tiny_32
 
-fn run(part: Part, edit rng: Rng, edit timer: Timer) {
-  match part {
+fn run(load: Load, edit rng: Rng, edit timer: Timer) {
+  match load {
     :kept_1 => kept(edit rng, edit timer, 2000, 1)
     :kept_8 => kept(edit rng, edit timer, 2000, 8)
     :kept_64 => kept(edit rng, edit timer, 1000, 64)

@@ -14,7 +14,7 @@ import ./view { View }
 const min_vector_run = 16
 
 // A sweep keeps up to this many sums, which fit in the first-level cache. Work isn't shared out in
-// pieces narrower than the least, since short runs of the storage are slow to read.
+// chunks narrower than the least, since short runs of the storage are slow to read.
 const max_sweep = 2048
 const min_sweep = 512
 

@@ -69,7 +69,7 @@ pub trait Source {
 }
 
 // Multiplies parts of two views, each time by the route that suits them.
-pub type Parts<A: Entry, B: Entry> {
+pub type Views<A: Entry, B: Entry> {
   left: View<A>,
   right: View<B>,
   admission: Admission,
@@ -77,24 +77,24 @@ pub type Parts<A: Entry, B: Entry> {
 }
   claim @admission.covers(@left.grid(), @right.grid()) and @turned.is_transpose_of(@right.grid())
 
-pub fn parts_of<A: Entry, B: Entry>(
+pub fn views_of<A: Entry, B: Entry>(
   left: View<A>,
   right: View<B>,
   admission: Admission,
-) -> Parts<A, B> {
+) -> Views<A, B> {
   proved require admission.covers(left.grid(), right.grid())
   claim result.xs() == left.grid() and result.ys() == right.transposed().grid()
 
-  Parts { left, right, admission, turned: proof_only(right.transposed().grid()) }
+  Views { left, right, admission, turned: proof_only(right.transposed().grid()) }
 }
 
-pub Parts<A: Entry, B: Entry> is Source {
+pub Views<A: Entry, B: Entry> is Source {
   spec fn xs(self) -> Grid { @left.grid() }
   spec fn ys(self) -> Grid { @turned }
 }
 
 // Returns that piece of the plain product.
-pub fn Parts.sums(self, piece: Piece) -> Matrix {
+pub fn Views.sums(self, piece: Piece) -> Matrix {
   proved require piece.is_cut_from(@xs().rows, @ys().rows)
   claim result.rows == piece.rows and result.columns == piece.columns
   claim piece.has_dots(result.entries, @xs(), @ys())

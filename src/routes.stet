@@ -2,7 +2,7 @@
 
 import ./cost { Route }
 import ./direct
-import ./direct_parts
+import ./direct_schedule
 import ./entry { Entry }
 import ./format { left_format, right_format }
 import ./kept { Kept }
@@ -28,7 +28,7 @@ pub inline fn multiply<A: Entry, B: Entry>(
   (a, b, chosen) = (admission.left, admission.right, admission.accumulator)
   proof admitted(chosen, left.grid(), right.grid(), right.transposed().grid(), a.range, b.range)
   match route else cheaper_route(left.layout, right.layout, admission) {
-    :direct => direct_parts.multiply(left, right, admission)
+    :direct => direct_schedule.multiply(left, right, admission)
     :packed if small.suits(a, b) => small.multiply(left, right, chosen)
     :packed => schedule.multiply(left, a, right.transposed(), b)
   }

@@ -123,8 +123,8 @@ fn add_block(block: Block, format: Format, edit totals: [Int; block_rows]) {
     }
 
     sums = sum_panel(block, format, panel)
-    edit part = totals[panel * panel_width..][..panel_width]
-    for k in 0..panel_width { part[k] = part[k] +% sums[k] }
+    edit panel_totals = totals[panel * panel_width..][..panel_width]
+    for k in 0..panel_width { panel_totals[k] = panel_totals[k] +% sums[k] }
   }
 }
 

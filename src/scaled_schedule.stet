@@ -19,15 +19,15 @@ import ./matrix { Matrix }
 import ./memory { batch_pieces, is_large, piece_strips }
 import ./narrow { covers, is_narrowed, narrow }
 import ./operand { Operand }
-import ./piece { Parts, Piece, Source, are_strips, is_cut_by_rows }
+import ./piece { Views, Piece, Source, are_strips, is_cut_by_rows }
 import ./product
 import ./request { Summary }
 import ./scaling { Scaling }
 import ./schedule { Strips, are_operands, is_too_deep_for_strips, strips_of }
 import ./steps { are_good, scaled_entry, zero_points_of }
 
-// A product that's too deep for strips takes less memory whole, or by parts. Here and below, the
-// right operand is transposed.
+// A product that's too deep for strips takes less memory whole, or from its views. Here and below,
+// the right operand is transposed.
 pub fn suits_strips(left: any Operand, a: Summary, right: any Operand, b: Summary) -> Bool {
   proved require are_operands(left, a, right, b)
   claim if result { a.rows > 0 and b.columns > 0 }
@@ -112,19 +112,19 @@ pub fn by_strips<O: Entry>(
   assemble<O>(scaler.cut, proof_only(task), number => scale_strips(scaler, number))
 }
 
-pub fn by_parts<O: Entry>(
-  parts: Parts<any Entry, any Entry>,
+pub fn by_views<O: Entry>(
+  views: Views<any Entry, any Entry>,
   left: any Operand,
   right: any Operand,
   settings: Scaling,
 ) -> Matrix<O> {
   spec task = Task { xs: left.entries(), ys: right.entries(), settings }
 
-  proved require is_sound<O>(task) and task.is_from(parts)
+  proved require is_sound<O>(task) and task.is_from(views)
   claim is_done(result, task)
 
-  scaler = scaler_of(parts, left, right, settings, O.zero)
-  assemble<O>(scaler.cut, proof_only(task), number => scale_parts(scaler, number))
+  scaler = scaler_of(views, left, right, settings, O.zero)
+  assemble<O>(scaler.cut, proof_only(task), number => scale_views(scaler, number))
 }
 
 // All but the last of the pieces take `length` of the product's longer side.
@@ -201,8 +201,8 @@ fn scale_strips<L: Operand, R: Operand, O: Entry>(
   scaler.scale(scaler.source.sums(piece), piece, proof_only(number))
 }
 
-fn scale_parts<A: Entry, B: Entry, L: Operand, R: Operand, O: Entry>(
-  scaler: Scaler<Parts<A, B>, L, R, O>,
+fn scale_views<A: Entry, B: Entry, L: Operand, R: Operand, O: Entry>(
+  scaler: Scaler<Views<A, B>, L, R, O>,
   number: Size,
 ) -> Matrix<O> {
   require number < scaler.cut.pieces

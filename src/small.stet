@@ -59,9 +59,9 @@ spec fn is_row(x: Step, xs: Grid, row: Int, end: Int) -> Bool {
 }
 
 // The rows of the product from `top` on, and the operands whose product it is.
-spec data Part { xs: Grid, ys: Grid, top: Int }
+spec data Goal { xs: Grid, ys: Grid, top: Int }
 
-spec fn Part.can_multiply(self, rows: [Step; tile_rows], height: Int, right: Right) -> Bool {
+spec fn Goal.can_multiply(self, rows: [Step; tile_rows], height: Int, right: Right) -> Bool {
   right.holds(@ys)
     and @xs.columns == @ys.columns
     and 0 <= @top
@@ -71,7 +71,7 @@ spec fn Part.can_multiply(self, rows: [Step; tile_rows], height: Int, right: Rig
 }
 
 // The entries of `height` rows are right, from this column on.
-spec fn Part.is_done_from(self, column: Int, height: Int, out: [Int]) -> Bool {
+spec fn Goal.is_done_from(self, column: Int, height: Int, out: [Int]) -> Bool {
   @ys.rows > 0 and height * @ys.rows <= out.size and every n in 0..height * @ys.rows {
     if n % @ys.rows >= column { out[n] == nth_dot(@xs, @ys, @top * @ys.rows + n) }
   }
@@ -220,14 +220,14 @@ inline fn multiply_band<T: Entry>(
   for row in 0..rows by tile_rows {
     height = min(rows - row, tile_rows)
     load_rows(left, top + row, edit xs[..height])
-    spec part = Part { xs: left.grid(), ys, top: top + row }
+    spec goal = Goal { xs: left.grid(), ys, top: top + row }
     multiply_tiles(
       xs,
       height,
       right,
       accumulator,
       edit out[row * right.columns..],
-      proof_only(part),
+      proof_only(goal),
     )
   }
 }
@@ -260,16 +260,16 @@ simd fn multiply_tiles(
   right: Right,
   accumulator: Accumulator,
   edit out: [Int],
-  part: ProofOnly<Part>,
+  goal: ProofOnly<Goal>,
 ) {
-  proved require part.can_multiply(xs, height, right) and holds_dots(accumulator, part.xs, part.ys)
+  proved require goal.can_multiply(xs, height, right) and holds_dots(accumulator, goal.xs, goal.ys)
   proved require height * right.columns <= out.size
-  claim part.is_done_from(0, height, out)
+  claim goal.is_done_from(0, height, out)
 
   for number in reverse 0..panel_count(right.columns) {
     match accumulator {
-      :bits32 => multiply_tile(xs, height, right, number, false, edit out, part)
-      :bits64 => multiply_tile(xs, height, right, number, true, edit out, part)
+      :bits32 => multiply_tile(xs, height, right, number, false, edit out, goal)
+      :bits64 => multiply_tile(xs, height, right, number, true, edit out, goal)
     }
   }
 }
@@ -281,12 +281,12 @@ inline fn multiply_tile(
   number: Size,
   is_split: Bool,
   edit out: [Int],
-  part: ProofOnly<Part>,
+  goal: ProofOnly<Goal>,
 ) {
-  proved require part.can_multiply(xs, height, right) and number * panel_width < right.columns
-  proved require is_split or holds_dots(:bits32, part.xs, part.ys)
-  proved require part.is_done_from((number + 1) * panel_width, height, out)
-  claim part.is_done_from(number * panel_width, height, out)
+  proved require goal.can_multiply(xs, height, right) and number * panel_width < right.columns
+  proved require is_split or holds_dots(:bits32, goal.xs, goal.ys)
+  proved require goal.is_done_from((number + 1) * panel_width, height, out)
+  claim goal.is_done_from(number * panel_width, height, out)
 
   (columns, first) = (right.columns, number * panel_width)
   spec panel = right.panels[number]
@@ -310,7 +310,7 @@ inline fn multiply_tile(
   }
 
   for row in 0..tile_rows {
-    invariant part.is_done_from(first, min(row, height), out)
+    invariant goal.is_done_from(first, min(row, height), out)
 
     if row < height {
       var totals = [0; panel_width]
@@ -323,16 +323,16 @@ inline fn multiply_tile(
       }
 
       prove every k in 0..min(columns - first, panel_width) {
-        totals[k] == dot(part.xs, part.ys, part.top + row, first + k, part.xs.columns)
+        totals[k] == dot(goal.xs, goal.ys, goal.top + row, first + k, goal.xs.columns)
       } by {
-        lane_is_a_dot(xs[row], panel, part.xs, part.ys, part.top + row, first, k, right.length)
+        lane_is_a_dot(xs[row], panel, goal.xs, goal.ys, goal.top + row, first, k, right.length)
         sums_are_exact(wholes[row], highs[row], is_split, xs[row], panel, right.length, k)
       }
 
       // The lanes past the row's end land in the rows that follow, which then overwrite them.
       spec before = out
       lanes.store_lanes(totals, edit out[row * columns + first..])
-      proof row_is_stored(part, before, out, totals, row, height, first)
+      proof row_is_stored(goal, before, out, totals, row, height, first)
     }
   }
 }

@@ -6,9 +6,9 @@ import ./entry { Entry }
 import ./grid { Grid }
 import ./layout { Layout }
 
-// A view with more entries than this is scanned on every core, in up to `scan_parts` pieces.
-const scan_piece = 1 << 16
-const scan_parts = 32
+// A view with more entries than this is scanned on every core, in up to `max_scan_chunks` chunks.
+const scan_chunk = 1 << 16
+const max_scan_chunks = 32
 
 // This many entries are looked at before a scan is judged to be worthwhile.
 const sample_size = 32
@@ -151,8 +151,8 @@ pub fn View.range(self) -> Range {
   if @rows() == 0 or @columns() == 0 { return Range { low: 0, high: 0 } }
 
   lines = @distinct_lines()
-  if lines.rows() * lines.columns() <= scan_piece { return range_by_rows(lines) }
-  range_in_pieces(lines)
+  if lines.rows() * lines.columns() <= scan_chunk { return range_by_rows(lines) }
+  range_in_chunks(lines)
 }
 
 // Returns a range that holds every entry. It's the type's own, unless a scan is worthwhile.
@@ -194,19 +194,19 @@ internal fn View.distinct_lines(self) -> View<T> {
   if distinct.layout.reads_best_by_rows() { distinct } else { distinct.transposed() }
 }
 
-fn range_in_pieces<T: Entry>(view: View<T>) -> Range {
+fn range_in_chunks<T: Entry>(view: View<T>) -> Range {
   proved require view.rows() > 0 and view.columns() > 0
   claim view.grid().spans(result)
 
-  height = max(max(scan_piece / view.columns(), view.rows().ceil_div(scan_parts)), 1)
-  ranges = parallel.filled_by(view.rows().ceil_div(height), piece => {
-    top = piece * height
+  height = max(max(scan_chunk / view.columns(), view.rows().ceil_div(max_scan_chunks)), 1)
+  ranges = parallel.filled_by(view.rows().ceil_div(height), chunk => {
+    top = chunk * height
     range_of_rows(view, top, min(top + height, view.rows()))
   })
 
   var range = ranges[0]
-  for piece, other in ranges {
-    invariant view.grid().are_rows_within(0, min(piece * height, view.rows()), range)
+  for chunk, other in ranges {
+    invariant view.grid().are_rows_within(0, min(chunk * height, view.rows()), range)
 
     range = range.joined(other)
   }

@@ -65,14 +65,14 @@ test "the range has a lone extreme entry, wherever it is" {
   expect View.row_major(storage, 3, 70).range() == Range { low: -128, high: 1 }
 }
 
-test "a scan in pieces finds a lone extreme entry in any of them" {
-  var storage = List.filled(3 * scan_piece + 300, i16(1))
-  storage[each(0, scan_piece - 37, scan_piece, 2 * scan_piece, storage.size - 1)] = 7
+test "a scan in chunks finds a lone extreme entry in any of them" {
+  var storage = List.filled(3 * scan_chunk + 300, i16(1))
+  storage[each(0, scan_chunk - 37, scan_chunk, 2 * scan_chunk, storage.size - 1)] = 7
   expect View.row_major(storage, storage.size / 12, 12).range() == Range { low: 1, high: 7 }
 }
 
-test "a scan in pieces copes with one long row, and with more rows than its pieces would hold" {
-  (rows, columns) = each((1, scan_piece + 1), (scan_parts + 1, scan_piece))
+test "a scan in chunks copes with one long row, and with more rows than its chunks would hold" {
+  (rows, columns) = each((1, scan_chunk + 1), (max_scan_chunks + 1, scan_chunk))
   var storage = List.filled(rows + columns - 1, i16(1))
   storage[storage.size - 1] = 7
   view = View.strided(storage, Layout { rows, columns, row_stride: 1, column_stride: 1 })

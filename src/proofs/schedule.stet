@@ -71,10 +71,11 @@ spec fn Job.is_partial_sum(self, entries: [Int], from: Int, to: Int) -> Bool {
     and every n in 0..entries.size { entries[n] == Int.wrap(@nth_sum(n, to) - @nth_sum(n, from)) }
 }
 
-spec fn Job.is_part(self, entries: [Int], part: Size, parts: Size) -> Bool {
+spec fn Job.is_nth_partial_sum(self, entries: [Int], number: Size, count: Size) -> Bool {
   opaque
 
-  part < parts and @is_partial_sum(entries, part * @slabs / parts, (part + 1) * @slabs / parts)
+  number < count
+    and @is_partial_sum(entries, number * @slabs / count, (number + 1) * @slabs / count)
 }
 
 spec fn Job.is_piece(self, piece: [Int], strip: Int) -> Bool {

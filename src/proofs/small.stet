@@ -110,7 +110,7 @@ proof fn lane_is_a_dot(
 }
 
 proof fn row_is_stored(
-  part: Part,
+  goal: Goal,
   before: [Int],
   out: [Int],
   totals: [Int; 16],
@@ -118,20 +118,20 @@ proof fn row_is_stored(
   height: Int,
   first: Int,
 ) {
-  spec columns = part.ys.rows
+  spec columns = goal.ys.rows
   spec start = row * columns + first
 
-  require 0 <= row < height, 0 <= first < columns, part.top >= 0, out.size == before.size
-  require part.is_done_from(first + panel_width, height, before),
-    part.is_done_from(first, row, before)
+  require 0 <= row < height, 0 <= first < columns, goal.top >= 0, out.size == before.size
+  require goal.is_done_from(first + panel_width, height, before),
+    goal.is_done_from(first, row, before)
   require every k in 0..min(columns - first, panel_width) {
-    totals[k] == dot(part.xs, part.ys, part.top + row, first + k, part.xs.columns)
+    totals[k] == dot(goal.xs, goal.ys, goal.top + row, first + k, goal.xs.columns)
   }
 
   require every n in 0..out.size {
     out[n] == if start <= n < start + panel_width { totals[n - start] } else { before[n] }
   }
 
-  claim part.is_done_from(first + panel_width, height, out)
-    and part.is_done_from(first, row + 1, out)
+  claim goal.is_done_from(first + panel_width, height, out)
+    and goal.is_done_from(first, row + 1, out)
 }

@@ -8,24 +8,24 @@ fn by_depth(job: Job, left: any Operand, right: any Operand) -> List<Int> {
   proved require job.has_left(left) and job.has_right(right)
   claim result.size == job.left.rows * job.right.rows and job.has_entries(result, 0)
 
-  parts = min(job.slabs, max_partial_sums)
-  add_up(job, parallel.filled_by(parts, part => multiply_part(job, left, right, part, parts)))
+  count = min(job.slabs, max_partial_sums)
+  add_up(job, parallel.filled_by(count, number => multiply_slabs(job, left, right, number, count)))
 }
 
-fn Job.first_slab(self, part: Size, parts: Size) -> Size { part * @slabs / parts }
+fn Job.first_slab(self, number: Size, count: Size) -> Size { number * @slabs / count }
 
-fn multiply_part(
+fn multiply_slabs(
   job: Job,
   left: any Operand,
   right: any Operand,
-  part: Size,
-  parts: Size,
+  number: Size,
+  count: Size,
 ) -> List<Int> {
-  proved require job.has_left(left) and job.has_right(right) and part < parts <= job.slabs
-  claim job.is_part(result, part, parts)
+  proved require job.has_left(left) and job.has_right(right) and number < count <= job.slabs
+  claim job.is_nth_partial_sum(result, number, count)
 
-  patch = Patch { stride: job.right.rows, first_slab: job.first_slab(part, parts) }
-  end = job.first_slab(part + 1, parts)
+  patch = Patch { stride: job.right.rows, first_slab: job.first_slab(number, count) }
+  end = job.first_slab(number + 1, count)
   prove patch.first_slab < end <= job.slabs
 
   var sum = List.filled(job.left.rows * patch.stride, 0)
@@ -61,27 +61,28 @@ fn fill_slab(operand: any Operand, format: Format, slab: Size, edit blocks: [Blo
 }
 
 fn add_up(job: Job, take partial_sums: List<List<Int>>) -> List<Int> {
-  spec parts = (old partial_sums).size
+  spec count = (old partial_sums).size
 
-  proved require parts > 0 and every part, sum in partial_sums { job.is_part(sum, part, parts) }
+  proved require count > 0
+    and every number, sum in partial_sums { job.is_nth_partial_sum(sum, number, count) }
   claim result.size == job.left.rows * job.right.rows and job.has_entries(result, 0)
 
   var sums = take partial_sums
-  prove every part, sum in sums {
-    job.is_partial_sum(sum, job.first_slab(part, parts), job.first_slab(part + 1, parts))
+  prove every number, sum in sums {
+    job.is_partial_sum(sum, job.first_slab(number, count), job.first_slab(number + 1, count))
   } by {
-    unfold job.is_part(sum, part, parts)
+    unfold job.is_nth_partial_sum(sum, number, count)
   }
 
   var out = sums.pop() else panic("there's a slab")
-  spec last = job.first_slab(parts - 1, parts)
-  for part, sum in sums {
+  spec last = job.first_slab(count - 1, count)
+  for number, sum in sums {
     invariant out.size == job.left.rows * job.right.rows
     invariant every n in 0..out.size {
       out[n] == Int.wrap(
         job.nth_sum(n, job.slabs)
           - job.nth_sum(n, last)
-          + job.nth_sum(n, job.first_slab(part, parts))
+          + job.nth_sum(n, job.first_slab(number, count))
       )
     }
 

@@ -17,7 +17,7 @@ type Job {
   claim @left.rows == @operands.xs.rows > 0 and @right.rows == @operands.ys.rows > 0
   claim @depth == @operands.xs.columns > 0 and @slabs == slabs_in(@operands.xs, @left.format)
 
-// The part of the product that one list holds. It starts at these strips of the two operands, has
+// The region of the product that one list holds. It starts at these strips of the two operands, has
 // `stride` columns, and adds up the slabs from `first_slab` on.
 type Patch { down: Size = 0, across: Size = 0, stride: Size, first_slab: Size = 0 }
 

@@ -5,7 +5,7 @@ type Extent = Int where 0 <= it <= 40
 type Length = Int where 1 <= it <= 40
 type Bits = Int where 0 <= it <= 28
 
-test "a direct product is the plain one, wherever its parts end" (
+test "a direct product is the plain one, wherever its stretches and batches end" (
   shape: (Extent, Extent, Extent),
   width: Length,
   length: Length,

@@ -1,6 +1,7 @@
-// Gives the direct path a large product a part at a time, so that what it copies stays small.
+// Gives the direct path a large product a stretch of its depth or a batch of its columns at a time,
+// so that what it copies stays small.
 
-part proofs/direct_parts
+part proofs/direct_schedule
 
 import ./direct
 import ./entry { Entry }

@@ -1,6 +1,6 @@
-// Why the products of a request's parts make up its own.
+// Why the products of a request's stretches and batches make up its own.
 
-part of direct_parts
+part of direct_schedule
 
 // The product's first few columns are added up as far as this depth. Either may be past the end.
 spec fn has_sums(out: [Int], left: Grid, right: Grid, columns: Int, depth: Int) -> Bool {
