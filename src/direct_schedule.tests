@@ -1,5 +1,5 @@
 import random
-import /tests/model { Arrangement, plain_product, sample, store_ints }
+import /tests/support/model { Arrangement, plain_product, sample, store_ints }
 
 type Extent = Int where 0 <= it <= 40
 type Length = Int where 1 <= it <= 40

@@ -1,5 +1,5 @@
 import random
-import /tests/model { filled, sample }
+import /tests/support/model { filled, sample }
 
 test "a kept operand is packed again just as its view would be" {
   var rng = random.new(1)

@@ -2,7 +2,7 @@ import random
 import ./accumulator { Range }
 import ./kept { keep }
 import ./operand { fill_all }
-import /tests/model { Arrangement, sample, store, store_ints }
+import /tests/support/model { Arrangement, sample, store, store_ints }
 
 test "a step has a pair of digits for each row, and zeros past the edges" {
   entries: [i8; 6] = [1, 2, 3, -1, 5, -2]

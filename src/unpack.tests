@@ -1,6 +1,6 @@
 import random
 import ./kept { keep }
-import /tests/model { sample }
+import /tests/support/model { sample }
 
 test "a block's entries are read back in every format, without its padding" {
   (low, high) = each(

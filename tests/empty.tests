@@ -1,17 +1,15 @@
 // The operands here have about 10^12 entries, so a call that read them would run out of time.
 
 import panels { Entry, Layout, Scale, Scaling, View }
-import ./model { filled }
+import ./support/model { filled }
+import ./support/vast { Stride, vast_side, vast_square }
+import ./support/windows { windows }
 
 const n = 1_000_000
 
-fn windows(signal: [i32]) -> View<i32> {
-  View.strided(signal, Layout { rows: n, columns: n, row_stride: 1, column_stride: 1 })
-}
-
 test "a product with no rows or no columns doesn't read sliding windows" {
   signal = List.filled_by(2 * n, k => i32(k % 1000))
-  (vast, tall, wide) = (windows(signal), filled(n, 0, 1), filled(0, n, 1))
+  (vast, tall, wide) = (windows(signal, n, n), filled(n, 0, 1), filled(0, n, 1))
   (kept_tall, kept_wide) = (panels.pack_right(tall.view()), panels.pack_left(wide.view()))
   settings = Scaling { right_zero: 3 }
   expect panels.multiply(vast, tall.view()) == tall
@@ -26,26 +24,16 @@ test "a product with no rows or no columns doesn't read sliding windows" {
 
 test "an empty product is still refused for its shapes and settings" {
   signal = List.filled_by(2 * n, k => i32(k % 1000))
-  (vast, tall, too_short) = (windows(signal), filled(n, 0, 1), filled(n - 1, 0, 1))
+  (vast, tall, too_short) = (windows(signal, n, n), filled(n, 0, 1), filled(n - 1, 0, 1))
   bad = Scaling { scale: :all(Scale { shift: 63 }) }
   expect panels.multiply(vast, too_short.view()) fails :shapes_differ
   expect panels.multiply_scaled<Int>(vast, too_short.view(), bad) fails :shapes_differ
   expect panels.multiply_scaled<Int>(vast, tall.view(), bad) fails :bad_settings
 }
 
-type Stride = Int where -2 <= it <= 2
-
 fn expect_unread<T: Entry>(entry: T, strides: (Stride, Stride), settings: Scaling) {
-  storage = List.filled(8 * n, entry)
-  layout = Layout {
-    rows: n,
-    columns: n,
-    row_stride: strides.0,
-    column_stride: strides.1,
-    offset: 4 * n,
-  }
-
-  (vast, tall, wide) = (View.strided(storage, layout), filled(n, 0, 1), filled(0, n, 1))
+  stored = vast_square(entry, strides)
+  (vast, tall, wide) = (stored.view(), filled(vast_side, 0, 1), filled(0, vast_side, 1))
   for route in [none, panels.Route.direct, panels.Route.packed] {
     expect panels.multiply(vast, tall.view(), route) == tall
     expect panels.multiply(wide.view(), vast, route) == wide

@@ -1,5 +1,5 @@
 import panels { Entry, Layout, Plan, View }
-import ./model { Arrangement, filled, store }
+import ./support/model { Arrangement, filled, store }
 
 fn plan_for(rows: Size, depth: Size, columns: Size, entry: Int = 100) -> Plan {
   panels.plan(filled(rows, depth, entry).view(), filled(depth, columns, entry).view())

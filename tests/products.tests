@@ -1,6 +1,7 @@
 import panels { Entry, Layout, Matrix, View, multiply }
 import random { Rng }
-import ./model { Arrangement, Stored, filled, plain_product, sample, store, store_ints }
+import ./support/model { Arrangement, Stored, filled, plain_product, sample, store, store_ints }
+import ./support/windows { windows }
 
 type Extent = Int where 0 <= it <= 40
 type Bits = Int where 0 <= it <= 57
@@ -259,10 +260,10 @@ test "a stride that's never taken may be anything" {
 
 test "a tall view's rows may overlap" {
   signal = List.filled_by(140, i => u8(i * 37 % 256))
-  windows = View.strided(signal, Layout { rows: 136, columns: 5, row_stride: 1, column_stride: 1 })
+  tall = windows(signal, 136, 5)
   taps = Matrix { rows: 5, columns: 2, entries: [1, -1, 4, -2, 6, 0, 4, 2, 1, 1] }
-  copied = Matrix { rows: 136, columns: 5, entries: windows.list().map(entry => Int(entry)) }
-  expect_product(windows, taps.view(), plain_product(copied, taps))
+  copied = Matrix { rows: 136, columns: 5, entries: tall.list().map(entry => Int(entry)) }
+  expect_product(tall, taps.view(), plain_product(copied, taps))
 }
 
 type Stride = near(Offset) | skipping(Offset) | skipping_back(Offset)

@@ -1,5 +1,7 @@
 import panels { Entry, Layout, Matrix, Refusal, Scaling, View, multiply }
-import ./model { filled, plain_product }
+import ./support/model { filled, plain_product }
+import ./support/refusal { refusal_of }
+import ./support/vast { Stride, vast_side, vast_square }
 
 fn expect_refused(left: Matrix, right: Matrix, reason: Refusal) {
   (a, b) = (left.view(), right.view())
@@ -10,11 +12,6 @@ fn expect_refused(left: Matrix, right: Matrix, reason: Refusal) {
   expect refusal_of(() => panels.multiply_packed_left(packed_a, b)) == reason
   expect refusal_of(() => panels.multiply_packed_right(a, packed_b)) == reason
   expect refusal_of(() => panels.multiply_packed(packed_a, packed_b)) == reason
-}
-
-fn refusal_of<T>(attempt: fn() -> T fails Refusal) -> Refusal? {
-  _ = attempt() catch reason { return reason }
-  none
 }
 
 test "shapes have to agree, even if they'd be padded to the same depth" {
@@ -82,30 +79,15 @@ test "the first of several refusals is given" {
 }
 
 test "sliding windows are refused for their shape without being read through" {
-  n = 1 << 20
-  signal = List.filled(2 * n, i32(1))
-  windows = View.strided(signal, Layout { rows: n, columns: n, row_stride: 1, column_stride: 1 })
-  too_short = View.row_major(signal[..n - 1], n - 1, 1)
-  expect multiply(windows, too_short) fails :shapes_differ
+  (windows, too_short) = (vast_square(i32(1)), List.filled(vast_side - 1, i32(1)))
+  expect multiply(windows.view(), View.row_major(too_short, vast_side - 1, 1)) fails :shapes_differ
 }
 
-type Stride = Int where -2 <= it <= 2
 type Misfit = too_shallow | too_deep | too_wide
 
-// The view has 2^40 entries, so a call that read them all would run out of time.
 fn expect_refused_unread<T: Entry>(entry: T, strides: (Stride, Stride), misfit: Misfit) {
-  n = 1 << 20
-  storage = List.filled(8 * n, entry)
-  layout = Layout {
-    rows: n,
-    columns: n,
-    row_stride: strides.0,
-    column_stride: strides.1,
-    offset: 4 * n,
-  }
-
-  vast = View.strided(storage, layout)
-
+  stored = vast_square(entry, strides)
+  (vast, n) = (stored.view(), vast_side)
   (rows, columns, reason) = match misfit {
     :too_shallow => (n - 1, 1, Refusal.shapes_differ)
     :too_deep => (n + 1, 1, Refusal.shapes_differ)
@@ -134,8 +116,7 @@ test "no call reads an operand through when the shapes alone refuse it" (
 }
 
 fn wording_of<T, E: Shown>(attempt: fn() -> T fails E) -> Text {
-  _ = attempt() catch reason { return "{reason}" }
-  "accepted"
+  refusal_of(attempt).map(reason => "{reason}") else "accepted"
 }
 
 test "refusals are shown in plain words" {

@@ -3,8 +3,9 @@ import panels {
   multiply_packed, multiply_packed_left, multiply_packed_right, pack_left, pack_right,
 }
 import random { Rng }
-import ./model { Arrangement, filled, plain_product, sample, store, store_ints, with_row }
-import ./scaled_model { scaled_product }
+import ./support/model { Arrangement, filled, plain_product, sample, store, store_ints, with_row }
+import ./support/scaled_model { scaled_product }
+import ./support/vast { vast_square }
 
 const a = Matrix<i8> { rows: 3, columns: 3, entries: [1, 2, 3, 4, 5, 6, -9, 0, 9] }
 const b = Matrix { rows: 3, columns: 2, entries: [1, 0, 0, 1, 1, 1] }
@@ -62,15 +63,8 @@ test "a missing row or column is refused before a wrong shape, and nothing chang
     }
   }
 
-  // The last has 2^40 entries, so a call that read them would run out of time.
-  signal = List.filled(1 << 21, 1)
-  windows = Layout { rows: 1 << 20, columns: 1 << 20, row_stride: 1, column_stride: 1 }
-  for entries in [
-    short.view(),
-    turned.view(),
-    b.view().transposed(),
-    View.strided(signal, windows),
-  ] {
+  vast = vast_square(1)
+  for entries in [short.view(), turned.view(), b.view().transposed(), vast.view()] {
     expect left.replace_row(0, entries) fails :wrong_shape
     expect right.replace_column(0, entries.transposed()) fails :wrong_shape
   }

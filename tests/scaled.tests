@@ -3,8 +3,10 @@ import panels {
   multiply_scaled_packed, multiply_scaled_packed_left, multiply_scaled_packed_right,
 }
 import random
-import ./model { Arrangement, filled, sample, store_ints }
-import ./scaled_model { any_scale, any_setting, number, scaled_product }
+import ./support/model { Arrangement, filled, sample, store_ints }
+import ./support/refusal { refusal_of }
+import ./support/scaled_model { any_scale, any_setting, number, scaled_product }
+import ./support/vast { vast_side, vast_square }
 
 type Extent = Int where 0 <= it <= 20
 type Bits = Int where 1 <= it <= 64
@@ -38,11 +40,6 @@ fn expect_refused<O: Entry>(
   expect refusal_of(() => multiply_scaled_packed_left<O>(kept_left, right, settings)) == reason
   expect refusal_of(() => multiply_scaled_packed_right<O>(left, kept_right, settings)) == reason
   expect refusal_of(() => multiply_scaled_packed<O>(kept_left, kept_right, settings)) == reason
-}
-
-fn refusal_of<T>(attempt: fn() -> T fails ScaledRefusal) -> ScaledRefusal? {
-  _ = attempt() catch reason { return reason }
-  none
 }
 
 const weights = Matrix<i8> { rows: 2, columns: 3, entries: [1, 2, 3, 4, 5, 6] }
@@ -296,15 +293,13 @@ test "the first of several refusals is given" {
   expect_refused<u8>(huge.view(), huge.view(), Scaling {}, :could_overflow)
 }
 
-// The view has 2^40 entries, so a call that read them all would run out of time.
 test "bad settings are refused before an operand is read" {
-  n = 1 << 20
-  signal = List.filled(2 * n, i32(1))
-  vast = View.strided(signal, Layout { rows: n, columns: n, row_stride: 1, column_stride: 1 })
+  stored = vast_square(i32(1))
+  vast = stored.view()
   bad = Scaling { least: -1 }
   expect multiply_scaled<u8>(vast, vast, bad) fails :bad_settings
 
-  vector = vast.block(0, 0, n, 1)
+  vector = vast.block(0, 0, vast_side, 1)
   (kept_left, kept_right) = (panels.pack_left(vector.transposed()), panels.pack_right(vector))
   expect multiply_scaled_packed_left<u8>(kept_left, vast, bad) fails :bad_settings
   expect multiply_scaled_packed_right<u8>(vast, kept_right, bad) fails :bad_settings

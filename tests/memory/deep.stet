@@ -1,9 +1,10 @@
 // Multiplies sliding windows of a signal, whose views are far larger than their storage, and checks
 // the process's peak memory. The products are too large for an ordinary test.
 
-import panels { Entry, Layout, Scaling, View }
+import panels { Entry, Scaling }
 import random
 import ./peak { check_peak }
+import ../support/windows { windows }
 
 const depth = 1 << 20
 
@@ -23,7 +24,8 @@ fn check_width<T: Entry>(bits: Int, convert: fn(Int) -> T) {
   var rng = random.new(1)
   signal = List.filled_by(depth + 512, _ => convert(rng.between(-(1 << bits), (1 << bits) - 1)))
   for (rows, columns) in shapes {
-    product = panels.multiply(windows(signal, rows), windows(signal, columns).transposed())
+    product =
+      panels.multiply(windows(signal, rows, depth), windows(signal, columns, depth).transposed())
     for (i, j) in [(0, 0), (rng.below(rows), rng.below(columns)), (rows - 1, columns - 1)] {
       if product.at(i, j) != correlation(signal, i, j) { panic("a wrong product") }
     }
@@ -32,15 +34,10 @@ fn check_width<T: Entry>(bits: Int, convert: fn(Int) -> T) {
   }
 
   // This one is large enough to be scaled a piece at a time.
-  (left, right) = (windows(signal, 512), windows(signal, 512).transposed())
+  (left, right) = (windows(signal, 512, depth), windows(signal, 512, depth).transposed())
   scaled = panels.multiply_scaled<Int>(left, right, Scaling { bias: :all(1) })
   if scaled.at(511, 70) != correlation(signal, 511, 70) + 1 { panic("a wrong scaled product") }
   check_peak(max_bytes, "scaled windows of {bits + 1} bits")
-}
-
-// Row i starts at the signal's entry i.
-fn windows<T: Entry>(signal: [T], rows: Size) -> View<T> {
-  View.strided(signal, Layout { rows, columns: depth, row_stride: 1, column_stride: 1 })
 }
 
 fn correlation<T: Entry>(signal: [T], i: Int, j: Int) -> Int {

@@ -1,8 +1,9 @@
 // Checks that a very wide product of a few rows takes no whole copy of its right operand, or of
 // itself.
 
-import panels { Layout, View }
+import panels { View }
 import ./peak { check_peak }
+import ../support/windows { windows }
 
 const depth = 27
 const columns = 16_000_000
@@ -16,7 +17,7 @@ fn main() {
 fn check_direct() {
   (xs, ys) = (List.filled(2 * 200, 3), List.filled(columns + 200, 1 << 33))
   left = View.row_major(xs, 2, 200)
-  right = View.strided(ys, Layout { rows: 200, columns, row_stride: 1, column_stride: 1 })
+  right = windows(ys, 200, columns)
   for route in [none, panels.Route.direct] {
     if panels.multiply(left, right, route).at(1, columns - 1) != 600 << 33 {
       panic("a wrong product")
