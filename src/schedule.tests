@@ -3,21 +3,18 @@ import ./format { Side }
 import ./kept { keep }
 import ./layout { Layout }
 import ./view { View }
+import /tests/support/model { ModestWidth, Width }
 
 type Height = Int where 1 <= it <= 140
-type Width = Int where 449 <= it <= 1100
-type Spread = signed_bytes | unsigned_bytes | words | halves
+type Breadth = Int where 449 <= it <= 1100
 
-fn draw(edit rng: Rng, rows: Size, columns: Size, spread: Spread) -> Matrix {
-  (low, high) = match spread {
-    :signed_bytes => (-128, 127)
-    :unsigned_bytes => (0, 255)
-    :words => (-32_768, 32_767)
-    :halves => (-(1 << 20), 1 << 20)
-  }
+// An operand of zeros never gets as far as a job.
+type NonzeroWidth = ModestWidth where it != :zeros
 
-  entries = List.filled_by(rows * columns, n => if n == 0 { high } else { rng.between(low, high) })
-  Matrix { rows, columns, entries }
+fn draw(edit rng: Rng, rows: Size, columns: Size, width: Width) -> Matrix {
+  var drawn = width.sample(edit rng, rows, columns)
+  drawn.entries[0] = width.high
+  drawn
 }
 
 // Takes the right operand transposed. With no memory to spare, a batch has only eight strips, so a
@@ -44,18 +41,18 @@ fn expect_batches(xs: Matrix, ys: Matrix) {
 
 test "a wide product is the plain one, wherever its bands and batches end" (
   rows: Height,
-  columns: Width,
-  spreads: (Spread, Spread),
+  columns: Breadth,
+  widths: (NonzeroWidth, NonzeroWidth),
   seed: u32,
 ) {
   var rng = random.new(seed)
   depth = Size(rng.between(1, 5))
-  expect_batches(draw(edit rng, rows, depth, spreads.0), draw(edit rng, columns, depth, spreads.1))
+  expect_batches(draw(edit rng, rows, depth, widths.0), draw(edit rng, columns, depth, widths.1))
 }
 
 test "a wide product's batches may span several slabs" {
   var rng = random.new(1)
-  expect_batches(draw(edit rng, 9, 1030, :words), draw(edit rng, 515, 1030, :words))
+  expect_batches(draw(edit rng, 9, 1030, :signed_words), draw(edit rng, 515, 1030, :signed_words))
 }
 
 test "from 32 rows on, a short product has a band for each of four cores" {

@@ -1,6 +1,8 @@
 import panels { Entry, Layout, Matrix, View, multiply }
 import random { Rng }
-import ./support/model { Arrangement, Stored, filled, plain_product, sample, store, store_ints }
+import ./support/model {
+  Arrangement, ModestWidth, Stored, filled, plain_product, sample, store, store_ints,
+}
 import ./support/windows { windows }
 
 type Extent = Int where 0 <= it <= 40
@@ -268,7 +270,6 @@ test "a tall view's rows may overlap" {
 
 type Stride = near(Offset) | skipping(Offset) | skipping_back(Offset)
 type Offset = Int where -2 <= it <= 2
-type Width = zero | bytes | unsigned_bytes | words | halves | wide
 
 // A stride that skips goes over about `span` entries, so rows may overlap or leave gaps.
 fn Stride.over(self, span: Int) -> Int {
@@ -285,21 +286,12 @@ fn tight(
   rows: Size,
   columns: Size,
   strides: (Stride, Stride),
-  width: Width,
+  width: ModestWidth,
 ) -> Stored<Int> {
   (row_stride, column_stride) = (strides.0.over(columns), strides.1.over(rows))
   (down, across) = (max(rows - 1, 0) * row_stride, max(columns - 1, 0) * column_stride)
-  (low, high) = match width {
-    :zero => (0, 0)
-    :bytes => (-128, 127)
-    :unsigned_bytes => (0, 255)
-    :words => (-32_768, 32_767)
-    :halves => (-(1 << 21), 1 << 21)
-    :wide => (-(1 << 27), 1 << 27)
-  }
-
   Stored {
-    storage: sample(edit rng, 1, down.abs() + across.abs() + 1, low, high).entries,
+    storage: width.sample(edit rng, 1, down.abs() + across.abs() + 1).entries,
     layout: Layout {
       rows,
       columns,
@@ -315,7 +307,7 @@ test "any strides give the plain result, with no storage to spare" (
   sides: (Extent, Extent, Extent),
   is_tall: Bool,
   strides: ((Stride, Stride), (Stride, Stride)),
-  widths: (Width, Width),
+  widths: (ModestWidth, ModestWidth),
   seed: u32,
 ) {
   var rng = random.new(seed)

@@ -3,7 +3,9 @@ import panels {
   multiply_packed, multiply_packed_left, multiply_packed_right, pack_left, pack_right,
 }
 import random { Rng }
-import ./support/model { Arrangement, filled, plain_product, sample, store, store_ints, with_row }
+import ./support/model {
+  Arrangement, Width, filled, plain_product, sample, store, store_ints, with_row,
+}
 import ./support/scaled_model { scaled_product }
 import ./support/vast { vast_square }
 
@@ -147,24 +149,6 @@ fn Table.expect_overflow(self, partner: Matrix) {
   expect panels.multiply_scaled_packed_left<Int>(@left, ys, Scaling {}) fails :could_overflow
   expect panels.multiply_scaled_packed_right<Int>(xs, @right, Scaling {}) fails :could_overflow
   expect panels.multiply_scaled_packed<Int>(pack_left(xs), @right, Scaling {}) fails :could_overflow
-}
-
-// Between them, these need every format of panels.
-table Width      | low: Int            | high: Int {
-  zeros          | 0                   | 0
-  small          | 1                   | 100
-  signed_bytes   | -128                | 127
-  unsigned_bytes | 0                   | 255
-  signed_words   | -32_768             | 32_767
-  unsigned_words | 0                   | 65_535
-  halves         | -0x80_0000          | 0x80_0000
-  signed_32      | -0x8000_0000        | 0x7fff_ffff
-  unsigned_32    | 0                   | 0xffff_ffff
-  four_digits    | -0x1_0000_0000_0000 | 0x1_0000_0000_0000
-}
-
-fn Width.sample(self, edit rng: Rng, rows: Size, columns: Size) -> Matrix {
-  sample(edit rng, rows, columns, @low, @high)
 }
 
 // The new entries have the type that suits their width, with junk between them.

@@ -44,6 +44,29 @@ pub fn sample(edit rng: Rng, rows: Size, columns: Size, low: Int, high: Int) -> 
   Matrix { rows, columns, entries }
 }
 
+// Between them, these need every format of panels.
+pub table Width  | low: Int            | high: Int {
+  zeros          | 0                   | 0
+  small          | 1                   | 100
+  signed_bytes   | -128                | 127
+  unsigned_bytes | 0                   | 255
+  signed_words   | -32_768             | 32_767
+  unsigned_words | 0                   | 65_535
+  narrow_halves  | -0x20_0000          | 0x20_0000
+  halves         | -0x80_0000          | 0x80_0000
+  past_halves    | -0x800_0000         | 0x800_0000
+  signed_32      | -0x8000_0000        | 0x7fff_ffff
+  unsigned_32    | 0                   | 0xffff_ffff
+  four_digits    | -0x1_0000_0000_0000 | 0x1_0000_0000_0000
+}
+
+// Any two of these can be multiplied at a depth of up to 500.
+pub type ModestWidth = Width where it.high <= Width.past_halves.high
+
+pub fn Width.sample(self, edit rng: Rng, rows: Size, columns: Size) -> Matrix {
+  sample(edit rng, rows, columns, @low, @high)
+}
+
 pub type Arrangement =
   | by_rows
   | by_columns
