@@ -3,12 +3,12 @@
 
 import panels { Layout, Matrix, Scaling, View }
 import random { Rng }
-import ./peak { peak_bytes }
+import ./peak { check_peak, peak_bytes }
 
-table Kind | max_bytes: Int {
-  deep     | 200_000_000
-  thin     | 64_000_000
-  wide     | 32_000_000
+table Kind | max_megabytes: Int {
+  deep     | 200
+  thin     | 64
+  wide     | 32
 }
 
 table Call     | keeps_left: Bool | keeps_right: Bool {
@@ -41,7 +41,12 @@ fn main() {
     :wide => draw_wide(edit rng, bits)
   }
 
-  check(left.view(), right.view().transposed(), Call.all[number % Call.all.size], kind.max_bytes)
+  check(
+    left.view(),
+    right.view().transposed(),
+    Call.all[number % Call.all.size],
+    kind.max_megabytes,
+  )
 }
 
 fn draw_deep(edit rng: Rng, bits: (Int, Int)) -> (Operand, Operand) {
@@ -78,7 +83,7 @@ fn draw_operand(edit rng: Rng, layout: Layout, bits: Int) -> Operand {
 
 fn Operand.view(self) -> View<Int> { View.strided(@storage, @layout) }
 
-fn check(left: View<Int>, right: View<Int>, call: Call, max_bytes: Int) {
+fn check(left: View<Int>, right: View<Int>, call: Call, max_megabytes: Int) {
   nothing = left.block(0, 0, 0, 0)
   kept_left = panels.pack_left(if call.keeps_left { left } else { nothing })
   kept_right = panels.pack_right(if call.keeps_right { right } else { nothing })
@@ -95,11 +100,8 @@ fn check(left: View<Int>, right: View<Int>, call: Call, max_bytes: Int) {
     :scaled_both => panels.multiply_scaled_packed<Int>(kept_left, kept_right, Scaling {})
   }
 
-  taken = peak_bytes() - before - 8 * product.entries.size
-  if taken > max_bytes {
-    Log.line("{call.name} took {taken / 1_000_000} MB for {left.layout} by {right.layout}")
-    panic("too much memory")
-  }
+  request = "{call.name} of {left.layout} by {right.layout}"
+  check_peak(before + 8 * product.entries.size, max_megabytes, request)
 
   for (i, j) in [
     (0, 0),

@@ -1,4 +1,5 @@
-// Checks that a large scaled product never holds all of its 64-bit sums, which would take 256 MB.
+// A large scaled product is made a piece at a time, and never holds all of its 64-bit sums. Here
+// those would take 256 MB.
 
 import panels { Scale, Scaling, View }
 import ./peak { check_peak }
@@ -6,12 +7,13 @@ import ./peak { check_peak }
 const rows = 64
 const depth = 200
 const columns = 500_000
+const max_megabytes = 64
 
-// The right operand, the result, and 64 MB beyond them.
-const max_bytes = depth * columns + rows * columns + 64_000_000
+// The right operand and the result.
+const held_bytes = depth * columns + rows * columns
 
 // Once it's kept, the right operand is there twice.
-const max_bytes_kept = max_bytes + depth * columns
+const held_bytes_kept = held_bytes + depth * columns
 
 const samples: List<(Int, Int, Int)> = [
   (0, 0, 255),
@@ -21,30 +23,39 @@ const samples: List<(Int, Int, Int)> = [
   (40, 499_999, 90),
 ]
 
-fn main() {
+pub fn check() {
   xs = List.filled_by(rows * depth, n => i8(n / depth - 32))
   ys = List.filled_by(depth * columns, n => u8(n / depth % 256))
   (left, right) = (View.row_major(xs, rows, depth), View.column_major(ys, depth, columns))
   settings = Scaling { right_zero: 128, scale: :all(Scale { shift: 12 }), output_zero: 128 }
-  check(panels.multiply_scaled<u8>(left, right, settings).view(), max_bytes)
+  check_samples(panels.multiply_scaled<u8>(left, right, settings).view(), held_bytes)
 
   // The transposed product is cut by rows.
   turned = Scaling { ..settings, left_zero: 128, right_zero: 0 }
   (tall, short) = (right.transposed(), left.transposed())
-  check(panels.multiply_scaled<u8>(tall, short, turned).view().transposed(), max_bytes)
+  check_samples(panels.multiply_scaled<u8>(tall, short, turned).view().transposed(), held_bytes)
 
   kept_left = panels.pack_left(left)
-  check(panels.multiply_scaled_packed_left<u8>(kept_left, right, settings).view(), max_bytes)
+  check_samples(
+    panels.multiply_scaled_packed_left<u8>(kept_left, right, settings).view(),
+    held_bytes,
+  )
 
   kept_right = panels.pack_right(right)
-  check(panels.multiply_scaled_packed_right<u8>(left, kept_right, settings).view(), max_bytes_kept)
-  check(panels.multiply_scaled_packed<u8>(kept_left, kept_right, settings).view(), max_bytes_kept)
+  check_samples(
+    panels.multiply_scaled_packed_right<u8>(left, kept_right, settings).view(),
+    held_bytes_kept,
+  )
+  check_samples(
+    panels.multiply_scaled_packed<u8>(kept_left, kept_right, settings).view(),
+    held_bytes_kept,
+  )
 }
 
-fn check(product: View<u8>, limit: Int) {
+fn check_samples(product: View<u8>, held: Int) {
   for (i, j, entry) in samples {
     if product.at(i, j) != entry { panic("a wrong entry at ({i}, {j})") }
   }
 
-  check_peak(limit, "a scaled product")
+  check_peak(held, max_megabytes, "a scaled product")
 }

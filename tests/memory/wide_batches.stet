@@ -1,5 +1,5 @@
-// Checks that a very wide product of a few rows takes no whole copy of its right operand, or of
-// itself.
+// A short, wide product goes through its columns in batches, so it takes no whole copy of its right
+// operand, or of itself.
 
 import panels { View }
 import ./peak { check_peak }
@@ -7,8 +7,9 @@ import ../support/windows { windows }
 
 const depth = 27
 const columns = 16_000_000
+const max_megabytes = 64
 
-fn main() {
+pub fn check() {
   check_direct()
   check_packed()
 }
@@ -23,7 +24,7 @@ fn check_direct() {
       panic("a wrong product")
     }
 
-    check_peak(8 * ys.size + 8 * 2 * columns + 64_000_000, "2 x 200 x {columns}")
+    check_peak(8 * ys.size + 8 * 2 * columns, max_megabytes, "2 x 200 x {columns}")
   }
 }
 
@@ -44,7 +45,7 @@ fn check_packed() {
         panic("a wrong product")
       }
 
-      check_peak(ys.size + 8 * rows * columns + 64_000_000, "{rows} x {depth} x {columns}")
+      check_peak(ys.size + 8 * rows * columns, max_megabytes, "{rows} x {depth} x {columns}")
     }
   }
 }
