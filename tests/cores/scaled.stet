@@ -2,6 +2,7 @@
 
 import panels { Scale, Scaling, View }
 import random
+import ../support/timing { best_seconds }
 
 const shapes: List<(Size, Size, Size)> = [
   (64, 200, 500_000),
@@ -36,21 +37,25 @@ fn check_ways(left: View<i8>, right: View<u8>, settings: Scaling) {
   (kept_left, kept_right) = (panels.pack_left(left), panels.pack_right(right))
   check_time(
     "{shape}, with neither kept",
+    left.rows(),
     () => panels.multiply(left, right).rows,
     () => panels.multiply_scaled<u8>(left, right, settings).rows,
   )
   check_time(
     "{shape}, with the left kept",
+    left.rows(),
     () => panels.multiply_packed_left(kept_left, right).rows,
     () => panels.multiply_scaled_packed_left<u8>(kept_left, right, settings).rows,
   )
   check_time(
     "{shape}, with the right kept",
+    left.rows(),
     () => panels.multiply_packed_right(left, kept_right).rows,
     () => panels.multiply_scaled_packed_right<u8>(left, kept_right, settings).rows,
   )
   check_time(
     "{shape}, with both kept",
+    left.rows(),
     () => panels.multiply_packed(kept_left, kept_right).rows,
     () => panels.multiply_scaled_packed<u8>(kept_left, kept_right, settings).rows,
   )
@@ -59,24 +64,14 @@ fn check_ways(left: View<i8>, right: View<u8>, settings: Scaling) {
 // Other work on the machine can spoil a try, so one good one is enough.
 fn check_time(
   request: Str,
+  rows: Size,
   plain: fn() -> Size fails panels.Refusal,
   scaled: fn() -> Size fails panels.ScaledRefusal,
 ) {
   for _ in 0..max_tries {
-    if best_seconds(scaled) <= max_ratio * best_seconds(plain) { return }
+    if best_seconds(3, rows, scaled) <= max_ratio * best_seconds(3, rows, plain) { return }
   }
 
   Log.line("{request}")
   panic("a scaled product is too slow")
-}
-
-fn best_seconds<E>(product: fn() -> Size fails E) -> F64 fails E {
-  var best = F64.infinity()
-  for _ in 0..3 {
-    start = Clock.monotonic()
-    if product() == 0 { panic("an empty product") }
-    best = min(best, (Clock.monotonic() - start).float_seconds())
-  }
-
-  best
 }

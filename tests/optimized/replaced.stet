@@ -3,6 +3,7 @@
 
 import panels { Range, Scaling, View }
 import random
+import ../support/timing { best_seconds }
 
 const rows = 100_000
 const depth = 256
@@ -74,8 +75,9 @@ fn check_times() {
   others = List.filled_by(rows * depth, _ => i8.wrap(rng.next()))
   table = View.row_major(entries, rows, depth)
   var left = panels.pack_left(table), right = panels.pack_right(table.transposed())
-  left_us = best_micros(() => panels.pack_left(table).rows())
-  right_us = best_micros(() => panels.pack_right(table.transposed()).columns())
+  left_us = 1e6 * best_seconds(max_tries, rows, () => panels.pack_left(table).rows())
+  right_us =
+    1e6 * best_seconds(max_tries, rows, () => panels.pack_right(table.transposed()).columns())
 
   check_time("rows", left_us, i => {
     left.replace_row(i, View.row_major(others.chunk(i, depth), 1, depth))
@@ -135,7 +137,8 @@ fn check_query(
   }
 
   for _ in 0..max_tries {
-    (shrunk_us, fresh_us) = (best_micros(() => shrunk().size), best_micros(() => fresh().size))
+    shrunk_us = 1e6 * best_seconds(max_tries, rows, () => shrunk().size)
+    fresh_us = 1e6 * best_seconds(max_tries, rows, () => fresh().size)
     Console.print("a query: {shrunk_us.to_fixed(0)} µs shrunk, and {fresh_us.to_fixed(0)} µs fresh")
     if shrunk_us <= 2.0 * fresh_us { return }
   }
@@ -148,23 +151,10 @@ fn check_time<E>(title: Str, pack_us: F64, replace: fn(Int) fails E) fails E {
   for _ in 0..max_tries {
     start = Clock.monotonic()
     for i in 0..rows { replace(i) }
-    each_us = micros_since(start) / F64(rows)
+    each_us = 1e6 * (Clock.monotonic() - start).float_seconds() / F64(rows)
     Console.print("{title}: {each_us.to_fixed(2)} µs each, and {pack_us.to_fixed(0)} µs to pack")
     if each_us < pack_us / 100.0 { return }
   }
 
   panic("a replacement is too slow")
 }
-
-fn best_micros<E>(count_rows: fn() -> Size fails E) -> F64 fails E {
-  var best = F64.infinity()
-  for _ in 0..max_tries {
-    start = Clock.monotonic()
-    if count_rows() != rows { panic("a wrong shape") }
-    best = min(best, micros_since(start))
-  }
-
-  best
-}
-
-fn micros_since(start: MonotonicTime) -> F64 { (Clock.monotonic() - start).float_seconds() * 1e6 }
