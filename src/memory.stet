@@ -12,8 +12,7 @@ pub const sum_bytes = 8
 // Bands, and the estimates here, are for this many cores.
 pub const usual_cores = 4
 
-// A batch has at least this many strips or pieces, however large they are, or it couldn't be
-// shared.
+// However large its strips or pieces are, a batch has this many, so that there are some to share.
 const min_batch = 8
 
 // The packed route
@@ -29,8 +28,7 @@ pub const max_partial_sums = 16
 pub const band_batch_bytes = 4 * mebibyte
 pub const column_batch_bytes = 8 * mebibyte
 
-// The kernel for a single vector packs all of it at once, so a longer one is left to the general
-// one.
+// The kernel for a single vector packs all of it at once, so it doesn't take a longer one.
 pub const max_vector_bytes = 4 * mebibyte
 
 // An operand's rows, and the format that a product reads them in.

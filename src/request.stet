@@ -89,7 +89,8 @@ pub fn Admission.for_parts(self, rows: Size, depth: Size, columns: Size) -> Admi
 }
 
 // `is_turned` says that the right operand is given as its transpose, which is how the kernel reads
-// it. The admission is for the operands as they stand in the product.
+// it. A plain product of views doesn't turn it, since that can change how long sliding windows take
+// to scan. Either way, the admission is for the operands as they stand in the product.
 pub inline fn admit(
   left: any Operand,
   right: any Operand,

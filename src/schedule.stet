@@ -80,16 +80,16 @@ fn share_out(job: Job, left: any Operand, right: any Operand) -> List<Int> {
   (lefts, rights) = (left.ready(job.left.format), right.ready(job.right.format))
   match job.sharing(is_left_ready: lefts is not none, is_right_ready: rights is not none) {
     :by_rows => {
-      copied = copy_unless_ready(right, job.right.format)
-      by_rows(job, left, rights else copied[..])
+      if rights is some(blocks) { return by_rows(job, left, blocks) }
+      by_rows(job, left, fill_all(right, job.right.format))
     }
     :by_columns => {
-      copied = copy_unless_ready(left, job.left.format)
-      by_columns(job, lefts else copied[..], right)
+      if lefts is some(blocks) { return by_columns(job, blocks, right) }
+      by_columns(job, fill_all(left, job.left.format), right)
     }
     :by_bands => {
-      copied = copy_unless_ready(left, job.left.format)
-      by_bands(job, lefts else copied[..], right)
+      if lefts is some(blocks) { return by_bands(job, blocks, right) }
+      by_bands(job, fill_all(left, job.left.format), right)
     }
     :by_depth => by_depth(job, left, right)
   }
@@ -100,7 +100,7 @@ fn share_out(job: Job, left: any Operand, right: any Operand) -> List<Int> {
 type Sharing = by_rows | by_columns | by_bands | by_depth
 
 // An operand is ready if it's kept in the format that the job reads.
-fn Job.sharing(self, is_left_ready: Bool, is_right_ready: Bool) -> Sharing {
+inline fn Job.sharing(self, is_left_ready: Bool, is_right_ready: Bool) -> Sharing {
   (down, across) = (strip_count(@left.rows), strip_count(@right.rows))
   is_short = down < enough_strips
 

@@ -368,10 +368,6 @@ proof fn band_is_placed(job: Job, strip: Int, start: Int, size: Int, total: Int)
   claim start == job.band_start(strip) and job.is_band(strip, size)
 }
 
-spec fn is_ready_or_copied(operand: any Operand, format: Format, copied: [Block]) -> Bool {
-  operand.is_ready(format) or are_blocks(copied, operand.entries(), format)
-}
-
 spec fn are_dots_zero(xs: Grid, ys: Grid) -> Bool {
   opaque
 

@@ -2,6 +2,10 @@
 
 part of schedule
 
+spec fn is_ready_or_copied(operand: any Operand, format: Format, copied: [Block]) -> Bool {
+  operand.is_ready(format) or are_blocks(copied, operand.entries(), format)
+}
+
 proof fn zeros_make_a_piece(entries: [Int], piece: Piece, xs: Grid, ys: Grid) {
   require are_dots_zero(xs, ys), piece.is_cut_from(xs.rows, ys.rows)
   require entries.size == piece.rows * piece.columns, every entry in entries { entry == 0 }

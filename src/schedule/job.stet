@@ -1,5 +1,4 @@
-// A product that's ready to be shared out, and the steps that every way of sharing it has in
-// common.
+// A product that's ready to be shared out, and the steps that every way of sharing it takes.
 
 part of schedule
 
@@ -90,13 +89,6 @@ inline fn Job.add_blocks(
   target = Target { stride: patch.stride, is_blank: slab == patch.first_slab }
   multiply_blocks(xs, Band { top: 0, rows: xs.rows }, ys, @passes, target, edit out[corner..])
   proof block_is_added(self, xs, ys, down, across, slab, patch, old out, out, corner)
-}
-
-fn copy_unless_ready(operand: any Operand, format: Format) -> List<Block> {
-  proved require can_give(operand, format)
-  claim is_ready_or_copied(operand, format, result)
-
-  if operand.ready(format) is none { fill_all(operand, format) } else { [] }
 }
 
 // Makes a block in `scratch`, unless it's ready.

@@ -69,6 +69,13 @@ pub fn is_too_deep_for_strips(
   not is_ready and packing.copy_bytes(job.depth) > memory.max_scaled_copy_bytes(job.left, job.right)
 }
 
+fn copy_unless_ready(operand: any Operand, format: Format) -> List<Block> {
+  proved require can_give(operand, format)
+  claim is_ready_or_copied(operand, format, result)
+
+  if operand.ready(format) is none { fill_all(operand, format) } else { [] }
+}
+
 pub Strips<L: Operand, R: Operand> is Source {
   spec fn xs(self) -> Grid { @left.entries() }
   spec fn ys(self) -> Grid { @right.entries() }
