@@ -111,12 +111,17 @@ pub proof fn no_sum_overflows(left: Range, right: Range, depth: Size, terms: [(I
 
   ends = corners_of(left, right, ZeroPoints {})
   (least, most) = (min(0, ends.least), max(0, ends.most))
+
+  // Each term lies between the ranges' corners, and so the sum between `depth` times those.
   prove every term in terms { least <= term.0 * term.1 <= most } by {
     product_is_between_corners(left, right, ZeroPoints {}, term.0, term.1)
   }
 
   prove depth * least <= terms.sum(term => term.0 * term.1) <= depth * most
-  if choose(left, right, depth) is some(chosen) { corners_fit(chosen, left, right, depth) }
+  if choose(left, right, depth) is some(chosen) {
+    // The accumulator was chosen to hold both of those.
+    corners_fit(chosen, left, right, depth)
+  }
 }
 
 pub proof fn shorter_sums_fit(chosen: Accumulator, a: Range, b: Range, depth: Size, shorter: Size) {

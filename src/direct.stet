@@ -297,7 +297,6 @@ simd fn by_dots<S: Sum, A: Entry, B: Entry>(
       and every m in 0..j * n { out[m] == nth_dot(left, right, first * n + m) }
 
     proof dots_of_a_row(left, right, first + j)
-    prove j * n + n <= out.size
     ys = row_slice(wide, first + j)
     for i in 0..n {
       invariant every m in 0..j * n + i { out[m] == nth_dot(left, right, first * n + m) }
@@ -346,7 +345,6 @@ simd fn by_sweeps<S: Sum, A: Entry, B: Entry>(
   grouped = thin.columns() / 4 * 4
   for k in 0..grouped by 4 {
     invariant k % 4 == 0
-    invariant every j in 0..sums.size { sums[j].total() == dot(left, right, i, first + j, k) }
 
     (a, p) = (thin.at(i, k), column_slice(wide, first, k, sums.size))
     (b, q) = (thin.at(i, k + 1), column_slice(wide, first, k + 1, sums.size))

@@ -400,8 +400,6 @@ simd fn store(
   claim is_stored(edge, stride, height, width, target, old out, out)
 
   for row in 0..height {
-    invariant is_stored(edge, stride, row, width, target, old out, out)
-
     add_entries(target, edge[row * stride..][..width], edit out[row * target.stride..][..width])
   }
 }

@@ -88,19 +88,12 @@ pub proof fn split_sum_grows(whole: i32, high: i32, total: Int, steps: Int, x: i
   )
 
   word_splits(even(x), even(y))
-  wrapped_words_add(whole, total, x, y)
 }
 
 proof fn word_splits(x: Int, y: Int) {
   require -32_768 <= x <= 32_767, -32_768 <= y <= 32_767
   claim (x * (y >> 8)).abs() <= 32_768 * 128
   claim (x * y - 256 * (x * (y >> 8))).abs() <= 32_768 * 255
-}
-
-pub proof fn wrapped_words_add(sum: i32, total: Int, x: i32, y: i32) {
-  claim if sum == i32.wrap(total) {
-    sum +% dot_words(x, y) == i32.wrap(total + exact_dot_words(x, y))
-  }
 }
 
 pub proof fn split_sum_is_exact(whole: i32, high: i32, total: Int, steps: Int) {

@@ -189,8 +189,6 @@ inline fn wide_entry(sum: Int, bias: Int, multiplier: Int, shift: Shift, zero: I
   total = carried((sum >> 32) + (bias >> 32), (sum & low_half) + (bias & low_half))
   product = carried(total.high *% multiplier, total.low *% multiplier)
   prove total.value() == sum + bias and -(1 << 32) <= total.high < 1 << 32
-  prove -(1 << 63) + (1 << 32) <= total.high * multiplier <= (1 << 63) - (1 << 32) - (1 << 31) + 1
-  prove 0 <= total.low * multiplier <= (1 << 63) - (1 << 32)
 
   // Neither half has wrapped.
   prove product.value() == (sum + bias) * multiplier

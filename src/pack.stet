@@ -135,8 +135,6 @@ inline fn pack_columns<T: Entry, depth>(
   columns = view.transposed()
   proof positions_of_row((view.rows() + 15) / 16, length, steps.size)
   for step in 0..length by line_count / depth {
-    invariant cut.has_steps(steps, length, step, 0, 0)
-
     count = min(line_count / depth, length - step)
     for panel in 0..panel_count(view.rows()) by depth {
       invariant cut.has_steps(steps, length, step, count, panel)
@@ -235,7 +233,6 @@ inline fn load_lines<T: Entry, depth>(
       entries = storage[start..][..n]
       line = line_of<depth>(k => bits_of<depth>(entries[k].int(), place))
       for k in 0..panel_width { lines[row][k] = line[k] & mask[k] }
-      prove every k in 0..width { field(line, depth, k) == cut.bits(top + row, left + k) }
       proof masked_line(cut, line, mask, lines[row], top + row, left, width)
     } else if across == 2 and 0 <= start <= storage.size - 2 * n {
       storage.prefetch(start +% ahead +% n)
@@ -253,10 +250,7 @@ inline fn load_lines<T: Entry, depth>(
     }
   }
 
-  for row in height..lines.size {
-    lines[row] = [0; panel_width]
-    proof padding_is_a_line(cut, top + row, left)
-  }
+  for row in height..lines.size { lines[row] = [0; panel_width] }
 }
 
 inline fn bits_of<depth>(entry: Int, place: Place) -> u16 {

@@ -183,7 +183,6 @@ pub fn passes_for(left: [Magnitude], right: [Magnitude], steps: Size) -> List<Pa
   var passes = List<Pass>()
   for left_plane, x in left {
     invariant if left_plane > 0 and right.size > 0 { passes.size > 0 }
-    invariant are_digit_products(passes, left.size, right.size, left_plane, 0)
 
     for right_plane, y in right {
       invariant every pass in passes { pass.is_safe(left, right) and pass.is_for_words() }

@@ -80,6 +80,7 @@ pub fn Admission.has_terms(self) -> Bool { @rows() > 0 and @depth() > 0 and @col
 pub fn Admission.for_parts(self, rows: Size, depth: Size, columns: Size) -> Admission {
   proved require depth <= @depth()
 
+  // Fewer terms from the same ranges need no wider accumulator.
   proof accumulator.shorter_sums_fit(@accumulator, @left.range, @right.range, @depth(), depth)
   Admission {
     left: Summary { rows, columns: depth, range: @left.range },

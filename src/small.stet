@@ -310,8 +310,6 @@ inline fn multiply_tile(
   }
 
   for row in 0..tile_rows {
-    invariant goal.is_done_from(first, min(row, height), out)
-
     if row < height {
       var totals = [0; panel_width]
       for k in 0..panel_width {

@@ -257,7 +257,6 @@ simd fn scan<T: Entry>(view: View<T>) -> Range {
   var low = view.at(0, 0), high = view.at(0, 0)
   for row in 0..layout.rows {
     invariant grid.has(low.value()) and grid.has(high.value()) and low.value() <= high.value()
-    invariant grid.are_rows_within(0, row, Range { low: low.value(), high: high.value() })
 
     if layout.column_stride == 1 {
       for column, entry in view.storage[layout.index(row, 0)..][..layout.columns] {

@@ -105,11 +105,6 @@ proof fn lane_has_its_fields(line: Step, depth: Int, k: Int) {
   lanes.lane_is_its_parts(line[k])
 }
 
-proof fn padding_is_a_line(cut: Cut, row: Int, left: Int) {
-  require cut.depth == 2 or cut.depth == 4, row >= cut.grid.rows
-  claim cut.has_line([0; panel_width], row, left)
-}
-
 // The mask takes off whatever was loaded from beside the view.
 proof fn masked_line(
   cut: Cut,

@@ -50,7 +50,6 @@ proof fn one_more_pass(passes: [Pass], next: Pass, left: Size, right: Size) {
 
   claim are_digit_products(passes + [next], left, right, p, q + 1)
 
-  unfold next.scale()
   prove every x: Int {
     every y: Int {
       terms(passes + [next], :words(left), :words(right), x, y)
@@ -87,6 +86,7 @@ proof fn all_digits_multiply(x: Int, y: Int) {
   require Int.min_value() <= x <= Int.max_value(), Int.min_value() <= y <= Int.max_value()
   claim Int.wrap(digit_rows(x, y, 4, 4)) == Int.wrap(x * y)
 
+  // Each entry is the sum of its digits, modulo 2^64.
   digits.digits_add_up(x)
   digits.digits_add_up(y)
   unfold digit_rows(x, y, 4, 4) 5
@@ -122,17 +122,10 @@ proof fn long_multiplication(x: Int, y: Int, a: (Int, Int, Int, Int), b: (Int, I
 
   // The pairs of digits that are left out come to a multiple of 2^64.
   prove whole_x * whole_y == low + (1 << 64) * high
-  multiples_drop_out(whole_x * whole_y, low, high)
   lost = (if whole_x == x { 0 } else { y }) + (if whole_y == y { 0 } else { whole_x })
 
   // So does what's lost if an entry's digits fall short of it by 2^64.
   prove x * y == whole_x * whole_y + (1 << 64) * lost
-  multiples_drop_out(x * y, whole_x * whole_y, lost)
-}
-
-proof fn multiples_drop_out(total: Int, rest: Int, multiple: Int) {
-  require total == rest + (1 << 64) * multiple
-  claim Int.wrap(total) == Int.wrap(rest)
 }
 
 proof fn karatsuba(passes: [Pass], bits: HalfBits, x: Int, y: Int) {
@@ -154,10 +147,6 @@ proof fn karatsuba(passes: [Pass], bits: HalfBits, x: Int, y: Int) {
   halved_entry(y, bits)
   (a, b, c, d) = (format.digit(x, 0), format.digit(x, 1), format.digit(y, 0), format.digit(y, 1))
 
-  prove terms(passes, format, format, x, y)
-    == passes[0].scale() * (a * c)
-      + passes[1].scale() * (b * d)
-      + passes[2].scale() * (format.digit(x, 2) * format.digit(y, 2))
   prove every pass in passes { pass.scale() == pass.weight }
 
   // This is Karatsuba's identity.
@@ -174,8 +163,4 @@ proof fn halved_entry(entry: Int, bits: HalfBits) {
   claim format.digit(entry, 2) == format.digit(entry, 0) + format.digit(entry, 1)
 
   digits.halves_add_up(entry, bits)
-  unfold format.digit(entry, 0)
-  unfold format.digit(entry, 1)
-  unfold format.digit(entry, 2)
-  cases bits
 }

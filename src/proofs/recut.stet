@@ -42,9 +42,6 @@ pub proof fn halved_block_holds(
       and format.has_step(block.steps[2 * size + n], grid, 2, top, left, block.length, n)
   } by {
     unfold Format.words(2).has_step(words.steps[n], grid, 0, top, left, block.length, n)
-    unfold format.has_step(block.steps[n], grid, 0, top, left, block.length, n)
-    unfold format.has_step(block.steps[size + n], grid, 1, top, left, block.length, n)
-    unfold format.has_step(block.steps[2 * size + n], grid, 2, top, left, block.length, n)
   }
 }
 

@@ -241,11 +241,8 @@ proof fn block_is_added(
 
   claim job.has_added(out, patch, slab, down, across + 1)
 
-  (top, left) = ((down - patch.down) * block_rows, (across - patch.across) * block_rows)
   blocks_meet(job, xs, ys, down, across, slab)
   unfold job.has_added(before, patch, slab, down, across)
-
-  positions_from(top, left, ys.rows, patch.stride, out.size)
 }
 
 proof fn slab_of(blocks: [Block], grid: Grid, format: Format, slab: Int) {

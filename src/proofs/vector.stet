@@ -161,7 +161,6 @@ proof fn block_adds_its_share(
     end = left + 4 * block.length
     steps_add_their_share(kept, ys, block, lines, bytes, strip, slab, row, block.length)
     slabs.row_sum_is_there(block, kept.grid, kept.format, top, left, row)
-    unfold block_sum(block, lines[slab * slab_lines..], bytes, row)
     if end >= ys.columns {
       product.padding_adds_nothing(kept.grid, ys, top + row, 0, ys.columns, end)
     }

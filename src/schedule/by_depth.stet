@@ -70,8 +70,6 @@ fn add_up(job: Job, take partial_sums: List<List<Int>>) -> List<Int> {
   var sums = take partial_sums
   prove every number, sum in sums {
     job.is_partial_sum(sum, job.first_slab(number, count), job.first_slab(number + 1, count))
-  } by {
-    unfold job.is_nth_partial_sum(sum, number, count)
   }
 
   var out = sums.pop() else panic("there's a slab")
