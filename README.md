@@ -136,7 +136,7 @@ kept operand serves plain products and any settings.
 | `left_zero`, `right_zero`, `output_zero` | Any Int | 0 |
 | `bias` | Ints, as `:all(n)`, `:per_row(list)` or `:per_column(list)` | 0 |
 | `scale` | `Scale { multiplier, shift }`, in the same three ways. A multiplier is from 0 to 2^31 − 1, and a shift from 0 to 62 | 1, with shift 0 |
-| `least`, `greatest` | The bounds, which have to be inside the output type | The output type's own |
+| `least`, `greatest` | The bounds, which have to be inside the output type | That end of the output type |
 
 Rows and columns are the product's. Each entry is found by five steps, with no limit on any number:
 1. Add up (left entry − `left_zero`) × (right entry − `right_zero`) over the depth.
@@ -193,8 +193,8 @@ Two things cost more:
 It's never refused, and you can go on replacing afterward.
 
 Call it once wide entries are gone for good, and not after every replacement. It reads the whole operand,
-and may pack it again, which takes up to about 70 ms in that table. The old panels' memory is then free
-for the program to reuse, though the system may still count it.
+and may pack it again, which takes about 70 ms in that table after Int's greatest value. The old panels'
+memory is then free for the program to reuse, though the system may still count it.
 
 ## Limits and costs
 
@@ -226,7 +226,7 @@ otherwise. Without AVX-512, large products take about twice as long.
 ### Kept operands
 
 A kept operand takes 1 byte an entry if its range fits in an i8 or a u8, and otherwise 2 bytes for each
-16 bits that its range needs. Its rows (on the right, its columns) are rounded up to 16, so a lone vector
+signed 16-bit digit that it needs. Its rows (on the right, its columns) are rounded up to 16, so a lone vector
 is a poor thing to pack, and very short ones take up to about 8 bytes more each. While it's being packed
 again, it holds both its old panels and its new ones.
 
